@@ -1,0 +1,24 @@
+// Tests that find every route by themselves.
+import server/access_test { Customer }
+import server/request_search
+import server/scenarios
+import ./scene { created_id, log_in, mag_standard, sign_up, with_server }
+
+with scenarios
+
+// A customer here is one student, with a record that has been through each stage.
+fn set_up_student(name: Str) -> Customer {
+  (student, head) = (sign_up(name), log_in("head"))
+  _ = created_id(head.post("/standards", mag_standard))
+  Customer { people: [student.client], staff: [head.client], staff_only: ["POST /standards"] }
+}
+
+test "each route keeps students apart" {
+  set_time_limit(5m)
+  access_test.run(with_server, set_up_student)
+}
+
+// This fails if a generated request breaks a rule in state.stet, causes a panic or gets a 500.
+test "no sequence of requests breaks a rule" (seed: request_search.Seed) {
+  request_search.run(with_server, seed, set_up_student)
+}

@@ -1,0 +1,37 @@
+// Helpers for the tests that run the real server on a simulated network, disk and clock.
+import server/scenarios { Reply, TestClient, anonymous, as_user }
+import ./main
+
+pub data Person { id: Text, client: TestClient }
+
+pub fn with_server(scene: fn()) {
+  scenarios.run(main.main, settings: ["HEAD_NAME=head", "HEAD_PASSWORD=head password"], scene)
+}
+
+fn enter(path: Str, name: Str) -> Person {
+  reply = anonymous().post(path, "name={name}&password={name}+password", :form)
+  Person { id: reply.text_at("id"), client: as_user(name).with_login(reply) }
+}
+
+pub fn sign_up(name: Str) -> Person { enter("/join", name) }
+pub fn log_in(name: Str) -> Person { enter("/login", name) }
+
+pub fn Person.get(self, path: Str) -> Reply { @client.get(path) }
+pub fn Person.post(self, path: Str, body: Str = "") -> Reply { @client.post(path, body) }
+pub fn Person.put(self, path: Str, body: Str) -> Reply { @client.put(path, body) }
+pub fn Person.delete(self, path: Str) -> Reply { @client.delete(path) }
+
+// A refusal's status and code, as in "409 taken".
+pub fn refusal(reply: Reply) -> Text { "{reply.status()} {reply.text_at("error")}" }
+
+pub fn created_id(reply: Reply) -> Text {
+  expect reply.status() == 201
+  reply.text_at("id")
+}
+
+// A piece of 3 to 12 mm qualifies for MAG and MIG, flat and vertical up, from 3 mm to twice its
+// own thickness.
+pub const mag_standard = `{"name":"MAG plate","lapse_days":10,`
+  + `"piece":{"process":"mag","position":"vertical_up","min_mm":3,"max_mm":12},`
+  + `"qualifies":{"processes":["mag","mig"],"positions":["flat","vertical_up"],`
+  + `"thinnest":{"mm":3},"thickest":{"percent":200}}}`

@@ -1,0 +1,34 @@
+// The routes by which instructors say what a passed test piece qualifies someone for.
+import error
+import json { Json }
+import server/http { Created, Reply, Request, Response, Staff }
+import server/verbs { Verbs }
+import ./ranges { Piece, Reach }
+import ./state { database, LapseDays, Name, Standard }
+
+pub fn add_routes(edit router: http.Router<Text>) { router.write("POST /standards", create) }
+
+data NewStandard is Json { name: Name, piece: Piece, qualifies: Reach, lapse_days: LapseDays }
+
+data StandardView is Json { id: Text, name: Text, piece: Piece, qualifies: Reach, lapse_days: Int }
+
+fn view(id: Str, standard: Standard) -> StandardView {
+  Standard { name, piece, qualifies, lapse_days } = standard
+  StandardView { id, name, piece, qualifies, lapse_days }
+}
+
+fn create(caller: Staff<Text>, request: Request, new: NewStandard) -> Response {
+  NewStandard { name, piece, qualifies, lapse_days } = new
+  error.check(
+    qualifies.includes(piece),
+    "a standard has to qualify for its own test piece",
+    code: "piece_not_covered",
+  )
+
+  standard = Standard { name, piece, qualifies, lapse_days }
+  database.write(request, caller, (state, tx) => {
+    id = tx.new_id()
+    state.standards.insert(id, standard)
+    Created(view(id, standard)).respond()
+  })
+}
