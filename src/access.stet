@@ -1,9 +1,30 @@
 // Who may do what. A route that takes `Staff` is for instructors, and the other tests of a caller
 // are here.
+import error
+import server/http { MaybeStaff }
+import server/saved_state { Tx }
+import ./state { database }
 
-// A member's role, as the library stores it. A higher role includes the lower ones.
-pub const student = 0
+// A member's role, as the library stores it. A student's is 0, and a higher role includes the lower
+// ones.
 pub const instructor = 1
 pub const head = 2
 
 pub fn is_instructor(role: Int) -> Bool { role >= instructor }
+
+// A student's record is for them and the instructors. Anyone else gets 404, as if it didn't exist.
+pub fn permit_record(asker: MaybeStaff<Text>, student: Str) {
+  claim if succeeds {
+    asker.caller.id == student or asker.caller.role >= instructor
+  }
+
+  if asker.caller.id != student and not is_instructor(asker.caller.role) { fail error.not_found() }
+  _ = error.found(database.members().get(student))
+}
+
+// An instructor may weld too, and then needs a colleague to judge the work.
+pub fn refuse_own_work(tx: Tx, welder: Str) {
+  if tx.user_id == welder {
+    fail error.forbidden("nobody judges their own work", code: "own_work")
+  }
+}

@@ -12,11 +12,13 @@ import server/saved_state
 import ./access
 import ./accounts
 import ./standards
+import ./students
 import ./state { database }
 
 fn add_routes(edit router: http.Router<Text>) {
   accounts.add_routes(edit router)
   standards.add_routes(edit router)
+  students.add_routes(edit router)
   router.health("/healthz", () => true)
 }
 
@@ -33,7 +35,7 @@ fn main() {
   http_config = http.Config {
     max_body: 65_536,
     staff_role: access.instructor,
-    logged_params: ["id"],  // The log shows each write's :id, so it mustn't be a secret.
+    logged_params: ["id", "student"],  // The log shows these, so they mustn't be secrets.
   }
 
   // Check the settings first, since opening the data may upgrade it, and that can't be undone.

@@ -2,15 +2,20 @@
 import server/access_test { Customer }
 import server/request_search
 import server/scenarios
-import ./scene { created_id, log_in, mag_standard, sign_up, with_server }
+import ./scene { log_in, sign_up, with_server }
 
 with scenarios
 
 // A customer here is one student, with a record that has been through each stage.
 fn set_up_student(name: Str) -> Customer {
-  (student, head) = (sign_up(name), log_in("head"))
-  _ = created_id(head.post("/standards", mag_standard))
-  Customer { people: [student.client], staff: [head.client], staff_only: ["POST /standards"] }
+  (student, spare, head) = (sign_up(name), log_in(name).client, log_in("head"))
+  _ = head.qualify(student)
+  Customer {
+    people: [student.client],
+    staff: [head.client],
+    staff_only: ["POST /standards", "POST /students/:student/test-pieces"],
+    leavers: [(spare, spare.new_request("POST", "/logout", ""))],
+  }
 }
 
 test "each route keeps students apart" {

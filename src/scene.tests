@@ -35,3 +35,24 @@ pub const mag_standard = `{"name":"MAG plate","lapse_days":10,`
   + `"piece":{"process":"mag","position":"vertical_up","min_mm":3,"max_mm":12},`
   + `"qualifies":{"processes":["mag","mig"],"positions":["flat","vertical_up"],`
   + `"thinnest":{"mm":3},"thickest":{"percent":200}}}`
+
+// Sends a test piece's result. `mm` is its thickness, as JSON.
+pub fn Person.judge_piece(
+  self,
+  student: Person,
+  standard: Str,
+  mm: Str,
+  outcome: Str = "passed",
+) -> Reply {
+  @post(
+    "/students/{student.id}/test-pieces",
+    "\{\"standard\":\"{standard}\",\"thickness_mm\":{mm},\"result\":\"{outcome}\"}",
+  )
+}
+
+// Defines a standard and passes the student's piece for it. Returns the qualification's id.
+pub fn Person.qualify(self, student: Person, mm: Str = "10", standard: Str = mag_standard) -> Text {
+  created_id(@judge_piece(student, created_id(@post("/standards", standard)), mm))
+}
+
+pub fn Person.qualifications(self) -> Reply { @get("/students/{@id}/qualifications") }

@@ -3,8 +3,9 @@ import error
 import json { Json }
 import server/http { Created, Reply, Request, Response, Staff }
 import server/verbs { Verbs }
+import ./qualifications { LapseDays }
 import ./ranges { Piece, Reach }
-import ./state { database, LapseDays, Name, Standard }
+import ./state { database, Name, Standard }
 
 pub fn add_routes(edit router: http.Router<Text>) { router.write("POST /standards", create) }
 

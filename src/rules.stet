@@ -1,0 +1,33 @@
+// How the stored data may change. `State.rules` holds every change to each of these.
+import server/saved_state { Tx }
+import ./access
+import ./state { State }
+
+// Only instructors set standards and judge work, and nobody judges their own.
+pub inline fn only_instructors_judge(before: State, after: State, tx: Tx) -> Bool {
+  by_instructor = access.is_instructor(tx.role)
+  after.standards.all_changes(before.standards, (_, _, _) => by_instructor)
+    and after.test_pieces.all_changes(before.test_pieces, ((student, _), _, piece) => {
+      by_instructor and student != tx.user_id and piece?.examiner == tx.user_id
+    })
+}
+
+// What has been recorded is never removed or rewritten.
+pub inline fn records_are_kept(before: State, after: State) -> Bool {
+  after.standards.all_old_rows(before.standards, _ => false)
+    and after.test_pieces.all_old_rows(before.test_pieces, _ => false)
+    and after.qualifications.all_old_rows(before.qualifications, _ => false)
+}
+
+// A new qualification is just what its standard gives for a test piece that has now been passed.
+pub inline fn qualifications_are_earned(before: State, after: State, tx: Tx) -> Bool {
+  after.qualifications.all_changes(before.qualifications, (key, was, qualification) => {
+    if was is not none { return true }
+    piece = after.test_pieces.get(key) else return false
+    standard = after.standards.get(piece.standard) else return false
+    piece.outcome is :passed
+      and not before.test_pieces.has(key)
+      and standard.piece.admits(piece.thickness_mm)
+      and qualification == standard.qualification_for(piece.thickness_mm, tx.now)
+  })
+}

@@ -1,0 +1,126 @@
+// The routes for a student's test pieces, and the qualifications that they earn.
+import error
+import json { Json }
+import server/http { Created, MaybeStaff, Reply, Request, Response, Staff }
+import server/saved_state { Tx }
+import server/verbs { Verbs }
+import ./access
+import ./paging { Page, Wanted }
+import ./qualifications { Qualification, Status }
+import ./ranges { Range, Thickness }
+import ./state { database, Outcome, State, TestPiece }
+
+pub fn add_routes(edit router: http.Router<Text>) {
+  router.write("POST /students/:student/test-pieces", create_test_piece)
+  router.read("GET /students/:student/test-pieces", list_test_pieces)
+  router.read("GET /students/:student/qualifications", list_qualifications)
+}
+
+pub data NewTestPiece is Json { standard: Text, thickness_mm: Thickness, result: Outcome }
+
+// Returns the piece's id, which is also its qualification's if it passed.
+pub fn record_test_piece(edit state: State, edit tx: Tx, student: Str, new: NewTestPiece) -> Text {
+  access.refuse_own_work(tx, student)
+  standard = error.found(state.standards.get(new.standard))
+  error.check(
+    standard.piece.admits(new.thickness_mm),
+    "the standard doesn't take a test piece of that thickness",
+    code: "wrong_thickness",
+  )
+
+  id = tx.new_id()
+  state.test_pieces.insert((student, id), TestPiece {
+    standard: new.standard,
+    thickness_mm: new.thickness_mm,
+    outcome: new.result,
+    examiner: tx.user_id,
+    tested_at: tx.now,
+  })
+
+  if new.result is :passed {
+    state.qualifications.insert((student, id), standard.qualification_for(new.thickness_mm, tx.now))
+  }
+
+  id
+}
+
+pub data QualificationView is Json { id: Text, status: Status, range: Range, lapses_at: Moment }
+
+pub fn qualification_view(id: Str, qualification: Qualification, now: Moment) -> QualificationView {
+  QualificationView {
+    id,
+    status: qualification.status(now),
+    range: qualification.range,
+    lapses_at: qualification.lapses_at(),
+  }
+}
+
+pub data TestPieceView {
+  id: Text,
+  standard: Text,
+  thickness_mm: Thickness,
+  result: Outcome,
+  examiner: Text,
+  tested_at: Moment,
+  qualification: QualificationView?,
+}
+
+pub TestPieceView is Json { writes_null = true }
+
+pub fn test_piece_view(state: State, student: Str, id: Str, now: Moment) -> TestPieceView {
+  piece = state.test_pieces.get((student, id)) else panic("a test piece is never removed")
+  TestPieceView {
+    id,
+    standard: piece.standard,
+    thickness_mm: piece.thickness_mm,
+    result: piece.outcome,
+    examiner: piece.examiner,
+    tested_at: piece.tested_at,
+    qualification: state.qualifications.get((student, id)).map(q => qualification_view(id, q, now)),
+  }
+}
+
+fn create_test_piece(
+  caller: Staff<Text>,
+  request: Request,
+  student: Str,
+  new: NewTestPiece,
+) -> Response {
+  database.write(request, caller, (state, tx) => {
+    _ = error.found(tx.members.get(student))
+    id = record_test_piece(edit state, edit tx, student, new)
+    Created(test_piece_view(state, student, id, tx.now)).respond()
+  })
+}
+
+fn list_test_pieces(
+  caller: MaybeStaff<Text>,
+  request: Request,
+  student: Str,
+  wanted: Wanted,
+) -> Page<TestPieceView> {
+  access.permit_record(caller, student)
+  now = Clock.now()
+  database.read(request, state => {
+    rows = state.test_pieces.all().under(student)
+    paging.reply(
+      rows.page(wanted.from, wanted.limit, ((_, id), _) => test_piece_view(state, student, id, now))
+    )
+  })
+}
+
+fn list_qualifications(
+  caller: MaybeStaff<Text>,
+  request: Request,
+  student: Str,
+  wanted: Wanted,
+) -> Page<QualificationView> {
+  access.permit_record(caller, student)
+  now = Clock.now()
+  database.read(request, state => {
+    rows = state.qualifications.all().under(student)
+    paging.reply(
+      rows.page(wanted.from, wanted.limit, ((_, id), row) => qualification_view(id, row, now))
+    )
+  })
+}
