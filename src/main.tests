@@ -10,10 +10,16 @@ with scenarios
 fn set_up_student(name: Str) -> Customer {
   (student, spare, head) = (sign_up(name), log_in(name).client, log_in("head"))
   _ = head.qualify(student)
+  _ = head.post("/joints/{head.add_joint().id}/withdrawal")
   Customer {
     people: [student.client],
     staff: [head.client],
-    staff_only: ["POST /standards", "POST /students/:student/test-pieces"],
+    staff_only: [
+      "POST /standards",
+      "POST /students/:student/test-pieces",
+      "/jobs/*",
+      "POST /joints/:id/withdrawal",
+    ],
     leavers: [(spare, spare.new_request("POST", "/logout", ""))],
   }
 }

@@ -1,12 +1,16 @@
 // How the stored data may change. `State.rules` holds every change to each of these.
 import server/saved_state { Tx }
 import ./access
-import ./state { State }
+import ./state { Joint, State }
 
-// Only instructors set standards and judge work, and nobody judges their own.
+// Only instructors set standards, take in jobs and judge work, and nobody judges their own.
 pub inline fn only_instructors_judge(before: State, after: State, tx: Tx) -> Bool {
   by_instructor = access.is_instructor(tx.role)
   after.standards.all_changes(before.standards, (_, _, _) => by_instructor)
+    and after.jobs.all_changes(before.jobs, (_, _, _) => by_instructor)
+    and after.joints.all_changes(before.joints, (_, was, joint) => {
+      by_instructor or (was is not none and joint?.stage is not some(:withdrawn))
+    })
     and after.test_pieces.all_changes(before.test_pieces, ((student, _), _, piece) => {
       by_instructor and student != tx.user_id and piece?.examiner == tx.user_id
     })
@@ -17,6 +21,12 @@ pub inline fn records_are_kept(before: State, after: State) -> Bool {
   after.standards.all_old_rows(before.standards, _ => false)
     and after.test_pieces.all_old_rows(before.test_pieces, _ => false)
     and after.qualifications.all_old_rows(before.qualifications, _ => false)
+    and after.jobs.all_old_rows(before.jobs, _ => false)
+    and after.joints.all_changes(before.joints, (_, was, now) => {
+      earlier = was else return true
+      joint = now else return false
+      joint == Joint { ..earlier, stage: joint.stage }
+    })
 }
 
 // A new qualification is just what its standard gives for a test piece that has now been passed.

@@ -56,3 +56,30 @@ pub fn Person.qualify(self, student: Person, mm: Str = "10", standard: Str = mag
 }
 
 pub fn Person.qualifications(self) -> Reply { @get("/students/{@id}/qualifications") }
+
+// A joint's features, as JSON. Each argument is the inside of a list.
+pub fn plate(mm: Str, processes: Str = `"mag"`, positions: Str = `"flat"`) -> Text {
+  `{"processes":[`
+    + "{processes}"
+    + `],"positions":[`
+    + "{positions}"
+    + `],"thicknesses_mm":[`
+    + "{mm}]}"
+}
+
+pub fn job_of(joints: [Text]) -> Text {
+  list = joints.map(features => `{"label":"Hinge","features":` + "{features}}").join(",")
+  `{"title":"Farm gate","customer":"Hill Farm","joints":[` + "{list}]}"
+}
+
+pub data PostedJoint { id: Text, job: Text }
+
+// Takes in a job of one joint.
+pub fn Person.add_joint(self, features: Text = plate("6")) -> PostedJoint {
+  reply = @post("/jobs", job_of([features]))
+  PostedJoint { job: created_id(reply), id: reply.text_at("joints.0.id") }
+}
+
+pub fn Person.status_of(self, joint: PostedJoint) -> Text {
+  @get("/jobs/{joint.job}").text_at("joints.0.status")
+}

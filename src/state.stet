@@ -2,7 +2,7 @@
 import server/saved_state { Tx }
 import server/store
 import ./qualifications { LapseDays, Qualification }
-import ./ranges { Piece, Reach, Thickness }
+import ./ranges { Features, Piece, Reach, Thickness }
 import ./rules
 
 pub type Name = Text where 1 <= it.size <= 200
@@ -23,11 +23,24 @@ pub data TestPiece {
   tested_at: Moment,
 }
 
+pub data Job { title: Name, customer: Name, taken_in_at: Moment }
+
+pub type Stage = open | withdrawn
+pub data Joint { job: Text, label: Name, features: Features, stage: Stage = :open }
+
+pub data JointIndexes { job: store.Index<Text> }
+
+pub JointIndexes is store.Indexes<Text, Joint> {
+  fn add_keys(edit self, _id: Text, joint: Joint) { @job.add(joint.job) }
+}
+
 pub type State {
   pub standards: store.Table<Text, Standard> = store.Table(),
   // These two are by student and id. A qualification has the key of the piece that earned it.
   pub test_pieces: store.Table<(Text, Text), TestPiece> = store.Table(),
   pub qualifications: store.Table<(Text, Text), Qualification> = store.Table(),
+  pub jobs: store.Table<Text, Job> = store.Table(),
+  pub joints: store.Table<Text, Joint, store.InMemory, JointIndexes> = store.Table(),
 }
 
 pub State is store.Tables
@@ -40,7 +53,7 @@ pub State is saved_state.Stored {
   // This runs after every change, whichever route made it. If a rule is broken, nothing is saved.
   fn rules(before: State, after: State, edit tx: Tx) {
     // A new table won't compile until it's listed here.
-    State { standards: _, test_pieces: _, qualifications: _ } = after
+    State { standards: _, test_pieces: _, qualifications: _, jobs: _, joints: _ } = after
 
     tx.guard_rule("only instructors judge", rules.only_instructors_judge(before, after, tx))
 

@@ -1,0 +1,95 @@
+// The routes by which instructors take in repair work.
+import error
+import json { Json }
+import server/http { Created, Reply, Request, Response, Staff }
+import server/saved_state { Tx }
+import server/verbs { Verbs }
+import ./paging { Page, Wanted }
+import ./ranges { Features }
+import ./state { database, Job, Joint, Name, State }
+
+pub fn add_routes(edit router: http.Router<Text>) {
+  router.write("POST /jobs", create)
+  router.read("GET /jobs", list)
+  router.read("GET /jobs/:id", show)
+  router.write("POST /joints/:id/withdrawal", withdraw)
+}
+
+pub data NewJoint { label: Name, features: Features }
+pub type NewJoints = List<NewJoint> where 1 <= it.size <= 200
+pub data NewJob is Json { title: Name, customer: Name, joints: NewJoints }
+
+// Returns the job's id.
+pub fn take_in(edit state: State, edit tx: Tx, new: NewJob) -> Text {
+  job = tx.new_id()
+  state.jobs.insert(job, Job { title: new.title, customer: new.customer, taken_in_at: tx.now })
+  for joint in new.joints {
+    state.joints.insert(tx.new_id(), Joint { job, label: joint.label, features: joint.features })
+  }
+
+  job
+}
+
+// Takes a joint off the board for good, as when it was described wrongly.
+pub fn withdraw_joint(edit state: State, id: Str) {
+  joint = error.found(state.joints.get(id))
+  state.joints.put(id, Joint { ..joint, stage: :withdrawn })
+}
+
+type JointStatus = open | withdrawn
+
+data JointView is Json { id: Text, label: Text, features: Features, status: JointStatus }
+
+fn joint_view(id: Str, joint: Joint) -> JointView {
+  status: JointStatus = match joint.stage {
+    :open => :open
+    :withdrawn => :withdrawn
+  }
+
+  JointView { id, label: joint.label, features: joint.features, status }
+}
+
+data JobSummary is Json { id: Text, title: Text, customer: Text, taken_in_at: Moment }
+
+data JobView is Json {
+  id: Text,
+  title: Text,
+  customer: Text,
+  taken_in_at: Moment,
+  joints: List<JointView>,
+}
+
+fn job_view(state: State, id: Str) -> JobView {
+  Job { title, customer, taken_in_at } = error.found(state.jobs.get(id))
+  joints =
+    state.joints.all_with_key(it => it.job, id).map(row => joint_view(row.key(), row.value()))
+  JobView { id, title, customer, taken_in_at, joints }
+}
+
+fn create(caller: Staff<Text>, request: Request, new: NewJob) -> Response {
+  database.write(request, caller, (state, tx) => {
+    id = take_in(edit state, edit tx, new)
+    Created(job_view(state, id)).respond()
+  })
+}
+
+fn list(_: Staff<Text>, request: Request, wanted: Wanted) -> Page<JobSummary> {
+  database.read(request, state => {
+    page = state.jobs.all().reversed().page(wanted.from, wanted.limit, (id, job) => {
+      JobSummary { id, title: job.title, customer: job.customer, taken_in_at: job.taken_in_at }
+    })
+
+    paging.reply(page)
+  })
+}
+
+fn show(_: Staff<Text>, request: Request, id: Str) -> JobView {
+  database.read(request, state => job_view(state, id))
+}
+
+fn withdraw(caller: Staff<Text>, request: Request, id: Str) -> Response {
+  database.write(request, caller, (state, _) => {
+    withdraw_joint(edit state, id)
+    http.empty(204)
+  })
+}

@@ -1,0 +1,42 @@
+import server/scenarios { kill, start }
+import ./scene { created_id, job_of, log_in, plate, sign_up, with_server }
+
+with scenarios
+
+test "a job is taken in with its joints in order, and outlasts a kill" {
+  with_server(() => {
+    head = log_in("head")
+    _ = head.add_joint()
+    id = created_id(head.post("/jobs", job_of([plate("6"), plate("8,10")])))
+    kill()
+    start([])
+
+    job = head.get("/jobs/{id}")
+    expect job.int_at("joints.size") == 2 and job.text_at("joints.0.status") == "open"
+    expect job.json_at("joints.1.features.thicknesses_mm") == "[8.00,10.00]"
+    expect head.get("/jobs").int_at("items.size") == 2
+    expect head.get("/jobs").text_at("items.0.id") == id
+    expect head.get("/jobs/nothing").status() == 404
+  })
+}
+
+// Any qualification would cover a joint that named no process, position or thickness.
+test "a job needs joints, and a joint needs each kind of feature" {
+  with_server(() => {
+    head = log_in("head")
+    expect head.post("/jobs", job_of([])).status() == 400
+    for list in [`["mag"]`, `["flat"]`, "[6]"] {
+      expect head.post("/jobs", job_of([plate("6").replace(list, "[]")])).status() == 400
+    }
+  })
+}
+
+test "only an instructor withdraws a joint" {
+  with_server(() => {
+    head = log_in("head")
+    joint = head.add_joint()
+    expect sign_up("ann").post("/joints/{joint.id}/withdrawal").status() == 403
+    expect head.post("/joints/{joint.id}/withdrawal").status() == 204
+    expect head.status_of(joint) == "withdrawn"
+  })
+}
