@@ -28,3 +28,12 @@ pub fn refuse_own_work(tx: Tx, welder: Str) {
     fail error.forbidden("nobody judges their own work", code: "own_work")
   }
 }
+
+pub fn may_release(tx: Tx, claimant: Str) -> Bool {
+  tx.user_id == claimant or is_instructor(tx.role)
+}
+
+// A `Staff` route has already tested this. Testing it in the change lets the rules be proved.
+pub fn require_instructor(tx: Tx) {
+  if not is_instructor(tx.role) { fail error.forbidden() }
+}

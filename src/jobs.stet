@@ -4,6 +4,7 @@ import json { Json }
 import server/http { Created, Reply, Request, Response, Staff }
 import server/saved_state { Tx }
 import server/verbs { Verbs }
+import ./access
 import ./paging { Page, Wanted }
 import ./ranges { Features }
 import ./state { database, Job, Joint, Name, State }
@@ -21,6 +22,7 @@ pub data NewJob is Json { title: Name, customer: Name, joints: NewJoints }
 
 // Returns the job's id.
 pub fn take_in(edit state: State, edit tx: Tx, new: NewJob) -> Text {
+  access.require_instructor(tx)
   job = tx.new_id()
   state.jobs.insert(job, Job { title: new.title, customer: new.customer, taken_in_at: tx.now })
   for joint in new.joints {
@@ -31,18 +33,20 @@ pub fn take_in(edit state: State, edit tx: Tx, new: NewJob) -> Text {
 }
 
 // Takes a joint off the board for good, as when it was described wrongly.
-pub fn withdraw_joint(edit state: State, id: Str) {
+pub fn withdraw_joint(edit state: State, tx: Tx, id: Str) {
+  access.require_instructor(tx)
   joint = error.found(state.joints.get(id))
   state.joints.put(id, Joint { ..joint, stage: :withdrawn })
 }
 
-type JointStatus = open | withdrawn
+type JointStatus = open | claimed | withdrawn
 
 data JointView is Json { id: Text, label: Text, features: Features, status: JointStatus }
 
-fn joint_view(id: Str, joint: Joint) -> JointView {
+fn joint_view(state: State, id: Str, joint: Joint, now: Moment) -> JointView {
   status: JointStatus = match joint.stage {
     :open => :open
+    :claimed(_) => if state.is_on_board(joint, now) { :open } else { :claimed }
     :withdrawn => :withdrawn
   }
 
@@ -59,17 +63,18 @@ data JobView is Json {
   joints: List<JointView>,
 }
 
-fn job_view(state: State, id: Str) -> JobView {
+fn job_view(state: State, id: Str, now: Moment) -> JobView {
   Job { title, customer, taken_in_at } = error.found(state.jobs.get(id))
-  joints =
-    state.joints.all_with_key(it => it.job, id).map(row => joint_view(row.key(), row.value()))
+  joints = state.joints
+    .all_with_key(it => it.job, id)
+    .map(row => joint_view(state, row.key(), row.value(), now))
   JobView { id, title, customer, taken_in_at, joints }
 }
 
 fn create(caller: Staff<Text>, request: Request, new: NewJob) -> Response {
   database.write(request, caller, (state, tx) => {
     id = take_in(edit state, edit tx, new)
-    Created(job_view(state, id)).respond()
+    Created(job_view(state, id, tx.now)).respond()
   })
 }
 
@@ -84,12 +89,13 @@ fn list(_: Staff<Text>, request: Request, wanted: Wanted) -> Page<JobSummary> {
 }
 
 fn show(_: Staff<Text>, request: Request, id: Str) -> JobView {
-  database.read(request, state => job_view(state, id))
+  now = Clock.now()
+  database.read(request, state => job_view(state, id, now))
 }
 
 fn withdraw(caller: Staff<Text>, request: Request, id: Str) -> Response {
-  database.write(request, caller, (state, _) => {
-    withdraw_joint(edit state, id)
+  database.write(request, caller, (state, tx) => {
+    withdraw_joint(edit state, tx, id)
     http.empty(204)
   })
 }

@@ -11,6 +11,9 @@ fn set_up_student(name: Str) -> Customer {
   (student, spare, head) = (sign_up(name), log_in(name).client, log_in("head"))
   _ = head.qualify(student)
   _ = head.post("/joints/{head.add_joint().id}/withdrawal")
+  (released, kept) = (head.add_joint(), head.add_joint())
+  for joint in [released, kept] { expect student.claim_joint(joint).status() == 201 }
+  expect student.delete("/joints/{released.id}/claim").status() == 204
   Customer {
     people: [student.client],
     staff: [head.client],
@@ -26,7 +29,10 @@ fn set_up_student(name: Str) -> Customer {
 
 test "each route keeps students apart" {
   set_time_limit(5m)
-  access_test.run(with_server, set_up_student)
+  access_test.run(with_server, set_up_student, [
+    // An open joint is for any student who is cleared for it.
+    :shared_input("POST /joints/:id/claim", "id"),
+  ])
 }
 
 // This fails if a generated request breaks a rule in state.stet, causes a panic or gets a 500.

@@ -41,3 +41,36 @@ pub inline fn qualifications_are_earned(before: State, after: State, tx: Tx) -> 
       and qualification == standard.qualification_for(piece.thickness_mm, tx.now)
   })
 }
+
+// A student claims only for themselves, under one current qualification that covers the whole
+// joint.
+pub inline fn claims_are_cleared(before: State, after: State, tx: Tx) -> Bool {
+  after.joints.all_changes(before.joints, (_, was, now) => {
+    joint = now else return true
+    :claimed(made) = joint.stage else return true
+    if was?.stage == joint.stage { return true }
+    qualification = before.qualifications.get((made.student, made.qualification)) else return false
+    made.student == tx.user_id
+      and made.claimed_at == tx.now
+      and qualification.clears(joint.features, tx.now)
+  })
+}
+
+// A joint is claimed only from the board. While a claim lasts, only its student or an instructor
+// can end it.
+pub inline fn claims_are_respected(before: State, after: State, tx: Tx) -> Bool {
+  after.joints.all_changes(before.joints, (_, was, now) => {
+    earlier = was else return true
+    joint = now else return false
+    if joint.stage == earlier.stage { return true }
+    match (earlier.stage, joint.stage) {
+      (:open, _) => true
+      (:claimed(made), :claimed(_)) => {
+        before.qualifications.get((made.student, made.qualification)) is some(qualification)
+          and qualification.status(tx.now) is not :current
+      }
+      (:claimed(made), _) => made.student == tx.user_id or access.is_instructor(tx.role)
+      (:withdrawn, _) => false
+    }
+  })
+}

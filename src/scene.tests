@@ -83,3 +83,5 @@ pub fn Person.add_joint(self, features: Text = plate("6")) -> PostedJoint {
 pub fn Person.status_of(self, joint: PostedJoint) -> Text {
   @get("/jobs/{joint.job}").text_at("joints.0.status")
 }
+
+pub fn Person.claim_joint(self, joint: PostedJoint) -> Reply { @post("/joints/{joint.id}/claim") }

@@ -3,6 +3,7 @@ import error
 import json { Json }
 import server/http { Created, Reply, Request, Response, Staff }
 import server/verbs { Verbs }
+import ./access
 import ./qualifications { LapseDays }
 import ./ranges { Piece, Reach }
 import ./state { database, Name, Standard }
@@ -28,6 +29,7 @@ fn create(caller: Staff<Text>, request: Request, new: NewStandard) -> Response {
 
   standard = Standard { name, piece, qualifies, lapse_days }
   database.write(request, caller, (state, tx) => {
+    access.require_instructor(tx)
     id = tx.new_id()
     state.standards.insert(id, standard)
     Created(view(id, standard)).respond()

@@ -1,7 +1,7 @@
 // The stored data. rules.stet says how it may change.
 import server/saved_state { Tx }
 import server/store
-import ./qualifications { LapseDays, Qualification }
+import ./qualifications { Held, LapseDays, Qualification }
 import ./ranges { Features, Piece, Reach, Thickness }
 import ./rules
 
@@ -25,13 +25,19 @@ pub data TestPiece {
 
 pub data Job { title: Name, customer: Name, taken_in_at: Moment }
 
-pub type Stage = open | withdrawn
+// Who took a joint, and the one qualification that cleared them for it.
+pub data Claim { student: Text, qualification: Text, claimed_at: Moment }
+
+pub type Stage = open | claimed(Claim) | withdrawn
 pub data Joint { job: Text, label: Name, features: Features, stage: Stage = :open }
 
-pub data JointIndexes { job: store.Index<Text> }
+pub data JointIndexes { job: store.Index<Text>, claimed_by: store.Index<Text> }
 
 pub JointIndexes is store.Indexes<Text, Joint> {
-  fn add_keys(edit self, _id: Text, joint: Joint) { @job.add(joint.job) }
+  fn add_keys(edit self, _id: Text, joint: Joint) {
+    @job.add(joint.job)
+    if joint.stage is :claimed(made) { @claimed_by.add(made.student) }
+  }
 }
 
 pub type State {
@@ -45,6 +51,45 @@ pub type State {
 
 pub State is store.Tables
 
+// These three follow an id that's stored in another row.
+pub fn State.joint(self, id: Str) -> Joint {
+  @joints.get(id) else panic("a joint is never removed")
+}
+
+pub fn State.job(self, joint: Joint) -> Job {
+  @jobs.get(joint.job) else panic("a job is never removed")
+}
+
+pub fn State.qualification(self, made: Claim) -> Qualification {
+  @qualifications.get((made.student, made.qualification))
+    else panic("a qualification is never removed")
+}
+
+// The student's current qualifications.
+pub fn State.held_by(self, student: Str, now: Moment) -> List<Held> {
+  claim every one in result { @qualifications.row((student, one.id)) == one.qualification }
+
+  rows = @qualifications.all().under(student).to_list()
+  rows
+    .filter(((_, qualification)) => qualification.status(now) is :current)
+    .map((((_, id), qualification)) => Held { id, qualification })
+}
+
+// A claim lasts only while its qualification is current. After that the joint is back on the board,
+// with no change to its row.
+pub fn State.live_claim(self, joint: Joint, now: Moment) -> Claim? {
+  :claimed(made) = joint.stage else return none
+  if @qualification(made).status(now) is :current { made } else { none }
+}
+
+pub fn State.is_on_board(self, joint: Joint, now: Moment) -> Bool {
+  match joint.stage {
+    :open => true
+    :claimed(_) => @live_claim(joint, now) is none
+    :withdrawn => false
+  }
+}
+
 pub const database = saved_state.Database<State>.new()
 
 pub State is saved_state.Stored {
@@ -55,7 +100,9 @@ pub State is saved_state.Stored {
     // A new table won't compile until it's listed here.
     State { standards: _, test_pieces: _, qualifications: _, jobs: _, joints: _ } = after
 
-    tx.guard_rule("only instructors judge", rules.only_instructors_judge(before, after, tx))
+    only_instructors_judge =
+      tx.keeps_rule("only instructors judge", rules.only_instructors_judge(before, after, tx))
+    proved require only_instructors_judge
 
     records_are_kept = tx.keeps_rule("records are kept", rules.records_are_kept(before, after))
     proved require records_are_kept
@@ -63,5 +110,13 @@ pub State is saved_state.Stored {
     qualifications_are_earned =
       tx.keeps_rule("qualifications are earned", rules.qualifications_are_earned(before, after, tx))
     proved require qualifications_are_earned
+
+    claims_are_cleared =
+      tx.keeps_rule("claims are cleared", rules.claims_are_cleared(before, after, tx))
+    proved require claims_are_cleared
+
+    claims_are_respected =
+      tx.keeps_rule("claims are respected", rules.claims_are_respected(before, after, tx))
+    proved require claims_are_respected
   }
 }

@@ -20,6 +20,7 @@ pub data NewTestPiece is Json { standard: Text, thickness_mm: Thickness, result:
 
 // Returns the piece's id, which is also its qualification's if it passed.
 pub fn record_test_piece(edit state: State, edit tx: Tx, student: Str, new: NewTestPiece) -> Text {
+  access.require_instructor(tx)
   access.refuse_own_work(tx, student)
   standard = error.found(state.standards.get(new.standard))
   error.check(

@@ -1,0 +1,96 @@
+// The routes by which a student claims a joint, or hands it back.
+import error
+import json { Json }
+import server/http { Created, MaybeStaff, Reply, Request, Response, SignedIn }
+import server/saved_state { Tx }
+import server/verbs { Verbs }
+import ./access
+import ./paging { Page, Wanted }
+import ./qualifications
+import ./ranges { Features }
+import ./state { Claim, database, Joint, State }
+
+pub fn add_routes(edit router: http.Router<Text>) {
+  router.write("POST /joints/:id/claim", create)
+  router.write("DELETE /joints/:id/claim", release)
+  router.read("GET /students/:student/claims", list)
+}
+
+pub fn claim_joint(edit state: State, tx: Tx, id: Str) -> Claim {
+  joint = error.found(state.joints.get(id))
+  held = state.held_by(tx.user_id, tx.now)
+  chosen = qualifications.choose(held, joint.features, tx.now) else fail error.forbidden(
+    "no one current qualification of yours covers this joint",
+    code: "not_qualified",
+  )
+
+  if not state.is_on_board(joint, tx.now) {
+    fail error.conflict("this joint isn't on the board", code: "not_open")
+  }
+
+  made = Claim { student: tx.user_id, qualification: chosen.id, claimed_at: tx.now }
+  state.joints.put(id, Joint { ..joint, stage: :claimed(made) })
+  made
+}
+
+pub fn release_joint(edit state: State, tx: Tx, id: Str) {
+  joint = error.found(state.joints.get(id))
+  :claimed(made) = joint.stage else fail error.not_found()
+  if not access.may_release(tx, made.student) { fail error.not_found() }
+  state.joints.put(id, Joint { ..joint, stage: :open })
+}
+
+data ClaimView is Json {
+  joint: Text,
+  job: Text,
+  label: Text,
+  features: Features,
+  qualification: Text,
+  claimed_at: Moment,
+  finish_before: Moment,
+}
+
+fn view(state: State, id: Str, made: Claim) -> ClaimView {
+  joint = state.joint(id)
+  ClaimView {
+    joint: id,
+    job: state.job(joint).title,
+    label: joint.label,
+    features: joint.features,
+    qualification: made.qualification,
+    claimed_at: made.claimed_at,
+    finish_before: state.qualification(made).lapses_at(),
+  }
+}
+
+fn create(caller: SignedIn<Text>, request: Request, id: Str) -> Response {
+  database.write(request, caller, (state, tx) => {
+    made = claim_joint(edit state, tx, id)
+    Created(view(state, id, made)).respond()
+  })
+}
+
+fn release(caller: SignedIn<Text>, request: Request, id: Str) -> Response {
+  database.write(request, caller, (state, tx) => {
+    release_joint(edit state, tx, id)
+    http.empty(204)
+  })
+}
+
+fn list(
+  caller: MaybeStaff<Text>,
+  request: Request,
+  student: Str,
+  wanted: Wanted,
+) -> Page<ClaimView> {
+  access.permit_record(caller, student)
+  now = Clock.now()
+  database.read(request, state => {
+    rows = state.joints.all_with_key(it => it.claimed_by, student)
+    page = rows.page(wanted.from, wanted.limit, (id, joint) => {
+      view(state, id, try state.live_claim(joint, now))
+    })
+
+    paging.reply(page)
+  })
+}
