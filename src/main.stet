@@ -11,6 +11,7 @@ import server/members
 import server/saved_state
 import ./access
 import ./accounts
+import ./board
 import ./claims
 import ./jobs
 import ./standards
@@ -22,6 +23,7 @@ fn add_routes(edit router: http.Router<Text>) {
   standards.add_routes(edit router)
   students.add_routes(edit router)
   jobs.add_routes(edit router)
+  board.add_routes(edit router)
   claims.add_routes(edit router)
   router.health("/healthz", () => true)
 }

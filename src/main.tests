@@ -21,6 +21,7 @@ fn set_up_student(name: Str) -> Customer {
       "POST /standards",
       "POST /students/:student/test-pieces",
       "/jobs/*",
+      "GET /joints/:id/cleared",
       "POST /joints/:id/withdrawal",
     ],
     leavers: [(spare, spare.new_request("POST", "/logout", ""))],

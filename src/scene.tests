@@ -85,3 +85,9 @@ pub fn Person.status_of(self, joint: PostedJoint) -> Text {
 }
 
 pub fn Person.claim_joint(self, joint: PostedJoint) -> Reply { @post("/joints/{joint.id}/claim") }
+
+// The ids of the joints on their board, in order.
+pub fn Person.board(self) -> List<Text> {
+  reply = @get("/board")
+  List.filled_by(reply.int_at("items.size"), i => reply.text_at("items.{i}.joint"))
+}

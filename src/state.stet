@@ -31,12 +31,17 @@ pub data Claim { student: Text, qualification: Text, claimed_at: Moment }
 pub type Stage = open | claimed(Claim) | withdrawn
 pub data Joint { job: Text, label: Name, features: Features, stage: Stage = :open }
 
-pub data JointIndexes { job: store.Index<Text>, claimed_by: store.Index<Text> }
+pub data JointIndexes {
+  job: store.Index<Text>,
+  claimed_by: store.Index<Text>,
+  is_to_do: store.Index<Bool>,
+}
 
 pub JointIndexes is store.Indexes<Text, Joint> {
   fn add_keys(edit self, _id: Text, joint: Joint) {
     @job.add(joint.job)
     if joint.stage is :claimed(made) { @claimed_by.add(made.student) }
+    @is_to_do.add(joint.stage is :open | :claimed(_))
   }
 }
 

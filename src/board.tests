@@ -1,0 +1,52 @@
+import server/scenarios { day, wait }
+import ./scene { log_in, mag_standard, plate, sign_up, with_server }
+
+with scenarios
+
+test "the board has only the open joints that the student is cleared for" {
+  with_server(() => {
+    (head, ann, bo) = (log_in("head"), sign_up("ann"), sign_up("bo"))
+    for student in [ann, bo] { _ = head.qualify(student) }
+    (open, taken, withdrawn) = (head.add_joint(), head.add_joint(), head.add_joint())
+    _ = head.add_joint(plate("21"))
+    expect bo.claim_joint(taken).status() == 201
+    expect head.post("/joints/{withdrawn.id}/withdrawal").status() == 204
+    expect ann.board() == [open.id]
+    expect sign_up("stranger").board() == []
+
+    wait(day * 10)
+    expect ann.board() == []
+    _ = head.qualify(ann)
+    expect ann.board() == [open.id, taken.id]
+  })
+}
+
+test "the board and a claim favor the skill that would lapse first" {
+  with_server(() => {
+    (head, ann) = (log_in("head"), sign_up("ann"))
+    _ = head.qualify(ann, "10")
+    at_risk = head.qualify(ann, "3", mag_standard.replace(`"lapse_days":10`, `"lapse_days":2`))
+    thick = head.add_joint(plate("15"))
+    (thin, later) = (head.add_joint(plate("4")), head.add_joint(plate("5")))
+    expect ann.board() == [thin.id, later.id, thick.id]
+    expect ann.get("/board").text_at("items.0.qualification") == at_risk
+
+    window = ann.get("/board?skip=1&limit=1")
+    expect window.int_at("total") == 3 and window.int_at("items.size") == 1
+    expect window.text_at("items.0.joint") == later.id
+    expect ann.get("/board?skip=9").int_at("items.size") == 0
+    expect ann.claim_joint(thin).text_at("qualification") == at_risk
+  })
+}
+
+test "an instructor sees who is cleared for a joint" {
+  with_server(() => {
+    (head, ann, bo) = (log_in("head"), sign_up("ann"), sign_up("bo"))
+    _ = (head.qualify(ann, "3"), head.qualify(bo, "10"))
+    path = "/joints/{head.add_joint(plate("7")).id}/cleared"
+    expect head.get(path).int_at("items.size") == 1
+    expect head.get(path).text_at("items.0.student") == bo.id
+    wait(day * 10)
+    expect head.get(path).int_at("items.size") == 0
+  })
+}
