@@ -36,10 +36,14 @@ pub fn take_in(edit state: State, edit tx: Tx, new: NewJob) -> Text {
 pub fn withdraw_joint(edit state: State, tx: Tx, id: Str) {
   access.require_instructor(tx)
   joint = error.found(state.joints.get(id))
+  if joint.stage is :welded(_) {
+    fail error.conflict("this joint is already welded", code: "welded")
+  }
+
   state.joints.put(id, Joint { ..joint, stage: :withdrawn })
 }
 
-type JointStatus = open | claimed | withdrawn
+type JointStatus = open | claimed | welded | withdrawn
 
 data JointView is Json { id: Text, label: Text, features: Features, status: JointStatus }
 
@@ -47,6 +51,7 @@ fn joint_view(state: State, id: Str, joint: Joint, now: Moment) -> JointView {
   status: JointStatus = match joint.stage {
     :open => :open
     :claimed(_) => if state.is_on_board(joint, now) { :open } else { :claimed }
+    :welded(_) => :welded
     :withdrawn => :withdrawn
   }
 

@@ -16,6 +16,7 @@ import ./claims
 import ./jobs
 import ./standards
 import ./students
+import ./welds
 import ./state { database }
 
 fn add_routes(edit router: http.Router<Text>) {
@@ -25,6 +26,7 @@ fn add_routes(edit router: http.Router<Text>) {
   jobs.add_routes(edit router)
   board.add_routes(edit router)
   claims.add_routes(edit router)
+  welds.add_routes(edit router)
   router.health("/healthz", () => true)
 }
 

@@ -14,6 +14,7 @@ fn set_up_student(name: Str) -> Customer {
   (released, kept) = (head.add_joint(), head.add_joint())
   for joint in [released, kept] { expect student.claim_joint(joint).status() == 201 }
   expect student.delete("/joints/{released.id}/claim").status() == 204
+  expect student.weld(head.add_joint()).status() == 201
   Customer {
     people: [student.client],
     staff: [head.client],
@@ -33,6 +34,7 @@ test "each route keeps students apart" {
   access_test.run(with_server, set_up_student, [
     // An open joint is for any student who is cleared for it.
     :shared_input("POST /joints/:id/claim", "id"),
+    :shared_reply("GET /board"),
   ])
 }
 

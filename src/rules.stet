@@ -20,7 +20,12 @@ pub inline fn only_instructors_judge(before: State, after: State, tx: Tx) -> Boo
 pub inline fn records_are_kept(before: State, after: State) -> Bool {
   after.standards.all_old_rows(before.standards, _ => false)
     and after.test_pieces.all_old_rows(before.test_pieces, _ => false)
-    and after.qualifications.all_old_rows(before.qualifications, _ => false)
+    and after.qualifications.all_changes(before.qualifications, (_, was, now) => {
+      earlier = was else return true
+      later = now else return false
+      later.range == earlier.range and later.lapse_days == earlier.lapse_days
+    })
+    and after.welds.all_old_rows(before.welds, _ => false)
     and after.jobs.all_old_rows(before.jobs, _ => false)
     and after.joints.all_changes(before.joints, (_, was, now) => {
       earlier = was else return true
@@ -49,7 +54,7 @@ pub inline fn claims_are_cleared(before: State, after: State, tx: Tx) -> Bool {
     joint = now else return true
     :claimed(made) = joint.stage else return true
     if was?.stage == joint.stage { return true }
-    qualification = before.qualifications.get((made.student, made.qualification)) else return false
+    qualification = before.qualifications.get(made.qualification_key()) else return false
     made.student == tx.user_id
       and made.claimed_at == tx.now
       and qualification.clears(joint.features, tx.now)
@@ -66,11 +71,39 @@ pub inline fn claims_are_respected(before: State, after: State, tx: Tx) -> Bool 
     match (earlier.stage, joint.stage) {
       (:open, _) => true
       (:claimed(made), :claimed(_)) => {
-        before.qualifications.get((made.student, made.qualification)) is some(qualification)
+        before.qualifications.get(made.qualification_key()) is some(qualification)
           and qualification.status(tx.now) is not :current
       }
       (:claimed(made), _) => made.student == tx.user_id or access.is_instructor(tx.role)
-      (:withdrawn, _) => false
+      (:welded(_), _) | (:withdrawn, _) => false
     }
+  })
+}
+
+// A weld is finished by its joint's claimant, while the claim's qualification still clears them.
+pub inline fn welds_are_cleared(before: State, after: State, tx: Tx) -> Bool {
+  after.welds.all_changes(before.welds, (id, was, now) => {
+    if was is not none { return true }
+    weld = now else return true
+    joint = before.joints.get(weld.joint) else return false
+    qualification = before.qualifications.get(weld.made.qualification_key()) else return false
+    weld.made.student == tx.user_id
+      and joint.stage == :claimed(weld.made)
+      and after.joints.get(weld.joint)?.stage == some(:welded(id))
+      and qualification.clears(joint.features, tx.now)
+      and weld.finished_at == tx.now
+      and weld.qualified_until == qualification.lapses_at()
+  })
+}
+
+// Only its holder renews a qualification, and only while it's current.
+pub inline fn nothing_is_revived(before: State, after: State, tx: Tx) -> Bool {
+  after.qualifications.all_changes(before.qualifications, ((student, _), was, now) => {
+    earlier = was else return true
+    later = now else return false
+    later.last_used == earlier.last_used
+      or (student == tx.user_id
+        and earlier.status(tx.now) is :current
+        and later.last_used == tx.now)
   })
 }

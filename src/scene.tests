@@ -84,10 +84,18 @@ pub fn Person.status_of(self, joint: PostedJoint) -> Text {
   @get("/jobs/{joint.job}").text_at("joints.0.status")
 }
 
-pub fn Person.claim_joint(self, joint: PostedJoint) -> Reply { @post("/joints/{joint.id}/claim") }
-
 // The ids of the joints on their board, in order.
 pub fn Person.board(self) -> List<Text> {
   reply = @get("/board")
   List.filled_by(reply.int_at("items.size"), i => reply.text_at("items.{i}.joint"))
+}
+
+pub fn Person.claim_joint(self, joint: PostedJoint) -> Reply { @post("/joints/{joint.id}/claim") }
+pub fn Person.finish(self, joint: PostedJoint) -> Reply { @post("/joints/{joint.id}/weld") }
+pub fn Person.welds(self) -> Reply { @get("/students/{@id}/welds?limit=200") }
+
+// Claims the joint and finishes it.
+pub fn Person.weld(self, joint: PostedJoint) -> Reply {
+  expect @claim_joint(joint).status() == 201
+  @finish(joint)
 }

@@ -28,7 +28,9 @@ pub data Job { title: Name, customer: Name, taken_in_at: Moment }
 // Who took a joint, and the one qualification that cleared them for it.
 pub data Claim { student: Text, qualification: Text, claimed_at: Moment }
 
-pub type Stage = open | claimed(Claim) | withdrawn
+pub fn Claim.qualification_key(self) -> (Text, Text) { (@student, @qualification) }
+
+pub type Stage = open | claimed(Claim) | welded(weld: Text) | withdrawn
 pub data Joint { job: Text, label: Name, features: Features, stage: Stage = :open }
 
 pub data JointIndexes {
@@ -45,6 +47,16 @@ pub JointIndexes is store.Indexes<Text, Joint> {
   }
 }
 
+// `qualified_until` is when its qualification was due to lapse, before this weld renewed it.
+pub data Weld { joint: Text, made: Claim, finished_at: Moment, qualified_until: Moment }
+  where finished_at < qualified_until
+
+pub data WeldIndexes { student: store.Index<Text> }
+
+pub WeldIndexes is store.Indexes<Text, Weld> {
+  fn add_keys(edit self, _id: Text, weld: Weld) { @student.add(weld.made.student) }
+}
+
 pub type State {
   pub standards: store.Table<Text, Standard> = store.Table(),
   // These two are by student and id. A qualification has the key of the piece that earned it.
@@ -52,22 +64,24 @@ pub type State {
   pub qualifications: store.Table<(Text, Text), Qualification> = store.Table(),
   pub jobs: store.Table<Text, Job> = store.Table(),
   pub joints: store.Table<Text, Joint, store.InMemory, JointIndexes> = store.Table(),
+  pub welds: store.Table<Text, Weld, store.InMemory, WeldIndexes> = store.Table(),
 }
 
 pub State is store.Tables
 
-// These three follow an id that's stored in another row.
+// These follow an id that's stored in another row.
 pub fn State.joint(self, id: Str) -> Joint {
   @joints.get(id) else panic("a joint is never removed")
 }
+
+pub fn State.weld(self, id: Str) -> Weld { @welds.get(id) else panic("a weld is never removed") }
 
 pub fn State.job(self, joint: Joint) -> Job {
   @jobs.get(joint.job) else panic("a job is never removed")
 }
 
 pub fn State.qualification(self, made: Claim) -> Qualification {
-  @qualifications.get((made.student, made.qualification))
-    else panic("a qualification is never removed")
+  @qualifications.get(made.qualification_key()) else panic("a qualification is never removed")
 }
 
 // The student's current qualifications.
@@ -91,7 +105,7 @@ pub fn State.is_on_board(self, joint: Joint, now: Moment) -> Bool {
   match joint.stage {
     :open => true
     :claimed(_) => @live_claim(joint, now) is none
-    :withdrawn => false
+    :welded(_) | :withdrawn => false
   }
 }
 
@@ -103,7 +117,7 @@ pub State is saved_state.Stored {
   // This runs after every change, whichever route made it. If a rule is broken, nothing is saved.
   fn rules(before: State, after: State, edit tx: Tx) {
     // A new table won't compile until it's listed here.
-    State { standards: _, test_pieces: _, qualifications: _, jobs: _, joints: _ } = after
+    State { standards: _, test_pieces: _, qualifications: _, jobs: _, joints: _, welds: _ } = after
 
     only_instructors_judge =
       tx.keeps_rule("only instructors judge", rules.only_instructors_judge(before, after, tx))
@@ -123,5 +137,13 @@ pub State is saved_state.Stored {
     claims_are_respected =
       tx.keeps_rule("claims are respected", rules.claims_are_respected(before, after, tx))
     proved require claims_are_respected
+
+    welds_are_cleared =
+      tx.keeps_rule("welds are cleared", rules.welds_are_cleared(before, after, tx))
+    proved require welds_are_cleared
+
+    nothing_is_revived =
+      tx.keeps_rule("nothing is revived", rules.nothing_is_revived(before, after, tx))
+    proved require nothing_is_revived
   }
 }

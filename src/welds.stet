@@ -1,0 +1,95 @@
+// The routes by which a student finishes a weld, and sees their work.
+import error
+import json { Json }
+import server/http { Created, MaybeStaff, Reply, Request, Response, SignedIn }
+import server/saved_state { Tx }
+import server/verbs { Verbs }
+import ./access
+import ./paging { Page, Wanted }
+import ./state { database, Joint, State, Weld }
+
+pub fn add_routes(edit router: http.Router<Text>) {
+  router.write("POST /joints/:id/weld", create)
+  router.read("GET /students/:student/welds", list)
+}
+
+// Returns the weld's id.
+pub fn finish_weld(edit state: State, edit tx: Tx, joint_id: Str) -> Text {
+  joint = error.found(state.joints.get(joint_id))
+  :claimed(made) = joint.stage else fail not_claimed()
+  if made.student != tx.user_id { fail not_claimed() }
+  var qualification = state.qualification(made)
+  if not qualification.clears(joint.features, tx.now) {
+    fail error.conflict(
+      "the qualification that you claimed this joint under is {qualification.status(tx.now)}",
+      code: "claim_ended",
+    )
+  }
+
+  id = tx.new_id()
+  state.welds.insert(id, Weld {
+    joint: joint_id,
+    made,
+    finished_at: tx.now,
+    qualified_until: qualification.lapses_at(),
+  })
+
+  state.joints.put(joint_id, Joint { ..joint, stage: :welded(id) })
+  qualification.last_used = tx.now
+  state.qualifications.put(made.qualification_key(), qualification)
+  id
+}
+
+fn not_claimed() -> error.Error {
+  error.conflict("you have no claim on this joint", code: "not_claimed")
+}
+
+pub data WeldView {
+  id: Text,
+  job: Text,
+  joint: Text,
+  label: Text,
+  student: Text,
+  qualification: Text,
+  claimed_at: Moment,
+  finished_at: Moment,
+  qualified_until: Moment,
+}
+
+pub WeldView is Json { writes_null = true }
+
+pub fn weld_view(state: State, id: Str) -> WeldView {
+  weld = state.weld(id)
+  joint = state.joint(weld.joint)
+  WeldView {
+    id,
+    job: state.job(joint).title,
+    joint: weld.joint,
+    label: joint.label,
+    student: weld.made.student,
+    qualification: weld.made.qualification,
+    claimed_at: weld.made.claimed_at,
+    finished_at: weld.finished_at,
+    qualified_until: weld.qualified_until,
+  }
+}
+
+fn create(caller: SignedIn<Text>, request: Request, id: Str) -> Response {
+  database.write(request, caller, (state, tx) => {
+    weld = finish_weld(edit state, edit tx, id)
+    Created(weld_view(state, weld)).respond()
+  })
+}
+
+fn list(
+  caller: MaybeStaff<Text>,
+  request: Request,
+  student: Str,
+  wanted: Wanted,
+) -> Page<WeldView> {
+  access.permit_record(caller, student)
+  database.read(request, state => {
+    rows = state.welds.all_with_key(it => it.student, student).reversed()
+    paging.reply(rows.page(wanted.from, wanted.limit, (id, _) => weld_view(state, id)))
+  })
+}

@@ -1,0 +1,71 @@
+import tasks
+import server/scenarios { day, wait }
+import ./scene { log_in, plate, refusal, sign_up, with_server }
+
+with scenarios
+
+test "a weld keeps its own qualification current, and no other" {
+  with_server(() => {
+    (head, ann) = (log_in("head"), sign_up("ann"))
+    (_, used) = (head.qualify(ann, "3"), head.qualify(ann, "10"))
+    wait(day * 9)
+    joint = head.add_joint(plate("15"))
+    expect ann.weld(joint).text_at("qualification") == used
+    expect head.status_of(joint) == "welded"
+    expect ann.welds().text_at("items.0.joint") == joint.id
+
+    wait(day * 9)
+    expect ann.qualifications().text_at("items.0.status") == "lapsed"
+    expect ann.qualifications().text_at("items.1.status") == "current"
+    wait(day)
+    expect ann.qualifications().text_at("items.1.status") == "lapsed"
+  })
+}
+
+test "finishing an old claim doesn't bring a lapsed qualification back" {
+  with_server(() => {
+    (head, ann) = (log_in("head"), sign_up("ann"))
+    _ = head.qualify(ann)
+    joint = head.add_joint()
+    wait(day * 9)
+    expect ann.claim_joint(joint).status() == 201
+    wait(day)
+    expect refusal(ann.finish(joint)) == "409 claim_ended"
+    expect ann.qualifications().text_at("items.0.status") == "lapsed"
+
+    // Nor does a new test piece bring the old claim back.
+    _ = head.qualify(ann)
+    expect refusal(ann.finish(joint)) == "409 claim_ended"
+    expect ann.weld(joint).status() == 201
+  })
+}
+
+test "only its claimant finishes a joint, and then it stays welded" {
+  with_server(() => {
+    (head, ann, bo) = (log_in("head"), sign_up("ann"), sign_up("bo"))
+    for student in [ann, bo] { _ = head.qualify(student) }
+    joint = head.add_joint()
+    expect refusal(ann.finish(joint)) == "409 not_claimed"
+    expect ann.claim_joint(joint).status() == 201
+    expect refusal(bo.finish(joint)) == "409 not_claimed"
+    expect ann.finish(joint).status() == 201
+    expect refusal(ann.finish(joint)) == "409 not_claimed"
+    expect refusal(bo.claim_joint(joint)) == "409 not_open"
+    expect refusal(head.post("/joints/{joint.id}/withdrawal")) == "409 welded"
+    expect bo.board() == []
+  })
+}
+
+test "a joint that's finished as it's withdrawn ends up as just one of those" {
+  with_server(() => {
+    (head, ann) = (log_in("head"), sign_up("ann"))
+    _ = head.qualify(ann)
+    joint = head.add_joint()
+    expect ann.claim_joint(joint).status() == 201
+    statuses = simulate(only: [], () => tasks.map_index(2, i => {
+      (if i == 0 { ann.finish(joint) } else { head.post("/joints/{joint.id}/withdrawal") }).status()
+    }))
+
+    expect statuses == if head.status_of(joint) == "welded" { [201, 409] } else { [409, 204] }
+  })
+}
