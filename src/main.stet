@@ -13,6 +13,7 @@ import ./access
 import ./accounts
 import ./board
 import ./claims
+import ./inspections
 import ./jobs
 import ./standards
 import ./students
@@ -27,6 +28,7 @@ fn add_routes(edit router: http.Router<Text>) {
   board.add_routes(edit router)
   claims.add_routes(edit router)
   welds.add_routes(edit router)
+  inspections.add_routes(edit router)
   router.health("/healthz", () => true)
 }
 

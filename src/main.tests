@@ -22,6 +22,7 @@ fn set_up_student(name: Str) -> Customer {
       "POST /standards",
       "POST /students/:student/test-pieces",
       "/jobs/*",
+      "GET /inspections",
       "GET /joints/:id/cleared",
       "POST /joints/:id/withdrawal",
     ],

@@ -1,10 +1,17 @@
 // A skill that one passed test piece has shown, and how long it stays current.
 import ./ranges { Features, Range }
+import ./sampling { Policy, Results }
 
 pub type LapseDays = Int where 1 <= it <= 3_650
 
 // `last_used` is when its test piece was passed, or when a weld was last finished under it.
-pub data Qualification { range: Range, lapse_days: LapseDays, last_used: Moment }
+pub data Qualification {
+  range: Range,
+  lapse_days: LapseDays,
+  inspection: Policy,
+  last_used: Moment,
+  results: Results = Results {},
+}
 
 pub type Status = current | lapsed
 

@@ -23,7 +23,9 @@ pub inline fn records_are_kept(before: State, after: State) -> Bool {
     and after.qualifications.all_changes(before.qualifications, (_, was, now) => {
       earlier = was else return true
       later = now else return false
-      later.range == earlier.range and later.lapse_days == earlier.lapse_days
+      later.range == earlier.range
+        and later.lapse_days == earlier.lapse_days
+        and later.inspection == earlier.inspection
     })
     and after.welds.all_old_rows(before.welds, _ => false)
     and after.jobs.all_old_rows(before.jobs, _ => false)

@@ -30,11 +30,21 @@ pub fn created_id(reply: Reply) -> Text {
 }
 
 // A piece of 3 to 12 mm qualifies for MAG and MIG, flat and vertical up, from 3 mm to twice its
-// own thickness.
+// own thickness. Every weld is sampled.
 pub const mag_standard = `{"name":"MAG plate","lapse_days":10,`
   + `"piece":{"process":"mag","position":"vertical_up","min_mm":3,"max_mm":12},`
   + `"qualifies":{"processes":["mag","mig"],"positions":["flat","vertical_up"],`
-  + `"thinnest":{"mm":3},"thickest":{"percent":200}}}`
+  + `"thinnest":{"mm":3},"thickest":{"percent":200}},`
+  + `"inspection":{"reduced_percent":100,"normal_percent":100,"tightened_percent":100,`
+  + `"passes_to_lower":2,"extras_after_failure":2}}`
+
+// The same standard with other sampling rates.
+pub fn sampled_at(reduced: Int, normal: Int, tightened: Int) -> Text {
+  mag_standard
+    .replace(`reduced_percent":100`, "reduced_percent\":{reduced}")
+    .replace(`normal_percent":100`, "normal_percent\":{normal}")
+    .replace(`tightened_percent":100`, "tightened_percent\":{tightened}")
+}
 
 // Sends a test piece's result. `mm` is its thickness, as JSON.
 pub fn Person.judge_piece(
@@ -98,4 +108,10 @@ pub fn Person.welds(self) -> Reply { @get("/students/{@id}/welds?limit=200") }
 pub fn Person.weld(self, joint: PostedJoint) -> Reply {
   expect @claim_joint(joint).status() == 201
   @finish(joint)
+}
+
+// The ids of the welds that are waiting for inspection.
+pub fn Person.waiting(self) -> List<Text> {
+  reply = @get("/inspections?limit=200")
+  List.filled_by(reply.int_at("items.size"), i => reply.text_at("items.{i}.id"))
 }

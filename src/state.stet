@@ -4,15 +4,27 @@ import server/store
 import ./qualifications { Held, LapseDays, Qualification }
 import ./ranges { Features, Piece, Reach, Thickness }
 import ./rules
+import ./sampling { Policy }
 
 pub type Name = Text where 1 <= it.size <= 200
 pub type Outcome = passed | failed
 
 // The instructors' rule for one kind of test piece.
-pub data Standard { name: Name, piece: Piece, qualifies: Reach, lapse_days: LapseDays }
+pub data Standard {
+  name: Name,
+  piece: Piece,
+  qualifies: Reach,
+  lapse_days: LapseDays,
+  inspection: Policy,
+}
 
 pub fn Standard.qualification_for(self, tested: Thickness, now: Moment) -> Qualification {
-  Qualification { range: @qualifies.range_for(tested), lapse_days: @lapse_days, last_used: now }
+  Qualification {
+    range: @qualifies.range_for(tested),
+    lapse_days: @lapse_days,
+    inspection: @inspection,
+    last_used: now,
+  }
 }
 
 pub data TestPiece {
@@ -47,14 +59,25 @@ pub JointIndexes is store.Indexes<Text, Joint> {
   }
 }
 
-// `qualified_until` is when its qualification was due to lapse, before this weld renewed it.
-pub data Weld { joint: Text, made: Claim, finished_at: Moment, qualified_until: Moment }
-  where finished_at < qualified_until
+// Why a weld was called in for inspection.
+pub type Reason = sample
 
-pub data WeldIndexes { student: store.Index<Text> }
+// `qualified_until` is when its qualification was due to lapse, before this weld renewed it.
+pub data Weld {
+  joint: Text,
+  made: Claim,
+  finished_at: Moment,
+  qualified_until: Moment,
+  called_for: Reason?,
+} where finished_at < qualified_until
+
+pub data WeldIndexes { student: store.Index<Text>, is_waiting: store.Index<Bool> }
 
 pub WeldIndexes is store.Indexes<Text, Weld> {
-  fn add_keys(edit self, _id: Text, weld: Weld) { @student.add(weld.made.student) }
+  fn add_keys(edit self, _id: Text, weld: Weld) {
+    @student.add(weld.made.student)
+    @is_waiting.add(weld.called_for is not none)
+  }
 }
 
 pub type State {

@@ -8,6 +8,7 @@ import ./access
 import ./paging { Page, Wanted }
 import ./qualifications { Qualification, Status }
 import ./ranges { Range, Thickness }
+import ./sampling { Level }
 import ./state { database, Outcome, State, TestPiece }
 
 pub fn add_routes(edit router: http.Router<Text>) {
@@ -45,7 +46,14 @@ pub fn record_test_piece(edit state: State, edit tx: Tx, student: Str, new: NewT
   id
 }
 
-pub data QualificationView is Json { id: Text, status: Status, range: Range, lapses_at: Moment }
+pub data QualificationView is Json {
+  id: Text,
+  status: Status,
+  range: Range,
+  lapses_at: Moment,
+  inspection_level: Level,
+  sample_percent: Int,
+}
 
 pub fn qualification_view(id: Str, qualification: Qualification, now: Moment) -> QualificationView {
   QualificationView {
@@ -53,6 +61,8 @@ pub fn qualification_view(id: Str, qualification: Qualification, now: Moment) ->
     status: qualification.status(now),
     range: qualification.range,
     lapses_at: qualification.lapses_at(),
+    inspection_level: qualification.results.level,
+    sample_percent: qualification.inspection.percent(qualification.results.level),
   }
 }
 

@@ -6,7 +6,8 @@ import server/saved_state { Tx }
 import server/verbs { Verbs }
 import ./access
 import ./paging { Page, Wanted }
-import ./state { database, Joint, State, Weld }
+import ./sampling { Roll }
+import ./state { database, Joint, Reason, State, Weld }
 
 pub fn add_routes(edit router: http.Router<Text>) {
   router.write("POST /joints/:id/weld", create)
@@ -14,7 +15,7 @@ pub fn add_routes(edit router: http.Router<Text>) {
 }
 
 // Returns the weld's id.
-pub fn finish_weld(edit state: State, edit tx: Tx, joint_id: Str) -> Text {
+pub fn finish_weld(edit state: State, edit tx: Tx, joint_id: Str, roll: Roll) -> Text {
   joint = error.found(state.joints.get(joint_id))
   :claimed(made) = joint.stage else fail not_claimed()
   if made.student != tx.user_id { fail not_claimed() }
@@ -26,12 +27,14 @@ pub fn finish_weld(edit state: State, edit tx: Tx, joint_id: Str) -> Text {
     )
   }
 
+  is_sampled = qualification.inspection.samples(qualification.results.level, roll)
   id = tx.new_id()
   state.welds.insert(id, Weld {
     joint: joint_id,
     made,
     finished_at: tx.now,
     qualified_until: qualification.lapses_at(),
+    called_for: if is_sampled { :sample } else { none },
   })
 
   state.joints.put(joint_id, Joint { ..joint, stage: :welded(id) })
@@ -54,6 +57,7 @@ pub data WeldView {
   claimed_at: Moment,
   finished_at: Moment,
   qualified_until: Moment,
+  called_for: Reason?,
 }
 
 pub WeldView is Json { writes_null = true }
@@ -71,12 +75,13 @@ pub fn weld_view(state: State, id: Str) -> WeldView {
     claimed_at: weld.made.claimed_at,
     finished_at: weld.finished_at,
     qualified_until: weld.qualified_until,
+    called_for: weld.called_for,
   }
 }
 
 fn create(caller: SignedIn<Text>, request: Request, id: Str) -> Response {
   database.write(request, caller, (state, tx) => {
-    weld = finish_weld(edit state, edit tx, id)
+    weld = finish_weld(edit state, edit tx, id, Random.below(100))
     Created(weld_view(state, weld)).respond()
   })
 }
