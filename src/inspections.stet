@@ -1,11 +1,63 @@
 // The routes by which instructors inspect welds.
-import server/http { Request, Staff }
+import error
+import json { Json }
+import server/http { Request, Response, Staff }
+import server/saved_state { Tx }
 import server/verbs { Verbs }
+import ./access
 import ./paging { Page, Wanted }
-import ./state { database }
+import ./state { database, Joint, Outcome, Remarks, State, Verdict, Weld }
 import ./welds { weld_view, WeldView }
 
-pub fn add_routes(edit router: http.Router<Text>) { router.read("GET /inspections", list_waiting) }
+pub fn add_routes(edit router: http.Router<Text>) {
+  router.read("GET /inspections", list_waiting)
+  router.write("POST /welds/:id/verdict", create_verdict)
+}
+
+pub data NewVerdict is Json { result: Outcome, remarks: Remarks = "" }
+
+// The weld needn't have been called in. An instructor may check any, as when a repair comes back.
+pub fn inspect(edit state: State, tx: Tx, id: Str, new: NewVerdict) {
+  access.require_instructor(tx)
+  weld = error.found(state.welds.get(id))
+  access.refuse_own_work(tx, weld.made.student)
+  if weld.verdict is not none {
+    fail error.conflict("this weld already has a verdict", code: "already_inspected")
+  }
+
+  verdict = Verdict {
+    outcome: new.result,
+    remarks: new.remarks,
+    inspector: tx.user_id,
+    inspected_at: tx.now,
+  }
+
+  state.welds.put(id, Weld { ..weld, verdict })
+
+  var qualification = state.qualification(weld.made)
+  match new.result {
+    :passed => qualification.results = qualification.results.after_pass(qualification.inspection)
+    :failed => {
+      qualification.results = qualification.results.after_failure()
+      reopen(edit state, weld.joint, id)
+    }
+  }
+
+  state.qualifications.put(weld.made.qualification_key(), qualification)
+}
+
+fn reopen(edit state: State, joint_id: Str, failed_weld: Str) {
+  joint = state.joint(joint_id)
+  if joint.stage != :welded(failed_weld) { panic("a joint stays welded until that weld fails") }
+  state.joints.put(joint_id, Joint { ..joint, stage: :open })
+}
+
+fn create_verdict(caller: Staff<Text>, request: Request, id: Str, new: NewVerdict) -> Response {
+  database.write(request, caller, (state, tx) => {
+    inspect(edit state, tx, id, new)
+    http.json_of(201, weld_view(state, id))
+  })
+}
 
 fn list_waiting(_: Staff<Text>, request: Request, wanted: Wanted) -> Page<WeldView> {
   database.read(request, state => {

@@ -1,5 +1,5 @@
 import server/scenarios
-import ./scene { log_in, sampled_at, sign_up, with_server }
+import ./scene { created_id, log_in, plate, refusal, sampled_at, sign_up, with_server }
 
 with scenarios
 
@@ -25,5 +25,70 @@ test "a standard can't sample less after a failure, or sample nothing" {
     for standard in [sampled_at(10, 50, 49), sampled_at(51, 50, 100), sampled_at(0, 50, 100)] {
       expect head.post("/standards", standard).status() == 400
     }
+  })
+}
+
+test "results raise and lower the share that's sampled" {
+  with_server(() => {
+    (head, ann) = (log_in("head"), sign_up("ann"))
+    _ = head.qualify(ann, standard: sampled_at(5, 20, 100))
+    percents = ["passed", "passed", "failed", "passed", "passed"].map(outcome => {
+      expect head.inspect(created_id(ann.weld(head.add_joint())), outcome).status() == 201
+      ann.qualifications().int_at("items.0.sample_percent")
+    })
+
+    expect percents == [20, 5, 100, 100, 20]
+  })
+}
+
+test "a failed joint goes back on the board, and its new weld is always inspected" {
+  with_server(() => {
+    (head, ann, bo) = (log_in("head"), sign_up("ann"), sign_up("bo"))
+    _ = (head.qualify(ann), head.qualify(bo, standard: sampled_at(1, 1, 1)))
+    joint = head.add_joint()
+    weld = created_id(ann.weld(joint))
+    expect head.post("/welds/{weld}/verdict", `{"result":"failed","remarks":"Undercut"}`).status()
+      == 201
+    expect ann.welds().text_at("items.0.verdict.remarks") == "Undercut"
+    expect head.waiting() == [] and bo.board() == [joint.id]
+    expect bo.weld(joint).text_at("called_for") == "rework"
+  })
+}
+
+test "a second failure suspends that qualification, ends its claims, and leaves the others" {
+  with_server(() => {
+    (head, ann) = (log_in("head"), sign_up("ann"))
+    _ = head.qualify(ann, "10")
+    welds = List.filled_by(3, _ => created_id(ann.weld(head.add_joint(plate("15")))))
+    unfinished = head.add_joint(plate("15"))
+    expect ann.claim_joint(unfinished).status() == 201
+    _ = head.qualify(ann, "3")
+
+    expect head.inspect(welds[0], "failed").status() == 201
+    expect head.inspect(welds[1], "passed").status() == 201
+    expect ann.qualifications().text_at("items.0.status") == "current"
+    expect head.inspect(welds[2], "failed").status() == 201
+    expect ann.qualifications().text_at("items.0.status") == "suspended"
+
+    expect head.status_of(unfinished) == "open" and ann.board() == []
+    expect refusal(ann.finish(unfinished)) == "409 claim_ended"
+    expect refusal(ann.claim_joint(unfinished)) == "403 not_qualified"
+    expect ann.weld(head.add_joint(plate("5"))).status() == 201
+
+    // Only a new test piece gets her back to thick plate.
+    _ = head.qualify(ann, "10")
+    expect ann.weld(unfinished).status() == 201
+  })
+}
+
+test "a verdict is an instructor's, and is final" {
+  with_server(() => {
+    (head, ann) = (log_in("head"), sign_up("ann"))
+    _ = head.qualify(ann)
+    weld = created_id(ann.weld(head.add_joint()))
+    expect ann.inspect(weld, "passed").status() == 403
+    expect head.inspect("nothing", "passed").status() == 404
+    expect head.inspect(weld, each("passed", "failed")).status() == 201
+    expect refusal(head.inspect(weld, each("passed", "failed"))) == "409 already_inspected"
   })
 }

@@ -14,6 +14,10 @@ fn set_up_student(name: Str) -> Customer {
   (released, kept) = (head.add_joint(), head.add_joint())
   for joint in [released, kept] { expect student.claim_joint(joint).status() == 201 }
   expect student.delete("/joints/{released.id}/claim").status() == 204
+  for outcome in ["passed", "failed"] {
+    expect head.inspect(student.weld(head.add_joint()).text_at("id"), outcome).status() == 201
+  }
+
   expect student.weld(head.add_joint()).status() == 201
   Customer {
     people: [student.client],
@@ -22,6 +26,7 @@ fn set_up_student(name: Str) -> Customer {
       "POST /standards",
       "POST /students/:student/test-pieces",
       "/jobs/*",
+      "POST /welds/:id/verdict",
       "GET /inspections",
       "GET /joints/:id/cleared",
       "POST /joints/:id/withdrawal",

@@ -13,19 +13,32 @@ pub data Qualification {
   results: Results = Results {},
 }
 
-pub type Status = current | lapsed
+pub type Status = current | lapsed | suspended
+
+const failures_to_suspend = 2
 
 pub fn Qualification.lapses_at(self) -> Moment { @last_used + 24h * @lapse_days }
 
 pub fn Qualification.status(self, now: Moment) -> Status {
+  if @results.failures >= failures_to_suspend { return :suspended }
   if now >= @lapses_at() { :lapsed } else { :current }
 }
 
 // Whether this one qualification lets its holder weld the joint.
 pub fn Qualification.clears(self, joint: Features, now: Moment) -> Bool {
-  claim result == (@range.covers(joint) and now < @last_used + 24h * @lapse_days)
+  claim result
+    == (@range.covers(joint) and now < @last_used + 24h * @lapse_days and @results.failures < 2)
 
   @status(now) is :current and @range.covers(joint)
+}
+
+// A second failure suspends a qualification, and a first doesn't. No pass changes its status.
+pub proof fn second_failure_suspends(held: Qualification, now: Moment) {
+  require held.results.failures < 1 << 48  // Each failure is a stored weld.
+  claim Qualification { ..held, results: held.results.after_failure() }.status(now)
+    == if held.results.failures == 0 { held.status(now) } else { :suspended }
+  claim Qualification { ..held, results: held.results.after_pass(held.inspection) }.status(now)
+    == held.status(now)
 }
 
 pub data Held { id: Text, qualification: Qualification }

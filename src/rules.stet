@@ -1,7 +1,7 @@
 // How the stored data may change. `State.rules` holds every change to each of these.
 import server/saved_state { Tx }
 import ./access
-import ./state { Joint, State }
+import ./state { Joint, State, Weld }
 
 // Only instructors set standards, take in jobs and judge work, and nobody judges their own.
 pub inline fn only_instructors_judge(before: State, after: State, tx: Tx) -> Bool {
@@ -10,6 +10,12 @@ pub inline fn only_instructors_judge(before: State, after: State, tx: Tx) -> Boo
     and after.jobs.all_changes(before.jobs, (_, _, _) => by_instructor)
     and after.joints.all_changes(before.joints, (_, was, joint) => {
       by_instructor or (was is not none and joint?.stage is not some(:withdrawn))
+    })
+    and after.welds.all_changes(before.welds, (_, was, now) => {
+      weld = now else return true
+      verdict = weld.verdict else return true
+      was?.verdict == verdict
+        or (by_instructor and weld.made.student != tx.user_id and verdict.inspector == tx.user_id)
     })
     and after.test_pieces.all_changes(before.test_pieces, ((student, _), _, piece) => {
       by_instructor and student != tx.user_id and piece?.examiner == tx.user_id
@@ -27,7 +33,11 @@ pub inline fn records_are_kept(before: State, after: State) -> Bool {
         and later.lapse_days == earlier.lapse_days
         and later.inspection == earlier.inspection
     })
-    and after.welds.all_old_rows(before.welds, _ => false)
+    and after.welds.all_changes(before.welds, (_, was, now) => {
+      earlier = was else return true
+      weld = now else return false
+      earlier.verdict is none and weld == Weld { ..earlier, verdict: weld.verdict }
+    })
     and after.jobs.all_old_rows(before.jobs, _ => false)
     and after.joints.all_changes(before.joints, (_, was, now) => {
       earlier = was else return true
@@ -64,7 +74,7 @@ pub inline fn claims_are_cleared(before: State, after: State, tx: Tx) -> Bool {
 }
 
 // A joint is claimed only from the board. While a claim lasts, only its student or an instructor
-// can end it.
+// can end it. A welded joint goes back only if its weld has failed.
 pub inline fn claims_are_respected(before: State, after: State, tx: Tx) -> Bool {
   after.joints.all_changes(before.joints, (_, was, now) => {
     earlier = was else return true
@@ -77,7 +87,8 @@ pub inline fn claims_are_respected(before: State, after: State, tx: Tx) -> Bool 
           and qualification.status(tx.now) is not :current
       }
       (:claimed(made), _) => made.student == tx.user_id or access.is_instructor(tx.role)
-      (:welded(_), _) | (:withdrawn, _) => false
+      (:welded(id), _) => after.welds.get(id) is some(weld) and weld.has_failed()
+      (:withdrawn, _) => false
     }
   })
 }
@@ -108,4 +119,16 @@ pub inline fn nothing_is_revived(before: State, after: State, tx: Tx) -> Bool {
         and earlier.status(tx.now) is :current
         and later.last_used == tx.now)
   })
+}
+
+// Each failed weld counts once, against the qualification that it was made under and no other.
+pub inline fn failures_are_counted(before: State, after: State) -> Bool {
+  after.welds.totals_match(
+    before.welds,
+    key: weld => weld.made.qualification_key(),
+    amount: weld => if weld.has_failed() { 1 } else { 0 },
+    totals: after.qualifications,
+    totals_before: before.qualifications,
+    total: qualification => qualification.results.failures,
+  )
 }

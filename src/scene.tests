@@ -115,3 +115,7 @@ pub fn Person.waiting(self) -> List<Text> {
   reply = @get("/inspections?limit=200")
   List.filled_by(reply.int_at("items.size"), i => reply.text_at("items.{i}.id"))
 }
+
+pub fn Person.inspect(self, weld: Str, outcome: Str) -> Reply {
+  @post("/welds/{weld}/verdict", "\{\"result\":\"{outcome}\"}")
+}

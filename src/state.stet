@@ -59,8 +59,11 @@ pub JointIndexes is store.Indexes<Text, Joint> {
   }
 }
 
-// Why a weld was called in for inspection.
-pub type Reason = sample
+// Why a weld was called in for inspection. `rework` replaces a weld that failed.
+pub type Reason = sample | rework
+
+pub type Remarks = Text where it.size <= 4_000
+pub data Verdict { outcome: Outcome, remarks: Remarks, inspector: Text, inspected_at: Moment }
 
 // `qualified_until` is when its qualification was due to lapse, before this weld renewed it.
 pub data Weld {
@@ -69,14 +72,23 @@ pub data Weld {
   finished_at: Moment,
   qualified_until: Moment,
   called_for: Reason?,
+  verdict: Verdict? = none,
 } where finished_at < qualified_until
 
-pub data WeldIndexes { student: store.Index<Text>, is_waiting: store.Index<Bool> }
+pub fn Weld.has_failed(self) -> Bool { @verdict?.outcome is some(:failed) }
+pub fn Weld.is_waiting(self) -> Bool { @called_for is not none and @verdict is none }
+
+pub data WeldIndexes {
+  joint: store.Index<Text>,
+  student: store.Index<Text>,
+  is_waiting: store.Index<Bool>,
+}
 
 pub WeldIndexes is store.Indexes<Text, Weld> {
   fn add_keys(edit self, _id: Text, weld: Weld) {
+    @joint.add(weld.joint)
     @student.add(weld.made.student)
-    @is_waiting.add(weld.called_for is not none)
+    @is_waiting.add(weld.is_waiting())
   }
 }
 
@@ -168,5 +180,9 @@ pub State is saved_state.Stored {
     nothing_is_revived =
       tx.keeps_rule("nothing is revived", rules.nothing_is_revived(before, after, tx))
     proved require nothing_is_revived
+
+    failures_are_counted =
+      tx.keeps_rule("failures are counted", rules.failures_are_counted(before, after))
+    proved require failures_are_counted
   }
 }

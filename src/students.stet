@@ -53,6 +53,7 @@ pub data QualificationView is Json {
   lapses_at: Moment,
   inspection_level: Level,
   sample_percent: Int,
+  failures: Int,
 }
 
 pub fn qualification_view(id: Str, qualification: Qualification, now: Moment) -> QualificationView {
@@ -63,6 +64,7 @@ pub fn qualification_view(id: Str, qualification: Qualification, now: Moment) ->
     lapses_at: qualification.lapses_at(),
     inspection_level: qualification.results.level,
     sample_percent: qualification.inspection.percent(qualification.results.level),
+    failures: qualification.results.failures,
   }
 }
 

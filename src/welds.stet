@@ -7,7 +7,7 @@ import server/verbs { Verbs }
 import ./access
 import ./paging { Page, Wanted }
 import ./sampling { Roll }
-import ./state { database, Joint, Reason, State, Weld }
+import ./state { database, Joint, Outcome, Reason, State, Weld }
 
 pub fn add_routes(edit router: http.Router<Text>) {
   router.write("POST /joints/:id/weld", create)
@@ -27,14 +27,21 @@ pub fn finish_weld(edit state: State, edit tx: Tx, joint_id: Str, roll: Roll) ->
     )
   }
 
-  is_sampled = qualification.inspection.samples(qualification.results.level, roll)
+  called_for: Reason? = if state.welds.count_by(it => it.joint, joint_id) > 0 {
+    :rework
+  } else if qualification.inspection.samples(qualification.results.level, roll) {
+    :sample
+  } else {
+    none
+  }
+
   id = tx.new_id()
   state.welds.insert(id, Weld {
     joint: joint_id,
     made,
     finished_at: tx.now,
     qualified_until: qualification.lapses_at(),
-    called_for: if is_sampled { :sample } else { none },
+    called_for,
   })
 
   state.joints.put(joint_id, Joint { ..joint, stage: :welded(id) })
@@ -47,6 +54,8 @@ fn not_claimed() -> error.Error {
   error.conflict("you have no claim on this joint", code: "not_claimed")
 }
 
+pub data VerdictView { result: Outcome, remarks: Text, inspector: Text, inspected_at: Moment }
+
 pub data WeldView {
   id: Text,
   job: Text,
@@ -58,6 +67,7 @@ pub data WeldView {
   finished_at: Moment,
   qualified_until: Moment,
   called_for: Reason?,
+  verdict: VerdictView?,
 }
 
 pub WeldView is Json { writes_null = true }
@@ -76,6 +86,12 @@ pub fn weld_view(state: State, id: Str) -> WeldView {
     finished_at: weld.finished_at,
     qualified_until: weld.qualified_until,
     called_for: weld.called_for,
+    verdict: weld.verdict.map(verdict => VerdictView {
+      result: verdict.outcome,
+      remarks: verdict.remarks,
+      inspector: verdict.inspector,
+      inspected_at: verdict.inspected_at,
+    }),
   }
 }
 
