@@ -5,6 +5,7 @@ import server/http { Request, Response, Staff }
 import server/saved_state { Tx }
 import server/verbs { Verbs }
 import ./access
+import ./extras
 import ./paging { Page, Wanted }
 import ./state { database, Joint, Outcome, Remarks, State, Verdict, Weld }
 import ./welds { weld_view, WeldView }
@@ -25,21 +26,23 @@ pub fn inspect(edit state: State, tx: Tx, id: Str, new: NewVerdict) {
     fail error.conflict("this weld already has a verdict", code: "already_inspected")
   }
 
+  var qualification = state.qualification(weld.made)
+  extra_count = qualification.inspection.extras_after_failure
   verdict = Verdict {
     outcome: new.result,
     remarks: new.remarks,
     inspector: tx.user_id,
     inspected_at: tx.now,
+    extras_ordered: if new.result is :failed { extra_count } else { 0 },
   }
 
   state.welds.put(id, Weld { ..weld, verdict })
-
-  var qualification = state.qualification(weld.made)
   match new.result {
     :passed => qualification.results = qualification.results.after_pass(qualification.inspection)
     :failed => {
       qualification.results = qualification.results.after_failure()
       reopen(edit state, weld.joint, id)
+      extras.order(edit state, weld.made, extra_count)
     }
   }
 

@@ -36,7 +36,9 @@ pub inline fn records_are_kept(before: State, after: State) -> Bool {
     and after.welds.all_changes(before.welds, (_, was, now) => {
       earlier = was else return true
       weld = now else return false
-      earlier.verdict is none and weld == Weld { ..earlier, verdict: weld.verdict }
+      earlier.verdict is none
+        and (earlier.called_for is none or weld.called_for == earlier.called_for)
+        and weld == Weld { ..earlier, called_for: weld.called_for, verdict: weld.verdict }
     })
     and after.jobs.all_old_rows(before.jobs, _ => false)
     and after.joints.all_changes(before.joints, (_, was, now) => {
@@ -131,4 +133,46 @@ pub inline fn failures_are_counted(before: State, after: State) -> Bool {
     totals_before: before.qualifications,
     total: qualification => qualification.results.failures,
   )
+}
+
+// A failure orders the number of extras that's set for its qualification, and a pass orders none.
+pub inline fn failures_order_extras(before: State, after: State) -> Bool {
+  after.welds.all_changes(before.welds, (_, _, now) => {
+    weld = now else return true
+    verdict = weld.verdict else return true
+    qualification = before.qualifications.get(weld.made.qualification_key()) else return false
+    verdict.extras_ordered
+      == if verdict.outcome is :failed { qualification.inspection.extras_after_failure } else { 0 }
+  })
+}
+
+// Each extra that's ordered is either called in from the same student's welds, or still owed.
+pub inline fn extras_add_up(before: State, after: State) -> Bool {
+  after.welds.totals_match(
+    before.welds,
+    key: weld => weld.made.student,
+    amount: weld => {
+      ordered = weld.verdict?.extras_ordered else 0
+      if weld.called_for is some(:extra) { ordered - 1 } else { ordered }
+    },
+    totals: after.extras_owed,
+    totals_before: before.extras_owed,
+    total: owed => owed,
+  )
+}
+
+// Extras stay owed only while the student has no weld that could be called in.
+pub inline fn extras_are_not_put_off(before: State, after: State) -> Bool {
+  after.extras_owed.all_changes(
+    before.extras_owed,
+    (student, _, _) => is_up_to_date(after, student),
+  )
+    and after.welds.all_changes(before.welds, (_, _, now) => {
+      weld = now else return true
+      is_up_to_date(after, weld.made.student)
+    })
+}
+
+fn is_up_to_date(state: State, student: Str) -> Bool {
+  state.owed_by(student) == 0 or state.welds.count_by(it => it.unchecked_by, student) == 0
 }

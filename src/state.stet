@@ -60,10 +60,17 @@ pub JointIndexes is store.Indexes<Text, Joint> {
 }
 
 // Why a weld was called in for inspection. `rework` replaces a weld that failed.
-pub type Reason = sample | rework
+pub type Reason = sample | extra | rework
 
 pub type Remarks = Text where it.size <= 4_000
-pub data Verdict { outcome: Outcome, remarks: Remarks, inspector: Text, inspected_at: Moment }
+
+pub data Verdict {
+  outcome: Outcome,
+  remarks: Remarks,
+  inspector: Text,
+  inspected_at: Moment,
+  extras_ordered: Size,
+}
 
 // `qualified_until` is when its qualification was due to lapse, before this weld renewed it.
 pub data Weld {
@@ -76,12 +83,15 @@ pub data Weld {
 } where finished_at < qualified_until
 
 pub fn Weld.has_failed(self) -> Bool { @verdict?.outcome is some(:failed) }
+pub fn Weld.is_unchecked(self) -> Bool { @called_for is none and @verdict is none }
 pub fn Weld.is_waiting(self) -> Bool { @called_for is not none and @verdict is none }
 
 pub data WeldIndexes {
   joint: store.Index<Text>,
   student: store.Index<Text>,
   is_waiting: store.Index<Bool>,
+  unchecked_by: store.Index<Text>,
+  unchecked_under: store.Index<(Text, Text)>,
 }
 
 pub WeldIndexes is store.Indexes<Text, Weld> {
@@ -89,6 +99,10 @@ pub WeldIndexes is store.Indexes<Text, Weld> {
     @joint.add(weld.joint)
     @student.add(weld.made.student)
     @is_waiting.add(weld.is_waiting())
+    if weld.is_unchecked() {
+      @unchecked_by.add(weld.made.student)
+      @unchecked_under.add(weld.made.qualification_key())
+    }
   }
 }
 
@@ -100,6 +114,7 @@ pub type State {
   pub jobs: store.Table<Text, Job> = store.Table(),
   pub joints: store.Table<Text, Joint, store.InMemory, JointIndexes> = store.Table(),
   pub welds: store.Table<Text, Weld, store.InMemory, WeldIndexes> = store.Table(),
+  pub extras_owed: store.Table<Text, Size> = store.Table(),  // by student
 }
 
 pub State is store.Tables
@@ -118,6 +133,9 @@ pub fn State.job(self, joint: Joint) -> Job {
 pub fn State.qualification(self, made: Claim) -> Qualification {
   @qualifications.get(made.qualification_key()) else panic("a qualification is never removed")
 }
+
+// How many extra inspections are still waiting for the student to finish a weld.
+pub fn State.owed_by(self, student: Str) -> Size { @extras_owed.get(student) else 0 }
 
 // The student's current qualifications.
 pub fn State.held_by(self, student: Str, now: Moment) -> List<Held> {
@@ -152,7 +170,15 @@ pub State is saved_state.Stored {
   // This runs after every change, whichever route made it. If a rule is broken, nothing is saved.
   fn rules(before: State, after: State, edit tx: Tx) {
     // A new table won't compile until it's listed here.
-    State { standards: _, test_pieces: _, qualifications: _, jobs: _, joints: _, welds: _ } = after
+    State {
+      standards: _,
+      test_pieces: _,
+      qualifications: _,
+      jobs: _,
+      joints: _,
+      welds: _,
+      extras_owed: _,
+    } = after
 
     only_instructors_judge =
       tx.keeps_rule("only instructors judge", rules.only_instructors_judge(before, after, tx))
@@ -184,5 +210,14 @@ pub State is saved_state.Stored {
     failures_are_counted =
       tx.keeps_rule("failures are counted", rules.failures_are_counted(before, after))
     proved require failures_are_counted
+
+    failures_order_extras =
+      tx.keeps_rule("failures order extras", rules.failures_order_extras(before, after))
+    proved require failures_order_extras
+
+    extras_add_up = tx.keeps_rule("extras add up", rules.extras_add_up(before, after))
+    proved require extras_add_up
+
+    tx.guard_rule("extras aren't put off", rules.extras_are_not_put_off(before, after))
   }
 }

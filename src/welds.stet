@@ -5,7 +5,8 @@ import server/http { Created, MaybeStaff, Reply, Request, Response, SignedIn }
 import server/saved_state { Tx }
 import server/verbs { Verbs }
 import ./access
-import ./paging { Page, Wanted }
+import ./extras
+import ./paging { Wanted }
 import ./sampling { Roll }
 import ./state { database, Joint, Outcome, Reason, State, Weld }
 
@@ -27,7 +28,9 @@ pub fn finish_weld(edit state: State, edit tx: Tx, joint_id: Str, roll: Roll) ->
     )
   }
 
-  called_for: Reason? = if state.welds.count_by(it => it.joint, joint_id) > 0 {
+  called_for: Reason? = if extras.settle_one(edit state, made.student) {
+    :extra
+  } else if state.welds.count_by(it => it.joint, joint_id) > 0 {
     :rework
   } else if qualification.inspection.samples(qualification.results.level, roll) {
     :sample
@@ -54,7 +57,13 @@ fn not_claimed() -> error.Error {
   error.conflict("you have no claim on this joint", code: "not_claimed")
 }
 
-pub data VerdictView { result: Outcome, remarks: Text, inspector: Text, inspected_at: Moment }
+pub data VerdictView {
+  result: Outcome,
+  remarks: Text,
+  inspector: Text,
+  inspected_at: Moment,
+  extras_ordered: Int,
+}
 
 pub data WeldView {
   id: Text,
@@ -91,6 +100,7 @@ pub fn weld_view(state: State, id: Str) -> WeldView {
       remarks: verdict.remarks,
       inspector: verdict.inspector,
       inspected_at: verdict.inspected_at,
+      extras_ordered: verdict.extras_ordered,
     }),
   }
 }
@@ -102,15 +112,14 @@ fn create(caller: SignedIn<Text>, request: Request, id: Str) -> Response {
   })
 }
 
-fn list(
-  caller: MaybeStaff<Text>,
-  request: Request,
-  student: Str,
-  wanted: Wanted,
-) -> Page<WeldView> {
+data Work { items: List<WeldView>, next: Text?, extras_owed: Int }
+Work is Json { writes_null = true }
+
+fn list(caller: MaybeStaff<Text>, request: Request, student: Str, wanted: Wanted) -> Work {
   access.permit_record(caller, student)
   database.read(request, state => {
     rows = state.welds.all_with_key(it => it.student, student).reversed()
-    paging.reply(rows.page(wanted.from, wanted.limit, (id, _) => weld_view(state, id)))
+    page = rows.page(wanted.from, wanted.limit, (id, _) => weld_view(state, id))
+    Work { items: page.items, next: page.next, extras_owed: state.owed_by(student) }
   })
 }

@@ -1,0 +1,34 @@
+// The extra inspections that a failure orders. Each is owed by its student until a weld of theirs
+// is called in for it.
+import ./sampling { Count }
+import ./state { Claim, State, Weld }
+
+// Calls in finished welds for as many as it can. `made` is the failed weld's claim.
+pub fn order(edit state: State, made: Claim, count: Count) {
+  state.extras_owed.put(made.student, state.owed_by(made.student) + count)
+  while state.owed_by(made.student) > 0 {
+    id = next_to_call(state, made) else break
+    weld = state.weld(id)
+    if weld.made.student != made.student or not weld.is_unchecked() {
+      panic("the index has only this student's unchecked welds")
+    }
+
+    state.welds.put(id, Weld { ..weld, called_for: :extra })
+    state.extras_owed.put(made.student, state.owed_by(made.student) - 1)
+  }
+}
+
+// The newest welds under the same qualification are the likeliest to share the fault.
+fn next_to_call(state: State, made: Claim) -> Text? {
+  same_skill = state.welds.all_with_key(it => it.unchecked_under, made.qualification_key())
+  any_skill = state.welds.all_with_key(it => it.unchecked_by, made.student)
+  same_skill.reversed().limit(1).keys().first() else any_skill.reversed().limit(1).keys().first()
+}
+
+// For a weld that's being finished. Returns true if it has to be called in as an extra.
+pub fn settle_one(edit state: State, student: Str) -> Bool {
+  owed = state.owed_by(student)
+  if owed == 0 { return false }
+  state.extras_owed.put(student, owed - 1)
+  true
+}

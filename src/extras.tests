@@ -1,0 +1,94 @@
+import tasks
+import server/scenarios
+import ./scene { created_id, log_in, Person, plate, sampled_at, sign_up, with_server }
+
+with scenarios
+
+// Welds until one isn't sampled, and returns its id. Any sample on the way is passed.
+fn unsampled_weld(head: Person, student: Person, mm: Str = "6") -> Text {
+  loop {
+    weld = student.weld(head.add_joint(plate(mm)))
+    if weld.json_at("called_for") == "null" { return created_id(weld) }
+    expect head.inspect(created_id(weld), "passed").status() == 201
+  }
+}
+
+fn owed(student: Person) -> Int { student.welds().int_at("extras_owed") }
+
+test "a failure calls in the newest welds under that qualification, and nobody else's" {
+  with_server(() => {
+    (head, ann, bo) = (log_in("head"), sign_up("ann"), sign_up("bo"))
+    for student in [ann, bo] { _ = head.qualify(student, standard: sampled_at(1, 1, 1)) }
+    welds = List.filled_by(4, _ => unsampled_weld(head, ann))
+    _ = head.qualify(ann, "12", sampled_at(1, 1, 1))
+    _ = (unsampled_weld(head, ann, "24"), unsampled_weld(head, bo))
+
+    expect head.inspect(welds[2], "failed").int_at("verdict.extras_ordered") == 2
+    expect head.waiting() == [welds[1], welds[3]] and owed(ann) == 0
+    expect head.get("/inspections").text_at("items.0.called_for") == "extra"
+
+    // A failed extra is the second failure, and the search goes on into her other work.
+    expect head.inspect(welds[1], "failed").status() == 201
+    expect ann.qualifications().text_at("items.0.status") == "suspended"
+    expect head.waiting().size == 3 and head.waiting().has(welds[0]) and owed(ann) == 0
+  })
+}
+
+test "extras that can't be called in yet are taken from the next welds" {
+  with_server(() => {
+    (head, ann) = (log_in("head"), sign_up("ann"))
+    _ = head.qualify(ann)
+    (sample, other_sample) = (ann.weld(head.add_joint()), ann.weld(head.add_joint()))
+    expect sample.text_at("called_for") == "sample"
+    expect head.inspect(created_id(sample), "failed").status() == 201
+
+    // A weld that was already waiting isn't an extra.
+    expect head.waiting() == [created_id(other_sample)] and owed(ann) == 2
+    reasons = List.filled_by(3, _ => ann.weld(head.add_joint()).text_at("called_for"))
+    expect reasons == ["extra", "extra", "sample"] and owed(ann) == 0
+  })
+}
+
+test "a new test piece doesn't cancel the extras that are owed" {
+  with_server(() => {
+    (head, ann) = (log_in("head"), sign_up("ann"))
+    _ = head.qualify(ann)
+    welds = List.filled_by(2, _ => created_id(ann.weld(head.add_joint())))
+    for weld in welds { expect head.inspect(weld, "failed").status() == 201 }
+    _ = head.qualify(ann)
+    expect ann.weld(head.add_joint()).text_at("called_for") == "extra" and owed(ann) == 3
+  })
+}
+
+test "a failure that's sent twice at once, as a weld is finished, orders its extras once" {
+  with_server(() => {
+    (head, ann) = (log_in("head"), sign_up("ann"))
+    _ = head.qualify(ann)
+    (sample, next) = (created_id(ann.weld(head.add_joint())), head.add_joint())
+    expect ann.claim_joint(next).status() == 201
+    statuses = simulate(only: [], () => tasks.map_index(3, i => {
+      (if i == 0 { ann.finish(next) } else { head.inspect(sample, "failed") }).status()
+    }))
+
+    expect statuses.sorted() == [201, 201, 409]
+    expect ann.qualifications().int_at("items.0.failures") == 1
+    expect owed(ann) == if ann.welds().text_at("items.0.called_for") == "extra" { 1 } else { 2 }
+  })
+}
+
+test "whatever fails, a verdict is saved with its extras or not at all, and a retry adds none" {
+  with_server(() => {
+    (head, ann) = (log_in("head"), sign_up("ann"))
+    _ = head.qualify(ann, standard: sampled_at(1, 1, 1))
+    (earlier, bad) = (unsampled_weld(head, ann), unsampled_weld(head, ann))
+    keyed = Person { ..head, client: head.client.with_header("idempotency-key", "verdict") }
+    reply = simulate(() => keyed.inspect(bad, "failed"))
+
+    found = (ann.qualifications().int_at("items.0.failures"), head.waiting().size, owed(ann))
+    expect found == (1, 1, 1) or (found == (0, 0, 0) and reply.end is not :status(201))
+
+    expect keyed.inspect(bad, "failed").status() == 201
+    expect head.waiting() == [earlier] and owed(ann) == 1
+    expect ann.qualifications().int_at("items.0.failures") == 1
+  })
+}
