@@ -43,11 +43,11 @@ pub fn withdraw_joint(edit state: State, tx: Tx, id: Str) {
   state.joints.put(id, Joint { ..joint, stage: :withdrawn })
 }
 
-type JointStatus = open | claimed | welded | withdrawn
+pub type JointStatus = open | claimed | welded | withdrawn
 
-data JointView is Json { id: Text, label: Text, features: Features, status: JointStatus }
+pub data JointView is Json { id: Text, label: Text, features: Features, status: JointStatus }
 
-fn joint_view(state: State, id: Str, joint: Joint, now: Moment) -> JointView {
+pub fn joint_view(state: State, id: Str, joint: Joint, now: Moment) -> JointView {
   status: JointStatus = match joint.stage {
     :open => :open
     :claimed(_) => if state.is_on_board(joint, now) { :open } else { :claimed }

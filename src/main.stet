@@ -15,6 +15,7 @@ import ./board
 import ./claims
 import ./inspections
 import ./jobs
+import ./report
 import ./standards
 import ./students
 import ./welds
@@ -29,6 +30,7 @@ fn add_routes(edit router: http.Router<Text>) {
   claims.add_routes(edit router)
   welds.add_routes(edit router)
   inspections.add_routes(edit router)
+  report.add_routes(edit router)
   router.health("/healthz", () => true)
 }
 
