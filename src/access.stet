@@ -37,3 +37,7 @@ pub fn may_release(tx: Tx, claimant: Str) -> Bool {
 pub fn require_instructor(tx: Tx) {
   if not is_instructor(tx.role) { fail error.forbidden() }
 }
+
+pub fn require_head(tx: Tx) {
+  if tx.role < head { fail error.forbidden() }
+}

@@ -15,6 +15,7 @@ import ./board
 import ./claims
 import ./inspections
 import ./jobs
+import ./people
 import ./report
 import ./standards
 import ./students
@@ -23,6 +24,7 @@ import ./state { database }
 
 fn add_routes(edit router: http.Router<Text>) {
   accounts.add_routes(edit router)
+  people.add_routes(edit router)
   standards.add_routes(edit router)
   students.add_routes(edit router)
   jobs.add_routes(edit router)

@@ -26,6 +26,7 @@ fn set_up_student(name: Str) -> Customer {
       "POST /standards",
       "POST /students/:student/test-pieces",
       "/jobs/*",
+      "/people/*",
       "POST /welds/:id/verdict",
       "GET /inspections",
       "GET /joints/:id/cleared",

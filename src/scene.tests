@@ -119,3 +119,7 @@ pub fn Person.waiting(self) -> List<Text> {
 pub fn Person.inspect(self, weld: Str, outcome: Str) -> Reply {
   @post("/welds/{weld}/verdict", "\{\"result\":\"{outcome}\"}")
 }
+
+pub fn Person.give_role(self, other: Person, role: Str) -> Reply {
+  @put("/people/{other.id}/role", "\{\"role\":\"{role}\"}")
+}

@@ -1,0 +1,47 @@
+import server/scenarios { anonymous }
+import ./scene { created_id, log_in, mag_standard, refusal, sign_up, with_server }
+
+with scenarios
+
+test "only the head appoints an instructor, or takes that back" {
+  with_server(() => {
+    (head, ann, bo) = (log_in("head"), sign_up("ann"), sign_up("bo"))
+    expect ann.give_role(ann, "instructor").status() == 403
+    expect head.give_role(ann, "instructor").status() == 204
+    expect ann.post("/standards", mag_standard).status() == 201
+    expect ann.give_role(bo, "instructor").status() == 403
+    expect head.give_role(head, "left").status() == 403
+    expect head.give_role(ann, "student").status() == 204
+    expect ann.post("/standards", mag_standard).status() == 403
+  })
+}
+
+test "an instructor doesn't inspect their own weld" {
+  with_server(() => {
+    (head, ann) = (log_in("head"), sign_up("ann"))
+    _ = head.qualify(ann)
+    weld = created_id(ann.weld(head.add_joint()))
+    expect head.give_role(ann, "instructor").status() == 204
+    expect refusal(ann.inspect(weld, "passed")) == "403 own_work"
+  })
+}
+
+test "a student who has left is shut out, and is still named in the report" {
+  with_server(() => {
+    (head, ann) = (log_in("head"), sign_up("ann"))
+    _ = head.qualify(ann)
+    joint = head.add_joint()
+    expect ann.weld(joint).status() == 201
+    expect head.give_role(ann, "left").status() == 204
+    expect ann.get("/board").status() == 401
+    expect anonymous().post("/login", "name=ann&password=ann+password", :form).status() == 403
+    expect head.get("/jobs/{joint.job}/report").text_at("joints.0.welds.0.welder") == "ann"
+
+    first = head.get("/people?limit=1")
+    expect first.text_at("items.0.role") == "head"
+    expect head.get("/people?from={first.text_at("next")}").text_at("items.0.role") == "left"
+
+    expect head.give_role(ann, "student").status() == 204
+    expect log_in("ann").get("/board").status() == 200
+  })
+}
