@@ -26,6 +26,7 @@ fn set_up_student(name: Str) -> Customer {
       "POST /standards",
       "POST /students/:student/test-pieces",
       "/jobs/*",
+      "POST /standards/:id/retirement",
       "/people/*",
       "POST /welds/:id/verdict",
       "GET /inspections",
@@ -42,6 +43,7 @@ test "each route keeps students apart" {
     // An open joint is for any student who is cleared for it.
     :shared_input("POST /joints/:id/claim", "id"),
     :shared_reply("GET /board"),
+    :shared_reply("GET /standards"),
   ])
 }
 

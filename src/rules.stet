@@ -1,7 +1,7 @@
 // How the stored data may change. `State.rules` holds every change to each of these.
 import server/saved_state { Tx }
 import ./access
-import ./state { Joint, State, Weld }
+import ./state { Joint, Standard, State, Weld }
 
 // Only instructors set standards, take in jobs and judge work, and nobody judges their own.
 pub inline fn only_instructors_judge(before: State, after: State, tx: Tx) -> Bool {
@@ -24,7 +24,10 @@ pub inline fn only_instructors_judge(before: State, after: State, tx: Tx) -> Boo
 
 // What has been recorded is never removed or rewritten.
 pub inline fn records_are_kept(before: State, after: State) -> Bool {
-  after.standards.all_old_rows(before.standards, _ => false)
+  after.standards.all_changes(before.standards, (_, was, now) => {
+    earlier = was else return true
+    now == Standard { ..earlier, is_retired: true }
+  })
     and after.test_pieces.all_old_rows(before.test_pieces, _ => false)
     and after.qualifications.all_changes(before.qualifications, (_, was, now) => {
       earlier = was else return true

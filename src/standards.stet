@@ -1,15 +1,20 @@
 // The routes by which instructors say what a passed test piece qualifies someone for.
 import error
 import json { Json }
-import server/http { Created, Reply, Request, Response, Staff }
+import server/http { Created, Reply, Request, Response, SignedIn, Staff }
 import server/verbs { Verbs }
 import ./access
+import ./paging { Page, Wanted }
 import ./qualifications { LapseDays }
 import ./ranges { Piece, Reach }
 import ./sampling { Policy }
 import ./state { database, Name, Standard }
 
-pub fn add_routes(edit router: http.Router<Text>) { router.write("POST /standards", create) }
+pub fn add_routes(edit router: http.Router<Text>) {
+  router.write("POST /standards", create)
+  router.read("GET /standards", list)
+  router.write("POST /standards/:id/retirement", retire)
+}
 
 data NewStandard is Json {
   name: Name,
@@ -26,11 +31,12 @@ data StandardView is Json {
   qualifies: Reach,
   lapse_days: Int,
   inspection: Policy,
+  is_retired: Bool,
 }
 
 fn view(id: Str, standard: Standard) -> StandardView {
-  Standard { name, piece, qualifies, lapse_days, inspection } = standard
-  StandardView { id, name, piece, qualifies, lapse_days, inspection }
+  Standard { name, piece, qualifies, lapse_days, inspection, is_retired } = standard
+  StandardView { id, name, piece, qualifies, lapse_days, inspection, is_retired }
 }
 
 fn create(caller: Staff<Text>, request: Request, new: NewStandard) -> Response {
@@ -47,5 +53,22 @@ fn create(caller: Staff<Text>, request: Request, new: NewStandard) -> Response {
     id = tx.new_id()
     state.standards.insert(id, standard)
     Created(view(id, standard)).respond()
+  })
+}
+
+// Students read these too, to see which test would widen their range.
+fn list(_: SignedIn<Text>, request: Request, wanted: Wanted) -> Page<StandardView> {
+  database.read(request, state => {
+    paging.reply(state.standards.all().page(wanted.from, wanted.limit, (id, row) => view(id, row)))
+  })
+}
+
+// A standard isn't edited, since reports cite it. To change one, retire it and define another.
+fn retire(caller: Staff<Text>, request: Request, id: Str) -> Response {
+  database.write(request, caller, (state, tx) => {
+    access.require_instructor(tx)
+    standard = error.found(state.standards.get(id))
+    state.standards.put(id, Standard { ..standard, is_retired: true })
+    http.empty(204)
   })
 }

@@ -47,3 +47,16 @@ test "a standard's values are checked as they come in" {
     }
   })
 }
+
+test "a retired standard takes no more pieces, and what it gave stays current" {
+  with_server(() => {
+    (head, ann) = (log_in("head"), sign_up("ann"))
+    id = head.post("/standards", mag_standard).text_at("id")
+    expect head.judge_piece(ann, id, "10").status() == 201
+    expect ann.post("/standards/{id}/retirement").status() == 403
+    expect head.post("/standards/{id}/retirement").status() == 204
+    expect ann.get("/standards").json_at("items.0.is_retired") == "true"
+    expect refusal(head.judge_piece(ann, id, "10")) == "409 retired"
+    expect ann.qualifications().text_at("items.0.status") == "current"
+  })
+}

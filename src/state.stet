@@ -16,6 +16,7 @@ pub data Standard {
   qualifies: Reach,
   lapse_days: LapseDays,
   inspection: Policy,
+  is_retired: Bool = false,
 }
 
 pub fn Standard.qualification_for(self, tested: Thickness, now: Moment) -> Qualification {

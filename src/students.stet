@@ -24,6 +24,10 @@ pub fn record_test_piece(edit state: State, edit tx: Tx, student: Str, new: NewT
   access.require_instructor(tx)
   access.refuse_own_work(tx, student)
   standard = error.found(state.standards.get(new.standard))
+  if standard.is_retired {
+    fail error.conflict("that standard is retired", code: "retired")
+  }
+
   error.check(
     standard.piece.admits(new.thickness_mm),
     "the standard doesn't take a test piece of that thickness",
