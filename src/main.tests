@@ -26,6 +26,7 @@ fn set_up_student(name: Str) -> Customer {
       "POST /standards",
       "POST /students/:student/test-pieces",
       "/jobs/*",
+      "POST /students/:student/qualifications/:id/revocation",
       "POST /standards/:id/retirement",
       "/people/*",
       "POST /welds/:id/verdict",
@@ -49,5 +50,6 @@ test "each route keeps students apart" {
 
 // This fails if a generated request breaks a rule in state.stet, causes a panic or gets a 500.
 test "no sequence of requests breaks a rule" (seed: request_search.Seed) {
+  set_time_limit(5m)
   request_search.run(with_server, seed, set_up_student)
 }

@@ -11,9 +11,10 @@ pub data Qualification {
   inspection: Policy,
   last_used: Moment,
   results: Results = Results {},
+  revoked_at: Moment? = none,
 }
 
-pub type Status = current | lapsed | suspended
+pub type Status = current | lapsed | suspended | revoked
 
 const failures_to_suspend = 2
 
@@ -21,13 +22,17 @@ pub fn Qualification.lapses_at(self) -> Moment { @last_used + 24h * @lapse_days 
 
 pub fn Qualification.status(self, now: Moment) -> Status {
   if @results.failures >= failures_to_suspend { return :suspended }
+  if @revoked_at is not none { return :revoked }
   if now >= @lapses_at() { :lapsed } else { :current }
 }
 
 // Whether this one qualification lets its holder weld the joint.
 pub fn Qualification.clears(self, joint: Features, now: Moment) -> Bool {
   claim result
-    == (@range.covers(joint) and now < @last_used + 24h * @lapse_days and @results.failures < 2)
+    == (@range.covers(joint)
+      and now < @last_used + 24h * @lapse_days
+      and @results.failures < 2
+      and @revoked_at is none)
 
   @status(now) is :current and @range.covers(joint)
 }

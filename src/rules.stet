@@ -17,6 +17,9 @@ pub inline fn only_instructors_judge(before: State, after: State, tx: Tx) -> Boo
       was?.verdict == verdict
         or (by_instructor and weld.made.student != tx.user_id and verdict.inspector == tx.user_id)
     })
+    and after.qualifications.all_changes(before.qualifications, (_, was, now) => {
+      by_instructor or (was?.results == now?.results and was?.revoked_at == now?.revoked_at)
+    })
     and after.test_pieces.all_changes(before.test_pieces, ((student, _), _, piece) => {
       by_instructor and student != tx.user_id and piece?.examiner == tx.user_id
     })
@@ -35,6 +38,7 @@ pub inline fn records_are_kept(before: State, after: State) -> Bool {
       later.range == earlier.range
         and later.lapse_days == earlier.lapse_days
         and later.inspection == earlier.inspection
+        and (earlier.revoked_at is none or later.revoked_at == earlier.revoked_at)
     })
     and after.welds.all_changes(before.welds, (_, was, now) => {
       earlier = was else return true
@@ -114,11 +118,12 @@ pub inline fn welds_are_cleared(before: State, after: State, tx: Tx) -> Bool {
   })
 }
 
-// Only its holder renews a qualification, and only while it's current.
+// A qualification that has ended stays ended. Only its holder renews one, while it's current.
 pub inline fn nothing_is_revived(before: State, after: State, tx: Tx) -> Bool {
   after.qualifications.all_changes(before.qualifications, ((student, _), was, now) => {
     earlier = was else return true
     later = now else return false
+    if earlier.status(tx.now) is not :current and later.status(tx.now) is :current { return false }
     later.last_used == earlier.last_used
       or (student == tx.user_id
         and earlier.status(tx.now) is :current

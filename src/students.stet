@@ -15,6 +15,7 @@ pub fn add_routes(edit router: http.Router<Text>) {
   router.write("POST /students/:student/test-pieces", create_test_piece)
   router.read("GET /students/:student/test-pieces", list_test_pieces)
   router.read("GET /students/:student/qualifications", list_qualifications)
+  router.write("POST /students/:student/qualifications/:id/revocation", revoke)
 }
 
 pub data NewTestPiece is Json { standard: Text, thickness_mm: Thickness, result: Outcome }
@@ -50,7 +51,16 @@ pub fn record_test_piece(edit state: State, edit tx: Tx, student: Str, new: NewT
   id
 }
 
-pub data QualificationView is Json {
+// For a piece that was recorded wrongly, which would otherwise clear work that it shouldn't.
+pub fn revoke_qualification(edit state: State, tx: Tx, student: Str, id: Str) {
+  access.require_instructor(tx)
+  held = error.found(state.qualifications.get((student, id)))
+  if held.revoked_at is none {
+    state.qualifications.put((student, id), Qualification { ..held, revoked_at: tx.now })
+  }
+}
+
+pub data QualificationView {
   id: Text,
   status: Status,
   range: Range,
@@ -58,9 +68,12 @@ pub data QualificationView is Json {
   inspection_level: Level,
   sample_percent: Int,
   failures: Int,
+  revoked_at: Moment?,
 }
 
-pub fn qualification_view(id: Str, qualification: Qualification, now: Moment) -> QualificationView {
+pub QualificationView is Json { writes_null = true }
+
+fn qualification_view(id: Str, qualification: Qualification, now: Moment) -> QualificationView {
   QualificationView {
     id,
     status: qualification.status(now),
@@ -69,6 +82,7 @@ pub fn qualification_view(id: Str, qualification: Qualification, now: Moment) ->
     inspection_level: qualification.results.level,
     sample_percent: qualification.inspection.percent(qualification.results.level),
     failures: qualification.results.failures,
+    revoked_at: qualification.revoked_at,
   }
 }
 
@@ -139,5 +153,12 @@ fn list_qualifications(
     paging.reply(
       rows.page(wanted.from, wanted.limit, ((_, id), row) => qualification_view(id, row, now))
     )
+  })
+}
+
+fn revoke(caller: Staff<Text>, request: Request, student: Str, id: Str) -> Response {
+  database.write(request, caller, (state, tx) => {
+    revoke_qualification(edit state, tx, student, id)
+    http.empty(204)
   })
 }

@@ -60,3 +60,17 @@ test "a record is for its student and the instructors" {
     }
   })
 }
+
+test "a qualification that was recorded wrongly can be revoked, which ends its claims" {
+  with_server(() => {
+    (head, ann) = (log_in("head"), sign_up("ann"))
+    path = "/students/{ann.id}/qualifications/{head.qualify(ann)}/revocation"
+    joint = head.add_joint()
+    expect ann.claim_joint(joint).status() == 201
+    expect ann.post(path).status() == 403
+    for _ in 0..2 { expect head.post(path).status() == 204 }
+    expect ann.qualifications().text_at("items.0.status") == "revoked"
+    expect refusal(ann.finish(joint)) == "409 claim_ended"
+    expect refusal(ann.claim_joint(joint)) == "403 not_qualified"
+  })
+}
