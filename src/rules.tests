@@ -1,0 +1,184 @@
+// These break each rule on purpose. The routes never do, so nothing else would notice if a rule
+// were weakened.
+import ./qualifications { Qualification }
+import ./ranges { Features, Millimeters, Piece, Reach }
+import ./sampling { Policy, Results }
+import ./state { Claim, Outcome, Stage, TestPiece, Verdict }
+import ./workshop { Workshop }
+
+const standard = Standard {
+  name: "MAG",
+  piece: Piece { process: :mag, position: :flat, min_mm: 3, max_mm: 12 },
+  qualifies: Reach {
+    processes: [:mag],
+    positions: [:flat],
+    thinnest: :mm(3),
+    thickest: :percent(200),
+  },
+  lapse_days: 10,
+  inspection: Policy {
+    reduced_percent: 5,
+    normal_percent: 20,
+    tightened_percent: 50,
+    passes_to_lower: 2,
+    extras_after_failure: 2,
+  },
+}
+
+const plate = Features { processes: [:mag], positions: [:flat], thicknesses_mm: [6] }
+
+// Ann has claimed one joint and welded another, which wasn't sampled. Bo is qualified too.
+data Scene {
+  shop: Workshop,
+  anns: Claim,
+  bos: Claim,
+  claimed: Text,
+  open: Text,
+  too_thick: Text,
+  weld: Text,
+}
+
+fn Scene.new() -> Scene {
+  var shop = Workshop {}
+  shop.state.standards.put("mag", standard)
+  anns = shop.test_piece("ann", "mag", 10, :passed) else panic("refused")
+  bos = shop.test_piece("bo", "mag", 10, :passed) else panic("refused")
+  (welded, claimed, open) = (shop.add_joint(plate), shop.add_joint(plate), shop.add_joint(plate))
+  too_thick = shop.add_joint(Features { ..plate, thicknesses_mm: [6, 21] })
+  for joint in [welded, claimed] { expect shop.claim_joint("ann", joint) is not none }
+  weld = shop.finish("ann", welded, 99) else panic("refused")
+  Scene {
+    shop,
+    anns: Claim { student: "ann", qualification: anns, claimed_at: shop.now },
+    bos: Claim { student: "bo", qualification: bos, claimed_at: shop.now },
+    claimed,
+    open,
+    too_thick,
+    weld,
+  }
+}
+
+fn Scene.broken_by(self, who: Str, make_edit: fn(edit State)) -> Text {
+  var after = copy @shop.state
+  make_edit(edit after)
+  @shop.broken_rule(who, after) else "nothing"
+}
+
+fn Scene.broken_by_move(self, who: Str, joint: Str, stage: Stage) -> Text {
+  @broken_by(who, state => state.joints.put(joint, Joint { ..state.joint(joint), stage }))
+}
+
+fn Scene.broken_by_edit(self, who: Str, make_edit: fn(edit Qualification)) -> Text {
+  @broken_by(who, state => {
+    _ = state.qualifications.update(@anns.qualification_key(), make_edit)
+  })
+}
+
+// Fails Ann's weld by hand, with the given numbers.
+fn Scene.broken_by_failure(self, who: Str, failures: Size, ordered: Size, owed: Size) -> Text {
+  verdict = Verdict {
+    outcome: :failed,
+    remarks: "",
+    inspector: who,
+    inspected_at: @shop.now,
+    extras_ordered: ordered,
+  }
+
+  @broken_by(who, state => {
+    state.welds.put(@weld, Weld { ..state.weld(@weld), verdict })
+    state.qualifications.put(@anns.qualification_key(), Qualification {
+      ..state.qualification(@anns),
+      results: Results { failures },
+    })
+
+    state.extras_owed.put("ann", owed)
+  })
+}
+
+test "only instructors judge" {
+  scene = Scene()
+  rule = "only instructors judge"
+  expect scene.broken_by("ann", state => state.standards.put("easy", standard)) == rule
+  expect scene.broken_by_move("ann", scene.open, :withdrawn) == rule
+  expect scene.broken_by_edit("ann", held => held.results.level = :reduced) == rule
+  expect scene.broken_by_failure("bo", 1, 2, 2) == rule
+}
+
+test "records are kept" {
+  scene = Scene()
+  rule = "records are kept"
+  expect scene.broken_by("tutor", state => state.welds.remove(scene.weld)) == rule
+  expect scene.broken_by("tutor", state => state.joints.remove(scene.open)) == rule
+  expect scene.broken_by("tutor", state => state.standards.remove("mag")) == rule
+  expect scene.broken_by_edit("tutor", held => held.range.max_mm = 21) == rule
+  blamed = Weld { ..scene.shop.state.weld(scene.weld), made: scene.bos }
+  expect scene.broken_by("tutor", state => state.welds.put(scene.weld, blamed)) == rule
+}
+
+test "a qualification is earned" {
+  scene = Scene()
+  piece = scene.shop.state.test_pieces.get(scene.anns.qualification_key()) else panic("it's there")
+  (outcome, earned_at, broken) = each(
+    (Outcome.passed, 10, "nothing"),
+    (Outcome.failed, 10, "qualifications are earned"),
+    (Outcome.passed, 11, "qualifications are earned"),
+  )
+
+  expect broken == scene.broken_by("tutor", state => {
+    state.test_pieces.put(("cy", "1"), TestPiece { ..piece, outcome })
+    state.qualifications.put(
+      ("cy", "1"),
+      standard.qualification_for(Millimeters.units(earned_at * 100), scene.shop.now),
+    )
+  })
+}
+
+test "claims are cleared and respected" {
+  var scene = Scene()
+  expect scene.broken_by_move("bo", scene.open, :claimed(scene.bos)) == "nothing"
+  expect scene.broken_by_move("bo", scene.too_thick, :claimed(scene.bos)) == "claims are cleared"
+  expect scene.broken_by_move("bo", scene.open, :claimed(scene.anns)) == "claims are cleared"
+  expect scene.broken_by_move("bo", scene.claimed, :claimed(scene.bos)) == "claims are respected"
+  expect scene.broken_by_move("bo", scene.claimed, :open) == "claims are respected"
+  welded = scene.shop.state.weld(scene.weld).joint
+  expect scene.broken_by_move("tutor", welded, :open) == "claims are respected"
+
+  scene.shop.now += 240h
+  late = Claim { ..scene.bos, claimed_at: scene.shop.now }
+  expect scene.broken_by_move("bo", scene.open, :claimed(late)) == "claims are cleared"
+}
+
+test "a weld needs its joint's claim" {
+  scene = Scene()
+  (joint, broken) = each((scene.claimed, "nothing"), (scene.open, "welds are cleared"))
+  :claimed(made) = scene.shop.state.joint(scene.claimed).stage else panic("Ann has claimed it")
+  qualified_until = scene.shop.state.qualification(made).lapses_at()
+  weld = Weld { joint, made, finished_at: scene.shop.now, qualified_until, called_for: none }
+  expect broken == scene.broken_by("ann", state => {
+    state.welds.put("new", weld)
+    state.joints.put(joint, Joint { ..state.joint(joint), stage: :welded("new") })
+  })
+}
+
+test "a lapsed qualification isn't renewed" {
+  var scene = Scene()
+  scene.shop.now += 239h
+  expect scene.broken_by_edit("ann", held => held.last_used = scene.shop.now) == "nothing"
+  scene.shop.now += 1h
+  expect scene.broken_by_edit("ann", held => held.last_used = scene.shop.now)
+    == "nothing is revived"
+}
+
+test "a failure is counted, and its extras are all accounted for" {
+  scene = Scene()
+  expect scene.broken_by_failure("tutor", 1, 2, 2) == "nothing"
+  expect scene.broken_by_failure("tutor", 0, 2, 2) == "failures are counted"
+  expect scene.broken_by_failure("tutor", 1, 1, 1) == "failures order extras"
+  expect scene.broken_by_failure("tutor", 1, 2, 1) == "extras add up"
+}
+
+test "an extra isn't left owed while there's a weld to call in" {
+  var scene = Scene()
+  expect scene.shop.finish("ann", scene.claimed, 99) is not none
+  expect scene.broken_by_failure("tutor", 1, 2, 2) == "extras aren't put off"
+}

@@ -1,0 +1,73 @@
+// A State with no server around it, for tests that choose the time and the sampling rolls.
+import error
+import server/saved_state { fake_tx }
+import ./access
+import ./claims
+import ./inspections { NewVerdict }
+import ./jobs { NewJob, NewJoint }
+import ./ranges { Features, Thickness }
+import ./sampling { Roll }
+import ./state { Outcome, State }
+import ./students { NewTestPiece }
+import ./welds
+
+pub data Workshop { state: State = State {}, now: Moment = Moment.from_seconds(1_800_000_000) }
+
+// The name of the first rule that `who` would break by this change. Only "tutor" is an instructor.
+pub fn Workshop.broken_rule(self, who: Str, after: State) -> Text? {
+  var tx = @tx_for(who)
+  saved_state.run_rules(@state, after, edit tx)
+  tx.broken_rule.map(broken => Text(broken.text()))
+}
+
+fn Workshop.tx_for(self, who: Str) -> saved_state.Tx {
+  fake_tx(who, @now, if who == "tutor" { access.instructor } else { 0 })
+}
+
+// Makes a change as the store would. Returns its result, or none if it was refused.
+pub fn Workshop.change(
+  edit self,
+  who: Str,
+  act: fn(edit State, edit saved_state.Tx) -> Text fails error.Error,
+) -> Text? {
+  var after = copy @state, tx = @tx_for(who)
+  made = act(edit after, edit tx) catch _ { return none }
+  expect @broken_rule(who, after) is none
+  @state = after
+  @now += 1ms  // A fake change makes its ids from the time alone.
+  made
+}
+
+pub fn Workshop.test_piece(
+  edit self,
+  student: Str,
+  standard: Str,
+  mm: Thickness,
+  outcome: Outcome,
+) -> Text? {
+  new = NewTestPiece { standard, thickness_mm: mm, result: outcome }
+  @change("tutor", (state, tx) => students.record_test_piece(edit state, edit tx, student, new))
+}
+
+pub fn Workshop.add_joint(edit self, features: Features) -> Text {
+  new = NewJob { title: "Gate", customer: "Farm", joints: [NewJoint { label: "Hinge", features }] }
+  job = @change("tutor", (state, tx) => jobs.take_in(edit state, edit tx, new))
+    else panic("refused")
+  @state.joints.all_with_key(it => it.job, job).keys()[0]
+}
+
+// Returns the qualification that it's claimed under.
+pub fn Workshop.claim_joint(edit self, student: Str, joint: Str) -> Text? {
+  @change(student, (state, tx) => claims.claim_joint(edit state, tx, joint).qualification)
+}
+
+pub fn Workshop.finish(edit self, student: Str, joint: Str, roll: Roll) -> Text? {
+  @change(student, (state, tx) => welds.finish_weld(edit state, edit tx, joint, roll))
+}
+
+pub fn Workshop.inspect(edit self, weld: Str, outcome: Outcome) -> Text? {
+  @change("tutor", (state, tx) => {
+    inspections.inspect(edit state, tx, weld, NewVerdict { result: outcome })
+    weld
+  })
+}
