@@ -73,12 +73,13 @@ fn show(caller: SignedIn<Text>, request: Request, window: Window) -> Board {
 data Cleared is Json { student: Text, qualification: Text, lapses_at: Moment }
 
 fn list_cleared(_: Staff<Text>, request: Request, id: Str, wanted: Wanted) -> Page<Cleared> {
-  now = Clock.now()
+  (now, people) = (Clock.now(), database.members())
   database.read(request, state => {
     joint = error.found(state.joints.get(id))
     page = state.qualifications.all()
       .page(wanted.from, wanted.limit, ((student, held), qualification) => {
         if not qualification.clears(joint.features, now) { return none }
+        if people.get(student) is some(person) and person.disabled { return none }
         Cleared { student, qualification: held, lapses_at: qualification.lapses_at() }
       })
 

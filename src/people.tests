@@ -34,6 +34,7 @@ test "a student who has left is shut out, and is still named in the report" {
     expect ann.weld(joint).status() == 201
     expect head.give_role(ann, "left").status() == 204
     expect ann.get("/board").status() == 401
+    expect head.get("/joints/{joint.id}/cleared").int_at("items.size") == 0
     expect anonymous().post("/login", "name=ann&password=ann+password", :form).status() == 403
     expect head.get("/jobs/{joint.job}/report").text_at("joints.0.welds.0.welder") == "ann"
 
