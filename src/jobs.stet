@@ -10,7 +10,8 @@ import ./ranges { Features }
 import ./state { database, Job, Joint, Name, State }
 
 pub fn add_routes(edit router: http.Router<Text>) {
-  router.write("POST /jobs", create)
+  // The largest job is more than the usual limit on a body.
+  router.with(http.Options { max_body: 1 << 20 }, group => group.write("POST /jobs", create))
   router.read("GET /jobs", list)
   router.read("GET /jobs/:id", show)
   router.write("POST /joints/:id/withdrawal", withdraw)

@@ -1,0 +1,114 @@
+// Runs the built server on real sockets and files, with the largest jobs and a long board.
+//
+// This starts in an empty folder, with the program's path in PROGRAM, a free port in PORT, and its
+// address in URL.
+import exec
+import json { Json }
+import settings
+import unix
+import web
+
+data Joined is Json { id: Text, token: Text }
+data Made is Json { id: Text }
+data Job is Json { id: Text, joints: List<Made> }
+data Board is Json { total: Int }
+data Welder { welder: Text }
+data Joint { welds: List<Welder> }
+data Report is Json { joints: List<Joint> }
+data Work is Json { extras_owed: Int }
+
+const job_count = 50
+const joints_per_job = 200
+const qualification_count = 100
+
+const standard = `{"name":"Plate","lapse_days":180,`
+  + `"piece":{"process":"flux_cored","position":"vertical_down","min_mm":1,"max_mm":1000},`
+  + `"qualifies":{"processes":["flux_cored"],"positions":["vertical_down"],`
+  + `"thinnest":{"mm":1},"thickest":{"percent":10000}},`
+  + `"inspection":{"reduced_percent":1,"normal_percent":1,"tightened_percent":1,`
+  + `"passes_to_lower":100,"extras_after_failure":100}}`
+
+fn list_of(item: Str, count: Size) -> Text { "[{List.filled(count, Text(item)).join(",")}]" }
+
+// Every text and list is as long as it may be.
+fn largest_job() -> Text {
+  name = json.quote("n".repeat(200))
+  features = "\{\"processes\":{list_of(`"flux_cored"`, 20)},"
+    + "\"positions\":{list_of(`"vertical_down"`, 20)},\"thicknesses_mm\":{list_of("1000.00", 20)}}"
+  joints = list_of("\{\"label\":{name},\"features\":{features}}", joints_per_job)
+  "\{\"title\":{name},\"customer\":{name},\"joints\":{joints}}"
+}
+
+// Starts the server, and waits until it says that it's ready.
+fn start() -> exec.Child {
+  program = settings.program("PROGRAM") else panic("PROGRAM isn't set")
+  options = exec.Start {
+    output: :pipe,
+    env: [
+      exec.Variable { name: "HEAD_NAME", value: "head" },
+      exec.Variable { name: "HEAD_PASSWORD", value: "head password" },
+    ],
+    overrides: exec.any_environment(),
+  }
+
+  :started(server) = exec.start(program, options) else panic("the server didn't start")
+  if Exec.stream(server, :output)?.next() is none { panic("the server didn't start") }
+  server
+}
+
+fn enter(path: Url, name: Str) -> (Text, web.Client) {
+  url = settings.url("URL") else panic("URL isn't set")
+  var api = web.Client { site: web.site(url) }
+  login = json.object().put("name", name).put("password", "{name} password").finish()
+  joined = api.post_json<Joined>(path, login)
+  api.auth = web.bearer_from_secret(copy joined.token, url)
+  (joined.id, api)
+}
+
+fn main() {
+  var server = start()
+  (_, head) = enter("/login", "head")
+  (ann_id, ann) = enter("/join", "ann")
+  standard_id = head.post_json<Made>("/standards", standard).id
+  piece = json.object()
+    .put("standard", standard_id)
+    .put("thickness_mm", 1000)
+    .put("result", "passed")
+    .finish()
+  for _ in 0..qualification_count {
+    _ = head.post_json<Made>("/students/{ann_id}/test-pieces", piece)
+  }
+
+  jobs = List.filled_by(job_count, _ => head.post_json<Job>("/jobs", largest_job()))
+
+  welds = jobs[0].joints.map(joint => {
+    _ = ann.post_json<json.RawJson>("/joints/{joint.id}/claim", "\{}")
+    ann.post_json<Made>("/joints/{joint.id}/weld", "\{}").id
+  })
+
+  verdict = json.object().put("result", "failed").put("remarks", "r".repeat(4_000)).finish()
+  _ = head.post_json<Made>("/welds/{welds[0]}/verdict", verdict)
+
+  // All of that is really on the disk.
+  _ = exec.stop(server, :kill, 0s)
+  server = start()
+  began = Clock.monotonic()
+  total = ann.get_json<Board>("/board?limit=200").total
+  Console.print("a board of {total} joints took {Clock.monotonic() - began}")
+  if total != (job_count - 1) * joints_per_job + 1 { panic("the board is wrong") }
+
+  if ann.get_json<Work>("/students/{ann_id}/welds?limit=200").extras_owed != 0 {
+    panic("the extras weren't all called in")
+  }
+
+  report = head.get_json<Report>("/jobs/{jobs[0].id}/report")
+  if report.joints.count(joint => joint.welds == [Welder { welder: "ann" }]) != joints_per_job {
+    panic("the report is wrong")
+  }
+
+  // On Windows, :term is a kill.
+  stopped = exec.stop(server, :term, 10s)
+  if stopped is not :exited(0) and Process.system() is not :windows {
+    panic("the server didn't stop cleanly")
+  }
+}
