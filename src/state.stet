@@ -20,6 +20,11 @@ pub data Standard {
 }
 
 pub fn Standard.qualification_for(self, tested: Thickness, now: Moment) -> Qualification {
+  // The rule that qualifications are earned calls this too, so it can't catch a slip here.
+  claim result.range == @qualifies.range_for(tested) and result.inspection == @inspection
+  claim result.lapses_at() == now + 24h * @lapse_days
+  claim result.results.failures == 0 and result.results.level is :normal
+
   Qualification {
     range: @qualifies.range_for(tested),
     lapse_days: @lapse_days,
