@@ -24,3 +24,28 @@
    or rewritten.
 7. Only instructors set standards and judge work, never their own. A student sees no other
    student's record.
+
+## Other rules
+- A claim is tied to one qualification. If that lapses, or is suspended or revoked, the claim ends
+  and the joint is back on the board, even if another of the student's would cover it. They can then
+  claim it again. Otherwise a claim lasts until it's finished, released or withdrawn.
+- A finished weld renews only the qualification that it was claimed under, even if it later fails.
+  A claim alone renews nothing. A qualification lapses at the very moment that its days are up.
+- Only a new test piece replaces a qualification that has ended. The new one starts at the normal
+  level with no failures, and any extras that the student owes are still owed.
+- A test piece counts from when it's recorded, and can't be backdated.
+- A thickness is 0.01 to 1,000 mm, in hundredths. A range includes both of its ends, which are
+  rounded inward.
+- A standard has to qualify for its own test piece. It's retired and never edited, and the
+  qualifications that it gave keep their range, lapse time and sampling.
+- Extras are taken from welds that were never called in or inspected: the newest under the same
+  qualification first, and then the student's newest others. That may recall a job that was ready.
+- A new weld is called in as an extra if one is owed, or else as rework if it replaces a failed
+  weld, or else by the random sample.
+- An instructor may inspect any weld, called in or not, and the result counts like any other.
+- Verdicts are final. A welded joint can't be withdrawn, and a withdrawn one doesn't come back.
+- Anyone can sign up, and their board is empty until they pass a test piece. Students see a job's
+  title and joints, but not its customer.
+- Accounts are never deleted. Someone who has left is shut out, and their claims stay until an
+  instructor releases them or the qualification ends.
+- A job has up to 200 joints, a name up to 200 bytes, and a verdict's remarks up to 4,000.

@@ -1,3 +1,99 @@
 # Welds You Are Cleared For
 
-An HTTP job board for a college's welding workshop. SPEC.md has the brief, and NOTES.md the rules.
+An HTTP job board for a college's welding workshop. Instructors define standards, and a passed test
+piece gives a student a range of thicknesses, positions and processes. Students claim the joints
+that they're cleared for. The service samples their welds for inspection, calls in more after a
+failure, suspends a qualification at its second failure, and reports who welded what.
+NOTES.md has the open questions and the finer rules.
+
+## Running it
+
+    stet build
+    HEAD_NAME=head HEAD_PASSWORD='a long head password' tmp/main
+
+It listens on `HOST` and `PORT` (127.0.0.1:8080) and saves to the folder `DATA` (data). The two
+`HEAD_` settings make the first instructor. This takes one joint from a test piece to its report:
+
+```sh
+api() { token=$1 path=$2; shift 2; curl -sS "127.0.0.1:8080$path" -H "Authorization: Bearer $token" "$@"; }
+field() { python3 -c "import json, sys; print(json.load(sys.stdin)$1)"; }
+
+head=$(curl -sS 127.0.0.1:8080/login --json '{"name": "head", "password": "a long head password"}' | field '["token"]')
+joined=$(curl -sS 127.0.0.1:8080/join --json '{"name": "ann", "password": "a long password"}')
+ann=$(echo "$joined" | field '["token"]') ann_id=$(echo "$joined" | field '["id"]')
+
+standard=$(api $head /standards --json '{
+  "name": "MAG plate, vertical up",
+  "piece": {"process": "mag", "position": "vertical_up", "min_mm": 3, "max_mm": 12},
+  "qualifies": {"processes": ["mag", "mig"], "positions": ["flat", "vertical_up"],
+                "thinnest": {"mm": 3}, "thickest": {"percent": 200}},
+  "lapse_days": 180,
+  "inspection": {"reduced_percent": 5, "normal_percent": 20, "tightened_percent": 50,
+                 "passes_to_lower": 5, "extras_after_failure": 2}}' | field '["id"]')
+api $head /students/$ann_id/test-pieces --json '{"standard": "'$standard'", "thickness_mm": 10, "result": "passed"}'
+
+job=$(api $head /jobs --json '{"title": "Farm gate", "customer": "Hill Farm", "joints": [
+  {"label": "Top hinge", "features": {"processes": ["mag"], "positions": ["flat"], "thicknesses_mm": [6, 10]}}]}' | field '["id"]')
+
+joint=$(api $ann /board | field '["items"][0]["joint"]')
+api $ann /joints/$joint/claim -X POST
+weld=$(api $ann /joints/$joint/weld -X POST | field '["id"]')
+api $head /welds/$weld/verdict --json '{"result": "failed", "remarks": "Undercut"}'
+api $head /jobs/$job/report
+```
+
+The processes are `mma`, `mig`, `mag`, `flux_cored`, `tig` and `gas`. The positions are `flat`,
+`horizontal`, `vertical_up`, `vertical_down` and `overhead`. Each end of a thickness range is a
+fixed `mm`, or a `percent` of the test piece. A qualification starts at the normal sampling rate. A
+failure raises it to tightened, and each run of `passes_to_lower` passes lowers it one level.
+
+| Route | Who | What for |
+|-|-|-|
+| `POST /join`, `/login`, `/logout`; `GET /healthz` | Anyone | Accounts, and readiness |
+| `GET /standards` | Signed in | What each test qualifies for |
+| `GET /board` | Signed in | Joints that you're cleared for, with the skill nearest to lapsing first |
+| `POST /joints/:id/claim` | Signed in | Claim one, under the covering qualification that would lapse first |
+| `DELETE /joints/:id/claim` | Its claimant, instructors | Hand it back |
+| `POST /joints/:id/weld` | Its claimant | Finish it. `called_for` says if it's to be inspected |
+| `GET /students/:id/qualifications`, `/test-pieces`, `/claims`, `/welds` | That student, instructors | Their record. The last has `extras_owed` |
+| `POST /standards`, `/standards/:id/retirement` | Instructors | Define a standard, or retire it |
+| `POST /students/:id/test-pieces` | Instructors | Record a piece as `passed` or `failed` |
+| `POST /students/:id/qualifications/:id/revocation` | Instructors | End one that was recorded wrongly |
+| `POST /jobs`; `GET /jobs`, `/jobs/:id` | Instructors | Repair work |
+| `POST /joints/:id/withdrawal` | Instructors | Take a joint off the board |
+| `GET /joints/:id/cleared` | Instructors | Who could weld it today |
+| `GET /inspections` | Instructors | Welds that are waiting, oldest first |
+| `POST /welds/:id/verdict` | Instructors | Pass or fail a weld. A failed joint goes back on the board |
+| `GET /jobs/:id/report` | Instructors | Each joint's welders, their test pieces and their results |
+| `GET /people` | Instructors | Names and ids |
+| `PUT /people/:id/role` | The head | `{"role": …}`: `student`, `instructor` or `left` |
+
+A list takes `limit`, and `from` with the last page's `next`. The board takes `limit` and `skip`. To
+retry a write safely, send an `idempotency-key` header. A refusal has an `error` code and a `message`.
+
+## What's proved
+These hold for every route (src/rules.stet), and are checked again before each change is saved. The
+proofs trust the library's store and sign-in, and the machine's clock: setting that back can undo a
+lapse.
+- A joint is claimed or welded only under one current qualification of that student's, which covers
+  all of its processes, positions and thicknesses.
+- A qualification comes only from a passed test piece, with just the range that its standard gives.
+  No change makes one current again once it has ended.
+- Each failed weld counts against its own qualification alone, and the second suspends it.
+- Each failure orders exactly the set number of extras, and each of those is either called in from
+  that student's welds or still owed.
+- Nobody takes over a claim that still stands, and only its student or an instructor ends it.
+- Test pieces, welds and verdicts are never removed or rewritten.
+- Only instructors set standards, take in jobs and judge work, and never their own work.
+
+It's also proved, of the functions that decide them, that the choice among a student's
+qualifications is the covering one that lapses first, that a failure brings the highest sampling
+rate, and that the rate eases only after a full run of passes.
+
+**Only checked at each change:** no extra stays owed while there's a weld that could be called in.
+
+**Only tested:** that a qualified student's claim is accepted, that a weld renews its qualification,
+that results are applied to the sampling level, which welds are sampled or called in, the board and
+its order, what replies and reports say, and that students can't see each other's records. The tests
+include a comparison with a plain model, simultaneous requests, crashes and disk faults, and a board
+of nearly 10,000 joints on the built server.
