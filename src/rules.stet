@@ -118,6 +118,17 @@ pub inline fn welds_are_cleared(before: State, after: State, tx: Tx) -> Bool {
   })
 }
 
+// A joint becomes welded only by a new weld of that joint, which `welds_are_cleared` then tests.
+pub inline fn welded_joints_have_welds(before: State, after: State) -> Bool {
+  after.joints.all_changes(before.joints, (id, was, now) => {
+    joint = now else return true
+    :welded(weld_id) = joint.stage else return true
+    if was?.stage == joint.stage { return true }
+    weld = after.welds.get(weld_id) else return false
+    weld.joint == id and not before.welds.has(weld_id)
+  })
+}
+
 // A qualification that has ended stays ended. Only its holder renews one, while it's current.
 pub inline fn nothing_is_revived(before: State, after: State, tx: Tx) -> Bool {
   after.qualifications.all_changes(before.qualifications, ((student, _), was, now) => {

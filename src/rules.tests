@@ -64,8 +64,21 @@ fn Scene.broken_by(self, who: Str, make_edit: fn(edit State)) -> Text {
   @shop.broken_rule(who, after) else "nothing"
 }
 
+fn move(edit state: State, joint: Str, stage: Stage) {
+  state.joints.put(joint, Joint { ..state.joint(joint), stage })
+}
+
+// Ann welds the joint under the claim that she has, and the weld's id is "new".
+fn Scene.weld_by_hand(self, edit state: State, joint: Str) {
+  :claimed(made) = state.joint(@claimed).stage else panic("Ann has claimed it")
+  qualified_until = state.qualification(made).lapses_at()
+  weld = Weld { joint, made, finished_at: @shop.now, qualified_until, called_for: none }
+  state.welds.put("new", weld)
+  move(edit state, joint, :welded("new"))
+}
+
 fn Scene.broken_by_move(self, who: Str, joint: Str, stage: Stage) -> Text {
-  @broken_by(who, state => state.joints.put(joint, Joint { ..state.joint(joint), stage }))
+  @broken_by(who, state => move(edit state, joint, stage))
 }
 
 fn Scene.broken_by_edit(self, who: Str, make_edit: fn(edit Qualification)) -> Text {
@@ -151,12 +164,26 @@ test "claims are cleared and respected" {
 test "a weld needs its joint's claim" {
   scene = Scene()
   (joint, broken) = each((scene.claimed, "nothing"), (scene.open, "welds are cleared"))
-  :claimed(made) = scene.shop.state.joint(scene.claimed).stage else panic("Ann has claimed it")
-  qualified_until = scene.shop.state.qualification(made).lapses_at()
-  weld = Weld { joint, made, finished_at: scene.shop.now, qualified_until, called_for: none }
-  expect broken == scene.broken_by("ann", state => {
-    state.welds.put("new", weld)
-    state.joints.put(joint, Joint { ..state.joint(joint), stage: :welded("new") })
+  expect scene.broken_by("ann", state => scene.weld_by_hand(edit state, joint)) == broken
+}
+
+test "a joint isn't welded without a new weld of its own" {
+  scene = Scene()
+  rule = "welded joints have welds"
+  stage = Stage.welded(each(scene.weld, "no such weld"))
+  expect scene.broken_by_move("bo", scene.too_thick, stage) == rule
+  expect scene.broken_by_move("tutor", scene.open, stage) == rule
+  expect scene.broken_by_move("ann", scene.claimed, stage) == rule
+
+  taken_in_welded = Joint { ..scene.shop.state.joint(scene.too_thick), stage }
+  expect scene.broken_by("tutor", state => state.joints.put("new", taken_in_welded)) == rule
+}
+
+test "one weld doesn't finish two joints" {
+  scene = Scene()
+  expect "welded joints have welds" == scene.broken_by("ann", state => {
+    scene.weld_by_hand(edit state, scene.claimed)
+    move(edit state, scene.too_thick, :welded("new"))
   })
 }
 

@@ -209,6 +209,10 @@ pub State is saved_state.Stored {
       tx.keeps_rule("welds are cleared", rules.welds_are_cleared(before, after, tx))
     proved require welds_are_cleared
 
+    welded_joints_have_welds =
+      tx.keeps_rule("welded joints have welds", rules.welded_joints_have_welds(before, after))
+    proved require welded_joints_have_welds
+
     nothing_is_revived =
       tx.keeps_rule("nothing is revived", rules.nothing_is_revived(before, after, tx))
     proved require nothing_is_revived
