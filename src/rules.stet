@@ -154,6 +154,14 @@ pub inline fn failures_are_counted(before: State, after: State) -> Bool {
   )
 }
 
+// A failed weld doesn't leave its joint welded.
+pub inline fn failures_reopen_joints(before: State, after: State) -> Bool {
+  after.welds.all_changes(before.welds, (id, _, now) => {
+    weld = now else return true
+    not weld.has_failed() or after.joints.get(weld.joint)?.stage != some(:welded(id))
+  })
+}
+
 // A failure orders the number of extras that's set for its qualification, and a pass orders none.
 pub inline fn failures_order_extras(before: State, after: State) -> Bool {
   after.welds.all_changes(before.welds, (_, _, now) => {

@@ -32,6 +32,7 @@ data Scene {
   shop: Workshop,
   anns: Claim,
   bos: Claim,
+  welded: Text,
   claimed: Text,
   open: Text,
   too_thick: Text,
@@ -51,6 +52,7 @@ fn Scene.new() -> Scene {
     shop,
     anns: Claim { student: "ann", qualification: anns, claimed_at: shop.now },
     bos: Claim { student: "bo", qualification: bos, claimed_at: shop.now },
+    welded,
     claimed,
     open,
     too_thick,
@@ -88,7 +90,14 @@ fn Scene.broken_by_edit(self, who: Str, make_edit: fn(edit Qualification)) -> Te
 }
 
 // Fails Ann's weld by hand, with the given numbers.
-fn Scene.broken_by_failure(self, who: Str, failures: Size, ordered: Size, owed: Size) -> Text {
+fn Scene.fail_by_hand(
+  self,
+  edit state: State,
+  who: Str = "tutor",
+  failures: Size = 1,
+  ordered: Size = 2,
+  owed: Size = 2,
+) {
   verdict = Verdict {
     outcome: :failed,
     remarks: "",
@@ -97,15 +106,18 @@ fn Scene.broken_by_failure(self, who: Str, failures: Size, ordered: Size, owed: 
     extras_ordered: ordered,
   }
 
-  @broken_by(who, state => {
-    state.welds.put(@weld, Weld { ..state.weld(@weld), verdict })
-    state.qualifications.put(@anns.qualification_key(), Qualification {
-      ..state.qualification(@anns),
-      results: Results { failures },
-    })
-
-    state.extras_owed.put("ann", owed)
+  state.welds.put(@weld, Weld { ..state.weld(@weld), verdict })
+  move(edit state, @welded, :open)
+  state.qualifications.put(@anns.qualification_key(), Qualification {
+    ..state.qualification(@anns),
+    results: Results { level: :tightened, failures },
   })
+
+  state.extras_owed.put("ann", owed)
+}
+
+fn Scene.broken_by_failure(self, who: Str, failures: Size, ordered: Size, owed: Size) -> Text {
+  @broken_by(who, state => @fail_by_hand(edit state, who, failures, ordered, owed))
 }
 
 test "only instructors judge" {
@@ -153,8 +165,7 @@ test "claims are cleared and respected" {
   expect scene.broken_by_move("bo", scene.open, :claimed(scene.anns)) == "claims are cleared"
   expect scene.broken_by_move("bo", scene.claimed, :claimed(scene.bos)) == "claims are respected"
   expect scene.broken_by_move("bo", scene.claimed, :open) == "claims are respected"
-  welded = scene.shop.state.weld(scene.weld).joint
-  expect scene.broken_by_move("tutor", welded, :open) == "claims are respected"
+  expect scene.broken_by_move("tutor", scene.welded, :open) == "claims are respected"
 
   scene.shop.now += 240h
   late = Claim { ..scene.bos, claimed_at: scene.shop.now }
@@ -202,6 +213,14 @@ test "a failure is counted, and its extras are all accounted for" {
   expect scene.broken_by_failure("tutor", 0, 2, 2) == "failures are counted"
   expect scene.broken_by_failure("tutor", 1, 1, 1) == "failures order extras"
   expect scene.broken_by_failure("tutor", 1, 2, 1) == "extras add up"
+}
+
+test "a failed weld doesn't leave its joint welded" {
+  scene = Scene()
+  expect "failures reopen joints" == scene.broken_by("tutor", state => {
+    scene.fail_by_hand(edit state)
+    move(edit state, scene.welded, :welded(scene.weld))
+  })
 }
 
 test "an extra isn't left owed while there's a weld to call in" {

@@ -221,6 +221,10 @@ pub State is saved_state.Stored {
       tx.keeps_rule("failures are counted", rules.failures_are_counted(before, after))
     proved require failures_are_counted
 
+    failures_reopen_joints =
+      tx.keeps_rule("failures reopen joints", rules.failures_reopen_joints(before, after))
+    proved require failures_reopen_joints
+
     failures_order_extras =
       tx.keeps_rule("failures order extras", rules.failures_order_extras(before, after))
     proved require failures_order_extras
