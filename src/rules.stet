@@ -188,6 +188,24 @@ pub inline fn extras_add_up(before: State, after: State) -> Bool {
   )
 }
 
+// A weld has no verdict yet when it becomes an extra, so a failed one isn't one of its own.
+pub inline fn extras_are_still_to_inspect(before: State, after: State) -> Bool {
+  after.welds.all_changes(before.welds, (_, was, now) => {
+    weld = now else return true
+    weld.called_for is not some(:extra) or was?.called_for is some(:extra) or weld.verdict is none
+  })
+}
+
+// A new weld is an extra if one is owed, and is always called in if it replaces a failed weld.
+pub inline fn new_welds_are_called_in(before: State, after: State) -> Bool {
+  after.welds.all_changes(before.welds, (_, was, now) => {
+    if was is not none { return true }
+    weld = now else return true
+    if before.owed_by(weld.made.student) > 0 { return weld.called_for is some(:extra) }
+    weld.called_for is not none or before.welds.count_by(it => it.joint, weld.joint) == 0
+  })
+}
+
 // Extras stay owed only while the student has no weld that could be called in.
 pub inline fn extras_are_not_put_off(before: State, after: State) -> Bool {
   after.extras_owed.all_changes(

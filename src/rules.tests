@@ -3,7 +3,7 @@
 import ./qualifications { Qualification }
 import ./ranges { Features, Millimeters, Piece, Reach }
 import ./sampling { Policy, Results }
-import ./state { Claim, Outcome, Stage, TestPiece, Verdict }
+import ./state { Claim, Outcome, Reason, Stage, TestPiece, Verdict }
 import ./workshop { Workshop }
 
 const standard = Standard {
@@ -70,11 +70,13 @@ fn move(edit state: State, joint: Str, stage: Stage) {
   state.joints.put(joint, Joint { ..state.joint(joint), stage })
 }
 
-// Ann welds the joint under the claim that she has, and the weld's id is "new".
-fn Scene.weld_by_hand(self, edit state: State, joint: Str) {
-  :claimed(made) = state.joint(@claimed).stage else panic("Ann has claimed it")
+// Welds the joint under its claim, or else under Ann's claim on another. The weld's id is "new".
+fn Scene.weld_by_hand(self, edit state: State, joint: Str, called_for: Reason? = none) {
+  made = state.live_claim(state.joint(joint), @shop.now)
+    else state.live_claim(state.joint(@claimed), @shop.now)
+    else panic("Ann has claimed it")
   qualified_until = state.qualification(made).lapses_at()
-  weld = Weld { joint, made, finished_at: @shop.now, qualified_until, called_for: none }
+  weld = Weld { joint, made, finished_at: @shop.now, qualified_until, called_for }
   state.welds.put("new", weld)
   move(edit state, joint, :welded("new"))
 }
@@ -221,6 +223,46 @@ test "a failed weld doesn't leave its joint welded" {
     scene.fail_by_hand(edit state)
     move(edit state, scene.welded, :welded(scene.weld))
   })
+}
+
+test "a failed weld isn't one of its own extras" {
+  scene = Scene()
+  expect "extras are still to be inspected" == scene.broken_by("tutor", state => {
+    scene.fail_by_hand(edit state, owed: 1)
+    state.welds.put(scene.weld, Weld { ..state.weld(scene.weld), called_for: :extra })
+  })
+}
+
+test "a weld that was already called in or inspected isn't an extra" {
+  var scene = Scene()
+  (roll, is_passed, broken) =
+    each((99, false, "nothing"), (0, false, "records are kept"), (99, true, "records are kept"))
+  other = scene.shop.finish("ann", scene.claimed, roll) else panic("refused")
+  if is_passed { expect scene.shop.inspect(other, :passed) is not none }
+  expect broken == scene.broken_by("tutor", state => {
+    scene.fail_by_hand(edit state, owed: 1)
+    state.welds.put(other, Weld { ..state.weld(other), called_for: :extra })
+  })
+}
+
+test "while an extra is owed, a new weld is called in as one" {
+  var scene = Scene()
+  expect scene.shop.inspect(scene.weld, :failed) is not none
+  (reason, owed, broken) =
+    each((Reason.extra, 1, "nothing"), (Reason.sample, 2, "new welds are called in"))
+  expect broken == scene.broken_by("ann", state => {
+    scene.weld_by_hand(edit state, scene.claimed, reason)
+    state.extras_owed.put("ann", owed)
+  })
+}
+
+test "a weld that replaces a failed one is called in" {
+  var scene = Scene()
+  expect scene.shop.inspect(scene.weld, :failed) is not none
+  expect scene.shop.claim_joint("bo", scene.welded) is not none
+  (reason, broken) = each((some(Reason.rework), "nothing"), (none, "new welds are called in"))
+  expect scene.broken_by("bo", state => scene.weld_by_hand(edit state, scene.welded, reason))
+    == broken
 }
 
 test "an extra isn't left owed while there's a weld to call in" {

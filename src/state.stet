@@ -232,6 +232,16 @@ pub State is saved_state.Stored {
     extras_add_up = tx.keeps_rule("extras add up", rules.extras_add_up(before, after))
     proved require extras_add_up
 
+    extras_are_still_to_inspect = tx.keeps_rule(
+      "extras are still to be inspected",
+      rules.extras_are_still_to_inspect(before, after),
+    )
+    proved require extras_are_still_to_inspect
+
+    new_welds_are_called_in =
+      tx.keeps_rule("new welds are called in", rules.new_welds_are_called_in(before, after))
+    proved require new_welds_are_called_in
+
     tx.guard_rule("extras aren't put off", rules.extras_are_not_put_off(before, after))
   }
 }
