@@ -142,6 +142,25 @@ pub inline fn nothing_is_revived(before: State, after: State, tx: Tx) -> Bool {
   })
 }
 
+// A new weld renews the qualification that it was made under, and nothing else renews one.
+pub inline fn welds_renew_qualifications(before: State, after: State, tx: Tx) -> Bool {
+  after.welds.all_changes(before.welds, (_, was, now) => {
+    if was is not none { return true }
+    weld = now else return true
+    after.qualifications.get(weld.made.qualification_key())?.last_used == some(tx.now)
+  })
+    and after.qualifications.all_changes(before.qualifications, (key, was, now) => {
+      was is none or was?.last_used == now?.last_used or has_new_weld(before, after, key)
+    })
+}
+
+inline fn has_new_weld(before: State, after: State, qualification: (Text, Text)) -> Bool {
+  not after.welds.all_changes(before.welds, (_, was, now) => {
+    weld = now else return true
+    was is not none or weld.made.qualification_key() != qualification
+  })
+}
+
 // Each failed weld counts once, against the qualification that it was made under and no other.
 pub inline fn failures_are_counted(before: State, after: State) -> Bool {
   after.welds.totals_match(

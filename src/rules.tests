@@ -70,6 +70,10 @@ fn move(edit state: State, joint: Str, stage: Stage) {
   state.joints.put(joint, Joint { ..state.joint(joint), stage })
 }
 
+fn set_last_used(edit state: State, made: Claim, last_used: Moment) {
+  _ = state.qualifications.update(made.qualification_key(), held => held.last_used = last_used)
+}
+
 // Welds the joint under its claim, or else under Ann's claim on another. The weld's id is "new".
 fn Scene.weld_by_hand(self, edit state: State, joint: Str, called_for: Reason? = none) {
   made = state.live_claim(state.joint(joint), @shop.now)
@@ -79,6 +83,7 @@ fn Scene.weld_by_hand(self, edit state: State, joint: Str, called_for: Reason? =
   weld = Weld { joint, made, finished_at: @shop.now, qualified_until, called_for }
   state.welds.put("new", weld)
   move(edit state, joint, :welded("new"))
+  set_last_used(edit state, made, @shop.now)
 }
 
 fn Scene.broken_by_move(self, who: Str, joint: Str, stage: Stage) -> Text {
@@ -203,10 +208,28 @@ test "one weld doesn't finish two joints" {
 test "a lapsed qualification isn't renewed" {
   var scene = Scene()
   scene.shop.now += 239h
-  expect scene.broken_by_edit("ann", held => held.last_used = scene.shop.now) == "nothing"
+  expect scene.broken_by("ann", state => scene.weld_by_hand(edit state, scene.claimed)) == "nothing"
   scene.shop.now += 1h
   expect scene.broken_by_edit("ann", held => held.last_used = scene.shop.now)
     == "nothing is revived"
+}
+
+test "a qualification is renewed by a weld under it, and by nothing else" {
+  var scene = Scene()
+  rule = "welds renew qualifications"
+  other = scene.shop.test_piece("ann", "mag", 3, :passed) else panic("refused")
+  scene.shop.now += 24h
+  expect scene.broken_by_edit("ann", held => held.last_used = scene.shop.now) == rule
+
+  expect rule == scene.broken_by("ann", state => {
+    scene.weld_by_hand(edit state, scene.claimed)
+    set_last_used(edit state, Claim { ..scene.anns, qualification: other }, scene.shop.now)
+  })
+
+  expect rule == scene.broken_by("ann", state => {
+    scene.weld_by_hand(edit state, scene.claimed)
+    set_last_used(edit state, scene.anns, scene.shop.state.qualification(scene.anns).last_used)
+  })
 }
 
 test "a failure is counted, and its extras are all accounted for" {

@@ -217,6 +217,12 @@ pub State is saved_state.Stored {
       tx.keeps_rule("nothing is revived", rules.nothing_is_revived(before, after, tx))
     proved require nothing_is_revived
 
+    welds_renew_qualifications = tx.keeps_rule(
+      "welds renew qualifications",
+      rules.welds_renew_qualifications(before, after, tx),
+    )
+    proved require welds_renew_qualifications
+
     failures_are_counted =
       tx.keeps_rule("failures are counted", rules.failures_are_counted(before, after))
     proved require failures_are_counted
