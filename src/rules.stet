@@ -173,6 +173,37 @@ pub inline fn failures_are_counted(before: State, after: State) -> Bool {
   )
 }
 
+// A verdict takes its qualification's sampling level one step, and nothing else moves that.
+pub inline fn verdicts_set_sampling(before: State, after: State) -> Bool {
+  after.welds.all_changes(before.welds, (_, _, now) => {
+    weld = now else return true
+    verdict = weld.verdict else return true
+    earlier = before.qualifications.get(weld.made.qualification_key()) else return false
+    later = after.qualifications.get(weld.made.qualification_key()) else return false
+    later.results == match verdict.outcome {
+      :passed => earlier.results.after_pass(earlier.inspection)
+      :failed => earlier.results.after_failure()
+    }
+  })
+    and after.qualifications.all_changes(before.qualifications, (key, was, now) => {
+      earlier = was else return true
+      later = now else return false
+
+      // `failures_are_counted` asks for the verdict behind a new failure.
+      later.results == earlier.results
+        or later.results.failures > earlier.results.failures
+        or has_new_verdict(before, after, key)
+    })
+}
+
+// A weld that has a verdict never changes again, so a changed weld's verdict is new.
+inline fn has_new_verdict(before: State, after: State, qualification: (Text, Text)) -> Bool {
+  not after.welds.all_changes(before.welds, (_, _, now) => {
+    weld = now else return true
+    weld.verdict is none or weld.made.qualification_key() != qualification
+  })
+}
+
 // A failed weld doesn't leave its joint welded.
 pub inline fn failures_reopen_joints(before: State, after: State) -> Bool {
   after.welds.all_changes(before.welds, (id, _, now) => {

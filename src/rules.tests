@@ -74,6 +74,10 @@ fn set_last_used(edit state: State, made: Claim, last_used: Moment) {
   _ = state.qualifications.update(made.qualification_key(), held => held.last_used = last_used)
 }
 
+fn set_results(edit state: State, made: Claim, results: Results) {
+  _ = state.qualifications.update(made.qualification_key(), held => held.results = results)
+}
+
 // Welds the joint under its claim, or else under Ann's claim on another. The weld's id is "new".
 fn Scene.weld_by_hand(self, edit state: State, joint: Str, called_for: Reason? = none) {
   made = state.live_claim(state.joint(joint), @shop.now)
@@ -96,6 +100,16 @@ fn Scene.broken_by_edit(self, who: Str, make_edit: fn(edit Qualification)) -> Te
   })
 }
 
+fn Scene.failure(self) -> Verdict {
+  Verdict {
+    outcome: :failed,
+    remarks: "",
+    inspector: "tutor",
+    inspected_at: @shop.now,
+    extras_ordered: 2,
+  }
+}
+
 // Fails Ann's weld by hand, with the given numbers.
 fn Scene.fail_by_hand(
   self,
@@ -105,21 +119,10 @@ fn Scene.fail_by_hand(
   ordered: Size = 2,
   owed: Size = 2,
 ) {
-  verdict = Verdict {
-    outcome: :failed,
-    remarks: "",
-    inspector: who,
-    inspected_at: @shop.now,
-    extras_ordered: ordered,
-  }
-
+  verdict = Verdict { ..@failure(), inspector: who, extras_ordered: ordered }
   state.welds.put(@weld, Weld { ..state.weld(@weld), verdict })
   move(edit state, @welded, :open)
-  state.qualifications.put(@anns.qualification_key(), Qualification {
-    ..state.qualification(@anns),
-    results: Results { level: :tightened, failures },
-  })
-
+  set_results(edit state, @anns, Results { level: :tightened, failures })
   state.extras_owed.put("ann", owed)
 }
 
@@ -238,6 +241,32 @@ test "a failure is counted, and its extras are all accounted for" {
   expect scene.broken_by_failure("tutor", 0, 2, 2) == "failures are counted"
   expect scene.broken_by_failure("tutor", 1, 1, 1) == "failures order extras"
   expect scene.broken_by_failure("tutor", 1, 2, 1) == "extras add up"
+}
+
+test "the sampling level follows the verdicts, and nothing else" {
+  scene = Scene()
+  rule = "verdicts set sampling"
+  expect scene.broken_by_edit("tutor", held => held.results.level = :reduced) == rule
+  expect scene.broken_by_edit("tutor", held => held.results.run = 1) == rule
+  expect rule == scene.broken_by("tutor", state => {
+    scene.fail_by_hand(edit state)
+    set_results(edit state, scene.anns, Results { level: :normal, failures: 1 })
+  })
+
+  // Ann's first pass starts a run. It doesn't lower her level yet, or count for Bo.
+  (made, results, broken) = each(
+    (scene.anns, Results { run: 1 }, "nothing"),
+    (scene.anns, Results {}, rule),
+    (scene.anns, Results { level: :reduced }, rule),
+    (scene.bos, Results { run: 1 }, rule),
+  )
+
+  expect broken == scene.broken_by("tutor", state => {
+    verdict = Verdict { ..scene.failure(), outcome: :passed, extras_ordered: 0 }
+    state.welds.put(scene.weld, Weld { ..state.weld(scene.weld), verdict })
+    set_results(edit state, scene.anns, Results { run: 1 })
+    set_results(edit state, made, results)
+  })
 }
 
 test "a failed weld doesn't leave its joint welded" {

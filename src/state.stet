@@ -227,6 +227,10 @@ pub State is saved_state.Stored {
       tx.keeps_rule("failures are counted", rules.failures_are_counted(before, after))
     proved require failures_are_counted
 
+    verdicts_set_sampling =
+      tx.keeps_rule("verdicts set sampling", rules.verdicts_set_sampling(before, after))
+    proved require verdicts_set_sampling
+
     failures_reopen_joints =
       tx.keeps_rule("failures reopen joints", rules.failures_reopen_joints(before, after))
     proved require failures_reopen_joints
