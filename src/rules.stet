@@ -13,9 +13,13 @@ pub inline fn only_instructors_judge(before: State, after: State, tx: Tx) -> Boo
     })
     and after.welds.all_changes(before.welds, (_, was, now) => {
       weld = now else return true
+      if was is not none and not by_instructor { return false }
       verdict = weld.verdict else return true
       was?.verdict == verdict
-        or (by_instructor and weld.made.student != tx.user_id and verdict.inspector == tx.user_id)
+        or (by_instructor
+          and weld.made.student != tx.user_id
+          and verdict.inspector == tx.user_id
+          and verdict.inspected_at == tx.now)
     })
     and after.qualifications.all_changes(before.qualifications, (_, was, now) => {
       by_instructor or (was?.results == now?.results and was?.revoked_at == now?.revoked_at)
@@ -65,6 +69,25 @@ pub inline fn qualifications_are_earned(before: State, after: State, tx: Tx) -> 
       and not before.test_pieces.has(key)
       and standard.piece.admits(piece.thickness_mm)
       and qualification == standard.qualification_for(piece.thickness_mm, tx.now)
+  })
+}
+
+// A test piece is recorded as of now, under a standard that's in use, and a pass always qualifies.
+pub inline fn test_pieces_are_in_order(before: State, after: State, tx: Tx) -> Bool {
+  after.test_pieces.all_changes(before.test_pieces, (key, _, now) => {
+    piece = now else return true
+    standard = after.standards.get(piece.standard) else return false
+    piece.tested_at == tx.now
+      and not standard.is_retired
+      and (piece.outcome is :failed or after.qualifications.has(key))
+  })
+}
+
+// A new standard qualifies for its own test piece.
+pub inline fn standards_cover_pieces(before: State, after: State) -> Bool {
+  after.standards.all_changes(before.standards, (_, was, now) => {
+    standard = now else return true
+    was is not none or standard.qualifies.includes(standard.piece)
   })
 }
 

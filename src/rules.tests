@@ -3,7 +3,7 @@
 import ./qualifications { Qualification }
 import ./ranges { Features, Millimeters, Piece, Reach }
 import ./sampling { Policy, Results }
-import ./state { Claim, Outcome, Reason, Stage, TestPiece, Verdict }
+import ./state { Claim, Job, Outcome, Reason, Stage, TestPiece, Verdict }
 import ./workshop { Workshop }
 
 const standard = Standard {
@@ -100,6 +100,16 @@ fn Scene.broken_by_edit(self, who: Str, make_edit: fn(edit Qualification)) -> Te
   })
 }
 
+fn Scene.piece(self) -> TestPiece {
+  TestPiece {
+    standard: "mag",
+    thickness_mm: 10,
+    outcome: :failed,
+    examiner: "tutor",
+    tested_at: @shop.now,
+  }
+}
+
 fn Scene.failure(self) -> Verdict {
   Verdict {
     outcome: :failed,
@@ -137,6 +147,43 @@ test "only instructors judge" {
   expect scene.broken_by_move("ann", scene.open, :withdrawn) == rule
   expect scene.broken_by_edit("ann", held => held.results.level = :reduced) == rule
   expect scene.broken_by_failure("bo", 1, 2, 2) == rule
+  expect scene.broken_by_edit("bo", held => held.revoked_at = scene.shop.now) == rule
+  called_in = Weld { ..scene.shop.state.weld(scene.weld), called_for: :sample }
+  expect scene.broken_by("bo", state => state.welds.put(scene.weld, called_in)) == rule
+
+  job = Job { title: "Trailer", customer: "Ann", taken_in_at: scene.shop.now }
+  expect scene.broken_by("ann", state => state.jobs.put("new", job)) == rule
+  expect scene.broken_by("ann", state => state.joints.put("new", state.joint(scene.open))) == rule
+}
+
+test "nobody judges their own work, or in another's name" {
+  var scene = Scene()
+  rule = "only instructors judge"
+  for (who, student, examiner) in [
+    ("bo", "cy", "bo"),
+    ("tutor", "tutor", "tutor"),
+    ("tutor", "cy", "bo"),
+  ] {
+    piece = TestPiece { ..scene.piece(), examiner }
+    expect scene.broken_by(who, state => state.test_pieces.put((student, "1"), piece)) == rule
+  }
+
+  expect scene.broken_by("tutor", state => scene.fail_by_hand(edit state, who: "bo")) == rule
+  scene.shop.state.welds.put(scene.weld, Weld {
+    ..scene.shop.state.weld(scene.weld),
+    made: Claim { ..scene.anns, student: "tutor" },
+  })
+
+  expect scene.broken_by_failure("tutor", 1, 2, 2) == rule
+}
+
+test "a verdict isn't backdated" {
+  scene = Scene()
+  expect "only instructors judge" == scene.broken_by("tutor", state => {
+    scene.fail_by_hand(edit state)
+    verdict = Verdict { ..scene.failure(), inspected_at: scene.shop.now - 1ms }
+    state.welds.put(scene.weld, Weld { ..state.weld(scene.weld), verdict })
+  })
 }
 
 test "records are kept" {
@@ -148,11 +195,25 @@ test "records are kept" {
   expect scene.broken_by_edit("tutor", held => held.range.max_mm = 21) == rule
   blamed = Weld { ..scene.shop.state.weld(scene.weld), made: scene.bos }
   expect scene.broken_by("tutor", state => state.welds.put(scene.weld, blamed)) == rule
+
+  key = scene.anns.qualification_key()
+  expect scene.broken_by("tutor", state => state.test_pieces.put(key, scene.piece())) == rule
+  expect scene.broken_by("tutor", state => state.qualifications.remove(key)) == rule
+  expect scene.broken_by_edit("tutor", held => held.lapse_days = 11) == rule
+  expect scene.broken_by_edit("tutor", held => held.inspection.extras_after_failure = 1) == rule
+  expect scene.broken_by("tutor", state => state.jobs.remove(state.joint(scene.open).job)) == rule
+  thinner = Joint { ..scene.shop.state.joint(scene.too_thick), features: plate }
+  expect scene.broken_by("tutor", state => state.joints.put(scene.too_thick, thinner)) == rule
+}
+
+test "a verdict is final" {
+  var scene = Scene()
+  expect scene.shop.inspect(scene.weld, :passed) is not none
+  expect scene.broken_by_failure("tutor", 1, 2, 2) == "records are kept"
 }
 
 test "a qualification is earned" {
   scene = Scene()
-  piece = scene.shop.state.test_pieces.get(scene.anns.qualification_key()) else panic("it's there")
   (outcome, earned_at, broken) = each(
     (Outcome.passed, 10, "nothing"),
     (Outcome.failed, 10, "qualifications are earned"),
@@ -160,12 +221,33 @@ test "a qualification is earned" {
   )
 
   expect broken == scene.broken_by("tutor", state => {
-    state.test_pieces.put(("cy", "1"), TestPiece { ..piece, outcome })
+    state.test_pieces.put(("cy", "1"), TestPiece { ..scene.piece(), outcome })
     state.qualifications.put(
       ("cy", "1"),
       standard.qualification_for(Millimeters.units(earned_at * 100), scene.shop.now),
     )
   })
+}
+
+test "a test piece is recorded today, under a standard that's in use, and a pass qualifies" {
+  var scene = Scene()
+  scene.shop.state.standards.put("retired", Standard { ..standard, is_retired: true })
+  (rule, fair) = ("test pieces are in order", scene.piece())
+  (piece, broken) = each(
+    (fair, "nothing"),
+    (TestPiece { ..fair, tested_at: scene.shop.now - 1ms }, rule),
+    (TestPiece { ..fair, standard: "retired" }, rule),
+    (TestPiece { ..fair, standard: "no such standard" }, rule),
+    (TestPiece { ..fair, outcome: :passed }, rule),
+  )
+
+  expect scene.broken_by("tutor", state => state.test_pieces.put(("cy", "1"), piece)) == broken
+}
+
+test "a standard qualifies for its own test piece" {
+  swapped = Standard { ..standard, qualifies: Reach { ..standard.qualifies, thinnest: :mm(4) } }
+  (new, broken) = each((standard, "nothing"), (swapped, "standards cover their pieces"))
+  expect Scene().broken_by("tutor", state => state.standards.put("new", new)) == broken
 }
 
 test "claims are cleared and respected" {

@@ -2,18 +2,33 @@
 import error
 import json { Json }
 import server/http { Created, Reply, Request, Response, SignedIn, Staff }
+import server/saved_state { Tx }
 import server/verbs { Verbs }
 import ./access
 import ./paging { Page, Wanted }
 import ./qualifications { LapseDays }
 import ./ranges { Piece, Reach }
 import ./sampling { Policy }
-import ./state { database, Name, Standard }
+import ./state { database, Name, Standard, State }
 
 pub fn add_routes(edit router: http.Router<Text>) {
   router.write("POST /standards", create)
   router.read("GET /standards", list)
   router.write("POST /standards/:id/retirement", retire)
+}
+
+// Returns the standard's id.
+pub fn define(edit state: State, edit tx: Tx, standard: Standard) -> Text {
+  access.require_instructor(tx)
+  error.check(
+    standard.qualifies.includes(standard.piece),
+    "a standard has to qualify for its own test piece",
+    code: "piece_not_covered",
+  )
+
+  id = tx.new_id()
+  state.standards.insert(id, standard)
+  id
 }
 
 data NewStandard is Json {
@@ -41,17 +56,9 @@ fn view(id: Str, standard: Standard) -> StandardView {
 
 fn create(caller: Staff<Text>, request: Request, new: NewStandard) -> Response {
   NewStandard { name, piece, qualifies, lapse_days, inspection } = new
-  error.check(
-    qualifies.includes(piece),
-    "a standard has to qualify for its own test piece",
-    code: "piece_not_covered",
-  )
-
   standard = Standard { name, piece, qualifies, lapse_days, inspection }
   database.write(request, caller, (state, tx) => {
-    access.require_instructor(tx)
-    id = tx.new_id()
-    state.standards.insert(id, standard)
+    id = define(edit state, edit tx, standard)
     Created(view(id, standard)).respond()
   })
 }

@@ -197,6 +197,14 @@ pub State is saved_state.Stored {
       tx.keeps_rule("qualifications are earned", rules.qualifications_are_earned(before, after, tx))
     proved require qualifications_are_earned
 
+    test_pieces_are_in_order =
+      tx.keeps_rule("test pieces are in order", rules.test_pieces_are_in_order(before, after, tx))
+    proved require test_pieces_are_in_order
+
+    standards_cover_pieces =
+      tx.keeps_rule("standards cover their pieces", rules.standards_cover_pieces(before, after))
+    proved require standards_cover_pieces
+
     claims_are_cleared =
       tx.keeps_rule("claims are cleared", rules.claims_are_cleared(before, after, tx))
     proved require claims_are_cleared
