@@ -1,6 +1,7 @@
 // How the stored data may change. `State.rules` holds every change to each of these.
 import server/saved_state { Tx }
 import ./access
+import ./soundness { is_sound }
 import ./state { Joint, Standard, State, Weld }
 
 // Only instructors set standards, take in jobs and judge work, and nobody judges their own.
@@ -292,5 +293,7 @@ pub inline fn extras_are_not_put_off(before: State, after: State) -> Bool {
 }
 
 fn is_up_to_date(state: State, student: Str) -> Bool {
+  claim if is_sound(state) { result }
+
   state.owed_by(student) == 0 or state.welds.count_by(it => it.unchecked_by, student) == 0
 }

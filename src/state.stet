@@ -5,6 +5,7 @@ import ./qualifications { Held, LapseDays, Qualification }
 import ./ranges { Features, Piece, Reach, Thickness }
 import ./rules
 import ./sampling { Policy }
+import ./soundness { is_sound }
 
 pub type Name = Text where 1 <= it.size <= 200
 pub type Outcome = passed | failed
@@ -260,6 +261,14 @@ pub State is saved_state.Stored {
       tx.keeps_rule("new welds are called in", rules.new_welds_are_called_in(before, after))
     proved require new_welds_are_called_in
 
-    tx.guard_rule("extras aren't put off", rules.extras_are_not_put_off(before, after))
+    // This one's proof needs to know about welds that the change doesn't touch.
+    extras_are_not_put_off = rules.extras_are_not_put_off(before, after)
+    tx.guard_rule("extras aren't put off", extras_are_not_put_off)
+
+    // Only the tests that break a rule on purpose skip these. package.stet lets no route do so.
+    if not tx.skips_proof {
+      proved require if is_sound(before) { is_sound(after) }
+      proved require if is_sound(before) { extras_are_not_put_off }
+    }
   }
 }

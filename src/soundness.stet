@@ -1,0 +1,79 @@
+// What's true of all the stored data, whatever changes led to it. rules.stet says what one change
+// may do, and these name the harm that must never come of any number of them. None of this runs.
+import ./state { State }
+
+pub spec fn is_sound(state: State) -> Bool {
+  no_joint_rests_on_a_bad_weld(state)
+    and no_weld_is_out_of_range(state)
+    and nobody_qualifies_themselves(state)
+    and no_failure_is_forgotten(state)
+    and no_extra_is_put_off(state)
+}
+
+pub proof fn new_state_is_sound() { claim is_sound(State {}) }
+
+// A joint that counts as welded has a weld of its own that hasn't failed.
+spec fn no_joint_rests_on_a_bad_weld(state: State) -> Bool {
+  every id: Text {
+    if state.joints.row(id) is some(joint) and joint.stage is :welded(weld_id) {
+      state.welds.row(weld_id) is some(weld)
+        and weld.joint == id
+        and weld.verdict?.outcome is not some(:failed)
+    }
+  }
+}
+
+// One qualification of the welder's covers the whole of each joint that they've welded.
+spec fn no_weld_is_out_of_range(state: State) -> Bool {
+  every id: Text {
+    if state.welds.row(id) is some(weld) {
+      state.joints.row(weld.joint) is some(joint)
+        and state.qualifications.row((weld.made.student, weld.made.qualification)) is some(held)
+        and held.range.covers(joint.features)
+    }
+  }
+}
+
+// Behind each qualification is a test piece that someone else passed.
+spec fn nobody_qualifies_themselves(state: State) -> Bool {
+  every key: (Text, Text) {
+    if state.qualifications.row(key) is not none {
+      state.test_pieces.row(key) is some(piece)
+        and piece.outcome is :passed
+        and piece.examiner != key.0
+    }
+  }
+}
+
+spec fn has_failed_under(state: State, id: Text, key: (Text, Text)) -> Bool {
+  state.welds.row(id) is some(weld)
+    and weld.verdict?.outcome is some(:failed)
+    and (weld.made.student, weld.made.qualification) == key
+}
+
+// A qualification with two failed welds has at least two failures against it, which suspends it.
+spec fn no_failure_is_forgotten(state: State) -> Bool {
+  every key: (Text, Text) {
+    every first: Text {
+      if has_failed_under(state, first, key) {
+        state.qualifications.row(key) is some(held)
+          and held.results.failures >= 1
+          and every second: Text {
+            if second != first and has_failed_under(state, second, key) {
+              held.results.failures >= 2
+            }
+          }
+      }
+    }
+  }
+}
+
+// A student who still owes an extra inspection has no weld that was neither called in nor
+// inspected.
+spec fn no_extra_is_put_off(state: State) -> Bool {
+  every id: Text {
+    if state.welds.row(id) is some(weld) and weld.called_for is none and weld.verdict is none {
+      (state.extras_owed.row(weld.made.student) else 0) == 0
+    }
+  }
+}
