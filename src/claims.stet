@@ -17,6 +17,13 @@ pub fn add_routes(edit router: http.Router<Text>) {
 }
 
 pub fn claim_joint(edit state: State, tx: Tx, id: Str) -> Claim {
+  // A student can claim any free joint that they're cleared for, and then it's theirs.
+  claim succeeds
+    == ((old state).joints.row(id) is some(wanted)
+      and (old state).is_free(wanted, tx.now)
+      and (old state).is_cleared(tx.user_id, wanted, tx.now))
+  claim if succeeds { state.joints.row(id)?.stage == some(:claimed(result)) }
+
   joint = error.found(state.joints.get(id))
   held = state.held_by(tx.user_id, tx.now)
   chosen = qualifications.choose(held, joint.features, tx.now) else fail error.forbidden(

@@ -19,6 +19,14 @@ pub data NewVerdict is Json { result: Outcome, remarks: Remarks = "" }
 
 // The weld needn't have been called in. An instructor may check any, as when a repair comes back.
 pub fn inspect(edit state: State, tx: Tx, id: Str, new: NewVerdict) {
+  // An instructor can judge anyone else's weld once, and what they say is what's recorded.
+  claim succeeds
+    == (tx.role >= access.instructor
+      and (old state).welds.row(id) is some(wanted)
+      and wanted.made.student != tx.user_id
+      and wanted.verdict is none)
+  claim if succeeds { state.welds.row(id)?.verdict?.outcome == some(new.result) }
+
   access.require_instructor(tx)
   weld = error.found(state.welds.get(id))
   access.refuse_own_work(tx, weld.made.student)

@@ -21,6 +21,11 @@ const failures_to_suspend = 2
 pub fn Qualification.lapses_at(self) -> Moment { @last_used + 24h * @lapse_days }
 
 pub fn Qualification.status(self, now: Moment) -> Status {
+  // Several rules call this too, so they can't catch a slip here.
+  claim (result is :current)
+    == (now < @last_used + 24h * @lapse_days and @results.failures < 2 and @revoked_at is none)
+  claim (result is :suspended) == (@results.failures >= 2)
+
   if @results.failures >= failures_to_suspend { return :suspended }
   if @revoked_at is not none { return :revoked }
   if now >= @lapses_at() { :lapsed } else { :current }

@@ -24,7 +24,8 @@ pub fn Standard.qualification_for(self, tested: Thickness, now: Moment) -> Quali
   // The rule that qualifications are earned calls this too, so it can't catch a slip here.
   claim result.range == @qualifies.range_for(tested) and result.inspection == @inspection
   claim result.lapses_at() == now + 24h * @lapse_days
-  claim result.results.failures == 0 and result.results.level is :normal
+  claim result.lapse_days == @lapse_days and result.revoked_at is none
+  claim result.results.failures == 0 and result.results.level is :normal and result.results.run == 0
 
   Qualification {
     range: @qualifies.range_for(tested),
@@ -147,11 +148,37 @@ pub fn State.owed_by(self, student: Str) -> Size { @extras_owed.get(student) els
 // The student's current qualifications.
 pub fn State.held_by(self, student: Str, now: Moment) -> List<Held> {
   claim every one in result { @qualifications.row((student, one.id)) == one.qualification }
+  claim every id: Text {
+    if @qualifications.row((student, id)) is some(qualification)
+        and qualification.status(now) is :current {
+      result.has(Held { id, qualification })
+    }
+  }
 
   rows = @qualifications.all().under(student).to_list()
+  prove every row in rows { row.0.0 == student and @qualifications.row(row.0) == row.1 }
+  prove every id: Text {
+    if @qualifications.row((student, id)) is some(held) { rows.has(((Text(student), id), held)) }
+  }
+
   rows
     .filter(((_, qualification)) => qualification.status(now) is :current)
     .map((((_, id), qualification)) => Held { id, qualification })
+}
+
+// Whether any one of the student's qualifications clears them for the joint.
+pub spec fn State.is_cleared(self, student: Str, joint: Joint, now: Moment) -> Bool {
+  any id: Text {
+    @qualifications.row((student, id)) is some(held) and held.clears(joint.features, now)
+  }
+}
+
+// Whether the joint is still to be welded, and nobody has a claim on it that stands.
+pub spec fn State.is_free(self, joint: Joint, now: Moment) -> Bool {
+  joint.stage is :open
+    or (joint.stage is :claimed(made)
+      and @qualifications.row((made.student, made.qualification)) is some(held)
+      and held.status(now) is not :current)
 }
 
 // A claim lasts only while its qualification is current. After that the joint is back on the board,

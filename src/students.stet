@@ -22,6 +22,21 @@ pub data NewTestPiece is Json { standard: Text, thickness_mm: Thickness, result:
 
 // Returns the piece's id, which is also its qualification's if it passed.
 pub fn record_test_piece(edit state: State, edit tx: Tx, student: Str, new: NewTestPiece) -> Text {
+  // The rules take the stored piece at its word, so it has to be what the instructor said.
+  claim if succeeds {
+    state.test_pieces.row((student, result)) is some(piece)
+      and piece.standard == new.standard
+      and piece.thickness_mm == new.thickness_mm
+      and piece.outcome == new.result
+  }
+
+  claim succeeds
+    == ((old tx).role >= access.instructor
+      and (old tx).user_id != student
+      and (old state).standards.row(new.standard) is some(wanted)
+      and not wanted.is_retired
+      and wanted.piece.min_mm <= new.thickness_mm <= wanted.piece.max_mm)
+
   access.require_instructor(tx)
   access.refuse_own_work(tx, student)
   standard = error.found(state.standards.get(new.standard))

@@ -17,6 +17,26 @@ pub fn add_routes(edit router: http.Router<Text>) {
 
 // Returns the weld's id.
 pub fn finish_weld(edit state: State, edit tx: Tx, joint_id: Str, roll: Roll) -> Text {
+  // A student can finish a joint for as long as their claim's qualification clears them.
+  claim succeeds
+    == ((old state).joints.row(joint_id) is some(wanted)
+      and wanted.stage is :claimed(standing)
+      and standing.student == (old tx).user_id
+      and (old state).qualifications.row(standing.qualification_key()) is some(held)
+      and held.clears(wanted.features, (old tx).now))
+
+  // No weld that the roll picks escapes inspection, and no other is called a sample.
+  claim if succeeds {
+    state.welds.row(result) is some(weld)
+      and weld.joint == joint_id
+      and (old state).qualifications.row(weld.made.qualification_key()) is some(held)
+      and if roll < held.inspection.percent(held.results.level) {
+        weld.called_for is not none
+      } else {
+        weld.called_for is not some(:sample)
+      }
+  }
+
   joint = error.found(state.joints.get(joint_id))
   :claimed(made) = joint.stage else fail not_claimed()
   if made.student != tx.user_id { fail not_claimed() }
