@@ -19,9 +19,24 @@ pub data Offer { joint: Text, qualification: Text, lapses_at: Moment }
 
 // The skill that's nearest to lapsing comes first, and then the joint that has waited longest.
 pub fn offers(state: State, student: Str, now: Moment) -> List<Offer> {
+  // The board has the joints that the student could claim, and no others.
+  claim every offer in result { is_fair(state, student, offer, now) }
+  claim every id: Text {
+    if can_claim(state, student, id, now) { result.any(offer => offer.joint == id) }
+  }
+
+  claim every i in 1..result.size { result[i - 1].lapses_at <= result[i].lapses_at }
+
   held = state.held_by(student, now)
   var found = List<Offer>()
   for row in state.joints.all_with_key(it => it.is_to_do, true) {
+    invariant every offer in found { is_fair(state, student, offer, now) }
+    invariant every id: Text {
+      if can_claim(state, student, id, now) {
+        _rest.rows_left().has(id) or found.any(offer => offer.joint == id)
+      }
+    }
+
     joint = row.value()
     if not state.is_on_board(joint, now) { continue }
     chosen = qualifications.choose(held, joint.features, now) else continue
@@ -34,6 +49,20 @@ pub fn offers(state: State, student: Str, now: Moment) -> List<Offer> {
 
   found.sort_by(offer => offer.lapses_at)  // The sort is stable, and ids are in order of age.
   found
+}
+
+spec fn can_claim(state: State, student: Str, id: Str, now: Moment) -> Bool {
+  state.joints.row(id) is some(joint)
+    and state.is_free(joint, now)
+    and state.is_cleared(student, joint, now)
+}
+
+spec fn is_fair(state: State, student: Str, offer: Offer, now: Moment) -> Bool {
+  state.joints.row(offer.joint) is some(joint)
+    and state.is_free(joint, now)
+    and state.qualifications.row((student, offer.qualification)) is some(held)
+    and held.clears(joint.features, now)
+    and offer.lapses_at == held.lapses_at()
 }
 
 data OfferView {

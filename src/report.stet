@@ -5,6 +5,7 @@ import server/http { Staff }
 import server/members { Members }
 import server/verbs { Verbs }
 import ./jobs { joint_view, JointView }
+import ./soundness { is_sound }
 import ./state { database, Joint, State }
 import ./students { test_piece_view, TestPieceView }
 import ./welds { weld_view, WeldView }
@@ -41,6 +42,28 @@ fn is_done(state: State, joint: Joint) -> Bool {
   }
 }
 
+fn is_ready(state: State, job: Str) -> Bool {
+  // A job is never handed back with a joint that's unwelded, has failed or waits for inspection.
+  claim if result and is_sound(state) {
+    every id: Text {
+      if state.joints.row(id) is some(joint)
+          and joint.job == job
+          and joint.stage is not :withdrawn {
+        joint.stage is :welded(weld_id)
+          and state.welds.row(weld_id) is some(weld)
+          and weld.joint == id
+          and if weld.verdict is some(verdict) {
+            verdict.outcome is :passed
+          } else {
+            weld.called_for is none
+          }
+      }
+    }
+  }
+
+  state.joints.all_with_key(it => it.job, job).values().all(joint => is_done(state, joint))
+}
+
 fn show(_: Staff<Text>, id: Str) -> Report {
   // The members are read second, so that they include every welder in the state.
   state = database.state()
@@ -56,6 +79,5 @@ fn show(_: Staff<Text>, id: Str) -> Report {
     }
   })
 
-  is_ready = rows.all(((_, joint)) => is_done(state, joint))
-  Report { title: job.title, customer: job.customer, is_ready, joints }
+  Report { title: job.title, customer: job.customer, is_ready: is_ready(state, id), joints }
 }
