@@ -7,13 +7,22 @@ import ./sampling { Policy }
 import ./state { Outcome, Standard }
 import ./workshop { Workshop }
 
-// A pass qualifies for its own process, for flat and its own position, and from half its thickness
-// to double.
+// A standard. A pass qualifies for its own process, for flat and its own position, and from half
+// its thickness to `widest` times that. `percents` has the reduced, normal and tightened rates.
+data Terms {
+  process: Process,
+  position: Position,
+  widest: Int,
+  days: Int,
+  percents: List<Int>,
+  run: Int,
+  extras: Int,
+}
+
 data Skill {
   id: Text,
   student: Text,
-  process: Process,
-  position: Position,
+  terms: Terms,
   mm: Int,
   used: Moment,
   verdicts: List<Outcome> = [],
@@ -32,14 +41,16 @@ data Done { id: Text, task: Size, skill: Size, reason: Text?, outcome: Outcome? 
 
 data Model { skills: List<Skill> = [], tasks: List<Task> = [], welds: List<Done> = [] }
 
+fn Skill.ends(self) -> Moment { @used + 24h * @terms.days }
+
 fn Skill.is_current(self, now: Moment) -> Bool {
-  now - @used < 96h and @verdicts.count(outcome => outcome is :failed) < 2
+  now < @ends() and @verdicts.count(outcome => outcome is :failed) < 2
 }
 
 fn Skill.covers(self, task: Task) -> Bool {
-  task.processes.all(process => process == @process)
-    and task.positions.all(position => position is :flat or position == @position)
-    and task.mms.all(mm => @mm <= mm * 2 and mm <= @mm * 2)
+  task.processes.all(process => process == @terms.process)
+    and task.positions.all(position => position is :flat or position == @terms.position)
+    and task.mms.all(mm => @mm <= mm * 2 and mm <= @mm * @terms.widest)
 }
 
 fn Skill.percent(self) -> Int {
@@ -50,14 +61,14 @@ fn Skill.percent(self) -> Int {
     (1, @verdicts.size)
   }
 
-  [10, 30, 60][max(start - passes / 2, 0)]
+  @terms.percents[max(start - passes / @terms.run, 0)]
 }
 
 fn Model.best_skill(self, student: Str, task: Task, now: Moment) -> Size? {
   var best: Size? = none
   for at, skill in @skills {
     if skill.student != student or not skill.is_current(now) or not skill.covers(task) { continue }
-    if best is some(other) and @skills[other].used <= skill.used { continue }
+    if best is some(other) and @skills[other].ends() <= skill.ends() { continue }
     best = at
   }
 
@@ -71,27 +82,28 @@ fn Model.is_free(self, task: Size, now: Moment) -> Bool {
 
 fn Model.owed(self, student: Str) -> Int {
   theirs = @welds.filter(weld => @skills[weld.skill].student == student)
-  2 * theirs.count(weld => weld.outcome is some(:failed))
+  failed = theirs.filter(weld => weld.outcome is some(:failed))
+  failed.sum(weld => @skills[weld.skill].terms.extras)
     - theirs.count(weld => weld.reason == "extra")
 }
 
-fn standard_for(process: Process, position: Position) -> Standard {
+fn Terms.standard(self) -> Standard {
   Standard {
     name: "Plate",
-    piece: Piece { process, position, min_mm: 1, max_mm: 20 },
+    piece: Piece { process: @process, position: @position, min_mm: 1, max_mm: 20 },
     qualifies: Reach {
-      processes: [process],
-      positions: [:flat, position],
+      processes: [@process],
+      positions: [:flat, @position],
       thinnest: :percent(50),
-      thickest: :percent(200),
+      thickest: :percent(@widest * 100),
     },
-    lapse_days: 4,
+    lapse_days: @days,
     inspection: Policy {
-      reduced_percent: 10,
-      normal_percent: 30,
-      tightened_percent: 60,
-      passes_to_lower: 2,
-      extras_after_failure: 2,
+      reduced_percent: @percents[0],
+      normal_percent: @percents[1],
+      tightened_percent: @percents[2],
+      passes_to_lower: @run,
+      extras_after_failure: @extras,
     },
   }
 }
@@ -116,15 +128,35 @@ fn Term.outcome(edit self) -> Outcome {
   if @rng.below(4) == 0 { :failed } else { :passed }
 }
 
+fn Term.terms(edit self) -> Terms {
+  Terms {
+    process: @process(),
+    position: @position(),
+    widest: 1 + @rng.below(3),
+    days: 1 + @rng.below(7),
+    percents: List.filled_by(3, _ => [1, 10, 30, 60, 100][@rng.below(5)]).sorted(),
+    run: 1 + @rng.below(3),
+    extras: 1 + @rng.below(4),
+  }
+}
+
 fn Term.test_piece(edit self) {
-  (student, process, position, mm, outcome) =
-    (@student(), @process(), @position(), @mm(), @outcome())
-  (standard, used) = ("{process} {position}", @shop.now)
-  @shop.state.standards.put(standard, standard_for(process, position))
+  (student, terms, mm, outcome) = (@student(), @terms(), @mm(), @outcome())
+  standard = @shop.define(terms.standard())
+  used = @shop.now
   id = @shop.test_piece(student, standard, Millimeters.units(mm * 100), outcome)
     else panic("refused")
-  if outcome is :passed {
-    @model.skills.push(Skill { id, student, process, position, mm, used })
+  if outcome is :passed { @model.skills.push(Skill { id, student, terms, mm, used }) }
+}
+
+// Moves on a day, or to the moment of the next lapse, or to just before that.
+fn Term.wait(edit self) {
+  now = @shop.now
+  next_lapse = @model.skills.map(skill => skill.ends()).filter(ends => ends > now).min()
+  @shop.now = match (next_lapse, @rng.below(3)) {
+    (some(ends), 0) => ends
+    (some(ends), 1) => ends - 1ms
+    else => now + 24h
   }
 }
 
@@ -206,7 +238,7 @@ fn Term.step(edit self) {
   match @rng.below(20) {
     0..=1 => @test_piece()
     2..=4 => @add_joint()
-    5 => @shop.now += 24h
+    5 => @wait()
     6..=8 => if not @model.welds.is_empty() { @inspect(@rng.below(@model.welds.size)) }
     else => if not @model.tasks.is_empty() {
       (student, task) = (@student(), @rng.below(@model.tasks.size))
@@ -222,12 +254,19 @@ fn Term.compare(self) {
     expect state.weld(weld.id).called_for.map(reason => Text(reason.name)) == weld.reason
   }
 
+  for skill in @model.skills {
+    held = state.qualifications.get((skill.student, skill.id)) else panic("it was earned")
+    expect held.lapses_at() == skill.ends()
+    expect (held.status(now) is :current) == skill.is_current(now)
+    expect held.inspection.percent(held.results.level) == skill.percent()
+  }
+
   for student in ["ann", "bo"] {
     expect state.owed_by(student) == @model.owed(student)
     var offers = List<(Moment, Size, Text)>()
     for at, task in @model.tasks {
       if @model.is_free(at, now) and @model.best_skill(student, task, now) is some(skill) {
-        offers.push((@model.skills[skill].used, at, task.id))
+        offers.push((@model.skills[skill].ends(), at, task.id))
       }
     }
 

@@ -7,7 +7,8 @@ import ./inspections { NewVerdict }
 import ./jobs { NewJob, NewJoint }
 import ./ranges { Features, Thickness }
 import ./sampling { Roll }
-import ./state { Outcome, State }
+import ./standards
+import ./state { Outcome, Standard, State }
 import ./students { NewTestPiece }
 import ./welds
 
@@ -36,6 +37,11 @@ pub fn Workshop.change(
   @state = after
   @now += 1ms  // A fake change makes its ids from the time alone.
   made
+}
+
+pub fn Workshop.define(edit self, standard: Standard) -> Text {
+  @change("tutor", (state, tx) => standards.define(edit state, edit tx, standard))
+    else panic("refused")
 }
 
 pub fn Workshop.test_piece(
