@@ -2,7 +2,9 @@
 // model keeps only lists of what happened, and calls none of the code that it checks.
 import random
 import ./board
+import ./jobs
 import ./ranges { Features, Millimeters, Piece, Position, Process, Reach }
+import ./report
 import ./sampling { Policy }
 import ./state { Outcome, Standard }
 import ./workshop { Workshop }
@@ -19,6 +21,8 @@ data Terms {
   extras: Int,
 }
 
+data Defined { id: Text, terms: Terms, is_retired: Bool = false }
+
 data Skill {
   id: Text,
   student: Text,
@@ -26,6 +30,7 @@ data Skill {
   mm: Int,
   used: Moment,
   verdicts: List<Outcome> = [],
+  is_revoked: Bool = false,
 }
 
 // `skill` and `holder` are positions in the list of skills, and `task` in the list of tasks.
@@ -35,17 +40,27 @@ data Task {
   positions: List<Position>,
   mms: List<Int>,
   holder: Size? = none,
+  is_withdrawn: Bool = false,
 }
 
 data Done { id: Text, task: Size, skill: Size, reason: Text?, outcome: Outcome? = none }
 
-data Model { skills: List<Skill> = [], tasks: List<Task> = [], welds: List<Done> = [] }
+data Model {
+  standards: List<Defined> = [],
+  skills: List<Skill> = [],
+  tasks: List<Task> = [],
+  welds: List<Done> = [],
+}
 
 fn Skill.ends(self) -> Moment { @used + 24h * @terms.days }
 
-fn Skill.is_current(self, now: Moment) -> Bool {
-  now < @ends() and @verdicts.count(outcome => outcome is :failed) < 2
+fn Skill.status(self, now: Moment) -> Text {
+  if @verdicts.count(outcome => outcome is :failed) >= 2 { return "suspended" }
+  if @is_revoked { return "revoked" }
+  if now < @ends() { "current" } else { "lapsed" }
 }
+
+fn Skill.is_current(self, now: Moment) -> Bool { @status(now) == "current" }
 
 fn Skill.covers(self, task: Task) -> Bool {
   task.processes.all(process => process == @terms.process)
@@ -75,9 +90,23 @@ fn Model.best_skill(self, student: Str, task: Task, now: Moment) -> Size? {
   best
 }
 
-fn Model.is_free(self, task: Size, now: Moment) -> Bool {
-  if @tasks[task].holder is some(skill) and @skills[skill].is_current(now) { return false }
-  not @welds.any(weld => weld.task == task and weld.outcome is not some(:failed))
+// The task's weld that hasn't failed.
+fn Model.good_weld(self, task: Size) -> Done? {
+  @welds.first_where(weld => weld.task == task and weld.outcome is not some(:failed))
+}
+
+fn Model.status(self, task: Size, now: Moment) -> Text {
+  if @tasks[task].is_withdrawn { return "withdrawn" }
+  if @tasks[task].holder is some(skill) and @skills[skill].is_current(now) { return "claimed" }
+  if @good_weld(task) is none { "open" } else { "welded" }
+}
+
+fn Model.is_free(self, task: Size, now: Moment) -> Bool { @status(task, now) == "open" }
+
+// Each task is a job of its own.
+fn Model.is_ready(self, task: Size) -> Bool {
+  if @tasks[task].is_withdrawn { return true }
+  @good_weld(task) is some(weld) and (weld.reason is none or weld.outcome is some(:passed))
 }
 
 fn Model.owed(self, student: Str) -> Int {
@@ -140,13 +169,59 @@ fn Term.terms(edit self) -> Terms {
   }
 }
 
+// Half of the pieces are for a new standard, and the rest for any that there has been.
 fn Term.test_piece(edit self) {
-  (student, terms, mm, outcome) = (@student(), @terms(), @mm(), @outcome())
-  standard = @shop.define(terms.standard())
-  used = @shop.now
-  id = @shop.test_piece(student, standard, Millimeters.units(mm * 100), outcome)
-    else panic("refused")
-  if outcome is :passed { @model.skills.push(Skill { id, student, terms, mm, used }) }
+  is_new = @model.standards.is_empty() or @rng.below(2) == 0
+  if is_new {
+    terms = @terms()
+    @model.standards.push(Defined { id: @shop.define(terms.standard()), terms })
+  }
+
+  count = @model.standards.size
+  standard = @model.standards[if is_new { count - 1 } else { @rng.below(count) }]
+  (student, mm, outcome, used) = (@student(), @mm(), @outcome(), @shop.now)
+  piece = @shop.test_piece(student, standard.id, Millimeters.units(mm * 100), outcome)
+  expect (piece is none) == standard.is_retired
+  if piece is some(id) and outcome is :passed {
+    @model.skills.push(Skill { id, student, terms: standard.terms, mm, used })
+  }
+}
+
+// Who tries something that's for instructors. Now and then it's a student.
+fn Term.caller(edit self) -> Text {
+  if @rng.below(5) == 0 { @student() } else { "tutor" }
+}
+
+fn Term.retire(edit self, standard: Size) {
+  who = @caller()
+  expect @shop.retire(who, @model.standards[standard].id) == (who == "tutor")
+  if who == "tutor" { @model.standards[standard].is_retired = true }
+}
+
+fn Term.revoke(edit self, skill: Size) {
+  who = @caller()
+  expect @shop.revoke(who, @model.skills[skill].student, @model.skills[skill].id)
+    == (who == "tutor")
+  if who == "tutor" { @model.skills[skill].is_revoked = true }
+}
+
+fn Term.withdraw(edit self, task: Size) {
+  who = @caller()
+  is_allowed = who == "tutor" and @model.good_weld(task) is none
+  expect @shop.withdraw(who, @model.tasks[task].id) == is_allowed
+  if is_allowed {
+    @model.tasks[task].is_withdrawn = true
+    @model.tasks[task].holder = none
+  }
+}
+
+// A claim that has ended can still be handed back, until someone else takes the joint.
+fn Term.release(edit self, task: Size) {
+  who = if @rng.below(3) == 0 { "tutor" } else { @student() }
+  is_allowed = @model.tasks[task].holder is some(skill)
+    and (who == "tutor" or who == @model.skills[skill].student)
+  expect @shop.release(who, @model.tasks[task].id) == is_allowed
+  if is_allowed { @model.tasks[task].holder = none }
 }
 
 // Moves on a day, or to the moment of the next lapse, or to just before that.
@@ -235,14 +310,18 @@ fn Term.inspect(edit self, weld: Size) {
 }
 
 fn Term.step(edit self) {
-  match @rng.below(20) {
-    0..=1 => @test_piece()
-    2..=4 => @add_joint()
-    5 => @wait()
-    6..=8 => if not @model.welds.is_empty() { @inspect(@rng.below(@model.welds.size)) }
+  match @rng.below(60) {
+    0..=6 => @test_piece()
+    7..=15 => @add_joint()
+    16..=18 => @wait()
+    19..=27 => if not @model.welds.is_empty() { @inspect(@rng.below(@model.welds.size)) }
+    28 => if not @model.standards.is_empty() { @retire(@rng.below(@model.standards.size)) }
+    29..=30 => if not @model.skills.is_empty() { @revoke(@rng.below(@model.skills.size)) }
     else => if not @model.tasks.is_empty() {
       (student, task) = (@student(), @rng.below(@model.tasks.size))
       if @rng.below(5) > 0 { @claim_joint(student, task) }
+      if @rng.below(6) == 0 { @release(task) }
+      if @rng.below(20) == 0 { @withdraw(task) }
       if @rng.below(3) > 0 { @finish(student, task) }
     }
   }
@@ -257,8 +336,14 @@ fn Term.compare(self) {
   for skill in @model.skills {
     held = state.qualifications.get((skill.student, skill.id)) else panic("it was earned")
     expect held.lapses_at() == skill.ends()
-    expect (held.status(now) is :current) == skill.is_current(now)
+    expect held.status(now).name == skill.status(now)
     expect held.inspection.percent(held.results.level) == skill.percent()
+  }
+
+  for at, task in @model.tasks {
+    joint = state.joint(task.id)
+    expect jobs.joint_view(state, task.id, joint, now).status.name == @model.status(at, now)
+    expect report.is_ready(state, joint.job) == @model.is_ready(at)
   }
 
   for student in ["ann", "bo"] {

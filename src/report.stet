@@ -42,7 +42,7 @@ fn is_done(state: State, joint: Joint) -> Bool {
   }
 }
 
-fn is_ready(state: State, job: Str) -> Bool {
+pub fn is_ready(state: State, job: Str) -> Bool {
   // A job is never handed back with a joint that's unwelded, has failed or waits for inspection.
   claim if result and is_sound(state) {
     every id: Text {

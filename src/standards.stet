@@ -31,6 +31,13 @@ pub fn define(edit state: State, edit tx: Tx, standard: Standard) -> Text {
   id
 }
 
+// A standard isn't edited, since reports cite it. To change one, retire it and define another.
+pub fn retire_standard(edit state: State, tx: Tx, id: Str) {
+  access.require_instructor(tx)
+  standard = error.found(state.standards.get(id))
+  state.standards.put(id, Standard { ..standard, is_retired: true })
+}
+
 data NewStandard is Json {
   name: Name,
   piece: Piece,
@@ -70,12 +77,9 @@ fn list(_: SignedIn<Text>, request: Request, wanted: Wanted) -> Page<StandardVie
   })
 }
 
-// A standard isn't edited, since reports cite it. To change one, retire it and define another.
 fn retire(caller: Staff<Text>, request: Request, id: Str) -> Response {
   database.write(request, caller, (state, tx) => {
-    access.require_instructor(tx)
-    standard = error.found(state.standards.get(id))
-    state.standards.put(id, Standard { ..standard, is_retired: true })
+    retire_standard(edit state, tx, id)
     http.empty(204)
   })
 }

@@ -77,3 +77,33 @@ pub fn Workshop.inspect(edit self, weld: Str, outcome: Outcome) -> Text? {
     weld
   })
 }
+
+// Makes a change that has no result. Returns false if it was refused.
+fn Workshop.accepts(
+  edit self,
+  who: Str,
+  act: fn(edit State, saved_state.Tx) fails error.Error,
+) -> Bool {
+  made = @change(who, (state, tx) => {
+    act(edit state, tx)
+    ""
+  })
+
+  made is not none
+}
+
+pub fn Workshop.release(edit self, who: Str, joint: Str) -> Bool {
+  @accepts(who, (state, tx) => claims.release_joint(edit state, tx, joint))
+}
+
+pub fn Workshop.withdraw(edit self, who: Str, joint: Str) -> Bool {
+  @accepts(who, (state, tx) => jobs.withdraw_joint(edit state, tx, joint))
+}
+
+pub fn Workshop.revoke(edit self, who: Str, student: Str, id: Str) -> Bool {
+  @accepts(who, (state, tx) => students.revoke_qualification(edit state, tx, student, id))
+}
+
+pub fn Workshop.retire(edit self, who: Str, standard: Str) -> Bool {
+  @accepts(who, (state, tx) => standards.retire_standard(edit state, tx, standard))
+}
