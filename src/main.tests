@@ -1,24 +1,32 @@
 // Tests that find every route by themselves.
+import json
 import server/access_test { Customer }
 import server/request_search
 import server/scenarios
-import ./scene { log_in, sign_up, with_server }
+import ./ranges { Position, Process }
+import ./scene { log_in, mag_standard, sign_up, with_server }
 
 with scenarios
 
 // A customer here is one student, with a record that has been through each stage.
 fn set_up_student(name: Str) -> Customer {
-  (student, spare, head) = (sign_up(name), log_in(name).client, log_in("head"))
+  (student, spare, head) = (sign_up(name), log_in(name), log_in("head"))
   _ = head.qualify(student)
+  expect head.give_role(student, "student").status() == 204
   _ = head.post("/joints/{head.add_joint().id}/withdrawal")
   (released, kept) = (head.add_joint(), head.add_joint())
   for joint in [released, kept] { expect student.claim_joint(joint).status() == 201 }
   expect student.delete("/joints/{released.id}/claim").status() == 204
   for outcome in ["passed", "failed"] {
-    expect head.inspect(student.weld(head.add_joint()).text_at("id"), outcome).status() == 201
+    weld = student.weld(head.add_joint()).text_at("id")
+    verdict = json.object().put("result", outcome).put("remarks", "Seen with {name}").finish()
+    expect head.post("/welds/{weld}/verdict", verdict).status() == 201
   }
 
-  expect student.weld(head.add_joint()).status() == 201
+  // The session that logs out has to have used these ids, for the test to try them afterward.
+  expect spare.weld(head.add_joint()).status() == 201
+  expect spare.claim_joint(head.add_joint()).status() == 201
+  expect spare.welds().status() == 200
   Customer {
     people: [student.client],
     staff: [head.client],
@@ -34,13 +42,32 @@ fn set_up_student(name: Str) -> Customer {
       "GET /joints/:id/cleared",
       "POST /joints/:id/withdrawal",
     ],
-    leavers: [(spare, spare.new_request("POST", "/logout", ""))],
+    leavers: [(spare.client, spare.client.new_request("POST", "/logout", ""))],
   }
+}
+
+fn standard_for(process: Process, position: Position) -> Text {
+  mag_standard
+    .replace(`"mag","mig"`, `"mag"`)
+    .replace(`"flat","vertical_up"`, `"vertical_up"`)
+    .replace(`"mag"`, "\"{process.name}\"")
+    .replace(`"vertical_up"`, "\"{position.name}\"")
+}
+
+// A standard has to cover its own piece, so the access test can't vary one of its inputs alone.
+fn set_up_with_each_standard(name: Str) -> Customer {
+  head = log_in("head")
+  for at, process in Process.all {
+    position = Position.all[at % Position.all.size]
+    expect head.post("/standards", standard_for(process, position)).status() == 201
+  }
+
+  set_up_student(name)
 }
 
 test "each route keeps students apart" {
   set_time_limit(5m)
-  access_test.run(with_server, set_up_student, [
+  access_test.run(with_server, set_up_with_each_standard, [
     // An open joint is for any student who is cleared for it.
     :shared_input("POST /joints/:id/claim", "id"),
     :shared_reply("GET /board"),

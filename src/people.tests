@@ -1,5 +1,5 @@
 import server/scenarios { anonymous }
-import ./scene { created_id, log_in, mag_standard, refusal, sign_up, with_server }
+import ./scene { created_id, log_in, mag_standard, record_lists, refusal, sign_up, with_server }
 
 with scenarios
 
@@ -44,5 +44,35 @@ test "a student who has left is shut out, and is still named in the report" {
 
     expect head.give_role(ann, "student").status() == 204
     expect log_in("ann").get("/board").status() == 200
+  })
+}
+
+test "logging out or leaving shuts a session out of its own record and claims" {
+  with_server(() => {
+    (head, ann) = (log_in("head"), sign_up("ann"))
+    _ = head.qualify(ann)
+    (claimed, open) = (head.add_joint(), head.add_joint())
+    expect ann.claim_joint(claimed).status() == 201
+    paths = record_lists.map(list => "/students/{ann.id}/{list}")
+    for path in paths { expect ann.get(path).status() == 200 }
+
+    ended = if each(true, false) { ann.post("/logout") } else { head.give_role(ann, "left") }
+    expect ended.status() == 204
+    for path in paths { expect ann.get(path).status() == 401 }
+    expect ann.claim_joint(open).status() == 401 and ann.finish(claimed).status() == 401
+    expect ann.delete("/joints/{claimed.id}/claim").status() == 401
+    expect head.status_of(claimed) == "claimed" and head.status_of(open) == "open"
+  })
+}
+
+test "an instructor who is made a student again sees nobody else's record" {
+  with_server(() => {
+    (head, ann, bo) = (log_in("head"), sign_up("ann"), sign_up("bo"))
+    for (role, status) in [("instructor", 200), ("student", 404)] {
+      expect head.give_role(bo, role).status() == 204
+      for list in record_lists {
+        expect bo.get("/students/{ann.id}/{list}").status() == status
+      }
+    }
   })
 }

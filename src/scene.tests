@@ -65,6 +65,9 @@ pub fn Person.qualify(self, student: Person, mm: Str = "10", standard: Str = mag
   created_id(@judge_piece(student, created_id(@post("/standards", standard)), mm))
 }
 
+// The lists under /students/:student.
+pub const record_lists: List<Text> = ["test-pieces", "qualifications", "claims", "welds"]
+
 pub fn Person.qualifications(self) -> Reply { @get("/students/{@id}/qualifications") }
 
 // A joint's features, as JSON. Each argument is the inside of a list.
