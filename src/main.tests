@@ -1,5 +1,4 @@
 // Tests that find every route by themselves.
-import json
 import server/access_test { Customer }
 import server/request_search
 import server/scenarios
@@ -19,8 +18,7 @@ fn set_up_student(name: Str) -> Customer {
   expect student.delete("/joints/{released.id}/claim").status() == 204
   for outcome in ["passed", "failed"] {
     weld = student.weld(head.add_joint()).text_at("id")
-    verdict = json.object().put("result", outcome).put("remarks", "Seen with {name}").finish()
-    expect head.post("/welds/{weld}/verdict", verdict).status() == 201
+    expect head.inspect(weld, outcome, "Seen with {name}").status() == 201
   }
 
   // The session that logs out has to have used these ids, for the test to try them afterward.

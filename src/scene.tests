@@ -1,4 +1,5 @@
 // Helpers for the tests that run the real server on a simulated network, disk and clock.
+import json
 import server/scenarios { Reply, TestClient, anonymous, as_user }
 import ./main
 
@@ -119,8 +120,15 @@ pub fn Person.waiting(self) -> List<Text> {
   List.filled_by(reply.int_at("items.size"), i => reply.text_at("items.{i}.id"))
 }
 
-pub fn Person.inspect(self, weld: Str, outcome: Str) -> Reply {
-  @post("/welds/{weld}/verdict", "\{\"result\":\"{outcome}\"}")
+pub fn Person.inspect(self, weld: Str, outcome: Str, remarks: Str? = none) -> Reply {
+  verdict = json.object().put("result", outcome)
+  body = if remarks is some(text) {
+    verdict.put("remarks", text).finish()
+  } else {
+    verdict.finish()
+  }
+
+  @post("/welds/{weld}/verdict", body)
 }
 
 pub fn Person.give_role(self, other: Person, role: Str) -> Reply {

@@ -1,0 +1,107 @@
+// Each of these plays a scene twice, with one difference in Ann's record. Bo then tries every
+// route, and has to be sent the same both times, down to each count, order and refusal.
+import server/scenarios { anonymous }
+import server/two_worlds
+import ./scene { created_id, job_of, log_in, mag_standard, plate, sign_up, with_server }
+
+with scenarios
+
+test "Bo can't tell that Ann has taken a test" {
+  set_time_limit(5m)
+  outcome = each("passed", "failed")
+  two_worlds.run(with_server, worlds => {
+    (head, ann, bo) = (log_in("head"), sign_up("ann"), sign_up("bo"))
+    standard = created_id(head.post("/standards", mag_standard))
+    _ = (head.judge_piece(bo, standard, "10"), head.add_joint())
+    _ = worlds.secretly(
+      owner: ann.client,
+      outsiders: [bo.client, anonymous()],
+      () => head.judge_piece(ann, standard, "10", outcome),
+    )
+  })
+}
+
+test "Bo can't tell that Ann's qualification was revoked" {
+  set_time_limit(5m)
+  two_worlds.run(with_server, worlds => {
+    (head, ann, bo) = (log_in("head"), sign_up("ann"), sign_up("bo"))
+    (anns, _, _) = (head.qualify(ann), head.qualify(bo), head.add_joint())
+    _ = worlds.secretly(
+      owner: ann.client,
+      outsiders: [bo.client],
+      () => head.post("/students/{ann.id}/qualifications/{anns}/revocation"),
+    )
+  })
+}
+
+test "Bo can't tell who has claimed a joint" {
+  set_time_limit(5m)
+  two_worlds.run(with_server, worlds => {
+    (head, ann, bo, cy) = (log_in("head"), sign_up("ann"), sign_up("bo"), sign_up("cy"))
+    for student in [ann, bo, cy] { _ = head.qualify(student) }
+    joint = head.add_joint()
+    _ = worlds.secretly_either(
+      owner: ann.client,
+      outsiders: [bo.client],
+      () => ann.claim_joint(joint),
+      () => cy.claim_joint(joint),
+    )
+
+    _ = (bo.claim_joint(joint), bo.finish(joint), bo.delete("/joints/{joint.id}/claim"))
+  })
+}
+
+// A failed joint goes back on the board, so this one is too thick for Bo.
+test "Bo can't tell whether Ann's weld passed" {
+  set_time_limit(5m)
+  two_worlds.run(with_server, worlds => {
+    (head, ann, bo) = (log_in("head"), sign_up("ann"), sign_up("bo"))
+    _ = (head.qualify(ann, "10"), head.qualify(bo, "4"))
+    joint = head.add_joint(plate("15"))
+    weld = created_id(ann.weld(joint))
+    _ = worlds.secretly_either(
+      owner: ann.client,
+      outsiders: [bo.client],
+      () => head.inspect(weld, "failed"),
+      () => head.inspect(weld, "passed"),
+    )
+
+    _ = (bo.claim_joint(joint), bo.finish(joint), bo.weld(head.add_joint()))
+  })
+}
+
+test "Bo can't tell whose weld he is redoing, or what was wrong with it" {
+  set_time_limit(5m)
+  two_worlds.run(with_server, worlds => {
+    (head, ann, bo, cy) = (log_in("head"), sign_up("ann"), sign_up("bo"), sign_up("cy"))
+    for student in [ann, bo, cy] { _ = head.qualify(student) }
+    joint = head.add_joint()
+    _ = worlds.secretly_either(
+      owner: ann.client,
+      outsiders: [bo.client],
+      () => head.inspect(created_id(ann.weld(joint)), "failed", "Undercut"),
+      () => head.inspect(created_id(cy.weld(joint)), "failed", "Porosity"),
+    )
+
+    _ = (bo.get("/board"), bo.weld(joint))
+  })
+}
+
+test "Bo can't tell whose job he is welding" {
+  set_time_limit(5m)
+  two_worlds.run(with_server, worlds => {
+    (head, bo) = (log_in("head"), sign_up("bo"))
+    _ = head.qualify(bo)
+    job = job_of([plate("6"), plate("7"), plate("8")])
+    _ = worlds.secretly_either(
+      owner: head.client,
+      outsiders: [bo.client],
+      () => head.post("/jobs", job),
+      () => head.post("/jobs", job.replace("Hill Farm", "Dale Farm")),
+    )
+
+    board = bo.board()
+    for joint in board[..2] { expect bo.post("/joints/{joint}/claim").status() == 201 }
+    expect bo.post("/joints/{board[0]}/weld").status() == 201
+  })
+}
