@@ -12,14 +12,18 @@ pub const head = 2
 
 pub fn is_instructor(role: Int) -> Bool { role >= instructor }
 
+// Leave to read one student's record. Each of its lists takes one, and only this module makes them.
+pub type Permit { pub readonly student: Text }
+
 // A student's record is for them and the instructors. Anyone else gets 404, as if it didn't exist.
-pub fn permit_record(asker: MaybeStaff<Text>, student: Str) {
+pub fn permit_record(asker: MaybeStaff<Text>, student: Str) -> Permit {
   claim if succeeds {
-    asker.caller.id == student or asker.caller.role >= instructor
+    result.student == student and (asker.caller.id == student or asker.caller.role >= instructor)
   }
 
   if asker.caller.id != student and not is_instructor(asker.caller.role) { fail error.not_found() }
   _ = error.found(database.members().get(student))
+  Permit { student }
 }
 
 // An instructor may weld too, and then needs a colleague to judge the work.

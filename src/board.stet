@@ -65,13 +65,25 @@ spec fn is_fair(state: State, student: Str, offer: Offer, now: Moment) -> Bool {
     and offer.lapses_at == held.lapses_at()
 }
 
-data OfferView {
+pub data OfferView {
   joint: Text,
   job: Text,
   label: Text,
   features: Features,
   qualification: Text,
   lapses_at: Moment,
+}
+
+pub fn view(state: State, offer: Offer) -> OfferView {
+  joint = state.joint(offer.joint)
+  OfferView {
+    joint: offer.joint,
+    job: state.job(joint).title,
+    label: joint.label,
+    features: joint.features,
+    qualification: offer.qualification,
+    lapses_at: offer.lapses_at,
+  }
 }
 
 data Board is Json { items: List<OfferView>, total: Int }
@@ -83,19 +95,8 @@ fn show(caller: SignedIn<Text>, request: Request, window: Window) -> Board {
   now = Clock.now()
   database.read(request, state => {
     all = offers(state, caller.id, now)
-    items = all[min(window.skip, all.size)..].first_items(window.limit).map(offer => {
-      joint = state.joint(offer.joint)
-      OfferView {
-        joint: offer.joint,
-        job: state.job(joint).title,
-        label: joint.label,
-        features: joint.features,
-        qualification: offer.qualification,
-        lapses_at: offer.lapses_at,
-      }
-    })
-
-    Board { items, total: all.size }
+    shown = all[min(window.skip, all.size)..].first_items(window.limit)
+    Board { items: shown.map(offer => view(state, offer)), total: all.size }
   })
 }
 

@@ -4,7 +4,7 @@ import json { Json }
 import server/http { Created, MaybeStaff, Reply, Request, Response, SignedIn }
 import server/saved_state { Tx }
 import server/verbs { Verbs }
-import ./access
+import ./access { Permit }
 import ./paging { Page, Wanted }
 import ./qualifications
 import ./ranges { Features }
@@ -47,7 +47,7 @@ pub fn release_joint(edit state: State, tx: Tx, id: Str) {
   state.joints.put(id, Joint { ..joint, stage: :open })
 }
 
-data ClaimView is Json {
+pub data ClaimView is Json {
   joint: Text,
   job: Text,
   label: Text,
@@ -57,7 +57,7 @@ data ClaimView is Json {
   finish_before: Moment,
 }
 
-fn view(state: State, id: Str, made: Claim) -> ClaimView {
+pub fn view(state: State, id: Str, made: Claim) -> ClaimView {
   joint = state.joint(id)
   ClaimView {
     joint: id,
@@ -90,14 +90,15 @@ fn list(
   student: Str,
   wanted: Wanted,
 ) -> Page<ClaimView> {
-  access.permit_record(caller, student)
-  now = Clock.now()
-  database.read(request, state => {
-    rows = state.joints.all_with_key(it => it.claimed_by, student)
-    page = rows.page(wanted.from, wanted.limit, (id, joint) => {
-      view(state, id, try state.live_claim(joint, now))
-    })
+  (permit, now) = (access.permit_record(caller, student), Clock.now())
+  database.read(request, state => claims_of(state, permit, wanted, now))
+}
 
-    paging.reply(page)
+pub fn claims_of(state: State, permit: Permit, wanted: Wanted, now: Moment) -> Page<ClaimView> {
+  rows = state.joints.all_with_key(it => it.claimed_by, permit.student)
+  page = rows.page(wanted.from, wanted.limit, (id, joint) => {
+    view(state, id, try state.live_claim(joint, now))
   })
+
+  paging.reply(page)
 }

@@ -4,7 +4,7 @@ import json { Json }
 import server/http { Created, MaybeStaff, Reply, Request, Response, Staff }
 import server/saved_state { Tx }
 import server/verbs { Verbs }
-import ./access
+import ./access { Permit }
 import ./paging { Page, Wanted }
 import ./qualifications { Qualification, Status }
 import ./ranges { Range, Thickness }
@@ -88,7 +88,7 @@ pub data QualificationView {
 
 pub QualificationView is Json { writes_null = true }
 
-fn qualification_view(id: Str, qualification: Qualification, now: Moment) -> QualificationView {
+pub fn qualification_view(id: Str, qualification: Qualification, now: Moment) -> QualificationView {
   QualificationView {
     id,
     status: qualification.status(now),
@@ -145,14 +145,21 @@ fn list_test_pieces(
   student: Str,
   wanted: Wanted,
 ) -> Page<TestPieceView> {
-  access.permit_record(caller, student)
-  now = Clock.now()
-  database.read(request, state => {
-    rows = state.test_pieces.all().under(student)
-    paging.reply(
-      rows.page(wanted.from, wanted.limit, ((_, id), _) => test_piece_view(state, student, id, now))
-    )
-  })
+  (permit, now) = (access.permit_record(caller, student), Clock.now())
+  database.read(request, state => test_pieces_of(state, permit, wanted, now))
+}
+
+pub fn test_pieces_of(
+  state: State,
+  permit: Permit,
+  wanted: Wanted,
+  now: Moment,
+) -> Page<TestPieceView> {
+  student = permit.student
+  rows = state.test_pieces.all().under(student)
+  paging.reply(
+    rows.page(wanted.from, wanted.limit, ((_, id), _) => test_piece_view(state, student, id, now))
+  )
 }
 
 fn list_qualifications(
@@ -161,14 +168,20 @@ fn list_qualifications(
   student: Str,
   wanted: Wanted,
 ) -> Page<QualificationView> {
-  access.permit_record(caller, student)
-  now = Clock.now()
-  database.read(request, state => {
-    rows = state.qualifications.all().under(student)
-    paging.reply(
-      rows.page(wanted.from, wanted.limit, ((_, id), row) => qualification_view(id, row, now))
-    )
-  })
+  (permit, now) = (access.permit_record(caller, student), Clock.now())
+  database.read(request, state => qualifications_of(state, permit, wanted, now))
+}
+
+pub fn qualifications_of(
+  state: State,
+  permit: Permit,
+  wanted: Wanted,
+  now: Moment,
+) -> Page<QualificationView> {
+  rows = state.qualifications.all().under(permit.student)
+  paging.reply(
+    rows.page(wanted.from, wanted.limit, ((_, id), row) => qualification_view(id, row, now))
+  )
 }
 
 fn revoke(caller: Staff<Text>, request: Request, student: Str, id: Str) -> Response {

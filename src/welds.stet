@@ -4,7 +4,7 @@ import json { Json }
 import server/http { Created, MaybeStaff, Reply, Request, Response, SignedIn }
 import server/saved_state { Tx }
 import server/verbs { Verbs }
-import ./access
+import ./access { Permit }
 import ./extras
 import ./paging { Wanted }
 import ./sampling { Roll }
@@ -132,14 +132,16 @@ fn create(caller: SignedIn<Text>, request: Request, id: Str) -> Response {
   })
 }
 
-data Work { items: List<WeldView>, next: Text?, extras_owed: Int }
-Work is Json { writes_null = true }
+pub data Work { items: List<WeldView>, next: Text?, extras_owed: Int }
+pub Work is Json { writes_null = true }
 
 fn list(caller: MaybeStaff<Text>, request: Request, student: Str, wanted: Wanted) -> Work {
-  access.permit_record(caller, student)
-  database.read(request, state => {
-    rows = state.welds.all_with_key(it => it.student, student).reversed()
-    page = rows.page(wanted.from, wanted.limit, (id, _) => weld_view(state, id))
-    Work { items: page.items, next: page.next, extras_owed: state.owed_by(student) }
-  })
+  permit = access.permit_record(caller, student)
+  database.read(request, state => work_of(state, permit, wanted))
+}
+
+pub fn work_of(state: State, permit: Permit, wanted: Wanted) -> Work {
+  rows = state.welds.all_with_key(it => it.student, permit.student).reversed()
+  page = rows.page(wanted.from, wanted.limit, (id, _) => weld_view(state, id))
+  Work { items: page.items, next: page.next, extras_owed: state.owed_by(permit.student) }
 }
