@@ -95,10 +95,22 @@ fn list(
 }
 
 pub fn claims_of(state: State, permit: Permit, wanted: Wanted, now: Moment) -> Page<ClaimView> {
-  rows = state.joints.all_with_key(it => it.claimed_by, permit.student)
-  page = rows.page(wanted.from, wanted.limit, (id, joint) => {
-    view(state, id, try state.live_claim(joint, now))
-  })
+  claim every item in result.items {
+    state.joints.row(item.joint) is some(joint)
+      and joint.stage is :claimed(made)
+      and made.student == permit.student
+      and item == view(state, item.joint, made)
+  }
 
-  paging.reply(page)
+  rows = state.joints.all_with_key(it => it.claimed_by, permit.student)
+  page =
+    rows.page(wanted.from, wanted.limit, (id, joint) => { (id, try state.live_claim(joint, now)) })
+
+  prove every pair in page.items {
+    state.joints.rows_with(it => it.claimed_by, permit.student).has(pair.0)
+  }
+
+  prove every pair in page.items { state.joints.row(pair.0)?.stage == some(:claimed(pair.1)) }
+  prove every pair in page.items { pair.1.student == permit.student }
+  Page { items: page.items.map(((id, made)) => view(state, id, made)), next: page.next }
 }

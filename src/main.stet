@@ -16,6 +16,7 @@ import ./claims
 import ./inspections
 import ./jobs
 import ./people
+import ./privacy
 import ./report
 import ./standards
 import ./students

@@ -1,8 +1,10 @@
-// Each of these plays a scene twice, with one difference in Ann's record. Bo then tries every
+// Most of these play a scene twice, with one difference in Ann's record. Bo then tries every
 // route, and has to be sent the same both times, down to each count, order and refusal.
 import server/scenarios { anonymous }
 import server/two_worlds
-import ./scene { created_id, job_of, log_in, mag_standard, plate, sign_up, with_server }
+import ./scene {
+  created_id, job_of, log_in, mag_standard, plate, record_lists, sign_up, with_server,
+}
 
 with scenarios
 
@@ -103,5 +105,29 @@ test "Bo can't tell whose job he is welding" {
     board = bo.board()
     for joint in board[..2] { expect bo.post("/joints/{joint}/claim").status() == 201 }
     expect bo.post("/joints/{board[0]}/weld").status() == 201
+  })
+}
+
+test "each list of a record comes in pages, and another student's cursor leads to none of theirs" {
+  with_server(() => {
+    (head, ann, bo) = (log_in("head"), sign_up("ann"), sign_up("bo"))
+    for student in [ann, bo, ann, bo] {
+      _ = head.qualify(student)
+      expect student.weld(head.add_joint()).status() == 201
+      expect student.claim_joint(head.add_joint()).status() == 201
+    }
+
+    for list in record_lists {
+      for (student, other) in [(ann, bo), (bo, ann)] {
+        path = "/students/{student.id}/{list}"
+        (whole, first) = (student.get(path), student.get("{path}?limit=1"))
+        second = student.get("{path}?limit=1&from={first.text_at("next")}")
+        expect whole.json_at("items") == "[{first.json_at("items.0")},{second.json_at("items.0")}]"
+        expect second.json_at("next") == "null"
+
+        borrowed = other.get("/students/{other.id}/{list}?limit=1").text_at("next")
+        expect student.get("{path}?from={borrowed}").body == whole.body
+      }
+    }
   })
 }

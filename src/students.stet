@@ -88,7 +88,7 @@ pub data QualificationView {
 
 pub QualificationView is Json { writes_null = true }
 
-pub fn qualification_view(id: Str, qualification: Qualification, now: Moment) -> QualificationView {
+fn qualification_view(id: Str, qualification: Qualification, now: Moment) -> QualificationView {
   QualificationView {
     id,
     status: qualification.status(now),
@@ -155,11 +155,14 @@ pub fn test_pieces_of(
   wanted: Wanted,
   now: Moment,
 ) -> Page<TestPieceView> {
-  student = permit.student
-  rows = state.test_pieces.all().under(student)
-  paging.reply(
-    rows.page(wanted.from, wanted.limit, ((_, id), _) => test_piece_view(state, student, id, now))
-  )
+  claim every item in result.items { item == test_piece_view(state, permit.student, item.id, now) }
+
+  rows = state.test_pieces.all().under(permit.student)
+  page = rows.page(wanted.from, wanted.limit, ((_, id), _) => id)
+  Page {
+    items: page.items.map(id => test_piece_view(state, permit.student, id, now)),
+    next: page.next,
+  }
 }
 
 fn list_qualifications(
@@ -178,6 +181,11 @@ pub fn qualifications_of(
   wanted: Wanted,
   now: Moment,
 ) -> Page<QualificationView> {
+  claim every item in result.items {
+    state.qualifications.row((permit.student, item.id)) is some(held)
+      and item == qualification_view(item.id, held, now)
+  }
+
   rows = state.qualifications.all().under(permit.student)
   paging.reply(
     rows.page(wanted.from, wanted.limit, ((_, id), row) => qualification_view(id, row, now))

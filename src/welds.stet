@@ -141,7 +141,16 @@ fn list(caller: MaybeStaff<Text>, request: Request, student: Str, wanted: Wanted
 }
 
 pub fn work_of(state: State, permit: Permit, wanted: Wanted) -> Work {
+  claim result.extras_owed == state.owed_by(permit.student)
+  claim every item in result.items {
+    state.welds.row(item.id)?.made.student == permit.student and item == weld_view(state, item.id)
+  }
+
   rows = state.welds.all_with_key(it => it.student, permit.student).reversed()
-  page = rows.page(wanted.from, wanted.limit, (id, _) => weld_view(state, id))
-  Work { items: page.items, next: page.next, extras_owed: state.owed_by(permit.student) }
+  page = rows.page(wanted.from, wanted.limit, (id, _) => id)
+  Work {
+    items: page.items.map(id => weld_view(state, id)),
+    next: page.next,
+    extras_owed: state.owed_by(permit.student),
+  }
 }
