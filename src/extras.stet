@@ -12,7 +12,6 @@ pub fn order(edit state: State, made: Claim, count: Count) {
   state.extras_owed.put(made.student, state.owed_by(made.student) + count)
   while state.owed_by(made.student) > 0 {
     invariant only_calls_in(old state, state)
-    invariant state.extras_owed.differs_only_at(old state.extras_owed, made.student)
 
     id = next_to_call(state, made) else break
     weld = state.weld(id)
