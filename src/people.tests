@@ -9,7 +9,7 @@ test "only the head appoints an instructor, or takes that back" {
     expect ann.give_role(ann, "instructor").status() == 403
     expect head.give_role(ann, "instructor").status() == 204
     expect ann.post("/standards", mag_standard).status() == 201
-    expect ann.give_role(bo, "instructor").status() == 403
+    for role in ["instructor", "student", "left"] { expect ann.give_role(bo, role).status() == 403 }
     expect head.give_role(head, "left").status() == 403
     expect head.give_role(ann, "student").status() == 204
     expect ann.post("/standards", mag_standard).status() == 403

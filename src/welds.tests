@@ -1,6 +1,6 @@
 import tasks
 import server/scenarios { day, wait }
-import ./scene { log_in, plate, refusal, sign_up, with_server }
+import ./scene { created_id, log_in, plate, refusal, sign_up, with_server }
 
 with scenarios
 
@@ -67,5 +67,41 @@ test "a joint that's finished as it's withdrawn ends up as just one of those" {
     }))
 
     expect statuses == if head.status_of(joint) == "welded" { [201, 409] } else { [409, 204] }
+  })
+}
+
+test "a weld's record says who did what, and when" {
+  with_server(() => {
+    (head, ann) = (log_in("head"), sign_up("ann"))
+    (skill, joint) = (head.qualify(ann), head.add_joint())
+    lapses_at = ann.qualifications().text_at("items.0.lapses_at")
+    wait(day)
+    made = ann.claim_joint(joint)
+    expect made.text_at("finish_before") == lapses_at
+    wait(day)
+    id = created_id(ann.finish(joint))
+    wait(day)
+    expect head.inspect(id, "passed", "Neat").status() == 201
+
+    // A scene starts on the first of March.
+    work = ann.welds()
+    days = [("claimed_at", "02"), ("finished_at", "03"), ("verdict.inspected_at", "04")]
+    for (field, date) in days {
+      expect work.text_at("items.0.{field}").starts_with("2027-03-{date}")
+    }
+
+    fields: List<(Text, Text)> = [
+      ("id", id),
+      ("job", "Farm gate"),
+      ("joint", joint.id),
+      ("label", "Hinge"),
+      ("student", ann.id),
+      ("qualification", skill),
+      ("qualified_until", lapses_at),
+      ("verdict.inspector", head.id),
+      ("verdict.remarks", "Neat"),
+    ]
+
+    for (field, value) in fields { expect work.text_at("items.0.{field}") == value }
   })
 }
