@@ -229,6 +229,15 @@ test "a qualification is earned" {
   })
 }
 
+test "a qualification needs a new test piece of its own" {
+  var scene = Scene()
+  scene.shop.state.test_pieces.put(("cy", "old"), TestPiece { ..scene.piece(), outcome: :passed })
+  earned = standard.qualification_for(10, scene.shop.now)
+  key = ("cy", each("old", "none"))
+  expect scene.broken_by("tutor", state => state.qualifications.put(key, earned))
+    == "qualifications are earned"
+}
+
 test "a test piece is recorded today, under a standard that's in use, and a pass qualifies" {
   var scene = Scene()
   scene.shop.state.standards.put("retired", Standard { ..standard, is_retired: true })
@@ -264,10 +273,37 @@ test "claims are cleared and respected" {
   expect scene.broken_by_move("bo", scene.open, :claimed(late)) == "claims are cleared"
 }
 
+test "a claim needs a qualification that exists, and a joint that's still wanted" {
+  var scene = Scene()
+  made_up = Claim { ..scene.bos, qualification: scene.anns.qualification }
+  expect scene.broken_by_move("bo", scene.open, :claimed(made_up)) == "claims are cleared"
+  expect scene.shop.withdraw("tutor", scene.open)
+  expect scene.broken_by_move("tutor", scene.open, :open) == "claims are respected"
+}
+
 test "a weld needs its joint's claim" {
   scene = Scene()
   (joint, broken) = each((scene.claimed, "nothing"), (scene.open, "welds are cleared"))
   expect scene.broken_by("ann", state => scene.weld_by_hand(edit state, joint)) == broken
+}
+
+test "a weld is its claimant's, and is made while the qualification is current" {
+  var scene = Scene()
+  rule = "welds are cleared"
+  var after = copy scene.shop.state
+  scene.weld_by_hand(edit after, scene.claimed)
+  expect scene.shop.broken_rule("tutor", after) == rule
+
+  expect rule == scene.broken_by("ann", state => {
+    scene.weld_by_hand(edit state, scene.claimed)
+    move(edit state, scene.claimed, :open)
+  })
+
+  expect scene.shop.revoke("tutor", "ann", scene.anns.qualification)
+  expect rule == scene.broken_by("ann", state => {
+    state.welds.put("new", Weld { ..after.weld("new"), finished_at: scene.shop.now })
+    move(edit state, scene.claimed, :welded("new"))
+  })
 }
 
 test "a joint isn't welded without a new weld of its own" {
@@ -297,6 +333,23 @@ test "a lapsed qualification isn't renewed" {
   scene.shop.now += 1h
   expect scene.broken_by_edit("ann", held => held.last_used = scene.shop.now)
     == "nothing is revived"
+}
+
+test "a suspended or revoked qualification doesn't come back" {
+  var scene = Scene()
+  second = scene.shop.finish("ann", scene.claimed, 99) else panic("refused")
+  for weld in [scene.weld, second] { expect scene.shop.inspect(weld, :failed) is not none }
+  expect scene.broken_by_edit("tutor", held => held.results.failures = 1) == "nothing is revived"
+  expect scene.shop.revoke("tutor", "ann", scene.anns.qualification)
+  expect scene.broken_by_edit("tutor", held => held.revoked_at = none) == "records are kept"
+}
+
+test "a failure counts against no other qualification" {
+  scene = Scene()
+  expect "failures are counted" == scene.broken_by("tutor", state => {
+    scene.fail_by_hand(edit state)
+    set_results(edit state, scene.bos, Results { level: :tightened, failures: 1 })
+  })
 }
 
 test "a qualification is renewed by a weld under it, and by nothing else" {
