@@ -10,12 +10,16 @@
   the student finishes are called in, under whichever qualification.
 - **Does "who was qualified for every joint" mean the welder, or everyone who could have been?** The
   report names each joint's welder, with the qualification that cleared them at the time.
+- **May the shared board hint at a classmate's result?** A joint leaves the board when it's claimed
+  and comes back if its weld fails, and the next weld of it may be marked as rework. No reply says
+  whose weld it was or what was wrong, but someone who saw it welded could tell. We allow that.
 
 ## Rules that must always hold
 1. Nobody claims or finishes a joint unless one current qualification of theirs covers all of it.
    Ranges from separate tests are never combined.
 2. A qualification comes only from a passed test piece, and reaches no further than the instructors'
-   standard says. Once it has lapsed or been suspended, it never comes back.
+   standard says. Only a finished weld renews it. Once it has lapsed or been suspended, it never
+   comes back.
 3. A failed weld orders exactly the set number of extra inspections of that student's work, and
    none of them is lost.
 4. A second failure suspends that qualification, and no other.
@@ -24,6 +28,8 @@
    or rewritten.
 7. Only instructors set standards and judge work, never their own. A student sees no other
    student's record.
+8. A job is never reported ready while a joint that's still wanted is unwelded, has failed or waits
+   for inspection.
 
 ## Other rules
 - A claim is tied to one qualification. If that lapses, or is suspended or revoked, the claim ends

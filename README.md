@@ -72,28 +72,59 @@ A list takes `limit`, and `from` with the last page's `next`. The board takes `l
 retry a write safely, send an `idempotency-key` header. A refusal has an `error` code and a `message`.
 
 ## What's proved
-These hold for every route (src/rules.stet), and are checked again before each change is saved. The
-proofs trust the library's store and sign-in, and the machine's clock: setting that back can undo a
-lapse.
+The proofs trust the library's store, paging, sign-in and random numbers, and the machine's clock:
+setting that back can undo a lapse. They say nothing of a request that panics, which saves nothing.
+
+**Of every change, by any route** (src/rules.stet). These are checked again before each is saved.
 - A joint is claimed or welded only under one current qualification of that student's, which covers
-  all of its processes, positions and thicknesses.
-- A qualification comes only from a passed test piece, with just the range that its standard gives.
-  No change makes one current again once it has ended.
-- Each failed weld counts against its own qualification alone, and the second suspends it.
-- Each failure orders exactly the set number of extras, and each of those is either called in from
-  that student's welds or still owed.
+  all of its processes, positions and thicknesses. It counts as welded only by a new weld of its own.
+- A qualification comes only from a passed test piece, with just the range that its standard gives,
+  and a passed piece always gives one. A standard covers its own piece, and takes none once retired.
+- A finished weld renews the qualification that it was made under, and nothing else renews one. No
+  change makes one current again once it has ended.
+- Each failed weld counts against its own qualification alone, and the second suspends it. Its joint
+  no longer counts as welded.
+- Only a verdict moves the sampling level. A failure brings the highest rate, and that eases one
+  level at a time, after a full run of passes.
+- Each failure orders exactly the set number of extras. Each is called in from that student's welds
+  that had been neither called in nor inspected, or stays owed only while there's no such weld.
+- A new weld is called in if an extra is owed, or if it replaces a failed one.
 - Nobody takes over a claim that still stands, and only its student or an instructor ends it.
-- Test pieces, welds and verdicts are never removed or rewritten.
+- Test pieces, welds and verdicts are never backdated, removed or rewritten.
 - Only instructors set standards, take in jobs and judge work, and never their own work.
 
-It's also proved, of the functions that decide them, that the choice among a student's
-qualifications is the covering one that lapses first, that a failure brings the highest sampling
-rate, and that the rate eases only after a full run of passes.
+**Of all the stored data** (src/soundness.stet), if it began empty and only this program has changed
+it. No welded joint rests on a failed or missing weld, no weld is outside its qualification's range,
+nobody has qualified themselves, no qualification with two failed welds is current, and no extra is
+put off. The proof that a change puts off no extra rests on this.
 
-**Only checked at each change:** no extra stays owed while there's a weld that could be called in.
+**Of the functions that the routes call.** That a route passes them the request, and sends their
+answer, is only tested.
+- A claim is accepted just when the joint is free and the student is cleared for it. A valid weld,
+  verdict or test piece is accepted too, and a verdict or a piece is stored with the result that the
+  instructor gave.
+- The choice among a student's qualifications is the covering one that lapses first.
+- A board has every joint that the student could claim and no other, in order of when the offered
+  qualification lapses. Its pages, and its order within a tie, are only tested.
+- Each weld gets a draw from 0 to 99, and is called in if that's under its qualification's rate.
+- A job isn't called ready while a joint that's still wanted is unwelded, has failed or waits for
+  inspection. That it's called ready otherwise is only tested.
 
-**Only tested:** that a qualified student's claim is accepted, that a weld renews its qualification,
-that results are applied to the sampling level, which welds are sampled or called in, the board and
-its order, what replies and reports say, and that students can't see each other's records. The tests
-include a comparison with a plain model, simultaneous requests, crashes and disk faults, and a board
-of nearly 10,000 joints on the built server.
+**Of what a student is shown** (src/privacy.stet, and the claims on each list). The four lists of a
+student's record need a permit, which only that student or an instructor gets. Every item in them,
+and `extras_owed`, is that student's own. How such an item or an offer on the board is shown depends
+on no other student's record, and on no job's customer. This doesn't cover refusals, the board's
+total, a list's order and cursors, timing, or a route that's added later.
+
+## What's only tested
+- That no reply gives away another student's record in those other ways, timing aside. Scenes are
+  played twice with one secret changed, and every route has to answer an outsider the same.
+- Who may call each route, who may appoint an instructor, and that a session which has logged out or
+  a student who has left is shut out.
+- Which of a student's welds are picked as extras, and that a valid release, withdrawal, revocation
+  or retirement is accepted.
+- What replies and reports say, and who is listed as cleared for a joint.
+
+The tests break each rule on purpose, and compare random terms of work with a plain model, under
+standards that differ in range, lapse time and sampling. They also have simultaneous requests,
+crashes and disk faults, and a board of nearly 10,000 joints on the built server.
