@@ -77,7 +77,7 @@ setting that back can undo a lapse. They say nothing of a request that panics, w
 
 **Of every change, by any route** (src/rules.stet). These are checked again before each is saved.
 - A joint is claimed or welded only under one current qualification of that student's, which covers
-  all of its processes, positions and thicknesses. It counts as welded only by a new weld of its own.
+  all of its processes, positions and thicknesses. It becomes welded only by a new weld of its own.
 - A qualification comes only from a passed test piece, with just the range that its standard gives,
   and a passed piece always gives one. A standard covers its own piece, and takes none once retired.
 - A finished weld renews the qualification that it was made under, and nothing else renews one. No
@@ -96,7 +96,7 @@ setting that back can undo a lapse. They say nothing of a request that panics, w
 **Of all the stored data** (src/soundness.stet), if it began empty and only this program has changed
 it. No welded joint rests on a failed or missing weld, no weld is outside its qualification's range,
 nobody has qualified themselves, no qualification with two failed welds is current, and no extra is
-put off. The proof that a change puts off no extra rests on this.
+put off. The proofs that no change puts off an extra, and about a ready job, rest on this.
 
 **Of the functions that the routes call.** That a route passes them the request, and sends their
 answer, is only tested.

@@ -21,6 +21,9 @@ pub type Level = reduced | normal | tightened
 pub data Results { level: Level = :normal, run: Size = 0, failures: Size = 0 }
 
 pub fn Policy.percent(self, level: Level) -> Rate {
+  // The other claims about rates call this too, so they can't catch a slip here.
+  claim result == [@reduced_percent, @normal_percent, @tightened_percent][Int(level)]
+
   match level {
     :reduced => @reduced_percent
     :normal => @normal_percent
