@@ -1,4 +1,4 @@
-import server/scenarios { anonymous }
+import server/scenarios { anonymous, start }
 import ./scene { created_id, log_in, mag_standard, record_lists, refusal, sign_up, with_server }
 
 with scenarios
@@ -13,6 +13,16 @@ test "only the head appoints an instructor, or takes that back" {
     expect head.give_role(head, "left").status() == 403
     expect head.give_role(ann, "student").status() == 204
     expect ann.post("/standards", mag_standard).status() == 403
+  })
+}
+
+test "a new head can shut out the one who has left" {
+  with_server(() => {
+    first = log_in("head")
+    start(["HEAD_NAME=next", "HEAD_PASSWORD=next password"])
+    next = log_in("next")
+    expect next.give_role(first, "left").status() == 204
+    expect first.post("/standards", mag_standard).status() == 401
   })
 }
 
