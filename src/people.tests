@@ -1,5 +1,7 @@
 import server/scenarios { anonymous, start }
-import ./scene { created_id, log_in, mag_standard, record_lists, refusal, sign_up, with_server }
+import ./scene {
+  created_id, log_in, mag_standard, Person, record_lists, refusal, sign_up, with_server,
+}
 
 with scenarios
 
@@ -24,6 +26,43 @@ test "a new head can shut out the one who has left" {
     expect next.give_role(first, "left").status() == 204
     expect first.post("/standards", mag_standard).status() == 401
   })
+}
+
+type Turnover = new_head | new_instructor | new_student | oldest_leaves | restart
+type Turnovers = List<Turnover> where it.size <= 8
+
+test "whoever has come and gone, the newest head can shut out anyone, and nobody can oust them" (
+  steps: Turnovers,
+) {
+  set_time_limit(120s)
+  with_server(() => {
+    var head = log_in("head"), others = List<Person>()
+    for at, step in steps {
+      name = "person{at}"
+      match step {
+        :new_head => {
+          start(["HEAD_NAME={name}", "HEAD_PASSWORD={name} password"])
+          others.push(replace(edit head, log_in(name)))
+        }
+        :new_instructor => {
+          others.push(sign_up(name))
+          expect head.give_role(others[others.size - 1], "instructor").status() == 204
+        }
+        :new_student => others.push(sign_up(name))
+        :oldest_leaves => if not others.is_empty() { shut_out(head, others.remove(0)) }
+        :restart => start([])
+      }
+
+      for other in others { expect other.give_role(head, "left").status() == 403 }
+    }
+
+    for other in others { shut_out(head, other) }
+  })
+}
+
+fn shut_out(head: Person, leaver: Person) {
+  expect head.give_role(leaver, "left").status() == 204
+  expect leaver.get("/standards").status() == 401
 }
 
 test "an instructor doesn't inspect their own weld" {
