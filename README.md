@@ -12,7 +12,9 @@ NOTES.md has the open questions and the finer rules.
     HEAD_NAME=head HEAD_PASSWORD='a long head password' tmp/main
 
 It listens on `HOST` and `PORT` (127.0.0.1:8080) and saves to the folder `DATA` (data). The two
-`HEAD_` settings make the first instructor. This takes one joint from a test piece to its report:
+`HEAD_` settings make the head, who is the first instructor. To replace a head who has left, or
+whose password is lost or known, start it with a name that's not yet in use. That head can then shut
+out any earlier one. This takes one joint from a test piece to its report:
 
 ```sh
 api() { token=$1 path=$2; shift 2; curl -sS "127.0.0.1:8080$path" -H "Authorization: Bearer $token" "$@"; }

@@ -2,6 +2,7 @@
 // are here.
 import error
 import server/http { MaybeStaff }
+import server/members { Members }
 import server/saved_state { Tx }
 import ./state { database }
 
@@ -9,6 +10,12 @@ import ./state { database }
 // ones.
 pub const instructor = 1
 pub const head = 2
+
+// A head can shut out only those of a lower role, so each new head's is above everyone else's.
+pub fn role_for_new_head(people: Members) -> Int {
+  highest = people.list().items.map(person => person.role).max() else 0
+  max(highest + 1, head)
+}
 
 pub fn is_instructor(role: Int) -> Bool { role >= instructor }
 

@@ -56,7 +56,8 @@ fn main() {
   // Check the settings first, since opening the data may upgrade it, and that can't be undone.
   http_config.validate(host)
   with saved_state.Store = database.open() {
-    members.add_admin_from_env("HEAD_NAME", "HEAD_PASSWORD", database, role: access.head)
+    role = access.role_for_new_head(database.members())
+    members.add_admin_from_env("HEAD_NAME", "HEAD_PASSWORD", database, role)
 
     // Up to four cores serve requests. They share what's provided above, and each has its own
     // copy of anything that's created inside this call.
