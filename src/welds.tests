@@ -1,5 +1,5 @@
 import tasks
-import server/scenarios { day, wait }
+import server/scenarios { day, move_clock, wait }
 import ./scene { created_id, log_in, plate, refusal, sign_up, with_server }
 
 with scenarios
@@ -19,6 +19,19 @@ test "a weld keeps its own qualification current, and no other" {
     expect ann.qualifications().text_at("items.1.status") == "current"
     wait(day)
     expect ann.qualifications().text_at("items.1.status") == "lapsed"
+  })
+}
+
+test "a weld that's finished while the clock is slow doesn't cost its student the qualification" {
+  with_server(() => {
+    (head, ann) = (log_in("head"), sign_up("ann"))
+    (_, joint) = (head.qualify(ann), head.add_joint())
+    lapses_at = ann.qualifications().text_at("items.0.lapses_at")
+    move_clock(day * -20)
+    expect ann.weld(joint).status() == 201
+    move_clock(day * 20)
+    expect ann.qualifications().text_at("items.0.status") == "current"
+    expect ann.qualifications().text_at("items.0.lapses_at") == lapses_at
   })
 }
 
