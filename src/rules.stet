@@ -166,6 +166,15 @@ pub inline fn nothing_is_revived(before: State, after: State, tx: Tx) -> Bool {
   })
 }
 
+// Whatever the clock says, no change leaves a qualification due to lapse sooner than it was.
+pub inline fn no_lapse_is_hastened(before: State, after: State) -> Bool {
+  after.qualifications.all_changes(before.qualifications, (_, was, now) => {
+    earlier = was else return true
+    later = now else return false
+    later.lapses_at() >= earlier.lapses_at()
+  })
+}
+
 // A new weld renews the qualification that it was made under, and nothing else renews one.
 pub inline fn welds_renew_qualifications(before: State, after: State, tx: Tx) -> Bool {
   after.welds.all_changes(before.welds, (_, was, now) => {

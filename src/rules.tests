@@ -335,6 +335,13 @@ test "a lapsed qualification isn't renewed" {
     == "nothing is revived"
 }
 
+test "a weld doesn't bring a lapse forward, even if the clock has gone back" {
+  var scene = Scene()
+  scene.shop.now -= 1h
+  expect scene.broken_by("ann", state => scene.weld_by_hand(edit state, scene.claimed))
+    == "no lapse is hastened"
+}
+
 test "a suspended or revoked qualification doesn't come back" {
   var scene = Scene()
   second = scene.shop.finish("ann", scene.claimed, 99) else panic("refused")

@@ -253,6 +253,10 @@ pub State is saved_state.Stored {
       tx.keeps_rule("nothing is revived", rules.nothing_is_revived(before, after, tx))
     proved require nothing_is_revived
 
+    no_lapse_is_hastened =
+      tx.keeps_rule("no lapse is hastened", rules.no_lapse_is_hastened(before, after))
+    proved require no_lapse_is_hastened
+
     welds_renew_qualifications = tx.keeps_rule(
       "welds renew qualifications",
       rules.welds_renew_qualifications(before, after, tx),
