@@ -36,7 +36,8 @@
   and the joint is back on the board, even if another of the student's would cover it. They can then
   claim it again. Otherwise a claim lasts until it's finished, released or withdrawn.
 - A finished weld renews only the qualification that it was claimed under, even if it later fails.
-  A claim alone renews nothing. A qualification lapses at the very moment that its days are up.
+  A claim alone renews nothing. A qualification lapses at the very moment that its days are up, and
+  a weld never brings that forward, even if the clock has gone back.
 - Only a new test piece replaces a qualification that has ended. The new one starts at the normal
   level with no failures, and any extras that the student owes are still owed.
 - A test piece counts from when it's recorded, and can't be backdated.

@@ -83,7 +83,7 @@ setting that back can undo a lapse. They say nothing of a request that panics, w
 - A qualification comes only from a passed test piece, with just the range that its standard gives,
   and a passed piece always gives one. A standard covers its own piece, and takes none once retired.
 - A finished weld renews the qualification that it was made under, and nothing else renews one. No
-  change makes one current again once it has ended.
+  change brings its lapse forward, or makes it current again once it has ended.
 - Each failed weld counts against its own qualification alone, and the second suspends it. Its joint
   no longer counts as welded.
 - Only a verdict moves the sampling level. A failure brings the highest rate, and that eases one

@@ -180,7 +180,8 @@ pub inline fn welds_renew_qualifications(before: State, after: State, tx: Tx) ->
   after.welds.all_changes(before.welds, (_, was, now) => {
     if was is not none { return true }
     weld = now else return true
-    after.qualifications.get(weld.made.qualification_key())?.last_used == some(tx.now)
+    renewed = after.qualifications.get(weld.made.qualification_key()) else return false
+    renewed.last_used >= tx.now
   })
     and after.qualifications.all_changes(before.qualifications, (key, was, now) => {
       was is none or was?.last_used == now?.last_used or has_new_weld(before, after, key)

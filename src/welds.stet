@@ -68,7 +68,7 @@ pub fn finish_weld(edit state: State, edit tx: Tx, joint_id: Str, roll: Roll) ->
   })
 
   state.joints.put(joint_id, Joint { ..joint, stage: :welded(id) })
-  qualification.last_used = tx.now
+  qualification.last_used = max(qualification.last_used, tx.now)  // The clock may have gone back.
   state.qualifications.put(made.qualification_key(), qualification)
   id
 }
