@@ -10,6 +10,10 @@
   the student finishes are called in, under whichever qualification.
 - **Does "who was qualified for every joint" mean the welder, or everyone who could have been?** The
   report names each joint's welder, with the qualification that cleared them at the time.
+- **Should a lapse stand if the machine's clock is then set back?** A lapse is worked out from the
+  clock and isn't saved, so the qualification is current again, and a weld made then renews it. That
+  is right if the clock had been fast, and wrong if it's now slow. We could save each lapse, but
+  then one jump forward by mistake would send every student back to their test pieces.
 - **May the shared board hint at a classmate's result?** A joint leaves the board when it's claimed
   and comes back if its weld fails, and the next weld of it may be marked as rework. No reply says
   whose weld it was or what was wrong, but someone who saw it welded could tell. We allow that.
@@ -18,8 +22,8 @@
 1. Nobody claims or finishes a joint unless one current qualification of theirs covers all of it.
    Ranges from separate tests are never combined.
 2. A qualification comes only from a passed test piece, and reaches no further than the instructors'
-   standard says. Only a finished weld renews it. Once it has lapsed or been suspended, it never
-   comes back.
+   standard says. Only a finished weld renews it. Once it has been suspended or revoked, it never
+   comes back. Nor does one that has lapsed, unless the clock is set back.
 3. A failed weld orders exactly the set number of extra inspections of that student's work, and
    none of them is lost.
 4. A second failure suspends that qualification, and no other.

@@ -35,6 +35,33 @@ test "a weld that's finished while the clock is slow doesn't cost its student th
   })
 }
 
+// NOTES.md asks the owner about this.
+test "setting the clock back undoes a lapse, and nothing that was saved" {
+  with_server(() => {
+    head = log_in("head")
+    (ann, bo, cy, di) = (sign_up("ann"), sign_up("bo"), sign_up("cy"), sign_up("di"))
+    (_, _, revoked) = (head.qualify(ann), head.qualify(bo), head.qualify(cy))
+    taken_over = head.add_joint()
+    expect ann.claim_joint(taken_over).status() == 201
+    wait(day * 9)
+    for _ in 0..2 {
+      expect head.inspect(created_id(bo.weld(head.add_joint())), "failed").status() == 201
+    }
+
+    expect head.post("/students/{cy.id}/qualifications/{revoked}/revocation").status() == 204
+    wait(day * 2)
+    expect ann.qualifications().text_at("items.0.status") == "lapsed"
+    _ = head.qualify(di)
+    expect di.claim_joint(taken_over).status() == 201
+
+    move_clock(day * -5)
+    statuses = [ann, bo, cy].map(student => student.qualifications().text_at("items.0.status"))
+    expect statuses == ["current", "suspended", "revoked"]
+    expect refusal(ann.finish(taken_over)) == "409 not_claimed"
+    expect di.finish(taken_over).status() == 201
+  })
+}
+
 test "finishing an old claim doesn't bring a lapsed qualification back" {
   with_server(() => {
     (head, ann) = (log_in("head"), sign_up("ann"))
