@@ -85,7 +85,7 @@ setting that back can undo a lapse. They say nothing of a request that panics, w
 - A finished weld renews the qualification that it was made under, and nothing else renews one. No
   change brings its lapse forward, or makes it current again once it has ended.
 - Each failed weld counts against its own qualification alone, and the second suspends it. Its joint
-  no longer counts as welded.
+  goes back on the board.
 - Only a verdict moves the sampling level. A failure brings the highest rate, and that eases one
   level at a time, after a full run of passes.
 - Each failure orders exactly the set number of extras. Each is called in from that student's welds

@@ -238,11 +238,11 @@ inline fn has_new_verdict(before: State, after: State, qualification: (Text, Tex
   })
 }
 
-// A failed weld doesn't leave its joint welded.
+// A weld that fails puts its joint back on the board.
 pub inline fn failures_reopen_joints(before: State, after: State) -> Bool {
-  after.welds.all_changes(before.welds, (id, _, now) => {
+  after.welds.all_changes(before.welds, (_, _, now) => {
     weld = now else return true
-    not weld.has_failed() or after.joints.get(weld.joint)?.stage != some(:welded(id))
+    not weld.has_failed() or after.joints.get(weld.joint)?.stage is some(:open)
   })
 }
 

@@ -411,11 +411,12 @@ test "the sampling level follows the verdicts, and nothing else" {
   })
 }
 
-test "a failed weld doesn't leave its joint welded" {
+test "a failed weld doesn't leave its joint welded, or take it off the board" {
   scene = Scene()
+  stage = each(Stage.welded(scene.weld), Stage.withdrawn)
   expect "failures reopen joints" == scene.broken_by("tutor", state => {
     scene.fail_by_hand(edit state)
-    move(edit state, scene.welded, :welded(scene.weld))
+    move(edit state, scene.welded, stage)
   })
 }
 
