@@ -105,7 +105,7 @@ answer, is only tested.
 - A claim is accepted just when the joint is free and the student is cleared for it. A valid weld,
   verdict or test piece is accepted too, and a verdict or a piece is stored with the result that the
   instructor gave.
-- The choice among a student's qualifications is the covering one that lapses first.
+- A joint is offered and claimed under the student's covering qualification that lapses first.
 - A board has every joint that the student could claim and no other, in order of when the offered
   qualification lapses. Its pages, and its order within a tie, are only tested.
 - Each weld gets a draw from 0 to 99, and is called in if that's under its qualification's rate.

@@ -63,6 +63,7 @@ spec fn is_fair(state: State, student: Str, offer: Offer, now: Moment) -> Bool {
     and state.qualifications.row((student, offer.qualification)) is some(held)
     and held.clears(joint.features, now)
     and offer.lapses_at == held.lapses_at()
+    and state.lapses_first(student, offer.qualification, joint, now)
 }
 
 pub data OfferView {

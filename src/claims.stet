@@ -24,6 +24,12 @@ pub fn claim_joint(edit state: State, tx: Tx, id: Str) -> Claim {
       and (old state).is_cleared(tx.user_id, wanted, tx.now))
   claim if succeeds { state.joints.row(id)?.stage == some(:claimed(result)) }
 
+  // It's claimed under the skill that most needs using.
+  claim if succeeds {
+    (old state).joints.row(id) is some(wanted)
+      and (old state).lapses_first(tx.user_id, result.qualification, wanted, tx.now)
+  }
+
   joint = error.found(state.joints.get(id))
   held = state.held_by(tx.user_id, tx.now)
   chosen = qualifications.choose(held, joint.features, tx.now) else fail error.forbidden(

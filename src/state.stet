@@ -173,6 +173,21 @@ pub spec fn State.is_cleared(self, student: Str, joint: Joint, now: Moment) -> B
   }
 }
 
+// Whether none of the student's qualifications that clear the joint would lapse before that one.
+pub spec fn State.lapses_first(
+  self,
+  student: Str,
+  qualification: Str,
+  joint: Joint,
+  now: Moment,
+) -> Bool {
+  @qualifications.row((student, qualification)) is some(chosen) and every id: Text {
+    if @qualifications.row((student, id)) is some(other) and other.clears(joint.features, now) {
+      chosen.lapses_at() <= other.lapses_at()
+    }
+  }
+}
+
 // Whether the joint is still to be welded, and nobody has a claim on it that stands.
 pub spec fn State.is_free(self, joint: Joint, now: Moment) -> Bool {
   joint.stage is :open
