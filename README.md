@@ -105,6 +105,8 @@ answer, is only tested.
 - A claim is accepted just when the joint is free and the student is cleared for it. A valid weld,
   verdict or test piece is accepted too, and a verdict or a piece is stored with the result that the
   instructor gave.
+- An instructor's job is accepted, and each of its joints is stored under it, open and with the
+  features that they gave. A standard is stored as they gave it.
 - A joint is offered and claimed under the student's covering qualification that lapses first.
 - A board has every joint that the student could claim and no other, in order of when the offered
   qualification lapses. Its pages, and its order within a tie, are only tested.

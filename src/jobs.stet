@@ -23,14 +23,33 @@ pub data NewJob is Json { title: Name, customer: Name, joints: NewJoints }
 
 // Returns the job's id.
 pub fn take_in(edit state: State, edit tx: Tx, new: NewJob) -> Text {
+  // The rules take the stored joints at their word, so they have to be what the instructor said.
+  claim if succeeds {
+    every wanted in new.joints { is_listed(state, result, wanted) }
+  }
+
+  claim succeeds == ((old tx).role >= access.instructor)
+
   access.require_instructor(tx)
   job = tx.new_id()
   state.jobs.insert(job, Job { title: new.title, customer: new.customer, taken_in_at: tx.now })
-  for joint in new.joints {
+  for done, joint in new.joints {
+    invariant every i in 0..done { is_listed(state, job, new.joints[i]) }
+
     state.joints.insert(tx.new_id(), Joint { job, label: joint.label, features: joint.features })
   }
 
   job
+}
+
+spec fn is_listed(state: State, job: Text, wanted: NewJoint) -> Bool {
+  any id: Text {
+    state.joints.row(id) is some(joint)
+      and joint.job == job
+      and joint.label == wanted.label
+      and joint.features == wanted.features
+      and joint.stage is :open
+  }
 }
 
 // Takes a joint off the board for good, as when it was described wrongly.

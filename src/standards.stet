@@ -19,6 +19,11 @@ pub fn add_routes(edit router: http.Router<Text>) {
 
 // Returns the standard's id.
 pub fn define(edit state: State, edit tx: Tx, standard: Standard) -> Text {
+  // The rules take the stored standard at its word, so it has to be what the instructor said.
+  claim if succeeds { state.standards.row(result) == standard }
+  claim succeeds
+    == ((old tx).role >= access.instructor and standard.qualifies.includes(standard.piece))
+
   access.require_instructor(tx)
   error.check(
     standard.qualifies.includes(standard.piece),
