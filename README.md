@@ -110,7 +110,8 @@ answer, is only tested.
 - A joint is offered and claimed under the student's covering qualification that lapses first.
 - A board has every joint that the student could claim and no other, in order of when the offered
   qualification lapses. Its pages, and its order within a tie, are only tested.
-- Each weld gets a draw from 0 to 99, and is called in if that's under its qualification's rate.
+- An instructor can revoke any qualification, which ends that one and no other.
+- Each weld gets one draw from 0 to 99, and is called in if that's under its qualification's rate.
 - A job isn't called ready while a joint that's still wanted is unwelded, has failed or waits for
   inspection. That it's called ready otherwise is only tested.
 
@@ -125,8 +126,8 @@ total, a list's order and cursors, timing, or a route that's added later.
   played twice with one secret changed, and every route has to answer an outsider the same.
 - Who may call each route, who may appoint an instructor, and that a session which has logged out or
   a student who has left is shut out.
-- Which of a student's welds are picked as extras, and that a valid release, withdrawal, revocation
-  or retirement is accepted.
+- Which of a student's welds are picked as extras, and that a valid release, withdrawal or
+  retirement is accepted.
 - What replies and reports say, and who is listed as cleared for a joint.
 
 The tests break each rule on purpose, and compare random terms of work with a plain model, under

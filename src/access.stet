@@ -11,6 +11,9 @@ import ./state { database }
 pub const instructor = 1
 pub const head = 2
 
+// Whoever signs up has role 0. The other claims use `instructor` too, so they can't catch a slip.
+pub proof fn newcomer_is_no_instructor() { claim not is_instructor(0) }
+
 // A head can shut out only those of a lower role, so each new head's is above everyone else's.
 pub fn role_for_new_head(people: Members) -> Int {
   highest = people.list().items.map(person => person.role).max() else 0

@@ -114,4 +114,6 @@ pub fn Reach.range_for(self, tested: Thickness) -> Range {
 pub proof fn passed_piece_is_covered(reach: Reach, piece: Piece, tested: Thickness) {
   require reach.includes(piece), piece.admits(tested)
   claim reach.range_for(tested).min_mm <= tested <= reach.range_for(tested).max_mm
+  claim reach.range_for(tested).processes.has(piece.process)
+  claim reach.range_for(tested).positions.has(piece.position)
 }

@@ -68,6 +68,15 @@ pub fn record_test_piece(edit state: State, edit tx: Tx, student: Str, new: NewT
 
 // For a piece that was recorded wrongly, which would otherwise clear work that it shouldn't.
 pub fn revoke_qualification(edit state: State, tx: Tx, student: Str, id: Str) {
+  // An instructor can end any qualification, and it then clears nothing.
+  claim succeeds
+    == (tx.role >= access.instructor and (old state).qualifications.row((student, id)) is not none)
+  claim if succeeds {
+    state.qualifications.row((student, id))?.revoked_at is not none
+  }
+
+  claim state.qualifications.differs_only_at(old state.qualifications, (Text(student), Text(id)))
+
   access.require_instructor(tx)
   held = error.found(state.qualifications.get((student, id)))
   if held.revoked_at is none {

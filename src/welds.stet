@@ -129,6 +129,7 @@ fn create(caller: SignedIn<Text>, request: Request, id: Str) -> Response {
   database.write(request, caller, (state, tx) => {
     // A draw that left out the low rolls would quietly stop the sampling at low rates.
     claim before finish_weld(_, _, _, roll) { Random.below(100) returned roll }
+    claim Random.below.calls.size == 1
 
     weld = finish_weld(edit state, edit tx, id, Random.below(100))
     Created(weld_view(state, weld)).respond()
