@@ -4,10 +4,24 @@
 - **Which two failures suspend a qualification?** We count any two failed welds that were made under
   it, however far apart. A failure counts only against the qualification that its weld was made
   under, so one failure under each of two qualifications suspends neither.
+- **Should a retest replace the qualification that a student already holds?** We keep both, and
+  their welds then alternate between the two. So two failures in a row may suspend neither, and if
+  one is suspended, the other still clears the same work. A failed retest ends nothing.
+- **Should revoking a qualification recall the welds that were made under it?** We leave them as
+  they are, so their job can be reported ready uninspected. Its report shows `revoked`.
 - **Does a failed extra inspection order more?** The brief only says that a failed sample does. We
   order the set number after every failure, since that inspects more and not less.
 - **What if the student has too few welds to call in?** The rest stay owed, and the next welds that
   the student finishes are called in, under whichever qualification.
+- **May a weld that would have been inspected anyway count as an extra?** A new weld does, even if
+  it's rework. Leaving rework out would keep the extra owed until a later weld.
+- **Should passes of welds from before a failure ease the sampling?** We count every pass. So the
+  extras alone can take a student back to normal, before they've made a weld at the tightened rate.
+- **How many joints may one student hold?** We set no limit, so one student can claim the whole
+  board, until an instructor releases each joint. Nor does a job's page say who holds one.
+- **How should a student prove who they are?** Anyone can sign up under any free name, even one that
+  looks like a classmate's, so check an id before recording a test piece. A password can't be
+  changed or reset, and a new account starts with no failures and owes no extras.
 - **Does "who was qualified for every joint" mean the welder, or everyone who could have been?** The
   report names each joint's welder, with the qualification that cleared them at the time.
 - **Should a lapse stand if the machine's clock is then set back?** A lapse is worked out from the
@@ -15,8 +29,9 @@
   is right if the clock had been fast, and wrong if it's now slow. We could save each lapse, but
   then one jump forward by mistake would send every student back to their test pieces.
 - **May the shared board hint at a classmate's result?** A joint leaves the board when it's claimed
-  and comes back if its weld fails, and the next weld of it may be marked as rework. No reply says
-  whose weld it was or what was wrong, but someone who saw it welded could tell. We allow that.
+  and comes back if its weld fails or its claimant's qualification ends, and the next weld of it may
+  be marked as rework. No reply says whose it was or what was wrong, but someone who saw them take
+  it could tell. We allow that.
 
 ## Rules that must always hold
 1. Nobody claims or finishes a joint unless one current qualification of theirs covers all of it.

@@ -109,7 +109,8 @@ answer, is only tested.
   features that they gave. A standard is stored as they gave it.
 - A joint is offered and claimed under the student's covering qualification that lapses first.
 - A board has every joint that the student could claim and no other, in order of when the offered
-  qualification lapses. Its pages, and its order within a tie, are only tested.
+  qualification lapses. Its pages, its order within a tie, and that it has no joint twice are only
+  tested.
 - An instructor can revoke any qualification, which ends that one and no other.
 - Each weld gets one draw from 0 to 99, and is called in if that's under its qualification's rate.
 - A job isn't called ready while a joint that's still wanted is unwelded, has failed or waits for
@@ -122,10 +123,11 @@ on no other student's record, and on no job's customer. This doesn't cover refus
 total, a list's order and cursors, timing, or a route that's added later.
 
 ## What's only tested
-- That no reply gives away another student's record in those other ways, timing aside. Scenes are
-  played twice with one secret changed, and every route has to answer an outsider the same.
-- Who may call each route, who may appoint an instructor, and that a session which has logged out or
-  a student who has left is shut out.
+- That no reply gives away another student's record in those other ways, apart from timing and a
+  joint's return to the board (NOTES.md). Scenes are played twice with one secret changed, and every
+  route has to answer an outsider the same.
+- Who may call each route, who may appoint an instructor, that the newest head can shut out anyone
+  else, and that a session which has logged out or a person who has left is shut out.
 - Which of a student's welds are picked as extras, and that a valid release, withdrawal or
   retirement is accepted.
 - What replies and reports say, and who is listed as cleared for a joint.
