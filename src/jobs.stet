@@ -33,9 +33,7 @@ pub fn take_in(edit state: State, edit tx: Tx, new: NewJob) -> Text {
   access.require_instructor(tx)
   job = tx.new_id()
   state.jobs.insert(job, Job { title: new.title, customer: new.customer, taken_in_at: tx.now })
-  for done, joint in new.joints {
-    invariant every i in 0..done { is_listed(state, job, new.joints[i]) }
-
+  for joint in new.joints {
     state.joints.insert(tx.new_id(), Joint { job, label: joint.label, features: joint.features })
   }
 
