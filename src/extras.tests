@@ -1,36 +1,25 @@
 import tasks
 import server/scenarios
-import ./scene { created_id, log_in, Person, plate, sampled_at, sign_up, with_server }
+import ./scene { created_id, log_in, Person, sampled_at, sign_up, with_server }
 
 with scenarios
-
-// Welds until one isn't sampled, and returns its id. Any sample on the way is passed.
-fn unsampled_weld(head: Person, student: Person, mm: Str = "6") -> Text {
-  loop {
-    weld = student.weld(head.add_joint(plate(mm)))
-    if weld.json_at("called_for") == "null" { return created_id(weld) }
-    expect head.inspect(created_id(weld), "passed").status() == 201
-  }
-}
-
-fn owed(student: Person) -> Int { student.welds().int_at("extras_owed") }
 
 test "a failure calls in the newest welds under that qualification, and nobody else's" {
   with_server(() => {
     (head, ann, bo) = (log_in("head"), sign_up("ann"), sign_up("bo"))
     for student in [ann, bo] { _ = head.qualify(student, standard: sampled_at(1, 1, 1)) }
-    welds = List.filled_by(4, _ => unsampled_weld(head, ann))
+    welds = List.filled_by(4, _ => head.unsampled_weld(ann))
     _ = head.qualify(ann, "12", sampled_at(1, 1, 1))
-    _ = (unsampled_weld(head, ann, "24"), unsampled_weld(head, bo))
+    _ = (head.unsampled_weld(ann, "24"), head.unsampled_weld(bo))
 
     expect head.inspect(welds[2], "failed").int_at("verdict.extras_ordered") == 2
-    expect head.waiting() == [welds[1], welds[3]] and owed(ann) == 0
+    expect head.waiting() == [welds[1], welds[3]] and ann.owed() == 0
     expect head.get("/inspections").text_at("items.0.called_for") == "extra"
 
     // A failed extra is the second failure, and the search goes on into her other work.
     expect head.inspect(welds[1], "failed").status() == 201
     expect ann.qualifications().text_at("items.0.status") == "suspended"
-    expect head.waiting().size == 3 and head.waiting().has(welds[0]) and owed(ann) == 0
+    expect head.waiting().size == 3 and head.waiting().has(welds[0]) and ann.owed() == 0
   })
 }
 
@@ -43,9 +32,9 @@ test "extras that can't be called in yet are taken from the next welds" {
     expect head.inspect(created_id(sample), "failed").status() == 201
 
     // A weld that was already waiting isn't an extra.
-    expect head.waiting() == [created_id(other_sample)] and owed(ann) == 2
+    expect head.waiting() == [created_id(other_sample)] and ann.owed() == 2
     reasons = List.filled_by(3, _ => ann.weld(head.add_joint()).text_at("called_for"))
-    expect reasons == ["extra", "extra", "sample"] and owed(ann) == 0
+    expect reasons == ["extra", "extra", "sample"] and ann.owed() == 0
   })
 }
 
@@ -56,7 +45,7 @@ test "a new test piece doesn't cancel the extras that are owed" {
     welds = List.filled_by(2, _ => created_id(ann.weld(head.add_joint())))
     for weld in welds { expect head.inspect(weld, "failed").status() == 201 }
     _ = head.qualify(ann)
-    expect ann.weld(head.add_joint()).text_at("called_for") == "extra" and owed(ann) == 3
+    expect ann.weld(head.add_joint()).text_at("called_for") == "extra" and ann.owed() == 3
   })
 }
 
@@ -72,7 +61,7 @@ test "a failure that's sent twice at once, as a weld is finished, orders its ext
 
     expect statuses.sorted() == [201, 201, 409]
     expect ann.qualifications().int_at("items.0.failures") == 1
-    expect owed(ann) == if ann.welds().text_at("items.0.called_for") == "extra" { 1 } else { 2 }
+    expect ann.owed() == if ann.welds().text_at("items.0.called_for") == "extra" { 1 } else { 2 }
   })
 }
 
@@ -80,15 +69,15 @@ test "whatever fails, a verdict is saved with its extras or not at all, and a re
   with_server(() => {
     (head, ann) = (log_in("head"), sign_up("ann"))
     _ = head.qualify(ann, standard: sampled_at(1, 1, 1))
-    (earlier, bad) = (unsampled_weld(head, ann), unsampled_weld(head, ann))
+    (earlier, bad) = (head.unsampled_weld(ann), head.unsampled_weld(ann))
     keyed = Person { ..head, client: head.client.with_header("idempotency-key", "verdict") }
     reply = simulate(() => keyed.inspect(bad, "failed"))
 
-    found = (ann.qualifications().int_at("items.0.failures"), head.waiting().size, owed(ann))
+    found = (ann.qualifications().int_at("items.0.failures"), head.waiting().size, ann.owed())
     expect found == (1, 1, 1) or (found == (0, 0, 0) and reply.end is not :status(201))
 
     expect keyed.inspect(bad, "failed").status() == 201
-    expect head.waiting() == [earlier] and owed(ann) == 1
+    expect head.waiting() == [earlier] and ann.owed() == 1
     expect ann.qualifications().int_at("items.0.failures") == 1
   })
 }

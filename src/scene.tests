@@ -71,6 +71,17 @@ pub const record_lists: List<Text> = ["test-pieces", "qualifications", "claims",
 
 pub fn Person.qualifications(self) -> Reply { @get("/students/{@id}/qualifications") }
 
+// One field of each item in a list.
+pub fn column(list: Reply, field: Str) -> List<Text> {
+  List.filled_by(list.int_at("items.size"), i => list.text_at("items.{i}.{field}"))
+}
+
+pub fn Person.statuses(self) -> List<Text> { column(@qualifications(), "status") }
+
+pub fn Person.revoke(self, student: Person, qualification: Str) -> Reply {
+  @post("/students/{student.id}/qualifications/{qualification}/revocation")
+}
+
 // A joint's features, as JSON. Each argument is the inside of a list.
 pub fn plate(mm: Str, processes: Str = `"mag"`, positions: Str = `"flat"`) -> Text {
   `{"processes":[`
@@ -99,10 +110,7 @@ pub fn Person.status_of(self, joint: PostedJoint) -> Text {
 }
 
 // The ids of the joints on their board, in order.
-pub fn Person.board(self) -> List<Text> {
-  reply = @get("/board")
-  List.filled_by(reply.int_at("items.size"), i => reply.text_at("items.{i}.joint"))
-}
+pub fn Person.board(self) -> List<Text> { column(@get("/board"), "joint") }
 
 pub fn Person.claim_joint(self, joint: PostedJoint) -> Reply { @post("/joints/{joint.id}/claim") }
 pub fn Person.finish(self, joint: PostedJoint) -> Reply { @post("/joints/{joint.id}/weld") }
@@ -114,11 +122,20 @@ pub fn Person.weld(self, joint: PostedJoint) -> Reply {
   @finish(joint)
 }
 
-// The ids of the welds that are waiting for inspection.
-pub fn Person.waiting(self) -> List<Text> {
-  reply = @get("/inspections?limit=200")
-  List.filled_by(reply.int_at("items.size"), i => reply.text_at("items.{i}.id"))
+// Has the student weld until one isn't sampled, and returns its id. Any sample on the way is
+// passed.
+pub fn Person.unsampled_weld(self, student: Person, mm: Str = "6") -> Text {
+  loop {
+    weld = student.weld(@add_joint(plate(mm)))
+    if weld.json_at("called_for") == "null" { return created_id(weld) }
+    expect @inspect(created_id(weld), "passed").status() == 201
+  }
 }
+
+pub fn Person.owed(self) -> Int { @welds().int_at("extras_owed") }
+
+// The ids of the welds that are waiting for inspection.
+pub fn Person.waiting(self) -> List<Text> { column(@get("/inspections?limit=200"), "id") }
 
 pub fn Person.inspect(self, weld: Str, outcome: Str, remarks: Str? = none) -> Reply {
   verdict = json.object().put("result", outcome)
