@@ -84,6 +84,19 @@ pub inline fn test_pieces_are_in_order(before: State, after: State, tx: Tx) -> B
   })
 }
 
+// A new qualification leaves its student with no other under that standard.
+pub inline fn passes_replace_qualifications(before: State, after: State, tx: Tx) -> Bool {
+  after.qualifications.all_changes(before.qualifications, ((student, id), was, _) => {
+    if was is not none { return true }
+    standard = after.test_pieces.get((student, id))?.standard
+    after.qualifications.all().under(student).to_list().all(((key, other)) => {
+      key.1 == id
+        or after.test_pieces.get(key)?.standard != standard
+        or other.status(tx.now) is not :current
+    })
+  })
+}
+
 // A new standard qualifies for its own test piece.
 pub inline fn standards_cover_pieces(before: State, after: State) -> Bool {
   after.standards.all_changes(before.standards, (_, was, now) => {

@@ -244,6 +244,12 @@ pub State is saved_state.Stored {
       tx.keeps_rule("test pieces are in order", rules.test_pieces_are_in_order(before, after, tx))
     proved require test_pieces_are_in_order
 
+    passes_replace_qualifications = tx.keeps_rule(
+      "passes replace qualifications",
+      rules.passes_replace_qualifications(before, after, tx),
+    )
+    proved require passes_replace_qualifications
+
     standards_cover_pieces =
       tx.keeps_rule("standards cover their pieces", rules.standards_cover_pieces(before, after))
     proved require standards_cover_pieces
