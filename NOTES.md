@@ -4,9 +4,6 @@
 - **Which two failures suspend a qualification?** We count any two failed welds that were made under
   it, however far apart. A failure counts only against the qualification that its weld was made
   under, so one failure under each of two qualifications suspends neither.
-- **Should a retest replace the qualification that a student already holds?** We keep both, and
-  their welds then alternate between the two. So two failures in a row may suspend neither, and if
-  one is suspended, the other still clears the same work. A failed retest ends nothing.
 - **Should revoking a qualification recall the welds that were made under it?** We leave them as
   they are, so their job can be reported ready uninspected. Its report shows `revoked`.
 - **Does a failed extra inspection order more?** The brief only says that a failed sample does. We
@@ -37,8 +34,8 @@
 1. Nobody claims or finishes a joint unless one current qualification of theirs covers all of it.
    Ranges from separate tests are never combined.
 2. A qualification comes only from a passed test piece, and reaches no further than the instructors'
-   standard says. Only a finished weld renews it. Once it has been suspended or revoked, it never
-   comes back. Nor does one that has lapsed, unless the clock is set back.
+   standard says. Only a finished weld renews it. Once it has been suspended, revoked or replaced,
+   it never comes back. Nor does one that has lapsed, unless the clock is set back.
 3. A failed weld orders exactly the set number of extra inspections of that student's work, and
    none of them is lost.
 4. A second failure suspends that qualification, and no other.
@@ -49,16 +46,22 @@
    student's record.
 8. A job is never reported ready while a joint that's still wanted is unwelded, has failed or waits
    for inspection.
+9. After a passed piece, that student has just one current qualification under its standard.
 
 ## Other rules
-- A claim is tied to one qualification. If that lapses, or is suspended or revoked, the claim ends
-  and the joint is back on the board, even if another of the student's would cover it. They can then
-  claim it again. Otherwise a claim lasts until it's finished, released or withdrawn.
+- A claim is tied to one qualification. If that lapses, or is suspended, revoked or replaced, the
+  claim ends and the joint is back on the board, even if another of the student's would cover it.
+  They can then claim it again. Otherwise a claim lasts until it's finished, released or withdrawn.
+- Where several statuses apply, the order is `suspended`, `revoked`, `replaced`, `lapsed`.
+- A retest calls in no welds. One that fails later counts against the old qualification alone, and
+  orders extras as usual. A failed piece ends nothing.
+- A student whose saved data has several qualifications under one standard keeps them until their
+  next pass under it.
 - A finished weld renews only the qualification that it was claimed under, even if it later fails.
   A claim alone renews nothing. A qualification lapses at the very moment that its days are up, and
   a weld never brings that forward, even if the clock has gone back.
-- Only a new test piece replaces a qualification that has ended. The new one starts at the normal
-  level with no failures, and any extras that the student owes are still owed.
+- Every new qualification starts at the normal level with no failures, even after a suspension, and
+  any extras that the student owes are still owed.
 - A test piece counts from when it's recorded, and can't be backdated.
 - A thickness is 0.01 to 1,000 mm, in hundredths. A range includes both of its ends, which are
   rounded inward.

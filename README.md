@@ -49,6 +49,9 @@ The processes are `mma`, `mig`, `mag`, `flux_cored`, `tig` and `gas`. The positi
 fixed `mm`, or a `percent` of the test piece. A qualification starts at the normal sampling rate. A
 failure raises it to tightened, and each run of `passes_to_lower` passes lowers it one level.
 
+A passed piece replaces all of that student's earlier qualifications under the same standard, even
+if its range is narrower. So keeping both a thin and a thick range takes two standards.
+
 | Route | Who | What for |
 |-|-|-|
 | `POST /join`, `/login`, `/logout`; `GET /healthz` | Anyone | Accounts, and readiness |

@@ -26,11 +26,13 @@ data Defined { id: Text, terms: Terms, is_retired: Bool = false }
 data Skill {
   id: Text,
   student: Text,
+  standard: Text,
   terms: Terms,
   mm: Int,
   used: Moment,
   verdicts: List<Outcome> = [],
   is_revoked: Bool = false,
+  is_replaced: Bool = false,
 }
 
 // `skill` and `holder` are positions in the list of skills, and `task` in the list of tasks.
@@ -57,6 +59,7 @@ fn Skill.ends(self) -> Moment { @used + 24h * @terms.days }
 fn Skill.status(self, now: Moment) -> Text {
   if @verdicts.count(outcome => outcome is :failed) >= 2 { return "suspended" }
   if @is_revoked { return "revoked" }
+  if @is_replaced { return "replaced" }
   if now < @ends() { "current" } else { "lapsed" }
 }
 
@@ -183,7 +186,18 @@ fn Term.test_piece(edit self) {
   piece = @shop.test_piece(student, standard.id, Millimeters.units(mm * 100), outcome)
   expect (piece is none) == standard.is_retired
   if piece is some(id) and outcome is :passed {
-    @model.skills.push(Skill { id, student, terms: standard.terms, mm, used })
+    for edit skill in @model.skills {
+      if skill.student == student and skill.standard == standard.id { skill.is_replaced = true }
+    }
+
+    @model.skills.push(Skill {
+      id,
+      student,
+      standard: standard.id,
+      terms: standard.terms,
+      mm,
+      used,
+    })
   }
 }
 

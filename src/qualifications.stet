@@ -12,9 +12,10 @@ pub data Qualification {
   last_used: Moment,
   results: Results = Results {},
   revoked_at: Moment? = none,
+  is_replaced: Bool = false,
 }
 
-pub type Status = current | lapsed | suspended | revoked
+pub type Status = current | lapsed | suspended | revoked | replaced
 
 const failures_to_suspend = 2
 
@@ -23,11 +24,17 @@ pub fn Qualification.lapses_at(self) -> Moment { @last_used + 24h * @lapse_days 
 pub fn Qualification.status(self, now: Moment) -> Status {
   // Several rules call this too, so they can't catch a slip here.
   claim (result is :current)
-    == (now < @last_used + 24h * @lapse_days and @results.failures < 2 and @revoked_at is none)
+    == (now < @last_used + 24h * @lapse_days
+      and @results.failures < 2
+      and @revoked_at is none
+      and not @is_replaced)
   claim (result is :suspended) == (@results.failures >= 2)
+  claim (result is :revoked) == (@results.failures < 2 and @revoked_at is not none)
+  claim (result is :replaced) == (@results.failures < 2 and @revoked_at is none and @is_replaced)
 
   if @results.failures >= failures_to_suspend { return :suspended }
   if @revoked_at is not none { return :revoked }
+  if @is_replaced { return :replaced }
   if now >= @lapses_at() { :lapsed } else { :current }
 }
 
@@ -37,7 +44,8 @@ pub fn Qualification.clears(self, joint: Features, now: Moment) -> Bool {
     == (@range.covers(joint)
       and now < @last_used + 24h * @lapse_days
       and @results.failures < 2
-      and @revoked_at is none)
+      and @revoked_at is none
+      and not @is_replaced)
 
   @status(now) is :current and @range.covers(joint)
 }

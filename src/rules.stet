@@ -44,6 +44,7 @@ pub inline fn records_are_kept(before: State, after: State) -> Bool {
         and later.lapse_days == earlier.lapse_days
         and later.inspection == earlier.inspection
         and (earlier.revoked_at is none or later.revoked_at == earlier.revoked_at)
+        and (later.is_replaced or not earlier.is_replaced)
     })
     and after.welds.all_changes(before.welds, (_, was, now) => {
       earlier = was else return true
@@ -84,16 +85,24 @@ pub inline fn test_pieces_are_in_order(before: State, after: State, tx: Tx) -> B
   })
 }
 
-// A new qualification leaves its student with no other under that standard.
-pub inline fn passes_replace_qualifications(before: State, after: State, tx: Tx) -> Bool {
-  after.qualifications.all_changes(before.qualifications, ((student, id), was, _) => {
-    if was is not none { return true }
+// A new qualification replaces its student's others under that standard, and nothing else does.
+pub inline fn passes_replace_qualifications(before: State, after: State) -> Bool {
+  after.qualifications.all_changes(before.qualifications, ((student, id), was, now) => {
     standard = after.test_pieces.get((student, id))?.standard
+    if was is not none {
+      return was?.is_replaced == now?.is_replaced or has_new_pass(before, after, student, standard)
+    }
+
     after.qualifications.all().under(student).to_list().all(((key, other)) => {
-      key.1 == id
-        or after.test_pieces.get(key)?.standard != standard
-        or other.status(tx.now) is not :current
+      key.1 == id or after.test_pieces.get(key)?.standard != standard or other.is_replaced
     })
+  })
+}
+
+inline fn has_new_pass(before: State, after: State, student: Str, standard: Text?) -> Bool {
+  not after.test_pieces.all_changes(before.test_pieces, (key, _, now) => {
+    piece = now else return true
+    key.0 != student or piece.standard != standard or piece.outcome is :failed
   })
 }
 

@@ -1,31 +1,10 @@
 // These break each rule on purpose. The routes never do, so nothing else would notice if a rule
 // were weakened.
 import ./qualifications { Qualification }
-import ./ranges { Features, Millimeters, Piece, Reach }
-import ./sampling { Policy, Results }
+import ./ranges { Features, Millimeters, Reach }
+import ./sampling { Results }
 import ./state { Claim, Job, Outcome, Reason, Stage, TestPiece, Verdict }
-import ./workshop { Workshop }
-
-const standard = Standard {
-  name: "MAG",
-  piece: Piece { process: :mag, position: :flat, min_mm: 3, max_mm: 12 },
-  qualifies: Reach {
-    processes: [:mag],
-    positions: [:flat],
-    thinnest: :mm(3),
-    thickest: :percent(200),
-  },
-  lapse_days: 10,
-  inspection: Policy {
-    reduced_percent: 5,
-    normal_percent: 20,
-    tightened_percent: 50,
-    passes_to_lower: 2,
-    extras_after_failure: 2,
-  },
-}
-
-const plate = Features { processes: [:mag], positions: [:flat], thicknesses_mm: [6] }
+import ./workshop { plate, flat_mag, Workshop }
 
 // Ann has claimed one joint and welded another, which wasn't sampled. Bo is qualified too.
 data Scene {
@@ -41,7 +20,7 @@ data Scene {
 
 fn Scene.new() -> Scene {
   var shop = Workshop {}
-  shop.state.standards.put("mag", standard)
+  shop.state.standards.put("mag", flat_mag)
   anns = shop.test_piece("ann", "mag", 10, :passed) else panic("refused")
   bos = shop.test_piece("bo", "mag", 10, :passed) else panic("refused")
   (welded, claimed, open) = (shop.add_joint(plate), shop.add_joint(plate), shop.add_joint(plate))
@@ -143,7 +122,7 @@ fn Scene.broken_by_failure(self, who: Str, failures: Size, ordered: Size, owed: 
 test "only instructors judge" {
   scene = Scene()
   rule = "only instructors judge"
-  expect scene.broken_by("ann", state => state.standards.put("easy", standard)) == rule
+  expect scene.broken_by("ann", state => state.standards.put("easy", flat_mag)) == rule
   expect scene.broken_by_move("ann", scene.open, :withdrawn) == rule
   expect scene.broken_by_edit("ann", held => held.results.level = :reduced) == rule
   expect scene.broken_by_failure("bo", 1, 2, 2) == rule
@@ -224,7 +203,7 @@ test "a qualification is earned" {
     state.test_pieces.put(("cy", "1"), TestPiece { ..scene.piece(), outcome })
     state.qualifications.put(
       ("cy", "1"),
-      standard.qualification_for(Millimeters.units(earned_at * 100), scene.shop.now),
+      flat_mag.qualification_for(Millimeters.units(earned_at * 100), scene.shop.now),
     )
   })
 }
@@ -232,7 +211,7 @@ test "a qualification is earned" {
 test "a qualification needs a new test piece of its own" {
   var scene = Scene()
   scene.shop.state.test_pieces.put(("cy", "old"), TestPiece { ..scene.piece(), outcome: :passed })
-  earned = standard.qualification_for(10, scene.shop.now)
+  earned = flat_mag.qualification_for(10, scene.shop.now)
   key = ("cy", each("old", "none"))
   expect scene.broken_by("tutor", state => state.qualifications.put(key, earned))
     == "qualifications are earned"
@@ -240,7 +219,7 @@ test "a qualification needs a new test piece of its own" {
 
 test "a test piece is recorded today, under a standard that's in use, and a pass qualifies" {
   var scene = Scene()
-  scene.shop.state.standards.put("retired", Standard { ..standard, is_retired: true })
+  scene.shop.state.standards.put("retired", Standard { ..flat_mag, is_retired: true })
   (rule, fair) = ("test pieces are in order", scene.piece())
   (piece, broken) = each(
     (fair, "nothing"),
@@ -253,9 +232,45 @@ test "a test piece is recorded today, under a standard that's in use, and a pass
   expect scene.broken_by("tutor", state => state.test_pieces.put(("cy", "1"), piece)) == broken
 }
 
+test "a pass replaces its student's qualifications under that standard, and nothing else does" {
+  var scene = Scene()
+  scene.shop.state.standards.put("other", flat_mag)
+  rule = "passes replace qualifications"
+  (tested_for, outcome, replaced, broken) = each<(Text, Outcome, List<Claim>, Text)>(
+    ("mag", :passed, [scene.anns], "nothing"),
+    ("mag", :passed, [], rule),
+    ("mag", :passed, [scene.anns, scene.bos], rule),
+    ("mag", :failed, [scene.anns], rule),
+    ("other", :passed, [], "nothing"),
+    ("other", :passed, [scene.anns], rule),
+  )
+
+  expect broken == scene.broken_by("tutor", state => {
+    state.test_pieces.put(("ann", "1"), TestPiece {
+      ..scene.piece(),
+      standard: tested_for,
+      outcome,
+    })
+
+    if outcome is :passed {
+      state.qualifications.put(("ann", "1"), flat_mag.qualification_for(10, scene.shop.now))
+    }
+
+    for made in replaced {
+      _ = state.qualifications.update(made.qualification_key(), held => held.is_replaced = true)
+    }
+  })
+}
+
+test "a replaced qualification doesn't come back" {
+  var scene = Scene()
+  expect scene.shop.test_piece("ann", "mag", 10, :passed) is not none
+  expect scene.broken_by_edit("tutor", held => held.is_replaced = false) == "records are kept"
+}
+
 test "a standard qualifies for its own test piece" {
-  swapped = Standard { ..standard, qualifies: Reach { ..standard.qualifies, thinnest: :mm(4) } }
-  (new, broken) = each((standard, "nothing"), (swapped, "standards cover their pieces"))
+  swapped = Standard { ..flat_mag, qualifies: Reach { ..flat_mag.qualifies, thinnest: :mm(4) } }
+  (new, broken) = each((flat_mag, "nothing"), (swapped, "standards cover their pieces"))
   expect Scene().broken_by("tutor", state => state.standards.put("new", new)) == broken
 }
 
@@ -362,7 +377,8 @@ test "a failure counts against no other qualification" {
 test "a qualification is renewed by a weld under it, and by nothing else" {
   var scene = Scene()
   rule = "welds renew qualifications"
-  other = scene.shop.test_piece("ann", "mag", 3, :passed) else panic("refused")
+  other =
+    scene.shop.test_piece("ann", scene.shop.define(flat_mag), 3, :passed) else panic("refused")
   scene.shop.now += 24h
   expect scene.broken_by_edit("ann", held => held.last_used = scene.shop.now) == rule
 

@@ -24,7 +24,7 @@ pub fn Standard.qualification_for(self, tested: Thickness, now: Moment) -> Quali
   // The rule that qualifications are earned calls this too, so it can't catch a slip here.
   claim result.range == @qualifies.range_for(tested) and result.inspection == @inspection
   claim result.lapses_at() == now + 24h * @lapse_days
-  claim result.lapse_days == @lapse_days and result.revoked_at is none
+  claim result.lapse_days == @lapse_days and result.revoked_at is none and not result.is_replaced
   claim result.results.failures == 0 and result.results.level is :normal and result.results.run == 0
 
   Qualification {
@@ -246,7 +246,7 @@ pub State is saved_state.Stored {
 
     passes_replace_qualifications = tx.keeps_rule(
       "passes replace qualifications",
-      rules.passes_replace_qualifications(before, after, tx),
+      rules.passes_replace_qualifications(before, after),
     )
     proved require passes_replace_qualifications
 

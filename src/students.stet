@@ -37,6 +37,16 @@ pub fn record_test_piece(edit state: State, edit tx: Tx, student: Str, new: NewT
       and not wanted.is_retired
       and wanted.piece.min_mm <= new.thickness_mm <= wanted.piece.max_mm)
 
+  // After a pass, the student's welds under that standard all count against one qualification.
+  claim if succeeds and new.result is :passed {
+    every id: Text {
+      (id == result)
+        == (state.test_pieces.row((student, id))?.standard == new.standard
+          and state.qualifications.row((student, id)) is some(held)
+          and held.status(tx.now) is :current)
+    }
+  }
+
   access.require_instructor(tx)
   access.refuse_own_work(tx, student)
   standard = error.found(state.standards.get(new.standard))
@@ -60,10 +70,47 @@ pub fn record_test_piece(edit state: State, edit tx: Tx, student: Str, new: NewT
   })
 
   if new.result is :passed {
+    replace_qualifications(edit state, student, new.standard)
     state.qualifications.insert((student, id), standard.qualification_for(new.thickness_mm, tx.now))
   }
 
   id
+}
+
+// This marks those that have ended too, since a lapse is undone if the clock is set back.
+fn replace_qualifications(edit state: State, student: Str, standard: Str) {
+  claim every key: (Text, Text) {
+    is_replaced_if(
+      old state,
+      state,
+      key,
+      key.0 == student and state.test_pieces.row(key)?.standard == standard,
+    )
+  }
+
+  keys = state.qualifications.all().under(student).keys()
+  for done, key in keys {
+    invariant every other: (Text, Text) {
+      is_replaced_if(
+        old state,
+        state,
+        other,
+        keys[..done].has(other) and state.test_pieces.row(other)?.standard == standard,
+      )
+    }
+
+    if state.test_pieces.get(key)?.standard == standard {
+      _ = state.qualifications.update(key, held => held.is_replaced = true)
+    }
+  }
+}
+
+spec fn is_replaced_if(before: State, after: State, key: (Text, Text), is_due: Bool) -> Bool {
+  if is_due and before.qualifications.row(key) is some(held) {
+    after.qualifications.row(key) == Qualification { ..held, is_replaced: true }
+  } else {
+    after.qualifications.row(key) == before.qualifications.row(key)
+  }
 }
 
 // For a piece that was recorded wrongly, which would otherwise clear work that it shouldn't.

@@ -5,12 +5,33 @@ import ./access
 import ./claims
 import ./inspections { NewVerdict }
 import ./jobs { NewJob, NewJoint }
-import ./ranges { Features, Thickness }
-import ./sampling { Roll }
+import ./ranges { Features, Piece, Reach, Thickness }
+import ./sampling { Policy, Roll }
 import ./standards
 import ./state { Outcome, Standard, State }
 import ./students { NewTestPiece }
 import ./welds
+
+pub const flat_mag = Standard {
+  name: "MAG",
+  piece: Piece { process: :mag, position: :flat, min_mm: 3, max_mm: 12 },
+  qualifies: Reach {
+    processes: [:mag],
+    positions: [:flat],
+    thinnest: :mm(3),
+    thickest: :percent(200),
+  },
+  lapse_days: 10,
+  inspection: Policy {
+    reduced_percent: 5,
+    normal_percent: 20,
+    tightened_percent: 50,
+    passes_to_lower: 2,
+    extras_after_failure: 2,
+  },
+}
+
+pub const plate = Features { processes: [:mag], positions: [:flat], thicknesses_mm: [6] }
 
 pub data Workshop { state: State = State {}, now: Moment = Moment.from_seconds(1_800_000_000) }
 

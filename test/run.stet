@@ -69,13 +69,12 @@ fn main() {
   var server = start()
   (_, head) = enter("/login", "head")
   (ann_id, ann) = enter("/join", "ann")
-  standard_id = head.post_json<Made>("/standards", standard).id
-  piece = json.object()
-    .put("standard", standard_id)
-    .put("thickness_mm", 1000)
-    .put("result", "passed")
-    .finish()
   for _ in 0..qualification_count {
+    piece = json.object()
+      .put("standard", head.post_json<Made>("/standards", standard).id)
+      .put("thickness_mm", 1000)
+      .put("result", "passed")
+      .finish()
     _ = head.post_json<Made>("/students/{ann_id}/test-pieces", piece)
   }
 
