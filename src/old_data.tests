@@ -22,10 +22,22 @@ test "several qualifications under one standard are kept until the next pass und
     shop.state.qualifications.put(("ann", id), flat_mag.qualification_for(10, shop.now))
   }
 
-  joint = shop.add_joint(plate)
-  expect shop.claim_joint("ann", joint) is not none and shop.finish("ann", joint, 99) is not none
+  _ = shop.weld("ann", shop.add_joint(plate))
   expect shop.test_piece("ann", mag, 10, :failed) is not none
   expect statuses(shop) == ["current", "current"]
   expect shop.test_piece("ann", mag, 10, :passed) is not none
   expect statuses(shop) == ["replaced", "replaced", "current"]
+}
+
+test "revoking again calls in the welds that an earlier revocation left" {
+  var shop = Workshop {}
+  held = shop.test_piece("ann", shop.define(flat_mag), 10, :passed) else panic("refused")
+  weld = shop.weld("ann", shop.add_joint(plate))
+  revoked_at = shop.now
+  _ = shop.state.qualifications.update(("ann", held), it => it.revoked_at = revoked_at)
+
+  shop.now += 1h
+  expect shop.revoke("tutor", "ann", held)
+  expect shop.state.weld(weld).called_for?.name == "revoked"
+  expect shop.state.qualifications.get(("ann", held))?.revoked_at == revoked_at
 }

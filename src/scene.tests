@@ -122,14 +122,19 @@ pub fn Person.weld(self, joint: PostedJoint) -> Reply {
   @finish(joint)
 }
 
-// Has the student weld until one isn't sampled, and returns its id. Any sample on the way is
-// passed.
-pub fn Person.unsampled_weld(self, student: Person, mm: Str = "6") -> Text {
+// Has the student weld until one isn't sampled, and returns its joint and its id. Any sample on the
+// way is passed.
+pub fn Person.unsampled_work(self, student: Person, mm: Str = "6") -> (PostedJoint, Text) {
   loop {
-    weld = student.weld(@add_joint(plate(mm)))
-    if weld.json_at("called_for") == "null" { return created_id(weld) }
+    joint = @add_joint(plate(mm))
+    weld = student.weld(joint)
+    if weld.json_at("called_for") == "null" { return (joint, created_id(weld)) }
     expect @inspect(created_id(weld), "passed").status() == 201
   }
+}
+
+pub fn Person.unsampled_weld(self, student: Person, mm: Str = "6") -> Text {
+  @unsampled_work(student, mm).1
 }
 
 pub fn Person.owed(self) -> Int { @welds().int_at("extras_owed") }

@@ -92,6 +92,12 @@ pub fn Workshop.finish(edit self, student: Str, joint: Str, roll: Roll) -> Text?
   @change(student, (state, tx) => welds.finish_weld(edit state, edit tx, joint, roll))
 }
 
+// Claims the joint and finishes it, with a roll that isn't sampled. Returns the weld's id.
+pub fn Workshop.weld(edit self, student: Str, joint: Str) -> Text {
+  expect @claim_joint(student, joint) is not none
+  @finish(student, joint, 99) else panic("refused")
+}
+
 pub fn Workshop.inspect(edit self, weld: Str, outcome: Outcome) -> Text? {
   @change("tutor", (state, tx) => {
     inspections.inspect(edit state, tx, weld, NewVerdict { result: outcome })
