@@ -312,6 +312,15 @@ pub inline fn new_welds_are_called_in(before: State, after: State) -> Bool {
   })
 }
 
+// A revocation leaves each weld under that qualification inspected or waiting to be.
+pub inline fn revocations_call_in_welds(before: State, after: State) -> Bool {
+  after.qualifications.all_changes(before.qualifications, (key, was, now) => {
+    was is none
+      or was?.revoked_at == now?.revoked_at
+      or after.welds.count_by(it => it.unchecked_under, key) == 0
+  })
+}
+
 // Extras stay owed only while the student has no weld that could be called in.
 pub inline fn extras_are_not_put_off(before: State, after: State) -> Bool {
   after.extras_owed.all_changes(

@@ -313,6 +313,10 @@ pub State is saved_state.Stored {
       tx.keeps_rule("new welds are called in", rules.new_welds_are_called_in(before, after))
     proved require new_welds_are_called_in
 
+    revocations_call_in_welds =
+      tx.keeps_rule("revocations call in welds", rules.revocations_call_in_welds(before, after))
+    proved require revocations_call_in_welds
+
     // This one's proof needs to know about welds that the change doesn't touch.
     extras_are_not_put_off = rules.extras_are_not_put_off(before, after)
     tx.guard_rule("extras aren't put off", extras_are_not_put_off)

@@ -122,6 +122,17 @@ pub fn revoke_qualification(edit state: State, tx: Tx, student: Str, id: Str) {
     state.qualifications.row((student, id))?.revoked_at is not none
   }
 
+  // Nothing that was welded under it goes out unseen, even if it had been revoked before.
+  claim if succeeds {
+    every weld_id: Text {
+      if state.welds.row(weld_id) is some(weld)
+          and weld.made.student == student
+          and weld.made.qualification == id {
+        weld.verdict is not none or weld.called_for is not none
+      }
+    }
+  }
+
   claim state.qualifications.differs_only_at(old state.qualifications, (Text(student), Text(id)))
 
   access.require_instructor(tx)
