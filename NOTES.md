@@ -4,8 +4,6 @@
 - **Which two failures suspend a qualification?** We count any two failed welds that were made under
   it, however far apart. A failure counts only against the qualification that its weld was made
   under, so one failure under each of two qualifications suspends neither.
-- **Should revoking a qualification recall the welds that were made under it?** We leave them as
-  they are, so their job can be reported ready uninspected. Its report shows `revoked`.
 - **Does a failed extra inspection order more?** The brief only says that a failed sample does. We
   order the set number after every failure, since that inspects more and not less.
 - **What if the student has too few welds to call in?** The rest stay owed, and the next welds that
@@ -47,6 +45,8 @@
 8. A job is never reported ready while a joint that's still wanted is unwelded, has failed or waits
    for inspection.
 9. After a passed piece, that student has just one current qualification under its standard.
+10. After a revocation, every weld made under that qualification has been inspected or is waiting to
+    be.
 
 ## Other rules
 - A claim is tied to one qualification. If that lapses, or is suspended, revoked or replaced, the
@@ -71,6 +71,8 @@
   qualification first, and then the student's newest others. That may recall a job that was ready.
 - A new weld is called in as an extra if one is owed, or else as rework if it replaces a failed
   weld, or else by the random sample.
+- Revoking works whatever the qualification's status, so revoking again calls in any welds that an
+  earlier release left. They aren't extras, and what the student owes doesn't change.
 - An instructor may inspect any weld, called in or not, and the result counts like any other.
 - Verdicts are final. A welded joint can't be withdrawn, and a withdrawn one doesn't come back.
 - Anyone can sign up, and their board is empty until they pass a test piece. Students see a job's

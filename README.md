@@ -63,7 +63,7 @@ if its range is narrower. So keeping both a thin and a thick range takes two sta
 | `GET /students/:id/qualifications`, `/test-pieces`, `/claims`, `/welds` | That student, instructors | Their record. The last has `extras_owed` |
 | `POST /standards`, `/standards/:id/retirement` | Instructors | Define a standard, or retire it |
 | `POST /students/:id/test-pieces` | Instructors | Record a piece as `passed` or `failed` |
-| `POST /students/:id/qualifications/:id/revocation` | Instructors | End one that was recorded wrongly |
+| `POST /students/:id/qualifications/:id/revocation` | Instructors | End one that was recorded wrongly. Its welds that were neither called in nor inspected are called in as `revoked` |
 | `POST /jobs`; `GET /jobs`, `/jobs/:id` | Instructors | Repair work |
 | `POST /joints/:id/withdrawal` | Instructors | Take a joint off the board |
 | `GET /joints/:id/cleared` | Instructors | Who could weld it today |

@@ -216,7 +216,13 @@ fn Term.revoke(edit self, skill: Size) {
   who = @caller()
   expect @shop.revoke(who, @model.skills[skill].student, @model.skills[skill].id)
     == (who == "tutor")
-  if who == "tutor" { @model.skills[skill].is_revoked = true }
+  if who != "tutor" { return }
+  @model.skills[skill].is_revoked = true
+  for edit weld in @model.welds {
+    if weld.skill == skill and weld.reason is none and weld.outcome is none {
+      weld.reason = "revoked"
+    }
+  }
 }
 
 fn Term.withdraw(edit self, task: Size) {

@@ -38,6 +38,6 @@ test "revoking again calls in the welds that an earlier revocation left" {
 
   shop.now += 1h
   expect shop.revoke("tutor", "ann", held)
-  expect shop.state.weld(weld).called_for?.name == "revoked"
+  expect shop.state.weld(weld).called_for is some(:revoked)
   expect shop.state.qualifications.get(("ann", held))?.revoked_at == revoked_at
 }

@@ -312,13 +312,28 @@ pub inline fn new_welds_are_called_in(before: State, after: State) -> Bool {
   })
 }
 
-// A revocation leaves each weld under that qualification inspected or waiting to be.
+// A revocation leaves each weld under that qualification inspected or waiting to be, and no other
+// weld is called in for it.
 pub inline fn revocations_call_in_welds(before: State, after: State) -> Bool {
   after.qualifications.all_changes(before.qualifications, (key, was, now) => {
-    was is none
-      or was?.revoked_at == now?.revoked_at
-      or after.welds.count_by(it => it.unchecked_under, key) == 0
+    was is none or was?.revoked_at == now?.revoked_at or has_none_unchecked(after, key)
   })
+    and after.welds.all_changes(before.welds, (_, was, now) => {
+      weld = now else return true
+      weld.called_for is not some(:revoked)
+        or was?.called_for is some(:revoked)
+        or after.qualifications.get(weld.made.qualification_key())?.revoked_at is not none
+    })
+}
+
+fn has_none_unchecked(state: State, qualification: (Text, Text)) -> Bool {
+  claim result == every id: Text {
+    if state.welds.row(id) is some(weld) and weld.made.qualification_key() == qualification {
+      not weld.is_unchecked()
+    }
+  }
+
+  state.welds.all_with_key(it => it.unchecked_under, qualification).keys().is_empty()
 }
 
 // Extras stay owed only while the student has no weld that could be called in.

@@ -481,3 +481,22 @@ test "an extra isn't left owed while there's a weld to call in" {
   expect scene.shop.finish("ann", scene.claimed, 99) is not none
   expect scene.broken_by_failure("tutor", 1, 2, 2) == "extras aren't put off"
 }
+
+test "a revocation calls in its qualification's welds, and no others" {
+  scene = Scene()
+  rule = "revocations call in welds"
+  (revoked, called_for, broken) = each<(Claim, Reason?, Text)>(
+    (scene.anns, :revoked, "nothing"),
+    (scene.anns, none, rule),
+    (scene.bos, none, "nothing"),
+    (scene.bos, :revoked, rule),
+  )
+
+  expect broken == scene.broken_by("tutor", state => {
+    _ = state.qualifications.update(
+      revoked.qualification_key(),
+      held => held.revoked_at = scene.shop.now,
+    )
+    state.welds.put(scene.weld, Weld { ..state.weld(scene.weld), called_for })
+  })
+}

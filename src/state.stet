@@ -67,8 +67,9 @@ pub JointIndexes is store.Indexes<Text, Joint> {
   }
 }
 
-// Why a weld was called in for inspection. `rework` replaces a weld that failed.
-pub type Reason = sample | extra | rework
+// Why a weld was called in for inspection. `rework` replaces a weld that failed, and `revoked` was
+// made under a qualification that has since been revoked.
+pub type Reason = sample | extra | rework | revoked
 
 pub type Remarks = Text where it.size <= 4_000
 

@@ -9,7 +9,7 @@ import ./paging { Page, Wanted }
 import ./qualifications { Qualification, Status }
 import ./ranges { Range, Thickness }
 import ./sampling { Level }
-import ./state { database, Outcome, State, TestPiece }
+import ./state { database, Outcome, State, TestPiece, Weld }
 
 pub fn add_routes(edit router: http.Router<Text>) {
   router.write("POST /students/:student/test-pieces", create_test_piece)
@@ -139,6 +139,12 @@ pub fn revoke_qualification(edit state: State, tx: Tx, student: Str, id: Str) {
   held = error.found(state.qualifications.get((student, id)))
   if held.revoked_at is none {
     state.qualifications.put((student, id), Qualification { ..held, revoked_at: tx.now })
+  }
+
+  for weld_id in state.welds.all_with_key(it => it.unchecked_under, (student, id)).keys() {
+    weld = state.weld(weld_id)
+    if not weld.is_unchecked() { panic("the index has only unchecked welds") }
+    state.welds.put(weld_id, Weld { ..weld, called_for: :revoked })
   }
 }
 
