@@ -38,6 +38,26 @@ test "extras that can't be called in yet are taken from the next welds" {
   })
 }
 
+test "rework doesn't use up an extra, whoever's weld it replaces" {
+  with_server(() => {
+    (head, ann, bo) = (log_in("head"), sign_up("ann"), sign_up("bo"))
+    for student in [ann, bo] { _ = head.qualify(student) }
+    (anns, bos) = (head.add_joint(), head.add_joint())
+    for (student, joint) in [(ann, anns), (bo, bos)] {
+      expect head.inspect(created_id(student.weld(joint)), "failed").status() == 201
+      expect student.owed() == 2
+    }
+
+    for joint in [anns, bos] {
+      expect ann.weld(joint).text_at("called_for") == "rework" and ann.owed() == 2
+    }
+
+    for left in [1, 0] {
+      expect ann.weld(head.add_joint()).text_at("called_for") == "extra" and ann.owed() == left
+    }
+  })
+}
+
 test "a new test piece doesn't cancel the extras that are owed" {
   with_server(() => {
     (head, ann) = (log_in("head"), sign_up("ann"))
