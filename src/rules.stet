@@ -302,13 +302,17 @@ pub inline fn extras_are_still_to_inspect(before: State, after: State) -> Bool {
   })
 }
 
-// A new weld is an extra if one is owed, and is always called in if it replaces a failed weld.
+// A new weld is rework if it replaces a failed weld, and otherwise an extra if one is owed. So by
+// `extras_add_up`, rework leaves what's owed as it was.
 pub inline fn new_welds_are_called_in(before: State, after: State) -> Bool {
   after.welds.all_changes(before.welds, (_, was, now) => {
     if was is not none { return true }
     weld = now else return true
-    if before.owed_by(weld.made.student) > 0 { return weld.called_for is some(:extra) }
-    weld.called_for is not none or before.welds.count_by(it => it.joint, weld.joint) == 0
+    if before.welds.count_by(it => it.joint, weld.joint) > 0 {
+      return weld.called_for is some(:rework)
+    }
+
+    before.owed_by(weld.made.student) == 0 or weld.called_for is some(:extra)
   })
 }
 

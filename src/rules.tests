@@ -476,6 +476,22 @@ test "a weld that replaces a failed one is called in" {
     == broken
 }
 
+test "rework isn't an extra" {
+  var scene = Scene()
+  expect scene.shop.inspect(scene.weld, :failed) is not none
+  expect scene.shop.claim_joint("ann", scene.welded) is not none
+  (reason, owed, broken) = each(
+    (Reason.rework, 2, "nothing"),
+    (Reason.rework, 1, "extras add up"),
+    (Reason.extra, 1, "new welds are called in"),
+  )
+
+  expect broken == scene.broken_by("ann", state => {
+    scene.weld_by_hand(edit state, scene.welded, reason)
+    state.extras_owed.put("ann", owed)
+  })
+}
+
 test "an extra isn't left owed while there's a weld to call in" {
   var scene = Scene()
   expect scene.shop.finish("ann", scene.claimed, 99) is not none
