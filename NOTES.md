@@ -8,8 +8,6 @@
   order the set number after every failure, since that inspects more and not less.
 - **What if the student has too few welds to call in?** The rest stay owed, and the next welds that
   the student finishes are called in, under whichever qualification.
-- **May a weld that would have been inspected anyway count as an extra?** A new weld does, even if
-  it's rework. Leaving rework out would keep the extra owed until a later weld.
 - **Should passes of welds from before a failure ease the sampling?** We count every pass. So the
   extras alone can take a student back to normal, before they've made a weld at the tightened rate.
 - **How many joints may one student hold?** We set no limit, so one student can claim the whole
@@ -34,8 +32,8 @@
 2. A qualification comes only from a passed test piece, and reaches no further than the instructors'
    standard says. Only a finished weld renews it. Once it has been suspended, revoked or replaced,
    it never comes back. Nor does one that has lapsed, unless the clock is set back.
-3. A failed weld orders exactly the set number of extra inspections of that student's work, and
-   none of them is lost.
+3. A failed weld orders exactly the set number of extra inspections of that student's work, on top
+   of any rework, and none of them is lost.
 4. A second failure suspends that qualification, and no other.
 5. Nobody takes a joint that someone else is working on.
 6. The record of who welded a joint, under which qualification and with what result, is never lost
@@ -69,8 +67,8 @@
   qualifications that it gave keep their range, lapse time and sampling.
 - Extras are taken from welds that were never called in or inspected: the newest under the same
   qualification first, and then the student's newest others. That may recall a job that was ready.
-- A new weld is called in as an extra if one is owed, or else as rework if it replaces a failed
-  weld, or else by the random sample.
+- A new weld is called in as rework if it replaces a failed weld, whoever makes it, or else as an
+  extra if one is owed, or else by the random sample.
 - Revoking works whatever the qualification's status, so revoking again calls in any welds that an
   earlier release left. They aren't extras, and what the student owes doesn't change.
 - An instructor may inspect any weld, called in or not, and the result counts like any other.

@@ -291,10 +291,10 @@ fn Term.finish(edit self, student: Str, task: Size) {
     == (@model.skills[skill].student == student and @model.skills[skill].is_current(now))
   id = weld else return
 
-  reason: Text? = if @model.owed(student) > 0 {
-    "extra"
-  } else if @model.welds.any(earlier => earlier.task == task) {
+  reason: Text? = if @model.welds.any(earlier => earlier.task == task) {
     "rework"
+  } else if @model.owed(student) > 0 {
+    "extra"
   } else if roll < @model.skills[skill].percent() {
     "sample"
   } else {

@@ -57,10 +57,10 @@ pub fn finish_weld(edit state: State, edit tx: Tx, joint_id: Str, roll: Roll) ->
     )
   }
 
-  called_for: Reason? = if extras.settle_one(edit state, made.student) {
-    :extra
-  } else if state.welds.count_by(it => it.joint, joint_id) > 0 {
+  called_for: Reason? = if state.welds.count_by(it => it.joint, joint_id) > 0 {
     :rework
+  } else if extras.settle_one(edit state, made.student) {
+    :extra
   } else if qualification.inspection.samples(qualification.results.level, roll) {
     :sample
   } else {
