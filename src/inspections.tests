@@ -1,4 +1,4 @@
-import server/scenarios
+import server/scenarios { day, move_clock }
 import ./scene { created_id, log_in, plate, refusal, sampled_at, sign_up, with_server }
 
 with scenarios
@@ -38,6 +38,28 @@ test "results raise and lower the share that's sampled" {
     })
 
     expect percents == [20, 5, 100, 100, 20]
+  })
+}
+
+test "only welds made since a failure ease the sampling, whatever the clock says" {
+  step = each(0s, day, day * -1)
+  with_server(() => {
+    (head, ann) = (log_in("head"), sign_up("ann"))
+    _ = head.qualify(ann, standard: sampled_at(1, 1, 1))
+    older = List.filled_by(4, _ => head.unsampled_weld(ann))
+    move_clock(step)
+    expect head.inspect(older[3], "failed").status() == 201
+    expect head.waiting() == [older[1], older[2]]
+    move_clock(step)
+    newer = List.filled_by(2, _ => created_id(ann.weld(head.add_joint())))
+
+    // Her oldest weld passes in the middle of the run, and doesn't add to it or break it.
+    levels = [older[1], older[2], newer[0], older[0], newer[1]].map(weld => {
+      expect head.inspect(weld, "passed").text_at("verdict.result") == "passed"
+      ann.qualifications().text_at("items.0.inspection_level")
+    })
+
+    expect levels == ["tightened", "tightened", "tightened", "tightened", "normal"]
   })
 }
 
