@@ -5,9 +5,9 @@ import ./board
 import ./jobs
 import ./ranges { Features, Millimeters, Piece, Position, Process, Reach }
 import ./report
-import ./sampling { Policy }
+import ./sampling { Level, Policy }
 import ./state { Outcome, Standard }
-import ./workshop { Workshop }
+import ./workshop { flat_mag, plate, Workshop }
 
 // A standard. A pass qualifies for its own process, for flat and its own position, and from half
 // its thickness to `widest` times that. `percents` has the reduced, normal and tightened rates.
@@ -23,6 +23,8 @@ data Terms {
 
 data Defined { id: Text, terms: Terms, is_retired: Bool = false }
 
+// `first_to_count` is how many welds there were at its latest failure. If one of those passes
+// afterward, it's left out of `verdicts`.
 data Skill {
   id: Text,
   student: Text,
@@ -31,6 +33,7 @@ data Skill {
   mm: Int,
   used: Moment,
   verdicts: List<Outcome> = [],
+  first_to_count: Size = 0,
   is_revoked: Bool = false,
   is_replaced: Bool = false,
 }
@@ -312,7 +315,9 @@ fn Term.inspect(edit self, weld: Size) {
   expect (@shop.inspect(done.id, outcome) is none) == (done.outcome is not none)
   if done.outcome is not none { return }
   @model.welds[weld].outcome = outcome
-  @model.skills[done.skill].verdicts.push(outcome)
+  edit skill = @model.skills[done.skill]
+  if outcome is :failed { skill.first_to_count = @model.welds.size }
+  if outcome is :failed or weld >= skill.first_to_count { skill.verdicts.push(outcome) }
 
   student = @model.skills[done.skill].student
   for same_skill in [true, false] {
@@ -386,5 +391,42 @@ test "a term's work agrees with the model" (seed: u32) {
   for _ in 0..300 {
     term.step()
     term.compare()
+  }
+}
+
+type Event = weld | pass(u8) | failure(u8) | clock_forward | clock_back
+
+// A term seldom has a run of passes after a failure, so this draws one qualification's work alone.
+// A verdict's number picks one of the welds that have none yet.
+test "the sampling eases only by passes of welds made since the latest failure" (
+  events: List<Event>,
+) {
+  var shop = Workshop {}, passes = 0, start = Level.normal
+  var unjudged = List<(Text, Bool)>()  // each with whether it was made since the latest failure
+  held = shop.test_piece("ann", shop.define(flat_mag), 10, :passed) else panic("refused")
+  for event in [Event.weld, :weld] + events.first_items(40) {
+    match event {
+      :clock_forward => shop.now += 1h
+      :clock_back => shop.now -= 2h
+      :weld => {
+        joint = shop.add_joint(plate)
+        if shop.claim_joint("ann", joint) is none { continue }  // She has been suspended.
+        unjudged.push((shop.finish("ann", joint, 99) else panic("refused"), true))
+      }
+      :pass(pick) => if not unjudged.is_empty() {
+        (weld, is_since) = unjudged.remove(pick % unjudged.size)
+        expect shop.inspect(weld, :passed) is not none
+        if is_since { passes += 1 }
+      }
+      :failure(pick) => if not unjudged.is_empty() {
+        expect shop.inspect(unjudged.remove(pick % unjudged.size).0, :failed) is not none
+        for edit other in unjudged { other.1 = false }
+        passes = 0
+        start = :tightened
+      }
+    }
+
+    results = shop.state.qualifications.get(("ann", held))?.results else panic("it was earned")
+    expect Int(results.level) == max(Int(start) - passes / 2, 0) and results.run == passes % 2
   }
 }
