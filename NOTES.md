@@ -8,8 +8,6 @@
   order the set number after every failure, since that inspects more and not less.
 - **What if the student has too few welds to call in?** The rest stay owed, and the next welds that
   the student finishes are called in, under whichever qualification.
-- **Should passes of welds from before a failure ease the sampling?** We count every pass. So the
-  extras alone can take a student back to normal, before they've made a weld at the tightened rate.
 - **How many joints may one student hold?** We set no limit, so one student can claim the whole
   board, until an instructor releases each joint. Nor does a job's page say who holds one.
 - **How should a student prove who they are?** Anyone can sign up under any free name, even one that
@@ -45,6 +43,8 @@
 9. After a passed piece, that student has just one current qualification under its standard.
 10. After a revocation, every weld made under that qualification has been inspected or is waiting to
     be.
+11. Once a qualification has a failure, only welds that were finished after its latest failing
+    verdict can ease its sampling. That goes by the order of events, whatever the clock says.
 
 ## Other rules
 - A claim is tied to one qualification. If that lapses, or is suspended, revoked or replaced, the
@@ -72,6 +72,9 @@
 - Revoking works whatever the qualification's status, so revoking again calls in any welds that an
   earlier release left. They aren't extras, and what the student owes doesn't change.
 - An instructor may inspect any weld, called in or not, and the result counts like any other.
+- A pass that doesn't count toward easing the sampling is recorded, and doesn't break the run.
+- Where saved data can't tell whether a weld or a failure came first, its pass doesn't count. Saved
+  levels and runs stand.
 - Verdicts are final. A welded joint can't be withdrawn, and a withdrawn one doesn't come back.
 - Anyone can sign up, and their board is empty until they pass a test piece. Students see a job's
   title and joints, but not its customer.

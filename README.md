@@ -48,6 +48,7 @@ The processes are `mma`, `mig`, `mag`, `flux_cored`, `tig` and `gas`. The positi
 `horizontal`, `vertical_up`, `vertical_down` and `overhead`. Each end of a thickness range is a
 fixed `mm`, or a `percent` of the test piece. A qualification starts at the normal sampling rate. A
 failure raises it to tightened, and each run of `passes_to_lower` passes lowers it one level.
+After a failure, only passes of welds that were finished since then count.
 
 A passed piece replaces all of that student's earlier qualifications under the same standard, even
 if its range is narrower. So keeping both a thin and a thick range takes two standards.

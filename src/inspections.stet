@@ -46,7 +46,9 @@ pub fn inspect(edit state: State, tx: Tx, id: Str, new: NewVerdict) {
 
   state.welds.put(id, Weld { ..weld, verdict })
   match new.result {
-    :passed => qualification.results = qualification.results.after_pass(qualification.inspection)
+    :passed => if weld.follows(qualification.results.failures) {
+      qualification.results = qualification.results.after_pass(qualification.inspection)
+    }
     :failed => {
       qualification.results = qualification.results.after_failure()
       reopen(edit state, weld.joint, id)

@@ -161,6 +161,7 @@ pub inline fn welds_are_cleared(before: State, after: State, tx: Tx) -> Bool {
       and qualification.clears(joint.features, tx.now)
       and weld.finished_at == tx.now
       and weld.qualified_until == qualification.lapses_at()
+      and weld.failures_before == qualification.results.failures
   })
 }
 
@@ -229,7 +230,8 @@ pub inline fn failures_are_counted(before: State, after: State) -> Bool {
   )
 }
 
-// A verdict takes its qualification's sampling level one step, and nothing else moves that.
+// A verdict takes its qualification's sampling level one step, and nothing else moves that. But a
+// pass of a weld from before the latest failure leaves it alone.
 pub inline fn verdicts_set_sampling(before: State, after: State) -> Bool {
   after.welds.all_changes(before.welds, (_, _, now) => {
     weld = now else return true
@@ -237,7 +239,10 @@ pub inline fn verdicts_set_sampling(before: State, after: State) -> Bool {
     earlier = before.qualifications.get(weld.made.qualification_key()) else return false
     later = after.qualifications.get(weld.made.qualification_key()) else return false
     later.results == match verdict.outcome {
-      :passed => earlier.results.after_pass(earlier.inspection)
+      :passed
+        if earlier.results.failures == 0 or weld.failures_before == earlier.results.failures =>
+          earlier.results.after_pass(earlier.inspection)
+      :passed => earlier.results
       :failed => earlier.results.after_failure()
     }
   })

@@ -62,8 +62,16 @@ fn Scene.weld_by_hand(self, edit state: State, joint: Str, called_for: Reason? =
   made = state.live_claim(state.joint(joint), @shop.now)
     else state.live_claim(state.joint(@claimed), @shop.now)
     else panic("Ann has claimed it")
-  qualified_until = state.qualification(made).lapses_at()
-  weld = Weld { joint, made, finished_at: @shop.now, qualified_until, called_for }
+  held = state.qualification(made)
+  weld = Weld {
+    joint,
+    made,
+    finished_at: @shop.now,
+    qualified_until: held.lapses_at(),
+    called_for,
+    failures_before: held.results.failures,
+  }
+
   state.welds.put("new", weld)
   move(edit state, joint, :welded("new"))
   set_last_used(edit state, made, @shop.now)
@@ -424,6 +432,30 @@ test "the sampling level follows the verdicts, and nothing else" {
     state.welds.put(scene.weld, Weld { ..state.weld(scene.weld), verdict })
     set_results(edit state, scene.anns, Results { run: 1 })
     set_results(edit state, made, results)
+  })
+}
+
+test "a weld says how many failures came before it" {
+  scene = Scene()
+  failures_before = each<Size?>(none, 1)
+  expect "welds are cleared" == scene.broken_by("ann", state => {
+    scene.weld_by_hand(edit state, scene.claimed)
+    state.welds.put("new", Weld { ..state.weld("new"), failures_before })
+  })
+}
+
+test "after a failure, a pass counts just if its weld was made since" {
+  var scene = Scene()
+  older = scene.shop.finish("ann", scene.claimed, 99) else panic("refused")
+  expect scene.shop.inspect(scene.weld, :failed) is not none
+  newer = scene.shop.weld("ann", scene.open)
+  rule = "verdicts set sampling"
+  (weld, run, broken) =
+    each((older, 0, "nothing"), (older, 1, rule), (newer, 1, "nothing"), (newer, 0, rule))
+  expect broken == scene.broken_by("tutor", state => {
+    verdict = Verdict { ..scene.failure(), outcome: :passed, extras_ordered: 0 }
+    state.welds.put(weld, Weld { ..state.weld(weld), verdict })
+    set_results(edit state, scene.anns, Results { level: :tightened, run, failures: 1 })
   })
 }
 

@@ -17,7 +17,7 @@ pub data Policy is Json {
 
 pub type Level = reduced | normal | tightened
 
-// `run` counts the passes since the last failure or the last step down.
+// `run` is how many passes have counted since the last failure or the last step down.
 pub data Results { level: Level = :normal, run: Size = 0, failures: Size = 0 }
 
 pub fn Policy.percent(self, level: Level) -> Rate {

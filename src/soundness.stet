@@ -8,6 +8,7 @@ pub spec fn is_sound(state: State) -> Bool {
     and nobody_qualifies_themselves(state)
     and no_failure_is_forgotten(state)
     and no_extra_is_put_off(state)
+    and no_weld_follows_a_later_failure(state)
 }
 
 pub proof fn new_state_is_sound() { claim is_sound(State {}) }
@@ -74,6 +75,17 @@ spec fn no_extra_is_put_off(state: State) -> Bool {
   every id: Text {
     if state.welds.row(id) is some(weld) and weld.called_for is none and weld.verdict is none {
       (state.extras_owed.row(weld.made.student) else 0) == 0
+    }
+  }
+}
+
+// No weld has counted a failure that's still to come. So after the next one, none of these welds
+// can ease its qualification's sampling.
+spec fn no_weld_follows_a_later_failure(state: State) -> Bool {
+  every id: Text {
+    if state.welds.row(id) is some(weld) and weld.failures_before is some(count) {
+      state.qualifications.row((weld.made.student, weld.made.qualification)) is some(held)
+        and count <= held.results.failures
     }
   }
 }

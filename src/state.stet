@@ -82,6 +82,8 @@ pub data Verdict {
 }
 
 // `qualified_until` is when its qualification was due to lapse, before this weld renewed it.
+// `failures_before` is how many failures that had by then, which orders the weld among them without
+// a clock. The first release didn't save it.
 pub data Weld {
   joint: Text,
   made: Claim,
@@ -89,11 +91,15 @@ pub data Weld {
   qualified_until: Moment,
   called_for: Reason?,
   verdict: Verdict? = none,
+  failures_before: Size? = none,
 } where finished_at < qualified_until
 
 pub fn Weld.has_failed(self) -> Bool { @verdict?.outcome is some(:failed) }
 pub fn Weld.is_unchecked(self) -> Bool { @called_for is none and @verdict is none }
 pub fn Weld.is_waiting(self) -> Bool { @called_for is not none and @verdict is none }
+
+// Whether it's known to have been finished after all of its qualification's failing verdicts.
+pub fn Weld.follows(self, failures: Size) -> Bool { failures == 0 or @failures_before == failures }
 
 pub data WeldIndexes {
   joint: store.Index<Text>,

@@ -74,6 +74,7 @@ pub fn finish_weld(edit state: State, edit tx: Tx, joint_id: Str, roll: Roll) ->
     finished_at: tx.now,
     qualified_until: qualification.lapses_at(),
     called_for,
+    failures_before: qualification.results.failures,
   })
 
   state.joints.put(joint_id, Joint { ..joint, stage: :welded(id) })
