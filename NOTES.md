@@ -73,8 +73,9 @@
   earlier release left. They aren't extras, and what the student owes doesn't change.
 - An instructor may inspect any weld, called in or not, and the result counts like any other.
 - A pass that doesn't count toward easing the sampling is recorded, and doesn't break the run.
-- Where saved data can't tell whether a weld or a failure came first, its pass doesn't count. Saved
-  levels and runs stand.
+- The first release saved only clock times, which can't tell whether a weld or a failure came first.
+  So after a failure, the pass of a weld that it saved counts only if the failed joint had been
+  welded again, by that weld or an earlier one. Saved levels and runs stand.
 - Verdicts are final. A welded joint can't be withdrawn, and a withdrawn one doesn't come back.
 - Anyone can sign up, and their board is empty until they pass a test piece. Students see a job's
   title and joints, but not its customer.

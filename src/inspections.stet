@@ -44,9 +44,10 @@ pub fn inspect(edit state: State, tx: Tx, id: Str, new: NewVerdict) {
     extras_ordered: if new.result is :failed { extra_count } else { 0 },
   }
 
+  is_since_failures = state.follows_failures(id, weld, qualification.results.failures)
   state.welds.put(id, Weld { ..weld, verdict })
   match new.result {
-    :passed => if weld.follows(qualification.results.failures) {
+    :passed => if is_since_failures {
       qualification.results = qualification.results.after_pass(qualification.inspection)
     }
     :failed => {

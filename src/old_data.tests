@@ -1,5 +1,6 @@
 // Rows that an earlier release saved, and that no route would save today. They're made by hand.
-import ./state { TestPiece }
+import ./sampling { Policy }
+import ./state { Standard, TestPiece }
 import ./workshop { plate, flat_mag, Workshop }
 
 fn statuses(shop: Workshop) -> List<Text> {
@@ -40,4 +41,55 @@ test "revoking again calls in the welds that an earlier revocation left" {
   expect shop.revoke("tutor", "ann", held)
   expect shop.state.weld(weld).called_for is some(:revoked)
   expect shop.state.qualifications.get(("ann", held))?.revoked_at == revoked_at
+}
+
+fn forget_order(edit shop: Workshop) {
+  for id in shop.state.welds.all().keys() {
+    _ = shop.state.welds.update(id, weld => weld.failures_before = none)
+  }
+}
+
+fn run_after_pass(edit shop: Workshop, weld: Str) -> Int {
+  expect shop.inspect(weld, :passed) is not none
+  shop.state.qualification(shop.state.weld(weld).made).results.run
+}
+
+// Its run of passes is long enough to show each one that counts.
+const slow_to_ease = Standard {
+  ..flat_mag,
+  inspection: Policy { ..flat_mag.inspection, passes_to_lower: 9 },
+}
+
+test "after a saved failure, a saved weld's pass counts only from when that joint was redone" {
+  var shop = Workshop {}
+  mag = shop.define(slow_to_ease)
+  for student in ["ann", "bo"] {
+    expect shop.test_piece(student, mag, 10, :passed) is not none
+  }
+
+  joint = shop.add_joint(plate)
+  (failed, older) = (shop.weld("ann", joint), shop.weld("ann", shop.add_joint(plate)))
+  expect shop.inspect(failed, :failed) is not none
+  unknown = shop.weld("ann", shop.add_joint(plate))
+  redone_by = each("ann", "bo")
+  rework = shop.weld(redone_by, joint)
+  later = shop.weld("ann", shop.add_joint(plate))
+  forget_order(edit shop)
+  newest = shop.weld("ann", shop.add_joint(plate))
+
+  runs = [older, unknown, later, newest, rework].map(weld => run_after_pass(edit shop, weld))
+  expect runs == [0, 0, 1, 2, if redone_by == "ann" { 3 } else { 1 }]
+}
+
+test "a saved weld's pass counts until its qualification has a failure" {
+  var shop = Workshop {}
+  expect shop.test_piece("ann", shop.define(slow_to_ease), 10, :passed) is not none
+  joints = List.filled_by(3, _ => shop.add_joint(plate))
+  welds = joints.map(joint => shop.weld("ann", joint))
+  forget_order(edit shop)
+
+  expect run_after_pass(edit shop, welds[0]) == 1
+  expect shop.inspect(welds[1], :failed) is not none
+  _ = shop.weld("ann", joints[1])
+  expect run_after_pass(edit shop, welds[2]) == 0
 }

@@ -233,15 +233,14 @@ pub inline fn failures_are_counted(before: State, after: State) -> Bool {
 // A verdict takes its qualification's sampling level one step, and nothing else moves that. But a
 // pass of a weld from before the latest failure leaves it alone.
 pub inline fn verdicts_set_sampling(before: State, after: State) -> Bool {
-  after.welds.all_changes(before.welds, (_, _, now) => {
+  after.welds.all_changes(before.welds, (id, _, now) => {
     weld = now else return true
     verdict = weld.verdict else return true
     earlier = before.qualifications.get(weld.made.qualification_key()) else return false
     later = after.qualifications.get(weld.made.qualification_key()) else return false
     later.results == match verdict.outcome {
-      :passed
-        if earlier.results.failures == 0 or weld.failures_before == earlier.results.failures =>
-          earlier.results.after_pass(earlier.inspection)
+      :passed if before.follows_failures(id, weld, earlier.results.failures) =>
+        earlier.results.after_pass(earlier.inspection)
       :passed => earlier.results
       :failed => earlier.results.after_failure()
     }

@@ -98,9 +98,6 @@ pub fn Weld.has_failed(self) -> Bool { @verdict?.outcome is some(:failed) }
 pub fn Weld.is_unchecked(self) -> Bool { @called_for is none and @verdict is none }
 pub fn Weld.is_waiting(self) -> Bool { @called_for is not none and @verdict is none }
 
-// Whether it's known to have been finished after all of its qualification's failing verdicts.
-pub fn Weld.follows(self, failures: Size) -> Bool { failures == 0 or @failures_before == failures }
-
 pub data WeldIndexes {
   joint: store.Index<Text>,
   student: store.Index<Text>,
@@ -147,6 +144,25 @@ pub fn State.job(self, joint: Joint) -> Job {
 
 pub fn State.qualification(self, made: Claim) -> Qualification {
   @qualifications.get(made.qualification_key()) else panic("a qualification is never removed")
+}
+
+// Whether the weld is known to have been finished after all of its qualification's failing
+// verdicts, of which there are `failures`.
+pub fn State.follows_failures(self, id: Str, weld: Weld, failures: Size) -> Bool {
+  // The sampling rule calls this too, so it can't catch a slip here.
+  claim if failures == 0 { result }
+  claim if failures > 0 and weld.failures_before is some(count) { result == (count == failures) }
+
+  if failures == 0 { return true }
+  if weld.failures_before is some(count) { return count == failures }
+
+  // Saved times can't settle it, since the clock may have been set back. But ids are in order, and
+  // a joint is welded again only after its failing verdict.
+  @welds.all_with_key(it => it.student, weld.made.student).to_list().all(((other_id, other)) => {
+    not other.has_failed()
+      or other.made.qualification != weld.made.qualification
+      or @welds.all_with_key(it => it.joint, other.joint).after(other_id).through(id).count() > 0
+  })
 }
 
 // How many extra inspections are still waiting for the student to finish a weld.
