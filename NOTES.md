@@ -1,28 +1,6 @@
 # Notes
 
-## Open questions for the owner
-- **Which two failures suspend a qualification?** We count any two failed welds that were made under
-  it, however far apart. A failure counts only against the qualification that its weld was made
-  under, so one failure under each of two qualifications suspends neither.
-- **Does a failed extra inspection order more?** The brief only says that a failed sample does. We
-  order the set number after every failure, since that inspects more and not less.
-- **What if the student has too few welds to call in?** The rest stay owed, and the next welds that
-  the student finishes are called in, under whichever qualification.
-- **How many joints may one student hold?** We set no limit, so one student can claim the whole
-  board, until an instructor releases each joint. Nor does a job's page say who holds one.
-- **How should a student prove who they are?** Anyone can sign up under any free name, even one that
-  looks like a classmate's, so check an id before recording a test piece. A password can't be
-  changed or reset, and a new account starts with no failures and owes no extras.
-- **Does "who was qualified for every joint" mean the welder, or everyone who could have been?** The
-  report names each joint's welder, with the qualification that cleared them at the time.
-- **Should a lapse stand if the machine's clock is then set back?** A lapse is worked out from the
-  clock and isn't saved, so the qualification is current again, and a weld made then renews it. That
-  is right if the clock had been fast, and wrong if it's now slow. We could save each lapse, but
-  then one jump forward by mistake would send every student back to their test pieces.
-- **May the shared board hint at a classmate's result?** A joint leaves the board when it's claimed
-  and comes back if its weld fails or its claimant's qualification ends, and the next weld of it may
-  be marked as rework. No reply says whose it was or what was wrong, but someone who saw them take
-  it could tell. We allow that.
+There are no open questions.
 
 ## Rules that must always hold
 1. Nobody claims or finishes a joint unless one current qualification of theirs covers all of it.
@@ -50,6 +28,10 @@
 - A claim is tied to one qualification. If that lapses, or is suspended, revoked or replaced, the
   claim ends and the joint is back on the board, even if another of the student's would cover it.
   They can then claim it again. Otherwise a claim lasts until it's finished, released or withdrawn.
+- A student may hold any number of claims, even the whole board, until an instructor releases each
+  joint. A job's page doesn't say who holds one.
+- Any two failed welds under one qualification suspend it, however far apart. A failure counts only
+  against the qualification that its weld was made under, so one under each of two suspends neither.
 - Where several statuses apply, the order is `suspended`, `revoked`, `replaced`, `lapsed`.
 - A retest calls in no welds. One that fails later counts against the old qualification alone, and
   orders extras as usual. A failed piece ends nothing.
@@ -58,6 +40,8 @@
 - A finished weld renews only the qualification that it was claimed under, even if it later fails.
   A claim alone renews nothing. A qualification lapses at the very moment that its days are up, and
   a weld never brings that forward, even if the clock has gone back.
+- A lapse is worked out from the clock and isn't saved. If the clock is set back, a qualification
+  that had only lapsed is current again, and a weld made then renews it.
 - Every new qualification starts at the normal level with no failures, even after a suspension, and
   any extras that the student owes are still owed.
 - A test piece counts from when it's recorded, and can't be backdated.
@@ -65,8 +49,10 @@
   rounded inward.
 - A standard has to qualify for its own test piece. It's retired and never edited, and the
   qualifications that it gave keep their range, lapse time and sampling.
+- Every failure orders the set number of extras, whatever its weld was called in for, if at all.
 - Extras are taken from welds that were never called in or inspected: the newest under the same
   qualification first, and then the student's newest others. That may recall a job that was ready.
+  If there are too few, the rest stay owed, for their next welds under whichever qualification.
 - A new weld is called in as rework if it replaces a failed weld, whoever makes it, or else as an
   extra if one is owed, or else by the random sample.
 - Revoking works whatever the qualification's status, so revoking again calls in any welds that an
@@ -77,8 +63,15 @@
   So after a failure, the pass of a weld that it saved counts only if the failed joint had been
   welded again, by that weld or an earlier one. Saved levels and runs stand.
 - Verdicts are final. A welded joint can't be withdrawn, and a withdrawn one doesn't come back.
-- Anyone can sign up, and their board is empty until they pass a test piece. Students see a job's
-  title and joints, but not its customer.
+- The report names each joint's welders, with the qualification that cleared them at the time, and
+  not everyone who could have welded it.
+- Anyone can sign up under any free name, even one that looks like a classmate's, so check an id
+  before recording a test piece. A password can't be changed or reset. A new account has no failures
+  and owes no extras, and its board is empty until it passes a test piece.
+- Students see a job's title and joints, but not its customer.
+- The shared board may hint at a classmate's result. A joint comes back to it if its weld fails or
+  its claimant's qualification ends, and a failed joint's next weld is marked as rework. No reply
+  says whose it was or what was wrong, but someone who saw them take it could tell.
 - Accounts are never deleted. Someone who has left is shut out, and their claims stay until an
   instructor releases them or the qualification ends.
 - A job has up to 200 joints, a name up to 200 bytes, and a verdict's remarks up to 4,000.

@@ -4,7 +4,7 @@ An HTTP job board for a college's welding workshop. Instructors define standards
 piece gives a student a range of thicknesses, positions and processes. Students claim the joints
 that they're cleared for. The service samples their welds for inspection, calls in more after a
 failure, suspends a qualification at its second failure, and reports who welded what.
-NOTES.md has the open questions and the finer rules.
+NOTES.md has the finer rules and the limits.
 
 ## Running it
 

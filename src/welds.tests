@@ -35,7 +35,7 @@ test "a weld that's finished while the clock is slow doesn't cost its student th
   })
 }
 
-// NOTES.md asks the owner about this.
+// NOTES.md states this limit.
 test "setting the clock back undoes a lapse, and nothing that was saved" {
   with_server(() => {
     head = log_in("head")
