@@ -12,7 +12,8 @@ data Joined is Json { id: Text, token: Text }
 data Made is Json { id: Text }
 data Job is Json { id: Text, joints: List<Made> }
 data Board is Json { total: Int }
-data Welder { welder: Text }
+data Weld { called_for: Text? }
+data Welder { welder: Text, weld: Weld }
 data Joint { welds: List<Welder> }
 data Report is Json { joints: List<Joint> }
 data Work is Json { extras_owed: Int }
@@ -20,6 +21,7 @@ data Work is Json { extras_owed: Int }
 const job_count = 50
 const joints_per_job = 200
 const qualification_count = 100
+const recalled_jobs = 10
 
 const standard = `{"name":"Plate","lapse_days":180,`
   + `"piece":{"process":"flux_cored","position":"vertical_down","min_mm":1,"max_mm":1000},`
@@ -65,26 +67,32 @@ fn enter(path: Url, name: Str) -> (Text, web.Client) {
   (joined.id, api)
 }
 
+// Defines a standard and passes the student's piece for it. Returns the qualification's id.
+fn qualify(head: web.Client, student: Str) -> Text {
+  piece = json.object()
+    .put("standard", head.post_json<Made>("/standards", standard).id)
+    .put("thickness_mm", 1000)
+    .put("result", "passed")
+    .finish()
+  head.post_json<Made>("/students/{student}/test-pieces", piece).id
+}
+
+fn weld_all(student: web.Client, job: Job) -> List<Text> {
+  job.joints.map(joint => {
+    _ = student.post_json<json.RawJson>("/joints/{joint.id}/claim", "\{}")
+    student.post_json<Made>("/joints/{joint.id}/weld", "\{}").id
+  })
+}
+
 fn main() {
   var server = start()
   (_, head) = enter("/login", "head")
   (ann_id, ann) = enter("/join", "ann")
-  for _ in 0..qualification_count {
-    piece = json.object()
-      .put("standard", head.post_json<Made>("/standards", standard).id)
-      .put("thickness_mm", 1000)
-      .put("result", "passed")
-      .finish()
-    _ = head.post_json<Made>("/students/{ann_id}/test-pieces", piece)
-  }
+  for _ in 0..qualification_count { _ = qualify(head, ann_id) }
 
   jobs = List.filled_by(job_count, _ => head.post_json<Job>("/jobs", largest_job()))
 
-  welds = jobs[0].joints.map(joint => {
-    _ = ann.post_json<json.RawJson>("/joints/{joint.id}/claim", "\{}")
-    ann.post_json<Made>("/joints/{joint.id}/weld", "\{}").id
-  })
-
+  welds = weld_all(ann, jobs[0])
   verdict = json.object().put("result", "failed").put("remarks", "r".repeat(4_000)).finish()
   _ = head.post_json<Made>("/welds/{welds[0]}/verdict", verdict)
 
@@ -101,8 +109,24 @@ fn main() {
   }
 
   report = head.get_json<Report>("/jobs/{jobs[0].id}/report")
-  if report.joints.count(joint => joint.welds == [Welder { welder: "ann" }]) != joints_per_job {
+  if report.joints.count(joint => joint.welds.map(weld => weld.welder) == ["ann"])
+      != joints_per_job {
     panic("the report is wrong")
+  }
+
+  // One revocation calls in thousands of welds.
+  (bob_id, bob) = enter("/join", "bob")
+  wrong = qualify(head, bob_id)
+  for job in jobs[1..=recalled_jobs] { _ = weld_all(bob, job) }
+  _ = head.request("/students/{bob_id}/qualifications/{wrong}/revocation", web.Request {
+    method: "POST",
+  })
+
+  for job in jobs[1..=recalled_jobs] {
+    recalled = head.get_json<Report>("/jobs/{job.id}/report")
+    if recalled.joints.any(joint => joint.welds[0].weld.called_for is none) {
+      panic("a weld wasn't called in")
+    }
   }
 
   // On Windows, :term is a kill.
