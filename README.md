@@ -86,23 +86,30 @@ setting that back can undo a lapse. They say nothing of a request that panics, w
   all of its processes, positions and thicknesses. It becomes welded only by a new weld of its own.
 - A qualification comes only from a passed test piece, with just the range that its standard gives,
   and a passed piece always gives one. A standard covers its own piece, and takes none once retired.
+- A passed piece replaces that student's other qualifications under its standard, and nothing else
+  replaces one. A replaced one stays so, whatever the clock says.
+- A revocation leaves every weld under that qualification inspected or waiting to be, and no other
+  weld is called in as `revoked`.
 - A finished weld renews the qualification that it was made under, and nothing else renews one. No
   change brings its lapse forward, or makes it current again once it has ended.
 - Each failed weld counts against its own qualification alone, and the second suspends it. Its joint
   goes back on the board.
 - Only a verdict moves the sampling level. A failure brings the highest rate, and that eases one
-  level at a time, after a full run of passes.
+  level at a time, after a full run of passes. After a failure, a pass counts just if its weld was
+  finished since the latest one. For a weld that the first release saved, that's only tested.
 - Each failure orders exactly the set number of extras. Each is called in from that student's welds
   that had been neither called in nor inspected, or stays owed only while there's no such weld.
-- A new weld is called in if an extra is owed, or if it replaces a failed one.
+- A new weld that replaces a failed one is called in as rework, and doesn't use up an extra. Any
+  other is called in as an extra if one is owed.
 - Nobody takes over a claim that still stands, and only its student or an instructor ends it.
 - Test pieces, welds and verdicts are never backdated, removed or rewritten.
 - Only instructors set standards, take in jobs and judge work, and never their own work.
 
 **Of all the stored data** (src/soundness.stet), if it began empty and only this program has changed
 it. No welded joint rests on a failed or missing weld, no weld is outside its qualification's range,
-nobody has qualified themselves, no qualification with two failed welds is current, and no extra is
-put off. The proofs that no change puts off an extra, and about a ready job, rest on this.
+nobody has qualified themselves, no qualification with two failed welds is current, no extra is put
+off, and no weld is recorded as following a failure that's still to come. The proofs that no change
+puts off an extra, and about a ready job, rest on this.
 
 **Of the functions that the routes call.** That a route passes them the request, and sends their
 answer, is only tested.
@@ -115,7 +122,9 @@ answer, is only tested.
 - A board has every joint that the student could claim and no other, in order of when the offered
   qualification lapses. Its pages, its order within a tie, and that it has no joint twice are only
   tested.
-- An instructor can revoke any qualification, which ends that one and no other.
+- An instructor can revoke any qualification, which ends that one and no other. Revoking it again
+  leaves none of its welds unseen either.
+- After a passed piece, the new qualification is the student's only current one under its standard.
 - Each weld gets one draw from 0 to 99, and is called in if that's under its qualification's rate.
 - A job isn't called ready while a joint that's still wanted is unwelded, has failed or waits for
   inspection. That it's called ready otherwise is only tested.
@@ -134,8 +143,11 @@ total, a list's order and cursors, timing, or a route that's added later.
   else, and that a session which has logged out or a person who has left is shut out.
 - Which of a student's welds are picked as extras, and that a valid release, withdrawal or
   retirement is accepted.
+- That a retest calls in no welds, and what becomes of data that the first release saved. The tests
+  make such rows by hand.
 - What replies and reports say, and who is listed as cleared for a joint.
 
 The tests break each rule on purpose, and compare random terms of work with a plain model, under
 standards that differ in range, lapse time and sampling. They also have simultaneous requests,
-crashes and disk faults, and a board of nearly 10,000 joints on the built server.
+crashes and disk faults. The built server is tried with a board of nearly 10,000 joints, and a
+revocation that calls in about 2,000 welds.
