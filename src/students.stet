@@ -37,7 +37,7 @@ pub fn record_test_piece(edit state: State, edit tx: Tx, student: Str, new: NewT
       and not wanted.is_retired
       and wanted.piece.min_mm <= new.thickness_mm <= wanted.piece.max_mm)
 
-  // After a pass, the student's welds under that standard all count against one qualification.
+  // After a pass, the student's new welds under that standard all count against one qualification.
   claim if succeeds and new.result is :passed {
     every id: Text {
       (id == result)
