@@ -9,13 +9,14 @@ There are no open questions.
    standard says. Only a finished weld renews it. Once it has been suspended, revoked or replaced,
    it never comes back. Nor does one that has lapsed, unless the clock is set back.
 3. A failed weld orders exactly the set number of extra inspections of that student's work, on top
-   of any rework, and none of them is lost.
+   of any rework. None of them is lost or taken from a weld that's away, and one stays owed only
+   while its student has no weld in the workshop that could be taken.
 4. A second failure suspends that qualification, and no other.
 5. Nobody takes a joint that someone else is working on.
 6. The record of who welded a joint, under which qualification and with what result, is never lost
    or rewritten.
 7. Only instructors set standards and judge work, never their own. A student sees no other
-   student's record.
+   student's record, and no job's movements.
 8. A job is never reported ready while a joint that's still wanted is unwelded, has failed or waits
    for inspection.
 9. After a passed piece, that student has just one current qualification under its standard.
@@ -23,8 +24,28 @@ There are no open questions.
     be.
 11. Once a qualification has a failure, only welds that were finished after its latest failing
     verdict can ease its sampling. That goes by the order of events, whatever the clock says.
+12. A job leaves only when it's ready, and nobody claims or welds a joint of it while it's away. Its
+    movements are never changed or removed.
+13. A suspension leaves each of that qualification's welds in the workshop inspected or waiting. So
+    does a return, for those that come back.
 
 ## Other rules
+- A job is away from a handover until its next return, and so are its joints and welds. Movements
+  are listed in the order that they happened, whatever the clock says.
+- A weld that's away can be given a verdict, which counts like any other. If it fails, its joint
+  reads `open` and can be withdrawn, but is on nobody's board until the job returns.
+- A revocation calls in welds that are away too, which recalls their jobs. They're left out of the
+  inspections list until they return.
+- Each failure that leaves a qualification suspended orders its extras first. It then calls in the
+  rest of that qualification's unchecked welds in the workshop as `suspended`, and leaves those that
+  are away alone. An unchecked weld is one that has been neither called in nor inspected.
+- A return takes the job's unchecked welds for any extras that their students owe, newest first, and
+  then calls in those that are left under a suspended qualification. Neither a `suspended` nor a
+  `revoked` weld is an extra.
+- Data from before there were handovers opens with every job in the workshop, and nothing is called
+  in. A qualification that was already suspended keeps its unchecked welds until its next failure,
+  its revocation or their job's return, and their jobs can be handed over meanwhile.
+- An empty `status` in the jobs list's query is unknown, and gets 400.
 - A claim is tied to one qualification. If that lapses, or is suspended, revoked or replaced, the
   claim ends and the joint is back on the board, even if another of the student's would cover it.
   They can then claim it again. Otherwise a claim lasts until it's finished, released or withdrawn.
@@ -50,13 +71,13 @@ There are no open questions.
 - A standard has to qualify for its own test piece. It's retired and never edited, and the
   qualifications that it gave keep their range, lapse time and sampling.
 - Every failure orders the set number of extras, whatever its weld was called in for, if at all.
-- Extras are taken from welds that were never called in or inspected: the newest under the same
-  qualification first, and then the student's newest others. That may recall a job that was ready.
-  If there are too few, the rest stay owed, for their next welds under whichever qualification.
+- Extras are taken from unchecked welds in the workshop: the newest under the same qualification
+  first, and then the student's newest others. That may hold up a job that was ready. If there are
+  too few, the rest stay owed, for their next welds or returns under whichever qualification.
 - A new weld is called in as rework if it replaces a failed weld, whoever makes it, or else as an
   extra if one is owed, or else by the random sample.
 - Revoking works whatever the qualification's status, so revoking again calls in any welds that an
-  earlier release left. They aren't extras, and what the student owes doesn't change.
+  earlier release left. What the student owes doesn't change.
 - An instructor may inspect any weld, called in or not, and the result counts like any other.
 - A pass that doesn't count toward easing the sampling is recorded, and doesn't break the run.
 - The first release saved only clock times, which can't tell whether a weld or a failure came first.
