@@ -6,6 +6,7 @@ import server/saved_state { Tx }
 import server/verbs { Verbs }
 import ./access
 import ./paging { Page, Wanted }
+import ./progress { Status }
 import ./ranges { Features }
 import ./state { database, Job, Joint, Name, State }
 
@@ -76,13 +77,20 @@ pub fn joint_view(state: State, id: Str, joint: Joint, now: Moment) -> JointView
   JointView { id, label: joint.label, features: joint.features, status }
 }
 
-data JobSummary is Json { id: Text, title: Text, customer: Text, taken_in_at: Moment }
+data JobSummary is Json {
+  id: Text,
+  title: Text,
+  customer: Text,
+  taken_in_at: Moment,
+  status: Status,
+}
 
 data JobView is Json {
   id: Text,
   title: Text,
   customer: Text,
   taken_in_at: Moment,
+  status: Status,
   joints: List<JointView>,
 }
 
@@ -91,7 +99,7 @@ fn job_view(state: State, id: Str, now: Moment) -> JobView {
   joints = state.joints
     .all_with_key(it => it.job, id)
     .map(row => joint_view(state, row.key(), row.value(), now))
-  JobView { id, title, customer, taken_in_at, joints }
+  JobView { id, title, customer, taken_in_at, status: progress.status(state, id), joints }
 }
 
 fn create(caller: Staff<Text>, request: Request, new: NewJob) -> Response {
@@ -101,10 +109,21 @@ fn create(caller: Staff<Text>, request: Request, new: NewJob) -> Response {
   })
 }
 
-fn list(_: Staff<Text>, request: Request, wanted: Wanted) -> Page<JobSummary> {
+data Filter { status: Status? }
+Filter is http.Query { null_is_none = false }
+
+fn list(_: Staff<Text>, request: Request, wanted: Wanted, filter: Filter) -> Page<JobSummary> {
   database.read(request, state => {
     page = state.jobs.all().reversed().page(wanted.from, wanted.limit, (id, job) => {
-      JobSummary { id, title: job.title, customer: job.customer, taken_in_at: job.taken_in_at }
+      status = progress.status(state, id)
+      if filter.status is some(only) and status != only { return none }
+      JobSummary {
+        id,
+        title: job.title,
+        customer: job.customer,
+        taken_in_at: job.taken_in_at,
+        status,
+      }
     })
 
     paging.reply(page)

@@ -3,8 +3,8 @@
 import random
 import ./board
 import ./jobs
+import ./progress
 import ./ranges { Features, Millimeters, Piece, Position, Process, Reach }
-import ./report
 import ./sampling { Level, Policy }
 import ./state { Outcome, Standard }
 import ./workshop { flat_mag, plate, Workshop }
@@ -113,6 +113,11 @@ fn Model.is_free(self, task: Size, now: Moment) -> Bool { @status(task, now) == 
 fn Model.is_ready(self, task: Size) -> Bool {
   if @tasks[task].is_withdrawn { return true }
   @good_weld(task) is some(weld) and (weld.reason is none or weld.outcome is some(:passed))
+}
+
+fn Model.job_status(self, task: Size) -> Text {
+  if @is_ready(task) { return "ready" }
+  if @good_weld(task) is none { "in_progress" } else { "awaiting_inspection" }
 }
 
 fn Model.owed(self, student: Str) -> Int {
@@ -368,7 +373,8 @@ fn Term.compare(self) {
   for at, task in @model.tasks {
     joint = state.joint(task.id)
     expect jobs.joint_view(state, task.id, joint, now).status.name == @model.status(at, now)
-    expect report.is_ready(state, joint.job) == @model.is_ready(at)
+    expect progress.is_ready(state, joint.job) == @model.is_ready(at)
+    expect progress.status(state, joint.job).name == @model.job_status(at)
   }
 
   for student in ["ann", "bo"] {

@@ -5,7 +5,7 @@ import server/http { Staff }
 import server/members { Members }
 import server/verbs { Verbs }
 import ./jobs { joint_view, JointView }
-import ./soundness { is_sound }
+import ./progress { Status }
 import ./state { database, Joint, State }
 import ./students { test_piece_view, TestPieceView }
 import ./welds { weld_view, WeldView }
@@ -18,7 +18,13 @@ data WeldReport { welder: Text, standard: Text, weld: WeldView, test_piece: Test
 // A joint has several welds if the earlier ones failed.
 data JointReport { joint: JointView, welds: List<WeldReport> }
 
-data Report is Json { title: Text, customer: Text, is_ready: Bool, joints: List<JointReport> }
+data Report is Json {
+  title: Text,
+  customer: Text,
+  status: Status,
+  is_ready: Bool,
+  joints: List<JointReport>,
+}
 
 fn weld_report(state: State, people: Members, id: Str, now: Moment) -> WeldReport {
   made = state.weld(id).made
@@ -31,37 +37,6 @@ fn weld_report(state: State, people: Members, id: Str, now: Moment) -> WeldRepor
     weld: weld_view(state, id),
     test_piece,
   }
-}
-
-// Whether the joint has nothing left to weld or to inspect.
-fn is_done(state: State, joint: Joint) -> Bool {
-  match joint.stage {
-    :open | :claimed(_) => false
-    :welded(weld) => not state.weld(weld).is_waiting()
-    :withdrawn => true
-  }
-}
-
-pub fn is_ready(state: State, job: Str) -> Bool {
-  // A job is never handed back with a joint that's unwelded, has failed or waits for inspection.
-  claim if result and is_sound(state) {
-    every id: Text {
-      if state.joints.row(id) is some(joint)
-          and joint.job == job
-          and joint.stage is not :withdrawn {
-        joint.stage is :welded(weld_id)
-          and state.welds.row(weld_id) is some(weld)
-          and weld.joint == id
-          and if weld.verdict is some(verdict) {
-            verdict.outcome is :passed
-          } else {
-            weld.called_for is none
-          }
-      }
-    }
-  }
-
-  state.joints.all_with_key(it => it.job, job).values().all(joint => is_done(state, joint))
 }
 
 fn show(_: Staff<Text>, id: Str) -> Report {
@@ -79,5 +54,11 @@ fn show(_: Staff<Text>, id: Str) -> Report {
     }
   })
 
-  Report { title: job.title, customer: job.customer, is_ready: is_ready(state, id), joints }
+  Report {
+    title: job.title,
+    customer: job.customer,
+    status: progress.status(state, id),
+    is_ready: progress.is_ready(state, id),
+    joints,
+  }
 }

@@ -109,6 +109,15 @@ pub fn Person.status_of(self, joint: PostedJoint) -> Text {
   @get("/jobs/{joint.job}").text_at("joints.0.status")
 }
 
+// The job, its report and the jobs list all have to agree on it.
+pub fn Person.job_status(self, job: Str) -> Text {
+  status = @get("/jobs/{job}").text_at("status")
+  expect @get("/jobs/{job}/report").text_at("status") == status
+  listed = @get("/jobs?limit=200&status={status}")
+  expect column(listed, "id").has(job) and column(listed, "status").all(it => it == status)
+  status
+}
+
 // The ids of the joints on their board, in order.
 pub fn Person.board(self) -> List<Text> { column(@get("/board"), "joint") }
 
