@@ -54,6 +54,7 @@ pub fn inspect(edit state: State, tx: Tx, id: Str, new: NewVerdict) {
       qualification.results = qualification.results.after_failure()
       reopen(edit state, weld.joint, id)
       extras.order(edit state, weld.made, extra_count)
+      if qualification.is_suspended() { hold_work(edit state, weld.made.qualification_key()) }
     }
   }
 
@@ -64,6 +65,13 @@ fn reopen(edit state: State, joint_id: Str, failed_weld: Str) {
   joint = state.joint(joint_id)
   if joint.stage != :welded(failed_weld) { panic("a joint stays welded until that weld fails") }
   state.joints.put(joint_id, Joint { ..joint, stage: :open })
+}
+
+// Calls in what's left unchecked under a suspended qualification.
+fn hold_work(edit state: State, qualification: (Text, Text)) {
+  for id in state.welds.all_with_key(it => it.unchecked_under, qualification).keys() {
+    state.welds.put(id, Weld { ..state.weld(id), called_for: :suspended })
+  }
 }
 
 fn create_verdict(caller: Staff<Text>, request: Request, id: Str, new: NewVerdict) -> Response {

@@ -337,6 +337,14 @@ fn Term.inspect(edit self, weld: Size) {
       }
     }
   }
+
+  if outcome is :failed and @model.skills[done.skill].status(@shop.now) == "suspended" {
+    for edit other in @model.welds {
+      if other.skill == done.skill and other.reason is none and other.outcome is none {
+        other.reason = "suspended"
+      }
+    }
+  }
 }
 
 fn Term.step(edit self) {

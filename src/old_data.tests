@@ -1,6 +1,7 @@
 // Rows that an earlier release saved, and that no route would save today. They're made by hand.
+import ./progress
 import ./sampling { Policy }
-import ./state { Standard, TestPiece }
+import ./state { Reason, Standard, TestPiece }
 import ./workshop { plate, flat_mag, Workshop }
 
 fn statuses(shop: Workshop) -> List<Text> {
@@ -92,4 +93,26 @@ test "a saved weld's pass counts until its qualification has a failure" {
   expect shop.inspect(welds[1], :failed) is not none
   _ = shop.weld("ann", joints[1])
   expect run_after_pass(edit shop, welds[2]) == 0
+}
+
+test "a saved suspension calls in its unchecked welds at its next failure" {
+  var shop = Workshop {}
+  expect shop.test_piece("ann", shop.define(flat_mag), 10, :passed) is not none
+  welds = List.filled_by(8, _ => shop.weld("ann", shop.add_joint(plate)))
+  for at in [7, 6] { expect shop.inspect(welds[at], :failed) is not none }
+  for id in welds[..3] {
+    _ = shop.state.welds.update(id, weld => weld.called_for = none)
+  }
+
+  // A pass calls nothing in.
+  if each(false, true) { expect shop.inspect(welds[4], :passed) is not none }
+  expect welds[3..6].all(id => shop.state.weld(id).called_for is some(:extra))
+  for id in welds[..3] {
+    expect progress.status(shop.state, shop.state.joint(shop.state.weld(id).joint).job) is :ready
+  }
+
+  expect shop.inspect(welds[5], :failed) is not none
+  expect welds[..3].map(id => shop.state.weld(id).called_for)
+    == [some(Reason.suspended), some(Reason.extra), some(Reason.extra)]
+  expect shop.state.owed_by("ann") == 0
 }

@@ -21,6 +21,8 @@ const failures_to_suspend = 2
 
 pub fn Qualification.lapses_at(self) -> Moment { @last_used + 24h * @lapse_days }
 
+pub fn Qualification.is_suspended(self) -> Bool { @results.failures >= failures_to_suspend }
+
 pub fn Qualification.status(self, now: Moment) -> Status {
   // Several rules call this too, so they can't catch a slip here.
   claim (result is :current)
@@ -32,7 +34,7 @@ pub fn Qualification.status(self, now: Moment) -> Status {
   claim (result is :revoked) == (@results.failures < 2 and @revoked_at is not none)
   claim (result is :replaced) == (@results.failures < 2 and @revoked_at is none and @is_replaced)
 
-  if @results.failures >= failures_to_suspend { return :suspended }
+  if @is_suspended() { return :suspended }
   if @revoked_at is not none { return :revoked }
   if @is_replaced { return :replaced }
   if now >= @lapses_at() { :lapsed } else { :current }

@@ -334,6 +334,27 @@ pub inline fn revocations_call_in_welds(before: State, after: State) -> Bool {
     })
 }
 
+// A failure that leaves a qualification suspended leaves each weld under it inspected or waiting to
+// be, and no other weld is called in for it.
+pub inline fn suspensions_call_in_welds(before: State, after: State) -> Bool {
+  after.qualifications.all_changes(before.qualifications, (key, was, now) => {
+    later = now else return true
+    was?.results.failures == later.results.failures
+      or not later.is_suspended()
+      or has_none_unchecked(after, key)
+  })
+    and after.welds.all_changes(before.welds, (_, was, now) => {
+      weld = now else return true
+      if weld.called_for is not some(:suspended) or was?.called_for is some(:suspended) {
+        return true
+      }
+
+      // Any extras that its student owes come first.
+      qualification = after.qualifications.get(weld.made.qualification_key()) else return false
+      qualification.is_suspended() and after.owed_by(weld.made.student) == 0
+    })
+}
+
 fn has_none_unchecked(state: State, qualification: (Text, Text)) -> Bool {
   claim result == every id: Text {
     if state.welds.row(id) is some(weld) and weld.made.qualification_key() == qualification {

@@ -548,3 +548,29 @@ test "a revocation calls in its qualification's welds, and no others" {
     state.welds.put(scene.weld, Weld { ..state.weld(scene.weld), called_for })
   })
 }
+
+test "a suspension calls in its qualification's welds, once the extras have been taken" {
+  var scene = Scene()
+  older = List.filled_by(3, _ => scene.shop.weld("ann", scene.shop.add_joint(plate)))
+  set_results(edit scene.shop.state, scene.anns, Results { level: :tightened, failures: 1 })
+  rule = "suspensions call in welds"
+  (reasons, owed, broken) = each<(List<Reason?>, Size, Text)>(
+    ([:suspended, :extra, :extra], 0, "nothing"),
+    ([none, :extra, :extra], 0, rule),
+    ([:suspended, :suspended, :extra], 1, rule),
+  )
+
+  expect broken == scene.broken_by("tutor", state => {
+    scene.fail_by_hand(edit state, failures: 2, owed: owed)
+    for at, id in older {
+      state.welds.put(id, Weld { ..state.weld(id), called_for: reasons[at] })
+    }
+  })
+}
+
+test "no weld is called in as suspended under a qualification that isn't" {
+  scene = Scene()
+  held = Weld { ..scene.shop.state.weld(scene.weld), called_for: :suspended }
+  expect scene.broken_by("tutor", state => state.welds.put(scene.weld, held))
+    == "suspensions call in welds"
+}

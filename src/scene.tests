@@ -146,6 +146,16 @@ pub fn Person.unsampled_weld(self, student: Person, mm: Str = "6") -> Text {
   @unsampled_work(student, mm).1
 }
 
+// What each of these welds of theirs was called in for, or "none".
+pub fn Person.reasons(self, welds: [Text]) -> List<Text> {
+  work = @welds()
+  ids = column(work, "id")
+  welds.map(weld => {
+    at = ids.find(weld) else panic("it's their weld")
+    work.json_at("items.{at}.called_for").replace("null", "none").replace(`"`, "")
+  })
+}
+
 pub fn Person.owed(self) -> Int { @welds().int_at("extras_owed") }
 
 // The ids of the welds that are waiting for inspection.

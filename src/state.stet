@@ -67,9 +67,9 @@ pub JointIndexes is store.Indexes<Text, Joint> {
   }
 }
 
-// Why a weld was called in for inspection. `rework` replaces a weld that failed, and `revoked` was
-// made under a qualification that has since been revoked.
-pub type Reason = sample | extra | rework | revoked
+// Why a weld was called in for inspection. `rework` replaces a weld that failed, and the last two
+// say what has since become of the qualification that it was made under.
+pub type Reason = sample | extra | rework | revoked | suspended
 
 pub type Remarks = Text where it.size <= 4_000
 
@@ -339,6 +339,10 @@ pub State is saved_state.Stored {
     revocations_call_in_welds =
       tx.keeps_rule("revocations call in welds", rules.revocations_call_in_welds(before, after))
     proved require revocations_call_in_welds
+
+    suspensions_call_in_welds =
+      tx.keeps_rule("suspensions call in welds", rules.suspensions_call_in_welds(before, after))
+    proved require suspensions_call_in_welds
 
     // This one's proof needs to know about welds that the change doesn't touch.
     extras_are_not_put_off = rules.extras_are_not_put_off(before, after)

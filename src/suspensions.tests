@@ -1,0 +1,26 @@
+import server/scenarios
+import ./scene { log_in, sampled_at, sign_up, with_server }
+
+with scenarios
+
+test "a suspension takes its extras, and then calls in the rest of that qualification's welds" {
+  with_server(() => {
+    (head, ann) = (log_in("head"), sign_up("ann"))
+    _ = head.qualify(ann, standard: sampled_at(1, 1, 1))
+    welds = List.filled_by(7, _ => head.unsampled_weld(ann))
+    _ = head.qualify(ann, "12", sampled_at(1, 1, 1))
+    (other, _) = head.unsampled_work(ann, "24")
+
+    expect head.inspect(welds[6], "failed").status() == 201
+    expect head.waiting() == welds[4..6]
+    expect head.inspect(welds[5], "failed").status() == 201
+    expect ann.reasons(welds[..5]) == ["suspended", "suspended", "extra", "extra", "extra"]
+    expect head.waiting() == welds[..5] and ann.owed() == 0
+    expect head.job_status(other.job) == "ready"
+
+    // A held weld's failure orders extras like any other, and only one weld is left to take.
+    expect head.inspect(welds[0], "failed").status() == 201
+    expect head.job_status(other.job) == "awaiting_inspection" and ann.owed() == 1
+    expect ann.qualifications().int_at("items.0.failures") == 3
+  })
+}
