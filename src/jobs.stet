@@ -8,7 +8,7 @@ import ./access
 import ./paging { Page, Wanted }
 import ./progress { Status }
 import ./ranges { Features }
-import ./state { database, Job, Joint, Name, State }
+import ./state { database, Direction, Job, Joint, Name, State }
 
 pub fn add_routes(edit router: http.Router<Text>) {
   // The largest job is more than the usual limit on a body.
@@ -77,6 +77,14 @@ pub fn joint_view(state: State, id: Str, joint: Joint, now: Moment) -> JointView
   JointView { id, label: joint.label, features: joint.features, status }
 }
 
+pub data MovementView { kind: Direction, at: Moment, instructor: Text, note: Text }
+
+pub fn movement_views(state: State, job: Str) -> List<MovementView> {
+  state.movements.all().under(job).values().map(it => {
+    MovementView { kind: it.kind, at: it.at, instructor: it.instructor, note: it.note }
+  })
+}
+
 data JobSummary is Json {
   id: Text,
   title: Text,
@@ -85,21 +93,30 @@ data JobSummary is Json {
   status: Status,
 }
 
-data JobView is Json {
+pub data JobView is Json {
   id: Text,
   title: Text,
   customer: Text,
   taken_in_at: Moment,
   status: Status,
   joints: List<JointView>,
+  movements: List<MovementView>,
 }
 
-fn job_view(state: State, id: Str, now: Moment) -> JobView {
+pub fn job_view(state: State, id: Str, now: Moment) -> JobView {
   Job { title, customer, taken_in_at } = error.found(state.jobs.get(id))
   joints = state.joints
     .all_with_key(it => it.job, id)
     .map(row => joint_view(state, row.key(), row.value(), now))
-  JobView { id, title, customer, taken_in_at, status: progress.status(state, id), joints }
+  JobView {
+    id,
+    title,
+    customer,
+    taken_in_at,
+    status: progress.status(state, id),
+    joints,
+    movements: movement_views(state, id),
+  }
 }
 
 fn create(caller: Staff<Text>, request: Request, new: NewJob) -> Response {

@@ -12,7 +12,8 @@ fn set_up_student(name: Str) -> Customer {
   (student, spare, head) = (sign_up(name), log_in(name), log_in("head"))
   _ = head.qualify(student)
   expect head.give_role(student, "student").status() == 204
-  _ = head.post("/joints/{head.add_joint().id}/withdrawal")
+  job = head.ready_job()
+  for moved in [head.hand_over(job), head.take_back(job)] { expect moved.status() == 201 }
   (released, kept) = (head.add_joint(), head.add_joint())
   for joint in [released, kept] { expect student.claim_joint(joint).status() == 201 }
   expect student.delete("/joints/{released.id}/claim").status() == 204

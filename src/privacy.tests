@@ -108,6 +108,18 @@ test "Bo can't tell whose job he is welding" {
   })
 }
 
+test "Bo can't tell that a job which he welded has been handed over" {
+  set_time_limit(5m)
+  two_worlds.run(with_server, worlds => {
+    (head, bo) = (log_in("head"), sign_up("bo"))
+    _ = head.qualify(bo)
+    joint = head.add_joint()
+    expect head.inspect(created_id(bo.weld(joint)), "passed").status() == 201
+    _ = worlds.secretly(owner: head.client, outsiders: [bo.client], () => head.hand_over(joint.job))
+    _ = (bo.hand_over(joint.job), bo.take_back(joint.job))
+  })
+}
+
 test "each list of a record comes in pages, and another student's cursor leads to none of theirs" {
   with_server(() => {
     (head, ann, bo) = (log_in("head"), sign_up("ann"), sign_up("bo"))

@@ -1,10 +1,16 @@
-// How far a job has got. This is worked out from its joints and welds, and isn't saved.
+// How far a job has got. This is worked out from its movements, joints and welds, and isn't saved.
 import ./soundness { is_sound }
 import ./state { State }
 
-pub type Status = in_progress | awaiting_inspection | ready
+pub type Status = handed_over | recalled | in_progress | awaiting_inspection | ready
 
 pub fn status(state: State, job: Str) -> Status {
+  if not state.is_away(job) { return work_status(state, job) }
+  if is_ready(state, job) { :handed_over } else { :recalled }
+}
+
+// What its status would be in the workshop.
+fn work_status(state: State, job: Str) -> Status {
   var is_waiting = false
   for row in state.joints.all_with_key(it => it.job, job) {
     match row.value().stage {
@@ -36,5 +42,5 @@ pub fn is_ready(state: State, job: Str) -> Bool {
     }
   }
 
-  status(state, job) is :ready
+  work_status(state, job) is :ready
 }

@@ -47,6 +47,8 @@ test "the jobs of one status are listed newest first, in full pages" {
     }
 
     expect ready_pages(head) == [[jobs[4], jobs[2]], [jobs[0]]]
+    expect head.hand_over(jobs[2]).status() == 201
+    expect ready_pages(head) == [[jobs[4], jobs[0]]]
     expect column(head.get("/jobs"), "id") == jobs.reversed()
     for unknown in ["lost", "Ready", ""] {
       expect head.get("/jobs?status={unknown}").status() == 400

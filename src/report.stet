@@ -4,7 +4,7 @@ import json { Json }
 import server/http { Staff }
 import server/members { Members }
 import server/verbs { Verbs }
-import ./jobs { joint_view, JointView }
+import ./jobs { joint_view, JointView, movement_views, MovementView }
 import ./progress { Status }
 import ./state { database, Joint, State }
 import ./students { test_piece_view, TestPieceView }
@@ -24,6 +24,7 @@ data Report is Json {
   status: Status,
   is_ready: Bool,
   joints: List<JointReport>,
+  movements: List<MovementView>,
 }
 
 fn weld_report(state: State, people: Members, id: Str, now: Moment) -> WeldReport {
@@ -60,5 +61,6 @@ fn show(_: Staff<Text>, id: Str) -> Report {
     status: progress.status(state, id),
     is_ready: progress.is_ready(state, id),
     joints,
+    movements: movement_views(state, id),
   }
 }

@@ -1,14 +1,19 @@
 // How the stored data may change. `State.rules` holds every change to each of these.
 import server/saved_state { Tx }
 import ./access
+import ./progress
 import ./soundness { is_sound }
 import ./state { Joint, Standard, State, Weld }
 
-// Only instructors set standards, take in jobs and judge work, and nobody judges their own.
+// Only instructors set standards, take in and move jobs, and judge work. Nobody judges their own.
 pub inline fn only_instructors_judge(before: State, after: State, tx: Tx) -> Bool {
   by_instructor = access.is_instructor(tx.role)
   after.standards.all_changes(before.standards, (_, _, _) => by_instructor)
     and after.jobs.all_changes(before.jobs, (_, _, _) => by_instructor)
+    and after.movements.all_changes(before.movements, (_, _, now) => {
+      movement = now else return true
+      by_instructor and movement.instructor == tx.user_id
+    })
     and after.joints.all_changes(before.joints, (_, was, joint) => {
       by_instructor or (was is not none and joint?.stage is not some(:withdrawn))
     })
@@ -54,6 +59,7 @@ pub inline fn records_are_kept(before: State, after: State) -> Bool {
         and weld == Weld { ..earlier, called_for: weld.called_for, verdict: weld.verdict }
     })
     and after.jobs.all_old_rows(before.jobs, _ => false)
+    and after.movements.all_old_rows(before.movements, _ => false)
     and after.joints.all_changes(before.joints, (_, was, now) => {
       earlier = was else return true
       joint = now else return false
@@ -381,4 +387,22 @@ fn is_up_to_date(state: State, student: Str) -> Bool {
   claim if is_sound(state) { result }
 
   state.owed_by(student) == 0 or state.welds.count_by(it => it.unchecked_by, student) == 0
+}
+
+// A movement is recorded as of now, as its job's next. It's a return just if the job was away.
+pub inline fn movements_are_in_order(before: State, after: State, tx: Tx) -> Bool {
+  after.movements.all_changes(before.movements, ((job, number), _, now) => {
+    movement = now else return true
+    before.jobs.has(job)
+      and number == before.movements.count_under(job)
+      and movement.at == tx.now
+      and (movement.kind is :comeback) == before.is_away(job)
+  })
+}
+
+// A job is handed over only if it was ready.
+pub inline fn jobs_leave_ready(before: State, after: State) -> Bool {
+  after.movements.all_changes(before.movements, ((job, _), _, now) => {
+    now?.kind is not some(:handover) or progress.is_ready(before, job)
+  })
 }

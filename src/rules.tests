@@ -3,7 +3,7 @@
 import ./qualifications { Qualification }
 import ./ranges { Features, Millimeters, Reach }
 import ./sampling { Results }
-import ./state { Claim, Job, Outcome, Reason, Stage, TestPiece, Verdict }
+import ./state { Claim, Job, Movement, Outcome, Reason, Stage, TestPiece, Verdict }
 import ./workshop { plate, flat_mag, Workshop }
 
 // Ann has claimed one joint and welded another, which wasn't sampled. Bo is qualified too.
@@ -573,4 +573,41 @@ test "no weld is called in as suspended under a qualification that isn't" {
   held = Weld { ..scene.shop.state.weld(scene.weld), called_for: :suspended }
   expect scene.broken_by("tutor", state => state.welds.put(scene.weld, held))
     == "suspensions call in welds"
+}
+
+fn Scene.job_of(self, joint: Str) -> Text { @shop.state.joint(joint).job }
+
+fn Scene.handover(self) -> Movement {
+  Movement { kind: :handover, at: @shop.now, instructor: "tutor", note: "Collected" }
+}
+
+test "an instructor records a job's next movement, as of now, and it leaves only if it's ready" {
+  var scene = Scene()
+  expect scene.shop.withdraw("tutor", scene.too_thick)
+  (ready, fair, rule) = (scene.job_of(scene.too_thick), scene.handover(), "movements are in order")
+  (who, job, number, movement, broken) = each<(Text, Text, Int, Movement, Text)>(
+    ("tutor", ready, 0, fair, "nothing"),
+    ("ann", ready, 0, Movement { ..fair, instructor: "ann" }, "only instructors judge"),
+    ("tutor", ready, 0, Movement { ..fair, instructor: "bo" }, "only instructors judge"),
+    ("tutor", ready, 0, Movement { ..fair, at: fair.at - 1ms }, rule),
+    ("tutor", ready, 0, Movement { ..fair, kind: :comeback }, rule),
+    ("tutor", ready, 1, fair, rule),
+    ("tutor", "no such job", 0, fair, rule),
+    ("tutor", scene.job_of(scene.open), 0, fair, "jobs leave ready"),
+    ("tutor", scene.job_of(scene.claimed), 0, fair, "jobs leave ready"),
+  )
+
+  expect scene.broken_by(who, state => state.movements.put((job, number), movement)) == broken
+}
+
+test "a handover isn't changed, removed or repeated" {
+  var scene = Scene()
+  job = scene.job_of(scene.welded)
+  expect scene.shop.hand_over("tutor", job)
+  again = Movement { ..scene.handover(), note: "Someone else" }
+  expect scene.broken_by("tutor", state => state.movements.put((job, 0), again))
+    == "records are kept"
+  expect scene.broken_by("tutor", state => state.movements.remove((job, 0))) == "records are kept"
+  expect scene.broken_by("tutor", state => state.movements.put((job, 1), again))
+    == "movements are in order"
 }

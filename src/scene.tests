@@ -175,3 +175,18 @@ pub fn Person.inspect(self, weld: Str, outcome: Str, remarks: Str? = none) -> Re
 pub fn Person.give_role(self, other: Person, role: Str) -> Reply {
   @put("/people/{other.id}/role", "\{\"role\":\"{role}\"}")
 }
+
+pub fn Person.hand_over(self, job: Str, note: Str = "Mr Hill") -> Reply {
+  @post("/jobs/{job}/handover", json.object().put("note", note).finish())
+}
+
+pub fn Person.take_back(self, job: Str, note: Str = "It sags") -> Reply {
+  @post("/jobs/{job}/return", json.object().put("note", note).finish())
+}
+
+// Takes in a job, and withdraws its only joint.
+pub fn Person.ready_job(self) -> Text {
+  joint = @add_joint()
+  expect @post("/joints/{joint.id}/withdrawal").status() == 204
+  joint.job
+}

@@ -1,4 +1,5 @@
 // The stored data. rules.stet says how it may change.
+import json { Json }
 import server/saved_state { Tx }
 import server/store
 import ./qualifications { Held, LapseDays, Qualification }
@@ -44,6 +45,12 @@ pub data TestPiece {
 }
 
 pub data Job { title: Name, customer: Name, taken_in_at: Moment }
+
+pub type Direction = handover | comeback
+pub Direction is Json { comeback as "return" }
+
+// A job's leaving the workshop, or coming back to it.
+pub data Movement { kind: Direction, at: Moment, instructor: Text, note: Name }
 
 // Who took a joint, and the one qualification that cleared them for it.
 pub data Claim { student: Text, qualification: Text, claimed_at: Moment }
@@ -124,6 +131,8 @@ pub type State {
   pub test_pieces: store.Table<(Text, Text), TestPiece> = store.Table(),
   pub qualifications: store.Table<(Text, Text), Qualification> = store.Table(),
   pub jobs: store.Table<Text, Job> = store.Table(),
+  // By job, and then numbered from 0 in the order that they happened.
+  pub movements: store.Table<(Text, Int), Movement> = store.Table(),
   pub joints: store.Table<Text, Joint, store.InMemory, JointIndexes> = store.Table(),
   pub welds: store.Table<Text, Weld, store.InMemory, WeldIndexes> = store.Table(),
   pub extras_owed: store.Table<Text, Size> = store.Table(),  // by student
@@ -145,6 +154,9 @@ pub fn State.job(self, joint: Joint) -> Job {
 pub fn State.qualification(self, made: Claim) -> Qualification {
   @qualifications.get(made.qualification_key()) else panic("a qualification is never removed")
 }
+
+// A job's movements alternate, starting with a handover.
+pub fn State.is_away(self, job: Str) -> Bool { @movements.count_under(job) % 2 == 1 }
 
 // Whether the weld is known to have been finished after all of its qualification's failing
 // verdicts, of which there are `failures`.
@@ -247,6 +259,7 @@ pub State is saved_state.Stored {
       test_pieces: _,
       qualifications: _,
       jobs: _,
+      movements: _,
       joints: _,
       welds: _,
       extras_owed: _,
@@ -343,6 +356,13 @@ pub State is saved_state.Stored {
     suspensions_call_in_welds =
       tx.keeps_rule("suspensions call in welds", rules.suspensions_call_in_welds(before, after))
     proved require suspensions_call_in_welds
+
+    movements_are_in_order =
+      tx.keeps_rule("movements are in order", rules.movements_are_in_order(before, after, tx))
+    proved require movements_are_in_order
+
+    jobs_leave_ready = tx.keeps_rule("jobs leave ready", rules.jobs_leave_ready(before, after))
+    proved require jobs_leave_ready
 
     // This one's proof needs to know about welds that the change doesn't touch.
     extras_are_not_put_off = rules.extras_are_not_put_off(before, after)

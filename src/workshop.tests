@@ -5,6 +5,7 @@ import ./access
 import ./claims
 import ./inspections { NewVerdict }
 import ./jobs { NewJob, NewJoint }
+import ./movements
 import ./ranges { Features, Piece, Reach, Thickness }
 import ./sampling { Policy, Roll }
 import ./standards
@@ -133,4 +134,12 @@ pub fn Workshop.revoke(edit self, who: Str, student: Str, id: Str) -> Bool {
 
 pub fn Workshop.retire(edit self, who: Str, standard: Str) -> Bool {
   @accepts(who, (state, tx) => standards.retire_standard(edit state, tx, standard))
+}
+
+pub fn Workshop.hand_over(edit self, who: Str, job: Str) -> Bool {
+  @accepts(who, (state, tx) => movements.hand_over(edit state, tx, job, "Collected"))
+}
+
+pub fn Workshop.take_back(edit self, who: Str, job: Str) -> Bool {
+  @accepts(who, (state, tx) => movements.take_back(edit state, tx, job, "Brought back"))
 }

@@ -1,0 +1,60 @@
+// The routes by which instructors hand a job over to its customer, and take it back.
+import error
+import json { Json }
+import server/http { Created, Reply, Request, Response, Staff }
+import server/saved_state { Tx }
+import server/verbs { Verbs }
+import ./access
+import ./jobs { job_view }
+import ./progress
+import ./state { database, Direction, Movement, Name, State }
+
+pub fn add_routes(edit router: http.Router<Text>) {
+  router.write("POST /jobs/:id/handover", create_handover)
+  router.write("POST /jobs/:id/return", create_return)
+}
+
+pub fn hand_over(edit state: State, tx: Tx, job: Str, note: Name) {
+  access.require_instructor(tx)
+  _ = error.found(state.jobs.get(job))
+  if state.is_away(job) {
+    fail error.conflict("this job is already away", code: "away")
+  }
+
+  if not progress.is_ready(state, job) {
+    fail error.conflict("this job has a joint to weld or to inspect", code: "not_ready")
+  }
+
+  record(edit state, tx, job, :handover, note)
+}
+
+pub fn take_back(edit state: State, tx: Tx, job: Str, note: Name) {
+  access.require_instructor(tx)
+  _ = error.found(state.jobs.get(job))
+  if not state.is_away(job) {
+    fail error.conflict("this job is in the workshop", code: "not_away")
+  }
+
+  record(edit state, tx, job, :comeback, note)
+}
+
+fn record(edit state: State, tx: Tx, job: Str, kind: Direction, note: Name) {
+  number = state.movements.count_under(job)
+  state.movements.insert((job, number), Movement { kind, at: tx.now, instructor: tx.user_id, note })
+}
+
+data NewMovement is Json { note: Name }
+
+fn create_handover(caller: Staff<Text>, request: Request, id: Str, new: NewMovement) -> Response {
+  database.write(request, caller, (state, tx) => {
+    hand_over(edit state, tx, id, new.note)
+    Created(job_view(state, id, tx.now)).respond()
+  })
+}
+
+fn create_return(caller: Staff<Text>, request: Request, id: Str, new: NewMovement) -> Response {
+  database.write(request, caller, (state, tx) => {
+    take_back(edit state, tx, id, new.note)
+    Created(job_view(state, id, tx.now)).respond()
+  })
+}

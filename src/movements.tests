@@ -1,0 +1,68 @@
+import tasks
+import server/scenarios { day, kill, move_clock, start }
+import ./scene { created_id, log_in, refusal, sign_up, with_server }
+
+with scenarios
+
+test "a job goes and comes back only in turn, and its movements outlast a kill" {
+  with_server(() => {
+    (head, ann) = (log_in("head"), sign_up("ann"))
+    _ = head.qualify(ann)
+    joint = head.add_joint()
+    job = joint.job
+    expect head.job_status(job) == "in_progress" and refusal(head.hand_over(job)) == "409 not_ready"
+    expect ann.claim_joint(joint).status() == 201 and head.job_status(job) == "in_progress"
+    weld = created_id(ann.finish(joint))
+    expect head.job_status(job) == "awaiting_inspection"
+    expect refusal(head.hand_over(job)) == "409 not_ready"
+    expect head.inspect(weld, "passed").status() == 201 and head.job_status(job) == "ready"
+
+    expect refusal(head.take_back(job)) == "409 not_away"
+    expect ann.hand_over(job).status() == 403 and head.hand_over(job, "").status() == 400
+    expect head.get("/jobs/{job}").json_at("movements") == "[]"
+    gone = head.hand_over(job, "Mr Hill")
+    expect created_id(gone) == job and gone.text_at("status") == "handed_over"
+    expect refusal(head.hand_over(job)) == "409 away" and ann.take_back(job).status() == 403
+
+    move_clock(day * -1)
+    back = head.take_back(job, "It sags")
+    expect created_id(back) == job and back.text_at("status") == "ready"
+    last = head.hand_over(job, "Mrs Hill")
+    kill()
+    start([])
+
+    report = head.get("/jobs/{job}/report")
+    expect head.job_status(job) == "handed_over" and report.json_at("is_ready") == "true"
+    expect report.int_at("movements.size") == 3
+    expect report.json_at("movements") == last.json_at("movements")
+    expect report.text_at("movements.1.at") < report.text_at("movements.0.at")
+    expected = [("handover", "Mr Hill"), ("return", "It sags"), ("handover", "Mrs Hill")]
+    for i, (kind, note) in expected {
+      at = "movements.{i}"
+      expect report.text_at("{at}.kind") == kind and report.text_at("{at}.note") == note
+      expect report.text_at("{at}.instructor") == head.id
+    }
+  })
+}
+
+test "a movement needs a job, and a note of up to 200 bytes" {
+  with_server(() => {
+    head = log_in("head")
+    (job, longest) = (head.ready_job(), "é".repeat(100))
+    expect head.hand_over("nothing").status() == 404 and head.take_back("nothing").status() == 404
+    expect head.hand_over(job, "{longest}!").status() == 400
+    expect head.hand_over(job, longest).status() == 201
+    for note in ["", "{longest}!"] { expect head.take_back(job, note).status() == 400 }
+    expect head.take_back(job, longest).status() == 201
+  })
+}
+
+test "of two handovers at once, only one is recorded" {
+  with_server(() => {
+    head = log_in("head")
+    job = head.ready_job()
+    statuses = simulate(only: [], () => tasks.map_index(2, _ => head.hand_over(job).status()))
+    expect statuses.sorted() == [201, 409]
+    expect head.get("/jobs/{job}").int_at("movements.size") == 1
+  })
+}
