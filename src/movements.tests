@@ -1,6 +1,6 @@
 import tasks
 import server/scenarios { day, kill, move_clock, start }
-import ./scene { created_id, log_in, refusal, sign_up, with_server }
+import ./scene { created_id, log_in, refusal, sampled_at, sign_up, with_server }
 
 with scenarios
 
@@ -64,5 +64,31 @@ test "of two handovers at once, only one is recorded" {
     statuses = simulate(only: [], () => tasks.map_index(2, _ => head.hand_over(job).status()))
     expect statuses.sorted() == [201, 409]
     expect head.get("/jobs/{job}").int_at("movements.size") == 1
+  })
+}
+
+test "a weld that fails on site recalls its job, and nobody redoes it until that's back" {
+  is_withdrawn = each(false, true)
+  with_server(() => {
+    (head, ann, bob) = (log_in("head"), sign_up("ann"), sign_up("bob"))
+    for student in [ann, bob] { _ = head.qualify(student, standard: sampled_at(1, 1, 1)) }
+    (joint, weld) = head.unsampled_work(ann)
+    expect head.hand_over(joint.job).status() == 201
+      and head.inspect(weld, "failed").status() == 201
+    expect ann.qualifications().text_at("items.0.inspection_level") == "tightened"
+    expect ann.qualifications().int_at("items.0.failures") == 1 and ann.owed() == 2
+    expect head.job_status(joint.job) == "recalled"
+    expect head.get("/jobs/{joint.job}/report").json_at("is_ready") == "false"
+    expect head.status_of(joint) == "open" and bob.board() == []
+    expect refusal(bob.claim_joint(joint)) == "409 not_open"
+    expect refusal(sign_up("cy").claim_joint(joint)) == "403 not_qualified"
+
+    if is_withdrawn {
+      expect head.post("/joints/{joint.id}/withdrawal").status() == 204
+      expect head.job_status(joint.job) == "handed_over"
+    } else {
+      expect head.take_back(joint.job).text_at("status") == "in_progress"
+      expect bob.board() == [joint.id] and bob.weld(joint).text_at("called_for") == "rework"
+    }
   })
 }

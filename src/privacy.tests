@@ -105,6 +105,8 @@ test "Bo can't tell whose job he is welding" {
     board = bo.board()
     for joint in board[..2] { expect bo.post("/joints/{joint}/claim").status() == 201 }
     expect bo.post("/joints/{board[0]}/weld").status() == 201
+    id = head.get("/jobs").text_at("items.0.id")
+    _ = (bo.hand_over(id), bo.take_back(id))
   })
 }
 

@@ -406,3 +406,11 @@ pub inline fn jobs_leave_ready(before: State, after: State) -> Bool {
     now?.kind is not some(:handover) or progress.is_ready(before, job)
   })
 }
+
+// Nobody claims or welds a joint of a job that's away.
+pub inline fn no_work_while_away(before: State, after: State) -> Bool {
+  after.joints.all_changes(before.joints, (_, _, now) => {
+    joint = now else return true
+    joint.stage is :open | :withdrawn or not after.is_away(joint.job)
+  })
+}

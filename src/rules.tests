@@ -611,3 +611,15 @@ test "a handover isn't changed, removed or repeated" {
   expect scene.broken_by("tutor", state => state.movements.put((job, 1), again))
     == "movements are in order"
 }
+
+test "a joint that's away can be withdrawn, but not claimed or welded" {
+  var scene = Scene()
+  rule = "no work while away"
+  for joint in [scene.open, scene.claimed] {
+    scene.shop.state.movements.put((scene.job_of(joint), 0), scene.handover())
+  }
+
+  expect scene.broken_by_move("tutor", scene.open, :withdrawn) == "nothing"
+  expect scene.broken_by_move("bo", scene.open, :claimed(scene.bos)) == rule
+  expect scene.broken_by("ann", state => scene.weld_by_hand(edit state, scene.claimed)) == rule
+}

@@ -9,6 +9,7 @@ pub spec fn is_sound(state: State) -> Bool {
     and no_failure_is_forgotten(state)
     and no_extra_is_put_off(state)
     and no_weld_follows_a_later_failure(state)
+    and no_claim_is_away(state)
 }
 
 pub proof fn new_state_is_sound() { claim is_sound(State {}) }
@@ -86,6 +87,15 @@ spec fn no_weld_follows_a_later_failure(state: State) -> Bool {
     if state.welds.row(id) is some(weld) and weld.failures_before is some(count) {
       state.qualifications.row((weld.made.student, weld.made.qualification)) is some(held)
         and count <= held.results.failures
+    }
+  }
+}
+
+// No student holds a joint of a job that's away.
+spec fn no_claim_is_away(state: State) -> Bool {
+  every id: Text {
+    if state.joints.row(id) is some(joint) and joint.stage is :claimed(_) {
+      not state.is_away(joint.job)
     }
   }
 }

@@ -223,8 +223,10 @@ pub spec fn State.lapses_first(
   }
 }
 
-// Whether the joint is still to be welded, and nobody has a claim on it that stands.
+// Whether the joint is in the workshop and still to be welded, and nobody has a claim on it that
+// stands.
 pub spec fn State.is_free(self, joint: Joint, now: Moment) -> Bool {
+  if @is_away(joint.job) { return false }
   joint.stage is :open
     or (joint.stage is :claimed(made)
       and @qualifications.row((made.student, made.qualification)) is some(held)
@@ -239,7 +241,7 @@ pub fn State.live_claim(self, joint: Joint, now: Moment) -> Claim? {
 }
 
 pub fn State.is_on_board(self, joint: Joint, now: Moment) -> Bool {
-  match joint.stage {
+  not @is_away(joint.job) and match joint.stage {
     :open => true
     :claimed(_) => @live_claim(joint, now) is none
     :welded(_) | :withdrawn => false
@@ -364,13 +366,17 @@ pub State is saved_state.Stored {
     jobs_leave_ready = tx.keeps_rule("jobs leave ready", rules.jobs_leave_ready(before, after))
     proved require jobs_leave_ready
 
-    // This one's proof needs to know about welds that the change doesn't touch.
+    // The proofs of these need to know about rows that the change doesn't touch.
+    no_work_while_away = rules.no_work_while_away(before, after)
+    tx.guard_rule("no work while away", no_work_while_away)
+
     extras_are_not_put_off = rules.extras_are_not_put_off(before, after)
     tx.guard_rule("extras aren't put off", extras_are_not_put_off)
 
     // Only the tests that break a rule on purpose skip these. package.stet lets no route do so.
     if not tx.skips_proof {
       proved require if is_sound(before) { is_sound(after) }
+      proved require if is_sound(before) { no_work_while_away }
       proved require if is_sound(before) { extras_are_not_put_off }
     }
   }
