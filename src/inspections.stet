@@ -83,7 +83,7 @@ fn create_verdict(caller: Staff<Text>, request: Request, id: Str, new: NewVerdic
 
 fn list_waiting(_: Staff<Text>, request: Request, wanted: Wanted) -> Page<WeldView> {
   database.read(request, state => {
-    rows = state.welds.all_with_key(it => it.is_waiting, true)
+    rows = state.welds.all_with_key(it => it.is_waiting_here, true)
     paging.reply(rows.page(wanted.from, wanted.limit, (id, _) => weld_view(state, id)))
   })
 }

@@ -7,7 +7,7 @@ import server/verbs { Verbs }
 import ./access
 import ./jobs { job_view }
 import ./progress
-import ./state { database, Direction, Movement, Name, State }
+import ./state { database, Direction, Movement, Name, State, Weld }
 
 pub fn add_routes(edit router: http.Router<Text>) {
   router.write("POST /jobs/:id/handover", create_handover)
@@ -26,6 +26,9 @@ pub fn hand_over(edit state: State, tx: Tx, job: Str, note: Name) {
   }
 
   record(edit state, tx, job, :handover, note)
+  for id in state.welds_of(job) {
+    state.welds.put(id, Weld { ..state.weld(id), is_away: true })
+  }
 }
 
 pub fn take_back(edit state: State, tx: Tx, job: Str, note: Name) {
@@ -36,6 +39,9 @@ pub fn take_back(edit state: State, tx: Tx, job: Str, note: Name) {
   }
 
   record(edit state, tx, job, :comeback, note)
+  for id in state.welds_of(job) {
+    state.welds.put(id, Weld { ..state.weld(id), is_away: false })
+  }
 }
 
 fn record(edit state: State, tx: Tx, job: Str, kind: Direction, note: Name) {

@@ -1,6 +1,6 @@
 import tasks
 import server/scenarios { day, kill, move_clock, start }
-import ./scene { created_id, log_in, refusal, sampled_at, sign_up, with_server }
+import ./scene { column, created_id, log_in, refusal, sampled_at, sign_up, with_server }
 
 with scenarios
 
@@ -90,5 +90,39 @@ test "a weld that fails on site recalls its job, and nobody redoes it until that
       expect head.take_back(joint.job).text_at("status") == "in_progress"
       expect bob.board() == [joint.id] and bob.weld(joint).text_at("called_for") == "rework"
     }
+  })
+}
+
+test "a revocation recalls the jobs that are away, whose welds are listed once they're back" {
+  with_server(() => {
+    (head, ann) = (log_in("head"), sign_up("ann"))
+    wrong = head.qualify(ann, standard: sampled_at(1, 1, 1))
+    (jobs, welds) = head.unsampled_jobs(ann, 3)
+    for job in jobs[..2] { expect head.hand_over(job).status() == 201 }
+    expect head.revoke(ann, wrong).status() == 204
+    expect ann.reasons(welds) == ["revoked", "revoked", "revoked"] and head.waiting() == [welds[2]]
+
+    recalled = head.get("/jobs?status=recalled")
+    expect column(recalled, "id") == [jobs[1], jobs[0]]
+    expect column(recalled, "customer") == ["Hill Farm", "Hill Farm"]
+    expect refusal(head.hand_over(jobs[0])) == "409 away"
+    expect head.inspect(welds[0], "passed").status() == 201
+    expect head.job_status(jobs[0]) == "handed_over"
+    expect head.take_back(jobs[1]).status() == 201 and head.waiting() == [welds[1], welds[2]]
+  })
+}
+
+test "a job's earlier verdicts aren't counted again as it comes and goes" {
+  with_server(() => {
+    (head, ann) = (log_in("head"), sign_up("ann"))
+    _ = head.qualify(ann)
+    joint = head.add_joint()
+    for outcome in ["failed", "passed"] {
+      expect head.inspect(created_id(ann.weld(joint)), outcome).status() == 201
+    }
+
+    record = (ann.qualifications().body, ann.welds().body)
+    expect head.hand_over(joint.job).status() == 201 and head.take_back(joint.job).status() == 201
+    expect (ann.qualifications().body, ann.welds().body) == record
   })
 }

@@ -3,7 +3,7 @@ import server/saved_state { Tx }
 import ./access
 import ./progress
 import ./soundness { is_sound }
-import ./state { Joint, Standard, State, Weld }
+import ./state { Joint, Standard, State, Verdict, Weld }
 
 // Only instructors set standards, take in and move jobs, and judge work. Nobody judges their own.
 pub inline fn only_instructors_judge(before: State, after: State, tx: Tx) -> Bool {
@@ -54,9 +54,10 @@ pub inline fn records_are_kept(before: State, after: State) -> Bool {
     and after.welds.all_changes(before.welds, (_, was, now) => {
       earlier = was else return true
       weld = now else return false
-      earlier.verdict is none
-        and (earlier.called_for is none or weld.called_for == earlier.called_for)
-        and weld == Weld { ..earlier, called_for: weld.called_for, verdict: weld.verdict }
+      moved = Weld { ..earlier, is_away: weld.is_away }
+      if earlier.verdict is not none { return weld == moved }
+      (earlier.called_for is none or weld.called_for == earlier.called_for)
+        and weld == Weld { ..moved, called_for: weld.called_for, verdict: weld.verdict }
     })
     and after.jobs.all_old_rows(before.jobs, _ => false)
     and after.movements.all_old_rows(before.movements, _ => false)
@@ -239,9 +240,9 @@ pub inline fn failures_are_counted(before: State, after: State) -> Bool {
 // A verdict takes its qualification's sampling level one step, and nothing else moves that. But a
 // pass of a weld from before the latest failure leaves it alone.
 pub inline fn verdicts_set_sampling(before: State, after: State) -> Bool {
-  after.welds.all_changes(before.welds, (id, _, now) => {
+  after.welds.all_changes(before.welds, (id, was, now) => {
     weld = now else return true
-    verdict = weld.verdict else return true
+    verdict = new_verdict(was, weld) else return true
     earlier = before.qualifications.get(weld.made.qualification_key()) else return false
     later = after.qualifications.get(weld.made.qualification_key()) else return false
     later.results == match verdict.outcome {
@@ -262,27 +263,32 @@ pub inline fn verdicts_set_sampling(before: State, after: State) -> Bool {
     })
 }
 
-// A weld that has a verdict never changes again, so a changed weld's verdict is new.
+// A weld that was judged earlier still changes as its job comes and goes.
+inline fn new_verdict(was: Weld?, weld: Weld) -> Verdict? {
+  if was?.verdict is none { weld.verdict } else { none }
+}
+
 inline fn has_new_verdict(before: State, after: State, qualification: (Text, Text)) -> Bool {
-  not after.welds.all_changes(before.welds, (_, _, now) => {
+  not after.welds.all_changes(before.welds, (_, was, now) => {
     weld = now else return true
-    weld.verdict is none or weld.made.qualification_key() != qualification
+    new_verdict(was, weld) is none or weld.made.qualification_key() != qualification
   })
 }
 
-// A weld that fails puts its joint back on the board.
+// A weld that fails leaves its joint open again.
 pub inline fn failures_reopen_joints(before: State, after: State) -> Bool {
-  after.welds.all_changes(before.welds, (_, _, now) => {
+  after.welds.all_changes(before.welds, (_, was, now) => {
     weld = now else return true
-    not weld.has_failed() or after.joints.get(weld.joint)?.stage is some(:open)
+    new_verdict(was, weld)?.outcome is not some(:failed)
+      or after.joints.get(weld.joint)?.stage is some(:open)
   })
 }
 
 // A failure orders the number of extras that's set for its qualification, and a pass orders none.
 pub inline fn failures_order_extras(before: State, after: State) -> Bool {
-  after.welds.all_changes(before.welds, (_, _, now) => {
+  after.welds.all_changes(before.welds, (_, was, now) => {
     weld = now else return true
-    verdict = weld.verdict else return true
+    verdict = new_verdict(was, weld) else return true
     qualification = before.qualifications.get(weld.made.qualification_key()) else return false
     verdict.extras_ordered
       == if verdict.outcome is :failed { qualification.inspection.extras_after_failure } else { 0 }
@@ -413,4 +419,16 @@ pub inline fn no_work_while_away(before: State, after: State) -> Bool {
     joint = now else return true
     joint.stage is :open | :withdrawn or not after.is_away(joint.job)
   })
+}
+
+// A weld is marked as away just while its job is.
+pub inline fn welds_go_with_jobs(before: State, after: State) -> Bool {
+  after.movements.all_changes(before.movements, ((job, _), _, _) => {
+    after.welds_of(job).all(id => after.welds.get(id)?.is_away == after.is_away(job))
+  })
+    and after.welds.all_changes(before.welds, (_, was, now) => {
+      weld = now else return true
+      if was?.is_away == weld.is_away { return true }
+      after.joints.get(weld.joint) is some(joint) and weld.is_away == after.is_away(joint.job)
+    })
 }

@@ -623,3 +623,17 @@ test "a joint that's away can be withdrawn, but not claimed or welded" {
   expect scene.broken_by_move("bo", scene.open, :claimed(scene.bos)) == rule
   expect scene.broken_by("ann", state => scene.weld_by_hand(edit state, scene.claimed)) == rule
 }
+
+test "a weld leaves with its job, and not without it" {
+  scene = Scene()
+  rule = "welds go with their jobs"
+  (job_leaves, is_away, broken) =
+    each((true, true, "nothing"), (true, false, rule), (false, true, rule))
+  expect broken == scene.broken_by("tutor", state => {
+    if job_leaves {
+      state.movements.put((scene.job_of(scene.welded), 0), scene.handover())
+    }
+
+    state.welds.put(scene.weld, Weld { ..state.weld(scene.weld), is_away })
+  })
+}

@@ -146,6 +146,12 @@ pub fn Person.unsampled_weld(self, student: Person, mm: Str = "6") -> Text {
   @unsampled_work(student, mm).1
 }
 
+// Returns the ids of that many jobs, and of the one unsampled weld in each.
+pub fn Person.unsampled_jobs(self, student: Person, count: Size) -> (List<Text>, List<Text>) {
+  work = List.filled_by(count, _ => @unsampled_work(student))
+  (work.map(one => one.0.job), work.map(one => one.1))
+}
+
 // What each of these welds of theirs was called in for, or "none".
 pub fn Person.reasons(self, welds: [Text]) -> List<Text> {
   work = @welds()

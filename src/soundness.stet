@@ -10,6 +10,7 @@ pub spec fn is_sound(state: State) -> Bool {
     and no_extra_is_put_off(state)
     and no_weld_follows_a_later_failure(state)
     and no_claim_is_away(state)
+    and no_weld_is_parted_from_its_job(state)
 }
 
 pub proof fn new_state_is_sound() { claim is_sound(State {}) }
@@ -96,6 +97,15 @@ spec fn no_claim_is_away(state: State) -> Bool {
   every id: Text {
     if state.joints.row(id) is some(joint) and joint.stage is :claimed(_) {
       not state.is_away(joint.job)
+    }
+  }
+}
+
+// The other claims and rules can take a weld's word for where it is.
+spec fn no_weld_is_parted_from_its_job(state: State) -> Bool {
+  every id: Text {
+    if state.welds.row(id) is some(weld) and state.joints.row(weld.joint) is some(joint) {
+      weld.is_away == state.is_away(joint.job)
     }
   }
 }

@@ -90,7 +90,8 @@ pub data Verdict {
 
 // `qualified_until` is when its qualification was due to lapse, before this weld renewed it.
 // `failures_before` is how many failures that had by then, which orders the weld among them without
-// a clock. The first release didn't save it.
+// a clock. The first release didn't save it. `is_away` repeats its job's, so that the indexes can
+// leave out the welds that have gone home, which in time are most of them.
 pub data Weld {
   joint: Text,
   made: Claim,
@@ -99,16 +100,18 @@ pub data Weld {
   called_for: Reason?,
   verdict: Verdict? = none,
   failures_before: Size? = none,
+  is_away: Bool = false,
 } where finished_at < qualified_until
 
 pub fn Weld.has_failed(self) -> Bool { @verdict?.outcome is some(:failed) }
 pub fn Weld.is_unchecked(self) -> Bool { @called_for is none and @verdict is none }
 pub fn Weld.is_waiting(self) -> Bool { @called_for is not none and @verdict is none }
 
+// "Here" is in the workshop.
 pub data WeldIndexes {
   joint: store.Index<Text>,
   student: store.Index<Text>,
-  is_waiting: store.Index<Bool>,
+  is_waiting_here: store.Index<Bool>,
   unchecked_by: store.Index<Text>,
   unchecked_under: store.Index<(Text, Text)>,
 }
@@ -117,7 +120,7 @@ pub WeldIndexes is store.Indexes<Text, Weld> {
   fn add_keys(edit self, _id: Text, weld: Weld) {
     @joint.add(weld.joint)
     @student.add(weld.made.student)
-    @is_waiting.add(weld.is_waiting())
+    @is_waiting_here.add(weld.is_waiting() and not weld.is_away)
     if weld.is_unchecked() {
       @unchecked_by.add(weld.made.student)
       @unchecked_under.add(weld.made.qualification_key())
@@ -157,6 +160,12 @@ pub fn State.qualification(self, made: Claim) -> Qualification {
 
 // A job's movements alternate, starting with a handover.
 pub fn State.is_away(self, job: Str) -> Bool { @movements.count_under(job) % 2 == 1 }
+
+// The ids of all of the job's welds, oldest first.
+pub fn State.welds_of(self, job: Str) -> List<Text> {
+  joints = @joints.all_with_key(it => it.job, job).keys()
+  joints.flat_map(joint => @welds.all_with_key(it => it.joint, joint).keys()).sorted()
+}
 
 // Whether the weld is known to have been finished after all of its qualification's failing
 // verdicts, of which there are `failures`.
@@ -370,6 +379,9 @@ pub State is saved_state.Stored {
     no_work_while_away = rules.no_work_while_away(before, after)
     tx.guard_rule("no work while away", no_work_while_away)
 
+    welds_go_with_jobs = rules.welds_go_with_jobs(before, after)
+    tx.guard_rule("welds go with their jobs", welds_go_with_jobs)
+
     extras_are_not_put_off = rules.extras_are_not_put_off(before, after)
     tx.guard_rule("extras aren't put off", extras_are_not_put_off)
 
@@ -377,6 +389,7 @@ pub State is saved_state.Stored {
     if not tx.skips_proof {
       proved require if is_sound(before) { is_sound(after) }
       proved require if is_sound(before) { no_work_while_away }
+      proved require if is_sound(before) { welds_go_with_jobs }
       proved require if is_sound(before) { extras_are_not_put_off }
     }
   }
