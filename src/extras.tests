@@ -101,3 +101,19 @@ test "whatever fails, a verdict is saved with its extras or not at all, and a re
     expect ann.qualifications().int_at("items.0.failures") == 1
   })
 }
+
+test "extras pass by the welds that are away, and catch up as those return" {
+  with_server(() => {
+    (head, ann) = (log_in("head"), sign_up("ann"))
+    _ = head.qualify(ann, standard: sampled_at(1, 1, 1))
+    (jobs, welds) = head.unsampled_jobs(ann, 4)
+    for job in jobs[1..3] { expect head.hand_over(job).status() == 201 }
+    expect head.inspect(welds[3], "failed").status() == 201
+    expect ann.reasons(welds) == ["extra", "none", "none", "none"] and ann.owed() == 1
+    for job in jobs[1..3] { expect head.job_status(job) == "handed_over" }
+
+    expect head.take_back(jobs[1]).text_at("status") == "awaiting_inspection" and ann.owed() == 0
+    expect head.take_back(jobs[2]).text_at("status") == "ready"
+    expect ann.reasons(welds) == ["extra", "extra", "none", "none"]
+  })
+}

@@ -67,9 +67,9 @@ fn reopen(edit state: State, joint_id: Str, failed_weld: Str) {
   state.joints.put(joint_id, Joint { ..joint, stage: :open })
 }
 
-// Calls in what's left unchecked under a suspended qualification.
+// Calls in what's left unchecked in the workshop under a suspended qualification.
 fn hold_work(edit state: State, qualification: (Text, Text)) {
-  for id in state.welds.all_with_key(it => it.unchecked_under, qualification).keys() {
+  for id in state.welds.all_with_key(it => it.unchecked_here_under, qualification).keys() {
     state.welds.put(id, Weld { ..state.weld(id), called_for: :suspended })
   }
 }

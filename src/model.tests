@@ -46,6 +46,7 @@ data Task {
   mms: List<Int>,
   holder: Size? = none,
   is_withdrawn: Bool = false,
+  is_away: Bool = false,
 }
 
 data Done { id: Text, task: Size, skill: Size, reason: Text?, outcome: Outcome? = none }
@@ -107,7 +108,9 @@ fn Model.status(self, task: Size, now: Moment) -> Text {
   if @good_weld(task) is none { "open" } else { "welded" }
 }
 
-fn Model.is_free(self, task: Size, now: Moment) -> Bool { @status(task, now) == "open" }
+fn Model.is_free(self, task: Size, now: Moment) -> Bool {
+  @status(task, now) == "open" and not @tasks[task].is_away
+}
 
 // Each task is a job of its own.
 fn Model.is_ready(self, task: Size) -> Bool {
@@ -116,8 +119,16 @@ fn Model.is_ready(self, task: Size) -> Bool {
 }
 
 fn Model.job_status(self, task: Size) -> Text {
+  if @tasks[task].is_away {
+    return if @is_ready(task) { "handed_over" } else { "recalled" }
+  }
+
   if @is_ready(task) { return "ready" }
   if @good_weld(task) is none { "in_progress" } else { "awaiting_inspection" }
+}
+
+fn Model.can_take(self, weld: Done) -> Bool {
+  weld.reason is none and weld.outcome is none and not @tasks[weld.task].is_away
 }
 
 fn Model.owed(self, student: Str) -> Int {
@@ -330,8 +341,7 @@ fn Term.inspect(edit self, weld: Size) {
       other = @model.welds[at]
       if @model.skills[other.skill].student == student
           and (other.skill == done.skill) == same_skill
-          and other.reason is none
-          and other.outcome is none
+          and @model.can_take(other)
           and @model.owed(student) > 0 {
         @model.welds[at].reason = "extra"
       }
@@ -339,22 +349,54 @@ fn Term.inspect(edit self, weld: Size) {
   }
 
   if outcome is :failed and @model.skills[done.skill].status(@shop.now) == "suspended" {
-    for edit other in @model.welds {
-      if other.skill == done.skill and other.reason is none and other.outcome is none {
-        other.reason = "suspended"
-      }
+    @hold(other => other.skill == done.skill)
+  }
+}
+
+fn Term.hold(edit self, is_due: fn(Done) -> Bool) {
+  for at in 0..@model.welds.size {
+    if is_due(@model.welds[at]) and @model.can_take(@model.welds[at]) {
+      @model.welds[at].reason = "suspended"
     }
   }
 }
 
+fn Term.hand_over(edit self, task: Size) {
+  who = @caller()
+  is_allowed = who == "tutor" and @model.job_status(task) == "ready"
+  expect @shop.hand_over(who, @shop.job_of(@model.tasks[task].id)) == is_allowed
+  if is_allowed { @model.tasks[task].is_away = true }
+}
+
+fn Term.take_back(edit self, task: Size) {
+  who = @caller()
+  is_allowed = who == "tutor" and @model.tasks[task].is_away
+  expect @shop.take_back(who, @shop.job_of(@model.tasks[task].id)) == is_allowed
+  if not is_allowed { return }
+  @model.tasks[task].is_away = false
+  for at in reverse 0..@model.welds.size {
+    weld = @model.welds[at]
+    if weld.task == task
+        and @model.can_take(weld)
+        and @model.owed(@model.skills[weld.skill].student) > 0 {
+      @model.welds[at].reason = "extra"
+    }
+  }
+
+  statuses = @model.skills.map(skill => skill.status(@shop.now))
+  @hold(weld => weld.task == task and statuses[weld.skill] == "suspended")
+}
+
 fn Term.step(edit self) {
-  match @rng.below(60) {
+  match @rng.below(76) {
     0..=6 => @test_piece()
     7..=15 => @add_joint()
     16..=18 => @wait()
     19..=27 => if not @model.welds.is_empty() { @inspect(@rng.below(@model.welds.size)) }
     28 => if not @model.standards.is_empty() { @retire(@rng.below(@model.standards.size)) }
     29..=30 => if not @model.skills.is_empty() { @revoke(@rng.below(@model.skills.size)) }
+    31..=40 => if not @model.tasks.is_empty() { @hand_over(@rng.below(@model.tasks.size)) }
+    41..=46 => if not @model.tasks.is_empty() { @take_back(@rng.below(@model.tasks.size)) }
     else => if not @model.tasks.is_empty() {
       (student, task) = (@student(), @rng.below(@model.tasks.size))
       if @rng.below(5) > 0 { @claim_joint(student, task) }
@@ -402,7 +444,7 @@ fn Term.compare(self) {
 test "a term's work agrees with the model" (seed: u32) {
   set_time_limit(120s)
   var term = Term { rng: random.new(seed) }
-  for _ in 0..300 {
+  for _ in 0..380 {
     term.step()
     term.compare()
   }

@@ -5,6 +5,7 @@ import server/http { Created, Reply, Request, Response, Staff }
 import server/saved_state { Tx }
 import server/verbs { Verbs }
 import ./access
+import ./extras
 import ./jobs { job_view }
 import ./progress
 import ./state { database, Direction, Movement, Name, State, Weld }
@@ -39,9 +40,22 @@ pub fn take_back(edit state: State, tx: Tx, job: Str, note: Name) {
   }
 
   record(edit state, tx, job, :comeback, note)
-  for id in state.welds_of(job) {
-    state.welds.put(id, Weld { ..state.weld(id), is_away: false })
+  for id in state.welds_of(job).reversed() { bring_back(edit state, id) }
+}
+
+// Catches up with any extras and suspension that passed the weld by while it was away.
+fn bring_back(edit state: State, id: Str) {
+  var weld = state.weld(id)
+  weld.is_away = false
+  if weld.is_unchecked() {
+    if extras.settle_one(edit state, weld.made.student) {
+      weld.called_for = :extra
+    } else if state.qualification(weld.made).is_suspended() {
+      weld.called_for = :suspended
+    }
   }
+
+  state.welds.put(id, weld)
 }
 
 fn record(edit state: State, tx: Tx, job: Str, kind: Direction, note: Name) {

@@ -108,7 +108,7 @@ test "a saved suspension calls in its unchecked welds at its next failure" {
   if each(false, true) { expect shop.inspect(welds[4], :passed) is not none }
   expect welds[3..6].all(id => shop.state.weld(id).called_for is some(:extra))
   for id in welds[..3] {
-    expect progress.status(shop.state, shop.state.joint(shop.state.weld(id).joint).job) is :ready
+    expect progress.status(shop.state, shop.job_of(shop.state.weld(id).joint)) is :ready
   }
 
   expect shop.inspect(welds[5], :failed) is not none

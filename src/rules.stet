@@ -310,11 +310,14 @@ pub inline fn extras_add_up(before: State, after: State) -> Bool {
   )
 }
 
-// A weld has no verdict yet when it becomes an extra, so a failed one isn't one of its own.
+// A weld has no verdict yet when it becomes an extra, so a failed one isn't one of its own. And
+// it's in the workshop, where it can be inspected.
 pub inline fn extras_are_still_to_inspect(before: State, after: State) -> Bool {
   after.welds.all_changes(before.welds, (_, was, now) => {
     weld = now else return true
-    weld.called_for is not some(:extra) or was?.called_for is some(:extra) or weld.verdict is none
+    weld.called_for is not some(:extra)
+      or was?.called_for is some(:extra)
+      or (weld.verdict is none and not weld.is_away)
   })
 }
 
@@ -346,24 +349,27 @@ pub inline fn revocations_call_in_welds(before: State, after: State) -> Bool {
     })
 }
 
-// A failure that leaves a qualification suspended leaves each weld under it inspected or waiting to
-// be, and no other weld is called in for it.
+// A failure that leaves a qualification suspended leaves each of its welds in the workshop
+// inspected or waiting to be. So does a return, for those that come back. No other weld is called
+// in for it.
 pub inline fn suspensions_call_in_welds(before: State, after: State) -> Bool {
   after.qualifications.all_changes(before.qualifications, (key, was, now) => {
     later = now else return true
     was?.results.failures == later.results.failures
       or not later.is_suspended()
-      or has_none_unchecked(after, key)
+      or after.welds.count_by(it => it.unchecked_here_under, key) == 0
   })
     and after.welds.all_changes(before.welds, (_, was, now) => {
       weld = now else return true
+      qualification = after.qualifications.get(weld.made.qualification_key())
+      is_suspended = qualification is some(held) and held.is_suspended()
+      if was?.is_away == true and weld.is_unchecked_here() { return not is_suspended }
       if weld.called_for is not some(:suspended) or was?.called_for is some(:suspended) {
         return true
       }
 
       // Any extras that its student owes come first.
-      qualification = after.qualifications.get(weld.made.qualification_key()) else return false
-      qualification.is_suspended() and after.owed_by(weld.made.student) == 0
+      is_suspended and not weld.is_away and after.owed_by(weld.made.student) == 0
     })
 }
 
@@ -377,7 +383,7 @@ fn has_none_unchecked(state: State, qualification: (Text, Text)) -> Bool {
   state.welds.all_with_key(it => it.unchecked_under, qualification).keys().is_empty()
 }
 
-// Extras stay owed only while the student has no weld that could be called in.
+// Extras stay owed only while the student has no weld in the workshop that could be called in.
 pub inline fn extras_are_not_put_off(before: State, after: State) -> Bool {
   after.extras_owed.all_changes(
     before.extras_owed,
@@ -392,7 +398,7 @@ pub inline fn extras_are_not_put_off(before: State, after: State) -> Bool {
 fn is_up_to_date(state: State, student: Str) -> Bool {
   claim if is_sound(state) { result }
 
-  state.owed_by(student) == 0 or state.welds.count_by(it => it.unchecked_by, student) == 0
+  state.owed_by(student) == 0 or state.welds.count_by(it => it.unchecked_here_by, student) == 0
 }
 
 // A movement is recorded as of now, as its job's next. It's a return just if the job was away.

@@ -575,8 +575,6 @@ test "no weld is called in as suspended under a qualification that isn't" {
     == "suspensions call in welds"
 }
 
-fn Scene.job_of(self, joint: Str) -> Text { @shop.state.joint(joint).job }
-
 fn Scene.handover(self) -> Movement {
   Movement { kind: :handover, at: @shop.now, instructor: "tutor", note: "Collected" }
 }
@@ -584,7 +582,8 @@ fn Scene.handover(self) -> Movement {
 test "an instructor records a job's next movement, as of now, and it leaves only if it's ready" {
   var scene = Scene()
   expect scene.shop.withdraw("tutor", scene.too_thick)
-  (ready, fair, rule) = (scene.job_of(scene.too_thick), scene.handover(), "movements are in order")
+  (ready, fair, rule) =
+    (scene.shop.job_of(scene.too_thick), scene.handover(), "movements are in order")
   (who, job, number, movement, broken) = each<(Text, Text, Int, Movement, Text)>(
     ("tutor", ready, 0, fair, "nothing"),
     ("ann", ready, 0, Movement { ..fair, instructor: "ann" }, "only instructors judge"),
@@ -593,8 +592,8 @@ test "an instructor records a job's next movement, as of now, and it leaves only
     ("tutor", ready, 0, Movement { ..fair, kind: :comeback }, rule),
     ("tutor", ready, 1, fair, rule),
     ("tutor", "no such job", 0, fair, rule),
-    ("tutor", scene.job_of(scene.open), 0, fair, "jobs leave ready"),
-    ("tutor", scene.job_of(scene.claimed), 0, fair, "jobs leave ready"),
+    ("tutor", scene.shop.job_of(scene.open), 0, fair, "jobs leave ready"),
+    ("tutor", scene.shop.job_of(scene.claimed), 0, fair, "jobs leave ready"),
   )
 
   expect scene.broken_by(who, state => state.movements.put((job, number), movement)) == broken
@@ -602,7 +601,7 @@ test "an instructor records a job's next movement, as of now, and it leaves only
 
 test "a handover isn't changed, removed or repeated" {
   var scene = Scene()
-  job = scene.job_of(scene.welded)
+  job = scene.shop.job_of(scene.welded)
   expect scene.shop.hand_over("tutor", job)
   again = Movement { ..scene.handover(), note: "Someone else" }
   expect scene.broken_by("tutor", state => state.movements.put((job, 0), again))
@@ -616,7 +615,7 @@ test "a joint that's away can be withdrawn, but not claimed or welded" {
   var scene = Scene()
   rule = "no work while away"
   for joint in [scene.open, scene.claimed] {
-    scene.shop.state.movements.put((scene.job_of(joint), 0), scene.handover())
+    scene.shop.state.movements.put((scene.shop.job_of(joint), 0), scene.handover())
   }
 
   expect scene.broken_by_move("tutor", scene.open, :withdrawn) == "nothing"
@@ -631,9 +630,49 @@ test "a weld leaves with its job, and not without it" {
     each((true, true, "nothing"), (true, false, rule), (false, true, rule))
   expect broken == scene.broken_by("tutor", state => {
     if job_leaves {
-      state.movements.put((scene.job_of(scene.welded), 0), scene.handover())
+      state.movements.put((scene.shop.job_of(scene.welded), 0), scene.handover())
     }
 
     state.welds.put(scene.weld, Weld { ..state.weld(scene.weld), is_away })
+  })
+}
+
+test "a weld that's away isn't taken as an extra, or held by a suspension" {
+  var scene = Scene()
+  away = scene.shop.finish("ann", scene.claimed, 99) else panic("refused")
+  expect scene.shop.hand_over("tutor", scene.shop.job_of(scene.claimed))
+  set_results(edit scene.shop.state, scene.anns, Results { level: :tightened, failures: 1 })
+  (called_for, owed, broken) = each<(Reason?, Size, Text)>(
+    (none, 2, "nothing"),
+    (:extra, 1, "extras are still to be inspected"),
+    (:suspended, 2, "suspensions call in welds"),
+  )
+
+  expect broken == scene.broken_by("tutor", state => {
+    scene.fail_by_hand(edit state, failures: 2, owed: owed)
+    state.welds.put(away, Weld { ..state.weld(away), called_for })
+  })
+}
+
+test "a return leaves no weld unchecked that an extra or a suspension was waiting for" {
+  var scene = Scene()
+  (job, rule) = (scene.shop.job_of(scene.welded), "suspensions call in welds")
+  expect scene.shop.hand_over("tutor", job)
+  (failures, owed, called_for, is_away, broken) = each<(Size, Size, Reason?, Bool, Text)>(
+    (1, 0, none, false, "nothing"),
+    (1, 1, none, false, "extras aren't put off"),
+    (2, 0, :suspended, false, "nothing"),
+    (2, 0, :suspended, true, rule),
+    (2, 0, none, false, rule),
+  )
+
+  set_results(edit scene.shop.state, scene.anns, Results { level: :tightened, failures })
+  scene.shop.state.extras_owed.put("ann", owed)
+  expect broken == scene.broken_by("tutor", state => {
+    if not is_away {
+      state.movements.put((job, 1), Movement { ..scene.handover(), kind: :comeback })
+    }
+
+    state.welds.put(scene.weld, Weld { ..state.weld(scene.weld), called_for, is_away })
   })
 }

@@ -71,11 +71,14 @@ spec fn no_failure_is_forgotten(state: State) -> Bool {
   }
 }
 
-// A student who still owes an extra inspection has no weld that was neither called in nor
-// inspected.
+// A student who still owes an extra inspection has no weld in the workshop that was neither called
+// in nor inspected.
 spec fn no_extra_is_put_off(state: State) -> Bool {
   every id: Text {
-    if state.welds.row(id) is some(weld) and weld.called_for is none and weld.verdict is none {
+    if state.welds.row(id) is some(weld)
+        and weld.called_for is none
+        and weld.verdict is none
+        and not weld.is_away {
       (state.extras_owed.row(weld.made.student) else 0) == 0
     }
   }

@@ -105,6 +105,7 @@ pub data Weld {
 
 pub fn Weld.has_failed(self) -> Bool { @verdict?.outcome is some(:failed) }
 pub fn Weld.is_unchecked(self) -> Bool { @called_for is none and @verdict is none }
+pub fn Weld.is_unchecked_here(self) -> Bool { @is_unchecked() and not @is_away }
 pub fn Weld.is_waiting(self) -> Bool { @called_for is not none and @verdict is none }
 
 // "Here" is in the workshop.
@@ -112,8 +113,9 @@ pub data WeldIndexes {
   joint: store.Index<Text>,
   student: store.Index<Text>,
   is_waiting_here: store.Index<Bool>,
-  unchecked_by: store.Index<Text>,
   unchecked_under: store.Index<(Text, Text)>,
+  unchecked_here_by: store.Index<Text>,
+  unchecked_here_under: store.Index<(Text, Text)>,
 }
 
 pub WeldIndexes is store.Indexes<Text, Weld> {
@@ -121,9 +123,10 @@ pub WeldIndexes is store.Indexes<Text, Weld> {
     @joint.add(weld.joint)
     @student.add(weld.made.student)
     @is_waiting_here.add(weld.is_waiting() and not weld.is_away)
-    if weld.is_unchecked() {
-      @unchecked_by.add(weld.made.student)
-      @unchecked_under.add(weld.made.qualification_key())
+    if weld.is_unchecked() { @unchecked_under.add(weld.made.qualification_key()) }
+    if weld.is_unchecked_here() {
+      @unchecked_here_by.add(weld.made.student)
+      @unchecked_here_under.add(weld.made.qualification_key())
     }
   }
 }
@@ -186,7 +189,8 @@ pub fn State.follows_failures(self, id: Str, weld: Weld, failures: Size) -> Bool
   })
 }
 
-// How many extra inspections are still waiting for the student to finish a weld.
+// How many extra inspections are still waiting for a weld of the student's to be finished or
+// return.
 pub fn State.owed_by(self, student: Str) -> Size { @extras_owed.get(student) else 0 }
 
 // The student's current qualifications.

@@ -84,6 +84,8 @@ pub fn Workshop.add_joint(edit self, features: Features) -> Text {
   @state.joints.all_with_key(it => it.job, job).keys()[0]
 }
 
+pub fn Workshop.job_of(self, joint: Str) -> Text { @state.joint(joint).job }
+
 // Returns the qualification that it's claimed under.
 pub fn Workshop.claim_joint(edit self, student: Str, joint: Str) -> Text? {
   @change(student, (state, tx) => claims.claim_joint(edit state, tx, joint).qualification)
