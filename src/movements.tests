@@ -1,6 +1,6 @@
 import tasks
 import server/scenarios { day, kill, move_clock, start }
-import ./scene { column, created_id, log_in, refusal, sampled_at, sign_up, with_server }
+import ./scene { column, created_id, log_in, Person, refusal, sampled_at, sign_up, with_server }
 
 with scenarios
 
@@ -124,5 +124,39 @@ test "a job's earlier verdicts aren't counted again as it comes and goes" {
     record = (ann.qualifications().body, ann.welds().body)
     expect head.hand_over(joint.job).status() == 201 and head.take_back(joint.job).status() == 201
     expect (ann.qualifications().body, ann.welds().body) == record
+  })
+}
+
+test "a job that's handed over as another weld fails either leaves or gives an extra" {
+  with_server(() => {
+    (head, ann) = (log_in("head"), sign_up("ann"))
+    _ = head.qualify(ann, standard: sampled_at(1, 1, 1))
+    (jobs, welds) = head.unsampled_jobs(ann, 2)
+    statuses = simulate(only: [], () => tasks.map_index(2, i => {
+      (if i == 0 { head.hand_over(jobs[0]) } else { head.inspect(welds[1], "failed") }).status()
+    }))
+
+    found = (statuses, head.job_status(jobs[0]), ann.owed())
+    expect found == ([201, 201], "handed_over", 2)
+      or found == ([409, 201], "awaiting_inspection", 1)
+  })
+}
+
+test "whatever fails, a return is saved with its extras or not at all, and a retry adds none" {
+  with_server(() => {
+    (head, ann) = (log_in("head"), sign_up("ann"))
+    _ = head.qualify(ann, standard: sampled_at(1, 1, 1))
+    (jobs, welds) = head.unsampled_jobs(ann, 2)
+    expect head.hand_over(jobs[0]).status() == 201
+      and head.inspect(welds[1], "failed").status() == 201
+    keyed = Person { ..head, client: head.client.with_header("idempotency-key", "return") }
+    reply = simulate(() => keyed.take_back(jobs[0]))
+
+    found = (head.job_status(jobs[0]), ann.owed())
+    expect found == ("awaiting_inspection", 1)
+      or (found == ("handed_over", 2) and reply.end is not :status(201))
+
+    expect keyed.take_back(jobs[0]).int_at("movements.size") == 2
+    expect head.waiting() == [welds[0]] and ann.owed() == 1
   })
 }

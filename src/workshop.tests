@@ -77,11 +77,15 @@ pub fn Workshop.test_piece(
   @change("tutor", (state, tx) => students.record_test_piece(edit state, edit tx, student, new))
 }
 
-pub fn Workshop.add_joint(edit self, features: Features) -> Text {
-  new = NewJob { title: "Gate", customer: "Farm", joints: [NewJoint { label: "Hinge", features }] }
+pub fn Workshop.add_joint(edit self, features: Features) -> Text { @add_joints(features, 1)[0] }
+
+// Takes in one job with that many joints.
+pub fn Workshop.add_joints(edit self, features: Features, count: Size) -> List<Text> {
+  joints = List.filled(count, NewJoint { label: "Hinge", features })
+  new = NewJob { title: "Gate", customer: "Farm", joints }
   job = @change("tutor", (state, tx) => jobs.take_in(edit state, edit tx, new))
     else panic("refused")
-  @state.joints.all_with_key(it => it.job, job).keys()[0]
+  @state.joints.all_with_key(it => it.job, job).keys()
 }
 
 pub fn Workshop.job_of(self, joint: Str) -> Text { @state.joint(joint).job }
