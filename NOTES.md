@@ -95,6 +95,7 @@ There are no open questions.
   says whose it was or what was wrong, but someone who saw them take it could tell.
 - Accounts are never deleted. Someone who has left is shut out, and their claims stay until an
   instructor releases them or the qualification ends.
-- A revocation is one change, which the store gives about a second. That's enough to call in tens of
-  thousands of welds. Past that it gets 422, and nothing is saved.
+- A revocation is one change, and so is a failure that suspends. The store gives each about a
+  second, which is enough to call in tens of thousands of welds. Past that it gets 422, and nothing
+  is saved.
 - A job has up to 200 joints, a name up to 200 bytes, and a verdict's remarks up to 4,000.

@@ -12,10 +12,11 @@ data Joined is Json { id: Text, token: Text }
 data Made is Json { id: Text }
 data Job is Json { id: Text, joints: List<Made> }
 data Board is Json { total: Int }
-data Weld { called_for: Text? }
+data Weld { id: Text, called_for: Text? }
 data Welder { welder: Text, weld: Weld }
 data Joint { welds: List<Welder> }
 data Report is Json { joints: List<Joint> }
+data Moved is Json { status: Text }
 data Work is Json { extras_owed: Int }
 
 const job_count = 50
@@ -84,6 +85,43 @@ fn weld_all(student: web.Client, job: Job) -> List<Text> {
   })
 }
 
+fn welds_of(head: web.Client, job: Job) -> List<Weld> {
+  head.get_json<Report>("/jobs/{job.id}/report").joints.map(joint => joint.welds[0].weld)
+}
+
+fn judge(head: web.Client, weld: Str, outcome: Str) {
+  verdict = json.object().put("result", outcome).put("remarks", "r".repeat(4_000)).finish()
+  _ = head.post_json<Made>("/welds/{weld}/verdict", verdict)
+}
+
+// Returns the job's new status.
+fn move(head: web.Client, job: Job, kind: Str) -> Text {
+  note = json.object().put("note", "n".repeat(200)).finish()
+  head.post_json<Moved>("/jobs/{job.id}/{kind}", note).status
+}
+
+// One suspension holds thousands of welds, and a return catches up with those that were away.
+fn suspend_and_return(head: web.Client, jobs: [Job]) {
+  (cy_id, cy) = enter("/join", "cy")
+  _ = qualify(head, cy_id)
+  welds = jobs.map(job => weld_all(cy, job))
+  for weld in welds_of(head, jobs[0]) {
+    if weld.called_for is not none { judge(head, weld.id, "passed") }
+  }
+
+  if move(head, jobs[0], "handover") != "handed_over" { panic("the job didn't leave") }
+  for weld in welds[1][..2] { judge(head, weld, "failed") }
+  for job in jobs[2..] {
+    if welds_of(head, job).any(weld => weld.called_for is none) { panic("a weld wasn't held") }
+  }
+
+  if move(head, jobs[0], "return") != "awaiting_inspection" { panic("the job wasn't held") }
+  if welds_of(head, jobs[0])
+      .any(weld => weld.called_for != "suspended" and weld.called_for != "sample") {
+    panic("a weld wasn't held as it came back")
+  }
+}
+
 fn main() {
   var server = start()
   (_, head) = enter("/login", "head")
@@ -93,8 +131,7 @@ fn main() {
   jobs = List.filled_by(job_count, _ => head.post_json<Job>("/jobs", largest_job()))
 
   welds = weld_all(ann, jobs[0])
-  verdict = json.object().put("result", "failed").put("remarks", "r".repeat(4_000)).finish()
-  _ = head.post_json<Made>("/welds/{welds[0]}/verdict", verdict)
+  judge(head, welds[0], "failed")
 
   // All of that is really on the disk.
   _ = exec.stop(server, :kill, 0s)
@@ -128,6 +165,8 @@ fn main() {
       panic("a weld wasn't called in")
     }
   }
+
+  suspend_and_return(head, jobs.last_items(recalled_jobs))
 
   // On Windows, :term is a kill.
   stopped = exec.stop(server, :term, 10s)
