@@ -69,8 +69,32 @@ fn reopen(edit state: State, joint_id: Str, failed_weld: Str) {
 
 // Calls in what's left unchecked in the workshop under a suspended qualification.
 fn hold_work(edit state: State, qualification: (Text, Text)) {
-  for id in state.welds.all_with_key(it => it.unchecked_here_under, qualification).keys() {
-    state.welds.put(id, Weld { ..state.weld(id), called_for: :suspended })
+  claim every id: Text {
+    is_held_if(
+      old state,
+      state,
+      id,
+      (old state).welds.row(id) is some(weld)
+        and weld.is_unchecked_here()
+        and weld.made.qualification_key() == qualification,
+    )
+  }
+
+  ids = state.welds.all_with_key(it => it.unchecked_here_under, qualification).keys()
+  for done, id in ids {
+    invariant every other: Text { is_held_if(old state, state, other, ids[..done].has(other)) }
+
+    weld = state.weld(id)
+    if not weld.is_unchecked() { panic("the index has only unchecked welds") }
+    state.welds.put(id, Weld { ..weld, called_for: :suspended })
+  }
+}
+
+spec fn is_held_if(before: State, after: State, id: Text, is_due: Bool) -> Bool {
+  if is_due and before.welds.row(id) is some(weld) {
+    after.welds.row(id) == Weld { ..weld, called_for: :suspended }
+  } else {
+    after.welds.row(id) == before.welds.row(id)
   }
 }
 

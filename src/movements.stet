@@ -16,6 +16,14 @@ pub fn add_routes(edit router: http.Router<Text>) {
 }
 
 pub fn hand_over(edit state: State, tx: Tx, job: Str, note: Name) {
+  claim succeeds
+    == (tx.role >= access.instructor
+      and (old state).jobs.row(job) is not none
+      and progress.status(old state, job) is :ready)
+  claim if succeeds {
+    state.has_gone(job) and is_noted(old state, state, job, note)
+  }
+
   access.require_instructor(tx)
   _ = error.found(state.jobs.get(job))
   if state.is_away(job) {
@@ -27,12 +35,40 @@ pub fn hand_over(edit state: State, tx: Tx, job: Str, note: Name) {
   }
 
   record(edit state, tx, job, :handover, note)
-  for id in state.welds_of(job) {
-    state.welds.put(id, Weld { ..state.weld(id), is_away: true })
+  send_away(edit state, job)
+}
+
+fn send_away(edit state: State, job: Str) {
+  claim every id: Text {
+    is_sent_if(old state, state, id, (old state).is_weld_of(id, job))
+  }
+
+  ids = state.welds_of(job)
+  for done, id in ids {
+    invariant every other: Text { is_sent_if(old state, state, other, ids[..done].has(other)) }
+
+    weld = state.weld(id)
+    state.welds.put(id, Weld { ..weld, is_away: true })
+  }
+}
+
+spec fn is_sent_if(before: State, after: State, id: Text, is_due: Bool) -> Bool {
+  if is_due and before.welds.row(id) is some(weld) {
+    after.welds.row(id) == Weld { ..weld, is_away: true }
+  } else {
+    after.welds.row(id) == before.welds.row(id)
   }
 }
 
 pub fn take_back(edit state: State, tx: Tx, job: Str, note: Name) {
+  claim succeeds
+    == (tx.role >= access.instructor
+      and (old state).jobs.row(job) is not none
+      and (old state).has_gone(job))
+  claim if succeeds {
+    not state.has_gone(job) and is_noted(old state, state, job, note)
+  }
+
   access.require_instructor(tx)
   _ = error.found(state.jobs.get(job))
   if not state.is_away(job) {
@@ -40,27 +76,73 @@ pub fn take_back(edit state: State, tx: Tx, job: Str, note: Name) {
   }
 
   record(edit state, tx, job, :comeback, note)
-  for id in state.welds_of(job).reversed() { bring_back(edit state, id) }
+  bring_back(edit state, job)
 }
 
-// Catches up with any extras and suspension that passed the weld by while it was away.
-fn bring_back(edit state: State, id: Str) {
-  var weld = state.weld(id)
-  weld.is_away = false
-  if weld.is_unchecked() {
-    if extras.settle_one(edit state, weld.made.student) {
-      weld.called_for = :extra
-    } else if state.qualification(weld.made).is_suspended() {
-      weld.called_for = :suspended
-    }
+// Catches up with any extras and suspensions that passed the job's welds by while it was away.
+fn bring_back(edit state: State, job: Str) {
+  claim every id: Text {
+    is_back_if(old state, state, id, (old state).is_weld_of(id, job))
   }
 
-  state.welds.put(id, weld)
+  claim owes_no_more(old state, state)
+
+  ids = state.welds_of(job).reversed()
+  for done, id in ids {
+    invariant every other: Text { is_back_if(old state, state, other, ids[..done].has(other)) }
+    invariant owes_no_more(old state, state)
+
+    var weld = state.weld(id)
+    weld.is_away = false
+    if weld.is_unchecked() {
+      if extras.settle_one(edit state, weld.made.student) {
+        weld.called_for = :extra
+      } else if state.qualification(weld.made).is_suspended() {
+        weld.called_for = :suspended
+      }
+    }
+
+    state.welds.put(id, weld)
+  }
+}
+
+// A weld that comes back unchecked is an extra, or else none is owed and a suspension holds it.
+spec fn is_back_if(before: State, after: State, id: Text, is_due: Bool) -> Bool {
+  if not is_due { return after.welds.row(id) == before.welds.row(id) }
+  before.welds.row(id) is some(was)
+    and after.welds.row(id) is some(weld)
+    and weld == Weld { ..was, is_away: false, called_for: weld.called_for }
+    and if was.is_unchecked() {
+      weld.called_for is some(:extra)
+        or ((after.extras_owed.row(was.made.student) else 0) == 0
+          and before.qualifications.row(was.made.qualification_key()) is some(held)
+          and if held.results.failures >= 2 {
+            weld.called_for is some(:suspended)
+          } else {
+            weld.called_for is none
+          })
+    } else {
+      weld.called_for == was.called_for
+    }
+}
+
+spec fn owes_no_more(before: State, after: State) -> Bool {
+  every student: Text {
+    (after.extras_owed.row(student) else 0) <= (before.extras_owed.row(student) else 0)
+  }
 }
 
 fn record(edit state: State, tx: Tx, job: Str, kind: Direction, note: Name) {
+  claim every other: Text {
+    (state.has_gone(other) != (old state).has_gone(other)) == (other == job)
+  }
+
   number = state.movements.count_under(job)
   state.movements.insert((job, number), Movement { kind, at: tx.now, instructor: tx.user_id, note })
+}
+
+spec fn is_noted(before: State, after: State, job: Str, note: Name) -> Bool {
+  after.movements.row((job, before.movements.count_in(:under(job))))?.note == note
 }
 
 data NewMovement is Json { note: Name }

@@ -1,6 +1,6 @@
 // Proves that how an item is shown to a student depends on no other student's record, and on no
-// customer. Each list has its own claim, that its items are the student's and are shown this way.
-// Nothing calls this. privacy.tests covers the rest: refusals, counts, order and cursors.
+// customer or movement. Each list has its own claim, that its items are the student's and are shown
+// this way. Nothing calls this. privacy.tests covers the rest: refusals, counts, order and cursors.
 import ./board { Offer }
 import ./claims
 import ./state { Claim, State }
@@ -9,7 +9,7 @@ import ./welds
 
 // Whether two states have the same record for the student, and the same work. They may differ in
 // any way in other students' test pieces, qualifications, claims, welds and extras, and in
-// customers.
+// customers and movements.
 spec fn agree_on(student: Text, real: State, other: State) -> Bool {
   real.extras_owed.row(student) == other.extras_owed.row(student) and every id: Text {
     real.test_pieces.row((student, id)) == other.test_pieces.row((student, id))

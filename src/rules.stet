@@ -357,7 +357,7 @@ pub inline fn suspensions_call_in_welds(before: State, after: State) -> Bool {
     later = now else return true
     was?.results.failures == later.results.failures
       or not later.is_suspended()
-      or after.welds.count_by(it => it.unchecked_here_under, key) == 0
+      or has_none_unchecked_here(after, key)
   })
     and after.welds.all_changes(before.welds, (_, was, now) => {
       weld = now else return true
@@ -381,6 +381,16 @@ fn has_none_unchecked(state: State, qualification: (Text, Text)) -> Bool {
   }
 
   state.welds.all_with_key(it => it.unchecked_under, qualification).keys().is_empty()
+}
+
+fn has_none_unchecked_here(state: State, qualification: (Text, Text)) -> Bool {
+  claim result == every id: Text {
+    if state.welds.row(id) is some(weld) and weld.made.qualification_key() == qualification {
+      weld.is_away or not weld.is_unchecked()
+    }
+  }
+
+  state.welds.all_with_key(it => it.unchecked_here_under, qualification).keys().is_empty()
 }
 
 // Extras stay owed only while the student has no weld in the workshop that could be called in.

@@ -99,7 +99,7 @@ spec fn no_weld_follows_a_later_failure(state: State) -> Bool {
 spec fn no_claim_is_away(state: State) -> Bool {
   every id: Text {
     if state.joints.row(id) is some(joint) and joint.stage is :claimed(_) {
-      not state.is_away(joint.job)
+      not state.has_gone(joint.job)
     }
   }
 }
@@ -108,7 +108,7 @@ spec fn no_claim_is_away(state: State) -> Bool {
 spec fn no_weld_is_parted_from_its_job(state: State) -> Bool {
   every id: Text {
     if state.welds.row(id) is some(weld) and state.joints.row(weld.joint) is some(joint) {
-      weld.is_away == state.is_away(joint.job)
+      weld.is_away == state.has_gone(joint.job)
     }
   }
 }

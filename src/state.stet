@@ -162,12 +162,34 @@ pub fn State.qualification(self, made: Claim) -> Qualification {
 }
 
 // A job's movements alternate, starting with a handover.
-pub fn State.is_away(self, job: Str) -> Bool { @movements.count_under(job) % 2 == 1 }
+pub fn State.is_away(self, job: Str) -> Bool {
+  claim result == @has_gone(job)
+
+  @movements.count_under(job) % 2 == 1
+}
+
+// Claims use this form, since a proof doesn't know that `count_under` returns.
+pub spec fn State.has_gone(self, job: Str) -> Bool { @movements.count_in(:under(job)) % 2 == 1 }
 
 // The ids of all of the job's welds, oldest first.
 pub fn State.welds_of(self, job: Str) -> List<Text> {
+  claim every id: Text { result.has(id) == @is_weld_of(id, job) }
+
   joints = @joints.all_with_key(it => it.job, job).keys()
-  joints.flat_map(joint => @welds.all_with_key(it => it.joint, joint).keys()).sorted()
+  var ids = List<Text>()
+  for done, joint in joints {
+    invariant every id: Text {
+      ids.has(id) == (@welds.row(id) is some(weld) and joints[..done].has(weld.joint))
+    }
+
+    ids.append(@welds.all_with_key(it => it.joint, joint).keys())
+  }
+
+  ids.sorted()
+}
+
+pub spec fn State.is_weld_of(self, id: Str, job: Str) -> Bool {
+  @welds.row(id) is some(weld) and @joints.row(weld.joint) is some(joint) and joint.job == job
 }
 
 // Whether the weld is known to have been finished after all of its qualification's failing
@@ -239,7 +261,7 @@ pub spec fn State.lapses_first(
 // Whether the joint is in the workshop and still to be welded, and nobody has a claim on it that
 // stands.
 pub spec fn State.is_free(self, joint: Joint, now: Moment) -> Bool {
-  if @is_away(joint.job) { return false }
+  if @has_gone(joint.job) { return false }
   joint.stage is :open
     or (joint.stage is :claimed(made)
       and @qualifications.row((made.student, made.qualification)) is some(held)
