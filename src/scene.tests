@@ -133,9 +133,14 @@ pub fn Person.weld(self, joint: PostedJoint) -> Reply {
 
 // Has the student weld until one isn't sampled, and returns its joint and its id. Any sample on the
 // way is passed.
-pub fn Person.unsampled_work(self, student: Person, mm: Str = "6") -> (PostedJoint, Text) {
+pub fn Person.unsampled_work(
+  self,
+  student: Person,
+  mm: Str = "6",
+  processes: Str = `"mag"`,
+) -> (PostedJoint, Text) {
   loop {
-    joint = @add_joint(plate(mm))
+    joint = @add_joint(plate(mm, processes))
     weld = student.weld(joint)
     if weld.json_at("called_for") == "null" { return (joint, created_id(weld)) }
     expect @inspect(created_id(weld), "passed").status() == 201

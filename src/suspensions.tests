@@ -1,5 +1,5 @@
 import server/scenarios
-import ./scene { log_in, plate, refusal, sampled_at, sign_up, with_server }
+import ./scene { log_in, refusal, sampled_at, sign_up, with_server }
 
 with scenarios
 
@@ -29,8 +29,7 @@ test "a suspension leaves a job that's away alone, until it returns" {
   with_server(() => {
     (head, ann) = (log_in("head"), sign_up("ann"))
     _ = head.qualify(ann, standard: sampled_at(1, 1, 1).replace(`"mag"`, `"tig"`))
-    tig = head.add_joint(plate("6", `"tig"`))
-    expect ann.weld(tig).json_at("called_for") == "null"
+    (tig, _) = head.unsampled_work(ann, processes: `"tig"`)
     _ = head.qualify(ann, standard: sampled_at(1, 1, 1))
     (jobs, welds) = head.unsampled_jobs(ann, 8)
     expect head.hand_over(jobs[0]).status() == 201
