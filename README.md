@@ -3,8 +3,9 @@
 An HTTP job board for a college's welding workshop. Instructors define standards, and a passed test
 piece gives a student a range of thicknesses, positions and processes. Students claim the joints
 that they're cleared for. The service samples their welds for inspection, calls in more after a
-failure, suspends a qualification at its second failure, and reports who welded what.
-NOTES.md has the finer rules and the limits.
+failure, suspends a qualification at its second failure, and reports who welded what. It knows
+which jobs have gone home, and which of those are wanted back. NOTES.md has the finer rules and the
+limits.
 
 ## Running it
 
@@ -53,6 +54,11 @@ After a failure, only passes of welds that were finished since then count.
 A passed piece replaces all of that student's earlier qualifications under the same standard, even
 if its range is narrower. So keeping both a thin and a thick range takes two standards.
 
+A job's `status` is the first of these that applies: `handed_over` (away and ready), `recalled`
+(away), `in_progress` (a joint is open or claimed), `awaiting_inspection` and `ready`. Extras and
+suspensions call in only the welds that are in the workshop, and catch up when a job returns. To
+recall a student's work from customers, revoke the qualification, and see `/jobs?status=recalled`.
+
 | Route | Who | What for |
 |-|-|-|
 | `POST /join`, `/login`, `/logout`; `GET /healthz` | Anyone | Accounts, and readiness |
@@ -65,11 +71,12 @@ if its range is narrower. So keeping both a thin and a thick range takes two sta
 | `POST /standards`, `/standards/:id/retirement` | Instructors | Define a standard, or retire it |
 | `POST /students/:id/test-pieces` | Instructors | Record a piece as `passed` or `failed` |
 | `POST /students/:id/qualifications/:id/revocation` | Instructors | End one that was recorded wrongly. Its welds that were neither called in nor inspected are called in as `revoked` |
-| `POST /jobs`; `GET /jobs`, `/jobs/:id` | Instructors | Repair work |
+| `POST /jobs`; `GET /jobs`, `/jobs/:id` | Instructors | Repair work. The list takes a `status` |
+| `POST /jobs/:id/handover`, `/jobs/:id/return` | Instructors | `{"note": …}`: who collected a ready job, or why it came back. The job and its report list these as `movements` |
 | `POST /joints/:id/withdrawal` | Instructors | Take a joint off the board |
 | `GET /joints/:id/cleared` | Instructors | Who could weld it today |
-| `GET /inspections` | Instructors | Welds that are waiting, oldest first |
-| `POST /welds/:id/verdict` | Instructors | Pass or fail a weld. A failed joint goes back on the board |
+| `GET /inspections` | Instructors | Welds that are waiting in the workshop, oldest first |
+| `POST /welds/:id/verdict` | Instructors | Pass or fail a weld. A failed joint goes back on the board, once it's in the workshop |
 | `GET /jobs/:id/report` | Instructors | Each joint's welders, their test pieces and their results |
 | `GET /people` | Instructors | Names and ids |
 | `PUT /people/:id/role` | The head | `{"role": …}`: `student`, `instructor` or `left` |
@@ -93,29 +100,36 @@ setting that back can undo a lapse. They say nothing of a request that panics, w
 - A finished weld renews the qualification that it was made under, and nothing else renews one. No
   change brings its lapse forward, or makes it current again once it has ended.
 - Each failed weld counts against its own qualification alone, and the second suspends it. Its joint
-  goes back on the board.
+  is open again.
+- A failure that leaves a qualification suspended leaves each of its welds in the workshop inspected
+  or waiting to be. So does a return, for those that come back. A weld is called in as `suspended`
+  only in the workshop, under a suspended qualification, and once its student owes no extras.
 - Only a verdict moves the sampling level. A failure brings the highest rate, and that eases one
   level at a time, after a full run of passes. After a failure, a pass counts just if its weld was
   finished since the latest one. For a weld that the first release saved, that's only tested.
 - Each failure orders exactly the set number of extras. Each is called in from that student's welds
-  that had been neither called in nor inspected, or stays owed only while there's no such weld.
+  in the workshop that had been neither called in nor inspected, or stays owed only while there's no
+  such weld.
 - A new weld that replaces a failed one is called in as rework, and doesn't use up an extra. Any
   other is called in as an extra if one is owed.
 - Nobody takes over a claim that still stands, and only its student or an instructor ends it.
-- Test pieces, welds and verdicts are never backdated, removed or rewritten.
-- Only instructors set standards, take in jobs and judge work, and never their own work.
+- A job leaves only when it's ready, and nobody claims or welds a joint of it while it's away. Its
+  handovers and returns alternate, and its welds go and come back with it.
+- Test pieces, welds, verdicts and movements are never backdated, removed or rewritten.
+- Only instructors set standards, take in and move jobs, and judge work. Nobody judges their own.
 
 **Of all the stored data** (src/soundness.stet), if it began empty and only this program has changed
 it. No welded joint rests on a failed or missing weld, no weld is outside its qualification's range,
 nobody has qualified themselves, no qualification with two failed welds is current, no extra is put
-off, and no weld is recorded as following a failure that's still to come. The proofs that no change
-puts off an extra, and about a ready job, rest on this.
+off, and no weld is recorded as following a failure that's still to come. No joint of a job that's
+away is claimed, and a weld is marked as away just when its job is. The proofs that no change puts
+off an extra, about a ready job, and about work and welds that are away rest on this.
 
 **Of the functions that the routes call.** That a route passes them the request, and sends their
 answer, is only tested.
-- A claim is accepted just when the joint is free and the student is cleared for it. A valid weld,
-  verdict or test piece is accepted too, and a verdict or a piece is stored with the result that the
-  instructor gave.
+- A claim is accepted just when the joint is free and in the workshop, and the student is cleared
+  for it. A valid weld, verdict or test piece is accepted too, and a verdict or a piece is stored
+  with the result that the instructor gave.
 - An instructor's job is accepted, and each of its joints is stored under it, open and with the
   features that they gave. A standard is stored as they gave it.
 - A joint is offered and claimed under the student's covering qualification that lapses first.
@@ -127,13 +141,15 @@ answer, is only tested.
 - After a passed piece, the new qualification is the student's only current one under its standard.
 - Each weld gets one draw from 0 to 99, and is called in if that's under its qualification's rate.
 - A job isn't called ready while a joint that's still wanted is unwelded, has failed or waits for
-  inspection. That it's called ready otherwise is only tested.
+  inspection. Its status is the first that applies, going by each joint's latest weld.
+- An instructor's handover is accepted just when the job's status is `ready`, and a return just when
+  it's away. Each is stored with their note.
 
 **Of what a student is shown** (src/privacy.stet, and the claims on each list). The four lists of a
 student's record need a permit, which only that student or an instructor gets. Every item in them,
 and `extras_owed`, is that student's own. How such an item or an offer on the board is shown depends
-on no other student's record, and on no job's customer. This doesn't cover refusals, the board's
-total, a list's order and cursors, timing, or a route that's added later.
+on no other student's record, and on no job's customer or movements. This doesn't cover refusals, the
+board's total, a list's order and cursors, timing, or a route that's added later.
 
 ## What's only tested
 - That no reply gives away another student's record in those other ways, apart from timing and a
@@ -141,13 +157,15 @@ total, a list's order and cursors, timing, or a route that's added later.
   route has to answer an outsider the same.
 - Who may call each route, who may appoint an instructor, that the newest head can shut out anyone
   else, and that a session which has logged out or a person who has left is shut out.
-- Which of a student's welds are picked as extras, and that a valid release, withdrawal or
-  retirement is accepted.
-- That a retest calls in no welds, and what becomes of data that the first release saved. The tests
+- Which of a student's welds are picked as extras, at a failure or a return, and that a valid
+  release, withdrawal or retirement is accepted.
+- That a retest calls in no welds, and what becomes of data that earlier releases saved. The tests
   make such rows by hand.
-- What replies and reports say, and who is listed as cleared for a joint.
+- What replies and reports say, which jobs and inspections are listed, and who is listed as cleared
+  for a joint.
 
 The tests break each rule on purpose, and compare random terms of work with a plain model, under
 standards that differ in range, lapse time and sampling. They also have simultaneous requests,
-crashes and disk faults. The built server is tried with a board of nearly 10,000 joints, and a
-revocation that calls in about 2,000 welds.
+crashes and disk faults. The built server is tried with a board of nearly 10,000 joints, a
+revocation and a suspension that each call in some 1,500 to 2,000 welds, and the handover and return
+of a job with 200.
