@@ -1,10 +1,21 @@
 # Notes
 
-There are no open questions.
+## Open questions
+The ticket for corrections allows one at any stage, but SPEC.md and rule 1 say that a qualification
+covers each joint that's claimed or welded. Where they clash, the rule is kept and the correction
+gets 409.
+- What should happen when a welded joint turns out to be outside its welder's range? Today the
+  correction is refused, even if that weld failed, and the joint keeps its wrong features. To have it
+  redone, fail the weld, withdraw the joint and take it in again. That counts against the student,
+  and can't be done once the weld has passed.
+- Should a correction that takes a joint outside its claim's qualification end the claim, or move it
+  to another of the student's that covers it? Today it does neither. An instructor releases the
+  joint, and then corrects it.
 
 ## Rules that must always hold
 1. Nobody claims or finishes a joint unless one current qualification of theirs covers all of it.
-   Ranges from separate tests are never combined.
+   Ranges from separate tests are never combined. No correction takes a joint outside the range
+   that it's claimed under, or that any of its welds was made under.
 2. A qualification comes only from a passed test piece, and reaches no further than the instructors'
    standard says. Only a finished weld renews it. Once it has been suspended, revoked or replaced,
    it never comes back. Nor does one that has lapsed, unless the clock is set back.
@@ -28,8 +39,18 @@ There are no open questions.
     movements are never changed or removed.
 13. A suspension leaves each of that qualification's welds in the workshop inspected or waiting. So
     does a return, for those that come back.
+14. Only an instructor corrects a joint. A correction changes no other joint, and one that's refused
+    changes nothing.
 
 ## Other rules
+- A correction replaces a joint's label and features at any stage, even while its job is away, and
+  no history is kept. A withdrawn joint gets 409 `withdrawn`, even for what it already has.
+- A correction gets 409 `welder_not_qualified` if the new features are outside the qualification of
+  any of the joint's welds, failed ones included. Only its range counts, and not its status today.
+  Otherwise it gets 409 `claimant_not_qualified` if they're outside that of a claim that still
+  stands, even if another of the student's would cover them.
+- A claim that has ended holds up no correction. If its qualification doesn't cover the new
+  features, it's released, so that setting the clock back can't revive it.
 - A job is away from a handover until its next return, and so are its joints and welds. Movements
   are listed in the order that they happened, whatever the clock says.
 - A weld that's away can be given a verdict, which counts like any other. If it fails, its joint
