@@ -5,7 +5,8 @@ import ./progress
 import ./soundness { is_sound }
 import ./state { Joint, Standard, State, Verdict, Weld }
 
-// Only instructors set standards, take in and move jobs, and judge work. Nobody judges their own.
+// Only instructors set standards, take in and move jobs, correct joints, and judge work. Nobody
+// judges their own.
 pub inline fn only_instructors_judge(before: State, after: State, tx: Tx) -> Bool {
   by_instructor = access.is_instructor(tx.role)
   after.standards.all_changes(before.standards, (_, _, _) => by_instructor)
@@ -14,8 +15,11 @@ pub inline fn only_instructors_judge(before: State, after: State, tx: Tx) -> Boo
       movement = now else return true
       by_instructor and movement.instructor == tx.user_id
     })
-    and after.joints.all_changes(before.joints, (_, was, joint) => {
-      by_instructor or (was is not none and joint?.stage is not some(:withdrawn))
+    and after.joints.all_changes(before.joints, (_, was, now) => {
+      if by_instructor { return true }
+      earlier = was else return false
+      joint = now else return true
+      joint.stage is not :withdrawn and not is_corrected(earlier, joint)
     })
     and after.welds.all_changes(before.welds, (_, was, now) => {
       weld = now else return true
@@ -35,7 +39,12 @@ pub inline fn only_instructors_judge(before: State, after: State, tx: Tx) -> Boo
     })
 }
 
-// What has been recorded is never removed or rewritten.
+inline fn is_corrected(earlier: Joint, joint: Joint) -> Bool {
+  joint.label != earlier.label or joint.features != earlier.features
+}
+
+// What has been recorded is never removed or rewritten. A joint's label and features are left to
+// `corrections_stay_in_range`.
 pub inline fn records_are_kept(before: State, after: State) -> Bool {
   after.standards.all_changes(before.standards, (_, was, now) => {
     earlier = was else return true
@@ -64,8 +73,24 @@ pub inline fn records_are_kept(before: State, after: State) -> Bool {
     and after.joints.all_changes(before.joints, (_, was, now) => {
       earlier = was else return true
       joint = now else return false
-      joint == Joint { ..earlier, stage: joint.stage }
+      joint == Joint { ..earlier, label: joint.label, features: joint.features, stage: joint.stage }
     })
+}
+
+// A corrected joint is still wanted, and is within the range that it's claimed under and that each
+// of its welds was made under.
+pub inline fn corrections_stay_in_range(before: State, after: State) -> Bool {
+  after.joints.all_changes(before.joints, (id, was, now) => {
+    earlier = was else return true
+    joint = now else return true
+    if not is_corrected(earlier, joint) { return true }
+    if joint.stage is :withdrawn { return false }
+    if joint.stage is :claimed(made) and not after.is_in_range(made, joint.features) {
+      return false
+    }
+
+    after.welds_allow(id, joint.features)
+  })
 }
 
 // A new qualification is just what its standard gives for a test piece that has now been passed.
@@ -431,9 +456,9 @@ pub inline fn jobs_leave_ready(before: State, after: State) -> Bool {
 
 // Nobody claims or welds a joint of a job that's away.
 pub inline fn no_work_while_away(before: State, after: State) -> Bool {
-  after.joints.all_changes(before.joints, (_, _, now) => {
+  after.joints.all_changes(before.joints, (_, was, now) => {
     joint = now else return true
-    joint.stage is :open | :withdrawn or not after.is_away(joint.job)
+    was?.stage == joint.stage or joint.stage is :open | :withdrawn or not after.is_away(joint.job)
   })
 }
 

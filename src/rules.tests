@@ -1,9 +1,9 @@
 // These break each rule on purpose. The routes never do, so nothing else would notice if a rule
 // were weakened.
 import ./qualifications { Qualification }
-import ./ranges { Features, Millimeters, Reach }
+import ./ranges { Features, Millimeters, Reach, Thickness }
 import ./sampling { Results }
-import ./state { Claim, Job, Movement, Outcome, Reason, Stage, TestPiece, Verdict }
+import ./state { Claim, Job, Movement, Name, Outcome, Reason, Stage, TestPiece, Verdict }
 import ./workshop { plate, flat_mag, Workshop }
 
 // Ann has claimed one joint and welded another, which wasn't sampled. Bo is qualified too.
@@ -189,8 +189,35 @@ test "records are kept" {
   expect scene.broken_by_edit("tutor", held => held.lapse_days = 11) == rule
   expect scene.broken_by_edit("tutor", held => held.inspection.extras_after_failure = 1) == rule
   expect scene.broken_by("tutor", state => state.jobs.remove(state.joint(scene.open).job)) == rule
-  thinner = Joint { ..scene.shop.state.joint(scene.too_thick), features: plate }
-  expect scene.broken_by("tutor", state => state.joints.put(scene.too_thick, thinner)) == rule
+  moved = Joint { ..scene.shop.state.joint(scene.open), job: scene.shop.job_of(scene.claimed) }
+  expect scene.broken_by("tutor", state => state.joints.put(scene.open, moved)) == rule
+}
+
+fn Scene.broken_by_correction(self, who: Str, joint: Str, label: Name, mm: Thickness) -> Text {
+  features = Features { ..plate, thicknesses_mm: [mm] }
+  @broken_by(who, state => state.joints.put(joint, Joint { ..state.joint(joint), label, features }))
+}
+
+test "only an instructor corrects a joint" {
+  scene = Scene()
+  joint = each(scene.open, scene.claimed, scene.welded)
+  (label, mm) = each<(Name, Thickness)>(("Latch", 6), ("Hinge", 8))
+  expect scene.broken_by_correction("tutor", joint, label, mm) == "nothing"
+  expect scene.broken_by_correction("ann", joint, label, mm) == "only instructors judge"
+}
+
+test "a correction stays within the range of a joint's claim and welds, and it's still wanted" {
+  var scene = Scene()
+  rule = "corrections stay in range"
+  expect scene.broken_by_correction("tutor", scene.open, "Hinge", 21) == "nothing"
+  for joint in [scene.claimed, scene.welded] {
+    expect scene.broken_by_correction("tutor", joint, "Hinge", 21) == rule
+  }
+
+  expect scene.shop.inspect(scene.weld, :failed) is not none
+  expect scene.broken_by_correction("tutor", scene.welded, "Hinge", 21) == rule
+  expect scene.shop.withdraw("tutor", scene.open)
+  expect scene.broken_by_correction("tutor", scene.open, "Latch", 6) == rule
 }
 
 test "a verdict is final" {
@@ -621,6 +648,12 @@ test "a joint that's away can be withdrawn, but not claimed or welded" {
   expect scene.broken_by_move("tutor", scene.open, :withdrawn) == "nothing"
   expect scene.broken_by_move("bo", scene.open, :claimed(scene.bos)) == rule
   expect scene.broken_by("ann", state => scene.weld_by_hand(edit state, scene.claimed)) == rule
+}
+
+test "a welded joint that's away can be corrected" {
+  var scene = Scene()
+  expect scene.shop.hand_over("tutor", scene.shop.job_of(scene.welded))
+  expect scene.broken_by_correction("tutor", scene.welded, "Latch", 8) == "nothing"
 }
 
 test "a weld leaves with its job, and not without it" {

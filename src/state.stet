@@ -192,6 +192,17 @@ pub spec fn State.is_weld_of(self, id: Str, job: Str) -> Bool {
   @welds.row(id) is some(weld) and @joints.row(weld.joint) is some(joint) and joint.job == job
 }
 
+// Whether the claim's qualification reaches those features, whatever its status.
+pub fn State.is_in_range(self, made: Claim, features: Features) -> Bool {
+  @qualifications.get(made.qualification_key()) is some(held) and held.range.covers(features)
+}
+
+// Whether each of the joint's welds, failed or not, was made under a range that has those features.
+pub fn State.welds_allow(self, joint: Str, features: Features) -> Bool {
+  welds = @welds.all_with_key(it => it.joint, joint).to_list()
+  welds.all(((_, weld)) => @is_in_range(weld.made, features))
+}
+
 // Whether the weld is known to have been finished after all of its qualification's failing
 // verdicts, of which there are `failures`.
 pub fn State.follows_failures(self, id: Str, weld: Weld, failures: Size) -> Bool {
@@ -308,6 +319,10 @@ pub State is saved_state.Stored {
 
     records_are_kept = tx.keeps_rule("records are kept", rules.records_are_kept(before, after))
     proved require records_are_kept
+
+    corrections_stay_in_range =
+      tx.keeps_rule("corrections stay in range", rules.corrections_stay_in_range(before, after))
+    proved require corrections_stay_in_range
 
     qualifications_are_earned =
       tx.keeps_rule("qualifications are earned", rules.qualifications_are_earned(before, after, tx))
