@@ -1,4 +1,4 @@
-// The routes by which instructors take in repair work.
+// The routes by which instructors take in repair work, and correct or withdraw its joints.
 import error
 import json { Json }
 import server/http { Created, Reply, Request, Response, Staff }
@@ -15,10 +15,11 @@ pub fn add_routes(edit router: http.Router<Text>) {
   router.with(http.Options { max_body: 1 << 20 }, group => group.write("POST /jobs", create))
   router.read("GET /jobs", list)
   router.read("GET /jobs/:id", show)
+  router.write("PUT /joints/:id", correct)
   router.write("POST /joints/:id/withdrawal", withdraw)
 }
 
-pub data NewJoint { label: Name, features: Features }
+pub data NewJoint is Json { label: Name, features: Features }
 pub type NewJoints = List<NewJoint> where 1 <= it.size <= 200
 pub data NewJob is Json { title: Name, customer: Name, joints: NewJoints }
 
@@ -51,7 +52,36 @@ spec fn is_listed(state: State, job: Text, wanted: NewJoint) -> Bool {
   }
 }
 
-// Takes a joint off the board for good, as when it was described wrongly.
+// Replaces the label and features of a joint that was written down wrongly.
+pub fn correct_joint(edit state: State, tx: Tx, id: Str, new: NewJoint) {
+  access.require_instructor(tx)
+  var joint = error.found(state.joints.get(id))
+  if joint.stage is :withdrawn {
+    fail error.conflict("this joint has been withdrawn", code: "withdrawn")
+  }
+
+  if not state.welds_allow(id, new.features) {
+    fail error.conflict(
+      "this joint was welded under a qualification that doesn't cover those features",
+      code: "welder_not_qualified",
+    )
+  }
+
+  if joint.stage is :claimed(made) and not state.is_in_range(made, new.features) {
+    if state.live_claim(joint, tx.now) is not none {
+      fail error.conflict(
+        "this joint is claimed under a qualification that doesn't cover those features",
+        code: "claimant_not_qualified",
+      )
+    }
+
+    joint.stage = :open  // The claim has ended, but setting the clock back could revive it.
+  }
+
+  state.joints.put(id, Joint { ..joint, label: new.label, features: new.features })
+}
+
+// Takes a joint off the board for good.
 pub fn withdraw_joint(edit state: State, tx: Tx, id: Str) {
   access.require_instructor(tx)
   joint = error.found(state.joints.get(id))
@@ -150,6 +180,13 @@ fn list(_: Staff<Text>, request: Request, wanted: Wanted, filter: Filter) -> Pag
 fn show(_: Staff<Text>, request: Request, id: Str) -> JobView {
   now = Clock.now()
   database.read(request, state => job_view(state, id, now))
+}
+
+fn correct(caller: Staff<Text>, request: Request, id: Str, new: NewJoint) -> Response {
+  database.write(request, caller, (state, tx) => {
+    correct_joint(edit state, tx, id, new)
+    http.json_of(200, joint_view(state, id, state.joint(id), tx.now))
+  })
 }
 
 fn withdraw(caller: Staff<Text>, request: Request, id: Str) -> Response {

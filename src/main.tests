@@ -3,7 +3,7 @@ import server/access_test { Customer }
 import server/request_search
 import server/scenarios
 import ./ranges { Position, Process }
-import ./scene { log_in, mag_standard, sign_up, with_server }
+import ./scene { log_in, mag_standard, plate, sign_up, with_server }
 
 with scenarios
 
@@ -14,6 +14,7 @@ fn set_up_student(name: Str) -> Customer {
   expect head.give_role(student, "student").status() == 204
   job = head.ready_job()
   for moved in [head.hand_over(job), head.take_back(job)] { expect moved.status() == 201 }
+  expect head.correct(head.add_joint(), plate("8"), "Latch").status() == 200
   (released, kept) = (head.add_joint(), head.add_joint())
   for joint in [released, kept] { expect student.claim_joint(joint).status() == 201 }
   expect student.delete("/joints/{released.id}/claim").status() == 204
@@ -39,6 +40,7 @@ fn set_up_student(name: Str) -> Customer {
       "POST /welds/:id/verdict",
       "GET /inspections",
       "GET /joints/:id/cleared",
+      "PUT /joints/:id",
       "POST /joints/:id/withdrawal",
     ],
     leavers: [(spare.client, spare.client.new_request("POST", "/logout", ""))],

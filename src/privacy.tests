@@ -3,7 +3,7 @@
 import server/scenarios { anonymous }
 import server/two_worlds
 import ./scene {
-  created_id, job_of, log_in, mag_standard, plate, record_lists, sign_up, with_server,
+  created_id, job_of, log_in, mag_standard, plate, PostedJoint, record_lists, sign_up, with_server,
 }
 
 with scenarios
@@ -107,6 +107,7 @@ test "Bo can't tell whose job he is welding" {
     expect bo.post("/joints/{board[0]}/weld").status() == 201
     id = head.get("/jobs").text_at("items.0.id")
     _ = (bo.hand_over(id), bo.take_back(id))
+    _ = bo.correct(PostedJoint { id: board[2], job: id }, plate("9"))
   })
 }
 
@@ -118,7 +119,7 @@ test "Bo can't tell that a job which he welded has been handed over" {
     joint = head.add_joint()
     expect head.inspect(created_id(bo.weld(joint)), "passed").status() == 201
     _ = worlds.secretly(owner: head.client, outsiders: [bo.client], () => head.hand_over(joint.job))
-    _ = (bo.hand_over(joint.job), bo.take_back(joint.job))
+    _ = (bo.hand_over(joint.job), bo.take_back(joint.job), bo.correct(joint, plate("9")))
   })
 }
 

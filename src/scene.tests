@@ -105,6 +105,10 @@ pub fn Person.add_joint(self, features: Text = plate("6")) -> PostedJoint {
   PostedJoint { job: created_id(reply), id: reply.text_at("joints.0.id") }
 }
 
+pub fn Person.correct(self, joint: PostedJoint, features: Str, label: Str = "Hinge") -> Reply {
+  @put("/joints/{joint.id}", "\{\"label\":{json.quote(label)},\"features\":{features}}")
+}
+
 pub fn Person.status_of(self, joint: PostedJoint) -> Text {
   @get("/jobs/{joint.job}").text_at("joints.0.status")
 }

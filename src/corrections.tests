@@ -1,0 +1,197 @@
+import server/scenarios { kill, start }
+import ./scene {
+  column, created_id, job_of, log_in, mag_standard, Person, plate, PostedJoint, refusal, sign_up,
+  with_server,
+}
+
+with scenarios
+
+const tig = `"tig"`
+
+// Ann is qualified for flat MAG from 3 to 20 mm, and Bob for flat TIG from 1 to 4 mm. Every weld is
+// sampled.
+fn set_up() -> (Person, Person, Person) {
+  (head, ann, bob) = (log_in("head"), sign_up("ann"), sign_up("bob"))
+  flat_mag = mag_standard
+    .replace(`"mag","mig"`, `"mag"`)
+    .replace(`"flat","vertical_up"`, `"flat"`)
+    .replace("vertical_up", "flat")
+  flat_tig =
+    flat_mag.replace(`"mag"`, tig).replace(`"min_mm":3`, `"min_mm":1`).replace(`"mm":3`, `"mm":1`)
+  _ = (head.qualify(ann, "10", flat_mag), head.qualify(bob, "2", flat_tig))
+  (head, ann, bob)
+}
+
+// Takes in one job, with a joint of 6 mm for each label.
+fn Person.add_joints(self, labels: [Str]) -> List<PostedJoint> {
+  joints = labels.map(label => "\{\"label\":\"{label}\",\"features\":{plate("6")}}").join(",")
+  reply = @post("/jobs", job_of([]).replace("[]", "[{joints}]"))
+  job = created_id(reply)
+  List.filled_by(labels.size, i => PostedJoint { job, id: reply.text_at("joints.{i}.id") })
+}
+
+fn Person.report(self, joint: PostedJoint) -> scenarios.Reply { @get("/jobs/{joint.job}/report") }
+fn Person.claims(self) -> scenarios.Reply { @get("/students/{@id}/claims") }
+
+test "a corrected joint keeps its place, goes to those who are cleared for it, and outlasts a kill" {
+  with_server(() => {
+    (head, ann, bob) = set_up()
+    [hinge, latch, foot] = head.add_joints(["Top hinge", "Latch", "Foot"]) else panic("three")
+    before = head.get("/jobs/{latch.job}")
+    reply = head.correct(latch, plate("2", tig), "Latch plate")
+    expect reply.status() == 200 and reply.text_at("id") == latch.id
+    expect reply.text_at("status") == "open" and reply.json_at("features") == plate("2.00", tig)
+    if each(false, true) {
+      kill()
+      start([])
+    }
+
+    job = head.get("/jobs/{latch.job}")
+    expect List.filled_by(3, i => job.text_at("joints.{i}.label"))
+      == ["Top hinge", "Latch plate", "Foot"]
+    expect job.int_at("joints.size") == 3 and job.json_at("joints.1") == reply.body.trim()
+    for other in ["joints.0", "joints.2"] { expect job.json_at(other) == before.json_at(other) }
+    expect ann.board() == [hinge.id, foot.id]
+    expect refusal(ann.claim_joint(latch)) == "403 not_qualified"
+    expect bob.board() == [latch.id] and column(bob.get("/board"), "label") == ["Latch plate"]
+    expect column(head.get("/joints/{latch.id}/cleared"), "student") == [bob.id]
+  })
+}
+
+test "a joint comes onto a board once it's corrected to within range" {
+  with_server(() => {
+    (head, ann, bob) = set_up()
+    joint = head.add_joint(plate("60"))
+    expect ann.board().is_empty() and bob.board().is_empty()
+    expect head.correct(joint, plate("20.01")).status() == 200
+    expect ann.board().is_empty() and bob.board().is_empty()
+    expect head.correct(joint, plate("20")).status() == 200 and ann.board() == [joint.id]
+
+    weld = created_id(ann.weld(joint))
+    expect head.report(joint).json_at("joints.0.joint.features") == plate("20.00")
+    expect head.report(joint).text_at("joints.0.welds.0.weld.id") == weld
+  })
+}
+
+test "a claim carries on through a correction" {
+  with_server(() => {
+    (head, ann, _) = set_up()
+    joint = head.add_joint()
+    made = ann.claim_joint(joint)
+    scenarios.wait(1h)
+    reply = head.correct(joint, plate("6,8"))
+    expect reply.status() == 200 and reply.text_at("status") == "claimed"
+
+    expect ann.claims().json_at("items.0.features") == plate("6.00,8.00")
+    for field in ["qualification", "claimed_at"] {
+      expect column(ann.claims(), field) == [made.text_at(field)]
+    }
+
+    expect ann.finish(joint).status() == 201
+  })
+}
+
+test "a welded joint's label is corrected while it waits, and after it has gone home" {
+  with_server(() => {
+    (head, ann, _) = set_up()
+    joint = head.add_joints(["Top hnige"])[0]
+    weld = created_id(ann.weld(joint))
+    reply = head.correct(joint, plate("6"), "Top hinge")
+    expect reply.status() == 200 and reply.text_at("status") == "welded"
+    for list in [head.get("/inspections"), ann.welds()] {
+      expect column(list, "label") == ["Top hinge"] and column(list, "called_for") == ["sample"]
+    }
+
+    for path in ["joints.0.joint.label", "joints.0.welds.0.weld.label"] {
+      expect head.report(joint).text_at(path) == "Top hinge"
+    }
+
+    expect head.inspect(weld, "passed").status() == 201
+    expect head.hand_over(joint.job).status() == 201
+    expect head.correct(joint, plate("6"), "Upper hinge").status() == 200
+    expect head.report(joint).text_at("joints.0.joint.label") == "Upper hinge"
+    expect head.job_status(joint.job) == "handed_over"
+    expect head.report(joint).int_at("movements.size") == 1
+  })
+}
+
+test "a correction needs an instructor, a valid body and a joint that's still wanted" {
+  with_server(() => {
+    (head, ann, _) = set_up()
+    joint = head.add_joint()
+    expect ann.correct(joint, plate("8"), "Latch").status() == 403
+    for bad in [
+      head.correct(joint, plate("8"), ""),
+      head.correct(joint, plate("8"), "n".repeat(201)),
+      head.put("/joints/{joint.id}", `{"label":"Latch"}`),
+      head.put("/joints/{joint.id}", "\{\"features\":{plate("8")}}"),
+      head.correct(joint, plate("0")),
+      head.correct(joint, plate("8", `"laser"`)),
+    ] {
+      expect bad.status() == 400
+    }
+
+    expect head.correct(PostedJoint { ..joint, id: "nothing" }, plate("8")).status() == 404
+    expect head.post("/joints/{joint.id}/withdrawal").status() == 204
+    expect refusal(head.correct(joint, plate("8"), "Latch")) == "409 withdrawn"
+    expect refusal(head.correct(joint, plate("6"))) == "409 withdrawn"
+    expect head.report(joint).text_at("joints.0.joint.label") == "Hinge"
+    expect head.report(joint).json_at("joints.0.joint.features") == plate("6.00")
+  })
+}
+
+// A joint is saved just as it was before there were corrections.
+test "a saved joint is corrected, and the same correction again changes nothing" {
+  with_server(() => {
+    (head, ann, _) = set_up()
+    joint = head.add_joint()
+    kill()
+    start([])
+
+    (first, second) = (head.correct(joint, plate("8")), head.correct(joint, plate("8")))
+    expect first.status() == 200 and second.status() == 200 and first.body == second.body
+    expect ann.board() == [joint.id]
+    expect ann.get("/board").json_at("items.0.features") == plate("8.00")
+  })
+}
+
+// Each of these is outside Ann's range in one way.
+fn beyond_ann() -> List<Text> {
+  [plate("20.01"), plate("2.99,6"), plate("6", `"mag","tig"`), plate("6", positions: `"overhead"`)]
+}
+
+test "a claimed joint isn't corrected beyond its claim's range until it's released" {
+  with_server(() => {
+    (head, ann, _) = set_up()
+    joint = head.add_joint()
+    expect ann.claim_joint(joint).status() == 201
+    _ = head.qualify(ann, "12")  // This covers 20.01 mm, but the claim isn't under it.
+    before = (head.report(joint).body, ann.claims().body)
+    for features in beyond_ann() {
+      expect refusal(head.correct(joint, features, "Latch")) == "409 claimant_not_qualified"
+    }
+
+    expect (head.report(joint).body, ann.claims().body) == before
+    expect head.delete("/joints/{joint.id}/claim").status() == 204
+    expect head.correct(joint, plate("20.01")).status() == 200 and ann.weld(joint).status() == 201
+  })
+}
+
+test "a joint isn't corrected beyond its weld's range, whatever became of the weld" {
+  with_server(() => {
+    (head, ann, _) = set_up()
+    joint = head.add_joint()
+    weld = created_id(ann.weld(joint))
+    if each<Str?>(none, "passed", "failed") is some(outcome) {
+      expect head.inspect(weld, outcome).status() == 201
+    }
+
+    before = head.report(joint).body
+    for features in beyond_ann() {
+      expect refusal(head.correct(joint, features, "Latch")) == "409 welder_not_qualified"
+    }
+
+    expect head.report(joint).body == before
+    expect head.correct(joint, plate("3,20")).status() == 200
+  })
+}
