@@ -1,4 +1,5 @@
-import server/scenarios { kill, start }
+import tasks
+import server/scenarios { day, kill, move_clock, start, wait }
 import ./scene {
   column, created_id, job_of, log_in, mag_standard, Person, plate, PostedJoint, refusal, sign_up,
   with_server,
@@ -78,7 +79,7 @@ test "a claim carries on through a correction" {
     (head, ann, _) = set_up()
     joint = head.add_joint()
     made = ann.claim_joint(joint)
-    scenarios.wait(1h)
+    wait(1h)
     reply = head.correct(joint, plate("6,8"))
     expect reply.status() == 200 and reply.text_at("status") == "claimed"
 
@@ -193,5 +194,77 @@ test "a joint isn't corrected beyond its weld's range, whatever became of the we
 
     expect head.report(joint).body == before
     expect head.correct(joint, plate("3,20")).status() == 200
+  })
+}
+
+test "a redone joint stays within the ranges of both its welders, even once those have ended" {
+  with_server(() => {
+    (head, ann, bob) = (log_in("head"), sign_up("ann"), sign_up("bob"))
+    (narrow, wide) = each((ann, bob), (bob, ann))
+    _ = (head.qualify(narrow, "4"), head.qualify(wide, "10"))
+    joint = head.add_joint()
+    expect head.inspect(created_id(ann.weld(joint)), "failed").status() == 201
+    expect bob.weld(joint).status() == 201
+    wait(day * 10)
+
+    expect ann.statuses() == ["lapsed"] and bob.statuses() == ["lapsed"]
+    expect refusal(head.correct(joint, plate("8.01"))) == "409 welder_not_qualified"
+    expect head.correct(joint, plate("8")).text_at("status") == "welded"
+  })
+}
+
+test "a lapsed claim holds up no correction, and comes back with the clock only if it's in range" {
+  with_server(() => {
+    (head, ann, _) = set_up()
+    joint = head.add_joint()
+    expect ann.claim_joint(joint).status() == 201
+    move_clock(day * 10)
+    (mm, status, claim_count, finished) = each(("20", "claimed", 1, 201), ("21", "open", 0, 409))
+    expect head.correct(joint, plate(mm)).text_at("status") == "open"
+
+    move_clock(day * -1)
+    expect head.status_of(joint) == status and ann.claims().int_at("items.size") == claim_count
+    expect ann.finish(joint).status() == finished
+  })
+}
+
+test "of a claim and a correction beyond its range that race, just one is accepted" {
+  with_server(() => {
+    (head, ann, _) = set_up()
+    joint = head.add_joint()
+    statuses = simulate(only: [], () => tasks.map_index(2, i => {
+      (if i == 0 { head.correct(joint, plate("21")) } else { ann.claim_joint(joint) }).status()
+    }))
+
+    found = (statuses, head.status_of(joint), head.report(joint).json_at("joints.0.joint.features"))
+    expect found == ([200, 403], "open", plate("21.00"))
+      or found == ([409, 201], "claimed", plate("6.00"))
+  })
+}
+
+test "a weld and a correction within its range that race are both kept" {
+  with_server(() => {
+    (head, ann, _) = set_up()
+    joint = head.add_joint()
+    expect ann.claim_joint(joint).status() == 201
+    statuses = simulate(only: [], () => tasks.map_index(2, i => {
+      (if i == 0 { head.correct(joint, plate("8")) } else { ann.finish(joint) }).status()
+    }))
+
+    expect statuses == [200, 201] and head.status_of(joint) == "welded"
+    expect head.report(joint).json_at("joints.0.joint.features") == plate("8.00")
+  })
+}
+
+test "whatever fails, a correction is saved whole or not at all" {
+  with_server(() => {
+    (head, _, _) = set_up()
+    joint = head.add_joint()
+    reply = simulate(() => head.correct(joint, plate("8"), "Latch"))
+
+    job = head.get("/jobs/{joint.job}")
+    found = (job.text_at("joints.0.label"), job.json_at("joints.0.features"))
+    expect found == ("Latch", plate("8.00"))
+      or (found == ("Hinge", plate("6.00")) and reply.end is not :status(200))
   })
 }
