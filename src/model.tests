@@ -2,11 +2,11 @@
 // model keeps only lists of what happened, and calls none of the code that it checks.
 import random
 import ./board
-import ./jobs
+import ./jobs { NewJoint }
 import ./progress
 import ./ranges { Features, Millimeters, Piece, Position, Process, Reach }
 import ./sampling { Level, Policy }
-import ./state { Outcome, Standard }
+import ./state { Name, Outcome, Standard }
 import ./workshop { flat_mag, plate, Workshop }
 
 // A standard. A pass qualifies for its own process, for flat and its own position, and from half
@@ -41,6 +41,7 @@ data Skill {
 // `skill` and `holder` are positions in the list of skills, and `task` in the list of tasks.
 data Task {
   id: Text,
+  label: Name = "Hinge",
   processes: List<Process>,
   positions: List<Position>,
   mms: List<Int>,
@@ -274,17 +275,48 @@ fn Term.wait(edit self) {
   }
 }
 
+fn Task.features(self) -> Features {
+  Features {
+    processes: @processes,
+    positions: @positions,
+    thicknesses_mm: @mms.map(mm => Millimeters.units(mm * 100)),
+  }
+}
+
 fn Term.add_joint(edit self) {
   processes = List.filled_by(1 + @rng.below(2), _ => @process())
   positions = List.filled_by(1 + @rng.below(2), _ => @position())
   mms = List.filled_by(1 + @rng.below(2), _ => @mm())
-  id = @shop.add_joint(Features {
-    processes,
-    positions,
-    thicknesses_mm: mms.map(mm => Millimeters.units(mm * 100)),
-  })
+  var task = Task { id: "", processes, positions, mms }
+  task.id = @shop.add_joint(task.features())
+  @model.tasks.push(task)
+}
 
-  @model.tasks.push(Task { id, processes, positions, mms })
+// It draws one thing afresh, so that a claimed or welded task often stays within range.
+fn Term.correct(edit self, task: Size) {
+  who = @caller()
+  var new = copy @model.tasks[task]
+  match @rng.below(4) {
+    0 => new.label = "Latch {@rng.below(2)}"
+    1 => new.processes = [@process()]
+    2 => new.positions = [@position()]
+    else => new.mms = [@mm()]
+  }
+
+  if new.holder is some(skill)
+      and not @model.skills[skill].is_current(@shop.now)
+      and not @model.skills[skill].covers(new) {
+    new.holder = none
+  }
+
+  relied_on = @model.welds.filter(weld => weld.task == task).map(weld => weld.skill)
+  is_allowed = who == "tutor"
+    and not new.is_withdrawn
+    and relied_on.all(skill => @model.skills[skill].covers(new))
+    and (new.holder.map(skill => @model.skills[skill].covers(new)) else true)
+  expect @shop.correct(who, new.id, NewJoint { label: new.label, features: new.features() })
+    == is_allowed
+  if is_allowed { @model.tasks[task] = new }
 }
 
 fn Term.claim_joint(edit self, student: Str, task: Size) {
@@ -388,7 +420,7 @@ fn Term.take_back(edit self, task: Size) {
 }
 
 fn Term.step(edit self) {
-  match @rng.below(76) {
+  match @rng.below(86) {
     0..=6 => @test_piece()
     7..=15 => @add_joint()
     16..=18 => @wait()
@@ -397,6 +429,10 @@ fn Term.step(edit self) {
     29..=30 => if not @model.skills.is_empty() { @revoke(@rng.below(@model.skills.size)) }
     31..=40 => if not @model.tasks.is_empty() { @hand_over(@rng.below(@model.tasks.size)) }
     41..=46 => if not @model.tasks.is_empty() { @take_back(@rng.below(@model.tasks.size)) }
+    47..=52 => if not @model.tasks.is_empty() { @correct(@rng.below(@model.tasks.size)) }
+    53..=56 => for task in 0..@model.tasks.size {
+      if @model.tasks[task].holder is not none { @correct(task) }  // Few are held at any one time.
+    }
     else => if not @model.tasks.is_empty() {
       (student, task) = (@student(), @rng.below(@model.tasks.size))
       if @rng.below(5) > 0 { @claim_joint(student, task) }
@@ -422,6 +458,7 @@ fn Term.compare(self) {
 
   for at, task in @model.tasks {
     joint = state.joint(task.id)
+    expect joint.label == task.label and joint.features == task.features()
     expect jobs.joint_view(state, task.id, joint, now).status.name == @model.status(at, now)
     expect progress.is_ready(state, joint.job) == @model.is_ready(at)
     expect progress.status(state, joint.job).name == @model.job_status(at)
@@ -444,7 +481,7 @@ fn Term.compare(self) {
 test "a term's work agrees with the model" (seed: u32) {
   set_time_limit(120s)
   var term = Term { rng: random.new(seed) }
-  for _ in 0..380 {
+  for _ in 0..430 {
     term.step()
     term.compare()
   }

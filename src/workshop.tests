@@ -130,6 +130,10 @@ pub fn Workshop.release(edit self, who: Str, joint: Str) -> Bool {
   @accepts(who, (state, tx) => claims.release_joint(edit state, tx, joint))
 }
 
+pub fn Workshop.correct(edit self, who: Str, joint: Str, new: NewJoint) -> Bool {
+  @accepts(who, (state, tx) => jobs.correct_joint(edit state, tx, joint, new))
+}
+
 pub fn Workshop.withdraw(edit self, who: Str, joint: Str) -> Bool {
   @accepts(who, (state, tx) => jobs.withdraw_joint(edit state, tx, joint))
 }
