@@ -8,7 +8,8 @@ import ./access
 import ./paging { Page, Wanted }
 import ./progress { Status }
 import ./ranges { Features }
-import ./state { database, Direction, Job, Joint, Name, State }
+import ./soundness { is_sound }
+import ./state { Claim, database, Direction, Job, Joint, Name, State }
 
 pub fn add_routes(edit router: http.Router<Text>) {
   // The largest job is more than the usual limit on a body.
@@ -54,6 +55,42 @@ spec fn is_listed(state: State, job: Text, wanted: NewJoint) -> Bool {
 
 // Replaces the label and features of a joint that was written down wrongly.
 pub fn correct_joint(edit state: State, tx: Tx, id: Str, new: NewJoint) {
+  claim succeeds
+    == (tx.role >= access.instructor
+      and (old state).joints.row(id) is some(was)
+      and was.stage is not :withdrawn
+      and (old state).welds_allow(id, new.features)
+      and if standing_claim(old state, was, tx.now) is some(made) {
+        (old state).is_in_range(made, new.features)
+      })
+
+  // No claim or weld ever stands in the way of mending a label.
+  claim if is_sound(old state)
+      and tx.role >= access.instructor
+      and (old state).joints.row(id) is some(was)
+      and was.stage is not :withdrawn
+      and was.features == new.features {
+    succeeds and state.joints.row(id) == Joint { ..was, label: new.label }
+  }
+
+  // It's stored as the instructor gave it, and nobody loses a claim that stands, or a weld.
+  claim if succeeds {
+    (old state).joints.row(id) is some(was)
+      and state.joints.row(id) is some(joint)
+      and joint == Joint { ..was, label: new.label, features: new.features, stage: joint.stage }
+      and (joint.stage == was.stage
+        or (was.stage is :claimed(_)
+          and standing_claim(old state, was, tx.now) is none
+          and joint.stage is :open))
+  }
+
+  claim every other: Text {
+    if other != id { state.joints.row(other) == (old state).joints.row(other) }
+  }
+
+  claim identical(state, State { ..old state, joints: state.joints })
+  claim if fails { identical(state, old state) }
+
   access.require_instructor(tx)
   var joint = error.found(state.joints.get(id))
   if joint.stage is :withdrawn {
@@ -79,6 +116,12 @@ pub fn correct_joint(edit state: State, tx: Tx, id: Str, new: NewJoint) {
   }
 
   state.joints.put(id, Joint { ..joint, label: new.label, features: new.features })
+}
+
+spec fn standing_claim(state: State, joint: Joint, now: Moment) -> Claim? {
+  :claimed(made) = joint.stage else return none
+  held = state.qualifications.row(made.qualification_key()) else return none
+  if held.status(now) is :current { made } else { none }
 }
 
 // Takes a joint off the board for good.

@@ -5,6 +5,7 @@ import ./state { State }
 pub spec fn is_sound(state: State) -> Bool {
   no_joint_rests_on_a_bad_weld(state)
     and no_weld_is_out_of_range(state)
+    and no_claim_is_out_of_range(state)
     and nobody_qualifies_themselves(state)
     and no_failure_is_forgotten(state)
     and no_extra_is_put_off(state)
@@ -32,6 +33,16 @@ spec fn no_weld_is_out_of_range(state: State) -> Bool {
     if state.welds.row(id) is some(weld) {
       state.joints.row(weld.joint) is some(joint)
         and state.qualifications.row((weld.made.student, weld.made.qualification)) is some(held)
+        and held.range.covers(joint.features)
+    }
+  }
+}
+
+// No student holds a joint that's beyond the qualification that they claimed it under.
+spec fn no_claim_is_out_of_range(state: State) -> Bool {
+  every id: Text {
+    if state.joints.row(id) is some(joint) and joint.stage is :claimed(made) {
+      state.qualifications.row((made.student, made.qualification)) is some(held)
         and held.range.covers(joint.features)
     }
   }

@@ -194,11 +194,20 @@ pub spec fn State.is_weld_of(self, id: Str, job: Str) -> Bool {
 
 // Whether the claim's qualification reaches those features, whatever its status.
 pub fn State.is_in_range(self, made: Claim, features: Features) -> Bool {
+  // The rule on corrections calls this and the next too, so it can't catch a slip in them.
+  claim result
+    == (@qualifications.row((made.student, made.qualification)) is some(held)
+      and held.range.covers(features))
+
   @qualifications.get(made.qualification_key()) is some(held) and held.range.covers(features)
 }
 
 // Whether each of the joint's welds, failed or not, was made under a range that has those features.
 pub fn State.welds_allow(self, joint: Str, features: Features) -> Bool {
+  claim result == every id: Text {
+    if @welds.row(id) is some(weld) and weld.joint == joint { @is_in_range(weld.made, features) }
+  }
+
   welds = @welds.all_with_key(it => it.joint, joint).to_list()
   welds.all(((_, weld)) => @is_in_range(weld.made, features))
 }
