@@ -12,7 +12,7 @@ data Joined is Json { id: Text, token: Text }
 data Made is Json { id: Text }
 data Job is Json { id: Text, joints: List<Made> }
 data Board is Json { total: Int }
-data Weld { id: Text, called_for: Text? }
+data Weld { id: Text, label: Text, called_for: Text? }
 data Welder { welder: Text, weld: Weld }
 data Joint { welds: List<Welder> }
 data Report is Json { joints: List<Joint> }
@@ -33,12 +33,16 @@ const standard = `{"name":"Plate","lapse_days":180,`
 
 fn list_of(item: Str, count: Size) -> Text { "[{List.filled(count, Text(item)).join(",")}]" }
 
+fn largest_joint(label: Str, mm: Str) -> Text {
+  features = "\{\"processes\":{list_of(`"flux_cored"`, 20)},"
+    + "\"positions\":{list_of(`"vertical_down"`, 20)},\"thicknesses_mm\":{list_of(mm, 20)}}"
+  "\{\"label\":{json.quote(label)},\"features\":{features}}"
+}
+
 // Every text and list is as long as it may be.
 fn largest_job() -> Text {
   name = json.quote("n".repeat(200))
-  features = "\{\"processes\":{list_of(`"flux_cored"`, 20)},"
-    + "\"positions\":{list_of(`"vertical_down"`, 20)},\"thicknesses_mm\":{list_of("1000.00", 20)}}"
-  joints = list_of("\{\"label\":{name},\"features\":{features}}", joints_per_job)
+  joints = list_of(largest_joint("n".repeat(200), "1000.00"), joints_per_job)
   "\{\"title\":{name},\"customer\":{name},\"joints\":{joints}}"
 }
 
@@ -100,6 +104,16 @@ fn move(head: web.Client, job: Job, kind: Str) -> Text {
   head.post_json<Moved>("/jobs/{job.id}/{kind}", note).status
 }
 
+fn correct_all(head: web.Client, job: Job) {
+  label = "c".repeat(200)
+  for joint in job.joints {
+    body = web.Body.bytes("application/json", copy largest_joint(label, "999.99").bytes)
+    _ = head.request("/joints/{joint.id}", web.Request { method: "PUT", body })
+  }
+
+  if welds_of(head, job).any(weld => weld.label != label) { panic("a joint wasn't corrected") }
+}
+
 // One suspension holds thousands of welds, and a return catches up with those that were away.
 fn suspend_and_return(head: web.Client, jobs: [Job]) {
   (cy_id, cy) = enter("/join", "cy")
@@ -110,6 +124,7 @@ fn suspend_and_return(head: web.Client, jobs: [Job]) {
   }
 
   if move(head, jobs[0], "handover") != "handed_over" { panic("the job didn't leave") }
+  correct_all(head, jobs[0])
   for weld in welds[1][..2] { judge(head, weld, "failed") }
   for job in jobs[2..] {
     if welds_of(head, job).any(weld => weld.called_for is none) { panic("a weld wasn't held") }
