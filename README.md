@@ -59,6 +59,10 @@ A job's `status` is the first of these that applies: `handed_over` (away and rea
 suspensions call in only the welds that are in the workshop, and catch up when a job returns. To
 recall a student's work from customers, revoke the qualification, and see `/jobs?status=recalled`.
 
+An instructor can correct a joint's label and features at any stage, unless it's withdrawn. But the
+new features have to stay within the qualification that it's claimed under, and those that its welds
+were made under. To correct a claimed joint beyond that, release it first.
+
 | Route | Who | What for |
 |-|-|-|
 | `POST /join`, `/login`, `/logout`; `GET /healthz` | Anyone | Accounts, and readiness |
@@ -73,6 +77,7 @@ recall a student's work from customers, revoke the qualification, and see `/jobs
 | `POST /students/:id/qualifications/:id/revocation` | Instructors | End one that was recorded wrongly. Its welds that were neither called in nor inspected are called in as `revoked` |
 | `POST /jobs`; `GET /jobs`, `/jobs/:id` | Instructors | Repair work. The list takes a `status` |
 | `POST /jobs/:id/handover`, `/jobs/:id/return` | Instructors | `{"note": …}`: who collected a ready job, or why it came back. The job and its report list these as `movements` |
+| `PUT /joints/:id` | Instructors | `{"label": …, "features": …}`: correct a joint. A 409 is `withdrawn`, `welder_not_qualified` or `claimant_not_qualified` |
 | `POST /joints/:id/withdrawal` | Instructors | Take a joint off the board |
 | `GET /joints/:id/cleared` | Instructors | Who could weld it today |
 | `GET /inspections` | Instructors | Welds that are waiting in the workshop, oldest first |
@@ -91,6 +96,8 @@ setting that back can undo a lapse. They say nothing of a request that panics, w
 **Of every change, by any route** (src/rules.stet). These are checked again before each is saved.
 - A joint is claimed or welded only under one current qualification of that student's, which covers
   all of its processes, positions and thicknesses. It becomes welded only by a new weld of its own.
+- A corrected joint stays in its job, and within the range of its claim and of each of its welds. A
+  withdrawn one isn't corrected.
 - A qualification comes only from a passed test piece, with just the range that its standard gives,
   and a passed piece always gives one. A standard covers its own piece, and takes none once retired.
 - A passed piece replaces that student's other qualifications under its standard, and nothing else
@@ -116,14 +123,16 @@ setting that back can undo a lapse. They say nothing of a request that panics, w
 - A job leaves only when it's ready, and nobody claims or welds a joint of it while it's away. Its
   handovers and returns alternate, and its welds go and come back with it.
 - Test pieces, welds, verdicts and movements are never backdated, removed or rewritten.
-- Only instructors set standards, take in and move jobs, and judge work. Nobody judges their own.
+- Only instructors set standards, take in and move jobs, correct joints, and judge work. Nobody
+  judges their own.
 
 **Of all the stored data** (src/soundness.stet), if it began empty and only this program has changed
-it. No welded joint rests on a failed or missing weld, no weld is outside its qualification's range,
-nobody has qualified themselves, no qualification with two failed welds is current, no extra is put
-off, and no weld is recorded as following a failure that's still to come. No joint of a job that's
-away is claimed, and a weld is marked as away just when its job is. The proofs that no change puts
-off an extra, about a ready job, and about work and welds that are away rest on this.
+it. No welded joint rests on a failed or missing weld, no weld or claim is outside its
+qualification's range, nobody has qualified themselves, no qualification with two failed welds is
+current, no extra is put off, and no weld is recorded as following a failure that's still to come.
+No joint of a job that's away is claimed, and a weld is marked as away just when its job is. The
+proofs that no change puts off an extra, about a ready job, about work and welds that are away, and
+about correcting a label alone rest on this.
 
 **Of the functions that the routes call.** That a route passes them the request, and sends their
 answer, is only tested.
@@ -132,6 +141,11 @@ answer, is only tested.
   with the result that the instructor gave.
 - An instructor's job is accepted, and each of its joints is stored under it, open and with the
   features that they gave. A standard is stored as they gave it.
+- An instructor's correction is accepted just when the joint isn't withdrawn, and the new features
+  are within the range of each of its welds and of any claim that still stands. So one of the label
+  alone is accepted unless the joint is withdrawn, and sending what it has changes nothing.
+- A correction is stored as it was given, and changes no other joint or record. The joint keeps its
+  stage, except that a claim which had already ended may be released. A refused one changes nothing.
 - A joint is offered and claimed under the student's covering qualification that lapses first.
 - A board has every joint that the student could claim and no other, in order of when the offered
   qualification lapses. Its pages, its order within a tie, and that it has no joint twice are only
@@ -167,5 +181,5 @@ board's total, a list's order and cursors, timing, or a route that's added later
 The tests break each rule on purpose, and compare random terms of work with a plain model, under
 standards that differ in range, lapse time and sampling. They also have simultaneous requests,
 crashes and disk faults. The built server is tried with a board of nearly 10,000 joints, a
-revocation and a suspension that each call in some 1,500 to 2,000 welds, and the handover and return
-of a job with 200.
+revocation and a suspension that each call in some 1,500 to 2,000 welds, and the handover,
+correction and return of a job with 200.
