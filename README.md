@@ -91,7 +91,9 @@ retry a write safely, send an `idempotency-key` header. A refusal has an `error`
 
 ## What's proved
 The proofs trust the library's store, paging, sign-in and random numbers, and the machine's clock:
-setting that back can undo a lapse. They say nothing of a request that panics, which saves nothing.
+setting that back can undo a lapse. They take each account to be a different person, though anyone
+can sign up twice. A request that's "accepted" below can still fail and save nothing: if it panics,
+if the disk is full, or if it calls in more welds than can be saved in about a second (NOTES.md).
 
 **Of every change, by any route** (src/rules.stet). These are checked again before each is saved.
 - A joint is claimed or welded only under one current qualification of that student's, which covers
@@ -113,34 +115,42 @@ setting that back can undo a lapse. They say nothing of a request that panics, w
   only in the workshop, under a suspended qualification, and once its student owes no extras.
 - Only a verdict moves the sampling level. A failure brings the highest rate, and that eases one
   level at a time, after a full run of passes. After a failure, a pass counts just if its weld was
-  finished since the latest one. For a weld that the first release saved, that's only tested.
+  finished since the latest failure. For a weld that the first release saved, which came first is
+  only tested.
 - Each failure orders exactly the set number of extras. Each is called in from that student's welds
   in the workshop that had been neither called in nor inspected, or stays owed only while there's no
   such weld.
 - A new weld that replaces a failed one is called in as rework, and doesn't use up an extra. Any
   other is called in as an extra if one is owed.
-- Nobody takes over a claim that still stands, and only its student or an instructor ends it.
+- Nobody takes over a claim that still stands, and only its student or an instructor releases it.
 - A job leaves only when it's ready, and nobody claims or welds a joint of it while it's away. Its
   handovers and returns alternate, and its welds go and come back with it.
 - Test pieces, welds, verdicts and movements are never backdated, removed or rewritten.
 - Only instructors set standards, take in and move jobs, correct joints, and judge work. Nobody
   judges their own.
 
-**Of all the stored data** (src/soundness.stet), if it began empty and only this program has changed
-it. No welded joint rests on a failed or missing weld, no weld or claim is outside its
-qualification's range, nobody has qualified themselves, no qualification with two failed welds is
-current, no extra is put off, and no weld is recorded as following a failure that's still to come.
-No joint of a job that's away is claimed, and a weld is marked as away just when its job is. The
-proofs that no change puts off an extra, about a ready job, about work and welds that are away, and
-about correcting a label alone rest on this.
+**Of all the stored data** (src/soundness.stet), if it began empty and only this release has changed
+it.
+- A joint that reads `welded` has a weld of its own that hasn't failed.
+- No weld or claim is outside its qualification's range, and nobody has qualified themselves.
+- No qualification with two failed welds is current. A weld that was made before a failure is never
+  recorded as made after it.
+- A student who owes an extra has no weld in the workshop that could be taken for it.
+- No joint of a job that's away is claimed, and a weld is marked as away just when its job is.
+
+Some other rules here rest on those facts, so they aren't proved for data from an earlier release:
+that an extra stays owed only while no weld can be taken, that a ready job has no failed joint, that
+a job's welds go with it and nobody works on it while it's away, and that a label can be corrected.
 
 **Of the functions that the routes call.** That a route passes them the request, and sends their
 answer, is only tested.
 - A claim is accepted just when the joint is free and in the workshop, and the student is cleared
   for it. A valid weld, verdict or test piece is accepted too, and a verdict or a piece is stored
   with the result that the instructor gave.
-- An instructor's job is accepted, and each of its joints is stored under it, open and with the
-  features that they gave. A standard is stored as they gave it.
+- An instructor's job is accepted, and has an open joint with each label and features that they
+  gave. That it has just as many joints as they gave, even if two are alike, is only tested, and so
+  are its title and customer.
+- A standard is stored as the instructor gave it.
 - An instructor's correction is accepted just when the joint isn't withdrawn, and the new features
   are within the range of each of its welds and of any claim that still stands. So one of the label
   alone is accepted unless the joint is withdrawn, and sending what it has changes nothing.
@@ -150,25 +160,31 @@ answer, is only tested.
 - A board has every joint that the student could claim and no other, in order of when the offered
   qualification lapses. Its pages, its order within a tie, and that it has no joint twice are only
   tested.
-- An instructor can revoke any qualification, which ends that one and no other. Revoking it again
-  leaves none of its welds unseen either.
+- An instructor can revoke any qualification, which ends that one and no other. Even if it was
+  already revoked, each of its welds is then inspected or waiting to be.
 - After a passed piece, the new qualification is the student's only current one under its standard.
-- Each weld gets one draw from 0 to 99, and is called in if that's under its qualification's rate.
+- Each new weld gets one random number from 0 to 99, and is called in if that's under its
+  qualification's sampling percentage.
 - A job isn't called ready while a joint that's still wanted is unwelded, has failed or waits for
-  inspection. Its status is the first that applies, going by each joint's latest weld.
+  inspection. Its status is the first that applies, in the order given above.
 - An instructor's handover is accepted just when the job's status is `ready`, and a return just when
   it's away. Each is stored with their note.
 
-**Of what a student is shown** (src/privacy.stet, and the claims on each list). The four lists of a
-student's record need a permit, which only that student or an instructor gets. Every item in them,
-and `extras_owed`, is that student's own. How such an item or an offer on the board is shown depends
-on no other student's record, and on no job's customer or movements. This doesn't cover refusals, the
-board's total, a list's order and cursors, timing, or a route that's added later.
+**Of what a student is shown** (src/privacy.stet, and the claims on each list).
+- A student's lists of test pieces, qualifications, claims and welds are made only for that student
+  or an instructor. Every item in them, and `extras_owed`, is that student's own.
+- No such item, and no offer on the board, shows anything from another student's record, a job's
+  `customer` or its `movements`.
+
+That a weld doesn't say whether its job is away is only tested, and a student's own record can still
+give hints. `rework` means that an earlier weld failed, and a weld that isn't called in while they
+owe an extra must be away. The proofs also leave out refusals, the board's total, a list's order and
+cursors, timing, and any route that's added later.
 
 ## What's only tested
-- That no reply gives away another student's record in those other ways, apart from timing and a
-  joint's return to the board (NOTES.md). Scenes are played twice with one secret changed, and every
-  route has to answer an outsider the same.
+- That no refusal, total, order or cursor gives away another student's record. Scenes are played
+  twice with one secret changed, and every route has to answer an outsider the same. Timing isn't
+  tested, and a joint's return to the board is a known hint (NOTES.md).
 - Who may call each route, who may appoint an instructor, that the newest head can shut out anyone
   else, and that a session which has logged out or a person who has left is shut out.
 - Which of a student's welds are picked as extras, at a failure or a return, and that a valid
