@@ -23,17 +23,6 @@ fn set_up() -> (Person, Person, Person) {
   (head, ann, bob)
 }
 
-// Takes in one job, with a joint of 6 mm for each label.
-fn Person.add_joints(self, labels: [Str]) -> List<PostedJoint> {
-  joints = labels.map(label => "\{\"label\":\"{label}\",\"features\":{plate("6")}}").join(",")
-  reply = @post("/jobs", job_of([]).replace("[]", "[{joints}]"))
-  job = created_id(reply)
-  List.filled_by(labels.size, i => PostedJoint { job, id: reply.text_at("joints.{i}.id") })
-}
-
-fn Person.report(self, joint: PostedJoint) -> scenarios.Reply { @get("/jobs/{joint.job}/report") }
-fn Person.claims(self) -> scenarios.Reply { @get("/students/{@id}/claims") }
-
 test "a corrected joint keeps its place, goes to those who are cleared for it, and outlasts a kill" {
   with_server(() => {
     (head, ann, bob) = set_up()

@@ -66,6 +66,25 @@ pub fn Person.qualify(self, student: Person, mm: Str = "10", standard: Str = mag
   created_id(@judge_piece(student, created_id(@post("/standards", standard)), mm))
 }
 
+pub data Cast { head: Person, ann: Person, bob: Person, di: Person }
+
+// Ann and Di are qualified for flat MAG from 3 to 20 mm, and Bob from 3 to 40 mm. Di is an
+// instructor.
+pub fn cast() -> Cast {
+  (head, ann, bob, di) = (log_in("head"), sign_up("ann"), sign_up("bob"), sign_up("di"))
+  flat_mag = sampled_at(20, 20, 50)
+    .replace(`"mag","mig"`, `"mag"`)
+    .replace(`"flat","vertical_up"`, `"flat"`)
+    .replace("vertical_up", "flat")
+    .replace(`"max_mm":12`, `"max_mm":20`)
+  for (welder, mm) in [(ann, "10"), (bob, "20"), (di, "10")] {
+    _ = head.qualify(welder, mm, flat_mag)
+  }
+
+  expect head.give_role(di, "instructor").status() == 204
+  Cast { head, ann, bob, di }
+}
+
 // The lists under /students/:student.
 pub const record_lists: List<Text> = ["test-pieces", "qualifications", "claims", "welds"]
 
@@ -105,6 +124,17 @@ pub fn Person.add_joint(self, features: Text = plate("6")) -> PostedJoint {
   PostedJoint { job: created_id(reply), id: reply.text_at("joints.0.id") }
 }
 
+// Takes in one job, with a joint of 6 mm for each label.
+pub fn Person.add_joints(self, labels: [Str]) -> List<PostedJoint> {
+  joints = labels.map(label => "\{\"label\":\"{label}\",\"features\":{plate("6")}}").join(",")
+  reply = @post("/jobs", job_of([]).replace("[]", "[{joints}]"))
+  job = created_id(reply)
+  List.filled_by(labels.size, i => PostedJoint { job, id: reply.text_at("joints.{i}.id") })
+}
+
+pub fn Person.report(self, joint: PostedJoint) -> Reply { @get("/jobs/{joint.job}/report") }
+pub fn Person.claims(self) -> Reply { @get("/students/{@id}/claims") }
+
 pub fn Person.correct(self, joint: PostedJoint, features: Str, label: Str = "Hinge") -> Reply {
   @put("/joints/{joint.id}", "\{\"label\":{json.quote(label)},\"features\":{features}}")
 }
@@ -133,6 +163,17 @@ pub fn Person.welds(self) -> Reply { @get("/students/{@id}/welds?limit=200") }
 pub fn Person.weld(self, joint: PostedJoint) -> Reply {
   expect @claim_joint(joint).status() == 201
   @finish(joint)
+}
+
+// These two have the server draw a number that the random sample doesn't pick.
+pub fn Person.finish_unsampled(self, joint: PostedJoint) -> Reply {
+  Random.below.answer_next(99)
+  @finish(joint)
+}
+
+pub fn Person.weld_unsampled(self, joint: PostedJoint) -> Reply {
+  expect @claim_joint(joint).status() == 201
+  @finish_unsampled(joint)
 }
 
 // Has the student weld until one isn't sampled, and returns its joint and its id. Any sample on the
