@@ -135,8 +135,26 @@ pub fn Person.add_joints(self, labels: [Str]) -> List<PostedJoint> {
 pub fn Person.report(self, joint: PostedJoint) -> Reply { @get("/jobs/{joint.job}/report") }
 pub fn Person.claims(self) -> Reply { @get("/students/{@id}/claims") }
 
+fn joint_of(features: Str, label: Str) -> Text {
+  "\{\"label\":{json.quote(label)},\"features\":{features}}"
+}
+
 pub fn Person.correct(self, joint: PostedJoint, features: Str, label: Str = "Hinge") -> Reply {
-  @put("/joints/{joint.id}", "\{\"label\":{json.quote(label)},\"features\":{features}}")
+  @put("/joints/{joint.id}", joint_of(features, label))
+}
+
+pub fn Person.replace_joint(
+  self,
+  joint: PostedJoint,
+  features: Str,
+  label: Str = "Hinge",
+) -> Reply {
+  @post("/joints/{joint.id}/replacement", joint_of(features, label))
+}
+
+// Returns the joint that takes its place.
+pub fn Person.replaced(self, joint: PostedJoint, features: Str) -> PostedJoint {
+  PostedJoint { ..joint, id: created_id(@replace_joint(joint, features)) }
 }
 
 pub fn Person.status_of(self, joint: PostedJoint) -> Text {
