@@ -1,5 +1,8 @@
 import server/scenarios { kill, start }
-import ./scene { cast, Cast, column, created_id, plate, PostedJoint, refusal, with_server }
+import ./scene {
+  Person, cast, Cast, column, created_id, mag_standard, plate, PostedJoint, refusal, sign_up,
+  with_server,
+}
 
 with scenarios
 
@@ -47,5 +50,67 @@ test "a passed joint that turns out to be beyond its welder is replaced, and its
     expect head.job_status(hinge.job) == "awaiting_inspection"
     expect head.inspect(created_id(redone), "passed").status() == 201
     expect head.job_status(hinge.job) == "ready"
+  })
+}
+
+type Welder = ann | bob
+type Event = take_on(Welder) | finish | pass | failure | handover | comeback
+type History = List<Event> where it.size <= 10
+
+// Many of these are refused, and then change nothing.
+fn play(people: Cast, joint: PostedJoint, history: [Event]) {
+  Cast { head, ann, bob, .. } = people
+  for event in history {
+    match event {
+      :take_on(welder) => _ = (if welder is :ann { ann } else { bob }).claim_joint(joint)
+      :finish => _ = (ann.finish_unsampled(joint), bob.finish_unsampled(joint))
+      :pass => judge_latest(head, joint, "passed")
+      :failure => judge_latest(head, joint, "failed")
+      :handover => _ = head.hand_over(joint.job)
+      :comeback => _ = head.take_back(joint.job)
+    }
+  }
+}
+
+fn judge_latest(head: Person, joint: PostedJoint, outcome: Str) {
+  report = head.report(joint)
+  count = report.int_at("joints.0.welds.size")
+  if count > 0 {
+    _ = head.inspect(report.text_at("joints.0.welds.{count - 1}.weld.id"), outcome)
+  }
+}
+
+test "whatever became of a joint, it can be put right, and goes home only as a cleared weld" (
+  first: Welder,
+  history: History,
+) {
+  set_time_limit(120s)
+  with_server(() => {
+    people = cast()
+    (head, cy) = (people.head, sign_up("cy"))
+    _ = head.qualify(cy, "12", mag_standard.replace(`"percent":200`, `"percent":500`))
+    joint = head.add_joint()
+    play(people, joint, [Event.take_on(first)] + history)
+
+    // Bob is cleared for the first of these, and only Cy for the second.
+    mm = each("30.00", "50.00")
+    _ = head.delete("/joints/{joint.id}/claim")
+    judge_latest(head, joint, "passed")
+    record = head.report(joint).json_at("joints.0.welds")
+    is_corrected = head.correct(joint, plate(mm)).status() == 200
+    (wanted, at) = if is_corrected { (joint, 0) } else { (head.replaced(joint, plate(mm)), 1) }
+
+    report = head.report(joint)
+    expect report.json_at("joints.0.welds") == record
+    expect report.json_at("joints.{at}.joint.features") == plate(mm)
+    if report.json_at("is_ready") == "true" {
+      latest = report.int_at("joints.{at}.welds.size") - 1
+      expect mm == "30.00" and report.text_at("joints.{at}.welds.{latest}.welder") == "bob"
+    } else {
+      _ = head.take_back(joint.job)
+      expect refusal(head.hand_over(joint.job)) == "409 not_ready"
+      expect head.inspect(created_id(cy.weld(wanted)), "passed").status() == 201
+      expect head.hand_over(joint.job).status() == 201
+    }
   })
 }
