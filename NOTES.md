@@ -1,16 +1,7 @@
 # Notes
 
 ## Open questions
-The ticket for corrections allows one at any stage, but SPEC.md and rule 1 say that a qualification
-covers each joint that's claimed or welded. Where they clash, the rule is kept and the correction
-gets 409.
-- What should happen when a welded joint turns out to be outside its welder's range? Today the
-  correction is refused, even if that weld failed, and the joint keeps its wrong features. To have it
-  redone, fail the weld, withdraw the joint and take it in again. That counts against the student,
-  and can't be done once the weld has passed.
-- Should a correction that takes a joint outside its claim's qualification end the claim, or move it
-  to another of the student's that covers it? Today it does neither. An instructor releases the
-  joint, and then corrects it.
+None.
 
 ## Rules that must always hold
 1. Nobody claims or finishes a joint unless one current qualification of theirs covers all of it.
@@ -41,6 +32,7 @@ gets 409.
     does a return, for those that come back.
 14. Only an instructor corrects a joint. A correction changes no other joint, and one that's refused
     changes nothing.
+15. A replacement loses or rewrites no weld or verdict, and changes no other joint.
 
 ## Other rules
 - A correction replaces a joint's label and features at any stage, even while its job is away, and
@@ -51,6 +43,9 @@ gets 409.
   stands, even if another of the student's would cover them.
 - A claim that has ended holds up no correction. If its qualification doesn't cover the new
   features, it's released, so that setting the clock back can't revive it.
+- A replacement needs no reason, so its features may be the same as before, or still within the
+  welder's range. Any instructor may make one, even of a joint that they welded. The new joint can
+  be corrected, withdrawn or replaced like any other, and no reply says which one it replaced.
 - A job is away from a handover until its next return, and so are its joints and welds. Movements
   are listed in the order that they happened, whatever the clock says.
 - A weld that's away can be given a verdict, which counts like any other. If it fails, its joint
@@ -95,8 +90,8 @@ gets 409.
 - Extras are taken from unchecked welds in the workshop: the newest under the same qualification
   first, and then the student's newest others. That may hold up a job that was ready. If there are
   too few, the rest stay owed, for their next welds or returns under whichever qualification.
-- A new weld is called in as rework if it replaces a failed weld, whoever makes it, or else as an
-  extra if one is owed, or else by the random sample.
+- A new weld is called in as rework if it redoes a failed weld or a replaced joint, whoever makes
+  it, or else as an extra if one is owed, or else by the random sample.
 - Revoking works whatever the qualification's status, so revoking again calls in any welds that an
   earlier release left. What the student owes doesn't change.
 - An instructor may inspect any weld, called in or not, and the result counts like any other.
@@ -104,7 +99,8 @@ gets 409.
 - The first release saved only clock times, which can't tell whether a weld or a failure came first.
   So after a failure, the pass of a weld that it saved counts only if the failed joint had been
   welded again, by that weld or an earlier one. Saved levels and runs stand.
-- Verdicts are final. A welded joint can't be withdrawn, and a withdrawn one doesn't come back.
+- Verdicts are final. A welded joint is withdrawn only by replacing it, and a withdrawn one doesn't
+  come back.
 - The report names each joint's welders, with the qualification that cleared them at the time, and
   not everyone who could have welded it.
 - Anyone can sign up under any free name, even one that looks like a classmate's, so check an id
@@ -119,4 +115,5 @@ gets 409.
 - A revocation is one change, and so is a failure that suspends. The store gives each about a
   second, which is enough to call in tens of thousands of welds. Past that it gets 422, and nothing
   is saved.
-- A job has up to 200 joints, a name up to 200 bytes, and a verdict's remarks up to 4,000.
+- A job is taken in with up to 200 joints, and replacements may add any number. A name has up to
+  200 bytes, and a verdict's remarks up to 4,000.

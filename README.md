@@ -63,6 +63,11 @@ An instructor can correct a joint's label and features at any stage, unless it's
 new features have to stay within the qualification that it's claimed under, and those that its welds
 were made under. To correct a claimed joint beyond that, release it first.
 
+If a welded joint turns out to be beyond its welder, give its weld a verdict if it has none, and
+replace the joint. The old one is withdrawn, ending any claim, and keeps its label, features and
+welds. The replacement counts against nobody. The new joint is open, at the end of the same job, and
+its first weld is `rework`. So the job is held, or reads `recalled` if it's away.
+
 | Route | Who | What for |
 |-|-|-|
 | `POST /join`, `/login`, `/logout`; `GET /healthz` | Anyone | Accounts, and readiness |
@@ -78,6 +83,7 @@ were made under. To correct a claimed joint beyond that, release it first.
 | `POST /jobs`; `GET /jobs`, `/jobs/:id` | Instructors | Repair work. The list takes a `status` |
 | `POST /jobs/:id/handover`, `/jobs/:id/return` | Instructors | `{"note": …}`: who collected a ready job, or why it came back. The job and its report list these as `movements` |
 | `PUT /joints/:id` | Instructors | `{"label": …, "features": …}`: correct a joint. A 409 is `withdrawn`, `welder_not_qualified` or `claimant_not_qualified` |
+| `POST /joints/:id/replacement` | Instructors | `{"label": …, "features": …}`: have a joint redone as a new one. A 409 is `withdrawn`, or `not_inspected` unless its latest weld has a verdict |
 | `POST /joints/:id/withdrawal` | Instructors | Take a joint off the board |
 | `GET /joints/:id/cleared` | Instructors | Who could weld it today |
 | `GET /inspections` | Instructors | Welds that are waiting in the workshop, oldest first |

@@ -33,8 +33,8 @@ fn next_to_call(state: State, made: Claim) -> Text? {
   same_skill.reversed().limit(1).keys().first() else any_skill.reversed().limit(1).keys().first()
 }
 
-// For a joint's first weld as it's finished, or an unchecked weld as it comes back. Returns true if
-// it has to be called in as an extra.
+// For a new weld that isn't rework, or an unchecked weld as it comes back. Returns true if it
+// has to be called in as an extra.
 pub fn settle_one(edit state: State, student: Str) -> Bool {
   owed = state.owed_by(student)
   if owed == 0 { return false }

@@ -1,4 +1,4 @@
-// The routes by which instructors take in repair work, and correct or withdraw its joints.
+// The routes by which instructors take in repair work, and correct, replace or withdraw its joints.
 import error
 import json { Json }
 import server/http { Created, Reply, Request, Response, Staff }
@@ -17,6 +17,7 @@ pub fn add_routes(edit router: http.Router<Text>) {
   router.read("GET /jobs", list)
   router.read("GET /jobs/:id", show)
   router.write("PUT /joints/:id", correct)
+  router.write("POST /joints/:id/replacement", create_replacement)
   router.write("POST /joints/:id/withdrawal", withdraw)
 }
 
@@ -92,11 +93,7 @@ pub fn correct_joint(edit state: State, tx: Tx, id: Str, new: NewJoint) {
   claim if fails { identical(state, old state) }
 
   access.require_instructor(tx)
-  var joint = error.found(state.joints.get(id))
-  if joint.stage is :withdrawn {
-    fail error.conflict("this joint has been withdrawn", code: "withdrawn")
-  }
-
+  var joint = wanted_joint(state, id)
   if not state.welds_allow(id, new.features) {
     fail error.conflict(
       "this joint was welded under a qualification that doesn't cover those features",
@@ -122,6 +119,38 @@ spec fn standing_claim(state: State, joint: Joint, now: Moment) -> Claim? {
   :claimed(made) = joint.stage else return none
   held = state.qualifications.row(made.qualification_key()) else return none
   if held.status(now) is :current { made } else { none }
+}
+
+// Withdraws a joint, and adds one to be welded in its place. Returns the new joint's id.
+pub fn replace_joint(edit state: State, edit tx: Tx, id: Str, new: NewJoint) -> Text {
+  access.require_instructor(tx)
+  joint = wanted_joint(state, id)
+  if not state.is_inspected(id) {
+    fail error.conflict(
+      "this joint has no weld, or its latest has no verdict",
+      code: "not_inspected",
+    )
+  }
+
+  new_id = tx.new_id()
+  state.joints.insert(new_id, Joint {
+    job: joint.job,
+    label: new.label,
+    features: new.features,
+    replaces: Text(id),
+  })
+
+  state.joints.put(id, Joint { ..joint, stage: :withdrawn })
+  new_id
+}
+
+fn wanted_joint(state: State, id: Str) -> Joint {
+  joint = error.found(state.joints.get(id))
+  if joint.stage is :withdrawn {
+    fail error.conflict("this joint has been withdrawn", code: "withdrawn")
+  }
+
+  joint
 }
 
 // Takes a joint off the board for good.
@@ -229,6 +258,13 @@ fn correct(caller: Staff<Text>, request: Request, id: Str, new: NewJoint) -> Res
   database.write(request, caller, (state, tx) => {
     correct_joint(edit state, tx, id, new)
     http.json_of(200, joint_view(state, id, state.joint(id), tx.now))
+  })
+}
+
+fn create_replacement(caller: Staff<Text>, request: Request, id: Str, new: NewJoint) -> Response {
+  database.write(request, caller, (state, tx) => {
+    new_id = replace_joint(edit state, edit tx, id, new)
+    Created(joint_view(state, new_id, state.joint(new_id), tx.now)).respond()
   })
 }
 

@@ -23,6 +23,10 @@ fn set_up_student(name: Str) -> Customer {
     expect head.inspect(weld, outcome, "Seen with {name}").status() == 201
   }
 
+  redone = head.add_joint()
+  expect head.inspect(student.weld(redone).text_at("id"), "passed").status() == 201
+  expect head.replace_joint(redone, plate("8")).status() == 201
+
   // The session that logs out has to have used these ids, for the test to try them afterward.
   expect spare.weld(head.add_joint()).status() == 201
   expect spare.claim_joint(head.add_joint()).status() == 201
@@ -41,6 +45,7 @@ fn set_up_student(name: Str) -> Customer {
       "GET /inspections",
       "GET /joints/:id/cleared",
       "PUT /joints/:id",
+      "POST /joints/:id/replacement",
       "POST /joints/:id/withdrawal",
     ],
     leavers: [(spare.client, spare.client.new_request("POST", "/logout", ""))],

@@ -107,7 +107,8 @@ test "Bo can't tell whose job he is welding" {
     expect bo.post("/joints/{board[0]}/weld").status() == 201
     id = head.get("/jobs").text_at("items.0.id")
     _ = (bo.hand_over(id), bo.take_back(id))
-    _ = bo.correct(PostedJoint { id: board[2], job: id }, plate("9"))
+    open = PostedJoint { id: board[2], job: id }
+    _ = (bo.correct(open, plate("9")), bo.replace_joint(open, plate("9")))
   })
 }
 
@@ -120,6 +121,7 @@ test "Bo can't tell that a job which he welded has been handed over" {
     expect head.inspect(created_id(bo.weld(joint)), "passed").status() == 201
     _ = worlds.secretly(owner: head.client, outsiders: [bo.client], () => head.hand_over(joint.job))
     _ = (bo.hand_over(joint.job), bo.take_back(joint.job), bo.correct(joint, plate("9")))
+    _ = bo.replace_joint(joint, plate("9"))
   })
 }
 

@@ -53,6 +53,49 @@ test "a passed joint that turns out to be beyond its welder is replaced, and its
   })
 }
 
+test "a joint that's replaced while it's away recalls its job, and waits for its return" {
+  with_server(() => {
+    Cast { head, ann, bob, .. } = cast()
+    joint = head.add_joint()
+    weld = created_id(ann.weld_unsampled(joint))
+    expect head.hand_over(joint.job).status() == 201
+    (outcome, status, failures, owed) =
+      each(("failed", "recalled", "1", 2), ("passed", "handed_over", "0", 0))
+    expect head.inspect(weld, outcome).status() == 201 and head.job_status(joint.job) == status
+
+    new = head.replaced(joint, plate("30"))
+    expect head.job_status(joint.job) == "recalled" and bob.board().is_empty()
+    expect refusal(bob.claim_joint(new)) == "409 not_open"
+    expect column(ann.qualifications(), "failures") == [failures] and ann.owed() == owed
+    expect head.take_back(joint.job).status() == 201 and bob.board() == [new.id]
+  })
+}
+
+test "a replacement needs an instructor, a valid body and an inspected joint, even in a full job" {
+  with_server(() => {
+    Cast { head, ann, bob, .. } = cast()
+    joint = head.add_joints(List.filled<Str>(200, "Hinge"))[0]
+    expect refusal(head.replace_joint(joint, plate("30"))) == "409 not_inspected"
+    weld = created_id(ann.weld_unsampled(joint))
+    expect refusal(head.replace_joint(joint, plate("30"))) == "409 not_inspected"
+    expect head.inspect(weld, "failed").status() == 201 and bob.claim_joint(joint).status() == 201
+
+    expect ann.replace_joint(joint, plate("30")).status() == 403
+    expect head.post("/joints/{joint.id}/replacement", `{"label":"Hinge"}`).status() == 400
+    expect head.replace_joint(joint, plate("30"), "").status() == 400
+    expect head.replace_joint(PostedJoint { ..joint, id: "nothing" }, plate("30")).status() == 404
+    expect column(bob.claims(), "joint") == [joint.id]
+
+    new = head.replaced(joint, plate("30"))
+    expect bob.claims().int_at("items.size") == 0
+    expect refusal(bob.finish(joint)) == "409 not_claimed"
+    expect refusal(head.replace_joint(joint, plate("30"))) == "409 withdrawn"
+    expect refusal(head.replace_joint(new, plate("30"))) == "409 not_inspected"
+    job = head.get("/jobs/{joint.job}")
+    expect job.int_at("joints.size") == 201 and job.text_at("joints.200.id") == new.id
+  })
+}
+
 type Welder = ann | bob
 type Event = take_on(Welder) | finish | pass | failure | handover | comeback
 type History = List<Event> where it.size <= 10

@@ -161,9 +161,9 @@ pub inline fn claims_are_cleared(before: State, after: State, tx: Tx) -> Bool {
 }
 
 // A joint is claimed only from the board. While a claim lasts, only its student or an instructor
-// can end it. A welded joint goes back only if its weld has failed.
+// can end it. A welded joint stays so until its weld fails or the joint is replaced.
 pub inline fn claims_are_respected(before: State, after: State, tx: Tx) -> Bool {
-  after.joints.all_changes(before.joints, (_, was, now) => {
+  after.joints.all_changes(before.joints, (joint_id, was, now) => {
     earlier = was else return true
     joint = now else return false
     if joint.stage == earlier.stage { return true }
@@ -174,9 +174,18 @@ pub inline fn claims_are_respected(before: State, after: State, tx: Tx) -> Bool 
           and qualification.status(tx.now) is not :current
       }
       (:claimed(made), _) => made.student == tx.user_id or access.is_instructor(tx.role)
-      (:welded(id), _) => after.welds.get(id) is some(weld) and weld.has_failed()
+      (:welded(id), _) => {
+        (after.welds.get(id) is some(weld) and weld.has_failed())
+          or has_new_replacement(before, after, joint_id)
+      }
       (:withdrawn, _) => false
     }
+  })
+}
+
+inline fn has_new_replacement(before: State, after: State, joint: Text) -> Bool {
+  not after.joints.all_changes(before.joints, (_, was, now) => {
+    was is not none or now?.replaces != joint
   })
 }
 
@@ -309,6 +318,22 @@ pub inline fn failures_reopen_joints(before: State, after: State) -> Bool {
   })
 }
 
+// A replacement is an open joint of the same job. The one that it replaces was inspected and still
+// wanted, and is withdrawn just as it was.
+pub inline fn replacements_are_in_order(before: State, after: State) -> Bool {
+  after.joints.all_changes(before.joints, (_, was, now) => {
+    if was is not none { return true }
+    joint = now else return true
+    id = joint.replaces else return true
+    replaced = before.joints.get(id) else return false
+    joint.stage is :open
+      and joint.job == replaced.job
+      and replaced.stage is not :withdrawn
+      and before.is_inspected(id)
+      and after.joints.get(id) == Joint { ..replaced, stage: :withdrawn }
+  })
+}
+
 // A failure orders the number of extras that's set for its qualification, and a pass orders none.
 pub inline fn failures_order_extras(before: State, after: State) -> Bool {
   after.welds.all_changes(before.welds, (_, was, now) => {
@@ -346,13 +371,14 @@ pub inline fn extras_are_still_to_inspect(before: State, after: State) -> Bool {
   })
 }
 
-// A new weld is rework if it replaces a failed weld, and otherwise an extra if one is owed. So by
-// `extras_add_up`, rework leaves what's owed as it was.
+// A new weld is rework if it redoes a failed weld or a replaced joint, and otherwise an extra if
+// one is owed. So by `extras_add_up`, rework leaves what's owed as it was.
 pub inline fn new_welds_are_called_in(before: State, after: State) -> Bool {
   after.welds.all_changes(before.welds, (_, was, now) => {
     if was is not none { return true }
     weld = now else return true
-    if before.welds.count_by(it => it.joint, weld.joint) > 0 {
+    if before.welds.count_by(it => it.joint, weld.joint) > 0
+        or before.joints.get(weld.joint)?.replaces is not none {
       return weld.called_for is some(:rework)
     }
 

@@ -58,7 +58,15 @@ pub data Claim { student: Text, qualification: Text, claimed_at: Moment }
 pub fn Claim.qualification_key(self) -> (Text, Text) { (@student, @qualification) }
 
 pub type Stage = open | claimed(Claim) | welded(weld: Text) | withdrawn
-pub data Joint { job: Text, label: Name, features: Features, stage: Stage = :open }
+
+// `replaces` is the joint that was withdrawn for this one, so that its work would be redone.
+pub data Joint {
+  job: Text,
+  label: Name,
+  features: Features,
+  stage: Stage = :open,
+  replaces: Text? = none,
+}
 
 pub data JointIndexes {
   job: store.Index<Text>,
@@ -74,8 +82,8 @@ pub JointIndexes is store.Indexes<Text, Joint> {
   }
 }
 
-// Why a weld was called in for inspection. `rework` replaces a weld that failed, and the last two
-// say what has since become of the qualification that it was made under.
+// Why a weld was called in for inspection. `rework` redoes a weld that failed or a joint that was
+// replaced. `revoked` and `suspended` say what has since become of its qualification.
 pub type Reason = sample | extra | rework | revoked | suspended
 
 pub type Remarks = Text where it.size <= 4_000
@@ -210,6 +218,13 @@ pub fn State.welds_allow(self, joint: Str, features: Features) -> Bool {
 
   welds = @welds.all_with_key(it => it.joint, joint).to_list()
   welds.all(((_, weld)) => @is_in_range(weld.made, features))
+}
+
+// Whether the joint has a weld, and each has a verdict. Only its latest can lack one, since a joint
+// is welded again only after a failure.
+pub fn State.is_inspected(self, joint: Str) -> Bool {
+  welds = @welds.all_with_key(it => it.joint, joint).to_list()
+  not welds.is_empty() and welds.all(((_, weld)) => weld.verdict is not none)
 }
 
 // Whether the weld is known to have been finished after all of its qualification's failing
@@ -392,6 +407,10 @@ pub State is saved_state.Stored {
     failures_reopen_joints =
       tx.keeps_rule("failures reopen joints", rules.failures_reopen_joints(before, after))
     proved require failures_reopen_joints
+
+    replacements_are_in_order =
+      tx.keeps_rule("replacements are in order", rules.replacements_are_in_order(before, after))
+    proved require replacements_are_in_order
 
     failures_order_extras =
       tx.keeps_rule("failures order extras", rules.failures_order_extras(before, after))

@@ -57,7 +57,8 @@ pub fn finish_weld(edit state: State, edit tx: Tx, joint_id: Str, roll: Roll) ->
     )
   }
 
-  called_for: Reason? = if state.welds.count_by(it => it.joint, joint_id) > 0 {
+  is_rework = joint.replaces is not none or state.welds.count_by(it => it.joint, joint_id) > 0
+  called_for: Reason? = if is_rework {
     :rework
   } else if extras.settle_one(edit state, made.student) {
     :extra
