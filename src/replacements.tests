@@ -1,3 +1,4 @@
+import tasks
 import server/scenarios { kill, start }
 import ./scene {
   Person, cast, Cast, column, created_id, mag_standard, plate, PostedJoint, refusal, sign_up,
@@ -93,6 +94,51 @@ test "a replacement needs an instructor, a valid body and an inspected joint, ev
     expect refusal(head.replace_joint(new, plate("30"))) == "409 not_inspected"
     job = head.get("/jobs/{joint.job}")
     expect job.int_at("joints.size") == 201 and job.text_at("joints.200.id") == new.id
+  })
+}
+
+test "a replacement is corrected and replaced like any other joint, and its weld isn't an extra" {
+  with_server(() => {
+    Cast { head, ann, di, .. } = cast()
+    first = head.add_joint()
+    expect head.inspect(created_id(ann.weld(first)), "failed").status() == 201
+    second = di.replaced(first, plate("30"))
+    expect head.correct(second, plate("8")).status() == 200
+    redone = ann.weld_unsampled(second)
+    expect redone.text_at("called_for") == "rework" and ann.owed() == 2
+
+    expect head.inspect(created_id(redone), "passed").status() == 201
+    expect ann.weld_unsampled(head.replaced(second, plate("8"))).text_at("called_for") == "rework"
+  })
+}
+
+test "of two replacements and a weld that race, just one is accepted" {
+  with_server(() => {
+    Cast { head, ann, bob, di } = cast()
+    joint = head.add_joint()
+    expect head.inspect(created_id(ann.weld(joint)), "failed").status() == 201
+    expect bob.claim_joint(joint).status() == 201
+    statuses = simulate(only: [], () => tasks.map_index(3, i => match i {
+      0 => bob.finish(joint).status()
+      1 => head.replace_joint(joint, plate("30")).status()
+      else => di.replace_joint(joint, plate("30")).status()
+    }))
+
+    expect statuses.sorted() == [201, 409, 409]
+    expect (head.status_of(joint), head.report(joint).int_at("joints.size"))
+      == if statuses[0] == 201 { ("welded", 1) } else { ("withdrawn", 2) }
+  })
+}
+
+test "whatever fails, a joint isn't withdrawn without its replacement" {
+  with_server(() => {
+    Cast { head, ann, .. } = cast()
+    joint = head.add_joint()
+    expect head.inspect(created_id(ann.weld(joint)), "passed").status() == 201
+    reply = simulate(() => head.replace_joint(joint, plate("30")))
+
+    found = (head.status_of(joint), head.report(joint).int_at("joints.size"))
+    expect found == ("withdrawn", 2) or (found == ("welded", 1) and reply.end is not :status(201))
   })
 }
 

@@ -1,5 +1,6 @@
 // These break each rule on purpose. The routes never do, so nothing else would notice if a rule
 // were weakened.
+import ./jobs { NewJoint }
 import ./qualifications { Qualification }
 import ./ranges { Features, Millimeters, Reach, Thickness }
 import ./sampling { Results }
@@ -218,6 +219,66 @@ test "a correction stays within the range of a joint's claim and welds, and it's
   expect scene.broken_by_correction("tutor", scene.welded, "Hinge", 21) == rule
   expect scene.shop.withdraw("tutor", scene.open)
   expect scene.broken_by_correction("tutor", scene.open, "Latch", 6) == rule
+}
+
+// Withdraws the joint, and adds one with the id "new" in its place.
+fn replace_by_hand(edit state: State, joint: Str) {
+  state.joints.put("new", Joint { ..state.joint(joint), stage: :open, replaces: Text(joint) })
+  move(edit state, joint, :withdrawn)
+}
+
+test "only an instructor replaces a joint, and only one that's inspected and still wanted" {
+  var scene = Scene()
+  rule = "replacements are in order"
+  for joint in [scene.open, scene.claimed, scene.welded] {
+    expect scene.broken_by("tutor", state => replace_by_hand(edit state, joint)) == rule
+  }
+
+  expect scene.shop.inspect(scene.weld, each(Outcome.passed, :failed)) is not none
+  for (who, broken) in [("tutor", "nothing"), ("bo", "only instructors judge")] {
+    expect scene.broken_by(who, state => replace_by_hand(edit state, scene.welded)) == broken
+  }
+
+  move(edit scene.shop.state, scene.welded, :withdrawn)
+  expect scene.broken_by("tutor", state => replace_by_hand(edit state, scene.welded)) == rule
+}
+
+test "a replacement is in the same job, and a passed joint is withdrawn for nothing else" {
+  var scene = Scene()
+  rule = "replacements are in order"
+  expect scene.shop.inspect(scene.weld, :passed) is not none
+  welded = scene.shop.state.joint(scene.welded)
+  fair = Joint { ..welded, stage: :open, replaces: scene.welded }
+  (new, stage, broken) = each<(Joint, Stage, Text)>(
+    (fair, :withdrawn, "nothing"),
+    (fair, :open, rule),
+    (fair, welded.stage, rule),
+    (Joint { ..fair, stage: :withdrawn }, :withdrawn, rule),
+    (Joint { ..fair, job: scene.shop.job_of(scene.open) }, :withdrawn, rule),
+    (Joint { ..fair, replaces: "no such joint" }, welded.stage, rule),
+    (Joint { ..fair, replaces: none }, :withdrawn, "claims are respected"),
+  )
+
+  expect broken == scene.broken_by("tutor", state => {
+    state.joints.put("new", new)
+    move(edit state, scene.welded, stage)
+  })
+}
+
+test "a replacement stays one, and its first weld is rework" {
+  var scene = Scene()
+  expect scene.shop.inspect(scene.weld, :passed) is not none
+  new = scene.shop.replace_joint("tutor", scene.welded, NewJoint {
+    label: "Hinge",
+    features: plate,
+  }) else panic("refused")
+
+  forgotten = Joint { ..scene.shop.state.joint(new), replaces: none }
+  expect scene.broken_by("tutor", state => state.joints.put(new, forgotten)) == "records are kept"
+
+  expect scene.shop.claim_joint("bo", new) is not none
+  (reason, broken) = each((some(Reason.rework), "nothing"), (none, "new welds are called in"))
+  expect scene.broken_by("bo", state => scene.weld_by_hand(edit state, new, reason)) == broken
 }
 
 test "a verdict is final" {

@@ -134,6 +134,11 @@ pub fn Workshop.correct(edit self, who: Str, joint: Str, new: NewJoint) -> Bool 
   @accepts(who, (state, tx) => jobs.correct_joint(edit state, tx, joint, new))
 }
 
+// Returns the new joint's id.
+pub fn Workshop.replace_joint(edit self, who: Str, joint: Str, new: NewJoint) -> Text? {
+  @change(who, (state, tx) => jobs.replace_joint(edit state, edit tx, joint, new))
+}
+
 pub fn Workshop.withdraw(edit self, who: Str, joint: Str) -> Bool {
   @accepts(who, (state, tx) => jobs.withdraw_joint(edit state, tx, joint))
 }
