@@ -38,9 +38,11 @@ data Skill {
   is_replaced: Bool = false,
 }
 
-// `skill` and `holder` are positions in the list of skills, and `task` in the list of tasks.
+// `skill` and `holder` are positions in the list of skills, and `task` in the list of tasks. A job
+// is taken in with one task, whose position is its `job`. Any others are replacements.
 data Task {
   id: Text,
+  job: Size,
   label: Name = "Hinge",
   processes: List<Process>,
   positions: List<Position>,
@@ -113,10 +115,14 @@ fn Model.is_free(self, task: Size, now: Moment) -> Bool {
   @status(task, now) == "open" and not @tasks[task].is_away
 }
 
-// Each task is a job of its own.
+// The one task that's still wanted in this one's job.
+fn Model.wanted(self, task: Size) -> Size? {
+  @tasks.find_where(other => other.job == @tasks[task].job and not other.is_withdrawn)
+}
+
 fn Model.is_ready(self, task: Size) -> Bool {
-  if @tasks[task].is_withdrawn { return true }
-  @good_weld(task) is some(weld) and (weld.reason is none or weld.outcome is some(:passed))
+  wanted = @wanted(task) else return true
+  @good_weld(wanted) is some(weld) and (weld.reason is none or weld.outcome is some(:passed))
 }
 
 fn Model.job_status(self, task: Size) -> Text {
@@ -125,7 +131,14 @@ fn Model.job_status(self, task: Size) -> Text {
   }
 
   if @is_ready(task) { return "ready" }
-  if @good_weld(task) is none { "in_progress" } else { "awaiting_inspection" }
+  is_welded = @wanted(task) is some(wanted) and @good_weld(wanted) is not none
+  if is_welded { "awaiting_inspection" } else { "in_progress" }
+}
+
+fn Model.move_job(edit self, job: Size, is_away: Bool) {
+  for edit task in @tasks {
+    if task.job == job { task.is_away = is_away }
+  }
 }
 
 fn Model.can_take(self, weld: Done) -> Bool {
@@ -247,7 +260,7 @@ fn Term.revoke(edit self, skill: Size) {
 
 fn Term.withdraw(edit self, task: Size) {
   who = @caller()
-  is_allowed = who == "tutor" and @model.good_weld(task) is none
+  is_allowed = who == "tutor" and @model.status(task, @shop.now) != "welded"
   expect @shop.withdraw(who, @model.tasks[task].id) == is_allowed
   if is_allowed {
     @model.tasks[task].is_withdrawn = true
@@ -287,7 +300,7 @@ fn Term.add_joint(edit self) {
   processes = List.filled_by(1 + @rng.below(2), _ => @process())
   positions = List.filled_by(1 + @rng.below(2), _ => @position())
   mms = List.filled_by(1 + @rng.below(2), _ => @mm())
-  var task = Task { id: "", processes, positions, mms }
+  var task = Task { id: "", job: @model.tasks.size, processes, positions, mms }
   task.id = @shop.add_joint(task.features())
   @model.tasks.push(task)
 }
@@ -319,6 +332,19 @@ fn Term.correct(edit self, task: Size) {
   if is_allowed { @model.tasks[task] = new }
 }
 
+fn Term.replace_joint(edit self, task: Size) {
+  (who, mm) = (@caller(), @mm())
+  new = Task { ..@model.tasks[task], label: "Plate", mms: [mm], holder: none }
+  is_allowed = who == "tutor"
+    and not new.is_withdrawn
+    and @model.welds.last_where(weld => weld.task == task)?.outcome is not none
+  id = @shop.replace_joint(who, new.id, NewJoint { label: new.label, features: new.features() })
+  expect (id is not none) == is_allowed
+  @model.tasks.push(Task { ..new, id: id else return })
+  @model.tasks[task].is_withdrawn = true
+  @model.tasks[task].holder = none
+}
+
 fn Term.claim_joint(edit self, student: Str, task: Size) {
   skill = if @model.is_free(task, @shop.now) {
     @model.best_skill(student, @model.tasks[task], @shop.now)
@@ -342,7 +368,8 @@ fn Term.finish(edit self, student: Str, task: Size) {
     == (@model.skills[skill].student == student and @model.skills[skill].is_current(now))
   id = weld else return
 
-  reason: Text? = if @model.welds.any(earlier => earlier.task == task) {
+  is_replacement = @model.tasks[task].job != task
+  reason: Text? = if is_replacement or @model.welds.any(earlier => earlier.task == task) {
     "rework"
   } else if @model.owed(student) > 0 {
     "extra"
@@ -397,7 +424,7 @@ fn Term.hand_over(edit self, task: Size) {
   who = @caller()
   is_allowed = who == "tutor" and @model.job_status(task) == "ready"
   expect @shop.hand_over(who, @shop.job_of(@model.tasks[task].id)) == is_allowed
-  if is_allowed { @model.tasks[task].is_away = true }
+  if is_allowed { @model.move_job(@model.tasks[task].job, true) }
 }
 
 fn Term.take_back(edit self, task: Size) {
@@ -405,10 +432,11 @@ fn Term.take_back(edit self, task: Size) {
   is_allowed = who == "tutor" and @model.tasks[task].is_away
   expect @shop.take_back(who, @shop.job_of(@model.tasks[task].id)) == is_allowed
   if not is_allowed { return }
-  @model.tasks[task].is_away = false
+  jobs_of = @model.tasks.map(one => one.job)
+  @model.move_job(jobs_of[task], false)
   for at in reverse 0..@model.welds.size {
     weld = @model.welds[at]
-    if weld.task == task
+    if jobs_of[weld.task] == jobs_of[task]
         and @model.can_take(weld)
         and @model.owed(@model.skills[weld.skill].student) > 0 {
       @model.welds[at].reason = "extra"
@@ -416,11 +444,11 @@ fn Term.take_back(edit self, task: Size) {
   }
 
   statuses = @model.skills.map(skill => skill.status(@shop.now))
-  @hold(weld => weld.task == task and statuses[weld.skill] == "suspended")
+  @hold(weld => jobs_of[weld.task] == jobs_of[task] and statuses[weld.skill] == "suspended")
 }
 
 fn Term.step(edit self) {
-  match @rng.below(86) {
+  match @rng.below(90) {
     0..=6 => @test_piece()
     7..=15 => @add_joint()
     16..=18 => @wait()
@@ -433,11 +461,15 @@ fn Term.step(edit self) {
     53..=56 => for task in 0..@model.tasks.size {
       if @model.tasks[task].holder is not none { @correct(task) }  // Few are held at any one time.
     }
+    57..=60 => if not @model.welds.is_empty() {
+      @replace_joint(@model.welds[@rng.below(@model.welds.size)].task)
+    }
     else => if not @model.tasks.is_empty() {
       (student, task) = (@student(), @rng.below(@model.tasks.size))
       if @rng.below(5) > 0 { @claim_joint(student, task) }
       if @rng.below(6) == 0 { @release(task) }
       if @rng.below(20) == 0 { @withdraw(task) }
+      if @rng.below(20) == 0 { @replace_joint(task) }
       if @rng.below(3) > 0 { @finish(student, task) }
     }
   }
@@ -481,7 +513,7 @@ fn Term.compare(self) {
 test "a term's work agrees with the model" (seed: u32) {
   set_time_limit(120s)
   var term = Term { rng: random.new(seed) }
-  for _ in 0..430 {
+  for _ in 0..450 {
     term.step()
     term.compare()
   }
