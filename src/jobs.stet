@@ -123,6 +123,34 @@ spec fn standing_claim(state: State, joint: Joint, now: Moment) -> Claim? {
 
 // Withdraws a joint, and adds one to be welded in its place. Returns the new joint's id.
 pub fn replace_joint(edit state: State, edit tx: Tx, id: Str, new: NewJoint) -> Text {
+  claim succeeds
+    == ((old tx).role >= access.instructor
+      and (old state).joints.row(id) is some(was)
+      and was.stage is not :withdrawn
+      and (old state).is_inspected(id))
+
+  claim if succeeds {
+    (old state).joints.row(id) is some(was)
+      and state.joints.row(id) == Joint { ..was, stage: :withdrawn }
+      and (old state).joints.row(result) is none
+      and state.joints.row(result)
+        == Joint { job: was.job, label: new.label, features: new.features, replaces: Text(id) }
+      and every other: Text {
+        if other != id and other != result {
+          state.joints.row(other) == (old state).joints.row(other)
+        }
+      }
+  }
+
+  // No weld or verdict is touched, and nothing counts against a welder.
+  claim identical(state, State { ..old state, joints: state.joints })
+  claim if fails { identical(state, old state) }
+
+  // The job can't go home as it is.
+  claim if succeeds and state.joints.row(id) is some(joint) {
+    if progress.is_ready(state, joint.job) returns is_ready { not is_ready }
+  }
+
   access.require_instructor(tx)
   joint = wanted_joint(state, id)
   if not state.is_inspected(id) {

@@ -4,6 +4,7 @@ import ./state { State }
 
 pub spec fn is_sound(state: State) -> Bool {
   no_joint_rests_on_a_bad_weld(state)
+    and no_weld_is_set_aside_unjudged(state)
     and no_weld_is_out_of_range(state)
     and no_claim_is_out_of_range(state)
     and nobody_qualifies_themselves(state)
@@ -23,6 +24,16 @@ spec fn no_joint_rests_on_a_bad_weld(state: State) -> Bool {
       state.welds.row(weld_id) is some(weld)
         and weld.joint == id
         and weld.verdict?.outcome is not some(:failed)
+    }
+  }
+}
+
+// A joint rests on its weld until that has a verdict. So withdrawing or replacing a joint never
+// hides a weld that's still to be inspected.
+spec fn no_weld_is_set_aside_unjudged(state: State) -> Bool {
+  every id: Text {
+    if state.welds.row(id) is some(weld) and weld.verdict is none {
+      state.joints.row(weld.joint)?.stage == some(:welded(id))
     }
   }
 }
