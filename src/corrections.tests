@@ -1,8 +1,8 @@
 import tasks
 import server/scenarios { day, kill, move_clock, start, wait }
 import ./scene {
-  column, created_id, job_of, log_in, mag_standard, Person, plate, PostedJoint, refusal, sign_up,
-  with_server,
+  Cast, cast, column, created_id, job_of, log_in, mag_standard, Person, plate, PostedJoint, refusal,
+  sign_up, with_server,
 }
 
 with scenarios
@@ -255,5 +255,30 @@ test "whatever fails, a correction is saved whole or not at all" {
     found = (job.text_at("joints.0.label"), job.json_at("joints.0.features"))
     expect found == ("Latch", plate("8.00"))
       or (found == ("Hinge", plate("6.00")) and reply.end is not :status(200))
+  })
+}
+
+test "mending a label leaves a colleague's correction of the features" {
+  with_server(() => {
+    Cast { head, ann, bob, di } = cast()
+    joint = head.add_joints(["Top hnige"])[0]
+    path = "/joints/{joint.id}"
+    thicker = head.put(path, "\{\"features\":{plate("30")}}")
+    expect thicker.status() == 200 and thicker.text_at("label") == "Top hnige"
+    mended = di.put(path, `{"label":"Top hinge"}`)
+    expect mended.status() == 200 and mended.text_at("label") == "Top hinge"
+    expect mended.json_at("features") == plate("30.00")
+    expect refusal(ann.claim_joint(joint)) == "403 not_qualified"
+
+    for body in ["\{}", `{"label":null,"features":null}`, `{"label":""}`] {
+      expect head.put(path, body).status() == 400
+      expect head.report(joint).json_at("joints.0.joint") == mended.body.trim()
+    }
+
+    expect bob.weld(joint).status() == 201
+    expect refusal(head.put(path, "\{\"features\":{plate("41")}}")) == "409 welder_not_qualified"
+    last = head.put(path, `{"label":"Upper hinge","features":null}`)
+    expect last.status() == 200 and last.text_at("label") == "Upper hinge"
+    expect last.text_at("status") == "welded" and last.json_at("features") == plate("30.00")
   })
 }

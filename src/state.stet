@@ -225,10 +225,9 @@ pub fn State.welds_allow(self, joint: Str, features: Features) -> Bool {
 pub fn State.is_inspected(self, joint: Str) -> Bool {
   // The rule on replacements calls this too, so it can't catch a slip here.
   claim result
-    == ((any id: Text { @welds.row(id)?.joint == joint })
-      and every id: Text {
-        if @welds.row(id) is some(weld) and weld.joint == joint { weld.verdict is not none }
-      })
+    == ((any id: Text { @welds.row(id)?.joint == joint }) and every id: Text {
+      if @welds.row(id) is some(weld) and weld.joint == joint { weld.verdict is not none }
+    })
 
   welds = @welds.all_with_key(it => it.joint, joint).to_list()
   not welds.is_empty() and welds.all(((_, weld)) => weld.verdict is not none)
