@@ -282,3 +282,41 @@ test "mending a label leaves a colleague's correction of the features" {
     expect last.text_at("status") == "welded" and last.json_at("features") == plate("30.00")
   })
 }
+
+type Sent = left_out | null | value
+data Edit { by_head: Bool, label: Sent, features: Sent }
+type Edits = List<Edit> where it.size <= 6
+
+// The field as a member of a JSON object, if it's there at all.
+fn Sent.members(self, name: Str, value: Str) -> List<Text> {
+  match self {
+    :left_out => []
+    :null => ["\"{name}\":null"]
+    :value => ["\"{name}\":{value}"]
+  }
+}
+
+test "a joint's label and features are each the last that anyone sent" (edits: Edits) {
+  set_time_limit(120s)
+  with_server(() => {
+    Cast { head, ann, di, .. } = cast()
+    joint = head.add_joint()
+    status = each("open", "claimed", "welded")
+    if status != "open" { expect ann.claim_joint(joint).status() == 201 }
+    if status == "welded" { expect ann.finish(joint).status() == 201 }
+
+    var label = `"Hinge"`, features = plate("6.00")
+    for at, one in edits {
+      (new_label, new_features) = ("\"Latch {at}\"", plate("{7 + at}.00"))
+      sent = one.label.members("label", new_label) + one.features.members("features", new_features)
+      reply = (if one.by_head { head } else { di }).put("/joints/{joint.id}", "\{{sent.join(",")}}")
+      expect reply.status() == if one.label is :value or one.features is :value { 200 } else { 400 }
+      if one.label is :value { label = new_label }
+      if one.features is :value { features = new_features }
+
+      job = head.get("/jobs/{joint.job}")
+      expect job.json_at("joints.0.label") == label and job.json_at("joints.0.features") == features
+      expect job.text_at("joints.0.status") == status
+    }
+  })
+}
