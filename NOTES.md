@@ -30,13 +30,14 @@ None.
     movements are never changed or removed.
 13. A suspension leaves each of that qualification's welds in the workshop inspected or waiting. So
     does a return, for those that come back.
-14. Only an instructor corrects a joint. A correction changes no other joint, and one that's refused
-    changes nothing.
+14. Only an instructor corrects a joint. A correction never changes a label or features that it
+    didn't send, or any other joint, and one that's refused changes nothing.
 15. A replacement loses or rewrites no weld or verdict, and changes no other joint.
 
 ## Other rules
-- A correction replaces a joint's label and features at any stage, even while its job is away, and
-  no history is kept. A withdrawn joint gets 409 `withdrawn`, even for what it already has.
+- A joint can be corrected at any stage, even while its job is away, and no history is kept. A
+  withdrawn joint gets 409 `withdrawn`, even for what it already has.
+- A correction's `features` are replaced whole, so they need all three of their lists.
 - A correction gets 409 `welder_not_qualified` if the new features are outside the qualification of
   any of the joint's welds, failed ones included. Only its range counts, and not its status today.
   Otherwise it gets 409 `claimant_not_qualified` if they're outside that of a claim that still

@@ -59,9 +59,10 @@ A job's `status` is the first of these that applies: `handed_over` (away and rea
 suspensions call in only the welds that are in the workshop, and catch up when a job returns. To
 recall a student's work from customers, revoke the qualification, and see `/jobs?status=recalled`.
 
-An instructor can correct a joint's label and features at any stage, unless it's withdrawn. But the
-new features have to stay within the qualification that it's claimed under, and those that its welds
-were made under. To correct a claimed joint beyond that, release it first.
+An instructor can correct a joint's label, its features or both at any stage, unless it's withdrawn.
+One that's left out or null stays as it is. The last correction wins, so send only what has changed.
+New features have to stay within the qualification that the joint is claimed under, and those that
+its welds were made under. To correct a claimed joint beyond that, release it first.
 
 If a welded joint turns out to be beyond its welder, give its weld a verdict if it has none, and
 replace the joint. The old one is withdrawn, ending any claim, and keeps its label, features and
@@ -82,7 +83,7 @@ its first weld is `rework`. So the job is held, or reads `recalled` if it's away
 | `POST /students/:id/qualifications/:id/revocation` | Instructors | End one that was recorded wrongly. Its welds that were neither called in nor inspected are called in as `revoked` |
 | `POST /jobs`; `GET /jobs`, `/jobs/:id` | Instructors | Repair work. The list takes a `status` |
 | `POST /jobs/:id/handover`, `/jobs/:id/return` | Instructors | `{"note": …}`: who collected a ready job, or why it came back. The job and its report list these as `movements` |
-| `PUT /joints/:id` | Instructors | `{"label": …, "features": …}`: correct a joint. A 409 is `withdrawn`, `welder_not_qualified` or `claimant_not_qualified` |
+| `PUT /joints/:id` | Instructors | `{"label": …, "features": …}`, or just one of them: correct a joint. A 409 is `withdrawn`, `welder_not_qualified` or `claimant_not_qualified` |
 | `POST /joints/:id/replacement` | Instructors | `{"label": …, "features": …}`: have a joint redone as a new one. A 409 is `withdrawn`, or `not_inspected` unless its latest weld has a verdict |
 | `POST /joints/:id/withdrawal` | Instructors | Take a joint off the board |
 | `GET /joints/:id/cleared` | Instructors | Who could weld it today |
@@ -160,8 +161,9 @@ answer, is only tested.
 - An instructor's correction is accepted just when the joint isn't withdrawn, and the new features
   are within the range of each of its welds and of any claim that still stands. So one of the label
   alone is accepted unless the joint is withdrawn, and sending what it has changes nothing.
-- A correction is stored as it was given, and changes no other joint or record. The joint keeps its
-  stage, except that a claim which had already ended may be released. A refused one changes nothing.
+- A correction is stored as it was given, and changes no label or features that it didn't send, and
+  no other joint or record. The joint keeps its stage, except that a claim which had already ended
+  may be released. A refused one changes nothing.
 - A joint is offered and claimed under the student's covering qualification that lapses first.
 - A board has every joint that the student could claim and no other, in order of when the offered
   qualification lapses. Its pages, its order within a tie, and that it has no joint twice are only

@@ -113,8 +113,8 @@ test "a correction needs an instructor, a valid body and a joint that's still wa
     for bad in [
       head.correct(joint, plate("8"), ""),
       head.correct(joint, plate("8"), "n".repeat(201)),
-      head.put("/joints/{joint.id}", `{"label":"Latch"}`),
-      head.put("/joints/{joint.id}", "\{\"features\":{plate("8")}}"),
+      head.put("/joints/{joint.id}", "\{}"),
+      head.put("/joints/{joint.id}", `{"features":{"thicknesses_mm":[8]}}`),
       head.correct(joint, plate("0")),
       head.correct(joint, plate("8", `"laser"`)),
     ] {
@@ -125,6 +125,7 @@ test "a correction needs an instructor, a valid body and a joint that's still wa
     expect head.post("/joints/{joint.id}/withdrawal").status() == 204
     expect refusal(head.correct(joint, plate("8"), "Latch")) == "409 withdrawn"
     expect refusal(head.correct(joint, plate("6"))) == "409 withdrawn"
+    expect refusal(head.put("/joints/{joint.id}", `{"label":"Latch"}`)) == "409 withdrawn"
     expect head.report(joint).text_at("joints.0.joint.label") == "Hinge"
     expect head.report(joint).json_at("joints.0.joint.features") == plate("6.00")
   })
@@ -242,6 +243,20 @@ test "a weld and a correction within its range that race are both kept" {
 
     expect statuses == [200, 201] and head.status_of(joint) == "welded"
     expect head.report(joint).json_at("joints.0.joint.features") == plate("8.00")
+  })
+}
+
+test "a correction of the label and one of the features that race are both kept" {
+  with_server(() => {
+    Cast { head, di, .. } = cast()
+    joint = head.add_joint()
+    edits = [(head, Text(`{"label":"Latch"}`)), (di, "\{\"features\":{plate("30")}}")]
+    statuses = simulate(only: [], () => tasks.map_index(2, i => {
+      edits[i].0.put("/joints/{joint.id}", edits[i].1).status()
+    }))
+
+    expect statuses == [200, 200] and head.report(joint).text_at("joints.0.joint.label") == "Latch"
+    expect head.report(joint).json_at("joints.0.joint.features") == plate("30.00")
   })
 }
 

@@ -54,15 +54,18 @@ spec fn is_listed(state: State, job: Text, wanted: NewJoint) -> Bool {
   }
 }
 
-// Replaces the label and features of a joint that was written down wrongly.
-pub fn correct_joint(edit state: State, tx: Tx, id: Str, new: NewJoint) {
+pub data Correction is Json { label: Name?, features: Features? }
+  where label is not none or features is not none, "needs a label or features"
+
+// Mends the label or the features of a joint that was written down wrongly, or both.
+pub fn correct_joint(edit state: State, tx: Tx, id: Str, new: Correction) {
   claim succeeds
     == (tx.role >= access.instructor
       and (old state).joints.row(id) is some(was)
       and was.stage is not :withdrawn
-      and (old state).welds_allow(id, new.features)
+      and (old state).welds_allow(id, new.features else was.features)
       and if standing_claim(old state, was, tx.now) is some(made) {
-        (old state).is_in_range(made, new.features)
+        (old state).is_in_range(made, new.features else was.features)
       })
 
   // No claim or weld ever stands in the way of mending a label.
@@ -70,15 +73,17 @@ pub fn correct_joint(edit state: State, tx: Tx, id: Str, new: NewJoint) {
       and tx.role >= access.instructor
       and (old state).joints.row(id) is some(was)
       and was.stage is not :withdrawn
-      and was.features == new.features {
-    succeeds and state.joints.row(id) == Joint { ..was, label: new.label }
+      and (new.features is none or new.features == was.features) {
+    succeeds and state.joints.row(id) == Joint { ..was, label: new.label else was.label }
   }
 
-  // It's stored as the instructor gave it, and nobody loses a claim that stands, or a weld.
+  // What was sent is stored, and the rest is kept. Nobody loses a claim that stands, or a weld.
   claim if succeeds {
     (old state).joints.row(id) is some(was)
       and state.joints.row(id) is some(joint)
-      and joint == Joint { ..was, label: new.label, features: new.features, stage: joint.stage }
+      and joint.label == (new.label else was.label)
+      and joint.features == (new.features else was.features)
+      and joint == Joint { ..was, label: joint.label, features: joint.features, stage: joint.stage }
       and (joint.stage == was.stage
         or (was.stage is :claimed(_)
           and standing_claim(old state, was, tx.now) is none
@@ -94,14 +99,16 @@ pub fn correct_joint(edit state: State, tx: Tx, id: Str, new: NewJoint) {
 
   access.require_instructor(tx)
   var joint = wanted_joint(state, id)
-  if not state.welds_allow(id, new.features) {
+  if new.label is some(label) { joint.label = label }
+  if new.features is some(features) { joint.features = features }
+  if not state.welds_allow(id, joint.features) {
     fail error.conflict(
       "this joint was welded under a qualification that doesn't cover those features",
       code: "welder_not_qualified",
     )
   }
 
-  if joint.stage is :claimed(made) and not state.is_in_range(made, new.features) {
+  if joint.stage is :claimed(made) and not state.is_in_range(made, joint.features) {
     if state.live_claim(joint, tx.now) is not none {
       fail error.conflict(
         "this joint is claimed under a qualification that doesn't cover those features",
@@ -112,7 +119,7 @@ pub fn correct_joint(edit state: State, tx: Tx, id: Str, new: NewJoint) {
     joint.stage = :open  // The claim has ended, but setting the clock back could revive it.
   }
 
-  state.joints.put(id, Joint { ..joint, label: new.label, features: new.features })
+  state.joints.put(id, joint)
 }
 
 spec fn standing_claim(state: State, joint: Joint, now: Moment) -> Claim? {
@@ -282,7 +289,7 @@ fn show(_: Staff<Text>, request: Request, id: Str) -> JobView {
   database.read(request, state => job_view(state, id, now))
 }
 
-fn correct(caller: Staff<Text>, request: Request, id: Str, new: NewJoint) -> Response {
+fn correct(caller: Staff<Text>, request: Request, id: Str, new: Correction) -> Response {
   database.write(request, caller, (state, tx) => {
     correct_joint(edit state, tx, id, new)
     http.json_of(200, joint_view(state, id, state.joint(id), tx.now))

@@ -2,7 +2,7 @@
 // model keeps only lists of what happened, and calls none of the code that it checks.
 import random
 import ./board
-import ./jobs { NewJoint }
+import ./jobs { Correction, NewJoint }
 import ./progress
 import ./ranges { Features, Millimeters, Piece, Position, Process, Reach }
 import ./sampling { Level, Policy }
@@ -307,9 +307,9 @@ fn Term.add_joint(edit self) {
 
 // It draws one thing afresh, so that a claimed or welded task often stays within range.
 fn Term.correct(edit self, task: Size) {
-  who = @caller()
+  (who, changed) = (@caller(), @rng.below(4))
   var new = copy @model.tasks[task]
-  match @rng.below(4) {
+  match changed {
     0 => new.label = "Latch {@rng.below(2)}"
     1 => new.processes = [@process()]
     2 => new.positions = [@position()]
@@ -327,8 +327,13 @@ fn Term.correct(edit self, task: Size) {
     and not new.is_withdrawn
     and relied_on.all(skill => @model.skills[skill].covers(new))
     and (new.holder.map(skill => @model.skills[skill].covers(new)) else true)
-  expect @shop.correct(who, new.id, NewJoint { label: new.label, features: new.features() })
-    == is_allowed
+  sends_both = @rng.below(3) == 0
+  correction = Correction {
+    label: if sends_both or changed == 0 { new.label } else { none },
+    features: if sends_both or changed != 0 { new.features() } else { none },
+  }
+
+  expect @shop.correct(who, new.id, correction) == is_allowed
   if is_allowed { @model.tasks[task] = new }
 }
 

@@ -4,7 +4,7 @@ import server/saved_state { fake_tx }
 import ./access
 import ./claims
 import ./inspections { NewVerdict }
-import ./jobs { NewJob, NewJoint }
+import ./jobs { Correction, NewJob, NewJoint }
 import ./movements
 import ./ranges { Features, Piece, Reach, Thickness }
 import ./sampling { Policy, Roll }
@@ -130,7 +130,7 @@ pub fn Workshop.release(edit self, who: Str, joint: Str) -> Bool {
   @accepts(who, (state, tx) => claims.release_joint(edit state, tx, joint))
 }
 
-pub fn Workshop.correct(edit self, who: Str, joint: Str, new: NewJoint) -> Bool {
+pub fn Workshop.correct(edit self, who: Str, joint: Str, new: Correction) -> Bool {
   @accepts(who, (state, tx) => jobs.correct_joint(edit state, tx, joint, new))
 }
 
