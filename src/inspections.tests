@@ -1,5 +1,5 @@
 import server/scenarios { day, move_clock }
-import ./scene { created_id, log_in, plate, refusal, sampled_at, sign_up, with_server }
+import ./scene { Cast, cast, created_id, log_in, plate, refusal, sampled_at, sign_up, with_server }
 
 with scenarios
 
@@ -112,5 +112,27 @@ test "a verdict is an instructor's, and is final" {
     expect head.inspect("nothing", "passed").status() == 404
     expect head.inspect(weld, each("passed", "failed")).status() == 201
     expect refusal(head.inspect(weld, each("passed", "failed"))) == "409 already_inspected"
+  })
+}
+
+test "an instructor's weld is always called in, for a colleague to judge" {
+  with_server(() => {
+    Cast { head, ann, di, .. } = cast()
+    joint = head.add_joint(plate("60", `"tig"`))
+    expect di.correct(joint, plate("6")).status() == 200
+    weld = created_id(di.weld_unsampled(joint))
+    expect di.reasons([weld]) == ["instructor"] and head.waiting() == [weld]
+    expect refusal(di.hand_over(joint.job)) == "409 not_ready"
+    expect refusal(di.inspect(weld, "passed")) == "403 own_work"
+
+    expect head.inspect(weld, "failed").status() == 201 and di.owed() == 2
+    next = List.filled_by(3, _ => created_id(di.weld_unsampled(head.add_joint())))
+    expect di.reasons(next) == ["extra", "extra", "instructor"]
+    expect di.weld_unsampled(joint).text_at("called_for") == "rework"
+
+    anns = head.add_joint()
+    expect ann.claim_joint(anns).status() == 201
+    expect head.give_role(ann, "instructor").status() == 204
+    expect ann.finish_unsampled(anns).text_at("called_for") == "instructor"
   })
 }
