@@ -71,6 +71,15 @@ pub fn is_ready(state: State, job: Str) -> Bool {
     }
   }
 
+  // Nor with a weld that was called in and never judged, even on a joint that's no longer wanted.
+  claim if result and is_sound(state) {
+    every id: Text {
+      if state.is_weld_of(id, job) and state.welds.row(id) is some(weld) {
+        weld.called_for is none or weld.verdict is not none
+      }
+    }
+  }
+
   work_status(state, job) is :ready
 }
 

@@ -386,6 +386,16 @@ pub inline fn new_welds_are_called_in(before: State, after: State) -> Bool {
   })
 }
 
+// An instructor can correct a joint and hand over its job, so a colleague has to see each of their
+// welds. By `records_are_kept` it stays called in, and by `jobs_leave_ready` it's judged before it
+// goes home.
+pub inline fn instructors_are_inspected(before: State, after: State, tx: Tx) -> Bool {
+  after.welds.all_changes(before.welds, (_, was, now) => {
+    weld = now else return true
+    was is not none or not access.is_instructor(tx.role) or weld.is_waiting()
+  })
+}
+
 // A revocation leaves each weld under that qualification inspected or waiting to be, and no other
 // weld is called in for it.
 pub inline fn revocations_call_in_welds(before: State, after: State) -> Bool {

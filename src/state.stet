@@ -435,6 +435,10 @@ pub State is saved_state.Stored {
       tx.keeps_rule("new welds are called in", rules.new_welds_are_called_in(before, after))
     proved require new_welds_are_called_in
 
+    instructors_are_inspected =
+      tx.keeps_rule("instructors are inspected", rules.instructors_are_inspected(before, after, tx))
+    proved require instructors_are_inspected
+
     revocations_call_in_welds =
       tx.keeps_rule("revocations call in welds", rules.revocations_call_in_welds(before, after))
     proved require revocations_call_in_welds
