@@ -33,6 +33,8 @@ None.
 14. Only an instructor corrects a joint. A correction never changes a label or features that it
     didn't send, or any other joint, and one that's refused changes nothing.
 15. A replacement loses or rewrites no weld or verdict, and changes no other joint.
+16. No weld that an instructor or a head finishes goes home uninspected, unless a release from before
+    this rule saved it.
 
 ## Other rules
 - A joint can be corrected at any stage, even while its job is away, and no history is kept. A
@@ -92,7 +94,9 @@ None.
   first, and then the student's newest others. That may hold up a job that was ready. If there are
   too few, the rest stay owed, for their next welds or returns under whichever qualification.
 - A new weld is called in as rework if it redoes a failed weld or a replaced joint, whoever makes
-  it, or else as an extra if one is owed, or else by the random sample.
+  it, or else as an extra if one is owed, or else by the random sample, or else as `instructor` if
+  its welder is then an instructor or a head. That isn't an extra, and a later change of role
+  neither calls a weld in nor lets one off. So an instructor who welds needs a colleague.
 - Revoking works whatever the qualification's status, so revoking again calls in any welds that an
   earlier release left. What the student owes doesn't change.
 - An instructor may inspect any weld, called in or not, and the result counts like any other.

@@ -51,6 +51,9 @@ fixed `mm`, or a `percent` of the test piece. A qualification starts at the norm
 failure raises it to tightened, and each run of `passes_to_lower` passes lowers it one level.
 After a failure, only passes of welds that were finished since then count.
 
+A weld that an instructor or a head finishes is always called in, for a colleague to judge. Its
+`called_for` is `instructor`, unless it's `rework`, an `extra` or a `sample`.
+
 A passed piece replaces all of that student's earlier qualifications under the same standard, even
 if its range is narrower. So keeping both a thin and a thick range takes two standards.
 

@@ -22,6 +22,16 @@ pub fn role_for_new_head(people: Members) -> Int {
 
 pub fn is_instructor(role: Int) -> Bool { role >= instructor }
 
+// Whether the caller is an instructor as the change is made. `tx.role` is from when their request
+// began, and they may have been appointed since.
+pub fn is_instructor_now(tx: Tx) -> Bool {
+  // The rule on instructors' welds calls this too, so it can't catch a slip here.
+  claim result == (max(tx.role, tx.members.get(tx.user_id)?.role else 0) >= instructor)
+
+  is_instructor(tx.role)
+    or (tx.members.get(tx.user_id) is some(member) and is_instructor(member.role))
+}
+
 // Leave to read one student's record. Each of its lists takes one, and only this module makes them.
 pub type Permit { pub readonly student: Text }
 

@@ -1,4 +1,5 @@
-import server/scenarios { day, move_clock }
+import tasks
+import server/scenarios { day, move_clock, wait }
 import ./scene { Cast, cast, created_id, log_in, plate, refusal, sampled_at, sign_up, with_server }
 
 with scenarios
@@ -134,5 +135,50 @@ test "an instructor's weld is always called in, for a colleague to judge" {
     expect ann.claim_joint(anns).status() == 201
     expect head.give_role(ann, "instructor").status() == 204
     expect ann.finish_unsampled(anns).text_at("called_for") == "instructor"
+  })
+}
+
+test "a head's weld is called in too, and an instructor's that's sampled is a sample" {
+  with_server(() => {
+    Cast { head, di, .. } = cast()
+    _ = di.qualify(head, "10", sampled_at(20, 20, 50))
+    joint = head.add_joint()
+    weld = created_id(head.weld_unsampled(joint))
+    expect head.reasons([weld]) == ["instructor"]
+    expect refusal(head.hand_over(joint.job)) == "409 not_ready"
+    expect di.inspect(weld, "passed").status() == 201 and head.hand_over(joint.job).status() == 201
+
+    Random.below.answer_next(0)
+    expect di.weld(head.add_joint()).text_at("called_for") == "sample"
+  })
+}
+
+test "a weld goes by its welder's role as it's finished" {
+  with_server(() => {
+    Cast { head, di, .. } = cast()
+    (earlier, joint) = (created_id(di.weld_unsampled(head.add_joint())), head.add_joint())
+    expect di.claim_joint(joint).status() == 201 and head.give_role(di, "student").status() == 204
+    later = created_id(di.finish_unsampled(joint))
+    expect head.give_role(di, "instructor").status() == 204
+    expect di.reasons([earlier, later]) == ["instructor", "none"]
+  })
+}
+
+test "a weld is called in if its welder was made an instructor while the request was arriving" {
+  with_server(() => {
+    Cast { head, ann, .. } = cast()
+    joint = head.add_joint()
+    expect ann.claim_joint(joint).status() == 201
+    Random.below.answer_next(99)
+    replies = tasks.map_index(2, i => {
+      if i == 0 {
+        return ann.client.with_slow_body(10s).post("/joints/{joint.id}/weld", "\{}")
+      }
+
+      wait(1s)
+      head.give_role(ann, "instructor")
+    })
+
+    expect replies[1].status() == 204 and replies[0].text_at("called_for") == "instructor"
   })
 }

@@ -179,6 +179,11 @@ fn Term.student(edit self) -> Text {
   if @rng.below(2) == 0 { "ann" } else { "bo" }
 }
 
+// Di is an instructor who welds.
+fn Term.welder(edit self) -> Text {
+  if @rng.below(6) == 0 { "di" } else { @student() }
+}
+
 fn Term.process(edit self) -> Process {
   if @rng.below(4) == 0 { :tig } else { :mag }
 }
@@ -215,7 +220,7 @@ fn Term.test_piece(edit self) {
 
   count = @model.standards.size
   standard = @model.standards[if is_new { count - 1 } else { @rng.below(count) }]
-  (student, mm, outcome, used) = (@student(), @mm(), @outcome(), @shop.now)
+  (student, mm, outcome, used) = (@welder(), @mm(), @outcome(), @shop.now)
   piece = @shop.test_piece(student, standard.id, Millimeters.units(mm * 100), outcome)
   expect (piece is none) == standard.is_retired
   if piece is some(id) and outcome is :passed {
@@ -380,6 +385,8 @@ fn Term.finish(edit self, student: Str, task: Size) {
     "extra"
   } else if roll < @model.skills[skill].percent() {
     "sample"
+  } else if student == "di" {
+    "instructor"
   } else {
     none
   }
@@ -470,7 +477,7 @@ fn Term.step(edit self) {
       @replace_joint(@model.welds[@rng.below(@model.welds.size)].task)
     }
     else => if not @model.tasks.is_empty() {
-      (student, task) = (@student(), @rng.below(@model.tasks.size))
+      (student, task) = (@welder(), @rng.below(@model.tasks.size))
       if @rng.below(5) > 0 { @claim_joint(student, task) }
       if @rng.below(6) == 0 { @release(task) }
       if @rng.below(20) == 0 { @withdraw(task) }
@@ -501,7 +508,7 @@ fn Term.compare(self) {
     expect progress.status(state, joint.job).name == @model.job_status(at)
   }
 
-  for student in ["ann", "bo"] {
+  for student in ["ann", "bo", "di"] {
     expect state.owed_by(student) == @model.owed(student)
     var offers = List<(Moment, Size, Text)>()
     for at, task in @model.tasks {

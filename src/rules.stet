@@ -392,7 +392,7 @@ pub inline fn new_welds_are_called_in(before: State, after: State) -> Bool {
 pub inline fn instructors_are_inspected(before: State, after: State, tx: Tx) -> Bool {
   after.welds.all_changes(before.welds, (_, was, now) => {
     weld = now else return true
-    was is not none or not access.is_instructor(tx.role) or weld.is_waiting()
+    was is not none or not access.is_instructor_now(tx) or weld.is_waiting()
   })
 }
 

@@ -596,6 +596,21 @@ test "a weld that replaces a failed one is called in" {
     == broken
 }
 
+test "an instructor's weld is called in" {
+  var scene = Scene()
+  key = ("tutor", Text("held"))
+  scene.shop.state.qualifications.put(key, flat_mag.qualification_for(10, scene.shop.now))
+  expect scene.shop.claim_joint("tutor", scene.open) is not none
+  (reason, broken) = each<(Reason?, Text)>(
+    (:instructor, "nothing"),
+    (:sample, "nothing"),
+    (none, "instructors are inspected"),
+  )
+
+  expect scene.broken_by("tutor", state => scene.weld_by_hand(edit state, scene.open, reason))
+    == broken
+}
+
 test "rework isn't an extra" {
   var scene = Scene()
   expect scene.shop.inspect(scene.weld, :failed) is not none

@@ -83,8 +83,9 @@ pub JointIndexes is store.Indexes<Text, Joint> {
 }
 
 // Why a weld was called in for inspection. `rework` redoes a weld that failed or a joint that was
-// replaced. `revoked` and `suspended` say what has since become of its qualification.
-pub type Reason = sample | extra | rework | revoked | suspended
+// replaced. `revoked` and `suspended` say what has since become of its qualification, and
+// `instructor` is for an instructor's weld that had no other reason.
+pub type Reason = sample | extra | rework | revoked | suspended | instructor
 
 pub type Remarks = Text where it.size <= 4_000
 

@@ -37,6 +37,13 @@ pub fn finish_weld(edit state: State, edit tx: Tx, joint_id: Str, roll: Roll) ->
       }
   }
 
+  // `instructor` is only for an instructor's weld that the roll doesn't pick.
+  claim if succeeds and state.welds.row(result) is some(weld) and weld.called_for == :instructor {
+    access.is_instructor_now(old tx)
+      and (old state).qualifications.row(weld.made.qualification_key()) is some(held)
+      and roll >= held.inspection.percent(held.results.level)
+  }
+
   // A joint that was welded before is inspected anyway, so it can't be one of a failure's extras.
   claim if succeeds {
     every id: Text {
@@ -64,6 +71,8 @@ pub fn finish_weld(edit state: State, edit tx: Tx, joint_id: Str, roll: Roll) ->
     :extra
   } else if qualification.inspection.samples(qualification.results.level, roll) {
     :sample
+  } else if access.is_instructor_now(tx) {
+    :instructor
   } else {
     none
   }

@@ -36,15 +36,16 @@ pub const plate = Features { processes: [:mag], positions: [:flat], thicknesses_
 
 pub data Workshop { state: State = State {}, now: Moment = Moment.from_seconds(1_800_000_000) }
 
-// The name of the first rule that `who` would break by this change. Only "tutor" is an instructor.
+// The name of the first rule that `who` would break by this change.
 pub fn Workshop.broken_rule(self, who: Str, after: State) -> Text? {
   var tx = @tx_for(who)
   saved_state.run_rules(@state, after, edit tx)
   tx.broken_rule.map(broken => Text(broken.text()))
 }
 
+// Only "tutor" and "di" are instructors.
 fn Workshop.tx_for(self, who: Str) -> saved_state.Tx {
-  fake_tx(who, @now, if who == "tutor" { access.instructor } else { 0 })
+  fake_tx(who, @now, if who == "tutor" or who == "di" { access.instructor } else { 0 })
 }
 
 // Makes a change as the store would. Returns its result, or none if it was refused.
