@@ -35,6 +35,7 @@ None.
 15. A replacement loses or rewrites no weld or verdict, and changes no other joint.
 16. No weld that an instructor or a head finishes goes home uninspected, unless a release from before
     this rule saved it.
+17. Marking someone as `left` releases all of their claims, and nobody else's.
 
 ## Other rules
 - A joint can be corrected at any stage, even while its job is away, and no history is kept. A
@@ -69,7 +70,7 @@ None.
   claim ends and the joint is back on the board, even if another of the student's would cover it.
   They can then claim it again. Otherwise a claim lasts until it's finished, released or withdrawn.
 - A student may hold any number of claims, even the whole board, until an instructor releases each
-  joint. A job's page doesn't say who holds one.
+  joint or the head marks them as `left`. A job's page doesn't say who holds one.
 - Any two failed welds under one qualification suspend it, however far apart. A failure counts only
   against the qualification that its weld was made under, so one under each of two suspends neither.
 - Where several statuses apply, the order is `suspended`, `revoked`, `replaced`, `lapsed`.
@@ -115,8 +116,10 @@ None.
 - The shared board may hint at a classmate's result. A joint comes back to it if its weld fails or
   its claimant's qualification ends, and a failed joint's next weld is marked as rework. No reply
   says whose it was or what was wrong, but someone who saw them take it could tell.
-- Accounts are never deleted. Someone who has left is shut out, and their claims stay until an
-  instructor releases them or the qualification ends.
+- Accounts are never deleted. Someone who has left is shut out, and keeps their record apart from
+  their claims. Letting them back in restores none, nor does setting the clock back, and no other
+  change of role releases any. If an earlier release left them with claims, those stay until
+  they're marked as `left` again.
 - A revocation is one change, and so is a failure that suspends. The store gives each about a
   second, which is enough to call in tens of thousands of welds. Past that it gets 422, and nothing
   is saved.

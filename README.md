@@ -94,7 +94,7 @@ its first weld is `rework`. So the job is held, or reads `recalled` if it's away
 | `POST /welds/:id/verdict` | Instructors | Pass or fail a weld. A failed joint goes back on the board, once it's in the workshop |
 | `GET /jobs/:id/report` | Instructors | Each joint's welders, their test pieces and their results |
 | `GET /people` | Instructors | Names and ids |
-| `PUT /people/:id/role` | The head | `{"role": …}`: `student`, `instructor` or `left` |
+| `PUT /people/:id/role` | The head | `{"role": …}`: `student`, `instructor` or `left`. The last releases all of their claims, even if they had already left |
 
 A list takes `limit`, and `from` with the last page's `next`. The board takes `limit` and `skip`. To
 retry a write safely, send an `idempotency-key` header. A refusal has an `error` code and a `message`.

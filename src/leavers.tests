@@ -1,5 +1,11 @@
-import server/scenarios { day, move_clock }
-import ./scene { PostedJoint, cast, Cast, column, log_in, with_server }
+import tasks
+import server/members
+import server/rules
+import server/saved_state
+import server/scenarios { day, move_clock, start }
+import ./main
+import ./scene { cast, Cast, column, created_id, log_in, PostedJoint, with_server }
+import ./state { database }
 
 with scenarios
 
@@ -23,6 +29,67 @@ test "the joints of someone who has left are open, and the rest of their record 
     back = log_in("ann")
     expect back.claims().int_at("items.size") == 0 and back.statuses() == ["current"]
     expect (back.welds().body, back.qualifications().body) == record
+  })
+}
+
+test "a claim that races its student's leaving is refused or released" {
+  with_server(() => {
+    Cast { head, ann, .. } = cast()
+    joint = head.add_joint()
+    statuses = simulate(only: [], () => tasks.map_index(2, i => {
+      (if i == 0 { head.give_role(ann, "left") } else { ann.claim_joint(joint) }).status()
+    }))
+
+    expect statuses is [204, 201 | 401] and head.status_of(joint) == "open"
+  })
+}
+
+test "whatever fails, someone leaves and their claims end together" {
+  with_server(() => {
+    Cast { head, ann, .. } = cast()
+    joint = head.add_joint()
+    expect ann.claim_joint(joint).status() == 201
+    reply = simulate(() => head.give_role(ann, "left"))
+
+    found = (ann.get("/board").status(), head.status_of(joint))
+    expect found == (401, "open") or (found == (200, "claimed") and reply.end is not :status(204))
+  })
+}
+
+// An earlier release shut a leaver out, and kept their claims.
+fn leave_as_before(id: Str) {
+  with saved_state.Store = database.open() {
+    database.change(rules.no_caller(), (_, tx) => {
+      members.disable(edit tx, id, members.allowed_by_app(), database)
+    })
+
+    database.close()
+  }
+}
+
+fn main_after_old_leaving() -> u8 {
+  if Env.get("LEAVER") is some(id) {
+    leave_as_before(id) catch _ { return 1 }
+  }
+
+  main.main()
+}
+
+test "saved data opens as it was, and marking someone as left again releases their claims" {
+  settings = ["HEAD_NAME=head", "HEAD_PASSWORD=head password"]
+  scenarios.run(main_after_old_leaving, settings: settings, () => {
+    Cast { head, ann, di, .. } = cast()
+    (dis, anns) = (head.add_joint(), head.add_joint())
+    expect head.give_role(di, "student").status() == 204
+    weld = created_id(di.weld_unsampled(dis))
+    expect head.give_role(di, "instructor").status() == 204
+    expect ann.claim_joint(anns).status() == 201
+    start(["LEAVER={ann.id}"])
+
+    expect column(head.get("/people"), "role") == ["head", "left", "student", "instructor"]
+    expect di.reasons([weld]) == ["none"] and head.job_status(dis.job) == "ready"
+    expect head.status_of(anns) == "claimed"
+    expect head.give_role(ann, "left").status() == 204 and head.status_of(anns) == "open"
   })
 }
 

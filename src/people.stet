@@ -4,6 +4,7 @@ import server/http { Request, Response, Staff }
 import server/members { Member }
 import server/verbs { Verbs }
 import ./access
+import ./claims
 import ./paging { Page, Wanted }
 import ./state { database }
 
@@ -39,16 +40,19 @@ type GivenRole = student | instructor | left
 
 data NewRole is Json { role: GivenRole }
 
-// Someone who has left can't log in, and their record stays.
+// Someone who has left can't log in and holds no joint. The rest of their record stays.
 fn set_role(caller: Staff<Text>, request: Request, id: Str, new: NewRole) -> Response {
-  database.write(request, caller, (_, tx) => {
+  database.write(request, caller, (state, tx) => {
     access.require_head(tx)
     permission = members.as_staff(caller)
     rank = if new.role is :instructor { access.instructor } else { 0 }
     members.set_role(edit tx, id, rank, permission, database)
     match new.role {
       :student | :instructor => members.enable(edit tx, id, permission, database)
-      :left => members.disable(edit tx, id, permission, database)
+      :left => {
+        members.disable(edit tx, id, permission, database)
+        claims.release_all(edit state, id)
+      }
     }
 
     http.empty(204)

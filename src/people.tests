@@ -105,12 +105,13 @@ test "logging out or leaving shuts a session out of its own record and claims" {
     paths = record_lists.map(list => "/students/{ann.id}/{list}")
     for path in paths { expect ann.get(path).status() == 200 }
 
-    ended = if each(true, false) { ann.post("/logout") } else { head.give_role(ann, "left") }
+    (logs_out, status) = each((true, "claimed"), (false, "open"))
+    ended = if logs_out { ann.post("/logout") } else { head.give_role(ann, "left") }
     expect ended.status() == 204
     for path in paths { expect ann.get(path).status() == 401 }
     expect ann.claim_joint(open).status() == 401 and ann.finish(claimed).status() == 401
     expect ann.delete("/joints/{claimed.id}/claim").status() == 401
-    expect head.status_of(claimed) == "claimed" and head.status_of(open) == "open"
+    expect head.status_of(claimed) == status and head.status_of(open) == "open"
   })
 }
 
