@@ -34,7 +34,7 @@ take_in_second_job() {
     {"label": "Hitch", "features": {"processes": ["mag"], "positions": ["flat"], "thicknesses_mm": [6]}}]}'
 }
 
-expect_first_job_alone() {
+expect_as_backed_up() {
   [ "$(api "$head" /jobs | field '["items"]')" = "$jobs" ] || fail "the jobs list has changed"
   [ "$(api "$head" "/jobs/$job/report")" = "$report" ] || fail "the report has changed"
   curl -fs -o /dev/null "$URL/login" --json '{"name": "ann", "password": "a long password"}' ||
@@ -58,5 +58,45 @@ take_in_second_job
 stop
 sh restore.sh
 start DATA_THERE=1
-expect_first_job_alone
+expect_as_backed_up
+stop
+
+# Neither set of steps touches the data under a running server.
+start DATA_THERE=1
+for script in take.sh restore.sh; do
+  if sh $script >/dev/null 2>&1; then fail "$script ran while the server did"; fi
+done
+
+take_in_second_job
+stop
+
+# However the data is lost, the backup brings back the record, and the server can add to it.
+for loss in 'truncate -s 100 data/state.[01]' 'rm data/state.[01]' 'rm -r data'; do
+  eval "$loss"
+  sh restore.sh
+  start DATA_THERE=1
+  expect_as_backed_up
+  take_in_second_job
+  stop
+done
+
+# A backup that's damaged doesn't take the data with it.
+before=$(cksum data/*)
+truncate -s 1000 backups/*
+if sh restore.sh 2>/dev/null; then fail "a damaged backup was restored"; fi
+[ "$(cksum data/*)" = "$before" ] || fail "a failed restore changed the data"
+
+# The steps follow DATA, and a backup that's taken after a crash has every accepted write.
+mv data 'other data'
+export DATA="$PWD/other data/"
+start DATA_THERE=1
+take_in_second_job
+jobs=$(api "$head" /jobs | field '["items"]')
+kill -KILL "$server"
+wait "$server" || server=
+sh take.sh
+rm -r "$DATA"
+sh restore.sh
+start DATA_THERE=1
+expect_as_backed_up
 stop
