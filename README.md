@@ -99,6 +99,58 @@ its first weld is `rework`. So the job is held, or reads `recalled` if it's away
 A list takes `limit`, and `from` with the last page's `next`. The board takes `limit` and `skip`. To
 retry a write safely, send an `idempotency-key` header. A refusal has an `error` code and a `message`.
 
+## Keeping the record safe
+The data folder is the only record of who welded what, so back it up often, and before each upgrade.
+
+**Don't change the data folder while the server runs.** If its files are edited, cut short, removed
+or swapped for a copy, the server can go on accepting writes that are then lost. A copy that's made
+while it runs may be incomplete too.
+
+Run these steps in the folder where you start the server, as the same user and with the same `DATA`
+and `PORT`. Each ends with starting it again, by `DATA_THERE=1 tmp/main`. That setting has it refuse
+to start if its data is missing, where it would otherwise start with none.
+
+### Taking a backup
+Stop the server with Ctrl-C or SIGTERM, and wait until it has exited. Then run:
+
+```sh
+(
+  set -eu
+  if curl -s "127.0.0.1:${PORT:-8080}/healthz"; then echo "Stop the server first."; exit 1; fi
+  umask 077
+  mkdir -p backups
+  tar -czf backups/partial -C "${DATA:-data}" .
+  sync
+  mv backups/partial "backups/$(date -u +%Y%m%dT%H%M%SZ).tar.gz"
+)
+```
+
+Start the server again. If it says that the data is damaged, then so is this backup: delete it, and
+restore an earlier one. Otherwise copy the new file from backups/ to another machine, and keep it
+private, since it has everyone's record and password hash. The server doesn't know of these backups,
+so its log warns that it has none unless you set `BACKUP_SENT=none`.
+
+### Restoring a backup
+Stop the server, and wait until it has exited. This restores the newest backup in backups/, or the
+file that you've named by `export BACKUP=…`. It keeps the data that was there, as `data.old.TIME`.
+
+```sh
+(
+  set -eu
+  if curl -s "127.0.0.1:${PORT:-8080}/healthz"; then echo "Stop the server first."; exit 1; fi
+  backup=${BACKUP:-$(ls backups/*.tar.gz | tail -n 1)}
+  data=$(realpath "${DATA:-data}")
+  unpacked=$(mktemp -d "$data.new.XXXXXX")
+  tar -xzf "$backup" -C "$unpacked"
+  if [ -e "$data" ]; then mv "$data" "$data.old.$(date -u +%Y%m%dT%H%M%SZ)"; fi
+  mv "$unpacked" "$data"
+  sync
+)
+```
+
+Start the server again. Everything since the backup is undone, including logouts, changes of role,
+revocations and verdicts. So repeat those before anyone goes back to work.
+
 ## What's proved
 The proofs trust the library's store, paging, sign-in and random numbers, and the machine's clock:
 setting that back can undo a lapse. They take each account to be a different person, though anyone
