@@ -137,6 +137,37 @@ fn suspend_and_return(head: web.Client, jobs: [Job]) {
   }
 }
 
+// Replacing every joint of a job that's away doubles it, and it still comes and goes.
+fn replace_all(head: web.Client, welder: web.Client, job: Job) {
+  for weld in weld_all(welder, job) { judge(head, weld, "passed") }
+  _ = move(head, job, "handover")
+  new = largest_joint("r".repeat(200), "999.99")
+  joints = job.joints.map(joint => head.post_json<Made>("/joints/{joint.id}/replacement", new))
+  if head.get_json<Job>("/jobs/{job.id}").joints != job.joints + joints {
+    panic("the replacements aren't at the end of their job")
+  }
+
+  if move(head, job, "return") != "in_progress" { panic("the job wasn't held") }
+  for weld in weld_all(welder, Job { ..job, joints }) { judge(head, weld, "passed") }
+  if move(head, job, "handover") != "handed_over" { panic("the job didn't leave again") }
+}
+
+// One student holds thousands of joints, and leaves.
+fn claim_and_leave(head: web.Client, classmate: web.Client, jobs: [Job]) {
+  (ed_id, ed) = enter("/join", "ed")
+  _ = qualify(head, ed_id)
+  total = classmate.get_json<Board>("/board").total
+  for job in jobs {
+    for joint in job.joints {
+      _ = ed.post_json<json.RawJson>("/joints/{joint.id}/claim", "\{}")
+    }
+  }
+
+  body = web.Body.bytes("application/json", copy `{"role":"left"}`.bytes)
+  _ = head.request("/people/{ed_id}/role", web.Request { method: "PUT", body })
+  if classmate.get_json<Board>("/board").total != total { panic("a claim wasn't released") }
+}
+
 fn main() {
   var server = start()
   (_, head) = enter("/login", "head")
@@ -182,6 +213,9 @@ fn main() {
   }
 
   suspend_and_return(head, jobs.last_items(recalled_jobs))
+  untouched = jobs[recalled_jobs + 1..job_count - recalled_jobs]
+  replace_all(head, ann, untouched[0])
+  claim_and_leave(head, ann, untouched[1..])
 
   // On Windows, :term is a kill.
   stopped = exec.stop(server, :term, 10s)
