@@ -62,9 +62,6 @@ None.
 - A return takes the job's unchecked welds for any extras that their students owe, newest first, and
   then calls in those that are left under a suspended qualification. Neither a `suspended` nor a
   `revoked` weld is an extra.
-- Data from before there were handovers opens with every job in the workshop, and nothing is called
-  in. A qualification that was already suspended keeps its unchecked welds until its next failure,
-  its revocation or their job's return, and their jobs can be handed over meanwhile.
 - An empty `status` in the jobs list's query is unknown, and gets 400.
 - A claim is tied to one qualification. If that lapses, or is suspended, revoked or replaced, the
   claim ends and the joint is back on the board, even if another of the student's would cover it.
@@ -81,8 +78,6 @@ None.
 - A finished weld renews only the qualification that it was claimed under, even if it later fails.
   A claim alone renews nothing. A qualification lapses at the very moment that its days are up, and
   a weld never brings that forward, even if the clock has gone back.
-- A lapse is worked out from the clock and isn't saved. If the clock is set back, a qualification
-  that had only lapsed is current again, and a weld made then renews it.
 - Every new qualification starts at the normal level with no failures, even after a suspension, and
   any extras that the student owes are still owed.
 - A test piece counts from when it's recorded, and can't be backdated.
@@ -109,19 +104,40 @@ None.
   come back.
 - The report names each joint's welders, with the qualification that cleared them at the time, and
   not everyone who could have welded it.
-- Anyone can sign up under any free name, even one that looks like a classmate's, so check an id
-  before recording a test piece. A password can't be changed or reset. A new account has no failures
-  and owes no extras, and its board is empty until it passes a test piece.
+- A password can't be changed or reset. A new account has no failures and owes no extras, and its
+  board is empty until it passes a test piece.
 - Students see a job's title and joints, but not its customer.
-- The shared board may hint at a classmate's result. A joint comes back to it if its weld fails or
-  its claimant's qualification ends, and a failed joint's next weld is marked as rework. No reply
-  says whose it was or what was wrong, but someone who saw them take it could tell.
+- The shared board may hint at a classmate's result. A joint comes back to it if its weld fails, or
+  if its claimant leaves or their qualification ends. The next weld of a failed or replaced joint is
+  marked as rework. No reply says whose it was or what was wrong, but someone who saw them take it
+  could tell.
 - Accounts are never deleted. Someone who has left is shut out, and keeps their record apart from
   their claims. Letting them back in restores none, nor does setting the clock back, and no other
   change of role releases any. If an earlier release left them with claims, those stay until
   they're marked as `left` again.
-- A revocation is one change, and so is a failure that suspends. The store gives each about a
-  second, which is enough to call in tens of thousands of welds. Past that it gets 422, and nothing
-  is saved.
+- A revocation is one change, and so are a failure that suspends and marking someone as `left`. The
+  store gives each about a second, which is enough for tens of thousands of welds or claims. Past
+  that it gets 422, and nothing is saved.
 - A job is taken in with up to 200 joints, and replacements may add any number. A name has up to
   200 bytes, and a verdict's remarks up to 4,000.
+
+### Limits that the owner has accepted
+- A correction beyond the range of a joint's welds is refused, and the joint has to be replaced. One
+  beyond a standing claim is refused too, and neither ends the claim nor moves it.
+- Withdrawing a failed joint of a job that's away ends its recall, though the customer still has the
+  failed weld. So does withdrawing its replacement. The job then reads `handed_over`.
+- Older data can send unseen welds home. If it's from before there were handovers, it opens with
+  every job in the workshop, and nothing is called in. A qualification that was already suspended
+  keeps its unchecked welds until its next failure, its revocation or their job's return. One that
+  the first release revoked keeps them until it's revoked again. Their jobs can be handed over
+  meanwhile, as can one with an instructor's saved weld that wasn't called in.
+- A wrong clock changes who may weld, and nothing warns of it. A lapse isn't saved, so if the clock
+  is set back, a qualification that had only lapsed is current again, and a weld made then renews
+  it. A piece or a weld that's recorded while the clock is fast keeps one current that much longer.
+- Nobody approves an account, so one person can have two, and an instructor could qualify and pass
+  their own second one. Anyone can take any free name, even one that looks like a classmate's, so
+  check an id before recording a test piece.
+- A student can sometimes tell where a job is. A weld of theirs that stays unchecked while they owe
+  an extra is away, and is called in as it returns. They see no movement, note or customer.
+- `GET /joints/:id/cleared` goes by qualifications alone. It lists people even for a joint that
+  can't be claimed, and lists someone once for each of their qualifications that covers it.

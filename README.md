@@ -89,7 +89,7 @@ its first weld is `rework`. So the job is held, or reads `recalled` if it's away
 | `PUT /joints/:id` | Instructors | `{"label": …, "features": …}`, or just one of them: correct a joint. A 409 is `withdrawn`, `welder_not_qualified` or `claimant_not_qualified` |
 | `POST /joints/:id/replacement` | Instructors | `{"label": …, "features": …}`: have a joint redone as a new one. A 409 is `withdrawn`, or `not_inspected` unless its latest weld has a verdict |
 | `POST /joints/:id/withdrawal` | Instructors | Take a joint off the board |
-| `GET /joints/:id/cleared` | Instructors | Who could weld it today |
+| `GET /joints/:id/cleared` | Instructors | Each current qualification that covers it, whatever its stage |
 | `GET /inspections` | Instructors | Welds that are waiting in the workshop, oldest first |
 | `POST /welds/:id/verdict` | Instructors | Pass or fail a weld. A failed joint goes back on the board, once it's in the workshop |
 | `GET /jobs/:id/report` | Instructors | Each joint's welders, their test pieces and their results |

@@ -1,4 +1,6 @@
 # Reviews
+The owner has settled every point below, and none is open. The first review's points 1 and 5 and the
+second's 1, 3 and 4 were mended. The rest stay as the program has them, and are limits in NOTES.md.
 
 ## 2027-01-09, of 68310dc
 **No bug found.**
@@ -16,7 +18,7 @@ All of it was on the built server, apart from clock changes, which were simulate
 - 40,000 welds under one qualification, among 40,200 jobs. Suspending it and revoking it each took
   about 0.7 s, of the second or so that's allowed. A board or a filtered jobs list took under 0.1 s.
 
-### For the owner to decide
+### Points put to the owner
 Each was seen, and none is counted as a bug. Most follow from README.md or NOTES.md. Worst first:
 1. **A joint that's known to be beyond its welder can go home as ready.** Ann is cleared to 20 mm.
    Her weld of a "6 mm" joint passes, and the plate turns out to be 30 mm. The correction, a
@@ -42,7 +44,7 @@ Each was seen, and none is counted as a bug. Most follow from README.md or NOTES
    that covers it. Should it list just those who could claim it, once each?
 
 ## 2027-01-09, of 73bafdb
-**No bug found.** This looked where the review above didn't, and its seven points are still open.
+**No bug found.** This looked where the review above didn't.
 
 ### What was tried
 All of it was on the built server.
@@ -62,7 +64,7 @@ All of it was on the built server.
   new head whose name is taken, secrets in the log, and README.md's example.
 - A job with 600 movements, and a report of 2,000 failed welds with the longest remarks (0.1 s).
 
-### For the owner to decide
+### Points put to the owner
 Each was seen, and none is counted as a bug. Worst first:
 1. **An instructor who welds can clear themselves for a joint.** Di is an instructor, qualified for
    MAG up to 20 mm. Her claim on a TIG joint of 60 mm got 403. She corrected it to MAG of 6 mm,
