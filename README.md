@@ -155,13 +155,16 @@ revocations and verdicts. So repeat those before anyone goes back to work.
 The proofs trust the library's store, paging, sign-in and random numbers, and the machine's clock:
 setting that back can undo a lapse. They take each account to be a different person, though anyone
 can sign up twice. A request that's "accepted" below can still fail and save nothing: if it panics,
-if the disk is full, or if it calls in more welds than can be saved in about a second (NOTES.md).
+if the disk is full, or if it changes more rows than can be saved in about a second (NOTES.md).
 
 **Of every change, by any route** (src/rules.stet). These are checked again before each is saved.
 - A joint is claimed or welded only under one current qualification of that student's, which covers
   all of its processes, positions and thicknesses. It becomes welded only by a new weld of its own.
 - A corrected joint stays in its job, and within the range of its claim and of each of its welds. A
   withdrawn one isn't corrected.
+- A joint is replaced only once it has a weld and each of its welds has a verdict. It's withdrawn
+  just as it was, and the new one is open in the same job. A welded joint stays welded until its
+  weld fails or it's replaced.
 - A qualification comes only from a passed test piece, with just the range that its standard gives,
   and a passed piece always gives one. A standard covers its own piece, and takes none once retired.
 - A passed piece replaces that student's other qualifications under its standard, and nothing else
@@ -182,18 +185,21 @@ if the disk is full, or if it calls in more welds than can be saved in about a s
 - Each failure orders exactly the set number of extras. Each is called in from that student's welds
   in the workshop that had been neither called in nor inspected, or stays owed only while there's no
   such weld.
-- A new weld that replaces a failed one is called in as rework, and doesn't use up an extra. Any
-  other is called in as an extra if one is owed.
+- A new weld that redoes a failed weld or a replaced joint is called in as rework, and doesn't use up
+  an extra. Any other is called in as an extra if one is owed.
+- A weld that an instructor or a head finishes is called in, and stays so until it has a verdict.
 - Nobody takes over a claim that still stands, and only its student or an instructor releases it.
 - A job leaves only when it's ready, and nobody claims or welds a joint of it while it's away. Its
   handovers and returns alternate, and its welds go and come back with it.
 - Test pieces, welds, verdicts and movements are never backdated, removed or rewritten.
-- Only instructors set standards, take in and move jobs, correct joints, and judge work. Nobody
-  judges their own.
+- Only instructors set standards, take in and move jobs, correct and replace joints, and judge work.
+  Nobody judges their own.
 
 **Of all the stored data** (src/soundness.stet), if it began empty and only this release has changed
 it.
 - A joint that reads `welded` has a weld of its own that hasn't failed.
+- No joint is withdrawn or replaced while a weld of it has no verdict. So a job that's ready has no
+  weld that's called in and unjudged, and none that an instructor finished leaves uninspected.
 - No weld or claim is outside its qualification's range, and nobody has qualified themselves.
 - No qualification with two failed welds is current. A weld that was made before a failure is never
   recorded as made after it.
@@ -219,6 +225,12 @@ answer, is only tested.
 - A correction is stored as it was given, and changes no label or features that it didn't send, and
   no other joint or record. The joint keeps its stage, except that a claim which had already ended
   may be released. A refused one changes nothing.
+- An instructor's replacement is accepted just when the joint isn't withdrawn, has a weld, and has
+  none without a verdict. It withdraws that joint, adds an open one to its job with the label and
+  features that they gave, and changes nothing else. The job is then not ready. That the new joint
+  is listed last is only tested.
+- Releasing a leaver's claims opens each joint that they had claimed, and changes nothing else. That
+  marking them as `left` does this, and that no other change of role does, is only tested.
 - A joint is offered and claimed under the student's covering qualification that lapses first.
 - A board has every joint that the student could claim and no other, in order of when the offered
   qualification lapses. Its pages, its order within a tie, and that it has no joint twice are only
@@ -227,7 +239,8 @@ answer, is only tested.
   already revoked, each of its welds is then inspected or waiting to be.
 - After a passed piece, the new qualification is the student's only current one under its standard.
 - Each new weld gets one random number from 0 to 99, and is called in if that's under its
-  qualification's sampling percentage.
+  qualification's sampling percentage. It's called in as `instructor` only if it isn't, and its
+  welder is an instructor or a head.
 - A job isn't called ready while a joint that's still wanted is unwelded, has failed or waits for
   inspection. Its status is the first that applies, in the order given above.
 - An instructor's handover is accepted just when the job's status is `ready`, and a return just when
@@ -240,9 +253,9 @@ answer, is only tested.
   `customer` or its `movements`.
 
 That a weld doesn't say whether its job is away is only tested, and a student's own record can still
-give hints. `rework` means that an earlier weld failed, and a weld that isn't called in while they
-owe an extra must be away. The proofs also leave out refusals, the board's total, a list's order and
-cursors, timing, and any route that's added later.
+give hints. `rework` means that an earlier weld failed or a joint was replaced, and a weld that
+isn't called in while they owe an extra must be away. The proofs also leave out refusals, the
+board's total, a list's order and cursors, timing, and any route that's added later.
 
 ## What's only tested
 - That no refusal, total, order or cursor gives away another student's record. Scenes are played
@@ -256,9 +269,10 @@ cursors, timing, and any route that's added later.
   make such rows by hand.
 - What replies and reports say, which jobs and inspections are listed, and who is listed as cleared
   for a joint.
+- The steps to take and restore a backup, which test/backup.sh reads from this page and runs.
 
 The tests break each rule on purpose, and compare random terms of work with a plain model, under
 standards that differ in range, lapse time and sampling. They also have simultaneous requests,
 crashes and disk faults. The built server is tried with a board of nearly 10,000 joints, a
-revocation and a suspension that each call in some 1,500 to 2,000 welds, and the handover,
-correction and return of a job with 200.
+revocation and a suspension that each call in some 1,500 to 2,000 welds, a leaver with 5,600 claims,
+and the handover, correction, replacement and return of a job with 200 joints.

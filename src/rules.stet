@@ -5,8 +5,8 @@ import ./progress
 import ./soundness { is_sound }
 import ./state { Joint, Standard, State, Verdict, Weld }
 
-// Only instructors set standards, take in and move jobs, correct joints, and judge work. Nobody
-// judges their own.
+// Only instructors set standards, take in and move jobs, correct and replace joints, and judge
+// work. Nobody judges their own.
 pub inline fn only_instructors_judge(before: State, after: State, tx: Tx) -> Bool {
   by_instructor = access.is_instructor(tx.role)
   after.standards.all_changes(before.standards, (_, _, _) => by_instructor)
