@@ -33,8 +33,8 @@ None.
 14. Only an instructor corrects a joint. A correction never changes a label or features that it
     didn't send, or any other joint, and one that's refused changes nothing.
 15. A replacement loses or rewrites no weld or verdict, and changes no other joint.
-16. No weld that an instructor or a head finishes goes home uninspected, unless a release from before
-    this rule saved it.
+16. No weld that an instructor or a head finishes goes home uninspected, unless an earlier release
+    saved it.
 17. Marking someone as `left` releases all of their claims, and nobody else's.
 
 ## Other rules

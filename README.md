@@ -185,8 +185,8 @@ if the disk is full, or if it changes more rows than can be saved in about a sec
 - Each failure orders exactly the set number of extras. Each is called in from that student's welds
   in the workshop that had been neither called in nor inspected, or stays owed only while there's no
   such weld.
-- A new weld that redoes a failed weld or a replaced joint is called in as rework, and doesn't use up
-  an extra. Any other is called in as an extra if one is owed.
+- A new weld that redoes a failed weld or a replaced joint is called in as rework, and doesn't use
+  up an extra. Any other is called in as an extra if one is owed.
 - A weld that an instructor or a head finishes is called in, and stays so until it has a verdict.
 - Nobody takes over a claim that still stands, and only its student or an instructor releases it.
 - A job leaves only when it's ready, and nobody claims or welds a joint of it while it's away. Its
