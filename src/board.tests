@@ -1,5 +1,7 @@
 import server/scenarios { day, wait }
-import ./scene { log_in, mag_standard, plate, sign_up, with_server }
+import ./scene {
+  cast, Cast, column, flat_mag_standard, log_in, mag_standard, plate, sign_up, with_server,
+}
 
 with scenarios
 
@@ -48,5 +50,23 @@ test "an instructor sees who is cleared for a joint" {
     expect head.get(path).text_at("items.0.student") == bo.id
     wait(day * 10)
     expect head.get(path).int_at("items.size") == 0
+  })
+}
+
+test "the cleared list has each covering qualification of those who haven't left, at any stage" {
+  with_server(() => {
+    Cast { head, ann, bob, di } = cast()
+    _ = head.qualify(ann, "10", flat_mag_standard())
+    joint = head.add_joint()
+    path = "/joints/{joint.id}/cleared"
+    everyone = [ann, ann, bob, di].map(person => person.id).sorted()
+    expect column(head.get(path), "student").sorted() == everyone
+    expect head.post("/joints/{joint.id}/withdrawal").status() == 204
+    expect column(head.get(path), "student").sorted() == everyone
+
+    expect head.give_role(ann, "left").status() == 204
+    expect column(head.get(path), "student").sorted() == everyone.filter(id => id != ann.id)
+    expect head.give_role(ann, "student").status() == 204
+    expect column(head.get(path), "student").sorted() == everyone
   })
 }

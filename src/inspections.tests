@@ -116,6 +116,20 @@ test "a verdict is an instructor's, and is final" {
   })
 }
 
+test "a verdict's remarks have up to 4,000 bytes, and one with more changes nothing" {
+  with_server(() => {
+    Cast { head, ann, .. } = cast()
+    (joint, longest) = (head.add_joint(), "é".repeat(2_000))
+    weld = created_id(ann.weld_unsampled(joint))
+    expect head.inspect(weld, "failed", "{longest}!").status() == 400
+    expect head.job_status(joint.job) == "ready" and ann.owed() == 0
+
+    reply = head.inspect(weld, "failed", longest)
+    expect reply.status() == 201 and reply.text_at("verdict.remarks") == longest
+    expect ann.owed() == 2
+  })
+}
+
 test "an instructor's weld is always called in, for a colleague to judge" {
   with_server(() => {
     Cast { head, ann, di, .. } = cast()

@@ -1,5 +1,5 @@
 import server/scenarios { kill, start }
-import ./scene { created_id, job_of, log_in, plate, sign_up, with_server }
+import ./scene { cast, Cast, column, created_id, job_of, log_in, plate, sign_up, with_server }
 
 with scenarios
 
@@ -17,6 +17,23 @@ test "a job is taken in with its joints in order, and outlasts a kill" {
     expect head.get("/jobs").int_at("items.size") == 2
     expect head.get("/jobs").text_at("items.0.id") == id
     expect head.get("/jobs/nothing").status() == 404
+  })
+}
+
+test "a page of the jobs list or the board has 50 items, unless it asks for 1 to 200" {
+  with_server(() => {
+    Cast { head, ann, .. } = cast()
+    jobs = List.filled_by(51, _ => head.add_joint().job)
+    first = head.get("/jobs")
+    expect column(first, "id") == jobs[1..].reversed()
+    last = head.get("/jobs?from={first.text_at("next")}")
+    expect column(last, "id") == [jobs[0]] and last.json_at("next") == "null"
+    expect ann.board().size == 50 and ann.get("/board").int_at("total") == 51
+
+    for (limit, status) in [(0, 400), (1, 200), (200, 200), (201, 400)] {
+      expect head.get("/jobs?limit={limit}").status() == status
+      expect ann.get("/board?limit={limit}").status() == status
+    }
   })
 }
 

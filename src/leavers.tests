@@ -32,6 +32,23 @@ test "the joints of someone who has left are open, and the rest of their record 
   })
 }
 
+test "the failure of a leaver's weld still takes its extras" {
+  with_server(() => {
+    Cast { head, ann, .. } = cast()
+    joints = List.filled_by(4, _ => head.add_joint())
+    welds = joints.map(joint => created_id(ann.weld_unsampled(joint)))
+    expect head.give_role(ann, "left").status() == 204
+    expect head.inspect(welds[3], "failed").status() == 201
+
+    work = head.get("/students/{ann.id}/welds")
+    expect column(work, "id") == welds.reversed() and work.int_at("extras_owed") == 0
+    expect List.filled_by(4, i => work.json_at("items.{i}.called_for"))
+      == ["null", `"extra"`, `"extra"`, "null"]
+    expect joints.map(joint => head.job_status(joint.job))
+      == ["ready", "awaiting_inspection", "awaiting_inspection", "in_progress"]
+  })
+}
+
 test "a claim that races its student's leaving is refused or released" {
   with_server(() => {
     Cast { head, ann, .. } = cast()

@@ -112,6 +112,62 @@ test "a replacement is corrected and replaced like any other joint, and its weld
   })
 }
 
+test "withdrawing the replacement of a joint that's away ends the recall, and keeps the record" {
+  with_server(() => {
+    Cast { head, ann, .. } = cast()
+    joint = head.add_joint()
+    expect head.inspect(created_id(ann.weld_unsampled(joint)), "passed").status() == 201
+    expect head.hand_over(joint.job).status() == 201
+    new = head.replaced(joint, plate("30"))
+    expect head.job_status(joint.job) == "recalled"
+
+    for _ in 0..2 {
+      expect head.post("/joints/{new.id}/withdrawal").status() == 204
+    }
+
+    expect head.job_status(joint.job) == "handed_over"
+    report = head.report(joint)
+    expect report.int_at("joints.size") == 2
+    for at, weld_count in [1, 0] {
+      expect report.text_at("joints.{at}.joint.status") == "withdrawn"
+      expect report.int_at("joints.{at}.welds.size") == weld_count
+    }
+
+    expect report.text_at("joints.0.welds.0.welder") == "ann"
+    expect report.text_at("joints.0.welds.0.weld.verdict.result") == "passed"
+  })
+}
+
+test "a replacement that's retried after a kill gets its first reply, and adds no joint" {
+  with_server(() => {
+    Cast { head, ann, .. } = cast()
+    joint = head.add_joint()
+    expect head.inspect(created_id(ann.weld_unsampled(joint)), "passed").status() == 201
+    keyed = Person { ..head, client: head.client.with_header("idempotency-key", "replacement") }
+    first = keyed.replace_joint(joint, plate("6"))
+    expect first.status() == 201
+    kill()
+    start([])
+
+    again = keyed.replace_joint(joint, plate("6"))
+    expect again.status() == 201 and again.body == first.body
+    expect refusal(head.replace_joint(joint, plate("6"))) == "409 withdrawn"
+    expect head.get("/jobs/{joint.job}").int_at("joints.size") == 2
+  })
+}
+
+test "an instructor who replaces and redoes her own joint still needs a colleague's verdict" {
+  with_server(() => {
+    Cast { head, di, .. } = cast()
+    joint = head.add_joint()
+    expect head.inspect(created_id(di.weld_unsampled(joint)), "passed").status() == 201
+    redone = di.weld_unsampled(di.replaced(joint, plate("6")))
+    expect redone.text_at("called_for") == "rework"
+    expect refusal(di.inspect(created_id(redone), "passed")) == "403 own_work"
+    expect head.job_status(joint.job) == "awaiting_inspection"
+  })
+}
+
 test "of two replacements and a weld that race, just one is accepted" {
   with_server(() => {
     Cast { head, ann, bob, di } = cast()

@@ -1,6 +1,8 @@
 import tasks
 import server/scenarios
-import ./scene { column, log_in, Person, PostedJoint, sampled_at, sign_up, with_server }
+import ./scene {
+  cast, Cast, column, created_id, log_in, Person, PostedJoint, sampled_at, sign_up, with_server,
+}
 
 with scenarios
 
@@ -26,6 +28,19 @@ test "a revocation calls in the welds that nobody has looked at" {
     expect head.inspect(welds[1], "passed").status() == 201 and is_ready(head, joints[1])
     expect head.inspect(welds[2], "failed").status() == 201
     expect head.status_of(joints[2]) == "open" and ann.owed() == 2
+  })
+}
+
+test "neither a failure nor a revocation takes an instructor's welds, which are already waiting" {
+  with_server(() => {
+    Cast { head, di, .. } = cast()
+    welds = List.filled_by(3, _ => created_id(di.weld_unsampled(head.add_joint())))
+    expect head.inspect(welds[2], "failed").status() == 201
+    expect di.reasons(welds) == ["instructor", "instructor", "instructor"] and di.owed() == 2
+
+    expect head.revoke(di, di.qualifications().text_at("items.0.id")).status() == 204
+    expect di.reasons(welds) == ["instructor", "instructor", "instructor"] and di.owed() == 2
+    expect head.waiting() == welds[..2]
   })
 }
 

@@ -66,19 +66,22 @@ pub fn Person.qualify(self, student: Person, mm: Str = "10", standard: Str = mag
   created_id(@judge_piece(student, created_id(@post("/standards", standard)), mm))
 }
 
+pub fn flat_mag_standard() -> Text {
+  sampled_at(20, 20, 50)
+    .replace(`"mag","mig"`, `"mag"`)
+    .replace(`"flat","vertical_up"`, `"flat"`)
+    .replace("vertical_up", "flat")
+    .replace(`"max_mm":12`, `"max_mm":20`)
+}
+
 pub data Cast { head: Person, ann: Person, bob: Person, di: Person }
 
 // Ann and Di are qualified for flat MAG from 3 to 20 mm, and Bob from 3 to 40 mm. Di is an
 // instructor.
 pub fn cast() -> Cast {
   (head, ann, bob, di) = (log_in("head"), sign_up("ann"), sign_up("bob"), sign_up("di"))
-  flat_mag = sampled_at(20, 20, 50)
-    .replace(`"mag","mig"`, `"mag"`)
-    .replace(`"flat","vertical_up"`, `"flat"`)
-    .replace("vertical_up", "flat")
-    .replace(`"max_mm":12`, `"max_mm":20`)
   for (welder, mm) in [(ann, "10"), (bob, "20"), (di, "10")] {
-    _ = head.qualify(welder, mm, flat_mag)
+    _ = head.qualify(welder, mm, flat_mag_standard())
   }
 
   expect head.give_role(di, "instructor").status() == 204
