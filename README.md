@@ -132,7 +132,8 @@ so its log warns that it has none unless you set `BACKUP_SENT=none`.
 
 ### Restoring a backup
 Stop the server, and wait until it has exited. This restores the newest backup in backups/, or the
-file that you've named by `export BACKUP=…`. It keeps the data that was there, as `data.old.TIME`.
+file that you've named by `export BACKUP=…`. It keeps the data that was there, in a folder whose
+name starts with `data.old.` and the time.
 
 ```sh
 (
@@ -142,7 +143,8 @@ file that you've named by `export BACKUP=…`. It keeps the data that was there,
   data=$(realpath "${DATA:-data}")
   unpacked=$(mktemp -d "$data.new.XXXXXX")
   tar -xzf "$backup" -C "$unpacked"
-  if [ -e "$data" ]; then mv "$data" "$data.old.$(date -u +%Y%m%dT%H%M%SZ)"; fi
+  kept="$data.old.$(date -u +%Y%m%dT%H%M%SZ).${unpacked##*.}"
+  if [ -e "$data" ]; then mv "$data" "$kept"; fi
   mv "$unpacked" "$data"
   sync
 )

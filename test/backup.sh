@@ -80,6 +80,14 @@ for loss in 'truncate -s 100 data/state.[01]' 'rm data/state.[01]' 'rm -r data';
   stop
 done
 
+# Restores within one second each keep the data that was there, in a folder of its own.
+rm -r data.old.*
+mkdir stopped_clock
+printf '#!/bin/sh\necho 20270301T090000Z\n' >stopped_clock/date
+chmod +x stopped_clock/date
+for _ in 1 2 3; do PATH="$PWD/stopped_clock:$PATH" sh restore.sh; done
+[ "$(ls -d data.old.* | wc -l)" -eq 3 ] || fail "two restores kept their data in one folder"
+
 # A backup that's damaged doesn't take the data with it.
 before=$(cksum data/*)
 truncate -s 1000 backups/*
