@@ -5,6 +5,138 @@ import ./progress
 import ./soundness { is_sound }
 import ./state { Joint, Standard, State, Verdict, Weld }
 
+pub inline fn enforce(before: State, after: State, edit tx: Tx) {
+  // A new table won't compile until it's listed here.
+  State {
+    standards: _,
+    test_pieces: _,
+    qualifications: _,
+    jobs: _,
+    movements: _,
+    joints: _,
+    welds: _,
+    extras_owed: _,
+  } = after
+
+  only_instructors_judge =
+    tx.keeps_rule("only instructors judge", only_instructors_judge(before, after, tx))
+  proved require only_instructors_judge
+
+  records_are_kept = tx.keeps_rule("records are kept", records_are_kept(before, after))
+  proved require records_are_kept
+
+  corrections_stay_in_range =
+    tx.keeps_rule("corrections stay in range", corrections_stay_in_range(before, after))
+  proved require corrections_stay_in_range
+
+  qualifications_are_earned =
+    tx.keeps_rule("qualifications are earned", qualifications_are_earned(before, after, tx))
+  proved require qualifications_are_earned
+
+  test_pieces_are_in_order =
+    tx.keeps_rule("test pieces are in order", test_pieces_are_in_order(before, after, tx))
+  proved require test_pieces_are_in_order
+
+  passes_replace_qualifications =
+    tx.keeps_rule("passes replace qualifications", passes_replace_qualifications(before, after))
+  proved require passes_replace_qualifications
+
+  standards_cover_pieces =
+    tx.keeps_rule("standards cover their pieces", standards_cover_pieces(before, after))
+  proved require standards_cover_pieces
+
+  claims_are_cleared = tx.keeps_rule("claims are cleared", claims_are_cleared(before, after, tx))
+  proved require claims_are_cleared
+
+  claims_are_respected =
+    tx.keeps_rule("claims are respected", claims_are_respected(before, after, tx))
+  proved require claims_are_respected
+
+  welds_are_cleared = tx.keeps_rule("welds are cleared", welds_are_cleared(before, after, tx))
+  proved require welds_are_cleared
+
+  welded_joints_have_welds =
+    tx.keeps_rule("welded joints have welds", welded_joints_have_welds(before, after))
+  proved require welded_joints_have_welds
+
+  nothing_is_revived = tx.keeps_rule("nothing is revived", nothing_is_revived(before, after, tx))
+  proved require nothing_is_revived
+
+  no_lapse_is_hastened = tx.keeps_rule("no lapse is hastened", no_lapse_is_hastened(before, after))
+  proved require no_lapse_is_hastened
+
+  welds_renew_qualifications =
+    tx.keeps_rule("welds renew qualifications", welds_renew_qualifications(before, after, tx))
+  proved require welds_renew_qualifications
+
+  failures_are_counted = tx.keeps_rule("failures are counted", failures_are_counted(before, after))
+  proved require failures_are_counted
+
+  verdicts_set_sampling =
+    tx.keeps_rule("verdicts set sampling", verdicts_set_sampling(before, after))
+  proved require verdicts_set_sampling
+
+  failures_reopen_joints =
+    tx.keeps_rule("failures reopen joints", failures_reopen_joints(before, after))
+  proved require failures_reopen_joints
+
+  replacements_are_in_order =
+    tx.keeps_rule("replacements are in order", replacements_are_in_order(before, after))
+  proved require replacements_are_in_order
+
+  failures_order_extras =
+    tx.keeps_rule("failures order extras", failures_order_extras(before, after))
+  proved require failures_order_extras
+
+  extras_add_up = tx.keeps_rule("extras add up", extras_add_up(before, after))
+  proved require extras_add_up
+
+  extras_are_still_to_inspect =
+    tx.keeps_rule("extras are still to be inspected", extras_are_still_to_inspect(before, after))
+  proved require extras_are_still_to_inspect
+
+  new_welds_are_called_in =
+    tx.keeps_rule("new welds are called in", new_welds_are_called_in(before, after))
+  proved require new_welds_are_called_in
+
+  instructors_are_inspected =
+    tx.keeps_rule("instructors are inspected", instructors_are_inspected(before, after, tx))
+  proved require instructors_are_inspected
+
+  revocations_call_in_welds =
+    tx.keeps_rule("revocations call in welds", revocations_call_in_welds(before, after))
+  proved require revocations_call_in_welds
+
+  suspensions_call_in_welds =
+    tx.keeps_rule("suspensions call in welds", suspensions_call_in_welds(before, after))
+  proved require suspensions_call_in_welds
+
+  movements_are_in_order =
+    tx.keeps_rule("movements are in order", movements_are_in_order(before, after, tx))
+  proved require movements_are_in_order
+
+  jobs_leave_ready = tx.keeps_rule("jobs leave ready", jobs_leave_ready(before, after))
+  proved require jobs_leave_ready
+
+  // The proofs of these need to know about rows that the change doesn't touch.
+  no_work_while_away = no_work_while_away(before, after)
+  tx.guard_rule("no work while away", no_work_while_away)
+
+  welds_go_with_jobs = welds_go_with_jobs(before, after)
+  tx.guard_rule("welds go with their jobs", welds_go_with_jobs)
+
+  extras_are_not_put_off = extras_are_not_put_off(before, after)
+  tx.guard_rule("extras aren't put off", extras_are_not_put_off)
+
+  // Only the tests that break a rule on purpose skip these. package.stet lets no route do so.
+  if not tx.skips_proof {
+    proved require if is_sound(before) { is_sound(after) }
+    proved require if is_sound(before) { no_work_while_away }
+    proved require if is_sound(before) { welds_go_with_jobs }
+    proved require if is_sound(before) { extras_are_not_put_off }
+  }
+}
+
 // Only instructors set standards, take in and move jobs, correct and replace joints, and judge
 // work. Nobody judges their own.
 pub inline fn only_instructors_judge(before: State, after: State, tx: Tx) -> Bool {

@@ -164,146 +164,5 @@ pub State is saved_state.Stored {
   keeps_members = true
 
   // This runs after every change, whichever route made it. If a rule is broken, nothing is saved.
-  fn rules(before: State, after: State, edit tx: Tx) {
-    // A new table won't compile until it's listed here.
-    State {
-      standards: _,
-      test_pieces: _,
-      qualifications: _,
-      jobs: _,
-      movements: _,
-      joints: _,
-      welds: _,
-      extras_owed: _,
-    } = after
-
-    only_instructors_judge =
-      tx.keeps_rule("only instructors judge", rules.only_instructors_judge(before, after, tx))
-    proved require only_instructors_judge
-
-    records_are_kept = tx.keeps_rule("records are kept", rules.records_are_kept(before, after))
-    proved require records_are_kept
-
-    corrections_stay_in_range =
-      tx.keeps_rule("corrections stay in range", rules.corrections_stay_in_range(before, after))
-    proved require corrections_stay_in_range
-
-    qualifications_are_earned =
-      tx.keeps_rule("qualifications are earned", rules.qualifications_are_earned(before, after, tx))
-    proved require qualifications_are_earned
-
-    test_pieces_are_in_order =
-      tx.keeps_rule("test pieces are in order", rules.test_pieces_are_in_order(before, after, tx))
-    proved require test_pieces_are_in_order
-
-    passes_replace_qualifications = tx.keeps_rule(
-      "passes replace qualifications",
-      rules.passes_replace_qualifications(before, after),
-    )
-    proved require passes_replace_qualifications
-
-    standards_cover_pieces =
-      tx.keeps_rule("standards cover their pieces", rules.standards_cover_pieces(before, after))
-    proved require standards_cover_pieces
-
-    claims_are_cleared =
-      tx.keeps_rule("claims are cleared", rules.claims_are_cleared(before, after, tx))
-    proved require claims_are_cleared
-
-    claims_are_respected =
-      tx.keeps_rule("claims are respected", rules.claims_are_respected(before, after, tx))
-    proved require claims_are_respected
-
-    welds_are_cleared =
-      tx.keeps_rule("welds are cleared", rules.welds_are_cleared(before, after, tx))
-    proved require welds_are_cleared
-
-    welded_joints_have_welds =
-      tx.keeps_rule("welded joints have welds", rules.welded_joints_have_welds(before, after))
-    proved require welded_joints_have_welds
-
-    nothing_is_revived =
-      tx.keeps_rule("nothing is revived", rules.nothing_is_revived(before, after, tx))
-    proved require nothing_is_revived
-
-    no_lapse_is_hastened =
-      tx.keeps_rule("no lapse is hastened", rules.no_lapse_is_hastened(before, after))
-    proved require no_lapse_is_hastened
-
-    welds_renew_qualifications = tx.keeps_rule(
-      "welds renew qualifications",
-      rules.welds_renew_qualifications(before, after, tx),
-    )
-    proved require welds_renew_qualifications
-
-    failures_are_counted =
-      tx.keeps_rule("failures are counted", rules.failures_are_counted(before, after))
-    proved require failures_are_counted
-
-    verdicts_set_sampling =
-      tx.keeps_rule("verdicts set sampling", rules.verdicts_set_sampling(before, after))
-    proved require verdicts_set_sampling
-
-    failures_reopen_joints =
-      tx.keeps_rule("failures reopen joints", rules.failures_reopen_joints(before, after))
-    proved require failures_reopen_joints
-
-    replacements_are_in_order =
-      tx.keeps_rule("replacements are in order", rules.replacements_are_in_order(before, after))
-    proved require replacements_are_in_order
-
-    failures_order_extras =
-      tx.keeps_rule("failures order extras", rules.failures_order_extras(before, after))
-    proved require failures_order_extras
-
-    extras_add_up = tx.keeps_rule("extras add up", rules.extras_add_up(before, after))
-    proved require extras_add_up
-
-    extras_are_still_to_inspect = tx.keeps_rule(
-      "extras are still to be inspected",
-      rules.extras_are_still_to_inspect(before, after),
-    )
-    proved require extras_are_still_to_inspect
-
-    new_welds_are_called_in =
-      tx.keeps_rule("new welds are called in", rules.new_welds_are_called_in(before, after))
-    proved require new_welds_are_called_in
-
-    instructors_are_inspected =
-      tx.keeps_rule("instructors are inspected", rules.instructors_are_inspected(before, after, tx))
-    proved require instructors_are_inspected
-
-    revocations_call_in_welds =
-      tx.keeps_rule("revocations call in welds", rules.revocations_call_in_welds(before, after))
-    proved require revocations_call_in_welds
-
-    suspensions_call_in_welds =
-      tx.keeps_rule("suspensions call in welds", rules.suspensions_call_in_welds(before, after))
-    proved require suspensions_call_in_welds
-
-    movements_are_in_order =
-      tx.keeps_rule("movements are in order", rules.movements_are_in_order(before, after, tx))
-    proved require movements_are_in_order
-
-    jobs_leave_ready = tx.keeps_rule("jobs leave ready", rules.jobs_leave_ready(before, after))
-    proved require jobs_leave_ready
-
-    // The proofs of these need to know about rows that the change doesn't touch.
-    no_work_while_away = rules.no_work_while_away(before, after)
-    tx.guard_rule("no work while away", no_work_while_away)
-
-    welds_go_with_jobs = rules.welds_go_with_jobs(before, after)
-    tx.guard_rule("welds go with their jobs", welds_go_with_jobs)
-
-    extras_are_not_put_off = rules.extras_are_not_put_off(before, after)
-    tx.guard_rule("extras aren't put off", extras_are_not_put_off)
-
-    // Only the tests that break a rule on purpose skip these. package.stet lets no route do so.
-    if not tx.skips_proof {
-      proved require if is_sound(before) { is_sound(after) }
-      proved require if is_sound(before) { no_work_while_away }
-      proved require if is_sound(before) { welds_go_with_jobs }
-      proved require if is_sound(before) { extras_are_not_put_off }
-    }
-  }
+  fn rules(before: State, after: State, edit tx: Tx) { rules.enforce(before, after, edit tx) }
 }
