@@ -2,6 +2,9 @@
 import server/saved_state { Tx }
 import ./access
 import ./progress
+import ./rules/changes { is_corrected }
+import ./rules/roles
+import ./rules/records
 import ./soundness { is_sound }
 import ./state { Joint, Standard, State, Verdict, Weld }
 
@@ -18,12 +21,8 @@ pub inline fn enforce(before: State, after: State, edit tx: Tx) {
     extras_owed: _,
   } = after
 
-  only_instructors_judge =
-    tx.keeps_rule("only instructors judge", only_instructors_judge(before, after, tx))
-  proved require only_instructors_judge
-
-  records_are_kept = tx.keeps_rule("records are kept", records_are_kept(before, after))
-  proved require records_are_kept
+  roles.enforce(before, after, edit tx)
+  records.enforce(before, after, edit tx)
 
   corrections_stay_in_range =
     tx.keeps_rule("corrections stay in range", corrections_stay_in_range(before, after))
@@ -130,83 +129,10 @@ pub inline fn enforce(before: State, after: State, edit tx: Tx) {
 
   // Only the tests that break a rule on purpose skip these. package.stet lets no route do so.
   if not tx.skips_proof {
-    proved require if is_sound(before) { is_sound(after) }
     proved require if is_sound(before) { no_work_while_away }
     proved require if is_sound(before) { welds_go_with_jobs }
     proved require if is_sound(before) { extras_are_not_put_off }
   }
-}
-
-// Only instructors set standards, take in and move jobs, correct and replace joints, and judge
-// work. Nobody judges their own.
-pub inline fn only_instructors_judge(before: State, after: State, tx: Tx) -> Bool {
-  by_instructor = access.is_instructor(tx.role)
-  after.standards.all_changes(before.standards, (_, _, _) => by_instructor)
-    and after.jobs.all_changes(before.jobs, (_, _, _) => by_instructor)
-    and after.movements.all_changes(before.movements, (_, _, now) => {
-      movement = now else return true
-      by_instructor and movement.instructor == tx.user_id
-    })
-    and after.joints.all_changes(before.joints, (_, was, now) => {
-      if by_instructor { return true }
-      earlier = was else return false
-      joint = now else return true
-      joint.stage is not :withdrawn and not is_corrected(earlier, joint)
-    })
-    and after.welds.all_changes(before.welds, (_, was, now) => {
-      weld = now else return true
-      if was is not none and not by_instructor { return false }
-      verdict = weld.verdict else return true
-      was?.verdict == verdict
-        or (by_instructor
-          and weld.made.student != tx.user_id
-          and verdict.inspector == tx.user_id
-          and verdict.inspected_at == tx.now)
-    })
-    and after.qualifications.all_changes(before.qualifications, (_, was, now) => {
-      by_instructor or (was?.results == now?.results and was?.revoked_at == now?.revoked_at)
-    })
-    and after.test_pieces.all_changes(before.test_pieces, ((student, _), _, piece) => {
-      by_instructor and student != tx.user_id and piece?.examiner == tx.user_id
-    })
-}
-
-inline fn is_corrected(earlier: Joint, joint: Joint) -> Bool {
-  joint.label != earlier.label or joint.features != earlier.features
-}
-
-// What has been recorded is never removed or rewritten. A joint's label and features are left to
-// `corrections_stay_in_range`.
-pub inline fn records_are_kept(before: State, after: State) -> Bool {
-  after.standards.all_changes(before.standards, (_, was, now) => {
-    earlier = was else return true
-    now == Standard { ..earlier, is_retired: true }
-  })
-    and after.test_pieces.all_old_rows(before.test_pieces, _ => false)
-    and after.qualifications.all_changes(before.qualifications, (_, was, now) => {
-      earlier = was else return true
-      later = now else return false
-      later.range == earlier.range
-        and later.lapse_days == earlier.lapse_days
-        and later.inspection == earlier.inspection
-        and (earlier.revoked_at is none or later.revoked_at == earlier.revoked_at)
-        and (later.is_replaced or not earlier.is_replaced)
-    })
-    and after.welds.all_changes(before.welds, (_, was, now) => {
-      earlier = was else return true
-      weld = now else return false
-      moved = Weld { ..earlier, is_away: weld.is_away }
-      if earlier.verdict is not none { return weld == moved }
-      (earlier.called_for is none or weld.called_for == earlier.called_for)
-        and weld == Weld { ..moved, called_for: weld.called_for, verdict: weld.verdict }
-    })
-    and after.jobs.all_old_rows(before.jobs, _ => false)
-    and after.movements.all_old_rows(before.movements, _ => false)
-    and after.joints.all_changes(before.joints, (_, was, now) => {
-      earlier = was else return true
-      joint = now else return false
-      joint == Joint { ..earlier, label: joint.label, features: joint.features, stage: joint.stage }
-    })
 }
 
 // A corrected joint is still wanted, and is within the range that it's claimed under and that each

@@ -7,80 +7,6 @@ import ./sampling { Results }
 import ./state { Claim, Job, Movement, Name, Outcome, Reason, Stage, TestPiece, Verdict }
 import ./workshop { plate, flat_mag, Workshop }
 
-test "only instructors judge" {
-  setup = Setup()
-  rule = "only instructors judge"
-  expect setup.broken_by("ann", state => state.standards.put("easy", flat_mag)) == rule
-  expect setup.broken_by_move("ann", setup.open, :withdrawn) == rule
-  expect setup.broken_by_edit("ann", held => held.results.level = :reduced) == rule
-  expect setup.broken_by_failure("bo", 1, 2, 2) == rule
-  expect setup.broken_by_edit("bo", held => held.revoked_at = setup.shop.now) == rule
-  called_in = Weld { ..setup.shop.state.weld(setup.weld), called_for: :sample }
-  expect setup.broken_by("bo", state => state.welds.put(setup.weld, called_in)) == rule
-
-  job = Job { title: "Trailer", customer: "Ann", taken_in_at: setup.shop.now }
-  expect setup.broken_by("ann", state => state.jobs.put("new", job)) == rule
-  expect setup.broken_by("ann", state => state.joints.put("new", state.joint(setup.open))) == rule
-}
-
-test "nobody judges their own work, or in another's name" {
-  var setup = Setup()
-  rule = "only instructors judge"
-  for (who, student, examiner) in [
-    ("bo", "cy", "bo"),
-    ("tutor", "tutor", "tutor"),
-    ("tutor", "cy", "bo"),
-  ] {
-    piece = TestPiece { ..setup.piece(), examiner }
-    expect setup.broken_by(who, state => state.test_pieces.put((student, "1"), piece)) == rule
-  }
-
-  expect setup.broken_by("tutor", state => setup.fail_by_hand(edit state, who: "bo")) == rule
-  setup.shop.state.welds.put(setup.weld, Weld {
-    ..setup.shop.state.weld(setup.weld),
-    made: Claim { ..setup.anns, student: "tutor" },
-  })
-
-  expect setup.broken_by_failure("tutor", 1, 2, 2) == rule
-}
-
-test "a verdict isn't backdated" {
-  setup = Setup()
-  expect "only instructors judge" == setup.broken_by("tutor", state => {
-    setup.fail_by_hand(edit state)
-    verdict = Verdict { ..setup.failure(), inspected_at: setup.shop.now - 1ms }
-    state.welds.put(setup.weld, Weld { ..state.weld(setup.weld), verdict })
-  })
-}
-
-test "records are kept" {
-  setup = Setup()
-  rule = "records are kept"
-  expect setup.broken_by("tutor", state => state.welds.remove(setup.weld)) == rule
-  expect setup.broken_by("tutor", state => state.joints.remove(setup.open)) == rule
-  expect setup.broken_by("tutor", state => state.standards.remove("mag")) == rule
-  expect setup.broken_by_edit("tutor", held => held.range.max_mm = 21) == rule
-  blamed = Weld { ..setup.shop.state.weld(setup.weld), made: setup.bos }
-  expect setup.broken_by("tutor", state => state.welds.put(setup.weld, blamed)) == rule
-
-  key = setup.anns.qualification_key()
-  expect setup.broken_by("tutor", state => state.test_pieces.put(key, setup.piece())) == rule
-  expect setup.broken_by("tutor", state => state.qualifications.remove(key)) == rule
-  expect setup.broken_by_edit("tutor", held => held.lapse_days = 11) == rule
-  expect setup.broken_by_edit("tutor", held => held.inspection.extras_after_failure = 1) == rule
-  expect setup.broken_by("tutor", state => state.jobs.remove(state.joint(setup.open).job)) == rule
-  moved = Joint { ..setup.shop.state.joint(setup.open), job: setup.shop.job_of(setup.claimed) }
-  expect setup.broken_by("tutor", state => state.joints.put(setup.open, moved)) == rule
-}
-
-test "only an instructor corrects a joint" {
-  setup = Setup()
-  joint = each(setup.open, setup.claimed, setup.welded)
-  (label, mm) = each<(Name, Thickness)>(("Latch", 6), ("Hinge", 8))
-  expect setup.broken_by_correction("tutor", joint, label, mm) == "nothing"
-  expect setup.broken_by_correction("ann", joint, label, mm) == "only instructors judge"
-}
-
 test "a correction stays within the range of a joint's claim and welds, and it's still wanted" {
   var setup = Setup()
   rule = "corrections stay in range"
@@ -103,7 +29,7 @@ test "only an instructor replaces a joint, and only one that's inspected and sti
   }
 
   expect setup.shop.inspect(setup.weld, each(Outcome.passed, :failed)) is not none
-  for (who, broken) in [("tutor", "nothing"), ("bo", "only instructors judge")] {
+  for (who, broken) in [("tutor", "nothing"), ("bo", "only instructors manage jobs")] {
     expect setup.broken_by(who, state => replace_by_hand(edit state, setup.welded)) == broken
   }
 
@@ -147,12 +73,6 @@ test "a replacement stays one, and its first weld is rework" {
   expect setup.shop.claim_joint("bo", new) is not none
   (reason, broken) = each((some(Reason.rework), "nothing"), (none, "new welds are called in"))
   expect setup.broken_by("bo", state => setup.weld_by_hand(edit state, new, reason)) == broken
-}
-
-test "a verdict is final" {
-  var setup = Setup()
-  expect setup.shop.inspect(setup.weld, :passed) is not none
-  expect setup.broken_by_failure("tutor", 1, 2, 2) == "records are kept"
 }
 
 test "a qualification is earned" {
@@ -553,8 +473,8 @@ test "an instructor records a job's next movement, as of now, and it leaves only
     (setup.shop.job_of(setup.too_thick), setup.handover(), "movements are in order")
   (who, job, number, movement, broken) = each<(Text, Text, Int, Movement, Text)>(
     ("tutor", ready, 0, fair, "nothing"),
-    ("ann", ready, 0, Movement { ..fair, instructor: "ann" }, "only instructors judge"),
-    ("tutor", ready, 0, Movement { ..fair, instructor: "bo" }, "only instructors judge"),
+    ("ann", ready, 0, Movement { ..fair, instructor: "ann" }, "only instructors manage jobs"),
+    ("tutor", ready, 0, Movement { ..fair, instructor: "bo" }, "only instructors manage jobs"),
     ("tutor", ready, 0, Movement { ..fair, at: fair.at - 1ms }, rule),
     ("tutor", ready, 0, Movement { ..fair, kind: :comeback }, rule),
     ("tutor", ready, 1, fair, rule),

@@ -164,5 +164,13 @@ pub State is saved_state.Stored {
   keeps_members = true
 
   // This runs after every change, whichever route made it. If a rule is broken, nothing is saved.
-  fn rules(before: State, after: State, edit tx: Tx) { rules.enforce(before, after, edit tx) }
+  fn rules(before: State, after: State, edit tx: Tx) {
+    // Only the tests that break a rule on purpose skip the proofs. package.stet lets no route do
+    // so. This comes first, since the proofs of some rules rest on it.
+    if not tx.skips_proof {
+      proved require if is_sound(before) { is_sound(after) }
+    }
+
+    rules.enforce(before, after, edit tx)
+  }
 }
