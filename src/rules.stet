@@ -2,7 +2,7 @@
 import server/saved_state { Tx }
 import ./access
 import ./progress
-import ./rules/changes { is_corrected }
+import ./rules/changes { any_change, is_corrected }
 import ./rules/roles
 import ./rules/records
 import ./soundness { is_sound }
@@ -190,9 +190,9 @@ pub inline fn passes_replace_qualifications(before: State, after: State) -> Bool
 }
 
 inline fn has_new_pass(before: State, after: State, student: Str, standard: Text?) -> Bool {
-  not after.test_pieces.all_changes(before.test_pieces, (key, _, now) => {
-    piece = now else return true
-    key.0 != student or piece.standard != standard or piece.outcome is :failed
+  any_change(before.test_pieces, after.test_pieces, (key, _, now) => {
+    piece = now else return false
+    key.0 == student and piece.standard == standard and piece.outcome is :passed
   })
 }
 
@@ -242,9 +242,7 @@ pub inline fn claims_are_respected(before: State, after: State, tx: Tx) -> Bool 
 }
 
 inline fn has_new_replacement(before: State, after: State, joint: Text) -> Bool {
-  not after.joints.all_changes(before.joints, (_, was, now) => {
-    was is not none or now?.replaces != joint
-  })
+  any_change(before.joints, after.joints, (_, was, now) => was is none and now?.replaces == joint)
 }
 
 // A weld is finished by its joint's claimant, while the claim's qualification still clears them.
@@ -311,9 +309,9 @@ pub inline fn welds_renew_qualifications(before: State, after: State, tx: Tx) ->
 }
 
 inline fn has_new_weld(before: State, after: State, qualification: (Text, Text)) -> Bool {
-  not after.welds.all_changes(before.welds, (_, was, now) => {
-    weld = now else return true
-    was is not none or weld.made.qualification_key() != qualification
+  any_change(before.welds, after.welds, (_, was, now) => {
+    weld = now else return false
+    was is none and weld.made.qualification_key() == qualification
   })
 }
 
@@ -361,9 +359,9 @@ inline fn new_verdict(was: Weld?, weld: Weld) -> Verdict? {
 }
 
 inline fn has_new_verdict(before: State, after: State, qualification: (Text, Text)) -> Bool {
-  not after.welds.all_changes(before.welds, (_, was, now) => {
-    weld = now else return true
-    new_verdict(was, weld) is none or weld.made.qualification_key() != qualification
+  any_change(before.welds, after.welds, (_, was, now) => {
+    weld = now else return false
+    new_verdict(was, weld) is not none and weld.made.qualification_key() == qualification
   })
 }
 
