@@ -2,11 +2,13 @@
 import server/saved_state { Tx }
 import ./access
 import ./progress
-import ./rules/changes { any_change, is_corrected }
+import ./rules/changes { any_change }
 import ./rules/roles
 import ./rules/records
+import ./rules/test_pieces
+import ./rules/joints
 import ./soundness { is_sound }
-import ./state { Joint, Standard, State, Verdict, Weld }
+import ./state { State, Verdict, Weld }
 
 pub inline fn enforce(before: State, after: State, edit tx: Tx) {
   // A new table won't compile until it's listed here.
@@ -23,26 +25,8 @@ pub inline fn enforce(before: State, after: State, edit tx: Tx) {
 
   roles.enforce(before, after, edit tx)
   records.enforce(before, after, edit tx)
-
-  corrections_stay_in_range =
-    tx.keeps_rule("corrections stay in range", corrections_stay_in_range(before, after))
-  proved require corrections_stay_in_range
-
-  qualifications_are_earned =
-    tx.keeps_rule("qualifications are earned", qualifications_are_earned(before, after, tx))
-  proved require qualifications_are_earned
-
-  test_pieces_are_in_order =
-    tx.keeps_rule("test pieces are in order", test_pieces_are_in_order(before, after, tx))
-  proved require test_pieces_are_in_order
-
-  passes_replace_qualifications =
-    tx.keeps_rule("passes replace qualifications", passes_replace_qualifications(before, after))
-  proved require passes_replace_qualifications
-
-  standards_cover_pieces =
-    tx.keeps_rule("standards cover their pieces", standards_cover_pieces(before, after))
-  proved require standards_cover_pieces
+  test_pieces.enforce(before, after, edit tx)
+  joints.enforce(before, after, edit tx)
 
   claims_are_cleared = tx.keeps_rule("claims are cleared", claims_are_cleared(before, after, tx))
   proved require claims_are_cleared
@@ -78,10 +62,6 @@ pub inline fn enforce(before: State, after: State, edit tx: Tx) {
   failures_reopen_joints =
     tx.keeps_rule("failures reopen joints", failures_reopen_joints(before, after))
   proved require failures_reopen_joints
-
-  replacements_are_in_order =
-    tx.keeps_rule("replacements are in order", replacements_are_in_order(before, after))
-  proved require replacements_are_in_order
 
   failures_order_extras =
     tx.keeps_rule("failures order extras", failures_order_extras(before, after))
@@ -133,75 +113,6 @@ pub inline fn enforce(before: State, after: State, edit tx: Tx) {
     proved require if is_sound(before) { welds_go_with_jobs }
     proved require if is_sound(before) { extras_are_not_put_off }
   }
-}
-
-// A corrected joint is still wanted, and is within the range that it's claimed under and that each
-// of its welds was made under.
-pub inline fn corrections_stay_in_range(before: State, after: State) -> Bool {
-  after.joints.all_changes(before.joints, (id, was, now) => {
-    earlier = was else return true
-    joint = now else return true
-    if not is_corrected(earlier, joint) { return true }
-    if joint.stage is :withdrawn { return false }
-    if joint.stage is :claimed(made) and not after.is_in_range(made, joint.features) {
-      return false
-    }
-
-    after.welds_allow(id, joint.features)
-  })
-}
-
-// A new qualification is just what its standard gives for a test piece that has now been passed.
-pub inline fn qualifications_are_earned(before: State, after: State, tx: Tx) -> Bool {
-  after.qualifications.all_changes(before.qualifications, (key, was, qualification) => {
-    if was is not none { return true }
-    piece = after.test_pieces.get(key) else return false
-    standard = after.standards.get(piece.standard) else return false
-    piece.outcome is :passed
-      and not before.test_pieces.has(key)
-      and standard.piece.admits(piece.thickness_mm)
-      and qualification == standard.qualification_for(piece.thickness_mm, tx.now)
-  })
-}
-
-// A test piece is recorded as of now, under a standard that's in use, and a pass always qualifies.
-pub inline fn test_pieces_are_in_order(before: State, after: State, tx: Tx) -> Bool {
-  after.test_pieces.all_changes(before.test_pieces, (key, _, now) => {
-    piece = now else return true
-    standard = after.standards.get(piece.standard) else return false
-    piece.tested_at == tx.now
-      and not standard.is_retired
-      and (piece.outcome is :failed or after.qualifications.has(key))
-  })
-}
-
-// A new qualification replaces its student's others under that standard, and nothing else does.
-pub inline fn passes_replace_qualifications(before: State, after: State) -> Bool {
-  after.qualifications.all_changes(before.qualifications, ((student, id), was, now) => {
-    standard = after.test_pieces.get((student, id))?.standard
-    if was is not none {
-      return was?.is_replaced == now?.is_replaced or has_new_pass(before, after, student, standard)
-    }
-
-    after.qualifications.all().under(student).to_list().all(((key, other)) => {
-      key.1 == id or after.test_pieces.get(key)?.standard != standard or other.is_replaced
-    })
-  })
-}
-
-inline fn has_new_pass(before: State, after: State, student: Str, standard: Text?) -> Bool {
-  any_change(before.test_pieces, after.test_pieces, (key, _, now) => {
-    piece = now else return false
-    key.0 == student and piece.standard == standard and piece.outcome is :passed
-  })
-}
-
-// A new standard qualifies for its own test piece.
-pub inline fn standards_cover_pieces(before: State, after: State) -> Bool {
-  after.standards.all_changes(before.standards, (_, was, now) => {
-    standard = now else return true
-    was is not none or standard.qualifies.includes(standard.piece)
-  })
 }
 
 // A student claims only for themselves, under one current qualification that covers the whole
@@ -371,22 +282,6 @@ pub inline fn failures_reopen_joints(before: State, after: State) -> Bool {
     weld = now else return true
     new_verdict(was, weld)?.outcome is not some(:failed)
       or after.joints.get(weld.joint)?.stage is some(:open)
-  })
-}
-
-// A replacement is an open joint of the same job. The one that it replaces was inspected and still
-// wanted, and is withdrawn just as it was.
-pub inline fn replacements_are_in_order(before: State, after: State) -> Bool {
-  after.joints.all_changes(before.joints, (_, was, now) => {
-    if was is not none { return true }
-    joint = now else return true
-    id = joint.replaces else return true
-    replaced = before.joints.get(id) else return false
-    joint.stage is :open
-      and joint.job == replaced.job
-      and replaced.stage is not :withdrawn
-      and before.is_inspected(id)
-      and after.joints.get(id) == Joint { ..replaced, stage: :withdrawn }
   })
 }
 

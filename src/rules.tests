@@ -1,162 +1,9 @@
 // These break each rule on purpose. The routes never do, so nothing else would notice if a rule
 // were weakened.
-import ./jobs { NewJoint }
-import ./ranges { Features, Millimeters, Reach, Thickness }
-import ./rules/setup { move, replace_by_hand, set_last_used, set_results, Setup }
+import ./rules/setup { move, set_last_used, set_results, Setup }
 import ./sampling { Results }
-import ./state { Claim, Job, Movement, Name, Outcome, Reason, Stage, TestPiece, Verdict }
-import ./workshop { plate, flat_mag, Workshop }
-
-test "a correction stays within the range of a joint's claim and welds, and it's still wanted" {
-  var setup = Setup()
-  rule = "corrections stay in range"
-  expect setup.broken_by_correction("tutor", setup.open, "Hinge", 21) == "nothing"
-  for joint in [setup.claimed, setup.welded] {
-    expect setup.broken_by_correction("tutor", joint, "Hinge", 21) == rule
-  }
-
-  expect setup.shop.inspect(setup.weld, :failed) is not none
-  expect setup.broken_by_correction("tutor", setup.welded, "Hinge", 21) == rule
-  expect setup.shop.withdraw("tutor", setup.open)
-  expect setup.broken_by_correction("tutor", setup.open, "Latch", 6) == rule
-}
-
-test "only an instructor replaces a joint, and only one that's inspected and still wanted" {
-  var setup = Setup()
-  rule = "replacements are in order"
-  for joint in [setup.open, setup.claimed, setup.welded] {
-    expect setup.broken_by("tutor", state => replace_by_hand(edit state, joint)) == rule
-  }
-
-  expect setup.shop.inspect(setup.weld, each(Outcome.passed, :failed)) is not none
-  for (who, broken) in [("tutor", "nothing"), ("bo", "only instructors manage jobs")] {
-    expect setup.broken_by(who, state => replace_by_hand(edit state, setup.welded)) == broken
-  }
-
-  move(edit setup.shop.state, setup.welded, :withdrawn)
-  expect setup.broken_by("tutor", state => replace_by_hand(edit state, setup.welded)) == rule
-}
-
-test "a replacement is in the same job, and a passed joint is withdrawn for nothing else" {
-  var setup = Setup()
-  rule = "replacements are in order"
-  expect setup.shop.inspect(setup.weld, :passed) is not none
-  welded = setup.shop.state.joint(setup.welded)
-  fair = Joint { ..welded, stage: :open, replaces: setup.welded }
-  (new, stage, broken) = each<(Joint, Stage, Text)>(
-    (fair, :withdrawn, "nothing"),
-    (fair, :open, rule),
-    (fair, welded.stage, rule),
-    (Joint { ..fair, stage: :withdrawn }, :withdrawn, rule),
-    (Joint { ..fair, job: setup.shop.job_of(setup.open) }, :withdrawn, rule),
-    (Joint { ..fair, replaces: "no such joint" }, welded.stage, rule),
-    (Joint { ..fair, replaces: none }, :withdrawn, "claims are respected"),
-  )
-
-  expect broken == setup.broken_by("tutor", state => {
-    state.joints.put("new", new)
-    move(edit state, setup.welded, stage)
-  })
-}
-
-test "a replacement stays one, and its first weld is rework" {
-  var setup = Setup()
-  expect setup.shop.inspect(setup.weld, :passed) is not none
-  new = setup.shop.replace_joint("tutor", setup.welded, NewJoint {
-    label: "Hinge",
-    features: plate,
-  }) else panic("refused")
-
-  forgotten = Joint { ..setup.shop.state.joint(new), replaces: none }
-  expect setup.broken_by("tutor", state => state.joints.put(new, forgotten)) == "records are kept"
-
-  expect setup.shop.claim_joint("bo", new) is not none
-  (reason, broken) = each((some(Reason.rework), "nothing"), (none, "new welds are called in"))
-  expect setup.broken_by("bo", state => setup.weld_by_hand(edit state, new, reason)) == broken
-}
-
-test "a qualification is earned" {
-  setup = Setup()
-  (outcome, earned_at, broken) = each(
-    (Outcome.passed, 10, "nothing"),
-    (Outcome.failed, 10, "qualifications are earned"),
-    (Outcome.passed, 11, "qualifications are earned"),
-  )
-
-  expect broken == setup.broken_by("tutor", state => {
-    state.test_pieces.put(("cy", "1"), TestPiece { ..setup.piece(), outcome })
-    state.qualifications.put(
-      ("cy", "1"),
-      flat_mag.qualification_for(Millimeters.units(earned_at * 100), setup.shop.now),
-    )
-  })
-}
-
-test "a qualification needs a new test piece of its own" {
-  var setup = Setup()
-  setup.shop.state.test_pieces.put(("cy", "old"), TestPiece { ..setup.piece(), outcome: :passed })
-  earned = flat_mag.qualification_for(10, setup.shop.now)
-  key = ("cy", each("old", "none"))
-  expect setup.broken_by("tutor", state => state.qualifications.put(key, earned))
-    == "qualifications are earned"
-}
-
-test "a test piece is recorded today, under a standard that's in use, and a pass qualifies" {
-  var setup = Setup()
-  setup.shop.state.standards.put("retired", Standard { ..flat_mag, is_retired: true })
-  (rule, fair) = ("test pieces are in order", setup.piece())
-  (piece, broken) = each(
-    (fair, "nothing"),
-    (TestPiece { ..fair, tested_at: setup.shop.now - 1ms }, rule),
-    (TestPiece { ..fair, standard: "retired" }, rule),
-    (TestPiece { ..fair, standard: "no such standard" }, rule),
-    (TestPiece { ..fair, outcome: :passed }, rule),
-  )
-
-  expect setup.broken_by("tutor", state => state.test_pieces.put(("cy", "1"), piece)) == broken
-}
-
-test "a pass replaces its student's qualifications under that standard, and nothing else does" {
-  var setup = Setup()
-  setup.shop.state.standards.put("other", flat_mag)
-  rule = "passes replace qualifications"
-  (tested_for, outcome, replaced, broken) = each<(Text, Outcome, List<Claim>, Text)>(
-    ("mag", :passed, [setup.anns], "nothing"),
-    ("mag", :passed, [], rule),
-    ("mag", :passed, [setup.anns, setup.bos], rule),
-    ("mag", :failed, [setup.anns], rule),
-    ("other", :passed, [], "nothing"),
-    ("other", :passed, [setup.anns], rule),
-  )
-
-  expect broken == setup.broken_by("tutor", state => {
-    state.test_pieces.put(("ann", "1"), TestPiece {
-      ..setup.piece(),
-      standard: tested_for,
-      outcome,
-    })
-
-    if outcome is :passed {
-      state.qualifications.put(("ann", "1"), flat_mag.qualification_for(10, setup.shop.now))
-    }
-
-    for made in replaced {
-      _ = state.qualifications.update(made.qualification_key(), held => held.is_replaced = true)
-    }
-  })
-}
-
-test "a replaced qualification doesn't come back" {
-  var setup = Setup()
-  expect setup.shop.test_piece("ann", "mag", 10, :passed) is not none
-  expect setup.broken_by_edit("tutor", held => held.is_replaced = false) == "records are kept"
-}
-
-test "a standard qualifies for its own test piece" {
-  swapped = Standard { ..flat_mag, qualifies: Reach { ..flat_mag.qualifies, thinnest: :mm(4) } }
-  (new, broken) = each((flat_mag, "nothing"), (swapped, "standards cover their pieces"))
-  expect Setup().broken_by("tutor", state => state.standards.put("new", new)) == broken
-}
+import ./state { Claim, Joint, Movement, Reason, Stage, Verdict }
+import ./workshop { plate, flat_mag }
 
 test "claims are cleared and respected" {
   var setup = Setup()
