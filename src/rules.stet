@@ -7,6 +7,8 @@ import ./rules/roles
 import ./rules/records
 import ./rules/test_pieces
 import ./rules/joints
+import ./rules/work
+import ./rules/lapses
 import ./soundness { is_sound }
 import ./state { State, Verdict, Weld }
 
@@ -27,30 +29,8 @@ pub inline fn enforce(before: State, after: State, edit tx: Tx) {
   records.enforce(before, after, edit tx)
   test_pieces.enforce(before, after, edit tx)
   joints.enforce(before, after, edit tx)
-
-  claims_are_cleared = tx.keeps_rule("claims are cleared", claims_are_cleared(before, after, tx))
-  proved require claims_are_cleared
-
-  claims_are_respected =
-    tx.keeps_rule("claims are respected", claims_are_respected(before, after, tx))
-  proved require claims_are_respected
-
-  welds_are_cleared = tx.keeps_rule("welds are cleared", welds_are_cleared(before, after, tx))
-  proved require welds_are_cleared
-
-  welded_joints_have_welds =
-    tx.keeps_rule("welded joints have welds", welded_joints_have_welds(before, after))
-  proved require welded_joints_have_welds
-
-  nothing_is_revived = tx.keeps_rule("nothing is revived", nothing_is_revived(before, after, tx))
-  proved require nothing_is_revived
-
-  no_lapse_is_hastened = tx.keeps_rule("no lapse is hastened", no_lapse_is_hastened(before, after))
-  proved require no_lapse_is_hastened
-
-  welds_renew_qualifications =
-    tx.keeps_rule("welds renew qualifications", welds_renew_qualifications(before, after, tx))
-  proved require welds_renew_qualifications
+  work.enforce(before, after, edit tx)
+  lapses.enforce(before, after, edit tx)
 
   failures_are_counted = tx.keeps_rule("failures are counted", failures_are_counted(before, after))
   proved require failures_are_counted
@@ -113,117 +93,6 @@ pub inline fn enforce(before: State, after: State, edit tx: Tx) {
     proved require if is_sound(before) { welds_go_with_jobs }
     proved require if is_sound(before) { extras_are_not_put_off }
   }
-}
-
-// A student claims only for themselves, under one current qualification that covers the whole
-// joint.
-pub inline fn claims_are_cleared(before: State, after: State, tx: Tx) -> Bool {
-  after.joints.all_changes(before.joints, (_, was, now) => {
-    joint = now else return true
-    :claimed(made) = joint.stage else return true
-    if was?.stage == joint.stage { return true }
-    qualification = before.qualifications.get(made.qualification_key()) else return false
-    made.student == tx.user_id
-      and made.claimed_at == tx.now
-      and qualification.clears(joint.features, tx.now)
-  })
-}
-
-// A joint is claimed only from the board. While a claim lasts, only its student or an instructor
-// can end it. A welded joint stays so until its weld fails or the joint is replaced.
-pub inline fn claims_are_respected(before: State, after: State, tx: Tx) -> Bool {
-  after.joints.all_changes(before.joints, (joint_id, was, now) => {
-    earlier = was else return true
-    joint = now else return false
-    if joint.stage == earlier.stage { return true }
-    match (earlier.stage, joint.stage) {
-      (:open, _) => true
-      (:claimed(made), :claimed(_)) => {
-        before.qualifications.get(made.qualification_key()) is some(qualification)
-          and qualification.status(tx.now) is not :current
-      }
-      (:claimed(made), _) => made.student == tx.user_id or access.is_instructor(tx.role)
-      (:welded(id), _) => {
-        (after.welds.get(id) is some(weld) and weld.has_failed())
-          or has_new_replacement(before, after, joint_id)
-      }
-      (:withdrawn, _) => false
-    }
-  })
-}
-
-inline fn has_new_replacement(before: State, after: State, joint: Text) -> Bool {
-  any_change(before.joints, after.joints, (_, was, now) => was is none and now?.replaces == joint)
-}
-
-// A weld is finished by its joint's claimant, while the claim's qualification still clears them.
-pub inline fn welds_are_cleared(before: State, after: State, tx: Tx) -> Bool {
-  after.welds.all_changes(before.welds, (id, was, now) => {
-    if was is not none { return true }
-    weld = now else return true
-    joint = before.joints.get(weld.joint) else return false
-    qualification = before.qualifications.get(weld.made.qualification_key()) else return false
-    weld.made.student == tx.user_id
-      and joint.stage == :claimed(weld.made)
-      and after.joints.get(weld.joint)?.stage == some(:welded(id))
-      and qualification.clears(joint.features, tx.now)
-      and weld.finished_at == tx.now
-      and weld.qualified_until == qualification.lapses_at()
-      and weld.failures_before == qualification.results.failures
-  })
-}
-
-// A joint becomes welded only by a new weld of that joint, which `welds_are_cleared` then tests.
-pub inline fn welded_joints_have_welds(before: State, after: State) -> Bool {
-  after.joints.all_changes(before.joints, (id, was, now) => {
-    joint = now else return true
-    :welded(weld_id) = joint.stage else return true
-    if was?.stage == joint.stage { return true }
-    weld = after.welds.get(weld_id) else return false
-    weld.joint == id and not before.welds.has(weld_id)
-  })
-}
-
-// A qualification that has ended stays ended. Only its holder renews one, while it's current.
-pub inline fn nothing_is_revived(before: State, after: State, tx: Tx) -> Bool {
-  after.qualifications.all_changes(before.qualifications, ((student, _), was, now) => {
-    earlier = was else return true
-    later = now else return false
-    if earlier.status(tx.now) is not :current and later.status(tx.now) is :current { return false }
-    later.last_used == earlier.last_used
-      or (student == tx.user_id
-        and earlier.status(tx.now) is :current
-        and later.last_used == tx.now)
-  })
-}
-
-// Whatever the clock says, no change leaves a qualification due to lapse sooner than it was.
-pub inline fn no_lapse_is_hastened(before: State, after: State) -> Bool {
-  after.qualifications.all_changes(before.qualifications, (_, was, now) => {
-    earlier = was else return true
-    later = now else return false
-    later.lapses_at() >= earlier.lapses_at()
-  })
-}
-
-// A new weld renews the qualification that it was made under, and nothing else renews one.
-pub inline fn welds_renew_qualifications(before: State, after: State, tx: Tx) -> Bool {
-  after.welds.all_changes(before.welds, (_, was, now) => {
-    if was is not none { return true }
-    weld = now else return true
-    renewed = after.qualifications.get(weld.made.qualification_key()) else return false
-    renewed.last_used >= tx.now
-  })
-    and after.qualifications.all_changes(before.qualifications, (key, was, now) => {
-      was is none or was?.last_used == now?.last_used or has_new_weld(before, after, key)
-    })
-}
-
-inline fn has_new_weld(before: State, after: State, qualification: (Text, Text)) -> Bool {
-  any_change(before.welds, after.welds, (_, was, now) => {
-    weld = now else return false
-    was is none and weld.made.qualification_key() == qualification
-  })
 }
 
 // Each failed weld counts once, against the qualification that it was made under and no other.

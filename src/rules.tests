@@ -1,126 +1,15 @@
 // These break each rule on purpose. The routes never do, so nothing else would notice if a rule
 // were weakened.
-import ./rules/setup { move, set_last_used, set_results, Setup }
+import ./rules/setup { move, set_results, Setup }
 import ./sampling { Results }
-import ./state { Claim, Joint, Movement, Reason, Stage, Verdict }
+import ./state { Claim, Movement, Reason, Stage, Verdict }
 import ./workshop { plate, flat_mag }
-
-test "claims are cleared and respected" {
-  var setup = Setup()
-  expect setup.broken_by_move("bo", setup.open, :claimed(setup.bos)) == "nothing"
-  expect setup.broken_by_move("bo", setup.too_thick, :claimed(setup.bos)) == "claims are cleared"
-  expect setup.broken_by_move("bo", setup.open, :claimed(setup.anns)) == "claims are cleared"
-  expect setup.broken_by_move("bo", setup.claimed, :claimed(setup.bos)) == "claims are respected"
-  expect setup.broken_by_move("bo", setup.claimed, :open) == "claims are respected"
-  expect setup.broken_by_move("tutor", setup.welded, :open) == "claims are respected"
-
-  setup.shop.now += 240h
-  late = Claim { ..setup.bos, claimed_at: setup.shop.now }
-  expect setup.broken_by_move("bo", setup.open, :claimed(late)) == "claims are cleared"
-}
-
-test "a claim needs a qualification that exists, and a joint that's still wanted" {
-  var setup = Setup()
-  made_up = Claim { ..setup.bos, qualification: setup.anns.qualification }
-  expect setup.broken_by_move("bo", setup.open, :claimed(made_up)) == "claims are cleared"
-  expect setup.shop.withdraw("tutor", setup.open)
-  expect setup.broken_by_move("tutor", setup.open, :open) == "claims are respected"
-}
-
-test "a weld needs its joint's claim" {
-  setup = Setup()
-  (joint, broken) = each((setup.claimed, "nothing"), (setup.open, "welds are cleared"))
-  expect setup.broken_by("ann", state => setup.weld_by_hand(edit state, joint)) == broken
-}
-
-test "a weld is its claimant's, and is made while the qualification is current" {
-  var setup = Setup()
-  rule = "welds are cleared"
-  var after = copy setup.shop.state
-  setup.weld_by_hand(edit after, setup.claimed)
-  expect setup.shop.broken_rule("tutor", after) == rule
-
-  expect rule == setup.broken_by("ann", state => {
-    setup.weld_by_hand(edit state, setup.claimed)
-    move(edit state, setup.claimed, :open)
-  })
-
-  expect setup.shop.revoke("tutor", "ann", setup.anns.qualification)
-  expect rule == setup.broken_by("ann", state => {
-    state.welds.put("new", Weld { ..after.weld("new"), finished_at: setup.shop.now })
-    move(edit state, setup.claimed, :welded("new"))
-  })
-}
-
-test "a joint isn't welded without a new weld of its own" {
-  setup = Setup()
-  rule = "welded joints have welds"
-  stage = Stage.welded(each(setup.weld, "no such weld"))
-  expect setup.broken_by_move("bo", setup.too_thick, stage) == rule
-  expect setup.broken_by_move("tutor", setup.open, stage) == rule
-  expect setup.broken_by_move("ann", setup.claimed, stage) == rule
-
-  taken_in_welded = Joint { ..setup.shop.state.joint(setup.too_thick), stage }
-  expect setup.broken_by("tutor", state => state.joints.put("new", taken_in_welded)) == rule
-}
-
-test "one weld doesn't finish two joints" {
-  setup = Setup()
-  expect "welded joints have welds" == setup.broken_by("ann", state => {
-    setup.weld_by_hand(edit state, setup.claimed)
-    move(edit state, setup.too_thick, :welded("new"))
-  })
-}
-
-test "a lapsed qualification isn't renewed" {
-  var setup = Setup()
-  setup.shop.now += 239h
-  expect setup.broken_by("ann", state => setup.weld_by_hand(edit state, setup.claimed)) == "nothing"
-  setup.shop.now += 1h
-  expect setup.broken_by_edit("ann", held => held.last_used = setup.shop.now)
-    == "nothing is revived"
-}
-
-test "a weld doesn't bring a lapse forward, even if the clock has gone back" {
-  var setup = Setup()
-  setup.shop.now -= 1h
-  expect setup.broken_by("ann", state => setup.weld_by_hand(edit state, setup.claimed))
-    == "no lapse is hastened"
-}
-
-test "a suspended or revoked qualification doesn't come back" {
-  var setup = Setup()
-  second = setup.shop.finish("ann", setup.claimed, 99) else panic("refused")
-  for weld in [setup.weld, second] { expect setup.shop.inspect(weld, :failed) is not none }
-  expect setup.broken_by_edit("tutor", held => held.results.failures = 1) == "nothing is revived"
-  expect setup.shop.revoke("tutor", "ann", setup.anns.qualification)
-  expect setup.broken_by_edit("tutor", held => held.revoked_at = none) == "records are kept"
-}
 
 test "a failure counts against no other qualification" {
   setup = Setup()
   expect "failures are counted" == setup.broken_by("tutor", state => {
     setup.fail_by_hand(edit state)
     set_results(edit state, setup.bos, Results { level: :tightened, failures: 1 })
-  })
-}
-
-test "a qualification is renewed by a weld under it, and by nothing else" {
-  var setup = Setup()
-  rule = "welds renew qualifications"
-  other =
-    setup.shop.test_piece("ann", setup.shop.define(flat_mag), 3, :passed) else panic("refused")
-  setup.shop.now += 24h
-  expect setup.broken_by_edit("ann", held => held.last_used = setup.shop.now) == rule
-
-  expect rule == setup.broken_by("ann", state => {
-    setup.weld_by_hand(edit state, setup.claimed)
-    set_last_used(edit state, Claim { ..setup.anns, qualification: other }, setup.shop.now)
-  })
-
-  expect rule == setup.broken_by("ann", state => {
-    setup.weld_by_hand(edit state, setup.claimed)
-    set_last_used(edit state, setup.anns, setup.shop.state.qualification(setup.anns).last_used)
   })
 }
 
@@ -155,15 +44,6 @@ test "the sampling level follows the verdicts, and nothing else" {
     state.welds.put(setup.weld, Weld { ..state.weld(setup.weld), verdict })
     set_results(edit state, setup.anns, Results { run: 1 })
     set_results(edit state, made, results)
-  })
-}
-
-test "a weld says how many failures came before it" {
-  setup = Setup()
-  failures_before = each<Size?>(none, 1)
-  expect "welds are cleared" == setup.broken_by("ann", state => {
-    setup.weld_by_hand(edit state, setup.claimed)
-    state.welds.put("new", Weld { ..state.weld("new"), failures_before })
   })
 }
 
