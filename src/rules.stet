@@ -2,15 +2,16 @@
 import server/saved_state { Tx }
 import ./access
 import ./progress
-import ./rules/changes { any_change }
 import ./rules/roles
 import ./rules/records
 import ./rules/test_pieces
 import ./rules/joints
 import ./rules/work
 import ./rules/lapses
+import ./rules/verdicts
+import ./rules/extras
 import ./soundness { is_sound }
-import ./state { State, Verdict, Weld }
+import ./state { State }
 
 pub inline fn enforce(before: State, after: State, edit tx: Tx) {
   // A new table won't compile until it's listed here.
@@ -31,28 +32,8 @@ pub inline fn enforce(before: State, after: State, edit tx: Tx) {
   joints.enforce(before, after, edit tx)
   work.enforce(before, after, edit tx)
   lapses.enforce(before, after, edit tx)
-
-  failures_are_counted = tx.keeps_rule("failures are counted", failures_are_counted(before, after))
-  proved require failures_are_counted
-
-  verdicts_set_sampling =
-    tx.keeps_rule("verdicts set sampling", verdicts_set_sampling(before, after))
-  proved require verdicts_set_sampling
-
-  failures_reopen_joints =
-    tx.keeps_rule("failures reopen joints", failures_reopen_joints(before, after))
-  proved require failures_reopen_joints
-
-  failures_order_extras =
-    tx.keeps_rule("failures order extras", failures_order_extras(before, after))
-  proved require failures_order_extras
-
-  extras_add_up = tx.keeps_rule("extras add up", extras_add_up(before, after))
-  proved require extras_add_up
-
-  extras_are_still_to_inspect =
-    tx.keeps_rule("extras are still to be inspected", extras_are_still_to_inspect(before, after))
-  proved require extras_are_still_to_inspect
+  verdicts.enforce(before, after, edit tx)
+  extras.enforce(before, after, edit tx)
 
   new_welds_are_called_in =
     tx.keeps_rule("new welds are called in", new_welds_are_called_in(before, after))
@@ -84,111 +65,11 @@ pub inline fn enforce(before: State, after: State, edit tx: Tx) {
   welds_go_with_jobs = welds_go_with_jobs(before, after)
   tx.guard_rule("welds go with their jobs", welds_go_with_jobs)
 
-  extras_are_not_put_off = extras_are_not_put_off(before, after)
-  tx.guard_rule("extras aren't put off", extras_are_not_put_off)
-
   // Only the tests that break a rule on purpose skip these. package.stet lets no route do so.
   if not tx.skips_proof {
     proved require if is_sound(before) { no_work_while_away }
     proved require if is_sound(before) { welds_go_with_jobs }
-    proved require if is_sound(before) { extras_are_not_put_off }
   }
-}
-
-// Each failed weld counts once, against the qualification that it was made under and no other.
-pub inline fn failures_are_counted(before: State, after: State) -> Bool {
-  after.welds.totals_match(
-    before.welds,
-    key: weld => weld.made.qualification_key(),
-    amount: weld => if weld.has_failed() { 1 } else { 0 },
-    totals: after.qualifications,
-    totals_before: before.qualifications,
-    total: qualification => qualification.results.failures,
-  )
-}
-
-// A verdict takes its qualification's sampling level one step, and nothing else moves that. But a
-// pass of a weld from before the latest failure leaves it alone.
-pub inline fn verdicts_set_sampling(before: State, after: State) -> Bool {
-  after.welds.all_changes(before.welds, (id, was, now) => {
-    weld = now else return true
-    verdict = new_verdict(was, weld) else return true
-    earlier = before.qualifications.get(weld.made.qualification_key()) else return false
-    later = after.qualifications.get(weld.made.qualification_key()) else return false
-    later.results == match verdict.outcome {
-      :passed if before.follows_failures(id, weld, earlier.results.failures) =>
-        earlier.results.after_pass(earlier.inspection)
-      :passed => earlier.results
-      :failed => earlier.results.after_failure()
-    }
-  })
-    and after.qualifications.all_changes(before.qualifications, (key, was, now) => {
-      earlier = was else return true
-      later = now else return false
-
-      // `failures_are_counted` asks for the verdict behind a new failure.
-      later.results == earlier.results
-        or later.results.failures > earlier.results.failures
-        or has_new_verdict(before, after, key)
-    })
-}
-
-// A weld that was judged earlier still changes as its job comes and goes.
-inline fn new_verdict(was: Weld?, weld: Weld) -> Verdict? {
-  if was?.verdict is none { weld.verdict } else { none }
-}
-
-inline fn has_new_verdict(before: State, after: State, qualification: (Text, Text)) -> Bool {
-  any_change(before.welds, after.welds, (_, was, now) => {
-    weld = now else return false
-    new_verdict(was, weld) is not none and weld.made.qualification_key() == qualification
-  })
-}
-
-// A weld that fails leaves its joint open again.
-pub inline fn failures_reopen_joints(before: State, after: State) -> Bool {
-  after.welds.all_changes(before.welds, (_, was, now) => {
-    weld = now else return true
-    new_verdict(was, weld)?.outcome is not some(:failed)
-      or after.joints.get(weld.joint)?.stage is some(:open)
-  })
-}
-
-// A failure orders the number of extras that's set for its qualification, and a pass orders none.
-pub inline fn failures_order_extras(before: State, after: State) -> Bool {
-  after.welds.all_changes(before.welds, (_, was, now) => {
-    weld = now else return true
-    verdict = new_verdict(was, weld) else return true
-    qualification = before.qualifications.get(weld.made.qualification_key()) else return false
-    verdict.extras_ordered
-      == if verdict.outcome is :failed { qualification.inspection.extras_after_failure } else { 0 }
-  })
-}
-
-// Each extra that's ordered is either called in from the same student's welds, or still owed.
-pub inline fn extras_add_up(before: State, after: State) -> Bool {
-  after.welds.totals_match(
-    before.welds,
-    key: weld => weld.made.student,
-    amount: weld => {
-      ordered = weld.verdict?.extras_ordered else 0
-      if weld.called_for is some(:extra) { ordered - 1 } else { ordered }
-    },
-    totals: after.extras_owed,
-    totals_before: before.extras_owed,
-    total: owed => owed,
-  )
-}
-
-// A weld has no verdict yet when it becomes an extra, so a failed one isn't one of its own. And
-// it's in the workshop, where it can be inspected.
-pub inline fn extras_are_still_to_inspect(before: State, after: State) -> Bool {
-  after.welds.all_changes(before.welds, (_, was, now) => {
-    weld = now else return true
-    weld.called_for is not some(:extra)
-      or was?.called_for is some(:extra)
-      or (weld.verdict is none and not weld.is_away)
-  })
 }
 
 // A new weld is rework if it redoes a failed weld or a replaced joint, and otherwise an extra if
@@ -272,24 +153,6 @@ fn has_none_unchecked_here(state: State, qualification: (Text, Text)) -> Bool {
   }
 
   state.welds.all_with_key(it => it.unchecked_here_under, qualification).keys().is_empty()
-}
-
-// Extras stay owed only while the student has no weld in the workshop that could be called in.
-pub inline fn extras_are_not_put_off(before: State, after: State) -> Bool {
-  after.extras_owed.all_changes(
-    before.extras_owed,
-    (student, _, _) => is_up_to_date(after, student),
-  )
-    and after.welds.all_changes(before.welds, (_, _, now) => {
-      weld = now else return true
-      is_up_to_date(after, weld.made.student)
-    })
-}
-
-fn is_up_to_date(state: State, student: Str) -> Bool {
-  claim if is_sound(state) { result }
-
-  state.owed_by(student) == 0 or state.welds.count_by(it => it.unchecked_here_by, student) == 0
 }
 
 // A movement is recorded as of now, as its job's next. It's a return just if the job was away.

@@ -1,95 +1,9 @@
 // These break each rule on purpose. The routes never do, so nothing else would notice if a rule
 // were weakened.
-import ./rules/setup { move, set_results, Setup }
+import ./rules/setup { set_results, Setup }
 import ./sampling { Results }
-import ./state { Claim, Movement, Reason, Stage, Verdict }
+import ./state { Claim, Movement, Reason, Weld }
 import ./workshop { plate, flat_mag }
-
-test "a failure counts against no other qualification" {
-  setup = Setup()
-  expect "failures are counted" == setup.broken_by("tutor", state => {
-    setup.fail_by_hand(edit state)
-    set_results(edit state, setup.bos, Results { level: :tightened, failures: 1 })
-  })
-}
-
-test "a failure is counted, and its extras are all accounted for" {
-  setup = Setup()
-  expect setup.broken_by_failure("tutor", 1, 2, 2) == "nothing"
-  expect setup.broken_by_failure("tutor", 0, 2, 2) == "failures are counted"
-  expect setup.broken_by_failure("tutor", 1, 1, 1) == "failures order extras"
-  expect setup.broken_by_failure("tutor", 1, 2, 1) == "extras add up"
-}
-
-test "the sampling level follows the verdicts, and nothing else" {
-  setup = Setup()
-  rule = "verdicts set sampling"
-  expect setup.broken_by_edit("tutor", held => held.results.level = :reduced) == rule
-  expect setup.broken_by_edit("tutor", held => held.results.run = 1) == rule
-  expect rule == setup.broken_by("tutor", state => {
-    setup.fail_by_hand(edit state)
-    set_results(edit state, setup.anns, Results { level: :normal, failures: 1 })
-  })
-
-  // Ann's first pass starts a run. It doesn't lower her level yet, or count for Bo.
-  (made, results, broken) = each(
-    (setup.anns, Results { run: 1 }, "nothing"),
-    (setup.anns, Results {}, rule),
-    (setup.anns, Results { level: :reduced }, rule),
-    (setup.bos, Results { run: 1 }, rule),
-  )
-
-  expect broken == setup.broken_by("tutor", state => {
-    verdict = Verdict { ..setup.failure(), outcome: :passed, extras_ordered: 0 }
-    state.welds.put(setup.weld, Weld { ..state.weld(setup.weld), verdict })
-    set_results(edit state, setup.anns, Results { run: 1 })
-    set_results(edit state, made, results)
-  })
-}
-
-test "after a failure, a pass counts just if its weld was made since" {
-  var setup = Setup()
-  older = setup.shop.finish("ann", setup.claimed, 99) else panic("refused")
-  expect setup.shop.inspect(setup.weld, :failed) is not none
-  newer = setup.shop.weld("ann", setup.open)
-  rule = "verdicts set sampling"
-  (weld, run, broken) =
-    each((older, 0, "nothing"), (older, 1, rule), (newer, 1, "nothing"), (newer, 0, rule))
-  expect broken == setup.broken_by("tutor", state => {
-    verdict = Verdict { ..setup.failure(), outcome: :passed, extras_ordered: 0 }
-    state.welds.put(weld, Weld { ..state.weld(weld), verdict })
-    set_results(edit state, setup.anns, Results { level: :tightened, run, failures: 1 })
-  })
-}
-
-test "a failed weld doesn't leave its joint welded, or take it off the board" {
-  setup = Setup()
-  stage = each(Stage.welded(setup.weld), Stage.withdrawn)
-  expect "failures reopen joints" == setup.broken_by("tutor", state => {
-    setup.fail_by_hand(edit state)
-    move(edit state, setup.welded, stage)
-  })
-}
-
-test "a failed weld isn't one of its own extras" {
-  setup = Setup()
-  expect "extras are still to be inspected" == setup.broken_by("tutor", state => {
-    setup.fail_by_hand(edit state, owed: 1)
-    state.welds.put(setup.weld, Weld { ..state.weld(setup.weld), called_for: :extra })
-  })
-}
-
-test "a weld that was already called in or inspected isn't an extra" {
-  var setup = Setup()
-  (roll, is_passed, broken) =
-    each((99, false, "nothing"), (0, false, "records are kept"), (99, true, "records are kept"))
-  other = setup.shop.finish("ann", setup.claimed, roll) else panic("refused")
-  if is_passed { expect setup.shop.inspect(other, :passed) is not none }
-  expect broken == setup.broken_by("tutor", state => {
-    setup.fail_by_hand(edit state, owed: 1)
-    state.welds.put(other, Weld { ..state.weld(other), called_for: :extra })
-  })
-}
 
 test "while an extra is owed, a new weld is called in as one" {
   var setup = Setup()
@@ -140,12 +54,6 @@ test "rework isn't an extra" {
     setup.weld_by_hand(edit state, setup.welded, reason)
     state.extras_owed.put("ann", owed)
   })
-}
-
-test "an extra isn't left owed while there's a weld to call in" {
-  var setup = Setup()
-  expect setup.shop.finish("ann", setup.claimed, 99) is not none
-  expect setup.broken_by_failure("tutor", 1, 2, 2) == "extras aren't put off"
 }
 
 test "a revocation calls in its qualification's welds, and no others" {
@@ -254,23 +162,6 @@ test "a weld leaves with its job, and not without it" {
     }
 
     state.welds.put(setup.weld, Weld { ..state.weld(setup.weld), is_away })
-  })
-}
-
-test "a weld that's away isn't taken as an extra, or held by a suspension" {
-  var setup = Setup()
-  away = setup.shop.finish("ann", setup.claimed, 99) else panic("refused")
-  expect setup.shop.hand_over("tutor", setup.shop.job_of(setup.claimed))
-  set_results(edit setup.shop.state, setup.anns, Results { level: :tightened, failures: 1 })
-  (called_for, owed, broken) = each<(Reason?, Size, Text)>(
-    (none, 2, "nothing"),
-    (:extra, 1, "extras are still to be inspected"),
-    (:suspended, 2, "suspensions call in welds"),
-  )
-
-  expect broken == setup.broken_by("tutor", state => {
-    setup.fail_by_hand(edit state, failures: 2, owed: owed)
-    state.welds.put(away, Weld { ..state.weld(away), called_for })
   })
 }
 
