@@ -159,7 +159,7 @@ setting that back can undo a lapse. They take each account to be a different per
 can sign up twice. A request that's "accepted" below can still fail and save nothing: if it panics,
 if the disk is full, or if it changes more rows than can be saved in about a second (NOTES.md).
 
-**Of every change, by any route** (src/rules.stet). These are checked again before each is saved.
+**Of every change, by any route** (src/rules/). These are checked again before each is saved.
 - A joint is claimed or welded only under one current qualification of that student's, which covers
   all of its processes, positions and thicknesses. It becomes welded only by a new weld of its own.
 - A corrected joint stays in its job, and within the range of its claim and of each of its welds. A

@@ -6,7 +6,7 @@ limits src/main.stet
   may read $BACKUP_SENT
   // `including` lets an operator link a subfolder to another disk, which they name in MORE_DATA.
   may edit ($DATA or data) including $MORE_DATA
-  // The rules in src/state.stet are proved for every change, and are about the real caller.
+  // The rules in src/rules/ are proved for every change, and are about the real caller.
   nobody may use saved_state.Tx.skip_proof, saved_state.Tx.act_for
   // A report finds each welder's name in their account, so an account is never removed or renamed.
   nobody may use members.remove_account, members.delete_account

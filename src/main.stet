@@ -1,5 +1,5 @@
 // A job board for a college's welding workshop. NOTES.md lists the rules that must always hold, and
-// `State.rules` in state.stet holds every change to them.
+// `State.rules` in rules.stet holds every change to them.
 
 import cores
 import settings

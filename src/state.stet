@@ -1,15 +1,13 @@
 // The saved types, and their tables and indexes. queries.stet reads them, and rules.stet says how
 // they may change.
-part queries
+part queries, rules
 
 import json { Json }
-import server/saved_state { Tx }
+import server/saved_state
 import server/store
 import ./qualifications { Held, LapseDays, Qualification }
 import ./ranges { Features, Piece, Reach, Thickness }
-import ./rules
 import ./sampling { Policy }
-import ./soundness { is_sound }
 
 pub type Name = Text where 1 <= it.size <= 200
 pub type Outcome = passed | failed
@@ -159,18 +157,3 @@ pub type State {
 pub State is store.Tables
 
 pub const database = saved_state.Database<State>.new()
-
-pub State is saved_state.Stored {
-  keeps_members = true
-
-  // This runs after every change, whichever route made it. If a rule is broken, nothing is saved.
-  fn rules(before: State, after: State, edit tx: Tx) {
-    // Only the tests that break a rule on purpose skip the proofs. package.stet lets no route do
-    // so. This comes first, since the proofs of some rules rest on it.
-    if not tx.skips_proof {
-      proved require if is_sound(before) { is_sound(after) }
-    }
-
-    rules.enforce(before, after, edit tx)
-  }
-}

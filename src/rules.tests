@@ -1,189 +1,0 @@
-// These break each rule on purpose. The routes never do, so nothing else would notice if a rule
-// were weakened.
-import ./rules/setup { set_results, Setup }
-import ./sampling { Results }
-import ./state { Claim, Movement, Reason, Weld }
-import ./workshop { plate, flat_mag }
-
-test "while an extra is owed, a new weld is called in as one" {
-  var setup = Setup()
-  expect setup.shop.inspect(setup.weld, :failed) is not none
-  (reason, owed, broken) =
-    each((Reason.extra, 1, "nothing"), (Reason.sample, 2, "new welds are called in"))
-  expect broken == setup.broken_by("ann", state => {
-    setup.weld_by_hand(edit state, setup.claimed, reason)
-    state.extras_owed.put("ann", owed)
-  })
-}
-
-test "a weld that replaces a failed one is called in" {
-  var setup = Setup()
-  expect setup.shop.inspect(setup.weld, :failed) is not none
-  expect setup.shop.claim_joint("bo", setup.welded) is not none
-  (reason, broken) = each((some(Reason.rework), "nothing"), (none, "new welds are called in"))
-  expect setup.broken_by("bo", state => setup.weld_by_hand(edit state, setup.welded, reason))
-    == broken
-}
-
-test "an instructor's weld is called in" {
-  var setup = Setup()
-  key = ("tutor", Text("held"))
-  setup.shop.state.qualifications.put(key, flat_mag.qualification_for(10, setup.shop.now))
-  expect setup.shop.claim_joint("tutor", setup.open) is not none
-  (reason, broken) = each<(Reason?, Text)>(
-    (:instructor, "nothing"),
-    (:sample, "nothing"),
-    (none, "instructors are inspected"),
-  )
-
-  expect setup.broken_by("tutor", state => setup.weld_by_hand(edit state, setup.open, reason))
-    == broken
-}
-
-test "rework isn't an extra" {
-  var setup = Setup()
-  expect setup.shop.inspect(setup.weld, :failed) is not none
-  expect setup.shop.claim_joint("ann", setup.welded) is not none
-  (reason, owed, broken) = each(
-    (Reason.rework, 2, "nothing"),
-    (Reason.rework, 1, "extras add up"),
-    (Reason.extra, 1, "new welds are called in"),
-  )
-
-  expect broken == setup.broken_by("ann", state => {
-    setup.weld_by_hand(edit state, setup.welded, reason)
-    state.extras_owed.put("ann", owed)
-  })
-}
-
-test "a revocation calls in its qualification's welds, and no others" {
-  setup = Setup()
-  rule = "revocations call in welds"
-  (revoked, called_for, broken) = each<(Claim, Reason?, Text)>(
-    (setup.anns, :revoked, "nothing"),
-    (setup.anns, none, rule),
-    (setup.bos, none, "nothing"),
-    (setup.bos, :revoked, rule),
-  )
-
-  expect broken == setup.broken_by("tutor", state => {
-    _ = state.qualifications.update(
-      revoked.qualification_key(),
-      held => held.revoked_at = setup.shop.now,
-    )
-    state.welds.put(setup.weld, Weld { ..state.weld(setup.weld), called_for })
-  })
-}
-
-test "a suspension calls in its qualification's welds, once the extras have been taken" {
-  var setup = Setup()
-  older = List.filled_by(3, _ => setup.shop.weld("ann", setup.shop.add_joint(plate)))
-  set_results(edit setup.shop.state, setup.anns, Results { level: :tightened, failures: 1 })
-  rule = "suspensions call in welds"
-  (reasons, owed, broken) = each<(List<Reason?>, Size, Text)>(
-    ([:suspended, :extra, :extra], 0, "nothing"),
-    ([none, :extra, :extra], 0, rule),
-    ([:suspended, :suspended, :extra], 1, rule),
-  )
-
-  expect broken == setup.broken_by("tutor", state => {
-    setup.fail_by_hand(edit state, failures: 2, owed: owed)
-    for at, id in older {
-      state.welds.put(id, Weld { ..state.weld(id), called_for: reasons[at] })
-    }
-  })
-}
-
-test "no weld is called in as suspended under a qualification that isn't" {
-  setup = Setup()
-  held = Weld { ..setup.shop.state.weld(setup.weld), called_for: :suspended }
-  expect setup.broken_by("tutor", state => state.welds.put(setup.weld, held))
-    == "suspensions call in welds"
-}
-
-test "an instructor records a job's next movement, as of now, and it leaves only if it's ready" {
-  var setup = Setup()
-  expect setup.shop.withdraw("tutor", setup.too_thick)
-  (ready, fair, rule) =
-    (setup.shop.job_of(setup.too_thick), setup.handover(), "movements are in order")
-  (who, job, number, movement, broken) = each<(Text, Text, Int, Movement, Text)>(
-    ("tutor", ready, 0, fair, "nothing"),
-    ("ann", ready, 0, Movement { ..fair, instructor: "ann" }, "only instructors manage jobs"),
-    ("tutor", ready, 0, Movement { ..fair, instructor: "bo" }, "only instructors manage jobs"),
-    ("tutor", ready, 0, Movement { ..fair, at: fair.at - 1ms }, rule),
-    ("tutor", ready, 0, Movement { ..fair, kind: :comeback }, rule),
-    ("tutor", ready, 1, fair, rule),
-    ("tutor", "no such job", 0, fair, rule),
-    ("tutor", setup.shop.job_of(setup.open), 0, fair, "jobs leave ready"),
-    ("tutor", setup.shop.job_of(setup.claimed), 0, fair, "jobs leave ready"),
-  )
-
-  expect setup.broken_by(who, state => state.movements.put((job, number), movement)) == broken
-}
-
-test "a handover isn't changed, removed or repeated" {
-  var setup = Setup()
-  job = setup.shop.job_of(setup.welded)
-  expect setup.shop.hand_over("tutor", job)
-  again = Movement { ..setup.handover(), note: "Someone else" }
-  expect setup.broken_by("tutor", state => state.movements.put((job, 0), again))
-    == "records are kept"
-  expect setup.broken_by("tutor", state => state.movements.remove((job, 0))) == "records are kept"
-  expect setup.broken_by("tutor", state => state.movements.put((job, 1), again))
-    == "movements are in order"
-}
-
-test "a joint that's away can be withdrawn, but not claimed or welded" {
-  var setup = Setup()
-  rule = "no work while away"
-  for joint in [setup.open, setup.claimed] {
-    setup.shop.state.movements.put((setup.shop.job_of(joint), 0), setup.handover())
-  }
-
-  expect setup.broken_by_move("tutor", setup.open, :withdrawn) == "nothing"
-  expect setup.broken_by_move("bo", setup.open, :claimed(setup.bos)) == rule
-  expect setup.broken_by("ann", state => setup.weld_by_hand(edit state, setup.claimed)) == rule
-}
-
-test "a welded joint that's away can be corrected" {
-  var setup = Setup()
-  expect setup.shop.hand_over("tutor", setup.shop.job_of(setup.welded))
-  expect setup.broken_by_correction("tutor", setup.welded, "Latch", 8) == "nothing"
-}
-
-test "a weld leaves with its job, and not without it" {
-  setup = Setup()
-  rule = "welds go with their jobs"
-  (job_leaves, is_away, broken) =
-    each((true, true, "nothing"), (true, false, rule), (false, true, rule))
-  expect broken == setup.broken_by("tutor", state => {
-    if job_leaves {
-      state.movements.put((setup.shop.job_of(setup.welded), 0), setup.handover())
-    }
-
-    state.welds.put(setup.weld, Weld { ..state.weld(setup.weld), is_away })
-  })
-}
-
-test "a return leaves no weld unchecked that an extra or a suspension was waiting for" {
-  var setup = Setup()
-  (job, rule) = (setup.shop.job_of(setup.welded), "suspensions call in welds")
-  expect setup.shop.hand_over("tutor", job)
-  (failures, owed, called_for, is_away, broken) = each<(Size, Size, Reason?, Bool, Text)>(
-    (1, 0, none, false, "nothing"),
-    (1, 1, none, false, "extras aren't put off"),
-    (2, 0, :suspended, false, "nothing"),
-    (2, 0, :suspended, true, rule),
-    (2, 0, none, false, rule),
-  )
-
-  set_results(edit setup.shop.state, setup.anns, Results { level: :tightened, failures })
-  setup.shop.state.extras_owed.put("ann", owed)
-  expect broken == setup.broken_by("tutor", state => {
-    if not is_away {
-      state.movements.put((job, 1), Movement { ..setup.handover(), kind: :comeback })
-    }
-
-    state.welds.put(setup.weld, Weld { ..state.weld(setup.weld), called_for, is_away })
-  })
-}
