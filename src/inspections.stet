@@ -5,7 +5,7 @@ import server/http { Request, Response, Staff }
 import server/saved_state { Tx }
 import server/verbs { Verbs }
 import ./access
-import ./extras
+import ./call_ins
 import ./paging { Page, Wanted }
 import ./state { database, Joint, Outcome, Remarks, State, Verdict, Weld }
 import ./welds { weld_view, WeldView }
@@ -53,8 +53,7 @@ pub fn inspect(edit state: State, tx: Tx, id: Str, new: NewVerdict) {
     :failed => {
       qualification.results = qualification.results.after_failure()
       reopen(edit state, weld.joint, id)
-      extras.order(edit state, weld.made, extra_count)
-      if qualification.is_suspended() { hold_work(edit state, weld.made.qualification_key()) }
+      call_ins.after_failure(edit state, weld.made, qualification)
     }
   }
 
@@ -65,37 +64,6 @@ fn reopen(edit state: State, joint_id: Str, failed_weld: Str) {
   joint = state.joint(joint_id)
   if joint.stage != :welded(failed_weld) { panic("a joint stays welded until that weld fails") }
   state.joints.put(joint_id, Joint { ..joint, stage: :open })
-}
-
-// Calls in what's left unchecked in the workshop under a suspended qualification.
-fn hold_work(edit state: State, qualification: (Text, Text)) {
-  claim every id: Text {
-    is_held_if(
-      old state,
-      state,
-      id,
-      (old state).welds.row(id) is some(weld)
-        and weld.is_unchecked_here()
-        and weld.made.qualification_key() == qualification,
-    )
-  }
-
-  ids = state.welds.all_with_key(it => it.unchecked_here_under, qualification).keys()
-  for done, id in ids {
-    invariant every other: Text { is_held_if(old state, state, other, ids[..done].has(other)) }
-
-    weld = state.weld(id)
-    if not weld.is_unchecked() { panic("the index has only unchecked welds") }
-    state.welds.put(id, Weld { ..weld, called_for: :suspended })
-  }
-}
-
-spec fn is_held_if(before: State, after: State, id: Text, is_due: Bool) -> Bool {
-  if is_due and before.welds.row(id) is some(weld) {
-    after.welds.row(id) == Weld { ..weld, called_for: :suspended }
-  } else {
-    after.welds.row(id) == before.welds.row(id)
-  }
 }
 
 fn create_verdict(caller: Staff<Text>, request: Request, id: Str, new: NewVerdict) -> Response {

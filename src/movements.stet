@@ -5,7 +5,7 @@ import server/http { Created, Reply, Request, Response, Staff }
 import server/saved_state { Tx }
 import server/verbs { Verbs }
 import ./access
-import ./extras
+import ./call_ins
 import ./jobs { job_view }
 import ./progress
 import ./state { database, Direction, Movement, Name, State, Weld }
@@ -76,60 +76,7 @@ pub fn take_back(edit state: State, tx: Tx, job: Str, note: Name) {
   }
 
   record(edit state, tx, job, :comeback, note)
-  bring_back(edit state, job)
-}
-
-// Catches up with any extras and suspensions that passed the job's welds by while it was away.
-fn bring_back(edit state: State, job: Str) {
-  claim every id: Text {
-    is_back_if(old state, state, id, (old state).is_weld_of(id, job))
-  }
-
-  claim owes_no_more(old state, state)
-
-  ids = state.welds_of(job).reversed()
-  for done, id in ids {
-    invariant every other: Text { is_back_if(old state, state, other, ids[..done].has(other)) }
-    invariant owes_no_more(old state, state)
-
-    var weld = state.weld(id)
-    weld.is_away = false
-    if weld.is_unchecked() {
-      if extras.settle_one(edit state, weld.made.student) {
-        weld.called_for = :extra
-      } else if state.qualification(weld.made).is_suspended() {
-        weld.called_for = :suspended
-      }
-    }
-
-    state.welds.put(id, weld)
-  }
-}
-
-// A weld that comes back unchecked is an extra, or else none is owed and a suspension holds it.
-spec fn is_back_if(before: State, after: State, id: Text, is_due: Bool) -> Bool {
-  if not is_due { return after.welds.row(id) == before.welds.row(id) }
-  before.welds.row(id) is some(was)
-    and after.welds.row(id) is some(weld)
-    and weld == Weld { ..was, is_away: false, called_for: weld.called_for }
-    and if was.is_unchecked() {
-      weld.called_for is some(:extra)
-        or ((after.extras_owed.row(was.made.student) else 0) == 0
-          and before.qualifications.row(was.made.qualification_key()) is some(held)
-          and if held.results.failures >= 2 {
-            weld.called_for is some(:suspended)
-          } else {
-            weld.called_for is none
-          })
-    } else {
-      weld.called_for == was.called_for
-    }
-}
-
-spec fn owes_no_more(before: State, after: State) -> Bool {
-  every student: Text {
-    (after.extras_owed.row(student) else 0) <= (before.extras_owed.row(student) else 0)
-  }
+  call_ins.bring_back(edit state, job)
 }
 
 fn record(edit state: State, tx: Tx, job: Str, kind: Direction, note: Name) {

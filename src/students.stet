@@ -5,11 +5,12 @@ import server/http { Created, MaybeStaff, Reply, Request, Response, Staff }
 import server/saved_state { Tx }
 import server/verbs { Verbs }
 import ./access { Permit }
+import ./call_ins
 import ./paging { Page, Wanted }
 import ./qualifications { Qualification, Status }
 import ./ranges { Range, Thickness }
 import ./sampling { Level }
-import ./state { database, Outcome, State, TestPiece, Weld }
+import ./state { database, Outcome, State, TestPiece }
 
 pub fn add_routes(edit router: http.Router<Text>) {
   router.write("POST /students/:student/test-pieces", create_test_piece)
@@ -141,11 +142,7 @@ pub fn revoke_qualification(edit state: State, tx: Tx, student: Str, id: Str) {
     state.qualifications.put((student, id), Qualification { ..held, revoked_at: tx.now })
   }
 
-  for weld_id in state.welds.all_with_key(it => it.unchecked_under, (student, id)).keys() {
-    weld = state.weld(weld_id)
-    if not weld.is_unchecked() { panic("the index has only unchecked welds") }
-    state.welds.put(weld_id, Weld { ..weld, called_for: :revoked })
-  }
+  call_ins.after_revocation(edit state, (student, id))
 }
 
 pub data QualificationView {

@@ -5,7 +5,7 @@ import server/http { Created, MaybeStaff, Reply, Request, Response, SignedIn }
 import server/saved_state { Tx }
 import server/verbs { Verbs }
 import ./access { Permit }
-import ./extras
+import ./call_ins
 import ./paging { Wanted }
 import ./sampling { Roll }
 import ./state { database, Joint, Outcome, Reason, State, Weld }
@@ -64,19 +64,7 @@ pub fn finish_weld(edit state: State, edit tx: Tx, joint_id: Str, roll: Roll) ->
     )
   }
 
-  is_rework = joint.replaces is not none or state.welds.count_by(it => it.joint, joint_id) > 0
-  called_for: Reason? = if is_rework {
-    :rework
-  } else if extras.settle_one(edit state, made.student) {
-    :extra
-  } else if qualification.inspection.samples(qualification.results.level, roll) {
-    :sample
-  } else if access.is_instructor_now(tx) {
-    :instructor
-  } else {
-    none
-  }
-
+  called_for = call_ins.reason_for_new_weld(edit state, tx, joint_id, joint, qualification, roll)
   id = tx.new_id()
   state.welds.insert(id, Weld {
     joint: joint_id,
