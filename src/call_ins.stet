@@ -3,6 +3,7 @@
 // functions here are in that order.
 import server/saved_state { Tx }
 import ./access
+import ./edits { edits_just }
 import ./qualifications { Qualification }
 import ./sampling { Count, Roll }
 import ./state { Claim, Joint, Reason, State, Weld }
@@ -33,17 +34,12 @@ pub fn after_failure(edit state: State, made: Claim, qualification: Qualificatio
 
 // Calls in what the extras have left unchecked in the workshop.
 fn after_suspension(edit state: State, qualification: (Text, Text)) {
-  claim every id: Text {
-    is_called_in_if(
-      old state,
-      state,
-      id,
-      (old state).welds.row(id) is some(weld)
-        and weld.is_unchecked_here()
-        and weld.made.qualification_key() == qualification,
-      :suspended,
-    )
-  }
+  claim edits_just(
+    old state.welds,
+    state.welds,
+    (_, weld) => weld.is_unchecked_here() and weld.made.qualification_key() == qualification,
+    weld => Weld { ..weld, called_for: :suspended },
+  )
 
   unchecked = state.welds.all_with_key(it => it.unchecked_here_under, qualification).keys()
   call_in(edit state, unchecked, :suspended)
@@ -111,30 +107,24 @@ spec fn owes_no_more(before: State, after: State) -> Bool {
 }
 
 fn call_in(edit state: State, ids: [Text], reason: Reason) {
-  claim every id: Text { is_called_in_if(old state, state, id, ids.has(id), reason) }
+  claim edits_just(
+    old state.welds,
+    state.welds,
+    (id, _) => ids.has(id),
+    weld => Weld { ..weld, called_for: reason },
+  )
 
   for done, id in ids {
-    invariant every other: Text {
-      is_called_in_if(old state, state, other, ids[..done].has(other), reason)
-    }
+    invariant edits_just(
+      old state.welds,
+      state.welds,
+      (other, _) => ids[..done].has(other),
+      weld => Weld { ..weld, called_for: reason },
+    )
 
     weld = state.weld(id)
     if not weld.is_unchecked() { panic("the index has only unchecked welds") }
     state.welds.put(id, Weld { ..weld, called_for: reason })
-  }
-}
-
-spec fn is_called_in_if(
-  before: State,
-  after: State,
-  id: Text,
-  is_due: Bool,
-  reason: Reason,
-) -> Bool {
-  if is_due and before.welds.row(id) is some(weld) {
-    after.welds.row(id) == Weld { ..weld, called_for: reason }
-  } else {
-    after.welds.row(id) == before.welds.row(id)
   }
 }
 

@@ -5,6 +5,7 @@ import server/http { Created, MaybeStaff, Reply, Request, Response, SignedIn }
 import server/saved_state { Tx }
 import server/verbs { Verbs }
 import ./access { Permit }
+import ./edits { edits_just }
 import ./paging { Page, Wanted }
 import ./qualifications
 import ./ranges { Features }
@@ -55,33 +56,26 @@ pub fn release_joint(edit state: State, tx: Tx, id: Str) {
 
 // This includes those that have ended, since setting the clock back could revive one.
 pub fn release_all(edit state: State, student: Str) {
-  claim every id: Text {
-    is_released_if(
-      old state,
-      state,
-      id,
-      (old state).joints.row(id)?.stage is some(:claimed(made)) and made.student == student,
-    )
-  }
+  claim edits_just(
+    old state.joints,
+    state.joints,
+    (_, joint) => joint.stage is :claimed(made) and made.student == student,
+    joint => Joint { ..joint, stage: :open },
+  )
 
   claim identical(state, State { ..old state, joints: state.joints })
 
   ids = state.joints.all_with_key(it => it.claimed_by, student).keys()
   for done, id in ids {
-    invariant every other: Text {
-      is_released_if(old state, state, other, ids[..done].has(other))
-    }
+    invariant edits_just(
+      old state.joints,
+      state.joints,
+      (other, _) => ids[..done].has(other),
+      joint => Joint { ..joint, stage: :open },
+    )
 
     joint = state.joint(id)
     state.joints.put(id, Joint { ..joint, stage: :open })
-  }
-}
-
-spec fn is_released_if(before: State, after: State, id: Text, is_due: Bool) -> Bool {
-  if is_due and before.joints.row(id) is some(joint) {
-    after.joints.row(id) == Joint { ..joint, stage: :open }
-  } else {
-    after.joints.row(id) == before.joints.row(id)
   }
 }
 

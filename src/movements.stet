@@ -6,6 +6,7 @@ import server/saved_state { Tx }
 import server/verbs { Verbs }
 import ./access
 import ./call_ins
+import ./edits { edits_just }
 import ./jobs { job_view }
 import ./progress
 import ./state { database, Direction, Movement, Name, State, Weld }
@@ -39,24 +40,24 @@ pub fn hand_over(edit state: State, tx: Tx, job: Str, note: Name) {
 }
 
 fn send_away(edit state: State, job: Str) {
-  claim every id: Text {
-    is_sent_if(old state, state, id, (old state).is_weld_of(id, job))
-  }
+  claim edits_just(
+    old state.welds,
+    state.welds,
+    (id, _) => (old state).is_weld_of(id, job),
+    weld => Weld { ..weld, is_away: true },
+  )
 
   ids = state.welds_of(job)
   for done, id in ids {
-    invariant every other: Text { is_sent_if(old state, state, other, ids[..done].has(other)) }
+    invariant edits_just(
+      old state.welds,
+      state.welds,
+      (other, _) => ids[..done].has(other),
+      weld => Weld { ..weld, is_away: true },
+    )
 
     weld = state.weld(id)
     state.welds.put(id, Weld { ..weld, is_away: true })
-  }
-}
-
-spec fn is_sent_if(before: State, after: State, id: Text, is_due: Bool) -> Bool {
-  if is_due and before.welds.row(id) is some(weld) {
-    after.welds.row(id) == Weld { ..weld, is_away: true }
-  } else {
-    after.welds.row(id) == before.welds.row(id)
   }
 }
 

@@ -6,6 +6,7 @@ import server/saved_state { Tx }
 import server/verbs { Verbs }
 import ./access { Permit }
 import ./call_ins
+import ./edits { edits_just }
 import ./paging { Page, Wanted }
 import ./qualifications { Qualification, Status }
 import ./ranges { Range, Thickness }
@@ -80,37 +81,25 @@ pub fn record_test_piece(edit state: State, edit tx: Tx, student: Str, new: NewT
 
 // This marks those that have ended too, since a lapse is undone if the clock is set back.
 fn replace_qualifications(edit state: State, student: Str, standard: Str) {
-  claim every key: (Text, Text) {
-    is_replaced_if(
-      old state,
-      state,
-      key,
-      key.0 == student and state.test_pieces.row(key)?.standard == standard,
-    )
-  }
+  claim edits_just(
+    old state.qualifications,
+    state.qualifications,
+    (key, _) => key.0 == student and state.test_pieces.row(key)?.standard == standard,
+    held => Qualification { ..held, is_replaced: true },
+  )
 
   keys = state.qualifications.all().under(student).keys()
   for done, key in keys {
-    invariant every other: (Text, Text) {
-      is_replaced_if(
-        old state,
-        state,
-        other,
-        keys[..done].has(other) and state.test_pieces.row(other)?.standard == standard,
-      )
-    }
+    invariant edits_just(
+      old state.qualifications,
+      state.qualifications,
+      (other, _) => keys[..done].has(other) and state.test_pieces.row(other)?.standard == standard,
+      held => Qualification { ..held, is_replaced: true },
+    )
 
     if state.test_pieces.get(key)?.standard == standard {
       _ = state.qualifications.update(key, held => held.is_replaced = true)
     }
-  }
-}
-
-spec fn is_replaced_if(before: State, after: State, key: (Text, Text), is_due: Bool) -> Bool {
-  if is_due and before.qualifications.row(key) is some(held) {
-    after.qualifications.row(key) == Qualification { ..held, is_replaced: true }
-  } else {
-    after.qualifications.row(key) == before.qualifications.row(key)
   }
 }
 

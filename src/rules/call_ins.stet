@@ -50,7 +50,7 @@ inline fn instructors_are_inspected(before: State, after: State, tx: Tx) -> Bool
 // weld is called in for it.
 inline fn revocations_call_in_welds(before: State, after: State) -> Bool {
   after.qualifications.all_changes(before.qualifications, (key, was, now) => {
-    was is none or was?.revoked_at == now?.revoked_at or has_none_unchecked(after, key)
+    was is none or was?.revoked_at == now?.revoked_at or has_none_unchecked(after, key, :anywhere)
   })
     and after.welds.all_changes(before.welds, (_, was, now) => {
       weld = now else return true
@@ -68,7 +68,7 @@ inline fn suspensions_call_in_welds(before: State, after: State) -> Bool {
     later = now else return true
     was?.results.failures == later.results.failures
       or not later.is_suspended()
-      or has_none_unchecked_here(after, key)
+      or has_none_unchecked(after, key, :in_workshop)
   })
     and after.welds.all_changes(before.welds, (_, was, now) => {
       weld = now else return true
@@ -84,22 +84,21 @@ inline fn suspensions_call_in_welds(before: State, after: State) -> Bool {
     })
 }
 
-fn has_none_unchecked(state: State, qualification: (Text, Text)) -> Bool {
+type Place = anywhere | in_workshop
+
+// The code that calls welds in reads these indexes too. It doesn't share this function, so that one
+// slip can't change both.
+fn has_none_unchecked(state: State, qualification: (Text, Text), place: Place) -> Bool {
   claim result == every id: Text {
     if state.welds.row(id) is some(weld) and weld.made.qualification_key() == qualification {
-      not weld.is_unchecked()
+      not weld.is_unchecked() or (place is :in_workshop and weld.is_away)
     }
   }
 
-  state.welds.all_with_key(it => it.unchecked_under, qualification).keys().is_empty()
-}
-
-fn has_none_unchecked_here(state: State, qualification: (Text, Text)) -> Bool {
-  claim result == every id: Text {
-    if state.welds.row(id) is some(weld) and weld.made.qualification_key() == qualification {
-      weld.is_away or not weld.is_unchecked()
-    }
+  unchecked = match place {
+    :anywhere => state.welds.all_with_key(it => it.unchecked_under, qualification).keys()
+    :in_workshop => state.welds.all_with_key(it => it.unchecked_here_under, qualification).keys()
   }
 
-  state.welds.all_with_key(it => it.unchecked_here_under, qualification).keys().is_empty()
+  unchecked.is_empty()
 }
