@@ -5,11 +5,12 @@ import server/http { Created, Reply, Request, Response, Staff }
 import server/saved_state { Tx }
 import server/verbs { Verbs }
 import ./access
+import ./job_views { job_view, JobView, joint_view }
 import ./paging { Page, Wanted }
 import ./progress { Status }
 import ./ranges { Features }
 import ./soundness { is_sound }
-import ./state { Claim, database, Direction, Job, Joint, Name, State }
+import ./state { Claim, database, Job, Joint, Name, State }
 
 pub fn add_routes(edit router: http.Router<Text>) {
   // The largest job is more than the usual limit on a body.
@@ -199,61 +200,12 @@ pub fn withdraw_joint(edit state: State, tx: Tx, id: Str) {
   state.joints.put(id, Joint { ..joint, stage: :withdrawn })
 }
 
-pub type JointStatus = open | claimed | welded | withdrawn
-
-pub data JointView is Json { id: Text, label: Text, features: Features, status: JointStatus }
-
-pub fn joint_view(state: State, id: Str, joint: Joint, now: Moment) -> JointView {
-  status: JointStatus = match joint.stage {
-    :open => :open
-    :claimed(_) => if state.is_on_board(joint, now) { :open } else { :claimed }
-    :welded(_) => :welded
-    :withdrawn => :withdrawn
-  }
-
-  JointView { id, label: joint.label, features: joint.features, status }
-}
-
-pub data MovementView { kind: Direction, at: Moment, instructor: Text, note: Text }
-
-pub fn movement_views(state: State, job: Str) -> List<MovementView> {
-  state.movements.all().under(job).values().map(it => {
-    MovementView { kind: it.kind, at: it.at, instructor: it.instructor, note: it.note }
-  })
-}
-
 data JobSummary is Json {
   id: Text,
   title: Text,
   customer: Text,
   taken_in_at: Moment,
   status: Status,
-}
-
-pub data JobView is Json {
-  id: Text,
-  title: Text,
-  customer: Text,
-  taken_in_at: Moment,
-  status: Status,
-  joints: List<JointView>,
-  movements: List<MovementView>,
-}
-
-pub fn job_view(state: State, id: Str, now: Moment) -> JobView {
-  Job { title, customer, taken_in_at } = error.found(state.jobs.get(id))
-  joints = state.joints
-    .all_with_key(it => it.job, id)
-    .map(row => joint_view(state, row.key(), row.value(), now))
-  JobView {
-    id,
-    title,
-    customer,
-    taken_in_at,
-    status: progress.status(state, id),
-    joints,
-    movements: movement_views(state, id),
-  }
 }
 
 fn create(caller: Staff<Text>, request: Request, new: NewJob) -> Response {

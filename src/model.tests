@@ -2,6 +2,7 @@
 // model keeps only lists of what happened, and calls none of the code that it checks.
 import random
 import ./board
+import ./job_views
 import ./jobs { Correction, NewJoint }
 import ./progress
 import ./ranges { Features, Millimeters, Piece, Position, Process, Reach }
@@ -503,7 +504,7 @@ fn Term.compare(self) {
   for at, task in @model.tasks {
     joint = state.joint(task.id)
     expect joint.label == task.label and joint.features == task.features()
-    expect jobs.joint_view(state, task.id, joint, now).status.name == @model.status(at, now)
+    expect job_views.joint_view(state, task.id, joint, now).status.name == @model.status(at, now)
     expect progress.is_ready(state, joint.job) == @model.is_ready(at)
     expect progress.status(state, joint.job).name == @model.job_status(at)
   }

@@ -7,7 +7,7 @@ import server/verbs { Verbs }
 import ./access
 import ./call_ins
 import ./edits { edits_just }
-import ./jobs { job_view }
+import ./job_views { job_view }
 import ./progress
 import ./state { database, Direction, Movement, Name, State, Weld }
 

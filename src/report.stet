@@ -4,7 +4,7 @@ import json { Json }
 import server/http { Staff }
 import server/members { Members }
 import server/verbs { Verbs }
-import ./jobs { joint_view, JointView, movement_views, MovementView }
+import ./job_views { joint_view, JointView, movement_views, MovementView }
 import ./progress { Status }
 import ./state { database, Joint, State }
 import ./students { test_piece_view, TestPieceView }
