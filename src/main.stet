@@ -15,6 +15,7 @@ import ./board
 import ./claims
 import ./inspections
 import ./jobs
+import ./joints
 import ./movements
 import ./people
 import ./privacy
@@ -30,6 +31,7 @@ fn add_routes(edit router: http.Router<Text>) {
   standards.add_routes(edit router)
   students.add_routes(edit router)
   jobs.add_routes(edit router)
+  joints.add_routes(edit router)
   movements.add_routes(edit router)
   board.add_routes(edit router)
   claims.add_routes(edit router)

@@ -3,7 +3,8 @@
 import random
 import ./board
 import ./job_views
-import ./jobs { Correction, NewJoint }
+import ./jobs { NewJoint }
+import ./joints { Correction }
 import ./progress
 import ./ranges { Features, Millimeters, Piece, Position, Process, Reach }
 import ./sampling { Level, Policy }

@@ -4,7 +4,8 @@ import server/saved_state { fake_tx }
 import ./access
 import ./claims
 import ./inspections { NewVerdict }
-import ./jobs { Correction, NewJob, NewJoint }
+import ./jobs { NewJob, NewJoint }
+import ./joints { Correction }
 import ./movements
 import ./ranges { Features, Piece, Reach, Thickness }
 import ./sampling { Policy, Roll }
@@ -132,16 +133,16 @@ pub fn Workshop.release(edit self, who: Str, joint: Str) -> Bool {
 }
 
 pub fn Workshop.correct(edit self, who: Str, joint: Str, new: Correction) -> Bool {
-  @accepts(who, (state, tx) => jobs.correct_joint(edit state, tx, joint, new))
+  @accepts(who, (state, tx) => joints.correct_joint(edit state, tx, joint, new))
 }
 
 // Returns the new joint's id.
 pub fn Workshop.replace_joint(edit self, who: Str, joint: Str, new: NewJoint) -> Text? {
-  @change(who, (state, tx) => jobs.replace_joint(edit state, edit tx, joint, new))
+  @change(who, (state, tx) => joints.replace_joint(edit state, edit tx, joint, new))
 }
 
 pub fn Workshop.withdraw(edit self, who: Str, joint: Str) -> Bool {
-  @accepts(who, (state, tx) => jobs.withdraw_joint(edit state, tx, joint))
+  @accepts(who, (state, tx) => joints.withdraw_joint(edit state, tx, joint))
 }
 
 pub fn Workshop.revoke(edit self, who: Str, student: Str, id: Str) -> Bool {
