@@ -1,6 +1,6 @@
 import tasks
 import server/scenarios
-import ./scene { created_id, log_in, Person, sampled_at, sign_up, with_server }
+import ./scene { created_id, log_in, Person, plate, sampled_at, sign_up, with_server }
 
 with scenarios
 
@@ -8,9 +8,9 @@ test "a failure calls in the newest welds under that qualification, and nobody e
   with_server(() => {
     (head, ann, bo) = (log_in("head"), sign_up("ann"), sign_up("bo"))
     for student in [ann, bo] { _ = head.qualify(student, standard: sampled_at(1, 1, 1)) }
-    welds = List.filled_by(4, _ => head.unsampled_weld(ann))
+    (_, welds) = head.jobs_welded_by(ann, 4)
     _ = head.qualify(ann, "12", sampled_at(1, 1, 1))
-    _ = (head.unsampled_weld(ann, "24"), head.unsampled_weld(bo))
+    _ = (head.jobs_welded_by(ann, 1, plate("24")), head.jobs_welded_by(bo, 1))
 
     expect head.inspect(welds[2], "failed").int_at("verdict.extras_ordered") == 2
     expect head.waiting() == [welds[1], welds[3]] and ann.owed() == 0
@@ -89,7 +89,7 @@ test "whatever fails, a verdict is saved with its extras or not at all, and a re
   with_server(() => {
     (head, ann) = (log_in("head"), sign_up("ann"))
     _ = head.qualify(ann, standard: sampled_at(1, 1, 1))
-    (earlier, bad) = (head.unsampled_weld(ann), head.unsampled_weld(ann))
+    [earlier, bad] = head.jobs_welded_by(ann, 2).1 else panic("two")
     keyed = Person { ..head, client: head.client.with_header("idempotency-key", "verdict") }
     reply = simulate(() => keyed.inspect(bad, "failed"))
 
@@ -106,7 +106,7 @@ test "extras pass by the welds that are away, and catch up as those return" {
   with_server(() => {
     (head, ann) = (log_in("head"), sign_up("ann"))
     _ = head.qualify(ann, standard: sampled_at(1, 1, 1))
-    (jobs, welds) = head.unsampled_jobs(ann, 4)
+    (jobs, welds) = head.jobs_welded_by(ann, 4)
     for job in jobs[1..3] { expect head.hand_over(job).status() == 201 }
     expect head.inspect(welds[3], "failed").status() == 201
     expect ann.reasons(welds) == ["extra", "none", "none", "none"] and ann.owed() == 1

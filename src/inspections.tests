@@ -47,7 +47,7 @@ test "only welds made since a failure ease the sampling, whatever the clock says
   with_server(() => {
     (head, ann) = (log_in("head"), sign_up("ann"))
     _ = head.qualify(ann, standard: sampled_at(1, 1, 1))
-    older = List.filled_by(4, _ => head.unsampled_weld(ann))
+    (_, older) = head.jobs_welded_by(ann, 4)
     move_clock(step)
     expect head.inspect(older[3], "failed").status() == 201
     expect head.waiting() == [older[1], older[2]]

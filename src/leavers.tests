@@ -35,8 +35,7 @@ test "the joints of someone who has left are open, and the rest of their record 
 test "the failure of a leaver's weld still takes its extras" {
   with_server(() => {
     Cast { head, ann, .. } = cast()
-    joints = List.filled_by(4, _ => head.add_joint())
-    welds = joints.map(joint => created_id(ann.weld_unsampled(joint)))
+    (jobs, welds) = head.jobs_welded_by(ann, 4)
     expect head.give_role(ann, "left").status() == 204
     expect head.inspect(welds[3], "failed").status() == 201
 
@@ -44,7 +43,7 @@ test "the failure of a leaver's weld still takes its extras" {
     expect column(work, "id") == welds.reversed() and work.int_at("extras_owed") == 0
     expect List.filled_by(4, i => work.json_at("items.{i}.called_for"))
       == ["null", `"extra"`, `"extra"`, "null"]
-    expect joints.map(joint => head.job_status(joint.job))
+    expect jobs.map(job => head.job_status(job))
       == ["ready", "awaiting_inspection", "awaiting_inspection", "in_progress"]
   })
 }

@@ -72,7 +72,8 @@ test "a weld that fails on site recalls its job, and nobody redoes it until that
   with_server(() => {
     (head, ann, bob) = (log_in("head"), sign_up("ann"), sign_up("bob"))
     for student in [ann, bob] { _ = head.qualify(student, standard: sampled_at(1, 1, 1)) }
-    (joint, weld) = head.unsampled_work(ann)
+    joint = head.add_joint()
+    weld = created_id(ann.weld_unsampled(joint))
     expect head.hand_over(joint.job).status() == 201
       and head.inspect(weld, "failed").status() == 201
     expect ann.qualifications().text_at("items.0.inspection_level") == "tightened"
@@ -97,7 +98,7 @@ test "a revocation recalls the jobs that are away, whose welds are listed once t
   with_server(() => {
     (head, ann) = (log_in("head"), sign_up("ann"))
     wrong = head.qualify(ann, standard: sampled_at(1, 1, 1))
-    (jobs, welds) = head.unsampled_jobs(ann, 3)
+    (jobs, welds) = head.jobs_welded_by(ann, 3)
     for job in jobs[..2] { expect head.hand_over(job).status() == 201 }
     expect head.revoke(ann, wrong).status() == 204
     expect ann.reasons(welds) == ["revoked", "revoked", "revoked"] and head.waiting() == [welds[2]]
@@ -131,7 +132,7 @@ test "a job that's handed over as another weld fails either leaves or gives an e
   with_server(() => {
     (head, ann) = (log_in("head"), sign_up("ann"))
     _ = head.qualify(ann, standard: sampled_at(1, 1, 1))
-    (jobs, welds) = head.unsampled_jobs(ann, 2)
+    (jobs, welds) = head.jobs_welded_by(ann, 2)
     statuses = simulate(only: [], () => tasks.map_index(2, i => {
       (if i == 0 { head.hand_over(jobs[0]) } else { head.inspect(welds[1], "failed") }).status()
     }))
@@ -146,7 +147,7 @@ test "whatever fails, a return is saved with its extras or not at all, and a ret
   with_server(() => {
     (head, ann) = (log_in("head"), sign_up("ann"))
     _ = head.qualify(ann, standard: sampled_at(1, 1, 1))
-    (jobs, welds) = head.unsampled_jobs(ann, 2)
+    (jobs, welds) = head.jobs_welded_by(ann, 2)
     expect head.hand_over(jobs[0]).status() == 201
       and head.inspect(welds[1], "failed").status() == 201
     keyed = Person { ..head, client: head.client.with_header("idempotency-key", "return") }

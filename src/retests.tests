@@ -60,7 +60,7 @@ test "a weld that fails after a retest counts against the old qualification alon
     (head, ann) = (log_in("head"), sign_up("ann"))
     standard = created_id(head.post("/standards", sampled_at(1, 1, 1)))
     expect head.judge_piece(ann, standard, "10").status() == 201
-    welds = List.filled_by(3, _ => head.unsampled_weld(ann))
+    (_, welds) = head.jobs_welded_by(ann, 3)
     expect head.judge_piece(ann, standard, "10").status() == 201
     expect head.waiting() == []
 

@@ -14,8 +14,8 @@ test "a revocation calls in the welds that nobody has looked at" {
   with_server(() => {
     (head, ann) = (log_in("head"), sign_up("ann"))
     wrong = head.qualify(ann, standard: sampled_at(1, 1, 1))
-    work = List.filled_by(3, _ => head.unsampled_work(ann))
-    (joints, welds) = (work.map(one => one.0), work.map(one => one.1))
+    joints = List.filled_by(3, _ => head.add_joint())
+    welds = joints.map(joint => created_id(ann.weld_unsampled(joint)))
     expect head.inspect(welds[0], "passed").status() == 201
 
     for _ in 0..2 {

@@ -197,30 +197,22 @@ pub fn Person.weld_unsampled(self, joint: PostedJoint) -> Reply {
   @finish_unsampled(joint)
 }
 
-// Has the student weld until one isn't sampled, and returns its joint and its id. Any sample on the
-// way is passed.
-pub fn Person.unsampled_work(
+// Takes in that many jobs of one joint, and has the student weld each without its being called in.
+// Returns the ids of the jobs, and of their welds.
+pub fn Person.jobs_welded_by(
   self,
   student: Person,
-  mm: Str = "6",
-  processes: Str = `"mag"`,
-) -> (PostedJoint, Text) {
-  loop {
-    joint = @add_joint(plate(mm, processes))
-    weld = student.weld(joint)
-    if weld.json_at("called_for") == "null" { return (joint, created_id(weld)) }
-    expect @inspect(created_id(weld), "passed").status() == 201
-  }
-}
+  count: Size,
+  features: Text = plate("6"),
+) -> (List<Text>, List<Text>) {
+  work = List.filled_by(count, _ => {
+    joint = @add_joint(features)
+    weld = student.weld_unsampled(joint)
+    expect weld.json_at("called_for") == "null"
+    (joint.job, created_id(weld))
+  })
 
-pub fn Person.unsampled_weld(self, student: Person, mm: Str = "6") -> Text {
-  @unsampled_work(student, mm).1
-}
-
-// Returns the ids of that many jobs, and of the one unsampled weld in each.
-pub fn Person.unsampled_jobs(self, student: Person, count: Size) -> (List<Text>, List<Text>) {
-  work = List.filled_by(count, _ => @unsampled_work(student))
-  (work.map(one => one.0.job), work.map(one => one.1))
+  (work.map(one => one.0), work.map(one => one.1))
 }
 
 // What each of these welds of theirs was called in for, or "none".

@@ -1,5 +1,5 @@
 import server/scenarios
-import ./scene { log_in, refusal, sampled_at, sign_up, with_server }
+import ./scene { log_in, plate, refusal, sampled_at, sign_up, with_server }
 
 with scenarios
 
@@ -7,20 +7,20 @@ test "a suspension takes its extras, and then calls in the rest of that qualific
   with_server(() => {
     (head, ann) = (log_in("head"), sign_up("ann"))
     _ = head.qualify(ann, standard: sampled_at(1, 1, 1))
-    welds = List.filled_by(7, _ => head.unsampled_weld(ann))
+    (_, welds) = head.jobs_welded_by(ann, 7)
     _ = head.qualify(ann, "12", sampled_at(1, 1, 1))
-    (other, _) = head.unsampled_work(ann, "24")
+    other = head.jobs_welded_by(ann, 1, plate("24")).0[0]
 
     expect head.inspect(welds[6], "failed").status() == 201
     expect head.waiting() == welds[4..6]
     expect head.inspect(welds[5], "failed").status() == 201
     expect ann.reasons(welds[..5]) == ["suspended", "suspended", "extra", "extra", "extra"]
     expect head.waiting() == welds[..5] and ann.owed() == 0
-    expect head.job_status(other.job) == "ready"
+    expect head.job_status(other) == "ready"
 
     // A held weld's failure orders extras like any other, and only one weld is left to take.
     expect head.inspect(welds[0], "failed").status() == 201
-    expect head.job_status(other.job) == "awaiting_inspection" and ann.owed() == 1
+    expect head.job_status(other) == "awaiting_inspection" and ann.owed() == 1
     expect ann.qualifications().int_at("items.0.failures") == 3
   })
 }
@@ -29,16 +29,16 @@ test "a suspension leaves a job that's away alone, until it returns" {
   with_server(() => {
     (head, ann) = (log_in("head"), sign_up("ann"))
     _ = head.qualify(ann, standard: sampled_at(1, 1, 1).replace(`"mag"`, `"tig"`))
-    (tig, _) = head.unsampled_work(ann, processes: `"tig"`)
+    tig = head.jobs_welded_by(ann, 1, plate("6", `"tig"`)).0[0]
     _ = head.qualify(ann, standard: sampled_at(1, 1, 1))
-    (jobs, welds) = head.unsampled_jobs(ann, 8)
+    (jobs, welds) = head.jobs_welded_by(ann, 8)
     expect head.hand_over(jobs[0]).status() == 201
 
     expect head.inspect(welds[7], "failed").status() == 201 and head.waiting() == welds[5..7]
     expect head.inspect(welds[6], "failed").status() == 201
     expect ann.statuses() == ["current", "suspended"] and ann.owed() == 0
     expect ann.reasons(welds[..5]) == ["none", "suspended", "suspended", "extra", "extra"]
-    expect head.job_status(tig.job) == "ready" and head.job_status(jobs[0]) == "handed_over"
+    expect head.job_status(tig) == "ready" and head.job_status(jobs[0]) == "handed_over"
 
     expect head.take_back(jobs[0]).status() == 201 and ann.reasons(welds[..1]) == ["suspended"]
     expect refusal(head.hand_over(jobs[0])) == "409 not_ready"
