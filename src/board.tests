@@ -1,7 +1,6 @@
 import server/scenarios { day, wait }
-import ./scene {
-  cast, Cast, column, flat_mag_standard, log_in, mag_standard, plate, sign_up, with_server,
-}
+import ./bodies { mag_standard, StandardBody }
+import ./scene { cast, Cast, column, cast_standard, log_in, plate, sign_up, with_server }
 
 with scenarios
 
@@ -27,7 +26,7 @@ test "the board and a claim favor the skill that would lapse first" {
   with_server(() => {
     (head, ann) = (log_in("head"), sign_up("ann"))
     _ = head.qualify(ann, "10")
-    at_risk = head.qualify(ann, "3", mag_standard.replace(`"lapse_days":10`, `"lapse_days":2`))
+    at_risk = head.qualify(ann, "3", StandardBody { ..mag_standard, lapse_days: 2 })
     thick = head.add_joint(plate("15"))
     (thin, later) = (head.add_joint(plate("4")), head.add_joint(plate("5")))
     expect ann.board() == [thin.id, later.id, thick.id]
@@ -56,7 +55,7 @@ test "an instructor sees who is cleared for a joint" {
 test "the cleared list has each covering qualification of those who haven't left, at any stage" {
   with_server(() => {
     Cast { head, ann, bob, di } = cast()
-    _ = head.qualify(ann, "10", flat_mag_standard())
+    _ = head.qualify(ann, "10", cast_standard)
     joint = head.add_joint()
     path = "/joints/{joint.id}/cleared"
     everyone = [ann, ann, bob, di].map(person => person.id).sorted()

@@ -1,6 +1,7 @@
 import tasks
 import server/scenarios { day, wait }
-import ./scene { log_in, mag_standard, plate, refusal, sign_up, with_server }
+import ./bodies { mag_standard, StandardBody }
+import ./scene { log_in, plate, refusal, sign_up, with_server }
 
 with scenarios
 
@@ -25,10 +26,13 @@ test "ranges from separate tests are never combined" {
   with_server(() => {
     (head, ann) = (log_in("head"), sign_up("ann"))
     _ = head.qualify(ann, "10")
-    thin_overhead = mag_standard
-      .replace(`"flat"`, `"overhead"`)
-      .replace(`"mig"`, `"tig"`)
-      .replace(`{"mm":3}`, `{"mm":1}`)
+    thin_overhead = StandardBody {
+      ..mag_standard,
+      processes: ["mag", "tig"],
+      positions: ["overhead", "vertical_up"],
+      thinnest: `{"mm":1}`,
+    }
+
     _ = head.qualify(ann, "3", thin_overhead)
 
     for alone in [plate("20", `"mig"`), plate("1", `"tig"`, `"overhead"`)] {

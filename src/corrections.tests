@@ -1,8 +1,9 @@
 import tasks
 import server/scenarios { day, kill, move_clock, start, wait }
+import ./bodies { standard_for, StandardBody }
 import ./scene {
-  Cast, cast, column, created_id, job_of, log_in, mag_standard, Person, plate, PostedJoint, refusal,
-  sign_up, with_server,
+  Cast, cast, column, created_id, job_of, log_in, Person, plate, PostedJoint, refusal, sign_up,
+  with_server,
 }
 
 with scenarios
@@ -13,12 +14,8 @@ const tig = `"tig"`
 // sampled.
 fn set_up() -> (Person, Person, Person) {
   (head, ann, bob) = (log_in("head"), sign_up("ann"), sign_up("bob"))
-  flat_mag = mag_standard
-    .replace(`"mag","mig"`, `"mag"`)
-    .replace(`"flat","vertical_up"`, `"flat"`)
-    .replace("vertical_up", "flat")
-  flat_tig =
-    flat_mag.replace(`"mag"`, tig).replace(`"min_mm":3`, `"min_mm":1`).replace(`"mm":3`, `"mm":1`)
+  flat_mag = standard_for("mag", "flat")
+  flat_tig = StandardBody { ..standard_for("tig", "flat"), min_mm: 1, thinnest: `{"mm":1}` }
   _ = (head.qualify(ann, "10", flat_mag), head.qualify(bob, "2", flat_tig))
   (head, ann, bob)
 }

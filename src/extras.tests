@@ -1,6 +1,7 @@
 import tasks
 import server/scenarios
-import ./scene { created_id, log_in, Person, plate, sampled_at, sign_up, with_server }
+import ./bodies { sampled_at }
+import ./scene { created_id, log_in, Person, plate, sign_up, with_server }
 
 with scenarios
 

@@ -1,6 +1,7 @@
 import tasks
 import server/scenarios { day, move_clock, wait }
-import ./scene { Cast, cast, created_id, log_in, plate, refusal, sampled_at, sign_up, with_server }
+import ./bodies { sampled_at }
+import ./scene { Cast, cast, created_id, log_in, plate, refusal, sign_up, with_server }
 
 with scenarios
 
@@ -24,7 +25,7 @@ test "a standard can't sample less after a failure, or sample nothing" {
   with_server(() => {
     head = log_in("head")
     for standard in [sampled_at(10, 50, 49), sampled_at(51, 50, 100), sampled_at(0, 50, 100)] {
-      expect head.post("/standards", standard).status() == 400
+      expect head.define(standard).status() == 400
     }
   })
 }

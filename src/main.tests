@@ -2,8 +2,9 @@
 import server/access_test { Customer }
 import server/request_search
 import server/scenarios
+import ./bodies { standard_for }
 import ./ranges { Position, Process }
-import ./scene { log_in, mag_standard, plate, sign_up, with_server }
+import ./scene { log_in, plate, sign_up, with_server }
 
 with scenarios
 
@@ -52,20 +53,12 @@ fn set_up_student(name: Str) -> Customer {
   }
 }
 
-fn standard_for(process: Process, position: Position) -> Text {
-  mag_standard
-    .replace(`"mag","mig"`, `"mag"`)
-    .replace(`"flat","vertical_up"`, `"vertical_up"`)
-    .replace(`"mag"`, "\"{process.name}\"")
-    .replace(`"vertical_up"`, "\"{position.name}\"")
-}
-
 // A standard has to cover its own piece, so the access test can't vary one of its inputs alone.
 fn set_up_with_each_standard(name: Str) -> Customer {
   head = log_in("head")
   for at, process in Process.all {
     position = Position.all[at % Position.all.size]
-    expect head.post("/standards", standard_for(process, position)).status() == 201
+    expect head.define(standard_for(process.name, position.name)).status() == 201
   }
 
   set_up_student(name)

@@ -1,7 +1,6 @@
 import server/scenarios { anonymous, start }
-import ./scene {
-  created_id, log_in, mag_standard, Person, record_lists, refusal, sign_up, with_server,
-}
+import ./bodies { mag_standard }
+import ./scene { created_id, log_in, Person, record_lists, refusal, sign_up, with_server }
 
 with scenarios
 
@@ -10,11 +9,11 @@ test "only the head appoints an instructor, or takes that back" {
     (head, ann, bo) = (log_in("head"), sign_up("ann"), sign_up("bo"))
     expect ann.give_role(ann, "instructor").status() == 403
     expect head.give_role(ann, "instructor").status() == 204
-    expect ann.post("/standards", mag_standard).status() == 201
+    expect ann.define(mag_standard).status() == 201
     for role in ["instructor", "student", "left"] { expect ann.give_role(bo, role).status() == 403 }
     expect head.give_role(head, "left").status() == 403
     expect head.give_role(ann, "student").status() == 204
-    expect ann.post("/standards", mag_standard).status() == 403
+    expect ann.define(mag_standard).status() == 403
   })
 }
 
@@ -24,7 +23,7 @@ test "a new head can shut out the one who has left" {
     start(["HEAD_NAME=next", "HEAD_PASSWORD=next password"])
     next = log_in("next")
     expect next.give_role(first, "left").status() == 204
-    expect first.post("/standards", mag_standard).status() == 401
+    expect first.define(mag_standard).status() == 401
   })
 }
 

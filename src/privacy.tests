@@ -2,8 +2,9 @@
 // route, and has to be sent the same both times, down to each count, order and refusal.
 import server/scenarios { anonymous }
 import server/two_worlds
+import ./bodies { mag_standard }
 import ./scene {
-  created_id, job_of, log_in, mag_standard, plate, PostedJoint, record_lists, sign_up, with_server,
+  created_id, job_of, log_in, plate, PostedJoint, record_lists, sign_up, with_server,
 }
 
 with scenarios
@@ -13,7 +14,7 @@ test "Bo can't tell that Ann has taken a test" {
   outcome = each("passed", "failed")
   two_worlds.run(with_server, worlds => {
     (head, ann, bo) = (log_in("head"), sign_up("ann"), sign_up("bo"))
-    standard = created_id(head.post("/standards", mag_standard))
+    standard = created_id(head.define(mag_standard))
     _ = (head.judge_piece(bo, standard, "10"), head.add_joint())
     _ = worlds.secretly(
       owner: ann.client,

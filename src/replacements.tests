@@ -1,8 +1,8 @@
 import tasks
 import server/scenarios { kill, start }
+import ./bodies { mag_standard, StandardBody }
 import ./scene {
-  Person, cast, Cast, column, created_id, mag_standard, plate, PostedJoint, refusal, sign_up,
-  with_server,
+  Person, cast, Cast, column, created_id, plate, PostedJoint, refusal, sign_up, with_server,
 }
 
 with scenarios
@@ -233,7 +233,7 @@ test "whatever became of a joint, it can be put right, and goes home only as a c
   with_server(() => {
     people = cast()
     (head, cy) = (people.head, sign_up("cy"))
-    _ = head.qualify(cy, "12", mag_standard.replace(`"percent":200`, `"percent":500`))
+    _ = head.qualify(cy, "12", StandardBody { ..mag_standard, thickest: `{"percent":500}` })
     joint = head.add_joint()
     play(people, joint, [Event.take_on(first)] + history)
 

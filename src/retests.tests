@@ -1,14 +1,13 @@
 import server/scenarios { day, move_clock, wait }
-import ./scene {
-  column, created_id, log_in, mag_standard, plate, refusal, sampled_at, sign_up, with_server,
-}
+import ./bodies { mag_standard, sampled_at }
+import ./scene { column, created_id, log_in, plate, refusal, sign_up, with_server }
 
 with scenarios
 
 test "a retest doesn't shield a student from suspension" {
   with_server(() => {
     (head, ann) = (log_in("head"), sign_up("ann"))
-    standard = created_id(head.post("/standards", mag_standard))
+    standard = created_id(head.define(mag_standard))
     for _ in 0..2 { expect head.judge_piece(ann, standard, "10").status() == 201 }
     expect ann.statuses() == ["replaced", "current"]
 
@@ -22,8 +21,7 @@ test "a retest doesn't shield a student from suspension" {
 test "a narrower retest ends the old claims, and revoking it brings nothing back" {
   with_server(() => {
     (head, ann) = (log_in("head"), sign_up("ann"))
-    (standard, thick) =
-      (created_id(head.post("/standards", mag_standard)), head.add_joint(plate("18")))
+    (standard, thick) = (created_id(head.define(mag_standard)), head.add_joint(plate("18")))
     expect head.judge_piece(ann, standard, "10").status() == 201
     expect ann.claim_joint(thick).status() == 201
 
@@ -41,7 +39,7 @@ test "a narrower retest ends the old claims, and revoking it brings nothing back
 test "only a pass replaces anything, and only that student's under that standard" {
   with_server(() => {
     (head, ann, bob) = (log_in("head"), sign_up("ann"), sign_up("bob"))
-    standard = created_id(head.post("/standards", mag_standard))
+    standard = created_id(head.define(mag_standard))
     for student in [ann, bob] {
       expect head.judge_piece(student, standard, "10").status() == 201
     }
@@ -58,7 +56,7 @@ test "only a pass replaces anything, and only that student's under that standard
 test "a weld that fails after a retest counts against the old qualification alone" {
   with_server(() => {
     (head, ann) = (log_in("head"), sign_up("ann"))
-    standard = created_id(head.post("/standards", sampled_at(1, 1, 1)))
+    standard = created_id(head.define(sampled_at(1, 1, 1)))
     expect head.judge_piece(ann, standard, "10").status() == 201
     (_, welds) = head.jobs_welded_by(ann, 3)
     expect head.judge_piece(ann, standard, "10").status() == 201
@@ -80,7 +78,7 @@ test "a weld that fails after a retest counts against the old qualification alon
 test "a lapsed qualification is replaced too, so setting the clock back doesn't restore it" {
   with_server(() => {
     (head, ann) = (log_in("head"), sign_up("ann"))
-    standard = created_id(head.post("/standards", mag_standard))
+    standard = created_id(head.define(mag_standard))
     lapsed = created_id(head.judge_piece(ann, standard, "10"))
     wait(day * 11)
     expect head.judge_piece(ann, standard, "10").status() == 201

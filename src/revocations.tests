@@ -1,8 +1,7 @@
 import tasks
 import server/scenarios
-import ./scene {
-  cast, Cast, column, created_id, log_in, Person, PostedJoint, sampled_at, sign_up, with_server,
-}
+import ./bodies { sampled_at }
+import ./scene { cast, Cast, column, created_id, log_in, Person, PostedJoint, sign_up, with_server }
 
 with scenarios
 

@@ -1,6 +1,7 @@
 // Helpers for the tests that run the real server on a simulated network, disk and clock.
 import json
 import server/scenarios { Reply, TestClient, anonymous, as_user }
+import ./bodies { mag_standard, standard_for, StandardBody }
 import ./main
 
 pub data Person { id: Text, client: TestClient }
@@ -30,22 +31,7 @@ pub fn created_id(reply: Reply) -> Text {
   reply.text_at("id")
 }
 
-// A piece of 3 to 12 mm qualifies for MAG and MIG, flat and vertical up, from 3 mm to twice its
-// own thickness. Every weld is sampled.
-pub const mag_standard = `{"name":"MAG plate","lapse_days":10,`
-  + `"piece":{"process":"mag","position":"vertical_up","min_mm":3,"max_mm":12},`
-  + `"qualifies":{"processes":["mag","mig"],"positions":["flat","vertical_up"],`
-  + `"thinnest":{"mm":3},"thickest":{"percent":200}},`
-  + `"inspection":{"reduced_percent":100,"normal_percent":100,"tightened_percent":100,`
-  + `"passes_to_lower":2,"extras_after_failure":2}}`
-
-// The same standard with other sampling rates.
-pub fn sampled_at(reduced: Int, normal: Int, tightened: Int) -> Text {
-  mag_standard
-    .replace(`reduced_percent":100`, "reduced_percent\":{reduced}")
-    .replace(`normal_percent":100`, "normal_percent\":{normal}")
-    .replace(`tightened_percent":100`, "tightened_percent\":{tightened}")
-}
+pub fn Person.define(self, standard: StandardBody) -> Reply { @post("/standards", standard.json()) }
 
 // Sends a test piece's result. `mm` is its thickness, as JSON.
 pub fn Person.judge_piece(
@@ -62,16 +48,19 @@ pub fn Person.judge_piece(
 }
 
 // Defines a standard and passes the student's piece for it. Returns the qualification's id.
-pub fn Person.qualify(self, student: Person, mm: Str = "10", standard: Str = mag_standard) -> Text {
-  created_id(@judge_piece(student, created_id(@post("/standards", standard)), mm))
+pub fn Person.qualify(
+  self,
+  student: Person,
+  mm: Str = "10",
+  standard: StandardBody = mag_standard,
+) -> Text {
+  created_id(@judge_piece(student, created_id(@define(standard)), mm))
 }
 
-pub fn flat_mag_standard() -> Text {
-  sampled_at(20, 20, 50)
-    .replace(`"mag","mig"`, `"mag"`)
-    .replace(`"flat","vertical_up"`, `"flat"`)
-    .replace("vertical_up", "flat")
-    .replace(`"max_mm":12`, `"max_mm":20`)
+pub const cast_standard = StandardBody {
+  ..standard_for("mag", "flat"),
+  max_mm: 20,
+  percents: (20, 20, 50),
 }
 
 pub data Cast { head: Person, ann: Person, bob: Person, di: Person }
@@ -81,7 +70,7 @@ pub data Cast { head: Person, ann: Person, bob: Person, di: Person }
 pub fn cast() -> Cast {
   (head, ann, bob, di) = (log_in("head"), sign_up("ann"), sign_up("bob"), sign_up("di"))
   for (welder, mm) in [(ann, "10"), (bob, "20"), (di, "10")] {
-    _ = head.qualify(welder, mm, flat_mag_standard())
+    _ = head.qualify(welder, mm, cast_standard)
   }
 
   expect head.give_role(di, "instructor").status() == 204

@@ -1,12 +1,13 @@
 import server/scenarios { day, wait }
-import ./scene { created_id, log_in, mag_standard, Person, refusal, sign_up, with_server }
+import ./bodies { mag_standard }
+import ./scene { created_id, log_in, Person, refusal, sign_up, with_server }
 
 with scenarios
 
 test "a passed piece earns its standard's range, and a failed one earns nothing" {
   with_server(() => {
     (head, ann) = (log_in("head"), sign_up("ann"))
-    standard = created_id(head.post("/standards", mag_standard))
+    standard = created_id(head.define(mag_standard))
     expect head.judge_piece(ann, standard, "12", "failed").json_at("qualification") == "null"
     id = created_id(head.judge_piece(ann, standard, "6.25"))
 
@@ -36,7 +37,7 @@ test "an unused qualification lapses" {
 test "a test piece has to fit its standard, and be someone else's" {
   with_server(() => {
     (head, ann) = (log_in("head"), sign_up("ann"))
-    standard = created_id(head.post("/standards", mag_standard))
+    standard = created_id(head.define(mag_standard))
     for mm in ["2.99", "12.01"] {
       expect refusal(head.judge_piece(ann, standard, mm)) == "400 wrong_thickness"
     }

@@ -1,5 +1,6 @@
 import server/scenarios
-import ./scene { log_in, plate, refusal, sampled_at, sign_up, with_server }
+import ./bodies { sampled_at, StandardBody }
+import ./scene { log_in, plate, refusal, sign_up, with_server }
 
 with scenarios
 
@@ -28,7 +29,8 @@ test "a suspension takes its extras, and then calls in the rest of that qualific
 test "a suspension leaves a job that's away alone, until it returns" {
   with_server(() => {
     (head, ann) = (log_in("head"), sign_up("ann"))
-    _ = head.qualify(ann, standard: sampled_at(1, 1, 1).replace(`"mag"`, `"tig"`))
+    tig_and_mig = StandardBody { ..sampled_at(1, 1, 1), process: "tig", processes: ["tig", "mig"] }
+    _ = head.qualify(ann, standard: tig_and_mig)
     tig = head.jobs_welded_by(ann, 1, plate("6", `"tig"`)).0[0]
     _ = head.qualify(ann, standard: sampled_at(1, 1, 1))
     (jobs, welds) = head.jobs_welded_by(ann, 8)
