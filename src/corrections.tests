@@ -10,19 +10,18 @@ with scenarios
 
 const tig = `"tig"`
 
-// Ann is qualified for flat MAG from 3 to 20 mm, and Bob for flat TIG from 1 to 4 mm. Every weld is
-// sampled.
-fn set_up() -> (Person, Person, Person) {
-  (head, ann, bob) = (log_in("head"), sign_up("ann"), sign_up("bob"))
-  flat_mag = standard_for("mag", "flat")
-  flat_tig = StandardBody { ..standard_for("tig", "flat"), min_mm: 1, thinnest: `{"mm":1}` }
-  _ = (head.qualify(ann, "10", flat_mag), head.qualify(bob, "2", flat_tig))
-  (head, ann, bob)
+// Cy is qualified for flat TIG from 1 to 4 mm, which none of the cast is.
+fn tig_welder(head: Person) -> Person {
+  cy = sign_up("cy")
+  thin_tig = StandardBody { ..standard_for("tig", "flat"), min_mm: 1, thinnest: `{"mm":1}` }
+  _ = head.qualify(cy, "2", thin_tig)
+  cy
 }
 
 test "a corrected joint keeps its place, goes to those who are cleared for it, and outlasts a kill" {
   with_server(() => {
-    (head, ann, bob) = set_up()
+    Cast { head, ann, .. } = cast()
+    cy = tig_welder(head)
     [hinge, latch, foot] = head.add_joints(["Top hinge", "Latch", "Foot"]) else panic("three")
     before = head.get("/jobs/{latch.job}")
     reply = head.correct(latch, plate("2", tig), "Latch plate")
@@ -40,21 +39,22 @@ test "a corrected joint keeps its place, goes to those who are cleared for it, a
     for other in ["joints.0", "joints.2"] { expect job.json_at(other) == before.json_at(other) }
     expect ann.board() == [hinge.id, foot.id]
     expect refusal(ann.claim_joint(latch)) == "403 not_qualified"
-    expect bob.board() == [latch.id] and column(bob.get("/board"), "label") == ["Latch plate"]
-    expect column(head.get("/joints/{latch.id}/cleared"), "student") == [bob.id]
+    expect cy.board() == [latch.id] and column(cy.get("/board"), "label") == ["Latch plate"]
+    expect column(head.get("/joints/{latch.id}/cleared"), "student") == [cy.id]
   })
 }
 
 test "a joint comes onto a board once it's corrected to within range" {
   with_server(() => {
-    (head, ann, bob) = set_up()
+    Cast { head, ann, .. } = cast()
+    cy = tig_welder(head)
     joint = head.add_joint(plate("60"))
-    expect ann.board().is_empty() and bob.board().is_empty()
+    expect ann.board().is_empty() and cy.board().is_empty()
     expect head.correct(joint, plate("20.01")).status() == 200
-    expect ann.board().is_empty() and bob.board().is_empty()
+    expect ann.board().is_empty() and cy.board().is_empty()
     expect head.correct(joint, plate("20")).status() == 200 and ann.board() == [joint.id]
 
-    weld = created_id(ann.weld(joint))
+    weld = created_id(ann.weld_sampled(joint))
     expect head.report(joint).json_at("joints.0.joint.features") == plate("20.00")
     expect head.report(joint).text_at("joints.0.welds.0.weld.id") == weld
   })
@@ -62,7 +62,7 @@ test "a joint comes onto a board once it's corrected to within range" {
 
 test "a claim carries on through a correction" {
   with_server(() => {
-    (head, ann, _) = set_up()
+    Cast { head, ann, .. } = cast()
     joint = head.add_joint()
     made = ann.claim_joint(joint)
     wait(1h)
@@ -80,9 +80,9 @@ test "a claim carries on through a correction" {
 
 test "a welded joint's label is corrected while it waits, and after it has gone home" {
   with_server(() => {
-    (head, ann, _) = set_up()
+    Cast { head, ann, .. } = cast()
     joint = head.add_joints(["Top hnige"])[0]
-    weld = created_id(ann.weld(joint))
+    weld = created_id(ann.weld_sampled(joint))
     reply = head.correct(joint, plate("6"), "Top hinge")
     expect reply.status() == 200 and reply.text_at("status") == "welded"
     for list in [head.get("/inspections"), ann.welds()] {
@@ -104,7 +104,7 @@ test "a welded joint's label is corrected while it waits, and after it has gone 
 
 test "a correction needs an instructor, a valid body and a joint that's still wanted" {
   with_server(() => {
-    (head, ann, _) = set_up()
+    Cast { head, ann, .. } = cast()
     joint = head.add_joint()
     expect ann.correct(joint, plate("8"), "Latch").status() == 403
     for bad in [
@@ -131,7 +131,7 @@ test "a correction needs an instructor, a valid body and a joint that's still wa
 // A joint is saved just as it was before there were corrections.
 test "a saved joint is corrected, and the same correction again changes nothing" {
   with_server(() => {
-    (head, ann, _) = set_up()
+    Cast { head, ann, .. } = cast()
     joint = head.add_joint()
     kill()
     start([])
@@ -150,7 +150,7 @@ fn beyond_ann() -> List<Text> {
 
 test "a claimed joint isn't corrected beyond its claim's range until it's released" {
   with_server(() => {
-    (head, ann, _) = set_up()
+    Cast { head, ann, .. } = cast()
     joint = head.add_joint()
     expect ann.claim_joint(joint).status() == 201
     _ = head.qualify(ann, "12")  // This covers 20.01 mm, but the claim isn't under it.
@@ -167,9 +167,9 @@ test "a claimed joint isn't corrected beyond its claim's range until it's releas
 
 test "a joint isn't corrected beyond its weld's range, whatever became of the weld" {
   with_server(() => {
-    (head, ann, _) = set_up()
+    Cast { head, ann, .. } = cast()
     joint = head.add_joint()
-    weld = created_id(ann.weld(joint))
+    weld = created_id(ann.weld_sampled(joint))
     if each<Str?>(none, "passed", "failed") is some(outcome) {
       expect head.inspect(weld, outcome).status() == 201
     }
@@ -202,7 +202,7 @@ test "a redone joint stays within the ranges of both its welders, even once thos
 
 test "a lapsed claim holds up no correction, and comes back with the clock only if it's in range" {
   with_server(() => {
-    (head, ann, _) = set_up()
+    Cast { head, ann, .. } = cast()
     joint = head.add_joint()
     expect ann.claim_joint(joint).status() == 201
     move_clock(day * 10)
@@ -217,7 +217,7 @@ test "a lapsed claim holds up no correction, and comes back with the clock only 
 
 test "of a claim and a correction beyond its range that race, just one is accepted" {
   with_server(() => {
-    (head, ann, _) = set_up()
+    Cast { head, ann, .. } = cast()
     joint = head.add_joint()
     statuses = simulate(only: [], () => tasks.map_index(2, i => {
       (if i == 0 { head.correct(joint, plate("21")) } else { ann.claim_joint(joint) }).status()
@@ -231,7 +231,7 @@ test "of a claim and a correction beyond its range that race, just one is accept
 
 test "a weld and a correction within its range that race are both kept" {
   with_server(() => {
-    (head, ann, _) = set_up()
+    Cast { head, ann, .. } = cast()
     joint = head.add_joint()
     expect ann.claim_joint(joint).status() == 201
     statuses = simulate(only: [], () => tasks.map_index(2, i => {
@@ -259,7 +259,7 @@ test "a correction of the label and one of the features that race are both kept"
 
 test "whatever fails, a correction is saved whole or not at all" {
   with_server(() => {
-    (head, _, _) = set_up()
+    head = cast().head
     joint = head.add_joint()
     reply = simulate(() => head.correct(joint, plate("8"), "Latch"))
 

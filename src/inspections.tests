@@ -163,8 +163,7 @@ test "a head's weld is called in too, and an instructor's that's sampled is a sa
     expect refusal(head.hand_over(joint.job)) == "409 not_ready"
     expect di.inspect(weld, "passed").status() == 201 and head.hand_over(joint.job).status() == 201
 
-    Random.below.answer_next(0)
-    expect di.weld(head.add_joint()).text_at("called_for") == "sample"
+    expect di.weld_sampled(head.add_joint()).text_at("called_for") == "sample"
   })
 }
 

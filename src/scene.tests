@@ -175,6 +175,12 @@ pub fn Person.weld(self, joint: PostedJoint) -> Reply {
   @finish(joint)
 }
 
+// Has the server draw a number that the random sample picks, whatever its rate.
+pub fn Person.weld_sampled(self, joint: PostedJoint) -> Reply {
+  Random.below.answer_next(0)
+  @weld(joint)
+}
+
 // These two have the server draw a number that the random sample doesn't pick.
 pub fn Person.finish_unsampled(self, joint: PostedJoint) -> Reply {
   Random.below.answer_next(99)
