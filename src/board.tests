@@ -1,6 +1,6 @@
 import server/scenarios { day, wait }
-import ./bodies { mag_standard, StandardBody }
-import ./scene { cast, Cast, column, cast_standard, log_in, plate, sign_up, with_server }
+import ./bodies { mag_standard, plate, StandardBody }
+import ./scene { cast, Cast, column, cast_standard, log_in, sign_up, with_server }
 
 with scenarios
 

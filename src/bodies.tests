@@ -21,7 +21,8 @@ pub fn StandardBody.json(self) -> Text {
   (reduced, normal, tightened) = @percents
   """
     \{"name":"MAG plate","lapse_days":{@lapse_days},
-    "piece":\{"process":"{@process}","position":"{@position}","min_mm":{@min_mm},"max_mm":{@max_mm}},
+    "piece":\{"process":"{@process}","position":"{@position}",
+      "min_mm":{@min_mm},"max_mm":{@max_mm}},
     "qualifies":\{"processes":{json.encode(@processes)},"positions":{json.encode(@positions)},
       "thinnest":{@thinnest},"thickest":{@thickest}},
     "inspection":\{"reduced_percent":{reduced},"normal_percent":{normal},
@@ -46,4 +47,18 @@ pub fn sampled_at(reduced: Int, normal: Int, tightened: Int) -> StandardBody {
 // A standard that qualifies for just its piece's own process and position.
 pub fn standard_for(process: Text, position: Text) -> StandardBody {
   StandardBody { process, position, processes: [process], positions: [position] }
+}
+
+// A joint's features, as JSON. Each argument is the inside of a list.
+pub fn plate(mm: Str, processes: Str = `"mag"`, positions: Str = `"flat"`) -> Text {
+  "\{\"processes\":[{processes}],\"positions\":[{positions}],\"thicknesses_mm\":[{mm}]}"
+}
+
+pub fn joint_json(features: Str, label: Str = "Hinge") -> Text {
+  "\{\"label\":{json.quote(label)},\"features\":{features}}"
+}
+
+// Each of the joints is from `joint_json`.
+pub fn job_json(joints: [Text]) -> Text {
+  `{"title":"Farm gate","customer":"Hill Farm","joints":[` + "{joints.join(",")}]}"
 }

@@ -1,7 +1,7 @@
 import tasks
 import server/scenarios { day, wait }
-import ./bodies { mag_standard, StandardBody }
-import ./scene { log_in, plate, refusal, sign_up, with_server }
+import ./bodies { mag_standard, plate, StandardBody }
+import ./scene { log_in, refusal, sign_up, with_server }
 
 with scenarios
 

@@ -1,9 +1,8 @@
 import tasks
 import server/scenarios { day, kill, move_clock, start, wait }
-import ./bodies { standard_for, StandardBody }
+import ./bodies { plate, standard_for, StandardBody }
 import ./scene {
-  Cast, cast, column, created_id, job_of, log_in, Person, plate, PostedJoint, refusal, sign_up,
-  with_server,
+  Cast, cast, column, created_id, log_in, Person, PostedJoint, refusal, sign_up, with_server,
 }
 
 with scenarios

@@ -1,7 +1,7 @@
 import tasks
 import server/scenarios { day, move_clock, wait }
-import ./bodies { sampled_at }
-import ./scene { Cast, cast, created_id, log_in, plate, refusal, sign_up, with_server }
+import ./bodies { plate, sampled_at }
+import ./scene { Cast, cast, created_id, log_in, refusal, sign_up, with_server }
 
 with scenarios
 

@@ -1,5 +1,6 @@
 import server/scenarios { kill, start }
-import ./scene { cast, Cast, column, created_id, job_of, log_in, plate, sign_up, with_server }
+import ./bodies { job_json, joint_json, plate }
+import ./scene { cast, Cast, column, created_id, log_in, sign_up, with_server }
 
 with scenarios
 
@@ -7,7 +8,10 @@ test "a job is taken in with its joints in order, and outlasts a kill" {
   with_server(() => {
     head = log_in("head")
     _ = head.add_joint()
-    id = created_id(head.post("/jobs", job_of([plate("6"), plate("8,10")])))
+    id = created_id(head.post("/jobs", job_json([
+      joint_json(plate("6")),
+      joint_json(plate("8,10")),
+    ])))
     kill()
     start([])
 
@@ -41,9 +45,10 @@ test "a page of the jobs list or the board has 50 items, unless it asks for 1 to
 test "a job needs joints, and a joint needs each kind of feature" {
   with_server(() => {
     head = log_in("head")
-    expect head.post("/jobs", job_of([])).status() == 400
+    expect head.post("/jobs", job_json([])).status() == 400
     for list in [`["mag"]`, `["flat"]`, "[6]"] {
-      expect head.post("/jobs", job_of([plate("6").replace(list, "[]")])).status() == 400
+      joint = joint_json(plate("6").replace(list, "[]"))
+      expect head.post("/jobs", job_json([joint])).status() == 400
     }
   })
 }

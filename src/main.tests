@@ -2,9 +2,9 @@
 import server/access_test { Customer }
 import server/request_search
 import server/scenarios
-import ./bodies { standard_for }
+import ./bodies { plate, standard_for }
 import ./ranges { Position, Process }
-import ./scene { log_in, plate, sign_up, with_server }
+import ./scene { log_in, sign_up, with_server }
 
 with scenarios
 

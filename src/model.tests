@@ -9,7 +9,7 @@ import ./progress
 import ./ranges { Features, Millimeters, Piece, Position, Process, Reach }
 import ./sampling { Level, Policy }
 import ./state { Name, Outcome, Standard }
-import ./workshop { flat_mag, plate, Workshop }
+import ./workshop { flat_6mm, flat_mag, Workshop }
 
 // A standard. A pass qualifies for its own process, for flat and its own position, and from half
 // its thickness to `widest` times that. `percents` has the reduced, normal and tightened rates.
@@ -548,7 +548,7 @@ test "the sampling eases only by passes of welds made since the latest failure" 
       :clock_forward => shop.now += 1h
       :clock_back => shop.now -= 2h
       :weld => {
-        joint = shop.add_joint(plate)
+        joint = shop.add_joint(flat_6mm)
         if shop.claim_joint("ann", joint) is none { continue }  // She has been suspended.
         unjudged.push((shop.finish("ann", joint, 99) else panic("refused"), true))
       }

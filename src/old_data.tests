@@ -2,7 +2,7 @@
 import ./progress
 import ./sampling { Policy }
 import ./state { Reason, Standard, TestPiece }
-import ./workshop { plate, flat_mag, Workshop }
+import ./workshop { flat_6mm, flat_mag, Workshop }
 
 fn statuses(shop: Workshop) -> List<Text> {
   shop.state.qualifications.all().values().map(held => Text(held.status(shop.now).name))
@@ -24,7 +24,7 @@ test "several qualifications under one standard are kept until the next pass und
     shop.state.qualifications.put(("ann", id), flat_mag.qualification_for(10, shop.now))
   }
 
-  _ = shop.weld("ann", shop.add_joint(plate))
+  _ = shop.weld("ann", shop.add_joint(flat_6mm))
   expect shop.test_piece("ann", mag, 10, :failed) is not none
   expect statuses(shop) == ["current", "current"]
   expect shop.test_piece("ann", mag, 10, :passed) is not none
@@ -34,7 +34,7 @@ test "several qualifications under one standard are kept until the next pass und
 test "revoking again calls in the welds that an earlier revocation left" {
   var shop = Workshop {}
   held = shop.test_piece("ann", shop.define(flat_mag), 10, :passed) else panic("refused")
-  weld = shop.weld("ann", shop.add_joint(plate))
+  weld = shop.weld("ann", shop.add_joint(flat_6mm))
   revoked_at = shop.now
   _ = shop.state.qualifications.update(("ann", held), it => it.revoked_at = revoked_at)
 
@@ -68,15 +68,15 @@ test "after a saved failure, a saved weld's pass counts only from when that join
     expect shop.test_piece(student, mag, 10, :passed) is not none
   }
 
-  joint = shop.add_joint(plate)
-  (failed, older) = (shop.weld("ann", joint), shop.weld("ann", shop.add_joint(plate)))
+  joint = shop.add_joint(flat_6mm)
+  (failed, older) = (shop.weld("ann", joint), shop.weld("ann", shop.add_joint(flat_6mm)))
   expect shop.inspect(failed, :failed) is not none
-  unknown = shop.weld("ann", shop.add_joint(plate))
+  unknown = shop.weld("ann", shop.add_joint(flat_6mm))
   redone_by = each("ann", "bo")
   rework = shop.weld(redone_by, joint)
-  later = shop.weld("ann", shop.add_joint(plate))
+  later = shop.weld("ann", shop.add_joint(flat_6mm))
   forget_order(edit shop)
-  newest = shop.weld("ann", shop.add_joint(plate))
+  newest = shop.weld("ann", shop.add_joint(flat_6mm))
 
   runs = [older, unknown, later, newest, rework].map(weld => run_after_pass(edit shop, weld))
   expect runs == [0, 0, 1, 2, if redone_by == "ann" { 3 } else { 1 }]
@@ -85,7 +85,7 @@ test "after a saved failure, a saved weld's pass counts only from when that join
 test "a saved weld's pass counts until its qualification has a failure" {
   var shop = Workshop {}
   expect shop.test_piece("ann", shop.define(slow_to_ease), 10, :passed) is not none
-  joints = List.filled_by(3, _ => shop.add_joint(plate))
+  joints = List.filled_by(3, _ => shop.add_joint(flat_6mm))
   welds = joints.map(joint => shop.weld("ann", joint))
   forget_order(edit shop)
 
@@ -98,7 +98,7 @@ test "a saved weld's pass counts until its qualification has a failure" {
 test "a saved suspension calls in its unchecked welds at its next failure" {
   var shop = Workshop {}
   expect shop.test_piece("ann", shop.define(flat_mag), 10, :passed) is not none
-  welds = List.filled_by(8, _ => shop.weld("ann", shop.add_joint(plate)))
+  welds = List.filled_by(8, _ => shop.weld("ann", shop.add_joint(flat_6mm)))
   for at in [7, 6] { expect shop.inspect(welds[at], :failed) is not none }
   for id in welds[..3] {
     _ = shop.state.welds.update(id, weld => weld.called_for = none)

@@ -2,10 +2,8 @@
 // route, and has to be sent the same both times, down to each count, order and refusal.
 import server/scenarios { anonymous }
 import server/two_worlds
-import ./bodies { mag_standard }
-import ./scene {
-  created_id, job_of, log_in, plate, PostedJoint, record_lists, sign_up, with_server,
-}
+import ./bodies { job_json, joint_json, mag_standard, plate }
+import ./scene { created_id, log_in, PostedJoint, record_lists, sign_up, with_server }
 
 with scenarios
 
@@ -95,7 +93,7 @@ test "Bo can't tell whose job he is welding" {
   two_worlds.run(with_server, worlds => {
     (head, bo) = (log_in("head"), sign_up("bo"))
     _ = head.qualify(bo)
-    job = job_of([plate("6"), plate("7"), plate("8")])
+    job = job_json(["6", "7", "8"].map(mm => joint_json(plate(mm))))
     _ = worlds.secretly_either(
       owner: head.client,
       outsiders: [bo.client],

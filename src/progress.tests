@@ -1,7 +1,6 @@
 import server/scenarios
-import ./scene {
-  column, created_id, job_of, log_in, Person, plate, PostedJoint, sign_up, with_server,
-}
+import ./bodies { job_json, joint_json, plate }
+import ./scene { column, created_id, log_in, Person, PostedJoint, sign_up, with_server }
 
 with scenarios
 
@@ -9,7 +8,7 @@ test "a job is in progress while any joint is to do, and then waits for any insp
   with_server(() => {
     (head, ann) = (log_in("head"), sign_up("ann"))
     _ = head.qualify(ann)
-    reply = head.post("/jobs", job_of([plate("6"), plate("6")]))
+    reply = head.post("/jobs", job_json(["6", "6"].map(mm => joint_json(plate(mm)))))
     job = created_id(reply)
     joints = [0, 1].map(at => PostedJoint { id: reply.text_at("joints.{at}.id"), job })
     expect reply.text_at("status") == "in_progress"

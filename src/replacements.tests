@@ -1,8 +1,8 @@
 import tasks
 import server/scenarios { kill, start }
-import ./bodies { mag_standard, StandardBody }
+import ./bodies { mag_standard, plate, StandardBody }
 import ./scene {
-  Person, cast, Cast, column, created_id, plate, PostedJoint, refusal, sign_up, with_server,
+  Person, cast, Cast, column, created_id, PostedJoint, refusal, sign_up, with_server,
 }
 
 with scenarios

@@ -1,5 +1,6 @@
 import server/scenarios { day, power_loss, start, wait }
-import ./scene { created_id, job_of, log_in, plate, PostedJoint, sign_up, with_server }
+import ./bodies { job_json, joint_json, plate }
+import ./scene { created_id, log_in, PostedJoint, sign_up, with_server }
 
 with scenarios
 
@@ -38,7 +39,7 @@ test "a job is ready once nothing is left to weld or to inspect" {
   with_server(() => {
     (head, ann) = (log_in("head"), sign_up("ann"))
     _ = head.qualify(ann)
-    job = head.post("/jobs", job_of([plate("6"), plate("60")]))
+    job = head.post("/jobs", job_json(["6", "60"].map(mm => joint_json(plate(mm)))))
     path = "/jobs/{created_id(job)}/report"
     expect head.post("/joints/{job.text_at("joints.1.id")}/withdrawal").status() == 204
 

@@ -1,6 +1,6 @@
 import server/scenarios { day, move_clock, wait }
-import ./bodies { mag_standard, sampled_at }
-import ./scene { column, created_id, log_in, plate, refusal, sign_up, with_server }
+import ./bodies { mag_standard, plate, sampled_at }
+import ./scene { column, created_id, log_in, refusal, sign_up, with_server }
 
 with scenarios
 

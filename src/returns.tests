@@ -1,7 +1,7 @@
 // Returns of jobs that have several joints, which the model's don't.
 import random
 import ./state { Reason }
-import ./workshop { flat_mag, plate, Workshop }
+import ./workshop { flat_6mm, flat_mag, Workshop }
 
 fn reasons(shop: Workshop, welds: [Text]) -> List<Reason?> {
   welds.map(id => shop.state.weld(id).called_for)
@@ -10,11 +10,11 @@ fn reasons(shop: Workshop, welds: [Text]) -> List<Reason?> {
 test "a return takes the newest welds as extras, and holds the rest" {
   var shop = Workshop {}
   expect shop.test_piece("ann", shop.define(flat_mag), 10, :passed) is not none
-  joints = shop.add_joints(plate, 4)
+  joints = shop.add_joints(flat_6mm, 4)
   welds = joints.map(joint => shop.weld("ann", joint))
   expect shop.hand_over("tutor", shop.job_of(joints[0]))
   (fifth, sixth) =
-    (shop.weld("ann", shop.add_joint(plate)), shop.weld("ann", shop.add_joint(plate)))
+    (shop.weld("ann", shop.add_joint(flat_6mm)), shop.weld("ann", shop.add_joint(flat_6mm)))
 
   expect shop.inspect(sixth, :failed) is not none
   expect shop.state.weld(fifth).called_for is some(:extra) and shop.state.owed_by("ann") == 1
@@ -33,7 +33,7 @@ test "a return settles each student's extras from their own newest welds" (seed:
     expect shop.test_piece(student, mag, 10, :passed) is not none
   }
 
-  var joints = shop.add_joints(plate, 1 + rng.below(15))
+  var joints = shop.add_joints(flat_6mm, 1 + rng.below(15))
   rng.shuffle(edit joints)
   work = joints.map(joint => {
     welder = rng.below(3)
@@ -44,7 +44,7 @@ test "a return settles each student's extras from their own newest welds" (seed:
   expect shop.hand_over("tutor", job)
   failures = students.map(_ => rng.below(4))
   for at, student in students {
-    samples = shop.add_joints(plate, 3).map(joint => {
+    samples = shop.add_joints(flat_6mm, 3).map(joint => {
       expect shop.claim_joint(student, joint) is not none
       shop.finish(student, joint, 0) else panic("refused")
     })

@@ -1,7 +1,7 @@
 // Helpers for the tests that run the real server on a simulated network, disk and clock.
 import json
 import server/scenarios { Reply, TestClient, anonymous, as_user }
-import ./bodies { mag_standard, standard_for, StandardBody }
+import ./bodies { job_json, joint_json, mag_standard, plate, standard_for, StandardBody }
 import ./main
 
 pub data Person { id: Text, client: TestClient }
@@ -93,33 +93,17 @@ pub fn Person.revoke(self, student: Person, qualification: Str) -> Reply {
   @post("/students/{student.id}/qualifications/{qualification}/revocation")
 }
 
-// A joint's features, as JSON. Each argument is the inside of a list.
-pub fn plate(mm: Str, processes: Str = `"mag"`, positions: Str = `"flat"`) -> Text {
-  `{"processes":[`
-    + "{processes}"
-    + `],"positions":[`
-    + "{positions}"
-    + `],"thicknesses_mm":[`
-    + "{mm}]}"
-}
-
-pub fn job_of(joints: [Text]) -> Text {
-  list = joints.map(features => `{"label":"Hinge","features":` + "{features}}").join(",")
-  `{"title":"Farm gate","customer":"Hill Farm","joints":[` + "{list}]}"
-}
-
 pub data PostedJoint { id: Text, job: Text }
 
 // Takes in a job of one joint.
 pub fn Person.add_joint(self, features: Text = plate("6")) -> PostedJoint {
-  reply = @post("/jobs", job_of([features]))
+  reply = @post("/jobs", job_json([joint_json(features)]))
   PostedJoint { job: created_id(reply), id: reply.text_at("joints.0.id") }
 }
 
 // Takes in one job, with a joint of 6 mm for each label.
 pub fn Person.add_joints(self, labels: [Str]) -> List<PostedJoint> {
-  joints = labels.map(label => "\{\"label\":\"{label}\",\"features\":{plate("6")}}").join(",")
-  reply = @post("/jobs", job_of([]).replace("[]", "[{joints}]"))
+  reply = @post("/jobs", job_json(labels.map(label => joint_json(plate("6"), label))))
   job = created_id(reply)
   List.filled_by(labels.size, i => PostedJoint { job, id: reply.text_at("joints.{i}.id") })
 }
@@ -127,12 +111,8 @@ pub fn Person.add_joints(self, labels: [Str]) -> List<PostedJoint> {
 pub fn Person.report(self, joint: PostedJoint) -> Reply { @get("/jobs/{joint.job}/report") }
 pub fn Person.claims(self) -> Reply { @get("/students/{@id}/claims") }
 
-fn joint_of(features: Str, label: Str) -> Text {
-  "\{\"label\":{json.quote(label)},\"features\":{features}}"
-}
-
 pub fn Person.correct(self, joint: PostedJoint, features: Str, label: Str = "Hinge") -> Reply {
-  @put("/joints/{joint.id}", joint_of(features, label))
+  @put("/joints/{joint.id}", joint_json(features, label))
 }
 
 pub fn Person.replace_joint(
@@ -141,7 +121,7 @@ pub fn Person.replace_joint(
   features: Str,
   label: Str = "Hinge",
 ) -> Reply {
-  @post("/joints/{joint.id}/replacement", joint_of(features, label))
+  @post("/joints/{joint.id}/replacement", joint_json(features, label))
 }
 
 // Returns the joint that takes its place.

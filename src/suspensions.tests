@@ -1,6 +1,6 @@
 import server/scenarios
-import ./bodies { sampled_at, StandardBody }
-import ./scene { log_in, plate, refusal, sign_up, with_server }
+import ./bodies { plate, sampled_at, StandardBody }
+import ./scene { log_in, refusal, sign_up, with_server }
 
 with scenarios
 

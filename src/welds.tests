@@ -1,6 +1,7 @@
 import tasks
 import server/scenarios { day, move_clock, wait }
-import ./scene { created_id, log_in, plate, refusal, sign_up, with_server }
+import ./bodies { plate }
+import ./scene { created_id, log_in, refusal, sign_up, with_server }
 
 with scenarios
 

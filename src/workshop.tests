@@ -33,7 +33,7 @@ pub const flat_mag = Standard {
   },
 }
 
-pub const plate = Features { processes: [:mag], positions: [:flat], thicknesses_mm: [6] }
+pub const flat_6mm = Features { processes: [:mag], positions: [:flat], thicknesses_mm: [6] }
 
 pub data Workshop { state: State = State {}, now: Moment = Moment.from_seconds(1_800_000_000) }
 

@@ -1,6 +1,6 @@
 import ../sampling { Results }
 import ../state { Claim, Movement, Reason, Weld }
-import ../workshop { flat_mag, plate }
+import ../workshop { flat_mag, flat_6mm }
 import ./setup { set_results, Setup }
 
 test "a weld that replaces a failed one is called in" {
@@ -75,7 +75,7 @@ test "a revocation calls in its qualification's welds, and no others" {
 
 test "a suspension calls in its qualification's welds, once the extras have been taken" {
   var setup = Setup()
-  older = List.filled_by(3, _ => setup.shop.weld("ann", setup.shop.add_joint(plate)))
+  older = List.filled_by(3, _ => setup.shop.weld("ann", setup.shop.add_joint(flat_6mm)))
   set_results(edit setup.shop.state, setup.anns, Results { level: :tightened, failures: 1 })
   rule = "suspensions call in welds"
   (reasons, owed, broken) = each<(List<Reason?>, Size, Text)>(

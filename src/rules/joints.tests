@@ -1,6 +1,6 @@
 import ../jobs { NewJoint }
 import ../state { Joint, Outcome, Reason, Stage }
-import ../workshop { plate }
+import ../workshop { flat_6mm }
 import ./setup { move, replace_by_hand, Setup }
 
 test "a correction stays within the range of a joint's claim and welds, and it's still wanted" {
@@ -60,7 +60,7 @@ test "a replacement stays one, and its first weld is rework" {
   expect setup.shop.inspect(setup.weld, :passed) is not none
   new = setup.shop.replace_joint("tutor", setup.welded, NewJoint {
     label: "Hinge",
-    features: plate,
+    features: flat_6mm,
   }) else panic("refused")
 
   forgotten = Joint { ..setup.shop.state.joint(new), replaces: none }

@@ -3,7 +3,7 @@ import ../qualifications { Qualification }
 import ../ranges { Features, Thickness }
 import ../sampling { Results }
 import ../state { Claim, Joint, Movement, Name, Reason, Stage, State, TestPiece, Verdict, Weld }
-import ../workshop { flat_mag, plate, Workshop }
+import ../workshop { flat_6mm, flat_mag, Workshop }
 
 // Ann has claimed one joint and welded another, which wasn't sampled. Bo is qualified too.
 pub data Setup {
@@ -22,8 +22,9 @@ pub fn Setup.new() -> Setup {
   shop.state.standards.put("mag", flat_mag)
   anns = shop.test_piece("ann", "mag", 10, :passed) else panic("refused")
   bos = shop.test_piece("bo", "mag", 10, :passed) else panic("refused")
-  (welded, claimed, open) = (shop.add_joint(plate), shop.add_joint(plate), shop.add_joint(plate))
-  too_thick = shop.add_joint(Features { ..plate, thicknesses_mm: [6, 21] })
+  (welded, claimed, open) =
+    (shop.add_joint(flat_6mm), shop.add_joint(flat_6mm), shop.add_joint(flat_6mm))
+  too_thick = shop.add_joint(Features { ..flat_6mm, thicknesses_mm: [6, 21] })
   for joint in [welded, claimed] { expect shop.claim_joint("ann", joint) is not none }
   weld = shop.finish("ann", welded, 99) else panic("refused")
   Setup {
@@ -138,6 +139,6 @@ pub fn Setup.broken_by_failure(self, who: Str, failures: Size, ordered: Size, ow
 }
 
 pub fn Setup.broken_by_correction(self, who: Str, joint: Str, label: Name, mm: Thickness) -> Text {
-  features = Features { ..plate, thicknesses_mm: [mm] }
+  features = Features { ..flat_6mm, thicknesses_mm: [mm] }
   @broken_by(who, state => state.joints.put(joint, Joint { ..state.joint(joint), label, features }))
 }
