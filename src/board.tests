@@ -11,7 +11,7 @@ test "the board has only the open joints that the student is cleared for" {
     (open, taken, withdrawn) = (head.add_joint(), head.add_joint(), head.add_joint())
     _ = head.add_joint(plate("21"))
     expect bo.claim_joint(taken).status() == 201
-    expect head.post("/joints/{withdrawn.id}/withdrawal").status() == 204
+    expect head.withdraw(withdrawn).status() == 204
     expect ann.board() == [open.id]
     expect sign_up("stranger").board() == []
 
@@ -60,7 +60,7 @@ test "the cleared list has each covering qualification of those who haven't left
     path = "/joints/{joint.id}/cleared"
     everyone = [ann, ann, bob, di].map(person => person.id).sorted()
     expect column(head.get(path), "student").sorted() == everyone
-    expect head.post("/joints/{joint.id}/withdrawal").status() == 204
+    expect head.withdraw(joint).status() == 204
     expect column(head.get(path), "student").sorted() == everyone
 
     expect head.give_role(ann, "left").status() == 204

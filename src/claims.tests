@@ -14,10 +14,10 @@ test "a student claims a joint in their range, and nobody else can until it's re
     expect ann.get("/students/{ann.id}/claims").text_at("items.0.joint") == joint.id
     expect head.status_of(joint) == "claimed"
     expect refusal(bo.claim_joint(joint)) == "409 not_open"
-    expect bo.delete("/joints/{joint.id}/claim").status() == 404
+    expect bo.release(joint).status() == 404
 
     releaser = if each(true, false) { ann } else { head }
-    expect releaser.delete("/joints/{joint.id}/claim").status() == 204
+    expect releaser.release(joint).status() == 204
     expect bo.claim_joint(joint).status() == 201
   })
 }
@@ -72,7 +72,7 @@ test "a withdrawn joint can't be claimed" {
     (head, ann) = (log_in("head"), sign_up("ann"))
     _ = head.qualify(ann)
     joint = head.add_joint()
-    expect head.post("/joints/{joint.id}/withdrawal").status() == 204
+    expect head.withdraw(joint).status() == 204
     expect refusal(ann.claim_joint(joint)) == "409 not_open"
   })
 }

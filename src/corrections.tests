@@ -118,7 +118,7 @@ test "a correction needs an instructor, a valid body and a joint that's still wa
     }
 
     expect head.correct(PostedJoint { ..joint, id: "nothing" }, plate("8")).status() == 404
-    expect head.post("/joints/{joint.id}/withdrawal").status() == 204
+    expect head.withdraw(joint).status() == 204
     expect refusal(head.correct(joint, plate("8"), "Latch")) == "409 withdrawn"
     expect refusal(head.correct(joint, plate("6"))) == "409 withdrawn"
     expect refusal(head.put("/joints/{joint.id}", `{"label":"Latch"}`)) == "409 withdrawn"
@@ -159,7 +159,7 @@ test "a claimed joint isn't corrected beyond its claim's range until it's releas
     }
 
     expect (head.report(joint).body, ann.claims().body) == before
-    expect head.delete("/joints/{joint.id}/claim").status() == 204
+    expect head.release(joint).status() == 204
     expect head.correct(joint, plate("20.01")).status() == 200 and ann.weld(joint).status() == 201
   })
 }

@@ -91,7 +91,7 @@ test "whatever fails, a verdict is saved with its extras or not at all, and a re
     (head, ann) = (log_in("head"), sign_up("ann"))
     _ = head.qualify(ann, standard: sampled_at(1, 1, 1))
     [earlier, bad] = head.jobs_welded_by(ann, 2).1 else panic("two")
-    keyed = Person { ..head, client: head.client.with_header("idempotency-key", "verdict") }
+    keyed = head.with_key("verdict")
     reply = simulate(() => keyed.inspect(bad, "failed"))
 
     found = (ann.qualifications().int_at("items.0.failures"), head.waiting().size, ann.owed())

@@ -8,8 +8,8 @@ test "only an instructor withdraws a joint" {
   with_server(() => {
     head = log_in("head")
     joint = head.add_joint()
-    expect sign_up("ann").post("/joints/{joint.id}/withdrawal").status() == 403
-    expect head.post("/joints/{joint.id}/withdrawal").status() == 204
+    expect sign_up("ann").withdraw(joint).status() == 403
+    expect head.withdraw(joint).status() == 204
     expect head.status_of(joint) == "withdrawn"
   })
 }

@@ -18,7 +18,7 @@ fn set_up_student(name: Str) -> Customer {
   expect head.correct(head.add_joint(), plate("8"), "Latch").status() == 200
   (released, kept) = (head.add_joint(), head.add_joint())
   for joint in [released, kept] { expect student.claim_joint(joint).status() == 201 }
-  expect student.delete("/joints/{released.id}/claim").status() == 204
+  expect student.release(released).status() == 204
   for outcome in ["passed", "failed"] {
     weld = student.weld(head.add_joint()).text_at("id")
     expect head.inspect(weld, outcome, "Seen with {name}").status() == 201

@@ -86,7 +86,7 @@ test "a weld that fails on site recalls its job, and nobody redoes it until that
     expect refusal(sign_up("cy").claim_joint(joint)) == "403 not_qualified"
 
     if is_withdrawn {
-      expect head.post("/joints/{joint.id}/withdrawal").status() == 204
+      expect head.withdraw(joint).status() == 204
       expect head.job_status(joint.job) == "handed_over"
     } else {
       expect head.take_back(joint.job).text_at("status") == "in_progress"
@@ -151,7 +151,7 @@ test "whatever fails, a return is saved with its extras or not at all, and a ret
     (jobs, welds) = head.jobs_welded_by(ann, 2)
     expect head.hand_over(jobs[0]).status() == 201
       and head.inspect(welds[1], "failed").status() == 201
-    keyed = Person { ..head, client: head.client.with_header("idempotency-key", "return") }
+    keyed = head.with_key("return")
     reply = simulate(() => keyed.take_back(jobs[0]))
 
     found = (head.job_status(jobs[0]), ann.owed())

@@ -109,7 +109,7 @@ test "logging out or leaving shuts a session out of its own record and claims" {
     expect ended.status() == 204
     for path in paths { expect ann.get(path).status() == 401 }
     expect ann.claim_joint(open).status() == 401 and ann.finish(claimed).status() == 401
-    expect ann.delete("/joints/{claimed.id}/claim").status() == 401
+    expect ann.release(claimed).status() == 401
     expect head.status_of(claimed) == status and head.status_of(open) == "open"
   })
 }

@@ -27,11 +27,7 @@ test "Bo can't tell that Ann's qualification was revoked" {
   two_worlds.run(with_server, worlds => {
     (head, ann, bo) = (log_in("head"), sign_up("ann"), sign_up("bo"))
     (anns, _, _) = (head.qualify(ann), head.qualify(bo), head.add_joint())
-    _ = worlds.secretly(
-      owner: ann.client,
-      outsiders: [bo.client],
-      () => head.post("/students/{ann.id}/qualifications/{anns}/revocation"),
-    )
+    _ = worlds.secretly(owner: ann.client, outsiders: [bo.client], () => head.revoke(ann, anns))
   })
 }
 
@@ -48,7 +44,7 @@ test "Bo can't tell who has claimed a joint" {
       () => cy.claim_joint(joint),
     )
 
-    _ = (bo.claim_joint(joint), bo.finish(joint), bo.delete("/joints/{joint.id}/claim"))
+    _ = (bo.claim_joint(joint), bo.finish(joint), bo.release(joint))
   })
 }
 

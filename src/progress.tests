@@ -41,9 +41,7 @@ test "the jobs of one status are listed newest first, in full pages" {
     head = log_in("head")
     joints = List.filled_by(5, _ => head.add_joint())
     jobs = joints.map(joint => joint.job)
-    for at in [0, 2, 4] {
-      expect head.post("/joints/{joints[at].id}/withdrawal").status() == 204
-    }
+    for at in [0, 2, 4] { expect head.withdraw(joints[at]).status() == 204 }
 
     expect ready_pages(head) == [[jobs[4], jobs[2]], [jobs[0]]]
     expect head.hand_over(jobs[2]).status() == 201

@@ -121,9 +121,7 @@ test "withdrawing the replacement of a joint that's away ends the recall, and ke
     new = head.replaced(joint, plate("30"))
     expect head.job_status(joint.job) == "recalled"
 
-    for _ in 0..2 {
-      expect head.post("/joints/{new.id}/withdrawal").status() == 204
-    }
+    for _ in 0..2 { expect head.withdraw(new).status() == 204 }
 
     expect head.job_status(joint.job) == "handed_over"
     report = head.report(joint)
@@ -143,7 +141,7 @@ test "a replacement that's retried after a kill gets its first reply, and adds n
     Cast { head, ann, .. } = cast()
     joint = head.add_joint()
     expect head.inspect(created_id(ann.weld_unsampled(joint)), "passed").status() == 201
-    keyed = Person { ..head, client: head.client.with_header("idempotency-key", "replacement") }
+    keyed = head.with_key("replacement")
     first = keyed.replace_joint(joint, plate("6"))
     expect first.status() == 201
     kill()
@@ -239,7 +237,7 @@ test "whatever became of a joint, it can be put right, and goes home only as a c
 
     // Bob is cleared for the first of these, and only Cy for the second.
     mm = each("30.00", "50.00")
-    _ = head.delete("/joints/{joint.id}/claim")
+    _ = head.release(joint)
     judge_latest(head, joint, "passed")
     record = head.report(joint).json_at("joints.0.welds")
     is_corrected = head.correct(joint, plate(mm)).status() == 200

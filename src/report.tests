@@ -41,12 +41,13 @@ test "a job is ready once nothing is left to weld or to inspect" {
     _ = head.qualify(ann)
     job = head.post("/jobs", job_json(["6", "60"].map(mm => joint_json(plate(mm)))))
     path = "/jobs/{created_id(job)}/report"
-    expect head.post("/joints/{job.text_at("joints.1.id")}/withdrawal").status() == 204
+    joints =
+      [0, 1].map(at => PostedJoint { id: job.text_at("joints.{at}.id"), job: created_id(job) })
+    expect head.withdraw(joints[1]).status() == 204
 
     for outcome in ["failed", "passed"] {
       expect head.get(path).json_at("is_ready") == "false"
-      weld =
-        created_id(ann.weld(PostedJoint { id: job.text_at("joints.0.id"), job: created_id(job) }))
+      weld = created_id(ann.weld(joints[0]))
       expect head.get(path).json_at("is_ready") == "false"
       expect head.inspect(weld, outcome).status() == 201
     }

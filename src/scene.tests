@@ -23,6 +23,11 @@ pub fn Person.post(self, path: Str, body: Str = "") -> Reply { @client.post(path
 pub fn Person.put(self, path: Str, body: Str) -> Reply { @client.put(path, body) }
 pub fn Person.delete(self, path: Str) -> Reply { @client.delete(path) }
 
+// The same person, who sends that idempotency key with each request.
+pub fn Person.with_key(self, key: Str) -> Person {
+  Person { ..self, client: @client.with_header("idempotency-key", key) }
+}
+
 // A refusal's status and code, as in "409 taken".
 pub fn refusal(reply: Reply) -> Text { "{reply.status()} {reply.text_at("error")}" }
 
@@ -129,6 +134,8 @@ pub fn Person.replaced(self, joint: PostedJoint, features: Str) -> PostedJoint {
   PostedJoint { ..joint, id: created_id(@replace_joint(joint, features)) }
 }
 
+pub fn Person.withdraw(self, joint: PostedJoint) -> Reply { @post("/joints/{joint.id}/withdrawal") }
+
 pub fn Person.status_of(self, joint: PostedJoint) -> Text {
   @get("/jobs/{joint.job}").text_at("joints.0.status")
 }
@@ -146,6 +153,7 @@ pub fn Person.job_status(self, job: Str) -> Text {
 pub fn Person.board(self) -> List<Text> { column(@get("/board"), "joint") }
 
 pub fn Person.claim_joint(self, joint: PostedJoint) -> Reply { @post("/joints/{joint.id}/claim") }
+pub fn Person.release(self, joint: PostedJoint) -> Reply { @delete("/joints/{joint.id}/claim") }
 pub fn Person.finish(self, joint: PostedJoint) -> Reply { @post("/joints/{joint.id}/weld") }
 pub fn Person.welds(self) -> Reply { @get("/students/{@id}/welds?limit=200") }
 
@@ -231,6 +239,6 @@ pub fn Person.take_back(self, job: Str, note: Str = "It sags") -> Reply {
 // Takes in a job, and withdraws its only joint.
 pub fn Person.ready_job(self) -> Text {
   joint = @add_joint()
-  expect @post("/joints/{joint.id}/withdrawal").status() == 204
+  expect @withdraw(joint).status() == 204
   joint.job
 }

@@ -49,7 +49,7 @@ test "setting the clock back undoes a lapse, and nothing that was saved" {
       expect head.inspect(created_id(bo.weld(head.add_joint())), "failed").status() == 201
     }
 
-    expect head.post("/students/{cy.id}/qualifications/{revoked}/revocation").status() == 204
+    expect head.revoke(cy, revoked).status() == 204
     wait(day * 2)
     expect ann.qualifications().text_at("items.0.status") == "lapsed"
     _ = head.qualify(di)
@@ -92,7 +92,7 @@ test "only its claimant finishes a joint, and then it stays welded" {
     expect ann.finish(joint).status() == 201
     expect refusal(ann.finish(joint)) == "409 not_claimed"
     expect refusal(bo.claim_joint(joint)) == "409 not_open"
-    expect refusal(head.post("/joints/{joint.id}/withdrawal")) == "409 welded"
+    expect refusal(head.withdraw(joint)) == "409 welded"
     expect bo.board() == []
   })
 }
@@ -104,7 +104,7 @@ test "a joint that's finished as it's withdrawn ends up as just one of those" {
     joint = head.add_joint()
     expect ann.claim_joint(joint).status() == 201
     statuses = simulate(only: [], () => tasks.map_index(2, i => {
-      (if i == 0 { ann.finish(joint) } else { head.post("/joints/{joint.id}/withdrawal") }).status()
+      (if i == 0 { ann.finish(joint) } else { head.withdraw(joint) }).status()
     }))
 
     expect statuses == if head.status_of(joint) == "welded" { [201, 409] } else { [409, 204] }
