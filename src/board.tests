@@ -6,11 +6,11 @@ with scenarios
 
 test "the board has only the open joints that the student is cleared for" {
   with_server(() => {
-    (head, ann, bo) = (log_in("head"), sign_up("ann"), sign_up("bo"))
-    for student in [ann, bo] { _ = head.qualify(student) }
+    (head, ann, bob) = (log_in("head"), sign_up("ann"), sign_up("bob"))
+    for student in [ann, bob] { _ = head.qualify(student) }
     (open, taken, withdrawn) = (head.add_joint(), head.add_joint(), head.add_joint())
     _ = head.add_joint(plate("21"))
-    expect bo.claim_joint(taken).status() == 201
+    expect bob.claim_joint(taken).status() == 201
     expect head.withdraw(withdrawn).status() == 204
     expect ann.board() == [open.id]
     expect sign_up("stranger").board() == []
@@ -42,11 +42,11 @@ test "the board and a claim favor the skill that would lapse first" {
 
 test "an instructor sees who is cleared for a joint" {
   with_server(() => {
-    (head, ann, bo) = (log_in("head"), sign_up("ann"), sign_up("bo"))
-    _ = (head.qualify(ann, "3"), head.qualify(bo, "10"))
+    (head, ann, bob) = (log_in("head"), sign_up("ann"), sign_up("bob"))
+    _ = (head.qualify(ann, "3"), head.qualify(bob, "10"))
     path = "/joints/{head.add_joint(plate("7")).id}/cleared"
     expect head.get(path).int_at("items.size") == 1
-    expect head.get(path).text_at("items.0.student") == bo.id
+    expect head.get(path).text_at("items.0.student") == bob.id
     wait(day * 10)
     expect head.get(path).int_at("items.size") == 0
   })

@@ -7,18 +7,18 @@ with scenarios
 
 test "a student claims a joint in their range, and nobody else can until it's released" {
   with_server(() => {
-    (head, ann, bo) = (log_in("head"), sign_up("ann"), sign_up("bo"))
-    (skill, _) = (head.qualify(ann), head.qualify(bo))
+    (head, ann, bob) = (log_in("head"), sign_up("ann"), sign_up("bob"))
+    (skill, _) = (head.qualify(ann), head.qualify(bob))
     joint = head.add_joint(plate("3,20", `"mag","mig"`, `"flat","vertical_up"`))
     expect ann.claim_joint(joint).text_at("qualification") == skill
     expect ann.get("/students/{ann.id}/claims").text_at("items.0.joint") == joint.id
     expect head.status_of(joint) == "claimed"
-    expect refusal(bo.claim_joint(joint)) == "409 not_open"
-    expect bo.release(joint).status() == 404
+    expect refusal(bob.claim_joint(joint)) == "409 not_open"
+    expect bob.release(joint).status() == 404
 
     releaser = if each(true, false) { ann } else { head }
     expect releaser.release(joint).status() == 204
-    expect bo.claim_joint(joint).status() == 201
+    expect bob.claim_joint(joint).status() == 201
   })
 }
 
@@ -54,7 +54,7 @@ test "ranges from separate tests are never combined" {
 
 test "a claim ends when its qualification lapses" {
   with_server(() => {
-    (head, ann, bo) = (log_in("head"), sign_up("ann"), sign_up("bo"))
+    (head, ann, bob) = (log_in("head"), sign_up("ann"), sign_up("bob"))
     _ = head.qualify(ann)
     joint = head.add_joint()
     expect ann.claim_joint(joint).status() == 201
@@ -62,8 +62,8 @@ test "a claim ends when its qualification lapses" {
     expect head.status_of(joint) == "open"
     expect ann.get("/students/{ann.id}/claims").int_at("items.size") == 0
     expect refusal(ann.claim_joint(joint)) == "403 not_qualified"
-    _ = head.qualify(bo)
-    expect bo.claim_joint(joint).status() == 201
+    _ = head.qualify(bob)
+    expect bob.claim_joint(joint).status() == 201
   })
 }
 
@@ -80,7 +80,7 @@ test "a withdrawn joint can't be claimed" {
 test "when three students claim a joint at once, one gets it" {
   with_server(() => {
     head = log_in("head")
-    students = ["ann", "bo", "cy"].map(name => sign_up(name))
+    students = ["ann", "bob", "cy"].map(name => sign_up(name))
     for student in students { _ = head.qualify(student) }
     joint = head.add_joint()
     statuses =

@@ -7,11 +7,11 @@ with scenarios
 
 test "a failure calls in the newest welds under that qualification, and nobody else's" {
   with_server(() => {
-    (head, ann, bo) = (log_in("head"), sign_up("ann"), sign_up("bo"))
-    for student in [ann, bo] { _ = head.qualify(student, standard: sampled_at(1, 1, 1)) }
+    (head, ann, bob) = (log_in("head"), sign_up("ann"), sign_up("bob"))
+    for student in [ann, bob] { _ = head.qualify(student, standard: sampled_at(1, 1, 1)) }
     (_, welds) = head.jobs_welded_by(ann, 4)
     _ = head.qualify(ann, "12", sampled_at(1, 1, 1))
-    _ = (head.jobs_welded_by(ann, 1, plate("24")), head.jobs_welded_by(bo, 1))
+    _ = (head.jobs_welded_by(ann, 1, plate("24")), head.jobs_welded_by(bob, 1))
 
     expect head.inspect(welds[2], "failed").int_at("verdict.extras_ordered") == 2
     expect head.waiting() == [welds[1], welds[3]] and ann.owed() == 0
@@ -41,15 +41,15 @@ test "extras that can't be called in yet are taken from the next welds" {
 
 test "rework doesn't use up an extra, whoever's weld it replaces" {
   with_server(() => {
-    (head, ann, bo) = (log_in("head"), sign_up("ann"), sign_up("bo"))
-    for student in [ann, bo] { _ = head.qualify(student) }
-    (anns, bos) = (head.add_joint(), head.add_joint())
-    for (student, joint) in [(ann, anns), (bo, bos)] {
+    (head, ann, bob) = (log_in("head"), sign_up("ann"), sign_up("bob"))
+    for student in [ann, bob] { _ = head.qualify(student) }
+    (anns, bobs) = (head.add_joint(), head.add_joint())
+    for (student, joint) in [(ann, anns), (bob, bobs)] {
       expect head.inspect(created_id(student.weld(joint)), "failed").status() == 201
       expect student.owed() == 2
     }
 
-    for joint in [anns, bos] {
+    for joint in [anns, bobs] {
       expect ann.weld(joint).text_at("called_for") == "rework" and ann.owed() == 2
     }
 

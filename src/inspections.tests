@@ -67,15 +67,15 @@ test "only welds made since a failure ease the sampling, whatever the clock says
 
 test "a failed joint goes back on the board, and its new weld is always inspected" {
   with_server(() => {
-    (head, ann, bo) = (log_in("head"), sign_up("ann"), sign_up("bo"))
-    _ = (head.qualify(ann), head.qualify(bo, standard: sampled_at(1, 1, 1)))
+    (head, ann, bob) = (log_in("head"), sign_up("ann"), sign_up("bob"))
+    _ = (head.qualify(ann), head.qualify(bob, standard: sampled_at(1, 1, 1)))
     joint = head.add_joint()
     weld = created_id(ann.weld(joint))
     expect head.post("/welds/{weld}/verdict", `{"result":"failed","remarks":"Undercut"}`).status()
       == 201
     expect ann.welds().text_at("items.0.verdict.remarks") == "Undercut"
-    expect head.waiting() == [] and bo.board() == [joint.id]
-    expect bo.weld(joint).text_at("called_for") == "rework"
+    expect head.waiting() == [] and bob.board() == [joint.id]
+    expect bob.weld(joint).text_at("called_for") == "rework"
   })
 }
 

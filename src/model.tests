@@ -178,7 +178,7 @@ fn Terms.standard(self) -> Standard {
 type Term { rng: random.Rng, shop: Workshop = Workshop {}, model: Model = Model {} }
 
 fn Term.student(edit self) -> Text {
-  if @rng.below(2) == 0 { "ann" } else { "bo" }
+  if @rng.below(2) == 0 { "ann" } else { "bob" }
 }
 
 // Di is an instructor who welds.
@@ -510,7 +510,7 @@ fn Term.compare(self) {
     expect progress.status(state, joint.job).name == @model.job_status(at)
   }
 
-  for student in ["ann", "bo", "di"] {
+  for student in ["ann", "bob", "di"] {
     expect state.owed_by(student) == @model.owed(student)
     var offers = List<(Moment, Size, Text)>()
     for at, task in @model.tasks {

@@ -64,7 +64,7 @@ const slow_to_ease = Standard {
 test "after a saved failure, a saved weld's pass counts only from when that joint was redone" {
   var shop = Workshop {}
   mag = shop.define(slow_to_ease)
-  for student in ["ann", "bo"] {
+  for student in ["ann", "bob"] {
     expect shop.test_piece(student, mag, 10, :passed) is not none
   }
 
@@ -72,7 +72,7 @@ test "after a saved failure, a saved weld's pass counts only from when that join
   (failed, older) = (shop.weld("ann", joint), shop.weld("ann", shop.add_joint(flat_6mm)))
   expect shop.inspect(failed, :failed) is not none
   unknown = shop.weld("ann", shop.add_joint(flat_6mm))
-  redone_by = each("ann", "bo")
+  redone_by = each("ann", "bob")
   rework = shop.weld(redone_by, joint)
   later = shop.weld("ann", shop.add_joint(flat_6mm))
   forget_order(edit shop)

@@ -6,11 +6,14 @@ with scenarios
 
 test "only the head appoints an instructor, or takes that back" {
   with_server(() => {
-    (head, ann, bo) = (log_in("head"), sign_up("ann"), sign_up("bo"))
+    (head, ann, bob) = (log_in("head"), sign_up("ann"), sign_up("bob"))
     expect ann.give_role(ann, "instructor").status() == 403
     expect head.give_role(ann, "instructor").status() == 204
     expect ann.define(mag_standard).status() == 201
-    for role in ["instructor", "student", "left"] { expect ann.give_role(bo, role).status() == 403 }
+    for role in ["instructor", "student", "left"] {
+      expect ann.give_role(bob, role).status() == 403
+    }
+
     expect head.give_role(head, "left").status() == 403
     expect head.give_role(ann, "student").status() == 204
     expect ann.define(mag_standard).status() == 403
@@ -116,11 +119,11 @@ test "logging out or leaving shuts a session out of its own record and claims" {
 
 test "an instructor who is made a student again sees nobody else's record" {
   with_server(() => {
-    (head, ann, bo) = (log_in("head"), sign_up("ann"), sign_up("bo"))
+    (head, ann, bob) = (log_in("head"), sign_up("ann"), sign_up("bob"))
     for (role, status) in [("instructor", 200), ("student", 404)] {
-      expect head.give_role(bo, role).status() == 204
+      expect head.give_role(bob, role).status() == 204
       for list in record_lists {
-        expect bo.get("/students/{ann.id}/{list}").status() == status
+        expect bob.get("/students/{ann.id}/{list}").status() == status
       }
     }
   })

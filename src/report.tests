@@ -6,20 +6,20 @@ with scenarios
 
 test "the report names each welder and what qualified them, even after that has lapsed" {
   with_server(() => {
-    (head, ann, bo) = (log_in("head"), sign_up("ann"), sign_up("bo"))
-    (anns, bos) = (head.qualify(ann, "10"), head.qualify(bo, "4"))
+    (head, ann, bob) = (log_in("head"), sign_up("ann"), sign_up("bob"))
+    (anns, bobs) = (head.qualify(ann, "10"), head.qualify(bob, "4"))
     first_lapse = ann.qualifications().text_at("items.0.lapses_at")
     joint = head.add_joint()
     wait(day)
     expect head.inspect(created_id(ann.weld(joint)), "failed").status() == 201
-    expect head.inspect(created_id(bo.weld(joint)), "passed").status() == 201
+    expect head.inspect(created_id(bob.weld(joint)), "passed").status() == 201
     wait(day * 11)
     power_loss()
     start([])
 
     report = head.get("/jobs/{joint.job}/report")
     expect report.int_at("joints.0.welds.size") == 2
-    expected = [("ann", anns, "20.00", "failed"), ("bo", bos, "8.00", "passed")]
+    expected = [("ann", anns, "20.00", "failed"), ("bob", bobs, "8.00", "passed")]
     for i, (name, qualification, max_mm, outcome) in expected {
       at = "joints.0.welds.{i}"
       expect report.text_at("{at}.welder") == name

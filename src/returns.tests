@@ -28,7 +28,7 @@ test "a return takes the newest welds as extras, and holds the rest" {
 // other welds fail. Those were all sampled, so every extra stays owed.
 test "a return settles each student's extras from their own newest welds" (seed: u32) {
   var shop = Workshop {}, rng = random.new(seed)
-  (students, mag) = (["ann", "bo", "cy"], shop.define(flat_mag))
+  (students, mag) = (["ann", "bob", "cy"], shop.define(flat_mag))
   for student in students {
     expect shop.test_piece(student, mag, 10, :passed) is not none
   }

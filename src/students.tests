@@ -52,11 +52,11 @@ test "a test piece has to fit its standard, and be someone else's" {
 
 test "a record is for its student and the instructors" {
   with_server(() => {
-    (head, ann, bo) = (log_in("head"), sign_up("ann"), sign_up("bo"))
+    (head, ann, bob) = (log_in("head"), sign_up("ann"), sign_up("bob"))
     _ = head.qualify(ann)
     for list in ["qualifications", "test-pieces"] {
       expect head.get("/students/{ann.id}/{list}").int_at("items.size") == 1
-      expect bo.get("/students/{ann.id}/{list}").status() == 404
+      expect bob.get("/students/{ann.id}/{list}").status() == 404
       expect head.get("/students/nobody/{list}").status() == 404
     }
   })

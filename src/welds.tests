@@ -40,13 +40,13 @@ test "a weld that's finished while the clock is slow doesn't cost its student th
 test "setting the clock back undoes a lapse, and nothing that was saved" {
   with_server(() => {
     head = log_in("head")
-    (ann, bo, cy, di) = (sign_up("ann"), sign_up("bo"), sign_up("cy"), sign_up("di"))
-    (_, _, revoked) = (head.qualify(ann), head.qualify(bo), head.qualify(cy))
+    (ann, bob, cy, di) = (sign_up("ann"), sign_up("bob"), sign_up("cy"), sign_up("di"))
+    (_, _, revoked) = (head.qualify(ann), head.qualify(bob), head.qualify(cy))
     taken_over = head.add_joint()
     expect ann.claim_joint(taken_over).status() == 201
     wait(day * 9)
     for _ in 0..2 {
-      expect head.inspect(created_id(bo.weld(head.add_joint())), "failed").status() == 201
+      expect head.inspect(created_id(bob.weld(head.add_joint())), "failed").status() == 201
     }
 
     expect head.revoke(cy, revoked).status() == 204
@@ -56,7 +56,7 @@ test "setting the clock back undoes a lapse, and nothing that was saved" {
     expect di.claim_joint(taken_over).status() == 201
 
     move_clock(day * -5)
-    statuses = [ann, bo, cy].map(student => student.qualifications().text_at("items.0.status"))
+    statuses = [ann, bob, cy].map(student => student.qualifications().text_at("items.0.status"))
     expect statuses == ["current", "suspended", "revoked"]
     expect refusal(ann.finish(taken_over)) == "409 not_claimed"
     expect di.finish(taken_over).status() == 201
@@ -83,17 +83,17 @@ test "finishing an old claim doesn't bring a lapsed qualification back" {
 
 test "only its claimant finishes a joint, and then it stays welded" {
   with_server(() => {
-    (head, ann, bo) = (log_in("head"), sign_up("ann"), sign_up("bo"))
-    for student in [ann, bo] { _ = head.qualify(student) }
+    (head, ann, bob) = (log_in("head"), sign_up("ann"), sign_up("bob"))
+    for student in [ann, bob] { _ = head.qualify(student) }
     joint = head.add_joint()
     expect refusal(ann.finish(joint)) == "409 not_claimed"
     expect ann.claim_joint(joint).status() == 201
-    expect refusal(bo.finish(joint)) == "409 not_claimed"
+    expect refusal(bob.finish(joint)) == "409 not_claimed"
     expect ann.finish(joint).status() == 201
     expect refusal(ann.finish(joint)) == "409 not_claimed"
-    expect refusal(bo.claim_joint(joint)) == "409 not_open"
+    expect refusal(bob.claim_joint(joint)) == "409 not_open"
     expect refusal(head.withdraw(joint)) == "409 welded"
-    expect bo.board() == []
+    expect bob.board() == []
   })
 }
 

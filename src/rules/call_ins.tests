@@ -6,9 +6,9 @@ import ./setup { set_results, Setup }
 test "a weld that replaces a failed one is called in" {
   var setup = Setup()
   expect setup.shop.inspect(setup.weld, :failed) is not none
-  expect setup.shop.claim_joint("bo", setup.welded) is not none
+  expect setup.shop.claim_joint("bob", setup.welded) is not none
   (reason, broken) = each((some(Reason.rework), "nothing"), (none, "new welds are called in"))
-  expect setup.broken_by("bo", state => setup.weld_by_hand(edit state, setup.welded, reason))
+  expect setup.broken_by("bob", state => setup.weld_by_hand(edit state, setup.welded, reason))
     == broken
 }
 
@@ -60,8 +60,8 @@ test "a revocation calls in its qualification's welds, and no others" {
   (revoked, called_for, broken) = each<(Claim, Reason?, Text)>(
     (setup.anns, :revoked, "nothing"),
     (setup.anns, none, rule),
-    (setup.bos, none, "nothing"),
-    (setup.bos, :revoked, rule),
+    (setup.bobs, none, "nothing"),
+    (setup.bobs, :revoked, rule),
   )
 
   expect broken == setup.broken_by("tutor", state => {

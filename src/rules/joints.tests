@@ -25,7 +25,7 @@ test "only an instructor replaces a joint, and only one that's inspected and sti
   }
 
   expect setup.shop.inspect(setup.weld, each(Outcome.passed, :failed)) is not none
-  for (who, broken) in [("tutor", "nothing"), ("bo", "only instructors manage jobs")] {
+  for (who, broken) in [("tutor", "nothing"), ("bob", "only instructors manage jobs")] {
     expect setup.broken_by(who, state => replace_by_hand(edit state, setup.welded)) == broken
   }
 
@@ -66,7 +66,7 @@ test "a replacement stays one, and its first weld is rework" {
   forgotten = Joint { ..setup.shop.state.joint(new), replaces: none }
   expect setup.broken_by("tutor", state => state.joints.put(new, forgotten)) == "records are kept"
 
-  expect setup.shop.claim_joint("bo", new) is not none
+  expect setup.shop.claim_joint("bob", new) is not none
   (reason, broken) = each((some(Reason.rework), "nothing"), (none, "new welds are called in"))
-  expect setup.broken_by("bo", state => setup.weld_by_hand(edit state, new, reason)) == broken
+  expect setup.broken_by("bob", state => setup.weld_by_hand(edit state, new, reason)) == broken
 }

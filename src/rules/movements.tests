@@ -9,7 +9,7 @@ test "an instructor records a job's next movement, as of now, and it leaves only
   (who, job, number, movement, broken) = each<(Text, Text, Int, Movement, Text)>(
     ("tutor", ready, 0, fair, "nothing"),
     ("ann", ready, 0, Movement { ..fair, instructor: "ann" }, "only instructors manage jobs"),
-    ("tutor", ready, 0, Movement { ..fair, instructor: "bo" }, "only instructors manage jobs"),
+    ("tutor", ready, 0, Movement { ..fair, instructor: "bob" }, "only instructors manage jobs"),
     ("tutor", ready, 0, Movement { ..fair, at: fair.at - 1ms }, rule),
     ("tutor", ready, 0, Movement { ..fair, kind: :comeback }, rule),
     ("tutor", ready, 1, fair, rule),
@@ -41,7 +41,7 @@ test "a joint that's away can be withdrawn, but not claimed or welded" {
   }
 
   expect setup.broken_by_move("tutor", setup.open, :withdrawn) == "nothing"
-  expect setup.broken_by_move("bo", setup.open, :claimed(setup.bos)) == rule
+  expect setup.broken_by_move("bob", setup.open, :claimed(setup.bobs)) == rule
   expect setup.broken_by("ann", state => setup.weld_by_hand(edit state, setup.claimed)) == rule
 }
 

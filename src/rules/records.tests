@@ -8,7 +8,7 @@ test "records are kept" {
   expect setup.broken_by("tutor", state => state.joints.remove(setup.open)) == rule
   expect setup.broken_by("tutor", state => state.standards.remove("mag")) == rule
   expect setup.broken_by_edit("tutor", held => held.range.max_mm = 21) == rule
-  blamed = Weld { ..setup.shop.state.weld(setup.weld), made: setup.bos }
+  blamed = Weld { ..setup.shop.state.weld(setup.weld), made: setup.bobs }
   expect setup.broken_by("tutor", state => state.welds.put(setup.weld, blamed)) == rule
 
   key = setup.anns.qualification_key()

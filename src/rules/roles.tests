@@ -29,25 +29,25 @@ test "only instructors judge" {
   setup = Setup()
   rule = "only instructors judge"
   expect setup.broken_by_edit("ann", held => held.results.level = :reduced) == rule
-  expect setup.broken_by_failure("bo", 1, 2, 2) == rule
-  expect setup.broken_by_edit("bo", held => held.revoked_at = setup.shop.now) == rule
+  expect setup.broken_by_failure("bob", 1, 2, 2) == rule
+  expect setup.broken_by_edit("bob", held => held.revoked_at = setup.shop.now) == rule
   called_in = Weld { ..setup.shop.state.weld(setup.weld), called_for: :sample }
-  expect setup.broken_by("bo", state => state.welds.put(setup.weld, called_in)) == rule
+  expect setup.broken_by("bob", state => state.welds.put(setup.weld, called_in)) == rule
 }
 
 test "nobody judges their own work, or in another's name" {
   var setup = Setup()
   rule = "only instructors judge"
   for (who, student, examiner) in [
-    ("bo", "cy", "bo"),
+    ("bob", "cy", "bob"),
     ("tutor", "tutor", "tutor"),
-    ("tutor", "cy", "bo"),
+    ("tutor", "cy", "bob"),
   ] {
     piece = TestPiece { ..setup.piece(), examiner }
     expect setup.broken_by(who, state => state.test_pieces.put((student, "1"), piece)) == rule
   }
 
-  expect setup.broken_by("tutor", state => setup.fail_by_hand(edit state, who: "bo")) == rule
+  expect setup.broken_by("tutor", state => setup.fail_by_hand(edit state, who: "bob")) == rule
   setup.shop.state.welds.put(setup.weld, Weld {
     ..setup.shop.state.weld(setup.weld),
     made: Claim { ..setup.anns, student: "tutor" },

@@ -5,11 +5,11 @@ import ../sampling { Results }
 import ../state { Claim, Joint, Movement, Name, Reason, Stage, State, TestPiece, Verdict, Weld }
 import ../workshop { flat_6mm, flat_mag, Workshop }
 
-// Ann has claimed one joint and welded another, which wasn't sampled. Bo is qualified too.
+// Ann has claimed one joint and welded another, which wasn't sampled. Bob is qualified too.
 pub data Setup {
   shop: Workshop,
   anns: Claim,
-  bos: Claim,
+  bobs: Claim,
   welded: Text,
   claimed: Text,
   open: Text,
@@ -21,7 +21,7 @@ pub fn Setup.new() -> Setup {
   var shop = Workshop {}
   shop.state.standards.put("mag", flat_mag)
   anns = shop.test_piece("ann", "mag", 10, :passed) else panic("refused")
-  bos = shop.test_piece("bo", "mag", 10, :passed) else panic("refused")
+  bobs = shop.test_piece("bob", "mag", 10, :passed) else panic("refused")
   (welded, claimed, open) =
     (shop.add_joint(flat_6mm), shop.add_joint(flat_6mm), shop.add_joint(flat_6mm))
   too_thick = shop.add_joint(Features { ..flat_6mm, thicknesses_mm: [6, 21] })
@@ -30,7 +30,7 @@ pub fn Setup.new() -> Setup {
   Setup {
     shop,
     anns: Claim { student: "ann", qualification: anns, claimed_at: shop.now },
-    bos: Claim { student: "bo", qualification: bos, claimed_at: shop.now },
+    bobs: Claim { student: "bob", qualification: bobs, claimed_at: shop.now },
     welded,
     claimed,
     open,

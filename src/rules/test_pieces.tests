@@ -57,7 +57,7 @@ test "a pass replaces its student's qualifications under that standard, and noth
   (tested_for, outcome, replaced, broken) = each<(Text, Outcome, List<Claim>, Text)>(
     ("mag", :passed, [setup.anns], "nothing"),
     ("mag", :passed, [], rule),
-    ("mag", :passed, [setup.anns, setup.bos], rule),
+    ("mag", :passed, [setup.anns, setup.bobs], rule),
     ("mag", :failed, [setup.anns], rule),
     ("other", :passed, [], "nothing"),
     ("other", :passed, [setup.anns], rule),

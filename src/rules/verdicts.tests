@@ -12,7 +12,7 @@ test "a failure counts against no other qualification" {
   setup = Setup()
   expect "failures are counted" == setup.broken_by("tutor", state => {
     setup.fail_by_hand(edit state)
-    set_results(edit state, setup.bos, Results { level: :tightened, failures: 1 })
+    set_results(edit state, setup.bobs, Results { level: :tightened, failures: 1 })
   })
 }
 
@@ -26,12 +26,12 @@ test "the sampling level follows the verdicts, and nothing else" {
     set_results(edit state, setup.anns, Results { level: :normal, failures: 1 })
   })
 
-  // Ann's first pass starts a run. It doesn't lower her level yet, or count for Bo.
+  // Ann's first pass starts a run. It doesn't lower her level yet, or count for Bob.
   (made, results, broken) = each(
     (setup.anns, Results { run: 1 }, "nothing"),
     (setup.anns, Results {}, rule),
     (setup.anns, Results { level: :reduced }, rule),
-    (setup.bos, Results { run: 1 }, rule),
+    (setup.bobs, Results { run: 1 }, rule),
   )
 
   expect broken == setup.broken_by("tutor", state => {

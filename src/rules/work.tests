@@ -3,22 +3,22 @@ import ./setup { move, Setup }
 
 test "claims are cleared and respected" {
   var setup = Setup()
-  expect setup.broken_by_move("bo", setup.open, :claimed(setup.bos)) == "nothing"
-  expect setup.broken_by_move("bo", setup.too_thick, :claimed(setup.bos)) == "claims are cleared"
-  expect setup.broken_by_move("bo", setup.open, :claimed(setup.anns)) == "claims are cleared"
-  expect setup.broken_by_move("bo", setup.claimed, :claimed(setup.bos)) == "claims are respected"
-  expect setup.broken_by_move("bo", setup.claimed, :open) == "claims are respected"
+  expect setup.broken_by_move("bob", setup.open, :claimed(setup.bobs)) == "nothing"
+  expect setup.broken_by_move("bob", setup.too_thick, :claimed(setup.bobs)) == "claims are cleared"
+  expect setup.broken_by_move("bob", setup.open, :claimed(setup.anns)) == "claims are cleared"
+  expect setup.broken_by_move("bob", setup.claimed, :claimed(setup.bobs)) == "claims are respected"
+  expect setup.broken_by_move("bob", setup.claimed, :open) == "claims are respected"
   expect setup.broken_by_move("tutor", setup.welded, :open) == "claims are respected"
 
   setup.shop.now += 240h
-  late = Claim { ..setup.bos, claimed_at: setup.shop.now }
-  expect setup.broken_by_move("bo", setup.open, :claimed(late)) == "claims are cleared"
+  late = Claim { ..setup.bobs, claimed_at: setup.shop.now }
+  expect setup.broken_by_move("bob", setup.open, :claimed(late)) == "claims are cleared"
 }
 
 test "a claim needs a qualification that exists, and a joint that's still wanted" {
   var setup = Setup()
-  made_up = Claim { ..setup.bos, qualification: setup.anns.qualification }
-  expect setup.broken_by_move("bo", setup.open, :claimed(made_up)) == "claims are cleared"
+  made_up = Claim { ..setup.bobs, qualification: setup.anns.qualification }
+  expect setup.broken_by_move("bob", setup.open, :claimed(made_up)) == "claims are cleared"
   expect setup.shop.withdraw("tutor", setup.open)
   expect setup.broken_by_move("tutor", setup.open, :open) == "claims are respected"
 }
@@ -61,7 +61,7 @@ test "a joint isn't welded without a new weld of its own" {
   setup = Setup()
   rule = "welded joints have welds"
   stage = Stage.welded(each(setup.weld, "no such weld"))
-  expect setup.broken_by_move("bo", setup.too_thick, stage) == rule
+  expect setup.broken_by_move("bob", setup.too_thick, stage) == rule
   expect setup.broken_by_move("tutor", setup.open, stage) == rule
   expect setup.broken_by_move("ann", setup.claimed, stage) == rule
 
