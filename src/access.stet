@@ -6,8 +6,8 @@ import server/members { Members }
 import server/saved_state { Tx }
 import ./state { database }
 
-// A member's role, as the library stores it. A student's is 0, and a higher role includes the lower
-// ones.
+// A member's role, as the library stores it. A higher role includes the lower ones.
+pub const student = 0
 pub const instructor = 1
 pub const head = 2
 
@@ -36,14 +36,14 @@ pub fn is_instructor_now(tx: Tx) -> Bool {
 pub type Permit { pub readonly student: Text }
 
 // A student's record is for them and the instructors. Anyone else gets 404, as if it didn't exist.
-pub fn permit_record(asker: MaybeStaff<Text>, student: Str) -> Permit {
+pub fn permit_record(asker: MaybeStaff<Text>, owner: Str) -> Permit {
   claim if succeeds {
-    result.student == student and (asker.caller.id == student or asker.caller.role >= instructor)
+    result.student == owner and (asker.caller.id == owner or asker.caller.role >= instructor)
   }
 
-  if asker.caller.id != student and not is_instructor(asker.caller.role) { fail error.not_found() }
-  _ = error.found(database.members().get(student))
-  Permit { student }
+  if asker.caller.id != owner and not is_instructor(asker.caller.role) { fail error.not_found() }
+  _ = error.found(database.members().get(owner))
+  Permit { student: owner }
 }
 
 // An instructor may weld too, and then needs a colleague to judge the work.

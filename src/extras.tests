@@ -39,7 +39,7 @@ test "extras that can't be called in yet are taken from the next welds" {
   })
 }
 
-test "rework doesn't use up an extra, whoever's weld it replaces" {
+test "rework doesn't use up an extra, whoever's weld it redoes" {
   with_server(() => {
     (head, ann, bob) = (log_in("head"), sign_up("ann"), sign_up("bob"))
     for student in [ann, bob] { _ = head.qualify(student) }

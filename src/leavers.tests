@@ -114,26 +114,26 @@ type Step = take_on(Bool) | give_role(Bool, Role) | lapse | unlapse
 type Steps = List<Step> where it.size <= 10
 
 // A step's Bool picks one of two people. A claim that has lapsed comes back with the clock.
-test "a joint is held just until its claimant leaves, whatever else happens" (steps: Steps) {
+test "a joint is claimed just until its claimant leaves, whatever else happens" (steps: Steps) {
   set_time_limit(120s)
   with_server(() => {
     Cast { head, ann, di, .. } = cast()
     var people = [ann, di], has_left = [false, false], has_lapsed = false
-    var holders = List<(PostedJoint, Int?)>()
+    var claimants = List<(PostedJoint, Int?)>()
     for step in [Step.take_on(false), :take_on(true)] + steps + [Step.unlapse] {
       match step {
         :take_on(pick) => {
           (who, joint) = (if pick { 1 } else { 0 }, head.add_joint())
           is_claimed = people[who].claim_joint(joint).status() == 201
           expect is_claimed == not (has_left[who] or has_lapsed)
-          if is_claimed { holders.push((joint, who)) }
+          if is_claimed { claimants.push((joint, who)) }
         }
         :give_role(pick, role) => {
           who = if pick { 1 } else { 0 }
           expect head.give_role(people[who], role.name).status() == 204
           if role is :left {
-            for edit held in holders {
-              if held.1 == who { held.1 = none }
+            for edit entry in claimants {
+              if entry.1 == who { entry.1 = none }
             }
           } else if has_left[who] {
             people[who] = log_in(["ann", "di"][who])
@@ -145,9 +145,9 @@ test "a joint is held just until its claimant leaves, whatever else happens" (st
         :unlapse => if replace(edit has_lapsed, false) { move_clock(day * -10) }
       }
 
-      for (joint, holder) in holders {
+      for (joint, claimant) in claimants {
         expect head.status_of(joint)
-          == if holder is none or has_lapsed { "open" } else { "claimed" }
+          == if claimant is none or has_lapsed { "open" } else { "claimed" }
       }
     }
   })

@@ -422,11 +422,11 @@ fn Term.inspect(edit self, weld: Size) {
   }
 
   if outcome is :failed and @model.skills[done.skill].status(@shop.now) == "suspended" {
-    @hold(other => other.skill == done.skill)
+    @call_in_as_suspended(other => other.skill == done.skill)
   }
 }
 
-fn Term.hold(edit self, is_due: fn(Done) -> Bool) {
+fn Term.call_in_as_suspended(edit self, is_due: fn(Done) -> Bool) {
   for at in 0..@model.welds.size {
     if is_due(@model.welds[at]) and @model.can_take(@model.welds[at]) {
       @model.welds[at].reason = "suspended"
@@ -458,7 +458,9 @@ fn Term.take_back(edit self, task: Size) {
   }
 
   statuses = @model.skills.map(skill => skill.status(@shop.now))
-  @hold(weld => jobs_of[weld.task] == jobs_of[task] and statuses[weld.skill] == "suspended")
+  @call_in_as_suspended(
+    weld => jobs_of[weld.task] == jobs_of[task] and statuses[weld.skill] == "suspended"
+  )
 }
 
 fn Term.step(edit self) {
@@ -473,7 +475,7 @@ fn Term.step(edit self) {
     41..=46 => if not @model.tasks.is_empty() { @take_back(@rng.below(@model.tasks.size)) }
     47..=52 => if not @model.tasks.is_empty() { @correct(@rng.below(@model.tasks.size)) }
     53..=56 => for task in 0..@model.tasks.size {
-      if @model.tasks[task].holder is not none { @correct(task) }  // Few are held at any one time.
+      if @model.tasks[task].holder is not none { @correct(task) }  // Few are claimed at once.
     }
     57..=60 => if not @model.welds.is_empty() {
       @replace_joint(@model.welds[@rng.below(@model.welds.size)].task)

@@ -45,7 +45,7 @@ fn set_role(caller: Staff<Text>, request: Request, id: Str, new: NewRole) -> Res
   database.write(request, caller, (state, tx) => {
     access.require_head(tx)
     permission = members.as_staff(caller)
-    rank = if new.role is :instructor { access.instructor } else { 0 }
+    rank = if new.role is :instructor { access.instructor } else { access.student }
     members.set_role(edit tx, id, rank, permission, database)
     match new.role {
       :student | :instructor => members.enable(edit tx, id, permission, database)

@@ -53,7 +53,7 @@ fn work_status(state: State, job: Str) -> Status {
 pub fn is_ready(state: State, job: Str) -> Bool {
   claim result == not (has_work(state, job) or has_waiting(state, job))
 
-  // A job is never handed back with a joint that's unwelded, has failed or waits for inspection.
+  // A job is never called ready with a joint that's unwelded, has failed or waits for inspection.
   claim if result and is_sound(state) {
     every id: Text {
       if state.joints.row(id) is some(joint)

@@ -7,7 +7,7 @@ import ./scene {
 
 with scenarios
 
-test "a passed joint that turns out to be beyond its welder is replaced, and its job is held" {
+test "a passed joint that turns out to be beyond its welder is replaced, and its job waits" {
   with_server(() => {
     Cast { head, ann, bob, .. } = cast()
     [hinge, latch] = head.add_joints(["Hinge", "Latch"]) else panic("two")

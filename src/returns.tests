@@ -1,4 +1,5 @@
-// Returns of jobs that have several joints, which the model's don't.
+// Returns of jobs with several unchecked welds. A job in the model never has more than one, since
+// it gains a joint only by replacing one that was inspected.
 import random
 import ./state { Reason }
 import ./workshop { flat_6mm, flat_mag, Workshop }
@@ -7,7 +8,7 @@ fn reasons(shop: Workshop, welds: [Text]) -> List<Reason?> {
   welds.map(id => shop.state.weld(id).called_for)
 }
 
-test "a return takes the newest welds as extras, and holds the rest" {
+test "a return takes the newest welds as extras, and calls in the rest as suspended" {
   var shop = Workshop {}
   expect shop.test_piece("ann", shop.define(flat_mag), 10, :passed) is not none
   joints = shop.add_joints(flat_6mm, 4)

@@ -19,7 +19,7 @@ test "a suspension takes its extras, and then calls in the rest of that qualific
     expect head.waiting() == welds[..5] and ann.owed() == 0
     expect head.job_status(other) == "ready"
 
-    // A held weld's failure orders extras like any other, and only one weld is left to take.
+    // The failure of a `suspended` weld orders extras too, and only one weld is left to take.
     expect head.inspect(welds[0], "failed").status() == 201
     expect head.job_status(other) == "awaiting_inspection" and ann.owed() == 1
     expect ann.qualifications().int_at("items.0.failures") == 3

@@ -46,7 +46,7 @@ pub fn Workshop.broken_rule(self, who: Str, after: State) -> Text? {
 
 // Only "tutor" and "di" are instructors.
 fn Workshop.tx_for(self, who: Str) -> saved_state.Tx {
-  fake_tx(who, @now, if who == "tutor" or who == "di" { access.instructor } else { 0 })
+  fake_tx(who, @now, if who == "tutor" or who == "di" { access.instructor } else { access.student })
 }
 
 // Makes a change as the store would. Returns its result, or none if it was refused.

@@ -114,7 +114,7 @@ fn correct_all(head: web.Client, job: Job) {
   if welds_of(head, job).any(weld => weld.label != label) { panic("a joint wasn't corrected") }
 }
 
-// One suspension holds thousands of welds, and a return catches up with those that were away.
+// One suspension calls in thousands of welds, and a return catches up with those that were away.
 fn suspend_and_return(head: web.Client, jobs: [Job]) {
   (cy_id, cy) = enter("/join", "cy")
   _ = qualify(head, cy_id)
@@ -127,13 +127,13 @@ fn suspend_and_return(head: web.Client, jobs: [Job]) {
   correct_all(head, jobs[0])
   for weld in welds[1][..2] { judge(head, weld, "failed") }
   for job in jobs[2..] {
-    if welds_of(head, job).any(weld => weld.called_for is none) { panic("a weld wasn't held") }
+    if welds_of(head, job).any(weld => weld.called_for is none) { panic("a weld wasn't called in") }
   }
 
-  if move(head, jobs[0], "return") != "awaiting_inspection" { panic("the job wasn't held") }
+  if move(head, jobs[0], "return") != "awaiting_inspection" { panic("the job isn't waiting") }
   if welds_of(head, jobs[0])
       .any(weld => weld.called_for != "suspended" and weld.called_for != "sample") {
-    panic("a weld wasn't held as it came back")
+    panic("a weld wasn't called in as it came back")
   }
 }
 
@@ -147,7 +147,7 @@ fn replace_all(head: web.Client, welder: web.Client, job: Job) {
     panic("the replacements aren't at the end of their job")
   }
 
-  if move(head, job, "return") != "in_progress" { panic("the job wasn't held") }
+  if move(head, job, "return") != "in_progress" { panic("the job isn't in progress") }
   for weld in weld_all(welder, Job { ..job, joints }) { judge(head, weld, "passed") }
   if move(head, job, "handover") != "handed_over" { panic("the job didn't leave again") }
 }

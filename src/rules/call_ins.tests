@@ -3,7 +3,7 @@ import ../state { Claim, Movement, Reason, Weld }
 import ../workshop { flat_mag, flat_6mm }
 import ./setup { set_results, Setup }
 
-test "a weld that replaces a failed one is called in" {
+test "a weld that redoes a failed one is called in" {
   var setup = Setup()
   expect setup.shop.inspect(setup.weld, :failed) is not none
   expect setup.shop.claim_joint("bob", setup.welded) is not none
@@ -94,8 +94,8 @@ test "a suspension calls in its qualification's welds, once the extras have been
 
 test "no weld is called in as suspended under a qualification that isn't" {
   setup = Setup()
-  held = Weld { ..setup.shop.state.weld(setup.weld), called_for: :suspended }
-  expect setup.broken_by("tutor", state => state.welds.put(setup.weld, held))
+  called_in = Weld { ..setup.shop.state.weld(setup.weld), called_for: :suspended }
+  expect setup.broken_by("tutor", state => state.welds.put(setup.weld, called_in))
     == "suspensions call in welds"
 }
 

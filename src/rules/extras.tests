@@ -28,7 +28,7 @@ test "a weld that was already called in or inspected isn't an extra" {
   })
 }
 
-test "a weld that's away isn't taken as an extra, or held by a suspension" {
+test "a weld that's away isn't taken as an extra, or called in by a suspension" {
   var setup = Setup()
   away = setup.shop.finish("ann", setup.claimed, 99) else panic("refused")
   expect setup.shop.hand_over("tutor", setup.shop.job_of(setup.claimed))
