@@ -44,15 +44,6 @@ pub fn finish_weld(edit state: State, edit tx: Tx, joint_id: Str, roll: Roll) ->
       and roll >= held.inspection.percent(held.results.level)
   }
 
-  // A joint that was welded before is inspected anyway, so it can't be one of a failure's extras.
-  claim if succeeds {
-    every id: Text {
-      if (old state).welds.row(id)?.joint == joint_id {
-        state.owed_by(tx.user_id) == (old state).owed_by(tx.user_id)
-      }
-    }
-  }
-
   joint = error.found(state.joints.get(joint_id))
   :claimed(made) = joint.stage else fail not_claimed()
   if made.student != tx.user_id { fail not_claimed() }
