@@ -22,7 +22,6 @@ data Work is Json { extras_owed: Int }
 const job_count = 50
 const joints_per_job = 200
 const qualification_count = 100
-const recalled_jobs = 10
 
 const standard = `{"name":"Plate","lapse_days":180,`
   + `"piece":{"process":"flux_cored","position":"vertical_down","min_mm":1,"max_mm":1000},`
@@ -114,6 +113,49 @@ fn correct_all(head: web.Client, job: Job) {
   if welds_of(head, job).any(weld => weld.label != label) { panic("a joint wasn't corrected") }
 }
 
+// A failure orders the most extras that it may, and a kill loses none of that. The board is at its
+// longest, since no other job has been touched yet.
+fn fail_and_restart(
+  edit server: exec.Child,
+  head: web.Client,
+  ann_id: Str,
+  ann: web.Client,
+  job: Job,
+) {
+  judge(head, weld_all(ann, job)[0], "failed")
+  _ = exec.stop(server, :kill, 0s)
+  server = start()
+
+  began = Clock.monotonic()
+  total = ann.get_json<Board>("/board?limit=200").total
+  Console.print("a board of {total} joints took {Clock.monotonic() - began}")
+  if total != (job_count - 1) * joints_per_job + 1 { panic("the board is wrong") }
+
+  if ann.get_json<Work>("/students/{ann_id}/welds?limit=200").extras_owed != 0 {
+    panic("the extras weren't all called in")
+  }
+
+  report = head.get_json<Report>("/jobs/{job.id}/report")
+  if report.joints.count(joint => joint.welds.map(weld => weld.welder) == ["ann"])
+      != joints_per_job {
+    panic("the report is wrong")
+  }
+}
+
+// One revocation calls in thousands of welds.
+fn weld_and_revoke(head: web.Client, jobs: [Job]) {
+  (bob_id, bob) = enter("/join", "bob")
+  wrong = qualify(head, bob_id)
+  for job in jobs { _ = weld_all(bob, job) }
+  _ = head.request("/students/{bob_id}/qualifications/{wrong}/revocation", web.Request {
+    method: "POST",
+  })
+
+  for job in jobs {
+    if welds_of(head, job).any(weld => weld.called_for is none) { panic("a weld wasn't called in") }
+  }
+}
+
 // One suspension calls in thousands of welds, and a return catches up with those that were away.
 fn suspend_and_return(head: web.Client, jobs: [Job]) {
   (cy_id, cy) = enter("/join", "cy")
@@ -168,58 +210,30 @@ fn claim_and_leave(head: web.Client, classmate: web.Client, jobs: [Job]) {
   if classmate.get_json<Board>("/board").total != total { panic("a claim wasn't released") }
 }
 
-fn main() {
-  var server = start()
-  (_, head) = enter("/login", "head")
-  (ann_id, ann) = enter("/join", "ann")
-  for _ in 0..qualification_count { _ = qualify(head, ann_id) }
-
-  jobs = List.filled_by(job_count, _ => head.post_json<Job>("/jobs", largest_job()))
-
-  welds = weld_all(ann, jobs[0])
-  judge(head, welds[0], "failed")
-
-  // All of that is really on the disk.
-  _ = exec.stop(server, :kill, 0s)
-  server = start()
-  began = Clock.monotonic()
-  total = ann.get_json<Board>("/board?limit=200").total
-  Console.print("a board of {total} joints took {Clock.monotonic() - began}")
-  if total != (job_count - 1) * joints_per_job + 1 { panic("the board is wrong") }
-
-  if ann.get_json<Work>("/students/{ann_id}/welds?limit=200").extras_owed != 0 {
-    panic("the extras weren't all called in")
-  }
-
-  report = head.get_json<Report>("/jobs/{jobs[0].id}/report")
-  if report.joints.count(joint => joint.welds.map(weld => weld.welder) == ["ann"])
-      != joints_per_job {
-    panic("the report is wrong")
-  }
-
-  // One revocation calls in thousands of welds.
-  (bob_id, bob) = enter("/join", "bob")
-  wrong = qualify(head, bob_id)
-  for job in jobs[1..=recalled_jobs] { _ = weld_all(bob, job) }
-  _ = head.request("/students/{bob_id}/qualifications/{wrong}/revocation", web.Request {
-    method: "POST",
-  })
-
-  for job in jobs[1..=recalled_jobs] {
-    recalled = head.get_json<Report>("/jobs/{job.id}/report")
-    if recalled.joints.any(joint => joint.welds[0].weld.called_for is none) {
-      panic("a weld wasn't called in")
-    }
-  }
-
-  suspend_and_return(head, jobs.last_items(recalled_jobs))
-  untouched = jobs[recalled_jobs + 1..job_count - recalled_jobs]
-  replace_all(head, ann, untouched[0])
-  claim_and_leave(head, ann, untouched[1..])
-
+fn stop_cleanly(server: exec.Child) {
   // On Windows, :term is a kill.
   stopped = exec.stop(server, :term, 10s)
   if stopped is not :exited(0) and Process.system() is not :windows {
     panic("the server didn't stop cleanly")
   }
+}
+
+// Removes that many jobs from the untouched ones, for one scenario to use.
+fn next_jobs(edit untouched: List<Job>, count: Size) -> List<Job> {
+  List.filled_by(count, _ => untouched.remove(0))
+}
+
+fn main() {
+  var server = start()
+  (_, head) = enter("/login", "head")
+  (ann_id, ann) = enter("/join", "ann")
+  for _ in 0..qualification_count { _ = qualify(head, ann_id) }
+  var untouched = List.filled_by(job_count, _ => head.post_json<Job>("/jobs", largest_job()))
+
+  fail_and_restart(edit server, head, ann_id, ann, next_jobs(edit untouched, 1)[0])
+  weld_and_revoke(head, next_jobs(edit untouched, 10))
+  suspend_and_return(head, next_jobs(edit untouched, 10))
+  replace_all(head, ann, next_jobs(edit untouched, 1)[0])
+  claim_and_leave(head, ann, next_jobs(edit untouched, 28))
+  stop_cleanly(server)
 }
