@@ -1,76 +1,158 @@
 # Welds You Are Cleared For
 
-An HTTP job board for a college's welding workshop. Instructors define standards, and a passed test
-piece gives a student a range of thicknesses, positions and processes. Students claim the joints
-that they're cleared for. The service samples their welds for inspection, calls in more after a
-failure, suspends a qualification at its second failure, and reports who welded what. It knows
-which jobs have gone home, and which of those are wanted back. NOTES.md has the finer rules and the
-limits.
+This is a job board for a college workshop that takes in real repairs for its welding students. It
+offers each student only the joints that they're qualified to weld, picks which of their welds an
+instructor has to inspect, and keeps the record of who welded what. It's an HTTP service that takes
+and sends JSON, and it has no web page.
 
 ## Running it
+Build the server and start it:
 
     stet build
     HEAD_NAME=head HEAD_PASSWORD='a long head password' tmp/main
 
 It listens on `HOST` and `PORT` (127.0.0.1:8080) and saves to the folder `DATA` (data). The two
-`HEAD_` settings make the head, who is the first instructor. To replace a head who has left, or
-whose password is lost or known, start it with a name that's not yet in use. That head can then shut
-out any earlier one. This takes one joint from a test piece to its report:
+`HEAD_` settings make the head, who is the first instructor and appoints the others. Anyone who
+signs up is a student. To replace a head who has left, or whose password is lost or known, start it
+with a name that's not yet in use. That head can then shut out any earlier one.
+
+## A job from start to finish
+With a new server running, paste this into `sh` or `bash` in another terminal. It needs python3, and
+curl 7.82 or later. It signs up Ann, so it works once for each data folder.
 
 ```sh
-api() { token=$1 path=$2; shift 2; curl -sS "127.0.0.1:8080$path" -H "Authorization: Bearer $token" "$@"; }
+api() { token=$1 route=$2; shift 2; curl -sS "127.0.0.1:8080$route" -H "Authorization: Bearer $token" "$@"; }
 field() { python3 -c "import json, sys; print(json.load(sys.stdin)$1)"; }
 
+# The head logs in, and Ann signs up.
 head=$(curl -sS 127.0.0.1:8080/login --json '{"name": "head", "password": "a long head password"}' | field '["token"]')
 joined=$(curl -sS 127.0.0.1:8080/join --json '{"name": "ann", "password": "a long password"}')
 ann=$(echo "$joined" | field '["token"]') ann_id=$(echo "$joined" | field '["id"]')
 
+# The head defines a standard, which samples every weld at first, and passes Ann's test piece.
 standard=$(api $head /standards --json '{
   "name": "MAG plate, vertical up",
   "piece": {"process": "mag", "position": "vertical_up", "min_mm": 3, "max_mm": 12},
   "qualifies": {"processes": ["mag", "mig"], "positions": ["flat", "vertical_up"],
                 "thinnest": {"mm": 3}, "thickest": {"percent": 200}},
   "lapse_days": 180,
-  "inspection": {"reduced_percent": 5, "normal_percent": 20, "tightened_percent": 50,
+  "inspection": {"reduced_percent": 20, "normal_percent": 100, "tightened_percent": 100,
                  "passes_to_lower": 5, "extras_after_failure": 2}}' | field '["id"]')
-api $head /students/$ann_id/test-pieces --json '{"standard": "'$standard'", "thickness_mm": 10, "result": "passed"}'
+piece=$(api $head /students/$ann_id/test-pieces --json '{"standard": "'$standard'", "thickness_mm": 10, "result": "passed"}')
+echo "Ann is qualified up to $(echo "$piece" | field '["qualification"]["range"]["max_mm"]') mm."
 
+# The head takes in a job, and Ann finds its joint on her board.
 job=$(api $head /jobs --json '{"title": "Farm gate", "customer": "Hill Farm", "joints": [
   {"label": "Top hinge", "features": {"processes": ["mag"], "positions": ["flat"], "thicknesses_mm": [6, 10]}}]}' | field '["id"]')
-
 joint=$(api $ann /board | field '["items"][0]["joint"]')
-api $ann /joints/$joint/claim -X POST
-weld=$(api $ann /joints/$joint/weld -X POST | field '["id"]')
-api $head /welds/$weld/verdict --json '{"result": "failed", "remarks": "Undercut"}'
-api $head /jobs/$job/report
+
+# She claims it and welds it. Her first weld fails its inspection, so she does it again.
+for result in failed passed; do
+  echo "She claims: $(api $ann /joints/$joint/claim -X POST | field '["label"]')"
+  weld=$(api $ann /joints/$joint/weld -X POST)
+  echo "  Her weld is called in as: $(echo "$weld" | field '["called_for"]')"
+  verdict=$(api $head /welds/$(echo "$weld" | field '["id"]')/verdict --json '{"result": "'$result'"}')
+  echo "  The verdict is: $(echo "$verdict" | field '["verdict"]["result"]')"
+  echo "  The job is: $(api $head /jobs/$job | field '["status"]')"
+done
+
+# The customer collects it.
+echo "The job is: $(api $head /jobs/$job/handover --json '{"note": "Mr Hill"}' | field '["status"]')"
+echo "Its report names: $(api $head /jobs/$job/report | field '["joints"][0]["welds"][1]["welder"]')"
 ```
 
-The processes are `mma`, `mig`, `mag`, `flux_cored`, `tig` and `gas`. The positions are `flat`,
-`horizontal`, `vertical_up`, `vertical_down` and `overhead`. Each end of a thickness range is a
-fixed `mm`, or a `percent` of the test piece. A qualification starts at the normal sampling rate. A
-failure raises it to tightened, and each run of `passes_to_lower` passes lowers it one level.
-After a failure, only passes of welds that were finished since then count.
+It prints:
 
-A weld that an instructor or a head finishes is always called in, for a colleague to judge. Its
-`called_for` is `instructor`, unless it's `rework`, an `extra` or a `sample`.
+```text
+Ann is qualified up to 20.0 mm.
+She claims: Top hinge
+  Her weld is called in as: sample
+  The verdict is: failed
+  The job is: in_progress
+She claims: Top hinge
+  Her weld is called in as: rework
+  The verdict is: passed
+  The job is: ready
+The job is: handed_over
+Its report names: ann
+```
 
-A passed piece replaces all of that student's earlier qualifications under the same standard, even
-if its range is narrower. So keeping both a thin and a thick range takes two standards.
+To see the whole report, run `api $head /jobs/$job/report | python3 -m json.tool`.
 
-A job's `status` is the first of these that applies: `handed_over` (away and ready), `recalled`
-(away), `in_progress` (a joint is open or claimed), `awaiting_inspection` and `ready`. Extras and
-suspensions call in only the welds that are in the workshop, and catch up when a job returns. To
-recall a student's work from customers, revoke the qualification, and see `/jobs?status=recalled`.
+## How it works
+NOTES.md has the finer rules and the limits.
 
-An instructor can correct a joint's label, its features or both at any stage, unless it's withdrawn.
-One that's left out or null stays as it is. The last correction wins, so send only what has changed.
-New features have to stay within the qualification that the joint is claimed under, and those that
-its welds were made under. To correct a claimed joint beyond that, release it first.
+### Qualifications
+An instructor defines a **standard**, which describes a test piece and what passing it qualifies
+someone for. A student who passes gets a **qualification**, which is a range of processes, positions
+and thicknesses. The processes are `mma`, `mig`, `mag`, `flux_cored`, `tig` and `gas`. The positions
+are `flat`, `horizontal`, `vertical_up`, `vertical_down` and `overhead`. Each end of the thickness
+range is a fixed `mm`, or a `percent` of the test piece.
+
+A qualification is **current** until one of these ends it:
+- It lapses, once it has gone `lapse_days` without a weld.
+- It's suspended, when a second weld that was made under it fails.
+- An instructor revokes it, because it was recorded wrongly.
+- It's replaced, when the student passes another piece under the same standard, even if the new
+  range is narrower. So keeping both a thin and a thick range takes two standards.
+
+### Jobs and claims
+A **job** is one customer's repair, and has one or more **joints** to weld. A joint's **features**
+are its processes, positions and thicknesses. A student is **cleared** for a joint if one current
+qualification of theirs covers all of those. They **claim** it from their **board**, which keeps it
+from everyone else, and then either weld it or release it.
+
+A **handover** sends a ready job home with its customer. The job, its joints and its welds are then
+**away** until a **return** brings them back to the workshop. Those two are its **movements**. A
+job's `status` is the first of these that applies:
+
+| Status | The job |
+|-|-|
+| `handed_over` | Is away, and has nothing left to weld or to inspect |
+| `recalled` | Is away, and is wanted back for one of those |
+| `in_progress` | Has a joint that's open or claimed |
+| `awaiting_inspection` | Has a weld that's waiting for an instructor |
+| `ready` | Can be handed over |
+
+### Inspection
+Not every weld is inspected. One that's **called in** has to be, and its job isn't ready until an
+instructor has given it a **verdict** of `passed` or `failed`. A failure opens its joint again. A
+weld's `called_for` says why it was called in, or is null if it wasn't:
+
+| Reason | The weld |
+|-|-|
+| `sample` | Was picked at random as it was finished |
+| `rework` | Redoes a weld that failed, or a joint that was replaced |
+| `extra` | Is one of the `extras_after_failure` more that a failure orders of that student's work. If they have too few welds to take, they **owe** the rest |
+| `instructor` | Was made by an instructor or a head, so a colleague has to judge it |
+| `suspended`, `revoked` | Hadn't been called in or inspected when that happened to its qualification |
+
+A standard has three sampling rates, and a qualification starts at the normal one. A failure raises
+it to tightened, and each run of `passes_to_lower` passes lowers it one level. After a failure, only
+passes of welds that were finished since then count.
+
+Extras and suspensions call in only the welds that are in the workshop, and catch up when a job
+returns. A revocation calls in those that are away too. So to get a student's work back from
+customers, revoke the qualification, and see `/jobs?status=recalled`.
+
+### Putting a joint right
+If a joint was written down wrongly, an instructor can **correct** its label, its features or both,
+at any stage. One that's left out or null stays as it is. The last correction wins, so send only
+what has changed. New features have to stay within the qualification that the joint is claimed
+under, and those that its welds were made under. To correct a claimed joint beyond that, release it
+first.
 
 If a welded joint turns out to be beyond its welder, give its weld a verdict if it has none, and
-replace the joint. The old one is withdrawn, ending any claim, and keeps its label, features and
-welds. The replacement counts against nobody. The new joint is open, at the end of the same job, and
-its first weld is `rework`. So the job is held, or reads `recalled` if it's away.
+**replace** the joint. The old one is withdrawn, ending any claim, and keeps its label, features and
+welds. The new one is open, at the end of the same job, so the job can't go home, or reads
+`recalled` if it's away. A replacement counts against nobody.
+
+If a joint that's still to be welded is no longer wanted, **withdraw** it. It can't then be
+corrected or replaced.
+
+## Routes
+A request says who it's from by the header `Authorization: Bearer TOKEN`, with the token from
+`/join` or `/login`.
 
 | Route | Who | What for |
 |-|-|-|
@@ -78,7 +160,7 @@ its first weld is `rework`. So the job is held, or reads `recalled` if it's away
 | `GET /standards` | Signed in | What each test qualifies for |
 | `GET /board` | Signed in | Joints that you're cleared for, with the skill nearest to lapsing first |
 | `POST /joints/:id/claim` | Signed in | Claim one, under the covering qualification that would lapse first |
-| `DELETE /joints/:id/claim` | Its claimant, instructors | Hand it back |
+| `DELETE /joints/:id/claim` | Its claimant, instructors | Release it |
 | `POST /joints/:id/weld` | Its claimant | Finish it. `called_for` says if it's to be inspected |
 | `GET /students/:id/qualifications`, `/test-pieces`, `/claims`, `/welds` | That student, instructors | Their record. The last has `extras_owed` |
 | `POST /standards`, `/standards/:id/retirement` | Instructors | Define a standard, or retire it |
@@ -96,8 +178,9 @@ its first weld is `rework`. So the job is held, or reads `recalled` if it's away
 | `GET /people` | Instructors | Names and ids |
 | `PUT /people/:id/role` | The head | `{"role": …}`: `student`, `instructor` or `left`. The last releases all of their claims, even if they had already left |
 
-A list takes `limit`, and `from` with the last page's `next`. The board takes `limit` and `skip`. To
-retry a write safely, send an `idempotency-key` header. A refusal has an `error` code and a `message`.
+A list takes `limit`, and `from` with the last page's `next`. The board takes `limit` and `skip`. A
+`limit` is 1 to 200, and 50 if it's left out. To retry a write safely, send an `idempotency-key`
+header. A refusal has an `error` code and a `message`.
 
 ## Keeping the record safe
 The data folder is the only record of who welded what, so back it up often, and before each upgrade.
@@ -271,7 +354,8 @@ board's total, a list's order and cursors, timing, and any route that's added la
   make such rows by hand.
 - What replies and reports say, which jobs and inspections are listed, and who is listed as cleared
   for a joint.
-- The steps to take and restore a backup, which test/backup.sh reads from this page and runs.
+- The example, and the steps to take and restore a backup, which test/readme.sh reads from this page
+  and runs.
 
 The tests break each rule on purpose, and compare random terms of work with a plain model, under
 standards that differ in range, lapse time and sampling. They also have simultaneous requests,

@@ -1,5 +1,5 @@
 #!/bin/sh
-# Follows README.md's own steps, as they're written there, to take a backup and to restore it.
+# Runs README.md's example, and its steps to take a backup and to restore it, as they're written.
 #
 # This starts in an empty folder, with the program's path in PROGRAM, a free port in PORT, and its
 # address in URL.
@@ -11,13 +11,13 @@ trap '[ -z "$server" ] || kill -KILL "$server"' EXIT
 fail() { echo "$1" >&2; exit 1; }
 field() { python3 -c "import json, sys; print(json.load(sys.stdin)$1)"; }
 
-# Prints the first block of shell under that heading.
-steps() {
-  awk -v heading="$1" '
-    /^#+ / { is_under = substr($0, index($0, " ") + 1) == heading }
+# Prints the first block in that language under that heading.
+block() {
+  awk -v fence="\`\`\`$1" -v heading="$2" '
+    /^##+ / { is_under = substr($0, index($0, " ") + 1) == heading }
     is_open && /^```/ { exit }
     is_open { print }
-    is_under && /^```sh/ { is_open = 1 }' "$readme" | grep . || fail "README.md has no steps for: $1"
+    is_under && $0 == fence { is_open = 1 }' "$readme" | grep . || fail "README.md has no $1 for: $2"
 }
 
 start() {
@@ -41,13 +41,15 @@ expect_as_backed_up() {
     fail "Ann can't log in"
 }
 
-steps "Taking a backup" >take.sh
-steps "Restoring a backup" >restore.sh
+block sh "Taking a backup" >take.sh
+block sh "Restoring a backup" >restore.sh
 
 # README.md's example has Ann weld a joint. It also gives us `api`, `head` and `job`.
-steps "Running it" | sed "s/:8080/:$PORT/" >example.sh
+block sh "A job from start to finish" | sed "s/:8080/:$PORT/" >example.sh
+block text "A job from start to finish" >expected
 start HEAD_NAME=head HEAD_PASSWORD='a long head password'
-. ./example.sh >/dev/null
+. ./example.sh >printed
+diff expected printed >&2 || fail "the example didn't print what README.md shows"
 jobs=$(api "$head" /jobs | field '["items"]') report=$(api "$head" "/jobs/$job/report")
 [ "$(echo "$report" | field '["joints"][0]["welds"][0]["welder"]')" = ann ] || fail "Ann has no weld"
 
