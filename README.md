@@ -236,33 +236,49 @@ name starts with `data.old.` and the time.
 Start the server again. Everything since the backup is undone, including logouts, changes of role,
 revocations and verdicts. So repeat those before anyone goes back to work.
 
-## What's proved
+## What's proved, and what's only tested
+Stet's prover shows that a statement holds for every input, where a test tries only some. The main
+things that it has proved are these:
+- Nobody claims or welds a joint unless one current qualification of theirs covers all of it.
+- A failed weld orders exactly the set number of extras, and each is either called in or still owed.
+  A second failure suspends that qualification.
+- A job isn't handed over while a joint of it is open, claimed or waiting for inspection.
+- No weld or verdict is removed, and nothing changes who made a weld or how it was judged.
+- Only an instructor judges work, and never that of their own account.
+
+Much else is only tested. That includes who may call each route, what the replies and reports say,
+which welds are picked as extras, that the data outlasts a crash, and the backup steps. The proofs
+also trust Stet's library and the machine's clock, and a few don't cover data that an earlier
+release saved. The rest of this page has the details.
+
+To check it all, run `stet prove --thorough` and then `stet test --thorough --scripts`.
+
+### What's proved
 The proofs trust the library's store, paging, sign-in and random numbers, and the machine's clock:
 setting that back can undo a lapse. They take each account to be a different person, though anyone
 can sign up twice. A request that's "accepted" below can still fail and save nothing: if it panics,
 if the disk is full, or if it changes more rows than can be saved in about a second (NOTES.md).
 
 **Of every change, by any route** (src/rules/). These are checked again before each is saved.
-- A joint is claimed or welded only under one current qualification of that student's, which covers
-  all of its processes, positions and thicknesses. It becomes welded only by a new weld of its own.
+- Only instructors set standards, take in and move jobs, correct and replace joints, and judge work.
+  Nobody judges their own.
+- Test pieces, welds, verdicts and movements are never backdated, removed or rewritten.
+- A qualification comes only from a passed test piece, with just the range that its standard gives,
+  and a passed piece always gives one. A standard covers its own piece, and takes none once retired.
+- A passed piece replaces that student's other qualifications under its standard, and nothing else
+  replaces one. A replaced one stays so, whatever the clock says.
 - A corrected joint stays in its job, and within the range of its claim and of each of its welds. A
   withdrawn one isn't corrected.
 - A joint is replaced only once it has a weld and each of its welds has a verdict. It's withdrawn
   just as it was, and the new one is open in the same job. A welded joint stays welded until its
   weld fails or it's replaced.
-- A qualification comes only from a passed test piece, with just the range that its standard gives,
-  and a passed piece always gives one. A standard covers its own piece, and takes none once retired.
-- A passed piece replaces that student's other qualifications under its standard, and nothing else
-  replaces one. A replaced one stays so, whatever the clock says.
-- A revocation leaves every weld under that qualification inspected or waiting to be, and no other
-  weld is called in as `revoked`.
+- A joint is claimed or welded only under one current qualification of that student's, which covers
+  all of its processes, positions and thicknesses. It becomes welded only by a new weld of its own.
+- Nobody takes over a claim that still stands, and only its student or an instructor releases it.
 - A finished weld renews the qualification that it was made under, and nothing else renews one. No
   change brings its lapse forward, or makes it current again once it has ended.
 - Each failed weld counts against its own qualification alone, and the second suspends it. Its joint
   is open again.
-- A failure that leaves a qualification suspended leaves each of its welds in the workshop inspected
-  or waiting to be. So does a return, for those that come back. A weld is called in as `suspended`
-  only in the workshop, under a suspended qualification, and once its student owes no extras.
 - Only a verdict moves the sampling level. A failure brings the highest rate, and that eases one
   level at a time, after a full run of passes. After a failure, a pass counts just if its weld was
   finished since the latest failure. For a weld that the first release saved, which came first is
@@ -273,12 +289,13 @@ if the disk is full, or if it changes more rows than can be saved in about a sec
 - A new weld that redoes a failed weld or a replaced joint is called in as rework, and doesn't use
   up an extra. Any other is called in as an extra if one is owed.
 - A weld that an instructor or a head finishes is called in, and stays so until it has a verdict.
-- Nobody takes over a claim that still stands, and only its student or an instructor releases it.
+- A revocation leaves every weld under that qualification inspected or waiting to be, and no other
+  weld is called in as `revoked`.
+- A failure that leaves a qualification suspended leaves each of its welds in the workshop inspected
+  or waiting to be. So does a return, for those that come back. A weld is called in as `suspended`
+  only in the workshop, under a suspended qualification, and once its student owes no extras.
 - A job leaves only when it's ready, and nobody claims or welds a joint of it while it's away. Its
   handovers and returns alternate, and its welds go and come back with it.
-- Test pieces, welds, verdicts and movements are never backdated, removed or rewritten.
-- Only instructors set standards, take in and move jobs, correct and replace joints, and judge work.
-  Nobody judges their own.
 
 **Of all the stored data** (src/soundness.stet), if it began empty and only this release has changed
 it.
@@ -342,7 +359,7 @@ give hints. `rework` means that an earlier weld failed or a joint was replaced, 
 isn't called in while they owe an extra must be away. The proofs also leave out refusals, the
 board's total, a list's order and cursors, timing, and any route that's added later.
 
-## What's only tested
+### What's only tested
 - That no refusal, total, order or cursor gives away another student's record. Scenes are played
   twice with one secret changed, and every route has to answer an outsider the same. Timing isn't
   tested, and a joint's return to the board is a known hint (NOTES.md).
