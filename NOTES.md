@@ -107,7 +107,7 @@ An unchecked weld is one that has been neither called in nor inspected.
   If there are too few, the rest stay owed, for their next welds or returns under any qualification.
 - A return takes the job's unchecked welds for any extras that their students owe, newest first.
 - At a failure or a return, extras are taken before any weld is called in as `suspended`. Only a
-  weld that's called in as an `extra` changes what's owed.
+  weld that's called in as an `extra` counts toward what's owed.
 
 ### Jobs
 - If a weld fails while it's away, its joint reads `open` and can be withdrawn.

@@ -1,7 +1,7 @@
 import tasks
 import server/scenarios
 import ./bodies { plate, sampled_at }
-import ./scene { created_id, log_in, Person, sign_up, with_server }
+import ./scene { created_id, log_in, sign_up, with_server }
 
 with scenarios
 

@@ -1,6 +1,6 @@
 import server/scenarios { kill, start }
 import ./bodies { job_json, joint_json, plate }
-import ./scene { cast, Cast, column, created_id, log_in, sign_up, with_server }
+import ./scene { cast, Cast, column, created_id, log_in, with_server }
 
 with scenarios
 

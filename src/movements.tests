@@ -1,7 +1,7 @@
 import tasks
 import server/scenarios { day, kill, move_clock, start }
 import ./bodies { sampled_at }
-import ./scene { column, created_id, log_in, Person, refusal, sign_up, with_server }
+import ./scene { column, created_id, log_in, refusal, sign_up, with_server }
 
 with scenarios
 

@@ -6,7 +6,7 @@ import server/members { Members }
 import server/verbs { Verbs }
 import ./job_views { joint_view, JointView, movement_views, MovementView }
 import ./progress { Status }
-import ./state { database, Joint, State }
+import ./state { database, State }
 import ./students { test_piece_view, TestPieceView }
 import ./welds { weld_view, WeldView }
 
